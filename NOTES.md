@@ -1,0 +1,52 @@
+# Notes
+
+## Open questions for the owner
+- **Does a specialist have to take the specialist job when the hall is short-handed?** The brief's
+  rule only protects the total, so by itself it would let the last crane operator take general
+  labor and leave the crane empty. Its first line says that specialist jobs stay fillable. We hold
+  both, so she is offered only the crane. She may still pass.
+- **Where does a latecomer go?** Members can't check themselves in once the call has started. A
+  dispatcher can put one in line, or put back someone who was skipped. Her hours place her among
+  those still waiting, so she may be next. Some halls would send her to the end.
+- **Over what period are hours "recent"?** The dispatcher records one figure for each member, and
+  the hall decides what it covers. Taking a job doesn't add to it.
+
+## Rules that must always hold
+The call:
+1. No pick that's offered lowers the number of jobs that this member and those still waiting can fill.
+2. Nor does it lower the number of specialist jobs, those that need a certificate, that they can fill.
+3. Every other open job that she has the certificate for is offered, and she is told why the rest aren't.
+4. The turn belongs to the waiting member with the fewest hours. Of two who tie, the more senior goes first.
+5. Only the member whose turn it is can pick or pass. Nobody can do it for her, not even a dispatcher.
+6. Nobody gets two jobs, and no job goes to two people.
+7. Nobody gets a job without its certificate, and a certificate that has expired doesn't count.
+8. A pick or a pass is final, and a closed call never changes.
+
+Who may do what:
+
+9. A **visitor** sees only the sign-in form. Someone who **has joined** sees nothing of the hall
+   until a dispatcher puts her on the roster.
+10. A **member** sees the jobs, who took them, and the line with everyone's hours and seniority, so
+    that she can check the order. She checks herself in and out, and takes her own turn.
+11. A member's card, with her certificates and their dates, is seen only by her and the dispatchers.
+12. Only a **dispatcher** records cards and certificates, posts jobs, starts and closes the call,
+    checks in someone else, or skips anyone.
+13. No dispatcher records or removes her own card.
+14. An **admin** is a dispatcher who also gives out roles.
+
+## Other rules that a user would notice
+- Seniority is a number that no two members share. The lower number is the more senior.
+- Hours go from 0 to 999.99.
+- A certificate counts through the day that it expires, going by the call's date.
+- A job needs one certificate, or none.
+- There's one call for each date, and only one is open at a time. It can be opened up to a week ahead.
+- Once a call's date has passed in the hall's time zone, it can only be closed.
+- A call can be discarded until it starts. After that it's closed, and stays in the history.
+- A call has at most 500 jobs.
+- Jobs can be posted and withdrawn during the call, unless they've been taken.
+- A member's place is fixed when the call starts. A change to her certificates still counts at once.
+- A dispatcher can skip anyone who is waiting, and not only the member whose turn it is.
+- Passing and skipping are allowed even if a job then goes unfilled. A member is warned before she passes.
+- Someone who is taken off the roster, or whose account is disabled, leaves the line.
+- Someone who can't sign in can't be checked in, since she couldn't take her turn.
+- A certificate can't be removed while a card or the open call has it.
