@@ -1,0 +1,113 @@
+// The dispatcher's roster: everyone's card, and the people who are waiting for one.
+import editing { Draft }
+import extra/data_table { DataTable }
+import widgets/toasts
+import ../../src/roster { Member, Newcomer }
+import ./card_forms { CardEditor, NewCard }
+import ./layout { Shell }
+
+view RosterScreen() at "/roster" in Shell {
+  live roster = await Server.roster.list()
+  live waiting = @roster.newcomers.filter(person => not person.is_dispatcher)
+  live dispatchers = @roster.newcomers.filter(person => person.is_dispatcher)
+  live next_seniority = (@roster.members.map(member => member.card.seniority).max() else 0) + 1
+
+  // Whose card is open in a dialog.
+  var open_id: Text? = none
+
+  <title>"Roster"</title>
+  <header>
+    <hgroup>
+      <h1>"Roster"</h1>
+      <p>
+        "{@roster.members.size.with_noun("member", "members")}. The fewest hours go first, and the lower seniority number settles a tie."
+      </p>
+    </hgroup>
+    <a class="button" href="/people">"Invite someone"</a>
+  </header>
+  if not @waiting.is_empty() {
+    <div class="card stack">
+      <h2>"Waiting for a card"</h2>
+      <Newcomers people={@waiting} on.choose={@open_id = value}/>
+    </div>
+  }
+  <MemberTable members={@roster.members} on.choose={@open_id = value}/>
+  if not @dispatchers.is_empty() {
+    <details>
+      <summary>"Dispatchers who have no card"</summary>
+      <Newcomers people={@dispatchers} on.choose={@open_id = value}/>
+    </details>
+  }
+
+  for person in @roster.newcomers if person.id == @open_id {
+    <NewCard person={person} seniority={@next_seniority} on.close={@open_id = none}/>
+  }
+  for member in @roster.members if member.id == @open_id {
+    <CardEditor member={member} on.close={@open_id = none}/>
+  }
+}
+
+view Newcomers(people: List<Newcomer>, on.choose: Text) {
+  <ul class="list">
+    for person in people {
+      <li>
+        <div>{person.name}<small>{person.email}</small></div>
+        <button aria-label="Add {person.name} to the roster" on.click={on.choose(person.id)}>
+          "Add to the roster"
+        </button>
+      </li>
+    }
+  </ul>
+}
+
+view MemberTable(members: List<Member>, on.choose: Text) {
+  live columns = [
+    data_table.column("name", "Member"),
+    data_table.column("card.seniority", "Seniority"),
+    data_table.column("card.hours", "Recent hours"),
+    data_table.actions_column("Card", width: 88),
+  ]
+  live table =
+    data_table.table(members, member => member.id, @columns, default_sort: "card.seniority")
+
+  <DataTable
+    table={@table}
+    label="Members"
+    empty="Nobody is on the roster yet. Members can create their own accounts, or you can invite them."
+  >
+    view cell(member, field) {
+      match field {
+        "name" => <span>
+          <strong>{member.name}</strong>
+          if not member.can_sign_in { " " <span class="badge warning">"Can't sign in"</span> }
+        </span>
+        "card.hours" if member.may_change => <HoursForm member={member}/>
+        "actions" => if member.may_change {
+          <button class="small" aria-label="Edit {member.name}" on.click={on.choose(member.id)}>
+            "Edit"
+          </button>
+        }
+        else => "{@table.cell_text(member, field)}"
+      }
+    }
+  </DataTable>
+}
+
+view HoursForm(member: Member) {
+  var draft = Draft.of(member.card.hours)
+
+  <form
+    class="hours-form"
+    edits={edit @draft}
+    key={member.id}
+    on.submit={
+      await Server.roster.set_hours(member.id, form)
+      toasts.show("Saved {member.name}'s hours.", kind: :success)
+    }
+  >
+    if @draft.value() != member.card.hours {
+      <button class="primary small" aria-label="Save hours for {member.name}">"Save"</button>
+    }
+    <input aria-label="Hours for {member.name}" inputmode="decimal" value={edit @draft}/>
+  </form>
+}

@@ -1,0 +1,92 @@
+// The dispatcher's roster, which has a card for each member.
+import calls { Edit, Seen }
+import fields
+import server/backend { Staff }
+import server/private_rows { Private }
+import ./access
+import ./account
+import ./card { Card, Hours }
+import ./roles
+import ./state { database, State }
+
+pub data Member { key id: Text, name: Text, card: Card, can_sign_in: Bool, may_change: Bool }
+
+pub Member is fields.Fields
+
+// Someone who has an account and no card.
+pub data Newcomer { key id: Text, name: Text, email: Text, is_dispatcher: Bool }
+
+pub data Roster { members: List<Member> = [], newcomers: List<Newcomer> = [] }
+
+export query list(dispatcher: Staff) -> Roster {
+  db = database.state()
+  var roster = Roster {}
+  for person in database.members().list().items {
+    (id, name) = (person.id, account.name_of(db, person.id))
+    may_change = access.may_change_card(dispatcher, id)
+    if access.any_card(db, dispatcher, id) is some(card) {
+      can_sign_in = not person.invited and not person.disabled
+      roster.members.push(Member { id, name, card, can_sign_in, may_change })
+    } else if may_change and not person.disabled {
+      is_dispatcher = roles.with_rank(person.role) is not :member
+      roster.newcomers.push(Newcomer { id, name, email: person.name, is_dispatcher })
+    }
+  }
+
+  roster
+}
+
+// allow(mass-assignment): a dispatcher sets the whole card.
+export mutation add(dispatcher: Staff, edit db: State, member_id: Text, card: Card) {
+  if access.card_to_change(db, dispatcher, member_id) is not none {
+    fail calls.invalid("{account.name_of(db, member_id)} is already on the roster.")
+  }
+
+  save(edit db, member_id, card)
+}
+
+// allow(mass-assignment): a dispatcher sets the whole card.
+export mutation update(
+  dispatcher: Staff,
+  edit db: State,
+  member_id: Text,
+  change: Edit<Card>,
+) -> Card {
+  card = change.over(saved_card(db, dispatcher, member_id))
+  save(edit db, member_id, card)
+  card
+}
+
+// Hours change far more often than the rest of a card, so they're typed straight into the roster.
+export mutation set_hours(
+  dispatcher: Staff,
+  edit db: State,
+  member_id: Text,
+  change: Edit<Hours>,
+) -> Hours {
+  var card = saved_card(db, dispatcher, member_id)
+  card.hours = change.over(card.hours)
+  save(edit db, member_id, card)
+  card.hours
+}
+
+// allow(mass-assignment): the card that was seen is only compared.
+export mutation remove(dispatcher: Staff, edit db: State, member_id: Text, seen: Seen<Card>) {
+  seen.check_unchanged(saved_card(db, dispatcher, member_id))
+  db.cards.remove(member_id)
+}
+
+fn saved_card(db: State, dispatcher: Staff, member_id: Str) -> Card {
+  access.card_to_change(db, dispatcher, member_id)
+    else fail calls.not_found("{account.name_of(db, member_id)} isn't on the roster.")
+}
+
+fn save(edit db: State, member_id: Str, card: Card) {
+  if db.cards.find(it => it.seniority, card.seniority) is some((holder, _))
+      and holder != member_id {
+    message = "{account.name_of(db, holder)} already has number {card.seniority}."
+    fail calls.invalid(message, field: "seniority")
+  }
+
+  db.cards.put(member_id, Private(member_id, card))
+}
