@@ -10,6 +10,10 @@
 .field-pair { display: grid; grid-template-columns: 1fr 1fr; gap: 1rem }
 .apart { margin-inline-end: auto }
 
+.tickets { display: inline-flex; flex-wrap: wrap; gap: 0.25rem }
+.ticket-fields { display: grid; gap: 0.25rem }
+.ticket-fields > div { display: flex; justify-content: space-between; align-items: center; gap: 1rem; min-height: 2.5rem }
+
 .hours-form { display: flex; flex-flow: row wrap; justify-content: end; align-items: center; gap: 0.5rem }
 .hours-form input { width: 5.5rem; text-align: end; font-variant-numeric: tabular-nums }
 

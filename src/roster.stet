@@ -1,32 +1,43 @@
 // The dispatcher's roster, which has a card for each member.
 import calls { Edit, Seen }
 import fields
-import server/backend { Staff }
+import time { Date }
+import server/backend { Now, ServerZone, Staff }
 import server/private_rows { Private }
 import ./access
 import ./account
 import ./card { Card, Hours }
+import ./certificates
 import ./roles
 import ./state { database, State }
 
-pub data Member { key id: Text, name: Text, card: Card, can_sign_in: Bool, may_change: Bool }
+// `certificates` repeats the names on the card, for the table to search.
+pub data Member {
+  key id: Text,
+  name: Text,
+  card: Card,
+  certificates: Text,
+  can_sign_in: Bool,
+  may_change: Bool,
+}
 
 pub Member is fields.Fields
 
 // Someone who has an account and no card.
 pub data Newcomer { key id: Text, name: Text, email: Text, is_dispatcher: Bool }
 
-pub data Roster { members: List<Member> = [], newcomers: List<Newcomer> = [] }
+pub data Roster { today: Date, members: List<Member> = [], newcomers: List<Newcomer> = [] }
 
-export query list(dispatcher: Staff) -> Roster {
+export query list(dispatcher: Staff, zone: ServerZone, now: Now) -> Roster {
   db = database.state()
-  var roster = Roster {}
+  var roster = Roster { today: zone.to_local(now).date }
   for person in database.members().list().items {
     (id, name) = (person.id, account.name_of(db, person.id))
     may_change = access.may_change_card(dispatcher, id)
     if access.any_card(db, dispatcher, id) is some(card) {
       can_sign_in = not person.invited and not person.disabled
-      roster.members.push(Member { id, name, card, can_sign_in, may_change })
+      names = card.tickets.map(ticket => ticket.certificate).join(", ")
+      roster.members.push(Member { id, name, card, certificates: names, can_sign_in, may_change })
     } else if may_change and not person.disabled {
       is_dispatcher = roles.with_rank(person.role) is not :member
       roster.newcomers.push(Newcomer { id, name, email: person.name, is_dispatcher })
@@ -86,6 +97,13 @@ fn save(edit db: State, member_id: Str, card: Card) {
       and holder != member_id {
     message = "{account.name_of(db, holder)} already has number {card.seniority}."
     fail calls.invalid(message, field: "seniority")
+  }
+
+  for position, ticket in card.tickets {
+    certificates.check_known(db, ticket.certificate)
+    if card.tickets[..position].any(earlier => earlier.certificate == ticket.certificate) {
+      fail calls.invalid("{ticket.certificate} is on the card twice.")
+    }
   }
 
   db.cards.put(member_id, Private(member_id, card))

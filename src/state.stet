@@ -4,7 +4,7 @@ import server/members
 import server/private_rows { Private }
 import server/saved_state
 import server/store
-import ./card { Card }
+import ./card { Card, Certificate }
 import ./roles { Role }
 
 // A form shows the message that follows each `where`.
@@ -14,6 +14,9 @@ pub type UserName = Text
 pub type State {
   // By user id. Show these to others, and not email addresses.
   pub names: store.Table<Text, UserName> = store.Table(),
+
+  // The certificates that this hall knows, by a form of the name that ignores capitals.
+  pub certificates: store.Table<Text, Certificate> = store.Table(),
 
   // By user id. Only src/access.stet can look inside one.
   pub cards: store.Table<Text, Private<Card>, store.InMemory, CardIndexes> = store.Table(),
@@ -49,11 +52,14 @@ pub State is saved_state.Stored {
   // This runs after every change, whichever mutation, job or sign-up made it. If a rule is broken,
   // nothing is saved.
   fn rules(before: State, after: State, edit tx: saved_state.Tx) {
-    State { names, cards } = after
+    State { names, certificates, cards } = after
     is_dispatcher = tx.role >= Role.dispatcher.rank()
 
     only_own_name = names.all_changes(before.names, (id, _, _) => id == tx.user_id)
     tx.guard_rule("only a dispatcher can set someone else's name", only_own_name or is_dispatcher)
+
+    same_certificates = certificates.all_changes(before.certificates, (_, _, _) => false)
+    tx.guard_rule("only a dispatcher changes the certificates", is_dispatcher or same_certificates)
 
     by_another_dispatcher =
       cards.all_changes(before.cards, (id, _, _) => is_dispatcher and id != tx.user_id)

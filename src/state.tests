@@ -28,3 +28,8 @@ test "only a dispatcher changes a card, and never her own" {
   expect not is_allowed("ann", dispatcher, db => db.cards.put("ann", rested))
   expect not is_allowed("bo", db => db.cards.remove("ann"))
 }
+
+test "only a dispatcher changes the certificates" {
+  expect is_allowed("dee", dispatcher, db => db.certificates.put("crane", "Crane"))
+  expect not is_allowed("ann", db => db.certificates.put("crane", "Crane"))
+}

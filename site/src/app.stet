@@ -4,6 +4,7 @@ import site
 import ./layout { Layout }
 import ./account_screen
 import ./call_screen
+import ./certificates_screen
 import ./people_screen
 import ./reset_screens
 import ./roster_screen

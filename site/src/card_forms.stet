@@ -2,7 +2,8 @@
 import calls
 import editing { Draft }
 import widgets/dialog
-import ../../src/card { Card }
+import ../../src/card { Card, Certificate, Ticket }
+import ../../src/certificates
 import ../../src/roster { Member, Newcomer }
 import ./layout { Field }
 
@@ -65,6 +66,8 @@ pub view CardEditor(member: Member, on.close) {
 }
 
 view CardFields(edit card: Draft<Card>) {
+  live certificates = Server.certificates.list()
+
   <div class="field-pair">
     <Field
       label="Seniority number"
@@ -80,5 +83,37 @@ view CardFields(edit card: Draft<Card>) {
       value={edit @card.hours}
       required
     />
+  </div>
+  <fieldset class="ticket-fields">
+    <legend>"Certificates, and the last day that each counts"</legend>
+    for listed in @certificates else [] {
+      <TicketField certificate={listed.name} tickets={edit @card.tickets}/>
+    }
+    if @certificates?.is_empty() == true {
+      <p class="muted">
+        "The hall has no certificates yet. " <a href="/certificates">"Add them"</a>
+      </p>
+    }
+  </fieldset>
+}
+
+view TicketField(certificate: Certificate, edit tickets: Draft<List<Ticket>>) {
+  fn set_held(is_held: Bool) {
+    @tickets.retain(ticket => ticket.certificate.value() != certificate)
+    if is_held { @tickets.push(Draft.of(Ticket { certificate })) }
+  }
+
+  live position = @tickets.find_where(ticket => ticket.certificate.value() == certificate)
+
+  <div>
+    <label>
+      <input type="checkbox" checked={@position is not none} on.change={set_held(checked)}/>
+      {certificate}
+    </label>
+    if @position is some(at) {
+      <div>
+        <input type="date" aria-label="{certificate} expires" value={edit @tickets[at].expires}/>
+      </div>
+    }
   </div>
 }

@@ -34,6 +34,9 @@ pub view Shell(children: view()) in Layout {
           <a href="/roster" aria-current={current("roster")}>
             <Icon name={icons.id_card}/>"Roster"
           </a>
+          <a href="/certificates" aria-current={current("certificates")}>
+            <Icon name={icons.badge_check}/>"Certificates"
+          </a>
           <a href="/people" aria-current={current("people")}>
             <Icon name={icons.users}/>"People"
           </a>

@@ -1,10 +1,12 @@
 // The dispatcher's roster: everyone's card, and the people who are waiting for one.
 import editing { Draft }
+import time { Date }
 import extra/data_table { DataTable }
 import widgets/toasts
 import ../../src/roster { Member, Newcomer }
 import ./card_forms { CardEditor, NewCard }
 import ./layout { Shell }
+import ./tickets { Tickets }
 
 view RosterScreen() at "/roster" in Shell {
   live roster = await Server.roster.list()
@@ -31,7 +33,7 @@ view RosterScreen() at "/roster" in Shell {
       <Newcomers people={@waiting} on.choose={@open_id = value}/>
     </div>
   }
-  <MemberTable members={@roster.members} on.choose={@open_id = value}/>
+  <MemberTable members={@roster.members} today={@roster.today} on.choose={@open_id = value}/>
   if not @dispatchers.is_empty() {
     <details>
       <summary>"Dispatchers who have no card"</summary>
@@ -60,11 +62,18 @@ view Newcomers(people: List<Newcomer>, on.choose: Text) {
   </ul>
 }
 
-view MemberTable(members: List<Member>, on.choose: Text) {
+view MemberTable(members: List<Member>, today: Date, on.choose: Text) {
   live columns = [
     data_table.column("name", "Member"),
     data_table.column("card.seniority", "Seniority"),
     data_table.column("card.hours", "Recent hours"),
+    data_table.column(
+      "tickets",
+      "Certificates",
+      cell_class: "wrap",
+      also_shows: ["certificates"],
+      has_data: false,
+    ),
     data_table.actions_column("Card", width: 88),
   ]
   live table =
@@ -82,6 +91,7 @@ view MemberTable(members: List<Member>, on.choose: Text) {
           if not member.can_sign_in { " " <span class="badge warning">"Can't sign in"</span> }
         </span>
         "card.hours" if member.may_change => <HoursForm member={member}/>
+        "tickets" => <Tickets tickets={member.card.tickets} today={today}/>
         "actions" => if member.may_change {
           <button class="small" aria-label="Edit {member.name}" on.click={on.choose(member.id)}>
             "Edit"
