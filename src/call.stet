@@ -1,0 +1,164 @@
+// One morning's call: its jobs, and the line of members who choose among them. This file has what
+// happens around the turns. It knows nothing of accounts, so access.stet says who may do each
+// thing.
+import calls
+import time { Date }
+import ./card { Card, Hours, Seniority }
+import ./job { Job }
+import ./matching { can_do, Held }
+
+const max_jobs = 500
+
+pub type Stage = check_in | calling | closed
+pub type Status = waiting | took(Int) | passed | skipped
+
+// A member's place in line. It has a copy of what counts from her card, so that a past call still
+// shows why it went as it did.
+pub data Entry { hours: Hours, seniority: Seniority, certificates: Held, status: Status = :waiting }
+
+// A member has one entry and an entry has one status, so nobody can have two jobs.
+pub type Call {
+  pub readonly date: Date,
+  pub readonly stage: Stage = :check_in,
+  pub readonly jobs: Map<Int, Job> = Map(),     // by an id that's never used again
+  pub readonly line: Map<Text, Entry> = Map(),  // by user id, in no particular order
+  next_job_id: Int = 1,
+}
+  // Whoever has taken a job holds its certificate.
+  claim every _, entry in @line {
+    if entry.status is :took(id) {
+      @jobs.get(id) is some(job) and can_do(entry.certificates, job.needs)
+    }
+  }
+  // No job goes to two people.
+  claim every a, first in @line {
+    every b, second in @line {
+      a == b or first.status is not :took(_) or first.status != second.status
+    }
+  }
+  claim every id, _ in @jobs { id < @next_job_id }
+  claim if @stage is :check_in {
+    every _, entry in @line { entry.status is :waiting }
+  }
+
+pub fn Call.new(date: Date) -> Call { Call { date } }
+
+pub fn Call.start(edit self) {
+  @check_not_closed()
+  if @stage is :calling { fail calls.invalid("The call has already started.") }
+  if @jobs.is_empty() { fail calls.invalid("Post a job before you start the call.") }
+  if @line.is_empty() { fail calls.invalid("Nobody has checked in yet.") }
+  @stage = :calling
+}
+
+pub fn Call.close(edit self) {
+  @check_not_closed()
+  @stage = :closed
+}
+
+fn Call.check_not_closed(self) {
+  if @stage is :closed { fail calls.invalid("This call has been closed.") }
+}
+
+// ## Jobs
+
+pub fn Call.is_taken(self, job_id: Int) -> Bool {
+  @line.any((_, entry) => entry.status == :took(job_id))
+}
+
+pub fn Call.open_jobs(self) -> Map<Int, Job> {
+  taken = Set.of(@line.filter_map((_, entry) => entry.job_id()))
+  @jobs.filter((id, _) => not taken.has(id))
+}
+
+pub fn Entry.job_id(self) -> Int? {
+  if @status is :took(id) { id } else { none }
+}
+
+pub fn Call.post(edit self, job: Job) {
+  @check_not_closed()
+  if @jobs.size >= max_jobs {
+    fail calls.invalid("A call can have at most {max_jobs} jobs.")
+  }
+
+  @jobs[@next_job_id] = job
+  @next_job_id += 1
+}
+
+pub fn Call.withdraw(edit self, job_id: Int) {
+  @check_not_closed()
+  if @is_taken(job_id) {
+    fail calls.invalid("Someone has taken that job, so it can't be withdrawn.")
+  }
+
+  if @jobs.swap_remove(job_id) is none {
+    fail calls.invalid("That job has already been withdrawn.")
+  }
+}
+
+// ## The line
+
+// The lowest rank goes first.
+pub fn Entry.rank(self) -> (Int, Int) { (@hours.units, @seniority) }
+
+// Returns whose turn it is, or none unless there's both a member waiting and a job to give out.
+pub fn Call.turn(self) -> Text? {
+  claim (result is not none)
+    == (@stage is :calling
+      and (any id, _ in @jobs { not @is_taken(id) })
+      and (any _, entry in @line { entry.status is :waiting }))
+  claim if result is some(member) {
+    @line.get(member) is some(first) and first.status is :waiting and every _, other in @line {
+      other.status is not :waiting
+        or first.hours < other.hours
+        or (first.hours == other.hours and first.seniority <= other.seniority)
+    }
+  }
+
+  if @stage is not :calling or @open_jobs().is_empty() { return none }
+  waiting = @line.keys().filter(member => @is_waiting(member))
+  copy try waiting.min_by(member => @line[member].rank())
+}
+
+// Puts a member in line, or back in it if she was skipped. Anyone else who is there stays as she
+// is.
+pub fn Call.check_in(edit self, member: Str, card: Card) {
+  @check_not_closed()
+  certificates = card.certificates_on(@date)
+  match @line.get(member) {
+    none => @line[member] = Entry { hours: card.hours, seniority: card.seniority, certificates }
+    some(entry) if entry.status is :skipped => @line[member] = Entry {
+      ..entry,
+      certificates,
+      status: :waiting,
+    }
+    some(entry) if entry.status is :waiting => {}
+    some(_) => fail calls.invalid("That member has already had a turn.")
+  }
+}
+
+// Before the call starts, this leaves no trace. After that, the member shows as skipped.
+pub fn Call.take_out(edit self, member: Str) {
+  @check_not_closed()
+  entry = @line.get(member) else return
+  if entry.status is :took(_) | :passed {
+    fail calls.invalid("That member has already had a turn.")
+  }
+
+  if @stage is :check_in { @line.swap_remove(member) } else { @line[member].status = :skipped }
+}
+
+pub fn Call.is_waiting(self, member: Str) -> Bool { @line.get(member)?.status == :waiting }
+
+// Follows a change to a waiting member's card. Her place is fixed once the call has started.
+pub fn Call.update_card(edit self, member: Str, card: Card) {
+  @check_not_closed()
+  if not @is_waiting(member) { return }
+  var entry = copy @line[member]
+  entry.certificates = card.certificates_on(@date)
+  if @stage is :check_in {
+    (entry.hours, entry.seniority) = (card.hours, card.seniority)
+  }
+
+  @line[member] = entry
+}
