@@ -1,6 +1,7 @@
-// One morning's call: its jobs, and the line of members who choose among them. This file has what
-// happens around the turns. It knows nothing of accounts, so access.stet says who may do each
-// thing.
+// One morning's call: its jobs, and the line of members who choose among them. turns.stet has the
+// choosing. Neither file knows about roles, so access.stet says who may do each thing.
+part turns
+
 import calls
 import time { Date }
 import ./card { Card, Hours, Seniority }
@@ -67,6 +68,10 @@ pub fn Call.is_taken(self, job_id: Int) -> Bool {
 }
 
 pub fn Call.open_jobs(self) -> Map<Int, Job> {
+  claim every id: Int {
+    result.get(id) == if @is_taken(id) { none } else { @jobs.get(id) }
+  }
+
   taken = Set.of(@line.filter_map((_, entry) => entry.job_id()))
   @jobs.filter((id, _) => not taken.has(id))
 }

@@ -1,6 +1,7 @@
 import time { TimeOfDay }
 import ./card { Certificate, Ticket }
 import ./job { Title }
+import ./matching { most_by_trying_all, Need, Trade }
 
 pub const monday = Date { year: 2027, month: 3, day: 1 }
 
@@ -78,4 +79,104 @@ test "a withdrawn job's id isn't used again, and the board has a limit" {
   for _ in 0..500 { call.post(job("Labor")) }
   expect call.withdraw(1) fails e and e.message.contains("already been withdrawn")
   expect call.post(job("Labor")) fails e and e.message.contains("at most 500")
+}
+
+// ## Turns
+
+test "the only crane operator isn't offered a job that someone behind her can do" {
+  var call = started(
+    [job("Labor"), job("Crane", "Crane"), job("Lashing", "Lashing")],
+    [("ann", card(1, 0, ["Crane"])), ("bo", card(2, 5))],
+  )
+
+  expect [1, 2, 3, 4].map(id => call.verdict("ann", id))
+    == [:lowers_total, :offered, :uncertified, :unavailable]
+  expect call.pick("ann", 1) fails e and e.message.contains("one fewer could be filled")
+  expect call.pick("bo", 1) fails e and e.message == "It isn't your turn."
+  call.pick("ann", 2)
+  expect call.pick("ann", 1) fails e and e.message == "You already have a job."
+  expect call.pick("bo", 2) fails e and e.message.contains("no longer open")
+  expect call.withdraw(2) fails _
+  expect call.take_out("ann") fails _
+}
+
+test "a job is withheld when no one certificate is short, but a pair of them is" {
+  // Bo is the spare for both trades, and he can't do both.
+  call = started(
+    [job("Labor"), job("Crane", "Crane"), job("Lashing", "Lashing")],
+    [("ann", card(1, 0, ["Crane"])), ("bo", card(2, 5, ["Crane", "Lashing"])), ("cy", card(3, 9))],
+  )
+
+  expect call.verdict("ann", 1) is :lowers_total and call.verdict("ann", 2) is :offered
+}
+
+test "on a short-handed day, the specialist job comes first" {
+  call = started([job("Labor"), job("Crane", "Crane")], [("ann", card(1, 0, ["Crane"]))])
+  expect call.verdict("ann", 1) is :lowers_specialist and call.verdict("ann", 2) is :offered
+}
+
+test "a member chooses freely while there's another who can cover, and not once he has left" {
+  var call = started(
+    [job("Labor"), job("Crane", "Crane")],
+    [("ann", card(1, 0, ["Crane"])), ("bo", card(2, 5)), ("cy", card(3, 9, ["Crane"]))],
+  )
+
+  expect call.verdict("ann", 1) is :offered and not call.is_needed("ann")
+  call.take_out("cy")
+  expect call.verdict("ann", 1) is :lowers_total and call.is_needed("ann")
+  call.pass("ann")
+  expect call.turn() == "bo" and call.fillable() == Fillable { total: 1, specialist: 0 }
+}
+
+data Hand { trades: (Trade?, Trade?), hours: u8, choice: u8, passes: u8 }
+
+// The jobs that these members could fill at best, and the specialist ones, found the slow way.
+fn best(crew: [Held], needs: [Need]) -> (Int, Int) {
+  (most_by_trying_all(crew, needs), most_by_trying_all(crew, needs.filter(it => it is not none)))
+}
+
+// This keeps its own list of who is waiting and what's open, and asks the call for neither.
+test "a whole call offers just the picks that lose no job, and always offers something" (
+  hands: [Hand; 5],
+  trades: [Trade?; 6],
+  job_count: u8,
+) {
+  var open = Map<Int, Need>(), waiting = List<(Int, Int, Held)>(), call = Call(monday)
+  for at, trade in trades[..1 + job_count % 6] {
+    needs = trade.map(it => Certificate(it.name))
+    open[at + 1] = needs
+    call.post(job("Work", needs))
+  }
+
+  for at, hand in hands {
+    held = [hand.trades.0, hand.trades.1].filter_map(trade => trade.map(it => Certificate(it.name)))
+    waiting.push((Int(hand.hours % 3), at, held))
+    call.check_in("{at}", card(Seniority(at + 1), Hours.units(Int(hand.hours % 3)), held))
+  }
+
+  call.start()
+  waiting.sort_by(member => (member.0, member.1))
+  for place, (_, at, held) in waiting {
+    if open.is_empty() { break }
+    expect call.turn() == "{at}"
+    (total, specialist) = best(waiting[place..].map(it => it.2), open.values())
+    doable = open.filter((_, need) => need.map(it => held.has(it)) else true)
+    fair = doable.keys().filter(id => {
+      left = open.filter((other, _) => other != id).values()
+      after = best(waiting[place + 1..].map(it => it.2), left)
+      after.0 + 1 == total and after.1 + Int(open[id] is not none) == specialist
+    })
+
+    expect call.jobs.keys().filter(id => call.verdict("{at}", id) is :offered) == fair.sorted()
+    expect fair.is_empty() == doable.is_empty()
+    if fair.is_empty() or hands[at].passes % 5 == 4 {
+      call.pass("{at}")
+    } else {
+      chosen = fair[hands[at].choice % fair.size]
+      call.pick("{at}", chosen)
+      open.swap_remove(chosen)
+    }
+  }
+
+  expect call.turn() is none
 }

@@ -23,8 +23,8 @@ pub fn Card.lists(self, certificate: Str) -> Bool {
 }
 
 // The certificates that count on `day`.
-pub fn Card.certificates_on(self, day: Date) -> List<Text> {
-  claim every name: Text {
+pub fn Card.certificates_on(self, day: Date) -> List<Certificate> {
+  claim every name: Certificate {
     result.has(name) == any ticket in @tickets {
       ticket.certificate == name and not (ticket.expires is some(last_day) and last_day < day)
     }

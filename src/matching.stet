@@ -2,13 +2,15 @@
 // bipartite matching. matching_proof.stet shows that no plan beats the one that's found here.
 part matching_proof
 
-pub type Held = List<Text>  // A worker's certificates.
-pub type Need = Text?       // A job's certificate, or none if anyone can do it.
+import ./card { Certificate }
+
+pub type Held = List<Certificate>  // A worker's certificates.
+pub type Need = Certificate?       // A job's certificate, or none if anyone can do it.
 
 // A plan has an item for each job: the position of the worker who fills it, or none.
 type Plan = List<Size?>
 
-pub fn can_do(held: [Text], need: Need) -> Bool {
+pub fn can_do(held: [Certificate], need: Need) -> Bool {
   claim result == (need is none or any certificate in held { need == certificate })
 
   held.has(need else return true)

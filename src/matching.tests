@@ -25,7 +25,7 @@ test "a chain of workers all move over to make room" {
 }
 
 test "agrees with trying every plan" (crew: [List<Trade>; 5], needs: List<Trade?>) {
-  workers = crew.map(trades => trades[..min(trades.size, 2)].map(trade => Text(trade.name)))
-  jobs = needs[..min(needs.size, 7)].map(need => need.map(trade => Text(trade.name)))
+  workers = crew.map(trades => trades[..min(trades.size, 2)].map(trade => Certificate(trade.name)))
+  jobs = needs[..min(needs.size, 7)].map(need => need.map(trade => Certificate(trade.name)))
   expect most_fillable(workers, jobs) == most_by_trying_all(workers, jobs)
 }

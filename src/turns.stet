@@ -1,0 +1,102 @@
+// Which jobs a member is offered on her turn, and what happens when she picks or passes.
+part of call
+
+// The most jobs that the waiting members could fill between them, and the most that need a
+// certificate. Some plan always reaches both at once.
+pub data Fillable { total: Int, specialist: Int }
+
+pub type Verdict =
+  | offered
+  | unavailable  // It has been taken or withdrawn.
+  | uncertified
+  | lowers_total
+  | lowers_specialist
+
+pub fn Call.fillable(self) -> Fillable {
+  crew = @line.values().filter(entry => entry.status is :waiting).map(entry => entry.certificates)
+  needs = @open_jobs().values().map(job => job.needs)
+  Fillable {
+    total: matching.most_fillable(crew, needs),
+    specialist: matching.most_fillable(crew, needs.filter(need => need is not none)),
+  }
+}
+
+// Judges a pick by making it on a copy of the call, and counting what can still be filled.
+pub fn Call.verdict(self, member: Str, job_id: Int) -> Verdict {
+  require @stage is :calling and @is_waiting(member)
+
+  job = @jobs.get(job_id) else return :unavailable
+  if @is_taken(job_id) { return :unavailable }
+  if not can_do(@line[member].certificates, job.needs) { return :uncertified }
+
+  (before, after) = (@fillable(), @with_status(member, :took(job_id)).fillable())
+  if 1 + after.total < before.total { return :lowers_total }
+  if Int(job.needs is not none) + after.specialist < before.specialist { return :lowers_specialist }
+  :offered
+}
+
+pub fn Call.pick(edit self, member: Str, job_id: Int) {
+  claim succeeds == ((old self).turn() == member and (old self).verdict(member, job_id) is :offered)
+  claim if fails { identical(self, old self) } else { @line.get(member)?.status == :took(job_id) }
+
+  // The job that she took, and those that the rest can fill, come to as many as before.
+  claim if succeeds { 1 + @fillable().total >= (old self).fillable().total }
+  claim if succeeds {
+    Int(@jobs[job_id].needs is not none) + @fillable().specialist
+      >= (old self).fillable().specialist
+  }
+
+  @check_turn(member)
+  if refusal(@verdict(member, job_id)) is some(reason) { fail calls.invalid(reason) }
+  self = @with_status(member, :took(job_id))
+}
+
+table refusal(verdict: Verdict) -> Str? {
+  :offered           => none
+  :unavailable       => "That job is no longer open. Choose another."
+  :uncertified       => "You don't hold the certificate for that job."
+  :lowers_total      => "If you took that job, one fewer could be filled. Choose another."
+  :lowers_specialist => "If you took that job, a specialist job would go unfilled. Choose another."
+}
+
+pub fn Call.pass(edit self, member: Str) {
+  claim succeeds == ((old self).turn() == member)
+  claim if fails { identical(self, old self) } else { @line.get(member)?.status == :passed }
+
+  @check_turn(member)
+  self = @with_status(member, :passed)
+}
+
+// Whether fewer jobs could be filled if this member passed or left.
+pub fn Call.is_needed(self, member: Str) -> Bool {
+  require @stage is :calling and @is_waiting(member)
+
+  @with_status(member, :passed).fillable() != @fillable()
+}
+
+fn Call.check_turn(self, member: Str) {
+  if @turn() == member { return }
+  @check_not_closed()
+  fail calls.invalid(match @line.get(member)?.status {
+    none => "You aren't checked in."
+    some(:took(_)) => "You already have a job."
+    some(:passed) => "You've already passed."
+    some(:skipped) => "You were skipped. Ask the dispatcher to put you back in line."
+    some(:waiting) if @stage is :check_in => "The call hasn't started yet."
+    some(:waiting) if @open_jobs().is_empty() => "Every job has been taken."
+    some(:waiting) => "It isn't your turn."
+  })
+}
+
+fn Call.with_status(self, member: Str, status: Status) -> Call {
+  proved require @stage is :calling and @is_waiting(member)
+  proved require if status is :took(id) {
+    not @is_taken(id)
+      and @jobs.get(id) is some(job)
+      and can_do(@line[member].certificates, job.needs)
+  }
+
+  var next = copy self
+  next.line[member].status = status
+  next
+}
