@@ -4,6 +4,7 @@ part turns
 
 import calls
 import time { Date }
+import server/store
 import ./card { Card, Hours, Seniority }
 import ./job { Job }
 import ./matching { can_do, Held }
@@ -32,6 +33,7 @@ pub type Call {
     }
   }
   // No job goes to two people.
+  // allow(slow-guard): a call is only read from our own disk, and its line is a few hundred at most.
   claim every a, first in @line {
     every b, second in @line {
       a == b or first.status is not :took(_) or first.status != second.status
@@ -41,6 +43,8 @@ pub type Call {
   claim if @stage is :check_in {
     every _, entry in @line { entry.status is :waiting }
   }
+
+pub Call is store.Row
 
 pub fn Call.new(date: Date) -> Call { Call { date } }
 
@@ -103,6 +107,8 @@ pub fn Call.withdraw(edit self, job_id: Int) {
 
 // ## The line
 
+pub fn Entry.has_had_turn(self) -> Bool { @status is :took(_) | :passed }
+
 // The lowest rank goes first.
 pub fn Entry.rank(self) -> (Int, Int) { (@hours.units, @seniority) }
 
@@ -146,9 +152,7 @@ pub fn Call.check_in(edit self, member: Str, card: Card) {
 pub fn Call.take_out(edit self, member: Str) {
   @check_not_closed()
   entry = @line.get(member) else return
-  if entry.status is :took(_) | :passed {
-    fail calls.invalid("That member has already had a turn.")
-  }
+  if entry.has_had_turn() { fail calls.invalid("That member has already had a turn.") }
 
   if @stage is :check_in { @line.swap_remove(member) } else { @line[member].status = :skipped }
 }

@@ -22,6 +22,11 @@ pub fn started(jobs: [Job], members: [(Text, Card)]) -> Call {
   call
 }
 
+// A pick that skips every check, for trying the rules that would stop it being saved.
+pub fn forced_pick(call: Call, member: Str, job_id: Int) -> Call {
+  call.with_status(member, :took(job_id))
+}
+
 test "the fewest hours go first, and seniority settles a tie" {
   var call = started(
     [job("Labor")],

@@ -1,9 +1,12 @@
 // What the server saves, and the rules that every change has to follow. Rows are held in memory,
 // and each change is synced to a log on disk before the reply is sent.
+import time { Date }
 import server/members
 import server/private_rows { Private }
 import server/saved_state
 import server/store
+import ./call { Call }
+import ./call_rules
 import ./card { Card, Certificate }
 import ./roles { Role }
 
@@ -20,6 +23,8 @@ pub type State {
 
   // By user id. Only src/access.stet can look inside one.
   pub cards: store.Table<Text, Private<Card>, store.InMemory, CardIndexes> = store.Table(),
+
+  pub calls: store.Table<Date, Call, store.InMemory, CallIndexes> = store.Table(),
 }
 
 pub State is store.Tables
@@ -32,6 +37,17 @@ pub CardIndexes is store.Indexes<Text, Private<Card>> {
     @seniority.add_unique(stored.read_for_index(@seniority).seniority)
   }
 }
+
+pub data CallIndexes { open: store.Index<Bool> }
+
+// Only one call is open at a time.
+pub CallIndexes is store.Indexes<Date, Call> {
+  fn add_keys(edit self, _date: Date, call: Call) {
+    if call.stage is not :closed { @open.add_unique(true) }
+  }
+}
+
+pub fn State.open_call(self) -> Call? { (try @calls.find(it => it.open, true)).1 }
 
 pub const database = saved_state.Database<State>.new()
 
@@ -52,7 +68,7 @@ pub State is saved_state.Stored {
   // This runs after every change, whichever mutation, job or sign-up made it. If a rule is broken,
   // nothing is saved.
   fn rules(before: State, after: State, edit tx: saved_state.Tx) {
-    State { names, certificates, cards } = after
+    State { names, certificates, cards, calls: _ } = after
     is_dispatcher = tx.role >= Role.dispatcher.rank()
 
     only_own_name = names.all_changes(before.names, (id, _, _) => id == tx.user_id)
@@ -64,5 +80,40 @@ pub State is saved_state.Stored {
     by_another_dispatcher =
       cards.all_changes(before.cards, (id, _, _) => is_dispatcher and id != tx.user_id)
     tx.guard_rule("only a dispatcher changes a card, and never her own", by_another_dispatcher)
+
+    in_turn = every_call_change(
+      before,
+      after,
+      (was, now) => call_rules.only_own_turn_is_taken(was, now, tx.user_id),
+    )
+    tx.guard_rule("only the member whose turn it is can pick or pass", in_turn)
+
+    loses_nothing = every_call_change(before, after, call_rules.picks_lose_no_job)
+    tx.guard_rule("no pick lowers the number of jobs that can be filled", loses_nothing)
+
+    is_final = every_call_change(before, after, call_rules.decisions_stand)
+    tx.guard_rule("a pick, a pass and a closed call are final", is_final)
+
+    as_posted = every_call_change(before, after, call_rules.jobs_stay_as_posted)
+    tx.guard_rule("a job is never edited", as_posted)
+
+    same_order = every_call_change(before, after, call_rules.places_are_fixed)
+    tx.guard_rule("nobody's place changes once the call has started", same_order)
+
+    own_business = after.calls.all_changes(before.calls, (_, old_call, new_call) => {
+      old_call is some(was)
+        and new_call is some(now)
+        and call_rules.is_members_own_business(was, now, tx.user_id)
+    })
+
+    tx.guard_rule("only a dispatcher runs the call", is_dispatcher or own_business)
   }
+}
+
+// A call that's being opened or discarded is compared with an empty one.
+fn every_call_change(before: State, after: State, holds: fn(Call, Call) -> Bool) -> Bool {
+  after.calls.all_changes(
+    before.calls,
+    (date, was, now) => holds(was else Call(date), now else Call(date)),
+  )
 }

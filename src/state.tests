@@ -1,5 +1,6 @@
 // These tests break each rule in `State.rules` on purpose. The mutations never do, so nothing else
 // would notice if a rule were weakened or removed.
+import ./call { card, forced_pick, job, monday, started }
 
 const dispatcher = Role.dispatcher.rank()
 const anns_card = Card { seniority: 1, hours: 10 }
@@ -32,4 +33,33 @@ test "only a dispatcher changes a card, and never her own" {
 test "only a dispatcher changes the certificates" {
   expect is_allowed("dee", dispatcher, db => db.certificates.put("crane", "Crane"))
   expect not is_allowed("ann", db => db.certificates.put("crane", "Crane"))
+}
+
+// call_rules.tests tries each rule more closely. This shows that each is applied to what's saved.
+fn broken_rule(user_id: Str, role: Int, was: Call?, now: Call?) -> Text? {
+  var before = State {}, tx = saved_state.fake_tx(user_id, Moment.epoch(), role)
+  before.cards.insert("ann", Private("ann", card(1, 0, ["Crane"])))
+  var after = copy before
+  if was is some(call) { before.calls.put(monday, call) }
+  if now is some(call) { after.calls.put(monday, call) }
+  saved_state.run_rules(before, after, edit tx)
+  tx.broken_rule.map(error => "{error.text()}")
+}
+
+test "a saved call only changes by the rules" {
+  (jobs, ann) = ([job("Labor"), job("Crane", "Crane")], card(1, 0, ["Crane"]))
+  call = started(jobs, [("ann", ann)])
+  (on_labor, on_crane) = (forced_pick(call, "ann", 1), forced_pick(call, "ann", 2))
+  expect broken_rule("ann", 0, call, on_crane) is none
+  expect broken_rule("dee", dispatcher, call, on_crane)
+    == "only the member whose turn it is can pick or pass"
+  expect broken_rule("ann", 0, call, on_labor)
+    == "no pick lowers the number of jobs that can be filled"
+  expect broken_rule("dee", dispatcher, on_crane, each(some(call), none))
+    == "a pick, a pass and a closed call are final"
+  expect broken_rule("dee", dispatcher, call, started([job("Lashing")], [("ann", ann)]))
+    == "a job is never edited"
+  expect broken_rule("dee", dispatcher, call, started(jobs, [("ann", Card { ..ann, hours: 9 })]))
+    == "nobody's place changes once the call has started"
+  expect broken_rule("ann", 0, none, Call(monday)) == "only a dispatcher runs the call"
 }

@@ -1,0 +1,49 @@
+// How a saved call may change. `State.rules` holds every change to these, whichever mutation made
+// it. Each compares the call before the change with the call after.
+import ./call { Call }
+
+pub fn only_own_turn_is_taken(before: Call, after: Call, user_id: Str) -> Bool {
+  after.line.all((member, entry) => {
+    not entry.has_had_turn()
+      or before.line.get(member)?.status == entry.status
+      or (member == user_id and before.turn() == member)
+  })
+}
+
+pub fn picks_lose_no_job(before: Call, after: Call) -> Bool {
+  after.line.all((member, entry) => {
+    :took(job_id) = entry.status else return true
+    if before.line.get(member)?.status == entry.status { return true }
+    (could, can) = (before.fillable(), after.fillable())
+    is_specialist = after.jobs.get(job_id)?.needs is not none
+    1 + can.total >= could.total and Int(is_specialist) + can.specialist >= could.specialist
+  })
+}
+
+pub fn decisions_stand(before: Call, after: Call) -> Bool {
+  if before.stage is :closed { return after == before }
+  if before.stage is :calling and after.stage is :check_in { return false }
+  before.line.all((member, entry) => not entry.has_had_turn() or after.line.get(member) == entry)
+}
+
+// A job can be withdrawn but not edited, so a member gets the job that she was shown.
+pub fn jobs_stay_as_posted(before: Call, after: Call) -> Bool {
+  before.jobs.all((id, job) => not after.jobs.has(id) or after.jobs.get(id) == job)
+}
+
+pub fn places_are_fixed(before: Call, after: Call) -> Bool {
+  before.stage is :check_in or before.line.all((member, entry) => {
+    after.line.get(member) is some(later) and later.rank() == entry.rank()
+  })
+}
+
+// All that a member can do is check herself in or out before the start, and then take her turn.
+pub fn is_members_own_business(before: Call, after: Call, user_id: Str) -> Bool {
+  after.stage == before.stage
+    and after.jobs == before.jobs
+    and before.line.all((member, _) => member == user_id or after.line.has(member))
+    and after.line.all((member, entry) => {
+      before.line.get(member) == entry
+        or (member == user_id and (before.stage is :check_in or entry.has_had_turn()))
+    })
+}

@@ -1,0 +1,83 @@
+import calls
+import ./call { card, forced_pick, job, monday, started }
+
+// Ann is up. She has the only crane certificate, and Bo and Cy are behind her.
+fn morning() -> Call {
+  started(
+    [job("Labor"), job("Crane", "Crane")],
+    [("ann", card(1, 0, ["Crane"])), ("bo", card(2, 5)), ("cy", card(3, 9))],
+  )
+}
+
+fn after(change: fn(edit Call) fails calls.CallError) -> Call {
+  var call = morning()
+  change(edit call)
+  call
+}
+
+test "only the member who is up can take a turn" {
+  for turn in [after(call => call.pick("ann", 2)), after(call => call.pass("ann"))] {
+    expect only_own_turn_is_taken(morning(), turn, "ann")
+    expect not only_own_turn_is_taken(morning(), turn, "dee")
+  }
+
+  out_of_turn = after(call => {
+    call.take_out("ann")
+    call.pick("bo", 1)
+  })
+
+  expect not only_own_turn_is_taken(morning(), out_of_turn, "bo")
+}
+
+test "a pick can't lose a job, or a specialist job" {
+  expect picks_lose_no_job(morning(), after(call => call.pick("ann", 2)))
+  expect not picks_lose_no_job(morning(), forced_pick(morning(), "ann", 1))
+
+  alone = started([job("Labor"), job("Crane", "Crane")], [("ann", card(1, 0, ["Crane"]))])
+  expect not picks_lose_no_job(alone, forced_pick(alone, "ann", 1))
+
+  // This one loses only general work.
+  both = started(
+    [job("Labor"), job("Labor"), job("Crane", "Crane")],
+    [("ann", card(1, 0)), ("bo", card(2, 5))],
+  )
+
+  var without_bo = forced_pick(both, "ann", 1)
+  without_bo.take_out("bo")
+  expect not picks_lose_no_job(both, without_bo)
+}
+
+test "a pick, a pass, the start and the close can't be undone" {
+  expect not decisions_stand(after(call => call.pick("ann", 2)), morning())
+  expect not decisions_stand(after(call => call.pass("ann")), morning())
+  expect not decisions_stand(after(call => call.close()), morning())
+  expect not decisions_stand(morning(), Call(monday))
+  expect decisions_stand(after(call => call.take_out("ann")), morning())
+}
+
+test "a job can't be edited, and a place can't change once the call has started" {
+  other = started([job("Lashing")], [("ann", card(1, 7)), ("bo", card(2, 5)), ("cy", card(3, 9))])
+  expect not jobs_stay_as_posted(morning(), other)
+  expect jobs_stay_as_posted(morning(), after(call => call.withdraw(1)))
+  expect not places_are_fixed(morning(), other)
+  expect places_are_fixed(morning(), after(call => call.take_out("bo")))
+}
+
+test "a member can't post, close, skip, join late or put herself back" {
+  expect is_members_own_business(morning(), after(call => call.pick("ann", 2)), "ann")
+  expect not is_members_own_business(morning(), after(call => call.post(job("Labor"))), "ann")
+  expect not is_members_own_business(morning(), after(call => call.close()), "ann")
+  expect not is_members_own_business(morning(), after(call => call.take_out("ann")), "bo")
+  expect not is_members_own_business(
+    morning(),
+    after(call => call.check_in("di", card(4, 0))),
+    "di",
+  )
+  expect not is_members_own_business(after(call => call.take_out("ann")), morning(), "ann")
+
+  var with_ann = Call(monday)
+  with_ann.check_in("ann", card(1, 0))
+  expect is_members_own_business(Call(monday), with_ann, "ann")
+  expect not is_members_own_business(Call(monday), with_ann, "bo")
+  expect not is_members_own_business(with_ann, Call(monday), "bo")
+}
