@@ -17,6 +17,23 @@
 .hours-form { display: flex; flex-flow: row wrap; justify-content: end; align-items: center; gap: 0.5rem }
 .hours-form input { width: 5.5rem; text-align: end; font-variant-numeric: tabular-nums }
 
+.open-call { display: flex; flex-flow: row wrap; align-items: end; gap: 1rem 1.5rem }
+.open-call hgroup { flex: 1 1 16rem; align-self: center }
+
+.section-title { display: flex; justify-content: space-between; align-items: center; min-height: 2.25rem }
+
+.gangs { display: grid; grid-template-columns: repeat(auto-fill, minmax(min(15rem, 100%), 1fr)); gap: 0.75rem; margin: 0; padding: 0; list-style: none }
+.gang { display: flex; flex-direction: column; gap: 0.375rem; padding: 0.875rem 1rem; border: 1px solid var(--border); border-radius: var(--radius); background: var(--card); overflow-wrap: anywhere }
+.gang.full { background: var(--muted) }
+.gang-heading { display: flex; flex-wrap: wrap; justify-content: space-between; align-items: center; gap: 0.25rem 0.5rem }
+.gang-buttons { display: flex; margin: auto -0.625rem -0.375rem }
+.takers { font-size: 0.875em }
+.slots { display: flex; justify-content: space-between; align-items: center; gap: 0.75rem; margin-block: 0.25rem }
+.slots span { display: flex; flex-wrap: wrap; gap: 3px }
+.slots b { font-size: 0.875em; font-weight: 500; white-space: nowrap }
+.slots i { width: 1.375em; height: 0.8em; border: 1.5px solid var(--input); border-radius: 2px }
+.slots i.taken { border-color: var(--primary); background: repeating-linear-gradient(90deg, var(--primary) 0 3px, color-mix(in srgb, var(--primary) 70%, white) 3px 4px) }
+
 .sign-in { width: 100%; max-width: 24rem; margin-inline: auto }
 .signed-out { visibility: hidden }
 .sign-in-again { width: 26rem; border: 0; background: none; box-shadow: none }

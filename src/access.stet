@@ -1,14 +1,18 @@
 // Who may see and do what. Queries and mutations get their rows from these functions, and don't
 // test the user themselves. An export that takes `Staff` is already only for dispatchers.
 import calls
-import server/backend { Staff, User }
+import time { Date }
+import server/backend { ServerZone, Staff, User }
 import server/private_rows
+import ./call { Call }
 import ./card { Card }
 import ./roles { Role }
 import ./state { State }
 
 pub fn is_dispatcher(user: User) -> Bool { user.role >= Role.dispatcher.rank() }
 pub fn is_admin(user: User) -> Bool { user.role >= Role.admin.rank() }
+
+// ## Cards
 
 pub fn own_card(db: State, user: User) -> Card? {
   claim if result is not none { db.cards.row(user.id)?.owner == user.id }
@@ -34,4 +38,21 @@ pub fn card_to_change(db: State, dispatcher: Staff, member_id: Str) -> Card? {
 
   if not db.names.has(member_id) { fail calls.not_found("That person has no account here.") }
   any_card(db, dispatcher, member_id)
+}
+
+// ## Calls
+
+// Anyone can create an account, so having one isn't enough to see the hall's business.
+pub fn is_let_in(db: State, user: User) -> Bool { is_dispatcher(user) or db.cards.has(user.id) }
+
+pub fn saved_call(db: State, date: Date) -> Call {
+  db.calls.get(date) else fail calls.not_found("There's no call for that day.")
+}
+
+// Returns a call that's to be changed. Its certificates were checked for its own day, so it can't
+// be run on a later one.
+pub fn live_call(db: State, date: Date, zone: ServerZone, now: Moment) -> Call {
+  call = saved_call(db, date)
+  if date < zone.to_local(now).date { fail calls.invalid("This call's day has passed.") }
+  call
 }

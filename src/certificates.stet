@@ -37,12 +37,20 @@ export mutation remove(dispatcher: Staff, edit db: State, name: Certificate) {
     fail calls.invalid("{name} is on {holders.with_noun("card", "cards")}, so it can't be removed.")
   }
 
+  if db.open_call() is some(call) and call.jobs.any((_, job) => job.needs == name) {
+    fail calls.invalid("A job in the open call needs {name}, so it can't be removed.")
+  }
+
   db.certificates.remove(unicode.name_key(name))
 }
 
 // Cards and jobs compare names exactly, so each has to be spelled as it is on the list.
+pub fn is_known(db: State, name: Str) -> Bool {
+  db.certificates.get(unicode.name_key(name)) == name
+}
+
 pub fn check_known(db: State, name: Str) {
-  if db.certificates.get(unicode.name_key(name)) != name {
+  if not is_known(db, name) {
     fail calls.invalid("{name} isn't one of the hall's certificates.")
   }
 }

@@ -49,6 +49,8 @@ pub CallIndexes is store.Indexes<Date, Call> {
 
 pub fn State.open_call(self) -> Call? { (try @calls.find(it => it.open, true)).1 }
 
+pub fn State.latest_call(self) -> Call? { @calls.all().reversed().limit(1).values().pop() }
+
 pub const database = saved_state.Database<State>.new()
 
 // Users sign in with an email address that they've shown is theirs. Their session is in a cookie.

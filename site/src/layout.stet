@@ -30,6 +30,7 @@ pub view Shell(children: view()) in Layout {
     <header>
       <a class="brand" href="/"><Icon name={icons.anchor}/>"Morning Call"</a>
       <nav>
+        <a href="/" aria-current={current("")}><Icon name={icons.megaphone}/>"Call"</a>
         if @me.is_dispatcher {
           <a href="/roster" aria-current={current("roster")}>
             <Icon name={icons.id_card}/>"Roster"

@@ -1,0 +1,33 @@
+// One call: its heading, its jobs and its line.
+import locale
+import ../../src/board { Board }
+import ../../src/call { Stage }
+import ./call_controls { CallControls }
+import ./job_board { JobBoard }
+
+pub view CallView(board: Board, is_dispatcher: Bool) {
+  live progress = board.progress
+  live may_run = is_dispatcher and @progress.stage is not :closed and not board.has_lapsed
+
+  <header>
+    <hgroup>
+      <h1>{locale.date(@progress.date, :full)}</h1>
+      <p><StageMark stage={@progress.stage}/></p>
+    </hgroup>
+    if is_dispatcher { <CallControls board={board}/> }
+  </header>
+  if board.has_lapsed {
+    <p class="alert warning">
+      "This call's day has passed, so all that's left is for the dispatcher to close it."
+    </p>
+  }
+  <JobBoard board={board} may_run={@may_run}/>
+}
+
+pub view StageMark(stage: Stage) {
+  match stage {
+    :check_in => <span class="status primary">"Checking in"</span>
+    :calling => <span class="status success">"Calling"</span>
+    :closed => <span class="status">"Closed"</span>
+  }
+}

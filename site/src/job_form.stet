@@ -1,0 +1,37 @@
+import time { Date }
+import widgets/dialog
+import ../../src/certificates
+import ../../src/dispatch
+import ./layout { Field }
+
+pub view JobForm(date: Date, on.close) {
+  live certificates = Server.certificates.list()
+
+  <dialog.Dialog aria-label="Post jobs" on.close={on.close()}>
+    <form
+      on.submit={
+        await Server.dispatch.post(date, form)
+        await on.close()
+      }
+    >
+      <h2>"Post jobs"</h2>
+      <Field label="Job" name="title" placeholder="Lasher" required autofocus/>
+      <Field label="Ship or berth" name="place" placeholder="Maren Star, Berth 4"/>
+      <label>
+        "Certificate needed"
+        <select name="needs">
+          <option value="">"None: anyone can do it"</option>
+          for listed in @certificates else [] { <option value={listed.name}>{listed.name}</option> }
+        </select>
+      </label>
+      <div class="field-pair">
+        <Field label="Starts" name="starts" type="time" value="08:00" required/>
+        <Field label="How many" name="count" type="number" value="1" required/>
+      </div>
+      <footer>
+        <button type="button" on.click={on.close()}>"Cancel"</button>
+        <button class="primary">"Post"</button>
+      </footer>
+    </form>
+  </dialog.Dialog>
+}

@@ -1,0 +1,76 @@
+// A call as the page shows it. Nothing here changes one.
+import time { Date }
+import server/backend { Now, ServerZone, User }
+import ./access
+import ./account
+import ./call { Call, Stage }
+import ./job { Job }
+import ./state { State }
+
+// The figures that a dispatcher goes by when she closes or discards a call.
+pub data Progress { date: Date, stage: Stage, filled: Int, open: Int, waiting: Int }
+
+pub fn Progress.new(call: Call) -> Progress {
+  open = call.open_jobs().size
+  waiting = call.line.count((_, entry) => entry.status is :waiting)
+  Progress { date: call.date, stage: call.stage, filled: call.jobs.size - open, open, waiting }
+}
+
+// Jobs that are just alike, such as six lashers for one ship, are shown as one.
+pub data Gang { key first_id: Int, job: Job, open_ids: List<Int> = [], takers: List<Text> = [] }
+
+// `has_lapsed` says that the call's day has passed and nobody has closed it.
+pub data Board { progress: Progress, has_lapsed: Bool, gangs: List<Gang> }
+
+// What the first screen shows. `next_date` is for a dispatcher who could open a call.
+pub data Morning {
+  is_let_in: Bool,
+  board: Board? = none,
+  next_date: Date? = none,
+  has_past_call: Bool = false,
+}
+
+// Has the open call, or else the last one while its day lasts.
+export query morning(user: User, zone: ServerZone, now: Now, db: State) -> Morning {
+  if not access.is_let_in(db, user) { return Morning { is_let_in: false } }
+  (today, open, latest) = (zone.to_local(now).date, db.open_call(), db.latest_call())
+  var shown = Morning { is_let_in: true, has_past_call: latest is not none }
+  if open is some(call) {
+    shown.board = board_of(db, call, today)
+  } else {
+    if latest is some(call) and call.date >= today { shown.board = board_of(db, call, today) }
+    if access.is_dispatcher(user) { shown.next_date = first_free_date(db, today) }
+  }
+
+  shown
+}
+
+fn first_free_date(db: State, today: Date) -> Date? {
+  var date = today
+  while db.calls.has(date) { date = try date.plus_days(1) }
+  date
+}
+
+fn board_of(db: State, call: Call, today: Date) -> Board {
+  Board {
+    progress: Progress(call),
+    has_lapsed: call.stage is not :closed and call.date < today,
+    gangs: gangs_of(db, call),
+  }
+}
+
+// Gives them in the order that they were posted.
+fn gangs_of(db: State, call: Call) -> List<Gang> {
+  takers = Map.of_pairs(call.line.filter_map((member, entry) => (try entry.job_id(), copy member)))
+  var gangs = Map<Job, Gang>()
+  for id in call.jobs.keys().sorted() {
+    job = call.jobs[id]
+    edit gang = gangs.get_or_insert(job, Gang { first_id: id, job })
+    match takers.get(id) {
+      some(member) => gang.takers.push(account.name_of(db, member))
+      none => gang.open_ids.push(id)
+    }
+  }
+
+  gangs.values()
+}
