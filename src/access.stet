@@ -4,8 +4,8 @@ import calls
 import time { Date }
 import server/backend { ServerZone, Staff, User }
 import server/private_rows
-import ./call { Call }
-import ./card { Card }
+import ./call { Call, Entry }
+import ./card { Card, Certificate }
 import ./roles { Role }
 import ./state { State }
 
@@ -19,6 +19,12 @@ pub fn own_card(db: State, user: User) -> Card? {
 
   stored = try db.cards.get(user.id)
   copy try stored.read(private_rows.read_as(user.id))
+}
+
+// Only someone on the roster takes part in a call.
+pub fn member_card(db: State, user: User) -> Card {
+  own_card(db, user)
+    else fail calls.forbidden("You aren't on the roster. Ask the dispatcher to add you.")
 }
 
 // Only the server can make a Staff, and it does that only for a dispatcher.
@@ -44,6 +50,11 @@ pub fn card_to_change(db: State, dispatcher: Staff, member_id: Str) -> Card? {
 
 // Anyone can create an account, so having one isn't enough to see the hall's business.
 pub fn is_let_in(db: State, user: User) -> Bool { is_dispatcher(user) or db.cards.has(user.id) }
+
+// The line shows everyone's hours and seniority, but a member's certificates are her own business.
+pub fn certificates_to_show(viewer: User, member_id: Str, entry: Entry) -> List<Certificate> {
+  if is_dispatcher(viewer) or viewer.id == member_id { entry.certificates } else { [] }
+}
 
 pub fn saved_call(db: State, date: Date) -> Call {
   db.calls.get(date) else fail calls.not_found("There's no call for that day.")

@@ -4,7 +4,9 @@ import server/backend { Now, ServerZone, User }
 import ./access
 import ./account
 import ./call { Call, Stage }
+import ./card { Card }
 import ./job { Job }
+import ./line { Place }
 import ./state { State }
 
 // The figures that a dispatcher goes by when she closes or discards a call.
@@ -19,8 +21,15 @@ pub fn Progress.new(call: Call) -> Progress {
 // Jobs that are just alike, such as six lashers for one ship, are shown as one.
 pub data Gang { key first_id: Int, job: Job, open_ids: List<Int> = [], takers: List<Text> = [] }
 
-// `has_lapsed` says that the call's day has passed and nobody has closed it.
-pub data Board { progress: Progress, has_lapsed: Bool, gangs: List<Gang> }
+// `has_lapsed` says that the call's day has passed and nobody has closed it. `own_card` is none for
+// a dispatcher who isn't on the roster.
+pub data Board {
+  progress: Progress,
+  has_lapsed: Bool,
+  gangs: List<Gang>,
+  line: List<Place>,
+  own_card: Card?,
+}
 
 // What the first screen shows. `next_date` is for a dispatcher who could open a call.
 pub data Morning {
@@ -36,9 +45,9 @@ export query morning(user: User, zone: ServerZone, now: Now, db: State) -> Morni
   (today, open, latest) = (zone.to_local(now).date, db.open_call(), db.latest_call())
   var shown = Morning { is_let_in: true, has_past_call: latest is not none }
   if open is some(call) {
-    shown.board = board_of(db, call, today)
+    shown.board = board_of(db, user, call, today)
   } else {
-    if latest is some(call) and call.date >= today { shown.board = board_of(db, call, today) }
+    if latest is some(call) and call.date >= today { shown.board = board_of(db, user, call, today) }
     if access.is_dispatcher(user) { shown.next_date = first_free_date(db, today) }
   }
 
@@ -51,11 +60,13 @@ fn first_free_date(db: State, today: Date) -> Date? {
   date
 }
 
-fn board_of(db: State, call: Call, today: Date) -> Board {
+fn board_of(db: State, viewer: User, call: Call, today: Date) -> Board {
   Board {
     progress: Progress(call),
     has_lapsed: call.stage is not :closed and call.date < today,
     gangs: gangs_of(db, call),
+    line: line.places(db, viewer, call),
+    own_card: access.own_card(db, viewer),
   }
 }
 

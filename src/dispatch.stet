@@ -1,12 +1,13 @@
 // What a dispatcher does to run a call.
 import calls { Seen }
 import time { Date }
-import server/backend { Now, ServerZone, Staff }
+import server/backend { Now, ServerZone, Staff, Tx }
 import ./access
 import ./board { Progress }
 import ./call { Call }
 import ./certificates
 import ./job { Job }
+import ./people
 import ./state { State }
 
 pub type Headcount = Int where 1 <= it <= 500, "Enter a number from 1 to 500."
@@ -76,6 +77,55 @@ export mutation withdraw(
   var call = access.live_call(db, date, zone, now)
   for id in job_ids { call.withdraw(id) }
   db.calls.put(date, call)
+}
+
+// Checks a member in for her, even once the call has started, or puts her back after a skip.
+export mutation admit(
+  dispatcher: Staff,
+  zone: ServerZone,
+  edit db: State,
+  edit tx: Tx,
+  date: Date,
+  member_id: Text,
+) {
+  var call = access.live_call(db, date, zone, tx.now)
+  card = access.any_card(db, dispatcher, member_id)
+    else fail calls.invalid("That person isn't on the roster.")
+
+  // Jobs would be held for someone who could never pick one.
+  if tx.members.get(member_id).map(people.can_sign_in) != true {
+    fail calls.invalid("That member can't sign in, so couldn't take a turn.")
+  }
+
+  call.check_in(member_id, card)
+  db.calls.put(date, call)
+}
+
+// This names the member, so that a screen that's out of date can't skip whoever is up now.
+export mutation skip(
+  _: Staff,
+  zone: ServerZone,
+  now: Now,
+  edit db: State,
+  date: Date,
+  member_id: Text,
+) {
+  var call = access.live_call(db, date, zone, now)
+  call.take_out(member_id)
+  db.calls.put(date, call)
+}
+
+export mutation start(_: Staff, zone: ServerZone, now: Now, edit db: State, date: Date) {
+  var call = access.live_call(db, date, zone, now)
+  call.start()
+  db.calls.put(date, call)
+}
+
+export mutation close(_: Staff, edit db: State, seen: Seen<Progress>) {
+  var call = access.saved_call(db, seen.value.date)
+  if call.stage is not :closed { seen.check_unchanged(Progress(call)) }
+  call.close()
+  db.calls.put(seen.value.date, call)
 }
 
 // This is for a call that was opened by mistake, and leaves nothing in the history.

@@ -26,6 +26,8 @@ pub fn add_first_admin() {
   )
 }
 
+pub fn can_sign_in(member: members.Member) -> Bool { not member.invited and not member.disabled }
+
 pub data Person {
   key id: Text,
   name: Text,

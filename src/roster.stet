@@ -8,6 +8,7 @@ import ./access
 import ./account
 import ./card { Card, Hours }
 import ./certificates
+import ./people
 import ./roles
 import ./state { database, State }
 
@@ -35,7 +36,7 @@ export query list(dispatcher: Staff, zone: ServerZone, now: Now) -> Roster {
     (id, name) = (person.id, account.name_of(db, person.id))
     may_change = access.may_change_card(dispatcher, id)
     if access.any_card(db, dispatcher, id) is some(card) {
-      can_sign_in = not person.invited and not person.disabled
+      can_sign_in = people.can_sign_in(person)
       names = card.tickets.map(ticket => ticket.certificate).join(", ")
       roster.members.push(Member { id, name, card, certificates: names, can_sign_in, may_change })
     } else if may_change and not person.disabled {

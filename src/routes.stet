@@ -7,6 +7,7 @@ import ./roster
 import ./board
 import ./certificates
 import ./dispatch
+import ./member
 import ./people
 import ./reset
 import ./state { database }
@@ -25,6 +26,7 @@ pub fn add(edit router: backend.Router) {
   board.add_routes(edit router)
   certificates.add_routes(edit router)
   dispatch.add_routes(edit router)
+  member.add_routes(edit router)
   people.add_routes(edit router)
   reset.add_routes(edit router)
   backend.add_sign_out(edit router, database)

@@ -1,7 +1,7 @@
 // The dispatcher's buttons that move a call from one stage to the next.
 import calls
 import widgets/dialog
-import ../../src/board { Board }
+import ../../src/board { Board, Progress }
 import ../../src/dispatch
 
 pub view CallControls(board: Board) {
@@ -20,9 +20,37 @@ pub view CallControls(board: Board) {
     }
   }
 
+  fn close() {
+    if await dialog.confirm(
+      "Close the call?",
+      detail: closing_detail(@progress),
+      accept: "Close it",
+    ) {
+      await Server.dispatch.close(@decision.seen)
+    }
+  }
+
   <div class="row">
     if @progress.stage is :check_in {
       <button class="ghost" on.click={await discard()}>"Discard"</button>
     }
+    if @progress.stage is :check_in and not board.has_lapsed {
+      <button class="primary" on.click={await Server.dispatch.start(@progress.date)}>
+        "Start the call"
+      </button>
+    } else if @progress.stage is not :closed {
+      is_done = @progress.open == 0 or @progress.waiting == 0 or board.has_lapsed
+      <button class.primary={is_done} on.click={await close()}>"Close the call"</button>
+    }
   </div>
+}
+
+fn closing_detail(progress: Progress) -> Text {
+  if progress.open == 0 {
+    return "Every job is filled. A closed call can't be changed."
+  }
+
+  (jobs, members) =
+    (progress.open.with_noun("job", "jobs"), progress.waiting.with_noun("member", "members"))
+  "That leaves {jobs} unfilled, with {members} still waiting. A closed call can't be changed."
 }

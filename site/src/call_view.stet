@@ -4,6 +4,8 @@ import ../../src/board { Board }
 import ../../src/call { Stage }
 import ./call_controls { CallControls }
 import ./job_board { JobBoard }
+import ./line_list { LineList }
+import ./own_status { OwnStatus }
 
 pub view CallView(board: Board, is_dispatcher: Bool) {
   live progress = board.progress
@@ -21,7 +23,11 @@ pub view CallView(board: Board, is_dispatcher: Bool) {
       "This call's day has passed, so all that's left is for the dispatcher to close it."
     </p>
   }
-  <JobBoard board={board} may_run={@may_run}/>
+  if board.own_card is some(card) { <OwnStatus board={board} card={card}/> }
+  <div class="call-columns">
+    <JobBoard board={board} may_run={@may_run}/>
+    <LineList board={board} may_run={@may_run}/>
+  </div>
 }
 
 pub view StageMark(stage: Stage) {

@@ -1,0 +1,138 @@
+// The line: who is still waiting, in order, and what became of the rest.
+import locale
+import text_search
+import time { Date }
+import widgets/combobox { Option }
+import widgets/dialog
+import ../../src/board { Board }
+import ../../src/call { Stage }
+import ../../src/dispatch
+import ../../src/line { Place }
+import ../../src/roster
+
+pub fn is_waiting(place: Place) -> Bool { place.standing is :up | :waiting | :not_reached }
+
+pub view LineList(board: Board, may_run: Bool) {
+  live (date, stage) = (board.progress.date, board.progress.stage)
+  live waiting = board.line.filter(is_waiting)
+  live done = board.line.filter(place => not is_waiting(place))
+
+  <div class="stack line">
+    if @stage is not :closed or not @waiting.is_empty() {
+      <div class="section-title">
+        <h2>
+          if @stage is :closed { "Not reached" } else { "In line" }
+        </h2>
+        <small class="muted">"Fewest hours first, then seniority"</small>
+      </div>
+    }
+    if may_run { <AdmitForm date={@date} line={board.line}/> }
+    if @waiting.is_empty() and @stage is not :closed { <p class="muted">"Nobody is waiting."</p> }
+    <ol class="places waiting">
+      for index, place in @waiting key place.id {
+        <li class.up={place.standing is :up} class.own={place.is_own}>
+          <span class="position">"{index + 1}"</span>
+          <Who place={place}/>
+          if may_run {
+            <SkipButton date={@date} stage={@stage} place={place}/>
+          }
+        </li>
+      }
+    </ol>
+    if not @done.is_empty() { <h2>"Had their turn"</h2> }
+    <ul class="places done">
+      for place in @done {
+        <li class.own={place.is_own}>
+          <Who place={place}/>
+          <Outcome place={place}/>
+          if may_run and place.standing is :skipped {
+            <button
+              class="small"
+              aria-label="Put back {place.name}"
+              on.click={await Server.dispatch.admit(@date, place.id)}
+            >
+              "Put back"
+            </button>
+          }
+        </li>
+      }
+    </ul>
+  </div>
+}
+
+view Who(place: Place) {
+  <div class="who">
+    <strong>
+      {place.name} if place.is_own { " (you)" }
+    </strong>
+    <small>
+      "{locale.number(place.hours)} h · No. {place.seniority}"
+      if not place.certificates.is_empty() { " · {place.certificates.join(", ")}" }
+    </small>
+  </div>
+}
+
+view Outcome(place: Place) {
+  match place.standing {
+    :took(job) => <span class="badge success">{job.title}</span>
+    :passed => <span class="badge">"Passed"</span>
+    :skipped => <span class="badge warning">"Skipped"</span>
+    else => {}
+  }
+}
+
+pub view SkipButton(date: Date, stage: Stage, place: Place) {
+  live verb = if stage is :check_in { "Check out" } else { "Skip" }
+
+  fn skip_member() {
+    detail = "The call goes on without them. You can put them back, but a job that's taken meanwhile stays taken."
+    if stage is :calling
+        and not await dialog.confirm("Skip {place.name}?", detail: detail, accept: "Skip") {
+      return
+    }
+
+    await Server.dispatch.skip(date, place.id)
+  }
+
+  <button class="ghost small" aria-label="{@verb} {place.name}" on.click={await skip_member()}>
+    {@verb}
+  </button>
+}
+
+// For a member who is at the window, or who has come late.
+view AdmitForm(date: Date, line: List<Place>) {
+  live roster = Server.roster.list()
+  var typed = ""
+  live options = @roster.map(
+    it => it.members
+      .filter(member => member.can_sign_in and not line.any(place => place.id == member.id))
+      .map(member => Option {
+        value: member.id,
+        label: "{member.name}, No. {member.card.seniority}",
+      })
+      .filter(option => text_search.contains(option.label, @typed))
+      .sorted_by(option => option.label[..])
+  )
+
+  <form
+    class="row"
+    on.submit={
+      await Server.dispatch.admit(date, form)
+      form.reset()
+    }
+  >
+    <div>
+      <combobox.SearchableSelect
+        name="member_id"
+        aria-label="Member to check in"
+        placeholder="Check someone in…"
+        options={@options}
+        mode={:auto_highlight}
+        no_options="Nobody else on the roster matches."
+        on.search={@typed = value}
+        required
+      />
+    </div>
+    <button>"Add to line"</button>
+  </form>
+}

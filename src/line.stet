@@ -1,0 +1,49 @@
+// The line as the page shows it.
+import server/backend { User }
+import ./access
+import ./account
+import ./call { Call, Entry }
+import ./card { Certificate, Hours }
+import ./job { Job }
+import ./state { State }
+
+// `not_reached` is for someone who was still waiting when the jobs ran out or the call was closed.
+pub type Standing = up | waiting | not_reached | took(Job) | passed | skipped
+
+// `certificates` is empty unless the viewer may see them.
+pub data Place {
+  key id: Text,
+  name: Text,
+  hours: Hours,
+  seniority: Int,
+  certificates: List<Certificate>,
+  standing: Standing,
+  is_own: Bool,
+}
+
+// Gives everyone who has checked in, with the fewest hours first.
+pub fn places(db: State, viewer: User, call: Call) -> List<Place> {
+  turn = call.turn()
+  is_over = call.stage is not :check_in and turn is none
+  call.line.keys().sorted_by(id => call.line[id].rank()).map(id => {
+    entry = call.line[id]
+    Place {
+      id,
+      name: account.name_of(db, id),
+      hours: entry.hours,
+      seniority: entry.seniority,
+      certificates: access.certificates_to_show(viewer, id, entry),
+      standing: if turn == id { :up } else { standing(call, entry, is_over) },
+      is_own: id == viewer.id,
+    }
+  })
+}
+
+fn standing(call: Call, entry: Entry, is_over: Bool) -> Standing {
+  match entry.status {
+    :waiting => if is_over { :not_reached } else { :waiting }
+    :took(job_id) => :took(call.jobs[job_id])
+    :passed => :passed
+    :skipped => :skipped
+  }
+}
