@@ -1,4 +1,4 @@
-import calls { Seen }
+import calls { Edit, Seen }
 import test_tabs { css }
 import server/scenarios { wait }
 import ./account { joined }
@@ -110,5 +110,30 @@ test "nobody is checked in without a card, or if she can't sign in" {
     dispatcher.send(Server.people.set_disabled(id, true))
     expect dispatcher.send(Server.dispatch.admit(monday, id)) fails e
       and e.message.contains("can't sign in")
+  })
+}
+
+test "the line follows a change to a card, and drops whoever is taken off or disabled" {
+  play(() => {
+    dispatcher = open_hall()
+    ann = on_roster(dispatcher, "ann", card(1, 9, ["Crane"]))
+    (bo, cy) = (on_roster(dispatcher, "bo", card(2, 5)), on_roster(dispatcher, "cy", card(3, 7)))
+    dispatcher.send(Server.dispatch.post(monday, job("Labor"), 1))
+    for id in [copy ann.id, copy bo.id, copy cy.id] {
+      dispatcher.send(Server.dispatch.admit(monday, id))
+    }
+
+    _ = dispatcher.send(Server.roster.set_hours(ann.id, Edit<Hours>.of(9, 6)))
+    expect board_for(dispatcher).line.map(place => place.name) == ["bo", "ann", "cy"]
+
+    // From here on, her hours don't move her, but she loses the certificate at once.
+    dispatcher.send(Server.dispatch.start(monday))
+    _ = dispatcher.send(Server.roster.update(ann.id, Edit.of(card(1, 6, ["Crane"]), card(1, 0))))
+    second = copy board_for(dispatcher).line[1]
+    expect second.name == "ann" and second.hours == 6 and second.certificates.is_empty()
+
+    dispatcher.send(Server.people.set_disabled(bo.id, true))
+    dispatcher.send(Server.roster.remove(ann.id, Seen.of(card(1, 0))))
+    expect board_for(dispatcher).line.map(place => place.standing) == [:skipped, :skipped, :up]
   })
 }

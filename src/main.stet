@@ -17,8 +17,8 @@ import ./people
 import ./routes
 import ./state { database }
 
-// Only these two can look inside a saved card: one for its owner, and one for a dispatcher.
-claim never uses private_rows.read_as except [access.own_card, access.any_card]
+// Only these can look inside a saved card: for its owner, for a dispatcher, and to check a change.
+claim never uses private_rows.read_as except [access.own_card, access.any_card, state.State.rules]
 
 fn main() {
   system.private_file_modes()  // so that this machine's other users can't read what it saves

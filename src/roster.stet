@@ -6,6 +6,7 @@ import server/backend { Now, ServerZone, Staff }
 import server/private_rows { Private }
 import ./access
 import ./account
+import ./call { Call }
 import ./card { Card, Hours }
 import ./certificates
 import ./people
@@ -86,6 +87,7 @@ export mutation set_hours(
 export mutation remove(dispatcher: Staff, edit db: State, member_id: Text, seen: Seen<Card>) {
   seen.check_unchanged(saved_card(db, dispatcher, member_id))
   db.cards.remove(member_id)
+  take_out_of_line(edit db, member_id)
 }
 
 fn saved_card(db: State, dispatcher: Staff, member_id: Str) -> Card {
@@ -108,4 +110,19 @@ fn save(edit db: State, member_id: Str, card: Card) {
   }
 
   db.cards.put(member_id, Private(member_id, card))
+  var call = call_waiting_for(db, member_id) else return
+  call.update_card(member_id, card)
+  db.calls.put(call.date, call)
+}
+
+// No job should be held for someone who can no longer take her turn.
+pub fn take_out_of_line(edit db: State, member_id: Str) {
+  var call = call_waiting_for(db, member_id) else return
+  call.take_out(member_id)
+  db.calls.put(call.date, call)
+}
+
+fn call_waiting_for(db: State, member_id: Str) -> Call? {
+  call = try db.open_call()
+  if call.is_waiting(member_id) { call } else { none }
 }

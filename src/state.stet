@@ -109,6 +109,8 @@ pub State is saved_state.Stored {
     })
 
     tx.guard_rule("only a dispatcher runs the call", is_dispatcher or own_business)
+
+    tx.guard_rule("the line agrees with the cards", after.line_agrees_with_cards())
   }
 }
 
@@ -118,4 +120,17 @@ fn every_call_change(before: State, after: State, holds: fn(Call, Call) -> Bool)
     before.calls,
     (date, was, now) => holds(was else Call(date), now else Call(date)),
   )
+}
+
+// Offers go by the line's copy of each card, so that mustn't fall behind the card itself.
+fn State.line_agrees_with_cards(self) -> Bool {
+  call = @open_call() else return true
+  call.line.all((member, entry) => {
+    if entry.status is not :waiting { return true }
+    stored = @cards.get(member) else return false
+    card = stored.read(private_rows.read_as(member)) else return false
+    entry.certificates == card.certificates_on(call.date)
+      and (call.stage is :calling
+        or (entry.hours == card.hours and entry.seniority == card.seniority))
+  })
 }

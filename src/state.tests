@@ -63,3 +63,15 @@ test "a saved call only changes by the rules" {
     == "nobody's place changes once the call has started"
   expect broken_rule("ann", 0, none, Call(monday)) == "only a dispatcher runs the call"
 }
+
+test "the line agrees with the cards" {
+  wrong = each(
+    ("ann", card(1, 0)),
+    ("ann", card(1, 0, ["Crane", "Lashing"])),
+    ("ann", card(1, 9, ["Crane"])),
+    ("bo", card(2, 0)),
+  )
+  var call = Call(monday)
+  call.check_in(wrong.0, wrong.1)
+  expect broken_rule("dee", dispatcher, none, call) == "the line agrees with the cards"
+}
