@@ -27,6 +27,10 @@
 .gang.full { background: var(--muted) }
 .gang-heading { display: flex; flex-wrap: wrap; justify-content: space-between; align-items: center; gap: 0.25rem 0.5rem }
 .gang-buttons { display: flex; margin: auto -0.625rem -0.375rem }
+.offered .gang { border-color: var(--primary) }
+.offered button { margin-top: auto }
+.reason { display: flex; gap: 0.5em; font-size: 0.875em }
+.reason svg { flex: none; margin-top: 0.2em; color: var(--muted-foreground) }
 .takers { font-size: 0.875em }
 .slots { display: flex; justify-content: space-between; align-items: center; gap: 0.75rem; margin-block: 0.25rem }
 .slots span { display: flex; flex-wrap: wrap; gap: 3px }
@@ -41,6 +45,7 @@
 .banner hgroup { flex: 100 1 16rem }
 .banner h2 { font-size: 1.5rem }
 .banner.placed { border-inline-start-color: var(--success) }
+.banner.up { --foreground: var(--on-vest); --muted-foreground: var(--on-vest); --border: #0003; border-color: var(--on-vest); background: var(--vest); color: var(--on-vest); color-scheme: light }
 .banner .large { flex-grow: 1 }
 .large { min-height: 3rem; padding-inline: 2rem; font-size: 1.0625rem }
 .card-summary { display: flex; flex: 1 1 100%; flex-wrap: wrap; gap: 0.25rem 0.75rem; padding-top: 0.75rem; border-top: 1px solid var(--border); color: var(--muted-foreground); font-size: 0.875rem }

@@ -7,6 +7,7 @@ import ./call { Call, Stage }
 import ./card { Card }
 import ./job { Job }
 import ./line { Place }
+import ./offers { Choices }
 import ./state { State }
 
 // The figures that a dispatcher goes by when she closes or discards a call.
@@ -19,16 +20,21 @@ pub fn Progress.new(call: Call) -> Progress {
 }
 
 // Jobs that are just alike, such as six lashers for one ship, are shown as one.
-pub data Gang { key first_id: Int, job: Job, open_ids: List<Int> = [], takers: List<Text> = [] }
+pub data Gang {
+  key first_id: Int,
+  job: Job,
+  open_ids: List<Int> = [],
+  takers: List<Text> = [],
+  missing_certificate: Text? = none,  // Why the viewer can't do this work.
+}
 
-// `has_lapsed` says that the call's day has passed and nobody has closed it. `own_card` is none for
-// a dispatcher who isn't on the roster.
 pub data Board {
   progress: Progress,
-  has_lapsed: Bool,
+  has_lapsed: Bool,  // Its day has passed, and nobody has closed it.
   gangs: List<Gang>,
   line: List<Place>,
-  own_card: Card?,
+  own_card: Card?,           // A dispatcher may have none.
+  choices: Choices? = none,  // These are only for the member who is up.
 }
 
 // What the first screen shows. `next_date` is for a dispatcher who could open a call.
@@ -61,13 +67,26 @@ fn first_free_date(db: State, today: Date) -> Date? {
 }
 
 fn board_of(db: State, viewer: User, call: Call, today: Date) -> Board {
-  Board {
+  var board = Board {
     progress: Progress(call),
     has_lapsed: call.stage is not :closed and call.date < today,
     gangs: gangs_of(db, call),
     line: line.places(db, viewer, call),
     own_card: access.own_card(db, viewer),
   }
+
+  if call.stage is :closed or board.has_lapsed { return board }
+  if board.own_card is some(card) {
+    for edit gang in board.gangs {
+      gang.missing_certificate = offers.missing_certificate(card, call.date, gang.job)
+    }
+
+    if call.turn() == viewer.id {
+      board.choices = offers.choices(call, viewer.id, card, board.gangs)
+    }
+  }
+
+  board
 }
 
 // Gives them in the order that they were posted.

@@ -28,3 +28,25 @@ export mutation check_out(user: User, zone: ServerZone, edit db: State, edit tx:
   call.take_out(tx.user_id)
   db.calls.put(date, call)
 }
+
+// Her screen may be out of date, so the pick is judged again here.
+export mutation pick(
+  user: User,
+  zone: ServerZone,
+  edit db: State,
+  edit tx: Tx,
+  date: Date,
+  job_id: Int,
+) {
+  _ = access.member_card(db, user)
+  var call = access.live_call(db, date, zone, tx.now)
+  call.pick(tx.user_id, job_id)
+  db.calls.put(date, call)
+}
+
+export mutation pass(user: User, zone: ServerZone, edit db: State, edit tx: Tx, date: Date) {
+  _ = access.member_card(db, user)
+  var call = access.live_call(db, date, zone, tx.now)
+  call.pass(tx.user_id)
+  db.calls.put(date, call)
+}

@@ -6,6 +6,7 @@ import ./call_controls { CallControls }
 import ./job_board { JobBoard }
 import ./line_list { LineList }
 import ./own_status { OwnStatus }
+import ./turn_panel { TurnPanel }
 
 pub view CallView(board: Board, is_dispatcher: Bool) {
   live progress = board.progress
@@ -25,7 +26,11 @@ pub view CallView(board: Board, is_dispatcher: Bool) {
   }
   if board.own_card is some(card) { <OwnStatus board={board} card={card}/> }
   <div class="call-columns">
-    <JobBoard board={board} may_run={@may_run}/>
+    if board.choices is some(choices) {
+      <TurnPanel date={@progress.date} choices={choices}/>
+    } else {
+      <JobBoard board={board} may_run={@may_run}/>
+    }
     <LineList board={board} may_run={@may_run}/>
   </div>
 }

@@ -25,6 +25,9 @@ pub view JobBoard(board: Board, may_run: Bool) {
         <li class="gang" class.full={gang.open_ids.is_empty()}>
           <GangHeading gang={gang}/>
           <Slots gang={gang}/>
+          if gang.missing_certificate is some(reason) and not gang.open_ids.is_empty() {
+            <p class="reason"><Icon name={icons.lock}/>{reason}</p>
+          }
           if may_run { <GangButtons date={board.progress.date} gang={gang}/> }
         </li>
       }

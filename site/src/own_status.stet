@@ -14,7 +14,11 @@ pub view OwnStatus(board: Board, card: Card) {
   live ahead = board.line.filter(is_waiting).find_where(place => place.is_own) else 0
   live is_check_in = board.progress.stage is :check_in and not board.has_lapsed
 
-  <div class="banner own-status" class.placed={@standing is some(:took(_))}>
+  <div
+    class="banner own-status"
+    class.up={board.choices is not none}
+    class.placed={@standing is some(:took(_))}
+  >
     <hgroup role="status">
       match @standing {
         none if @is_check_in => {
