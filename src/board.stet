@@ -8,6 +8,7 @@ import ./card { Card }
 import ./job { Job }
 import ./line { Place }
 import ./offers { Choices }
+import ./outlook { Outlook }
 import ./state { State }
 
 // The figures that a dispatcher goes by when she closes or discards a call.
@@ -35,6 +36,7 @@ pub data Board {
   line: List<Place>,
   own_card: Card?,           // A dispatcher may have none.
   choices: Choices? = none,  // These are only for the member who is up.
+  outlook: Outlook? = none,  // This is only for a dispatcher.
 }
 
 // What the first screen shows. `next_date` is for a dispatcher who could open a call.
@@ -76,6 +78,7 @@ fn board_of(db: State, viewer: User, call: Call, today: Date) -> Board {
   }
 
   if call.stage is :closed or board.has_lapsed { return board }
+  if access.is_dispatcher(viewer) { board.outlook = outlook.of(call, board.gangs) }
   if board.own_card is some(card) {
     for edit gang in board.gangs {
       gang.missing_certificate = offers.missing_certificate(card, call.date, gang.job)

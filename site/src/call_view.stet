@@ -3,6 +3,7 @@ import locale
 import ../../src/board { Board }
 import ../../src/call { Stage }
 import ./call_controls { CallControls }
+import ./desk { Figures, UpNow }
 import ./job_board { JobBoard }
 import ./line_list { LineList }
 import ./own_status { OwnStatus }
@@ -25,6 +26,10 @@ pub view CallView(board: Board, is_dispatcher: Bool) {
     </p>
   }
   if board.own_card is some(card) { <OwnStatus board={board} card={card}/> }
+  if board.choices is none {
+    if board.outlook is some(outlook) { <UpNow board={board} outlook={outlook}/> }
+    <Figures progress={@progress} outlook={board.outlook}/>
+  }
   <div class="call-columns">
     if board.choices is some(choices) {
       <TurnPanel date={@progress.date} choices={choices}/>

@@ -1,0 +1,67 @@
+// What the dispatcher watches while a call is open.
+import locale
+import ../../src/board { Board, Progress }
+import ../../src/outlook { Outlook }
+import ./line_list { SkipButton }
+
+pub view UpNow(board: Board, outlook: Outlook) {
+  live progress = board.progress
+
+  if board.line.first_where(place => place.standing is :up) is some(place) {
+    <div class="banner up up-now">
+      <hgroup role="status">
+        <h2>"{place.name} is up"</h2>
+        <p>
+          if outlook.offered.is_empty() {
+            "No job that's left matches their certificates, so they can only pass."
+          } else {
+            "Offered: {outlook.offered.join(", ")}"
+          }
+        </p>
+      </hgroup>
+      <SkipButton date={@progress.date} stage={@progress.stage} place={place}/>
+    </div>
+  } else if @progress.stage is :calling {
+    <div class="banner placed up-now">
+      <hgroup role="status">
+        <h2>
+          if @progress.open == 0 { "Every job is filled" } else { "Everyone has had a turn" }
+        </h2>
+        <p>"Close the call, or keep it open for late jobs and latecomers."</p>
+      </hgroup>
+    </div>
+  }
+}
+
+pub view Figures(progress: Progress, outlook: Outlook?) {
+  <dl class="stats">
+    <div>
+      <dt>"Jobs filled"</dt><dd>"{progress.filled} of {progress.filled + progress.open}"</dd>
+    </div>
+    <div>
+      <dt>
+        if progress.stage is :closed { "Not reached" } else { "Waiting" }
+      </dt>
+      <dd>"{progress.waiting}"</dd>
+    </div>
+    if outlook is some(known) {
+      <div>
+        <dt>"Open jobs they can fill"</dt>
+        <dd class.danger={known.fillable < progress.open}>"{known.fillable} of {progress.open}"</dd>
+      </div>
+    } else {
+      <div>
+        <dt>
+          if progress.stage is :closed { "Unfilled" } else { "Open" }
+        </dt>
+        <dd>"{progress.open}"</dd>
+      </div>
+    }
+  </dl>
+  if outlook is some(known) and not known.shortages.is_empty() {
+    short = known.shortages.map(
+      it => "{it.certificate} ({it.jobs.with_noun("job", "jobs")}, {it.holders} in line)"
+    )
+    <p class="alert warning shortages">"Short of certificates: {locale.list(short)}."</p>
+  }
+}

@@ -1,0 +1,36 @@
+import test_tabs { css }
+import server/scenarios { wait }
+import ./call { job, monday }
+import ./dispatch
+import ./hall { board_for }
+import ./main { play }
+import ./member { started_morning }
+
+test "the dispatcher watches the board fill, and sees what it's short of"
+    with scenarios, test_tabs {
+  play(() => {
+    morning = started_morning()
+    desk = morning.dispatcher.open_tab("/")
+    expect desk.is_visible("ann is up") and desk.is_visible("Offered: Crane operator")
+    expect desk.texts(css(".stats dd")) == ["0 of 3", "3", "3 of 3"]
+    expect desk.count(css(".shortages")) == 0
+    expect board_for(morning.bo.client).outlook is none
+
+    // Ann's lashing certificate has expired, so Cy is the only lasher for three jobs.
+    morning.dispatcher.send(Server.dispatch.post(monday, job("Lasher", "Lashing"), 2))
+    morning.ann.client.send(Server.member.pick(monday, 2))
+    wait(3s)
+    expect desk.is_visible("bo is up") and desk.is_visible("Offered: Labor")
+    expect desk.texts(css(".stats dd")) == ["1 of 5", "2", "2 of 4"]
+    expect desk.is_visible("Short of certificates: Lashing (3 jobs, 1 in line).")
+
+    morning.dispatcher.send(Server.dispatch.skip(monday, morning.cy.id))
+    morning.bo.client.send(Server.member.pick(monday, 1))
+    wait(3s)
+    expect desk.is_visible("Everyone has had a turn")
+    expect desk.texts(css(".stats dd")) == ["2 of 5", "0", "0 of 3"]
+    expect desk.is_visible("Short of certificates: Lashing (3 jobs, 0 in line).")
+    expect desk.texts(css(".slots b")) == ["1 of 1 filled", "1 of 1 filled", "0 of 3 filled"]
+    expect desk.count(css(".slots i")) == 5 and desk.count(css(".slots i.taken")) == 2
+  })
+}
