@@ -34,3 +34,17 @@ test "the dispatcher watches the board fill, and sees what it's short of"
     expect desk.count(css(".slots i")) == 5 and desk.count(css(".slots i.taken")) == 2
   })
 }
+
+test "a skip that's confirmed after she has picked doesn't fall on the next member"
+    with scenarios, test_tabs {
+  play(() => {
+    morning = started_morning()
+    desk = morning.dispatcher.open_tab("/")
+    desk.click(css(".up-now button"))
+    morning.ann.client.send(Server.member.pick(monday, 2))
+    wait(3s)
+    desk.click(css("dialog button", text: "Skip"))
+    expect desk.is_visible("bo is up")
+    expect desk.has_text(css("body"), "That member has already had a turn.")
+  })
+}
