@@ -9,6 +9,8 @@ import ./card { Card, Certificate }
 import ./roles { Role }
 import ./state { State }
 
+const not_on_roster = "You aren't on the roster. Ask the dispatcher to add you."
+
 pub fn is_dispatcher(user: User) -> Bool { user.role >= Role.dispatcher.rank() }
 pub fn is_admin(user: User) -> Bool { user.role >= Role.admin.rank() }
 
@@ -23,8 +25,7 @@ pub fn own_card(db: State, user: User) -> Card? {
 
 // Only someone on the roster takes part in a call.
 pub fn member_card(db: State, user: User) -> Card {
-  own_card(db, user)
-    else fail calls.forbidden("You aren't on the roster. Ask the dispatcher to add you.")
+  own_card(db, user) else fail calls.forbidden(not_on_roster)
 }
 
 // Only the server can make a Staff, and it does that only for a dispatcher.
@@ -50,6 +51,10 @@ pub fn card_to_change(db: State, dispatcher: Staff, member_id: Str) -> Card? {
 
 // Anyone can create an account, so having one isn't enough to see the hall's business.
 pub fn is_let_in(db: State, user: User) -> Bool { is_dispatcher(user) or db.cards.has(user.id) }
+
+pub fn check_let_in(db: State, user: User) {
+  if not is_let_in(db, user) { fail calls.forbidden(not_on_roster) }
+}
 
 // The line shows everyone's hours and seniority, but a member's certificates are her own business.
 pub fn certificates_to_show(viewer: User, member_id: Str, entry: Entry) -> List<Certificate> {

@@ -68,7 +68,7 @@ fn first_free_date(db: State, today: Date) -> Date? {
   date
 }
 
-fn board_of(db: State, viewer: User, call: Call, today: Date) -> Board {
+pub fn board_of(db: State, viewer: User, call: Call, today: Date) -> Board {
   var board = Board {
     progress: Progress(call),
     has_lapsed: call.stage is not :closed and call.date < today,

@@ -24,7 +24,6 @@ pub data Place {
 // Gives everyone who has checked in, with the fewest hours first.
 pub fn places(db: State, viewer: User, call: Call) -> List<Place> {
   turn = call.turn()
-  is_over = call.stage is not :check_in and turn is none
   call.line.keys().sorted_by(id => call.line[id].rank()).map(id => {
     entry = call.line[id]
     Place {
@@ -33,15 +32,18 @@ pub fn places(db: State, viewer: User, call: Call) -> List<Place> {
       hours: entry.hours,
       seniority: entry.seniority,
       certificates: access.certificates_to_show(viewer, id, entry),
-      standing: if turn == id { :up } else { standing(call, entry, is_over) },
+      standing: standing(call, id, entry, turn),
       is_own: id == viewer.id,
     }
   })
 }
 
-fn standing(call: Call, entry: Entry, is_over: Bool) -> Standing {
+// `turn` is the call's, which is passed in so that a whole line only works it out once.
+pub fn standing(call: Call, member: Str, entry: Entry, turn: Text?) -> Standing {
   match entry.status {
-    :waiting => if is_over { :not_reached } else { :waiting }
+    :waiting if turn == member => :up
+    :waiting if turn is none and call.stage is not :check_in => :not_reached
+    :waiting => :waiting
     :took(job_id) => :took(call.jobs[job_id])
     :passed => :passed
     :skipped => :skipped

@@ -7,6 +7,7 @@ import ./roster
 import ./board
 import ./certificates
 import ./dispatch
+import ./history
 import ./member
 import ./people
 import ./reset
@@ -26,6 +27,7 @@ pub fn add(edit router: backend.Router) {
   board.add_routes(edit router)
   certificates.add_routes(edit router)
   dispatch.add_routes(edit router)
+  history.add_routes(edit router)
   member.add_routes(edit router)
   people.add_routes(edit router)
   reset.add_routes(edit router)

@@ -5,6 +5,7 @@ import ./layout { Layout }
 import ./account_screen
 import ./call_screen
 import ./certificates_screen
+import ./history_screens
 import ./people_screen
 import ./reset_screens
 import ./roster_screen

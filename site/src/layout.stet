@@ -31,6 +31,9 @@ pub view Shell(children: view()) in Layout {
       <a class="brand" href="/"><Icon name={icons.anchor}/>"Morning Call"</a>
       <nav>
         <a href="/" aria-current={current("")}><Icon name={icons.megaphone}/>"Call"</a>
+        <a href="/calls" aria-current={current("calls")}>
+          <Icon name={icons.calendar_days}/>"History"
+        </a>
         if @me.is_dispatcher {
           <a href="/roster" aria-current={current("roster")}>
             <Icon name={icons.id_card}/>"Roster"

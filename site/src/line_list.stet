@@ -7,7 +7,7 @@ import widgets/dialog
 import ../../src/board { Board }
 import ../../src/call { Stage }
 import ../../src/dispatch
-import ../../src/line { Place }
+import ../../src/line { Place, Standing }
 import ../../src/roster
 
 pub fn is_waiting(place: Place) -> Bool { place.standing is :up | :waiting | :not_reached }
@@ -44,7 +44,7 @@ pub view LineList(board: Board, may_run: Bool) {
       for place in @done {
         <li class.own={place.is_own}>
           <Who place={place}/>
-          <Outcome place={place}/>
+          <Outcome standing={place.standing}/>
           if may_run and place.standing is :skipped {
             <button
               class="small"
@@ -72,12 +72,13 @@ view Who(place: Place) {
   </div>
 }
 
-view Outcome(place: Place) {
-  match place.standing {
+pub view Outcome(standing: Standing) {
+  match standing {
     :took(job) => <span class="badge success">{job.title}</span>
     :passed => <span class="badge">"Passed"</span>
     :skipped => <span class="badge warning">"Skipped"</span>
-    else => {}
+    :not_reached => <span class="badge">"Not reached"</span>
+    :up | :waiting => <span class="badge primary">"In line"</span>
   }
 }
 

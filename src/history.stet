@@ -1,0 +1,33 @@
+// Every call that the hall has held.
+import fields
+import time { Date }
+import extra/data_table { Query, ServerPage }
+import server/backend { Now, ServerZone, User }
+import ./access
+import ./board { Board, Progress }
+import ./call { Call }
+import ./line { Standing }
+import ./state { State }
+
+// `own` is none if the viewer didn't check in.
+pub data Summary { progress: Progress, checked_in: Int, own: Standing? }
+
+pub Summary is fields.Fields
+
+// Gives the latest first.
+export query list(user: User, db: State, query: Query) -> ServerPage<Summary> {
+  access.check_let_in(db, user)
+  dates = query.page_of(db.calls.all().reversed().keys())
+  rows = dates.rows.map(date => summary(access.saved_call(db, date), user))
+  ServerPage { rows, total: dates.total, query }
+}
+
+fn summary(call: Call, viewer: User) -> Summary {
+  own = call.line.get(viewer.id).map(entry => line.standing(call, viewer.id, entry, call.turn()))
+  Summary { progress: Progress(call), checked_in: call.line.size, own }
+}
+
+export query one(user: User, zone: ServerZone, now: Now, db: State, date: Date) -> Board {
+  access.check_let_in(db, user)
+  board.board_of(db, user, access.saved_call(db, date), zone.to_local(now).date)
+}
