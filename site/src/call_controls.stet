@@ -1,5 +1,6 @@
 // The dispatcher's buttons that move a call from one stage to the next.
 import calls
+import icons { Icon }
 import widgets/dialog
 import ../../src/board { Board, Progress }
 import ../../src/dispatch
@@ -31,6 +32,9 @@ pub view CallControls(board: Board) {
   }
 
   <div class="row">
+    if @progress.stage is not :closed {
+      <a class="button ghost wide-only" href="/wall"><Icon name={icons.monitor}/>"Wall board"</a>
+    }
     if @progress.stage is :check_in {
       <button class="ghost" on.click={await discard()}>"Discard"</button>
     }
