@@ -18,6 +18,12 @@ view CallScreen() at "/" in Shell {
     </div>
   } else if @morning.next_date is some(date) {
     <OpenCallForm date={date} has_past_call={@morning.has_past_call} key={date}/>
+    if not @morning.has_past_call {
+      <p class="muted">
+        "Before the first call, list the hall's " <a href="/certificates">"certificates"</a>
+        " and give each member a card on the " <a href="/roster">"roster"</a> "."
+      </p>
+    }
   } else if @morning.board is none {
     <div class="empty">
       <Icon name={icons.anchor}/>

@@ -85,7 +85,7 @@ view CardFields(edit card: Draft<Card>) {
     />
   </div>
   <fieldset class="ticket-fields">
-    <legend>"Certificates, and the last day that each counts"</legend>
+    <legend>"Certificates, with an expiry date for any that has one"</legend>
     for listed in @certificates else [] {
       <TicketField certificate={listed.name} tickets={edit @card.tickets}/>
     }

@@ -31,13 +31,13 @@ view CertificatesScreen() at "/certificates" in Shell {
       <input
         name="name"
         aria-label="New certificate"
-        placeholder="Crane, Lashing, Forklift…"
+        placeholder="New certificate, such as Crane"
         required
       />
     </div>
     <button class="primary">"Add certificate"</button>
   </form>
-  <data_table.DataTable table={@table} label="Certificates" empty="There are none yet.">
+  <data_table.Table table={@table} label="Certificates" empty="There are none yet.">
     view cell(row, field) {
       if field != "actions" {
         "{@table.cell_text(row, field)}"
@@ -51,5 +51,6 @@ view CertificatesScreen() at "/certificates" in Shell {
         </button>
       }
     }
-  </data_table.DataTable>
+  </data_table.Table>
+  if @table.page_count > 1 { <data_table.Footer table={@table}/> }
 }

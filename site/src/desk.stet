@@ -46,7 +46,7 @@ pub view Figures(progress: Progress, outlook: Outlook?) {
     </div>
     if outlook is some(known) {
       <div>
-        <dt>"Open jobs they can fill"</dt>
+        <dt>"Still fillable"</dt>
         <dd class.danger={known.fillable < progress.open}>"{known.fillable} of {progress.open}"</dd>
       </div>
     } else {

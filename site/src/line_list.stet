@@ -23,7 +23,7 @@ pub view LineList(board: Board, may_run: Bool) {
         <h2>
           if @stage is :closed { "Not reached" } else { "In line" }
         </h2>
-        <small class="muted">"Fewest hours first, then seniority"</small>
+        <small class="muted">"By hours, then seniority"</small>
       </div>
     }
     if may_run { <AdmitForm date={@date} line={board.line}/> }

@@ -3,7 +3,7 @@ import ../../src/dispatch
 import ./layout { Field }
 
 pub view OpenCallForm(date: Date, has_past_call: Bool) {
-  <form class="card open-call" on.submit={await Server.dispatch.open(form)}>
+  <form class="card form-bar" on.submit={await Server.dispatch.open(form)}>
     <hgroup>
       <h2>"Open the next call"</h2>
       <p>"Members can check in while you post the jobs."</p>

@@ -33,7 +33,9 @@ view WallScreen() at "/wall" in Layout {
         }
       </ul>
     } else {
-      <p class="quiet">if @morning.is_let_in { "No call is open" } else { "You aren't on the roster yet" }</p>
+      <p class="quiet">
+        if @morning.is_let_in { "No call is open" } else { "You aren't on the roster yet" }
+      </p>
     }
   </main>
 }
