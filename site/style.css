@@ -59,6 +59,7 @@
   background: var(--card);
   overflow-wrap: anywhere;
 }
+.own-status { scroll-margin-top: 6rem }
 .banner hgroup { flex: 100 1 16rem }
 .banner h2 { font-size: 1.5rem }
 .banner .large { flex-grow: 1 }

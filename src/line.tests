@@ -46,10 +46,12 @@ test "a dispatcher starts the call, skips someone, puts her back and closes it" 
     (ann, bo) = (on_roster(dispatcher, "ann", card(1, 0)), on_roster(dispatcher, "bo", card(2, 5)))
     desk = dispatcher.open_tab("/")
     desk.click("Start the call")
+    desk.click("Start it")
     expect desk.has_text(css("body"), "Post a job before you start the call.")
     dispatcher.send(Server.dispatch.post(monday, job("Labor"), 3))
     for docker in [copy ann, bo] { docker.client.send(Server.member.check_in(monday)) }
     desk.click("Start the call")
+    desk.click("Start it")
     expect desk.texts(css(".up strong")) == ["ann"]
 
     desk.click(css(".waiting button[aria-label='Skip ann']"))

@@ -42,6 +42,7 @@ test "each member in turn sees her options and the reasons, and the board fills"
       "Your Lashing certificate has expired.",
     ]
 
+    expect bo.is_visible("1 member is ahead of you. ann is choosing now.")
     expect bo.is_visible("You're next") and bo.count(css(".gang button")) == 0
     expect bo.texts(css(".reason"))
       == ["You don't hold the Crane certificate.", "You don't hold the Lashing certificate."]

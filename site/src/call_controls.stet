@@ -21,6 +21,13 @@ pub view CallControls(board: Board) {
     }
   }
 
+  fn start() {
+    detail = "Check-in ends, and everyone's place in line is fixed. You can still add latecomers and jobs."
+    if await dialog.confirm("Start the call?", detail: detail, accept: "Start it") {
+      await Server.dispatch.start(@progress.date)
+    }
+  }
+
   fn close() {
     if await dialog.confirm(
       "Close the call?",
@@ -39,7 +46,7 @@ pub view CallControls(board: Board) {
       <button class="ghost" on.click={await discard()}>"Discard"</button>
     }
     if @progress.stage is :check_in and not board.has_lapsed {
-      <button class="primary" on.click={await Server.dispatch.start(@progress.date)}>
+      <button class="primary" on.click={await start()}>
         "Start the call"
       </button>
     } else if @progress.stage is not :closed {

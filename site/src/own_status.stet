@@ -12,9 +12,18 @@ pub view OwnStatus(board: Board, card: Card) {
   live date = board.progress.date
   live standing = board.line.first_where(place => place.is_own)?.standing
   live ahead = board.line.filter(is_waiting).find_where(place => place.is_own) else 0
+  live up = board.line.first_where(place => place.standing is :up)?.name
   live is_check_in = board.progress.stage is :check_in and not board.has_lapsed
 
+  // She may be far down the page, looking at the line.
+  task show_turn {
+    run while @standing is some(:up)
+
+    Window.scroll_into_view("own-status")
+  }
+
   <div
+    id="own-status"
     class="banner own-status"
     class.up={board.choices is not none}
     class.placed={@standing is some(:took(_))}
@@ -44,6 +53,7 @@ pub view OwnStatus(board: Board, card: Card) {
           </h2>
           <p>
             {people_ahead(@ahead)} if @is_check_in { " That can change as others check in." }
+            if @up is some(name) { " {name} is choosing now." }
           </p>
         }
         some(:took(job)) => {
