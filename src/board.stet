@@ -73,7 +73,7 @@ pub fn board_of(db: State, viewer: User, call: Call, today: Date) -> Board {
     progress: Progress(call),
     has_lapsed: call.stage is not :closed and call.date < today,
     gangs: gangs_of(db, call),
-    line: line.places(db, viewer, call),
+    line: line.places(db, viewer, call, today),
     own_card: access.own_card(db, viewer),
   }
 

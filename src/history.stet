@@ -15,15 +15,22 @@ pub data Summary { progress: Progress, checked_in: Int, own: Standing? }
 pub Summary is fields.Fields
 
 // Gives the latest first.
-export query list(user: User, db: State, query: Query) -> ServerPage<Summary> {
+export query list(
+  user: User,
+  zone: ServerZone,
+  now: Now,
+  db: State,
+  query: Query,
+) -> ServerPage<Summary> {
   access.check_let_in(db, user)
   dates = query.page_of(db.calls.all().reversed().keys())
-  rows = dates.rows.map(date => summary(access.saved_call(db, date), user))
+  rows = dates.rows.map(date => summary(access.saved_call(db, date), user, zone.to_local(now).date))
   ServerPage { rows, total: dates.total, query }
 }
 
-fn summary(call: Call, viewer: User) -> Summary {
-  own = call.line.get(viewer.id).map(entry => line.standing(call, viewer.id, entry, call.turn()))
+fn summary(call: Call, viewer: User, today: Date) -> Summary {
+  own = call.line.get(viewer.id)
+    .map(entry => line.standing(call, viewer.id, entry, line.turn_on(call, today)))
   Summary { progress: Progress(call), checked_in: call.line.size, own }
 }
 

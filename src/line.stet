@@ -1,4 +1,5 @@
 // The line as the page shows it.
+import time { Date }
 import server/backend { User }
 import ./access
 import ./account
@@ -22,8 +23,8 @@ pub data Place {
 }
 
 // Gives everyone who has checked in, with the fewest hours first.
-pub fn places(db: State, viewer: User, call: Call) -> List<Place> {
-  turn = call.turn()
+pub fn places(db: State, viewer: User, call: Call, today: Date) -> List<Place> {
+  turn = turn_on(call, today)
   call.line.keys().sorted_by(id => call.line[id].rank()).map(id => {
     entry = call.line[id]
     Place {
@@ -36,6 +37,11 @@ pub fn places(db: State, viewer: User, call: Call) -> List<Place> {
       is_own: id == viewer.id,
     }
   })
+}
+
+// Nobody is up in a call whose day has passed.
+pub fn turn_on(call: Call, today: Date) -> Text? {
+  if call.date < today { none } else { call.turn() }
 }
 
 // `turn` is the call's, which is passed in so that a whole line only works it out once.

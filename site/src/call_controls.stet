@@ -22,7 +22,8 @@ pub view CallControls(board: Board) {
   }
 
   fn start() {
-    detail = "Check-in ends, and everyone's place in line is fixed. You can still add latecomers and jobs."
+    detail =
+      "Check-in ends, and everyone's place in line is fixed. You can still add latecomers and jobs."
     if await dialog.confirm("Start the call?", detail: detail, accept: "Start it") {
       await Server.dispatch.start(@progress.date)
     }
@@ -46,9 +47,7 @@ pub view CallControls(board: Board) {
       <button class="ghost" on.click={await discard()}>"Discard"</button>
     }
     if @progress.stage is :check_in and not board.has_lapsed {
-      <button class="primary" on.click={await start()}>
-        "Start the call"
-      </button>
+      <button class="primary" on.click={await start()}>"Start the call"</button>
     } else if @progress.stage is not :closed {
       is_done = @progress.open == 0 or @progress.waiting == 0 or board.has_lapsed
       <button class.primary={is_done} on.click={await close()}>"Close the call"</button>

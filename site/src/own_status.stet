@@ -13,6 +13,7 @@ pub view OwnStatus(board: Board, card: Card) {
   live standing = board.line.first_where(place => place.is_own)?.standing
   live ahead = board.line.filter(is_waiting).find_where(place => place.is_own) else 0
   live up = board.line.first_where(place => place.standing is :up)?.name
+  live is_calling = board.progress.stage is :calling and not board.has_lapsed
   live is_check_in = board.progress.stage is :check_in and not board.has_lapsed
 
   // She may be far down the page, looking at the line.
@@ -36,7 +37,7 @@ pub view OwnStatus(board: Board, card: Card) {
         }
         none => {
           <h2>"You aren't in this call"</h2>
-          if board.progress.stage is :calling {
+          if @is_calling {
             <p>"It has started. Ask the dispatcher to put you in line."</p>
           }
         }
@@ -62,14 +63,14 @@ pub view OwnStatus(board: Board, card: Card) {
         }
         some(:not_reached) => {
           <h2>"The call didn't reach you"</h2>
-          if board.progress.stage is :calling {
+          if @is_calling {
             <p>"Every job is taken. You keep your place in case more are posted."</p>
           }
         }
         some(:passed) => <h2>"You passed"</h2>
         some(:skipped) => {
           <h2>"You were skipped"</h2>
-          if board.progress.stage is :calling {
+          if @is_calling {
             <p>"If you're still here, ask the dispatcher to put you back."</p>
           }
         }

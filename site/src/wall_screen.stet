@@ -48,7 +48,7 @@ view Calling(board: Board) {
       if board.line.first_where(place => place.standing is :up) is some(place) {
         <small>"Now up"</small>
         <strong>{place.name}</strong>
-      } else if board.progress.stage is :check_in {
+      } else if board.progress.stage is :check_in and not board.has_lapsed {
         <small>"{board.line.size} in line"</small>
         <strong>"Check in now"</strong>
       } else {

@@ -1,0 +1,185 @@
+// What happens between people, and when the network, the server or the calendar gets in the way.
+import calls { Edit, Seen }
+import tasks
+import test_tabs { css }
+import server/scenarios { kill, start, wait }
+import ./account { signed_in }
+import ./call { card, job, monday }
+import ./dispatch
+import ./hall { board_for, on_roster, open_hall }
+import ./main { play }
+import ./member { Morning, started_morning }
+import ./roster
+
+with scenarios
+
+test "when everyone grabs at every job at once, each job and each member gets one at most" {
+  set_time_limit(5m)
+  play(() => {
+    simulate(only: [], () => {
+      Morning { dispatcher, ann, bo, cy } = started_morning()
+      dockers = [ann.client, bo.client, cy.client]
+      var successes = 0
+      for _ in 0..3 {
+        replies =
+          tasks.map_index(9, i => dockers[i / 3].post_call(Server.member.pick(monday, i % 3 + 1)))
+        successes += replies.count(reply => reply.status() < 300)
+        expect replies.all(reply => reply.status() < 500)
+      }
+
+      expect successes == 3
+      expect board_for(dispatcher).gangs.map(gang => gang.takers.join(",")) == ["bo", "ann", "cy"]
+    })
+  })
+}
+
+test "of a pick and a skip at the same moment, just one counts" {
+  set_time_limit(5m)
+  play(() => {
+    simulate(only: [], () => {
+      Morning { dispatcher, ann, .. } = started_morning()
+      replies = tasks.map_index(2, i => {
+        if i == 0 {
+          ann.client.post_call(Server.member.pick(monday, 2))
+        } else {
+          dispatcher.post_call(Server.dispatch.skip(monday, ann.id))
+        }
+      })
+
+      (was_picked, was_skipped) = (replies[0].status() < 300, replies[1].status() < 300)
+      line = board_for(dispatcher).line
+      expect was_picked != was_skipped and was_skipped == (line[0].standing is :skipped)
+      expect line[1].standing is :up
+    })
+  })
+}
+
+test "a pick that was offered is refused if the other crane operator has since left"
+    with test_tabs {
+  play(() => {
+    Morning { dispatcher, ann, .. } = started_morning()
+    di = on_roster(dispatcher, "di", card(4, 40, ["Crane"]))
+    dispatcher.send(Server.dispatch.admit(monday, di.id))
+    tab = ann.client.open_tab("/")
+    expect tab.texts(css(".offered h3")) == ["Labor", "Crane operator"]
+
+    // Her page would drop the offer as soon as Di left, so the skip overtakes a slow request.
+    tab.click(css(".offered li:first-child button"))
+    tab.set_network(:late_request(2s))
+    tab.click("Take it")
+    dispatcher.send(Server.dispatch.skip(monday, di.id))
+    wait(8s)
+    expect tab.has_text(
+      css("body"),
+      "If you took that job, one fewer could be filled. Choose another.",
+    )
+    expect tab.texts(css(".offered h3")) == ["Crane operator"]
+  })
+}
+
+test "a certificate that's taken away during her turn no longer gets her the job" {
+  play(() => {
+    Morning { dispatcher, ann, .. } = started_morning()
+    held = board_for(ann.client).own_card else never
+    _ = dispatcher.send(Server.roster.update(ann.id, Edit.of(held, card(9, 0))))
+    expect ann.client.send(Server.member.pick(monday, 2)) fails e
+      and e.message.contains("don't hold")
+    ann.client.send(Server.member.pick(monday, 1))
+  })
+}
+
+test "a pick is made once, and she is told of it, whatever the network does" with test_tabs {
+  play(() => {
+    Morning { dispatcher, ann, .. } = started_morning()
+    tab = ann.client.open_tab("/")
+    tab.click(css(".offered button"))
+    tab.set_network(each(:lost_request(1), :lost_reply(1), :repeat(5s)))
+    tab.click("Take it")
+    wait(45s)
+    expect tab.is_visible("Your job: Crane operator") and not tab.has_text(css("body"), "already")
+    expect board_for(dispatcher).progress.filled == 1
+  })
+}
+
+test "jobs are posted once even if the reply is lost" with test_tabs {
+  play(() => {
+    dispatcher = open_hall()
+    tab = dispatcher.open_tab("/")
+    tab.click("Post jobs")
+    tab.type("Job", "Labor")
+    tab.type("How many", "4")
+    tab.set_network(:lost_reply(1))
+    tab.click("Post")
+    wait(45s)
+    expect board_for(dispatcher).progress.open == 4
+  })
+}
+
+test "the call goes on from the same turn after the server is killed" {
+  play(() => {
+    Morning { dispatcher, ann, bo, .. } = started_morning()
+    ann.client.send(Server.member.pick(monday, 2))
+    before = board_for(dispatcher)
+    kill()
+    start([])
+    expect board_for(dispatcher) == before
+    bo.client.send(Server.member.pick(monday, 1))
+  })
+}
+
+test "a call isn't closed from a screen that doesn't show a latecomer" {
+  play(() => {
+    dispatcher = started_morning().dispatcher
+    seen = Seen.of(board_for(dispatcher).progress)
+    dispatcher.send(Server.dispatch.admit(monday, on_roster(dispatcher, "di", card(4, 0)).id))
+    expect dispatcher.send(Server.dispatch.close(seen)) fails e and e.code == "changed_elsewhere"
+  })
+}
+
+test "nothing changes a closed call" {
+  play(() => {
+    Morning { dispatcher, ann, .. } = started_morning()
+    dispatcher.send(Server.dispatch.close(Seen.of(board_for(dispatcher).progress)))
+    replies = [
+      ann.client.post_call(Server.member.pick(monday, 2)),
+      ann.client.post_call(Server.member.pass(monday)),
+      ann.client.post_call(Server.member.check_in(monday)),
+      ann.client.post_call(Server.member.check_out(monday)),
+      dispatcher.post_call(Server.dispatch.post(monday, job("Labor"), 1)),
+      dispatcher.post_call(Server.dispatch.withdraw(monday, [1])),
+      dispatcher.post_call(Server.dispatch.admit(monday, ann.id)),
+      dispatcher.post_call(Server.dispatch.skip(monday, ann.id)),
+      dispatcher.post_call(Server.dispatch.start(monday)),
+    ]
+
+    for reply in replies { expect reply.contains("This call has been closed.") }
+  })
+}
+
+test "a call that's left open overnight can only be closed" with test_tabs {
+  play(() => {
+    _ = started_morning()
+    wait(15h)
+    (ann, dispatcher) = (signed_in("ann"), signed_in("admin"))
+    expect ann.send(Server.member.pick(monday, 2)) fails e
+      and e.message == "This call's day has passed."
+    phone = ann.open_tab("/", browser: "phone")
+    expect phone.is_visible("The call didn't reach you") and phone.count(css("main button")) == 0
+
+    desk = dispatcher.open_tab("/")
+    expect desk.texts(css("main button")) == ["Close the call"]
+    desk.click("Close the call")
+    desk.click("Close it")
+    expect desk.value("Date") == "2027-03-02" and not desk.is_visible("Closed")
+  })
+}
+
+test "the day ends at the hall's midnight" {
+  play(() => {
+    ann = started_morning().ann.client
+    kill()
+    start(["TZ=PST8"])
+    wait(15h)
+    ann.send(Server.member.pick(monday, 2))
+  })
+}
