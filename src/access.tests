@@ -1,15 +1,22 @@
+import calls { Edit }
 import server/access_test { Customer }
-import server/scenarios { anonymous }
+import server/scenarios { TestClient, anonymous }
 import server/two_worlds
 import ./account { joined, signed_in }
+import ./call { card, job, monday }
+import ./card as cards { Seniority }
+import ./hall { on_roster, open_hall }
 import ./main { play }
-import ./people { invited }
+import ./people { id_of, invited }
+import ./dispatch
+import ./roster
+import ./member
 
 // This fails if a user can see or change what's another's, or use what's only for staff. It finds
 // each export by itself. Whatever the hall is meant to share is listed here.
 test "each route keeps users apart" with scenarios {
   set_time_limit(5m)
-  access_test.run(play, set_up_users, [
+  access_test.run(play_with_open_call, set_up_users, [
     :shared("/_calls/account/join"),
     :shared("/_calls/reset/*"),
     :shared("/_calls/board/*"),
@@ -18,9 +25,9 @@ test "each route keeps users apart" with scenarios {
   ])
 }
 
-// The test above lets a `:shared` route send anything. This one plays a scene twice, changing only
-// a secret, and fails if any route then sends an outsider something different.
-test "only staff can tell what a member's email address is" with scenarios {
+// The first test lets a `:shared` route send anything. Each of the next plays a scene twice,
+// changing only a secret, and fails if any route then sends an outsider something different.
+test "only a dispatcher can tell what a member's email address is" with scenarios {
   set_time_limit(5m)
   two_worlds.run(play, worlds => {
     (admin, (bo, _)) = (signed_in("admin"), invited("bo"))
@@ -30,7 +37,56 @@ test "only staff can tell what a member's email address is" with scenarios {
       () => admin.post_call(Server.people.invite("Ann", "ann@example.com", :member)),
       () => admin.post_call(Server.people.invite("Ann", "amy@example.com", :member)),
     )
+
+    try_the_call([copy bo, anonymous()])
   })
+}
+
+// Her picks, and what the member who is up is offered, do depend on them. So this is at check-in.
+test "a member can't tell which certificates another in line holds" with scenarios {
+  set_time_limit(5m)
+  two_worlds.run(play, worlds => {
+    admin = open_hall()
+    (ann, bo) = (on_roster(admin, "ann", card(1, 0)), on_roster(admin, "bo", card(2, 0)))
+    admin.send(Server.dispatch.post(monday, job("Crane operator", "Crane"), 1))
+    for id in [copy ann.id, copy bo.id] { admin.send(Server.dispatch.admit(monday, id)) }
+    _ = worlds.secretly_either(
+      owner: admin,
+      outsiders: [copy bo.client],
+      () => admin.post_call(
+        Server.roster.update(ann.id, Edit.of(card(1, 0), card(1, 0, ["Crane"])))
+      ),
+      () => admin.post_call(
+        Server.roster.update(ann.id, Edit.of(card(1, 0), card(1, 0, ["Lashing"])))
+      ),
+    )
+
+    try_the_call([bo.client])
+  })
+}
+
+test "someone who isn't on the roster can't tell that there's a call" with scenarios {
+  set_time_limit(5m)
+  two_worlds.run(play, worlds => {
+    (admin, stranger) = (signed_in("admin"), joined("mal"))
+    _ = worlds.secretly(
+      owner: admin,
+      outsiders: [copy stranger, anonymous()],
+      () => admin.post_call(Server.dispatch.open(monday, false)),
+    )
+
+    try_the_call([stranger, anonymous()])
+  })
+}
+
+// two_worlds can't make up the arguments for these by itself.
+fn try_the_call(outsiders: [TestClient]) {
+  for outsider in outsiders {
+    expect outsider.send(Server.dispatch.post(monday, job("Labor"), 1)) fails _
+    expect outsider.send(Server.dispatch.start(monday)) fails _
+    expect outsider.send(Server.member.pick(monday, 1)) fails _
+    expect outsider.send(Server.member.pass(monday)) fails _
+  }
 }
 
 // List what a lower role may use after `except`, so that a route that's added later is refused too.
@@ -46,6 +102,7 @@ fn set_up_users(name: Str) -> Customer {
   expect signed_out.post("/_calls/sign_out", "").status() == 204
   ((clerk, _), (leaver, leaver_id)) =
     (invited("clerk-{name}", :dispatcher), invited("left-{name}", :dispatcher))
+  join_the_call(admin, user, name)
   Customer {
     people: [user],
     staff: [copy admin, copy clerk],  // They may see every user's data.
@@ -55,4 +112,18 @@ fn set_up_users(name: Str) -> Customer {
     refused: [(signed_out, "/_calls/account/me"), (clerk, only_for_admins)],
     leavers: [(leaver, admin.new_call(Server.people.set_disabled(leaver_id, true)))],
   }
+}
+
+fn play_with_open_call(scene: fn()) {
+  play(() => {
+    _ = open_hall()
+    scene()
+  })
+}
+
+fn join_the_call(admin: TestClient, user: TestClient, name: Str) {
+  seniority = Seniority(admin.send(Server.roster.list()).members.size + 1)
+  admin.send(Server.roster.add(id_of(admin, name), card(seniority, 8, ["Crane"])))
+  admin.send(Server.dispatch.post(monday, job("Crane operator", "Crane"), 1))
+  user.send(Server.member.check_in(monday))
 }

@@ -1,0 +1,111 @@
+// Four members and a dispatcher do things in any order, whether or not they make sense.
+import calls { Edit }
+import server/scenarios { Reply, TestClient }
+import ./board { Board }
+import ./call { card, job, monday }
+import ./card as cards { Card, Certificate, Hours, Seniority }
+import ./dispatch
+import ./hall { board_for, Docker, on_roster, open_hall }
+import ./main { play }
+import ./member
+import ./roster
+
+type Trade = crane | lashing | general
+
+type Act =
+  | check_in
+  | check_out
+  | pick
+  | pass
+  | take_offer
+  | admit
+  | skip
+  | post
+  | withdraw
+  | change_card
+  | start
+
+data Step { act: Act, who: u8, number: u8, trade: Trade }
+
+table certificate(trade: Trade) -> Certificate? {
+  :crane   => "Crane"
+  :lashing => "Lashing"
+  :general => none
+}
+
+fn card_for(who: Int, hours: u8, trade: Trade) -> Card {
+  card(Seniority(who + 1), Hours.units(hours % 3), [certificate(trade)].filter_map(it => copy it))
+}
+
+test "no order of events gets a 500, refuses an offer or gives a job wrongly" (
+  trades: [Trade; 4],
+  steps: [Step; 24],
+) with scenarios {
+  set_time_limit(5m)
+  play(() => {
+    dispatcher = open_hall()
+    dockers =
+      List.filled_by(4, who => on_roster(dispatcher, "docker{who}", card_for(who, 0, trades[who])))
+    for trade in Trade.all {
+      dispatcher.send(Server.dispatch.post(monday, job("Work", certificate(trade)), 1))
+    }
+
+    for docker in dockers[..3] { docker.client.send(Server.member.check_in(monday)) }
+    for at, step in steps {
+      if at == 6 { _ = dispatcher.post_call(Server.dispatch.start(monday)) }
+      before = board_for(dispatcher)
+      expect perform(step, dispatcher, dockers).status() < 500
+      check_any_pick(before, board_for(dispatcher))
+    }
+  })
+}
+
+fn perform(step: Step, dispatcher: TestClient, dockers: [Docker]) -> Reply {
+  (who, job_id) = (Int(step.who % 4), Int(step.number % 6))
+  Docker { client, id } = dockers[who]
+  match step.act {
+    :check_in => client.post_call(Server.member.check_in(monday))
+    :check_out => client.post_call(Server.member.check_out(monday))
+    :pick => client.post_call(Server.member.pick(monday, job_id))
+    :pass => client.post_call(Server.member.pass(monday))
+    :take_offer =>
+      take_offer(dockers, step.number) else client.post_call(Server.member.pass(monday))
+    :admit => dispatcher.post_call(Server.dispatch.admit(monday, id))
+    :skip => dispatcher.post_call(Server.dispatch.skip(monday, id))
+    :post =>
+      dispatcher.post_call(Server.dispatch.post(monday, job("Work", certificate(step.trade)), 1))
+    :withdraw => dispatcher.post_call(Server.dispatch.withdraw(monday, [job_id]))
+    :change_card => {
+      saved = board_for(client).own_card else never
+      dispatcher.post_call(
+        Server.roster.update(id, Edit.of(saved, card_for(who, step.number, step.trade)))
+      )
+    }
+    :start => dispatcher.post_call(Server.dispatch.start(monday))
+  }
+}
+
+// Whoever is up takes one of the jobs that her screen offers, which has to work.
+fn take_offer(dockers: [Docker], number: u8) -> Reply? {
+  for docker in dockers {
+    offered = (board_for(docker.client).choices else continue).offered
+    if offered.is_empty() { return none }
+    reply = docker.client.post_call(
+      Server.member.pick(monday, offered[number % offered.size].open_ids[0])
+    )
+    expect reply.status() < 300
+    return reply
+  }
+
+  none
+}
+
+fn check_any_pick(before: Board, after: Board) {
+  if after.progress.filled == before.progress.filled { return }
+  picker = before.line.first_where(place => place.standing is :up) else panic("nobody was up")
+  some(:took(taken)) = after.line.first_where(place => place.id == picker.id)?.standing
+    else panic("someone else got it")
+  expect taken.needs.map(name => picker.certificates.has(name)) else true
+  expect after.progress.filled == before.progress.filled + 1
+  expect after.outlook.map(it => it.fillable + 1) == before.outlook?.fillable
+}
