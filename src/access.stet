@@ -2,7 +2,7 @@
 // test the user themselves. An export that takes `Staff` is already only for dispatchers.
 import calls
 import time { Date }
-import server/backend { ServerZone, Staff, User }
+import server/backend { ServerZone, Staff, Tx, User }
 import server/private_rows
 import ./call { Call, Entry }
 import ./card { Card, Certificate }
@@ -35,11 +35,11 @@ pub fn any_card(db: State, _dispatcher: Staff, member_id: Str) -> Card? {
 }
 
 // A dispatcher who also works could otherwise put herself at the front of the line.
-pub fn may_change_card(dispatcher: Staff, member_id: Str) -> Bool { dispatcher.id != member_id }
+pub fn may_change_card(dispatcher_id: Str, member_id: Str) -> Bool { dispatcher_id != member_id }
 
 // Returns the member's card, or none if she has yet to get one.
-pub fn card_to_change(db: State, dispatcher: Staff, member_id: Str) -> Card? {
-  if not may_change_card(dispatcher, member_id) {
+pub fn card_to_change(db: State, dispatcher: Staff, tx: Tx, member_id: Str) -> Card? {
+  if not may_change_card(tx.user_id, member_id) {
     fail calls.forbidden("You can't change your own card. Ask another dispatcher.")
   }
 

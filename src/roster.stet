@@ -2,7 +2,7 @@
 import calls { Edit, Seen }
 import fields
 import time { Date }
-import server/backend { Now, ServerZone, Staff }
+import server/backend { Now, ServerZone, Staff, Tx }
 import server/private_rows { Private }
 import ./access
 import ./account
@@ -35,7 +35,7 @@ export query list(dispatcher: Staff, zone: ServerZone, now: Now) -> Roster {
   var roster = Roster { today: zone.to_local(now).date }
   for person in database.members().list().items {
     (id, name) = (person.id, account.name_of(db, person.id))
-    may_change = access.may_change_card(dispatcher, id)
+    may_change = access.may_change_card(dispatcher.id, id)
     if access.any_card(db, dispatcher, id) is some(card) {
       can_sign_in = people.can_sign_in(person)
       names = card.tickets.map(ticket => ticket.certificate).join(", ")
@@ -50,8 +50,8 @@ export query list(dispatcher: Staff, zone: ServerZone, now: Now) -> Roster {
 }
 
 // allow(mass-assignment): a dispatcher sets the whole card.
-export mutation add(dispatcher: Staff, edit db: State, member_id: Text, card: Card) {
-  if access.card_to_change(db, dispatcher, member_id) is not none {
+export mutation add(dispatcher: Staff, edit db: State, edit tx: Tx, member_id: Text, card: Card) {
+  if access.card_to_change(db, dispatcher, tx, member_id) is not none {
     fail calls.invalid("{account.name_of(db, member_id)} is already on the roster.")
   }
 
@@ -62,10 +62,11 @@ export mutation add(dispatcher: Staff, edit db: State, member_id: Text, card: Ca
 export mutation update(
   dispatcher: Staff,
   edit db: State,
+  edit tx: Tx,
   member_id: Text,
   change: Edit<Card>,
 ) -> Card {
-  card = change.over(saved_card(db, dispatcher, member_id))
+  card = change.over(saved_card(db, dispatcher, tx, member_id))
   save(edit db, member_id, card)
   card
 }
@@ -74,24 +75,31 @@ export mutation update(
 export mutation set_hours(
   dispatcher: Staff,
   edit db: State,
+  edit tx: Tx,
   member_id: Text,
   change: Edit<Hours>,
 ) -> Hours {
-  var card = saved_card(db, dispatcher, member_id)
+  var card = saved_card(db, dispatcher, tx, member_id)
   card.hours = change.over(card.hours)
   save(edit db, member_id, card)
   card.hours
 }
 
 // allow(mass-assignment): the card that was seen is only compared.
-export mutation remove(dispatcher: Staff, edit db: State, member_id: Text, seen: Seen<Card>) {
-  seen.check_unchanged(saved_card(db, dispatcher, member_id))
+export mutation remove(
+  dispatcher: Staff,
+  edit db: State,
+  edit tx: Tx,
+  member_id: Text,
+  seen: Seen<Card>,
+) {
+  seen.check_unchanged(saved_card(db, dispatcher, tx, member_id))
   db.cards.remove(member_id)
   take_out_of_line(edit db, member_id)
 }
 
-fn saved_card(db: State, dispatcher: Staff, member_id: Str) -> Card {
-  access.card_to_change(db, dispatcher, member_id)
+fn saved_card(db: State, dispatcher: Staff, tx: Tx, member_id: Str) -> Card {
+  access.card_to_change(db, dispatcher, tx, member_id)
     else fail calls.not_found("{account.name_of(db, member_id)} isn't on the roster.")
 }
 
@@ -110,19 +118,18 @@ fn save(edit db: State, member_id: Str, card: Card) {
   }
 
   db.cards.put(member_id, Private(member_id, card))
-  var call = call_waiting_for(db, member_id) else return
-  call.update_card(member_id, card)
-  db.calls.put(call.date, call)
+  edit_if_waiting(edit db, member_id, call => call.update_card(member_id, card))
 }
 
 // No job should be held for someone who can no longer take her turn.
 pub fn take_out_of_line(edit db: State, member_id: Str) {
-  var call = call_waiting_for(db, member_id) else return
-  call.take_out(member_id)
-  db.calls.put(call.date, call)
+  edit_if_waiting(edit db, member_id, call => call.take_out(member_id))
 }
 
-fn call_waiting_for(db: State, member_id: Str) -> Call? {
-  call = try db.open_call()
-  if call.is_waiting(member_id) { call } else { none }
+fn edit_if_waiting(edit db: State, member_id: Str, change: fn(edit Call) fails calls.CallError) {
+  date = db.open_date() else return
+  var call = access.saved_call(db, date)
+  if not call.is_waiting(member_id) { return }
+  change(edit call)
+  db.calls.put(date, call)
 }

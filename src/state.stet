@@ -47,7 +47,8 @@ pub CallIndexes is store.Indexes<Date, Call> {
   }
 }
 
-pub fn State.open_call(self) -> Call? { (try @calls.find(it => it.open, true)).1 }
+pub fn State.open_date(self) -> Date? { (try @calls.find(it => it.open, true)).0 }
+pub fn State.open_call(self) -> Call? { @calls.get(try @open_date()) }
 
 pub fn State.latest_call(self) -> Call? { @calls.all().reversed().limit(1).values().pop() }
 
@@ -68,7 +69,7 @@ pub State is saved_state.Stored {
   staff_role = Role.dispatcher.rank()  // The lowest rank for an export that takes `Staff`.
 
   // This runs after every change, whichever mutation, job or sign-up made it. If a rule is broken,
-  // nothing is saved.
+  // nothing is saved. `stet prove` also shows that no mutation breaks one that uses `keeps_rule`.
   fn rules(before: State, after: State, edit tx: saved_state.Tx) {
     State { names, certificates, cards, calls: _ } = after
     is_dispatcher = tx.role >= Role.dispatcher.rank()
@@ -77,30 +78,42 @@ pub State is saved_state.Stored {
     tx.guard_rule("only a dispatcher can set someone else's name", only_own_name or is_dispatcher)
 
     same_certificates = certificates.all_changes(before.certificates, (_, _, _) => false)
-    tx.guard_rule("only a dispatcher changes the certificates", is_dispatcher or same_certificates)
+    kept_certificates = tx.keeps_rule(
+      "only a dispatcher changes the certificates",
+      is_dispatcher or same_certificates,
+    )
+    proved require kept_certificates
 
     by_another_dispatcher =
       cards.all_changes(before.cards, (id, _, _) => is_dispatcher and id != tx.user_id)
-    tx.guard_rule("only a dispatcher changes a card, and never her own", by_another_dispatcher)
+    kept_cards =
+      tx.keeps_rule("only a dispatcher changes a card, and never her own", by_another_dispatcher)
+    proved require kept_cards
 
     in_turn = every_call_change(
       before,
       after,
       (was, now) => call_rules.only_own_turn_is_taken(was, now, tx.user_id),
     )
-    tx.guard_rule("only the member whose turn it is can pick or pass", in_turn)
+    kept_in_turn = tx.keeps_rule("only the member whose turn it is can pick or pass", in_turn)
+    proved require kept_in_turn
 
     loses_nothing = every_call_change(before, after, call_rules.picks_lose_no_job)
-    tx.guard_rule("no pick lowers the number of jobs that can be filled", loses_nothing)
+    kept_loses_nothing =
+      tx.keeps_rule("no pick lowers the number of jobs that can be filled", loses_nothing)
+    proved require kept_loses_nothing
 
     is_final = every_call_change(before, after, call_rules.decisions_stand)
-    tx.guard_rule("a pick, a pass and a closed call are final", is_final)
+    kept_is_final = tx.keeps_rule("a pick, a pass and a closed call are final", is_final)
+    proved require kept_is_final
 
     as_posted = every_call_change(before, after, call_rules.jobs_stay_as_posted)
-    tx.guard_rule("a job is never edited", as_posted)
+    kept_as_posted = tx.keeps_rule("a job is never edited", as_posted)
+    proved require kept_as_posted
 
     same_order = every_call_change(before, after, call_rules.places_are_fixed)
-    tx.guard_rule("nobody's place changes once the call has started", same_order)
+    kept_same_order = tx.keeps_rule("nobody's place changes once the call has started", same_order)
+    proved require kept_same_order
 
     own_business = after.calls.all_changes(before.calls, (_, old_call, new_call) => {
       old_call is some(was)
@@ -108,7 +121,9 @@ pub State is saved_state.Stored {
         and call_rules.is_members_own_business(was, now, tx.user_id)
     })
 
-    tx.guard_rule("only a dispatcher runs the call", is_dispatcher or own_business)
+    kept_own_business =
+      tx.keeps_rule("only a dispatcher runs the call", is_dispatcher or own_business)
+    proved require kept_own_business
 
     tx.guard_rule("the line agrees with the cards", after.line_agrees_with_cards())
   }

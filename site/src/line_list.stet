@@ -115,6 +115,7 @@ view AdmitForm(date: Date, line: List<Place>) {
       .sorted_by(option => option.label[..])
   )
 
+  // allow(unchecked-edit): the form only adds someone, and replaces nothing.
   <form
     class="row"
     on.submit={

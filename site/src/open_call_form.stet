@@ -3,6 +3,7 @@ import ../../src/dispatch
 import ./layout { Field }
 
 pub view OpenCallForm(date: Date, has_past_call: Bool) {
+  // allow(unchecked-edit): the date is only a suggestion, and the form replaces nothing.
   <form class="card form-bar" on.submit={await Server.dispatch.open(form)}>
     <hgroup>
       <h2>"Open the next call"</h2>
