@@ -18,6 +18,7 @@ test "each route keeps users apart" with scenarios {
   set_time_limit(5m)
   access_test.run(play_with_open_call, set_up_users, [
     :shared("/_calls/account/join"),
+    :shared_input("/_calls/account/change_password", "new_password"),  // It can be any text.
     :shared("/_calls/reset/*"),
     :shared("/_calls/board/*"),
     :shared("/_calls/history/*"),

@@ -1,0 +1,136 @@
+#!/usr/bin/env python3
+"""Runs a whole call through the built server, with the most jobs that a board can have."""
+import datetime
+import http.client
+import json
+import os
+import random
+import re
+import subprocess
+import time
+import uuid
+
+MEMBERS, JOBS, CERTIFICATES = 300, 500, 20
+PASSWORD = "a-long-test-password"
+PORT = int(os.environ["PORT"])
+slowest = {}
+
+
+class Client:
+    def __init__(self):
+        self.cookie = ""
+
+    def call(self, name, /, **arguments):
+        headers = {
+            "Content-Type": "application/json",
+            "Cookie": self.cookie,
+            "Idempotency-Key": str(uuid.uuid4()),
+            "Origin": f"http://127.0.0.1:{PORT}",
+        }
+        began = time.monotonic()
+        connection = http.client.HTTPConnection("127.0.0.1", PORT, timeout=60)
+        connection.request("POST", f"/_calls/{name}", json.dumps(arguments), headers)
+        reply = connection.getresponse()
+        body = reply.read()
+        connection.close()
+        slowest[name] = max(slowest.get(name, 0), time.monotonic() - began)
+        assert reply.status < 300, f"{name} got {reply.status}: {body}"
+        if cookie := reply.getheader("Set-Cookie"):
+            self.cookie = cookie.split(";")[0]
+        return json.loads(body) if body else None
+
+    def board(self):
+        return self.call("board/morning")["board"]
+
+
+def signed_in(email):
+    client = Client()
+    client.call("account/sign_in", email=email, password=PASSWORD)
+    return client
+
+
+def wait_for(find):
+    deadline = time.monotonic() + 120
+    while not (found := find()):
+        assert time.monotonic() < deadline, "the server didn't get there in time"
+        time.sleep(0.05)
+    return found
+
+
+def is_serving():
+    try:
+        connection = http.client.HTTPConnection("127.0.0.1", PORT, timeout=5)
+        connection.request("GET", "/healthz")
+        return connection.getresponse().status == 200
+    except OSError:
+        return False
+
+
+def mailed_codes():
+    with open("server.log") as log:
+        codes = re.findall(r"/reset#([\w-]+)", log.read())
+    return codes if len(codes) >= MEMBERS else None
+
+
+def enroll(dispatcher, certificates, chance):
+    """Returns a client for each member, by her id."""
+    for number in range(MEMBERS):
+        dispatcher.call("people/invite", name=f"M{number}", email=f"m{number}@example.com", role="member")
+    for code in wait_for(mailed_codes):
+        Client().call("reset/set_password", code=code, password=PASSWORD)
+
+    clients = {}
+    for number, person in enumerate(dispatcher.call("roster/list")["newcomers"]):
+        tickets = [{"certificate": name} for name in chance.sample(certificates, chance.randrange(4))]
+        card = {"seniority": number + 1, "hours": chance.randrange(40), "tickets": tickets}
+        dispatcher.call("roster/add", member_id=person["id"], card=card)
+        clients[person["id"]] = signed_in(person["email"])
+    return clients
+
+
+def run_the_call():
+    chance, dispatcher = random.Random(1), signed_in("admin@example.com")
+    certificates = [f"Certificate {number}" for number in range(CERTIFICATES)]
+    for name in certificates:
+        dispatcher.call("certificates/add", name=name)
+    members = enroll(dispatcher, certificates, chance)
+
+    # Tomorrow's call can't lapse while the script runs.
+    date = str(datetime.date.today() + datetime.timedelta(days=1))
+    dispatcher.call("dispatch/open", date=date, repeats_jobs=False)
+    for number in range(JOBS // 5):
+        needs = chance.choice(certificates) if number % 2 else None
+        job = {"title": f"Gang {number}", "place": "", "starts": "08:00:00", "needs": needs}
+        dispatcher.call("dispatch/post", date=date, job=job, count=5)
+    for member in members.values():
+        member.call("member/check_in", date=date)
+    dispatcher.call("dispatch/start", date=date)
+
+    # Whatever they choose from their offers, the board fills as far as it could at the start.
+    board = dispatcher.board()
+    for place in board["line"]:
+        member = members[place["id"]]
+        if offered := member.board()["choices"]["offered"]:
+            member.call("member/pick", date=date, job_id=chance.choice(offered)["open_ids"][0])
+        else:
+            member.call("member/pass", date=date)
+    filled = dispatcher.board()["progress"]["filled"]
+    assert filled == board["outlook"]["fillable"] > 0, f"{filled} were filled"
+
+
+settings = {
+    "ADMIN_EMAIL": "admin@example.com",
+    "ADMIN_PASSWORD": PASSWORD,
+    "SMTP": "log",
+}
+with open("server.log", "w") as log:
+    server = subprocess.Popen([os.environ["PROGRAM"]], env=os.environ | settings, stdout=log, stderr=log)
+    try:
+        wait_for(is_serving)
+        run_the_call()
+    finally:
+        server.terminate()
+        server.wait()
+
+for name, seconds in sorted(slowest.items()):
+    print(f"{name}: at most {seconds * 1000:.0f} ms")
