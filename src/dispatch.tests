@@ -32,6 +32,8 @@ test "a dispatcher opens a call and posts jobs, and a member sees them come" wit
     expect phone.is_visible("0 of 4 filled") and phone.count(css(".gang button")) == 0
 
     desk.click(css("button", text: "Withdraw"))
+    expect desk.is_visible("Withdraw 4 open jobs?")
+    desk.click("Yes, withdraw")
     expect desk.is_visible("No jobs have been posted.")
     desk.click("Discard")
     desk.click("Discard it")

@@ -2,6 +2,7 @@
 import icons { Icon }
 import locale
 import time { Date }
+import widgets/dialog
 import ../../src/board { Board, Gang }
 import ../../src/dispatch
 import ../../src/job { Job }
@@ -69,6 +70,13 @@ pub view Slots(gang: Gang) {
 view GangButtons(date: Date, gang: Gang) {
   live name = "{gang.job.title}, {where_and_when(gang.job)}"
 
+  fn withdraw_all() {
+    question = "Withdraw {gang.open_ids.size.with_noun("open job", "open jobs")}?"
+    if await dialog.confirm(question, detail: @name, accept: "Yes, withdraw", is_destructive: true) {
+      await Server.dispatch.withdraw(date, gang.open_ids)
+    }
+  }
+
   <div class="gang-buttons">
     <button
       class="ghost small"
@@ -90,7 +98,7 @@ view GangButtons(date: Date, gang: Gang) {
       <button
         class="ghost small end"
         aria-label="Withdraw: {@name}"
-        on.click={await Server.dispatch.withdraw(date, gang.open_ids)}
+        on.click={await withdraw_all()}
       >
         "Withdraw"
       </button>
