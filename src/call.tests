@@ -174,6 +174,9 @@ test "a whole call offers just the picks that lose no job, and always offers som
 
     expect call.jobs.keys().filter(id => call.verdict("{at}", id) is :offered) == fair.sorted()
     expect fair.is_empty() == doable.is_empty()
+
+    // The reason for a withheld job names the trades that she's needed for, so there must be some.
+    expect fair.size == doable.size or fair.all(id => open[id] is not none)
     if fair.is_empty() or hands[at].passes % 5 == 4 {
       call.pass("{at}")
     } else {

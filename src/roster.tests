@@ -75,3 +75,15 @@ test "a screen that's out of date doesn't overwrite another dispatcher's hours" 
     expect card_of(dee, "ann").hours == 18
   })
 }
+
+test "withdrawing an invitation removes the card, and frees its number" {
+  play(() => {
+    ((_, bo_id), admin) = (invited("bo"), signed_in("admin"))
+    admin.send(Server.people.invite("ann", "ann@example.com", :member))
+    (ann_id, first) = (people.id_of(admin, "ann"), Card { seniority: 1, hours: 0 })
+    admin.send(Server.roster.add(ann_id, first))
+    expect admin.send(Server.roster.list()).members.map(member => member.can_sign_in) == [false]
+    admin.send(Server.people.withdraw(ann_id))
+    admin.send(Server.roster.add(bo_id, first))
+  })
+}

@@ -72,7 +72,12 @@ view GangButtons(date: Date, gang: Gang) {
 
   fn withdraw_all() {
     question = "Withdraw {gang.open_ids.size.with_noun("open job", "open jobs")}?"
-    if await dialog.confirm(question, detail: @name, accept: "Yes, withdraw", is_destructive: true) {
+    if await dialog.confirm(
+      question,
+      detail: @name,
+      accept: "Yes, withdraw",
+      is_destructive: true,
+    ) {
       await Server.dispatch.withdraw(date, gang.open_ids)
     }
   }

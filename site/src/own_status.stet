@@ -3,6 +3,7 @@ import locale
 import time { Date }
 import ../../src/board { Board }
 import ../../src/card { Card }
+import ../../src/line { Standing }
 import ../../src/member
 import ./job_board { where_and_when }
 import ./line_list { is_waiting }
@@ -11,9 +12,6 @@ import ./tickets { Tickets }
 pub view OwnStatus(board: Board, card: Card) {
   live date = board.progress.date
   live standing = board.line.first_where(place => place.is_own)?.standing
-  live ahead = board.line.filter(is_waiting).find_where(place => place.is_own) else 0
-  live up = board.line.first_where(place => place.standing is :up)?.name
-  live is_calling = board.progress.stage is :calling and not board.has_lapsed
   live is_check_in = board.progress.stage is :check_in and not board.has_lapsed
 
   // She may be far down the page, looking at the line.
@@ -30,51 +28,7 @@ pub view OwnStatus(board: Board, card: Card) {
     class.placed={@standing is some(:took(_))}
   >
     <hgroup role="status">
-      match @standing {
-        none if @is_check_in => {
-          <h2>"Here for work?"</h2>
-          <p>"Check in before the call starts to get your place in line."</p>
-        }
-        none => {
-          <h2>"You aren't in this call"</h2>
-          if @is_calling {
-            <p>"It has started. Ask the dispatcher to put you in line."</p>
-          }
-        }
-        some(:up) => <h2>"It's your turn"</h2>
-        some(:waiting) => {
-          <h2>
-            if @is_check_in {
-              "You're checked in"
-            } else if @ahead == 1 {
-              "You're next"
-            } else {
-              "You're in line"
-            }
-          </h2>
-          <p>
-            {people_ahead(@ahead)} if @is_check_in { " That can change as others check in." }
-            if @up is some(name) { " {name} is choosing now." }
-          </p>
-        }
-        some(:took(job)) => {
-          <h2>"Your job: {job.title}"</h2>
-          <p>{where_and_when(job)}</p>
-        }
-        some(:not_reached) => {
-          <h2>"The call didn't reach you"</h2>
-          if @is_calling {
-            <p>"Every job is taken. You keep your place in case more are posted."</p>
-          }
-        }
-        some(:passed) => <h2>"You passed"</h2>
-        some(:skipped) => {
-          <h2>"You were skipped"</h2>
-          if @is_calling {
-            <p>"If you're still here, ask the dispatcher to put you back."</p>
-          }
-        }
-      }
+      <StandingText board={board} standing={@standing} is_check_in={@is_check_in}/>
     </hgroup>
     if @is_check_in and @standing is none {
       <button class="primary large" on.click={await Server.member.check_in(@date)}>
@@ -85,6 +39,58 @@ pub view OwnStatus(board: Board, card: Card) {
     }
     if board.progress.stage is not :closed { <CardSummary card={card} date={@date}/> }
   </div>
+}
+
+view StandingText(board: Board, standing: Standing?, is_check_in: Bool) {
+  live ahead = board.line.filter(is_waiting).find_where(place => place.is_own) else 0
+  live up = board.line.first_where(place => place.standing is :up)?.name
+  live is_calling = board.progress.stage is :calling and not board.has_lapsed
+
+  match standing {
+    none if is_check_in => {
+      <h2>"Here for work?"</h2>
+      <p>"Check in before the call starts to get your place in line."</p>
+    }
+    none => {
+      <h2>"You aren't in this call"</h2>
+      if @is_calling {
+        <p>"It has started. Ask the dispatcher to put you in line."</p>
+      }
+    }
+    some(:up) => <h2>"It's your turn"</h2>
+    some(:waiting) => {
+      <h2>
+        if is_check_in {
+          "You're checked in"
+        } else if @ahead == 1 {
+          "You're next"
+        } else {
+          "You're in line"
+        }
+      </h2>
+      <p>
+        {people_ahead(@ahead)} if is_check_in { " That can change as others check in." }
+        if @up is some(name) { " {name} is choosing now." }
+      </p>
+    }
+    some(:took(job)) => {
+      <h2>"Your job: {job.title}"</h2>
+      <p>{where_and_when(job)}</p>
+    }
+    some(:not_reached) => {
+      <h2>"The call didn't reach you"</h2>
+      if @is_calling {
+        <p>"Every job is taken. You keep your place in case more are posted."</p>
+      }
+    }
+    some(:passed) => <h2>"You passed"</h2>
+    some(:skipped) => {
+      <h2>"You were skipped"</h2>
+      if @is_calling {
+        <p>"If you're still here, ask the dispatcher to put you back."</p>
+      }
+    }
+  }
 }
 
 fn people_ahead(count: Int) -> Text {
