@@ -26,6 +26,7 @@ test "a dispatcher lists certificates, and ticks them on a card" with test_tabs 
     for name in ["Crane", "Forklift", "Lashing", "Reefer", "Forklift"] { tab.click(name) }
     tab.type("Crane expires", "2027-02-28")
     tab.type("Lashing expires", "2027-03-01")
+    tab.type("Reefer expires", "2027-04-01")
     tab.click("Save card")
     expect tab.texts(css(".tickets .badge")) == ["Crane, expired", "Lashing, until Mar 1", "Reefer"]
 

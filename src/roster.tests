@@ -40,7 +40,9 @@ test "two members can't share a seniority number" with test_tabs {
   play(() => {
     ((_, ann_id), _, admin) = (invited("ann"), invited("bo"), signed_in("admin"))
     admin.send(Server.roster.add(ann_id, Card { seniority: 7, hours: 0 }))
+    admin.send(Server.roster.add(invited("cy").1, Card { seniority: 3, hours: 0 }))
     tab = admin.open_tab("/roster")
+    expect tab.texts(css("tbody strong")) == ["cy", "ann"]
     tab.click("Add bo to the roster")
     expect tab.value("Seniority number") == "8"
     tab.type("Seniority number", "7")
