@@ -48,8 +48,10 @@ fn best_plan(workers: [Held], jobs: [Need]) -> Plan {
 
   var plan = List<Size?>.filled(jobs.size, none), dead_ends = List.filled(jobs.size, false)
   for worker in 0..workers.size {
-    invariant is_plan(workers, jobs, plan) and are_dead_ends(workers, jobs, plan, dead_ends)
     invariant every later in worker..workers.size { not plan.has(some(later)) }
+
+    // The prover finds these two by itself, but they're why no plan beats this one.
+    invariant is_plan(workers, jobs, plan) and are_dead_ends(workers, jobs, plan, dead_ends)
     invariant every earlier in 0..worker {
       plan.has(some(earlier)) or has_tried_all(workers[earlier], jobs, dead_ends)
     }
@@ -104,11 +106,6 @@ fn place(
     invariant plan == old plan and tried.size == jobs.size
     invariant every j in 0..jobs.size {
       if (old tried)[j] { tried[j] }
-    }
-
-    invariant every j in 0..job { tried[j] or not can_do(workers[worker], jobs[j]) }
-    invariant every j in 0..jobs.size {
-      if tried[j] and not (old tried)[j] { is_stuck(workers, jobs, plan, tried, j) }
     }
 
     if tried[job] or not can_do(workers[worker], need) { continue }
