@@ -8,8 +8,15 @@
 
 /* The frame */
 .shell > header { border-bottom: 3px solid var(--vest) }
-.own-name { max-width: 7rem; overflow: hidden; text-overflow: ellipsis; white-space: nowrap }
+.own-name { display: flex; align-items: center; gap: 0.5rem; color: inherit; text-decoration: none }
+.own-name .wide-only { max-width: 14rem; overflow: hidden; text-overflow: ellipsis; white-space: nowrap }
 .alert { max-width: none }
+.brand { white-space: nowrap }
+
+/* A tablet has the nav in its top bar, with no room to spare. */
+@media (48rem <= width < 70rem) {
+  .own-name .wide-only, .shell > header nav svg { display: none }
+}
 
 /* Forms */
 .short-form { max-width: 30rem }
@@ -17,6 +24,7 @@
 .apart { margin-inline-end: auto }
 .large { min-height: 3rem; padding-inline: 2rem; font-size: 1.0625rem }
 .form-bar { display: flex; flex-flow: row wrap; align-items: end; gap: 1rem; max-width: none; margin-bottom: 1.5rem }
+.form-bar > button { align-self: end }
 .form-bar hgroup { flex: 1 1 16rem; align-self: center }
 .form-bar > label:has([type=checkbox]) { padding-bottom: 0.375rem }
 

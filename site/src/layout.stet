@@ -1,4 +1,5 @@
 // What the screens share.
+import avatar { Avatar }
 import icons { Icon }
 import router
 import widgets/dialog
@@ -47,7 +48,10 @@ pub view Shell(children: view()) in Layout {
         }
       </nav>
       <div class="row">
-        <a class="own-name" href="/account">{@me.name}</a>
+        <a class="own-name" href="/account" aria-label="Your account: {@me.name}">
+          <Avatar name={@me.name}/>
+          <span class="wide-only">{@me.name}</span>
+        </a>
         <button class="ghost small" on.click={Server.sign_out("/")}>"Sign out"</button>
       </div>
     </header>
