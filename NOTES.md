@@ -28,7 +28,8 @@ Who may do what:
    until a dispatcher puts her on the roster.
 10. A **member** sees the jobs, who took them, and the line with everyone's hours and seniority, so
     that she can check the order. She checks herself in and out, and takes her own turn.
-11. A member's card, with her certificates and their dates, is seen only by her and the dispatchers.
+11. A member's certificates and their dates are shown only to her and the dispatchers. Others can
+    still tell something from the jobs that she takes, and from what they're offered.
 12. Only a **dispatcher** records cards and certificates, posts jobs, starts and closes the call,
     checks in someone else, or skips anyone.
 13. No dispatcher records or removes her own card.
@@ -42,11 +43,14 @@ Who may do what:
 - There's one call for each date, and only one is open at a time. It can be opened up to a week ahead.
 - Once a call's date has passed in the hall's time zone, it can only be closed.
 - A call can be discarded until it starts. After that it's closed, and stays in the history.
-- A call has at most 500 jobs.
+- A call has at most 500 jobs. It can begin with the last call's, less any whose certificate is gone.
 - Jobs can be posted and withdrawn during the call, unless they've been taken.
 - A member's place is fixed when the call starts. A change to her certificates still counts at once.
 - A dispatcher can skip anyone who is waiting, and not only the member whose turn it is.
+- A dispatcher can close a call while members are still waiting. They show as not reached.
+- A dispatcher who has a card takes her turn like anyone else, and can still run the call.
 - Passing and skipping are allowed even if a job then goes unfilled. A member is warned before she passes.
 - Someone who is taken off the roster, or whose account is disabled, leaves the line.
 - Someone who can't sign in can't be checked in, since she couldn't take her turn.
-- A certificate can't be removed while a card or the open call has it.
+- A certificate is marked on a card from 30 days before it expires.
+- A certificate can't be renamed, or removed while a card or the open call has it.
