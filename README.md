@@ -23,7 +23,7 @@ Admins give out roles, and can demote or disable each other. The wall board is a
 | Proved | Only tested |
 |-|-|
 | The count of jobs that a crew can fill is exact: some plan fills that many, and none fills more. | That it's given the right crew, which is those still waiting, and the right specialist jobs. Generated calls are compared with a search of every plan. |
-| No saved pick lowers that count for the member and those still waiting, in total or for specialist jobs. A job that's judged to be on offer is accepted on her turn. | That no other job is withheld needlessly, that she always has an offer if she's certified for an open job, and that the page shows those offers and the right reasons. |
+| No saved pick lowers that count for the member and those still waiting, in total or for specialist jobs. | That an offered pick is accepted, that no job is withheld needlessly, that she always has an offer if she's certified for an open job, and that the page shows those offers and the right reasons. |
 | The turn belongs to the waiting member with the fewest hours, and then the lowest seniority number. Only she can pick or pass. | The order in which the page lists the line. |
 | Nobody has two jobs, no job has two people, and whoever has a job has its certificate in her place in line. An expired certificate isn't counted as one of a card's. | That a waiting member's place in line agrees with her card. That's also checked on every save. |
 | A pick, a pass and a closed call are final. A job is never edited, and nobody's hours or seniority in the line change after the start. | That a call can't be run once its day has passed. |
