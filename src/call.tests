@@ -22,8 +22,11 @@ pub fn started(jobs: [Job], members: [(Text, Card)]) -> Call {
   call
 }
 
-// A pick that skips every check, for trying the rules that would stop it being saved.
+// A pick that skips the turn and the count, for trying the rules that would stop it being saved.
 pub fn forced_pick(call: Call, member: Str, job_id: Int) -> Call {
+  require call.stage is :calling and call.is_waiting(member) and not call.is_taken(job_id)
+  require call.jobs.get(job_id) is some(open) and can_do(call.line[member].certificates, open.needs)
+
   call.with_status(member, :took(job_id))
 }
 

@@ -1,12 +1,24 @@
 // How a saved call may change. `State.rules` holds every change to these, whichever mutation made
 // it. Each compares the call before the change with the call after.
-import ./call { Call }
+import ./call { Call, Entry }
 
 pub fn only_own_turn_is_taken(before: Call, after: Call, user_id: Str) -> Bool {
   after.line.all((member, entry) => {
     not entry.has_had_turn()
       or before.line.get(member)?.status == entry.status
       or (member == user_id and before.turn() == member)
+  })
+}
+
+// Otherwise a pick could bring its own certificate, or make up for the job that it loses by adding
+// a job or a member.
+pub fn turn_changes_only_her_status(before: Call, after: Call) -> Bool {
+  after.line.all((member, entry) => {
+    if not entry.has_had_turn() or before.line.get(member)?.status == entry.status { return true }
+    before.line.get(member) == Entry { ..entry, status: :waiting }
+      and after.jobs == before.jobs
+      and before.line.all((other, was) => other == member or after.line.get(other) == was)
+      and after.line.all((other, _) => before.line.has(other))
   })
 }
 

@@ -29,6 +29,27 @@ test "only the member who is up can take a turn" {
   expect not only_own_turn_is_taken(morning(), out_of_turn, "bo")
 }
 
+test "a turn can't change her own entry, anyone else's or the jobs" {
+  for turn in [after(call => call.pick("ann", 2)), after(call => call.pass("ann"))] {
+    expect turn_changes_only_her_status(morning(), turn)
+  }
+
+  expect turn_changes_only_her_status(morning(), after(call => call.take_out("ann")))
+  var more = morning()
+  match each(0..6) {
+    0 => more.update_card("ann", card(1, 0, ["Crane", "Lashing"]))
+    1 => more.update_card("bo", card(2, 5, ["Crane"]))
+    2 => more.check_in("di", card(4, 20, ["Crane"]))
+    3 => more.take_out("cy")
+    4 => more.post(job("Labor"))
+    else => more.withdraw(1)
+  }
+
+  expect not turn_changes_only_her_status(morning(), forced_pick(more, "ann", 2))
+  more.pass("ann")
+  expect not turn_changes_only_her_status(morning(), more)
+}
+
 test "a pick can't lose a job, or a specialist job" {
   expect picks_lose_no_job(morning(), after(call => call.pick("ann", 2)))
   expect not picks_lose_no_job(morning(), forced_pick(morning(), "ann", 1))

@@ -98,6 +98,10 @@ pub State is saved_state.Stored {
     kept_in_turn = tx.keeps_rule("only the member whose turn it is can pick or pass", in_turn)
     proved require kept_in_turn
 
+    only_status = every_call_change(before, after, call_rules.turn_changes_only_her_status)
+    kept_only_status = tx.keeps_rule("a turn changes nothing but her status", only_status)
+    proved require kept_only_status
+
     loses_nothing = every_call_change(before, after, call_rules.picks_lose_no_job)
     kept_loses_nothing =
       tx.keeps_rule("no pick lowers the number of jobs that can be filled", loses_nothing)

@@ -64,6 +64,15 @@ test "a saved call only changes by the rules" {
   expect broken_rule("ann", 0, none, Call(monday)) == "only a dispatcher runs the call"
 }
 
+test "a pick can't bring the certificate that it needs" {
+  call = started([job("Lashing", "Lashing")], [("ann", card(1, 0, ["Crane"]))])
+  var forged = copy call
+  forged.update_card("ann", card(1, 0, ["Lashing"]))
+  forged.pick("ann", 1)
+  expect broken_rule("ann", each(0, dispatcher), call, forged)
+    == "a turn changes nothing but her status"
+}
+
 test "the line agrees with the cards" {
   wrong = each(
     ("ann", card(1, 0)),
