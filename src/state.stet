@@ -130,6 +130,9 @@ pub State is saved_state.Stored {
     proved require kept_own_business
 
     tx.guard_rule("the line agrees with the cards", after.line_agrees_with_cards())
+
+    placed_by_card = every_call_change(before, after, (was, now) => after.sets_places(was, now))
+    tx.guard_rule("a member's place in line comes from her card", placed_by_card)
   }
 }
 
@@ -146,10 +149,25 @@ fn State.line_agrees_with_cards(self) -> Bool {
   call = @open_call() else return true
   call.line.all((member, entry) => {
     if entry.status is not :waiting { return true }
-    stored = @cards.get(member) else return false
-    card = stored.read(private_rows.read_as(member)) else return false
+    card = @card_of(member) else return false
     entry.certificates == card.certificates_on(call.date)
       and (call.stage is :calling
         or (entry.hours == card.hours and entry.seniority == card.seniority))
   })
+}
+
+// A place is fixed by the start, or by joining the line after it. Either way it has to be the one
+// that her card gives her then, whatever her status.
+fn State.sets_places(self, was: Call, now: Call) -> Bool {
+  now.line.all((member, entry) => {
+    if was.stage is not :check_in and was.line.has(member) { return true }
+    @card_of(member) is some(card)
+      and entry.hours == card.hours
+      and entry.seniority == card.seniority
+  })
+}
+
+fn State.card_of(self, member: Str) -> Card? {
+  stored = try @cards.get(member)
+  copy try stored.read(private_rows.read_as(member))
 }

@@ -39,6 +39,7 @@ test "only a dispatcher changes the certificates" {
 fn broken_rule(user_id: Str, role: Int, was: Call?, now: Call?) -> Text? {
   var before = State {}, tx = saved_state.fake_tx(user_id, Moment.epoch(), role)
   before.cards.insert("ann", Private("ann", card(1, 0, ["Crane"])))
+  before.cards.insert("cy", Private("cy", card(3, 9)))
   var after = copy before
   if was is some(call) { before.calls.put(monday, call) }
   if now is some(call) { after.calls.put(monday, call) }
@@ -83,4 +84,33 @@ test "the line agrees with the cards" {
   var call = Call(monday)
   call.check_in(wrong.0, wrong.1)
   expect broken_rule("dee", dispatcher, none, call) == "the line agrees with the cards"
+}
+
+test "a latecomer's hours and seniority come from her card" {
+  call = started([job("Labor")], [("ann", card(1, 0, ["Crane"]))])
+  var fair = copy call, forged = copy call
+  fair.check_in("cy", card(3, 9))
+  expect broken_rule("dee", dispatcher, call, fair) is none
+
+  forged.check_in("cy", each(card(3, 0), card(2, 9)))
+  if each(false, true) { forged.take_out("cy") }  // She would keep that place when she's put back.
+  expect broken_rule("dee", dispatcher, call, forged)
+    == "a member's place in line comes from her card"
+}
+
+test "the change that starts a call can't also move someone" {
+  var call = Call(monday)
+  call.post(job("Labor"))
+  call.check_in("cy", card(3, 9))
+  expect broken_rule("dee", dispatcher, call, started([job("Labor")], [("cy", card(3, 9))])) is none
+  expect broken_rule("dee", dispatcher, call, started([job("Labor")], [("cy", card(3, 0))]))
+    == "a member's place in line comes from her card"
+}
+
+test "a place that's fixed stays, though her card has changed since" {
+  call = started([job("Labor")], [("cy", card(7, 0))])
+  var skipped = copy call
+  skipped.take_out("cy")
+  expect broken_rule("dee", dispatcher, call, skipped) is none
+  expect broken_rule("dee", dispatcher, skipped, call) is none
 }
