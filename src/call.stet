@@ -161,6 +161,11 @@ pub fn Call.is_waiting(self, member: Str) -> Bool { @line.get(member)?.status ==
 
 // Follows a change to a waiting member's card. Her place is fixed once the call has started.
 pub fn Call.update_card(edit self, member: Str, card: Card) {
+  claim if succeeds and @line.get(member) is some(entry) and entry.status is :waiting {
+    entry.certificates == card.certificates_on(@date)
+      and (@stage is :calling or entry.rank() == (card.hours.units, card.seniority))
+  }
+
   @check_not_closed()
   if not @is_waiting(member) { return }
   var entry = copy @line[member]

@@ -75,7 +75,7 @@ Invitation is backend.Change {
 // Removes someone who hasn't accepted, which ends their link and frees their address.
 export mutation withdraw(staff: Staff, edit db: State, edit tx: Tx, id: Text) {
   members.withdraw_invitation(edit tx, id, members.as_staff(staff), database)
-  if access.card_to_change(db, staff, tx, id) is not none { db.cards.remove(id) }
+  if access.card_to_change(db, staff, tx, id) is not none { roster.remove_card(edit db, id) }
   db.names.remove(id)
 }
 

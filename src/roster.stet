@@ -94,6 +94,10 @@ export mutation remove(
   seen: Seen<Card>,
 ) {
   seen.check_unchanged(saved_card(db, dispatcher, tx, member_id))
+  remove_card(edit db, member_id)
+}
+
+pub fn remove_card(edit db: State, member_id: Str) {
   db.cards.remove(member_id)
   take_out_of_line(edit db, member_id)
 }
@@ -104,6 +108,8 @@ fn saved_card(db: State, dispatcher: Staff, tx: Tx, member_id: Str) -> Card {
 }
 
 fn save(edit db: State, member_id: Str, card: Card) {
+  claim if succeeds and (old db).is_valid() { db.is_valid() }
+
   if db.cards.find(it => it.seniority, card.seniority) is some((holder, _))
       and holder != member_id {
     message = "{account.name_of(db, holder)} already has number {card.seniority}."
@@ -119,6 +125,11 @@ fn save(edit db: State, member_id: Str, card: Card) {
 
   db.cards.put(member_id, Private(member_id, card))
   edit_if_waiting(edit db, member_id, call => call.update_card(member_id, card))
+
+  prove if (old db).is_valid() { db.is_in_step(member_id) }
+  prove every other: Text {
+    if (old db).is_valid() and other != member_id { db.is_in_step(other) }
+  }
 }
 
 // No job should be held for someone who can no longer take her turn.

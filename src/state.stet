@@ -1,13 +1,16 @@
 // What the server saves, and the rules that every change has to follow. Rows are held in memory,
 // and each change is synced to a log on disk before the reply is sent.
+part card_rules
+
 import time { Date }
 import server/members
 import server/private_rows { Private }
 import server/saved_state
 import server/store
-import ./call { Call }
+import ./call { Call, Entry }
 import ./call_rules
 import ./card { Card, Certificate }
+import ./matching { can_do }
 import ./roles { Role }
 
 // A form shows the message that follows each `where`.
@@ -47,7 +50,14 @@ pub CallIndexes is store.Indexes<Date, Call> {
   }
 }
 
-pub fn State.open_date(self) -> Date? { (try @calls.find(it => it.open, true)).0 }
+pub fn State.open_date(self) -> Date? {
+  claim every date: Date {
+    (result == date) == (@calls.row(date) is some(call) and call.stage is not :closed)
+  }
+
+  (try @calls.find(it => it.open, true)).0
+}
+
 pub fn State.open_call(self) -> Call? { @calls.get(try @open_date()) }
 
 pub fn State.latest_call(self) -> Call? { @calls.all().reversed().limit(1).values().pop() }
@@ -129,10 +139,27 @@ pub State is saved_state.Stored {
       tx.keeps_rule("only a dispatcher runs the call", is_dispatcher or own_business)
     proved require kept_own_business
 
-    tx.guard_rule("the line agrees with the cards", after.line_agrees_with_cards())
-
     placed_by_card = every_call_change(before, after, (was, now) => after.sets_places(was, now))
     tx.guard_rule("a member's place in line comes from her card", placed_by_card)
+
+    is_certified = every_call_change(before, after, (was, now) => after.certifies_picks(was, now))
+    tx.guard_rule("a pick needs a certificate on her card that hasn't expired", is_certified)
+
+    // These proofs start from a valid state, which `invariants` guarantees.
+    if not tx.skips_proof {
+      proved require if before.is_valid() { after.is_valid() }
+      proved require if before.is_valid() { placed_by_card }
+      proved require if before.is_valid() { is_certified }
+    }
+  }
+
+  // A release also tests these on the rows that it starts with.
+  fn invariants(before: State, after: State, edit checks: saved_state.Checks) {
+    on_own_date =
+      after.calls.all_changes(before.calls, (date, _, now) => now is none or now?.date == date)
+    checks.guard_rule("a call is saved under its own date", on_own_date)
+    checks.guard_rule("the line agrees with the cards", after.line_agrees_with_cards())
+    proved require if before.is_valid() and checks.have_passed() { after.is_valid() }
   }
 }
 
@@ -142,32 +169,4 @@ fn every_call_change(before: State, after: State, holds: fn(Call, Call) -> Bool)
     before.calls,
     (date, was, now) => holds(was else Call(date), now else Call(date)),
   )
-}
-
-// Offers go by the line's copy of each card, so that mustn't fall behind the card itself.
-fn State.line_agrees_with_cards(self) -> Bool {
-  call = @open_call() else return true
-  call.line.all((member, entry) => {
-    if entry.status is not :waiting { return true }
-    card = @card_of(member) else return false
-    entry.certificates == card.certificates_on(call.date)
-      and (call.stage is :calling
-        or (entry.hours == card.hours and entry.seniority == card.seniority))
-  })
-}
-
-// A place is fixed by the start, or by joining the line after it. Either way it has to be the one
-// that her card gives her then, whatever her status.
-fn State.sets_places(self, was: Call, now: Call) -> Bool {
-  now.line.all((member, entry) => {
-    if was.stage is not :check_in and was.line.has(member) { return true }
-    @card_of(member) is some(card)
-      and entry.hours == card.hours
-      and entry.seniority == card.seniority
-  })
-}
-
-fn State.card_of(self, member: Str) -> Card? {
-  stored = try @cards.get(member)
-  copy try stored.read(private_rows.read_as(member))
 }

@@ -1,6 +1,7 @@
 // These tests break each rule in `State.rules` on purpose. The mutations never do, so nothing else
 // would notice if a rule were weakened or removed.
 import ./call { card, forced_pick, job, monday, started }
+import ./card as cards { Ticket }
 
 const dispatcher = Role.dispatcher.rank()
 const anns_card = Card { seniority: 1, hours: 10 }
@@ -83,7 +84,16 @@ test "the line agrees with the cards" {
   )
   var call = Call(monday)
   call.check_in(wrong.0, wrong.1)
-  expect broken_rule("dee", dispatcher, none, call) == "the line agrees with the cards"
+  expect broken_rule("dee", dispatcher, call, call) == "the line agrees with the cards"
+
+  // If it's being added, a wrong place breaks an earlier rule too.
+  is_misplaced = wrong.0 == "bo" or wrong.1.hours != 0
+  expect broken_rule("dee", dispatcher, none, call)
+    == if is_misplaced {
+      "a member's place in line comes from her card"
+    } else {
+      "the line agrees with the cards"
+    }
 }
 
 test "a latecomer's hours and seniority come from her card" {
@@ -113,4 +123,39 @@ test "a place that's fixed stays, though her card has changed since" {
   skipped.take_out("cy")
   expect broken_rule("dee", dispatcher, call, skipped) is none
   expect broken_rule("dee", dispatcher, skipped, call) is none
+}
+
+test "a pick is checked against her card, even if the line's copy of it is wrong" {
+  call = started([job("Lashing", "Lashing")], [("ann", card(1, 0, ["Lashing"]))])
+  expect broken_rule("ann", 0, call, forced_pick(call, "ann", 1))
+    == "a pick needs a certificate on her card that hasn't expired"
+}
+
+test "a pick's certificate counts through the day that it expires" {
+  days_left = each(-1, 0, 1)
+  ticket = Ticket { certificate: "Crane", expires: monday.plus_days(days_left) }
+  held = Card { seniority: 1, hours: 0, tickets: [ticket] }
+  expect is_certified_for(held, "Crane", monday) == (days_left >= 0)
+  expect is_certified_for(held, none, monday) and not is_certified_for(held, "Lashing", monday)
+}
+
+test "a call is saved under its own date, which is the one that certificates are checked for" {
+  sunday = monday.plus_days(-1) else never
+  expect broken_rule("dee", dispatcher, none, Call(monday)) is none
+  expect broken_rule("dee", dispatcher, none, Call(sunday)) == "a call is saved under its own date"
+}
+
+test "a waiting member's card can't change or go without the line following it" {
+  var before = State {}, tx = saved_state.fake_tx("dee", Moment.epoch(), dispatcher)
+  before.cards.insert("ann", Private("ann", card(1, 0, ["Crane"])))
+  before.calls.put(monday, started([job("Labor")], [("ann", card(1, 0, ["Crane"]))]))
+  var after = copy before
+  if each(false, true) {
+    after.cards.remove("ann")
+  } else {
+    after.cards.put("ann", Private("ann", card(1, 0)))
+  }
+
+  saved_state.run_rules(before, after, edit tx)
+  expect tx.broken_rule.map(error => "{error.text()}") == "the line agrees with the cards"
 }

@@ -1,0 +1,74 @@
+// How a saved call has to agree with the members' cards. Turns and offers go by the line's copy of
+// each card, so these are what tie them to what the dispatcher recorded.
+part of state
+
+// Each call is under its own date, and in one that's open, whoever is waiting agrees with her card.
+pub spec fn State.is_valid(self) -> Bool {
+  every date: Date {
+    if @calls.row(date) is some(call) {
+      call.date == date
+        and (call.stage is :closed
+          or every member, entry in call.line { @agrees_with_card(call, member, entry) })
+    }
+  }
+}
+
+// The same for one member, so that a proof can treat the one whose card changes by herself.
+pub spec fn State.is_in_step(self, member: Str) -> Bool {
+  every date: Date {
+    if @calls.row(date) is some(call) and call.line.get(member) is some(entry) {
+      call.stage is :closed or @agrees_with_card(call, member, entry)
+    }
+  }
+}
+
+pub proof fn new_state_is_valid() { claim State {}.is_valid() }
+
+fn State.line_agrees_with_cards(self) -> Bool {
+  call = @open_call() else return true
+  call.line.all((member, entry) => @agrees_with_card(call, member, entry))
+}
+
+fn State.agrees_with_card(self, call: Call, member: Str, entry: Entry) -> Bool {
+  if entry.status is not :waiting { return true }
+  card = @card_of(member) else return false
+  entry.certificates == card.certificates_on(call.date)
+    and (call.stage is :calling or has_place_of(entry, card))
+}
+
+// A place is fixed by the start, or by joining the line after it. Either way it has to be the one
+// that her card gives her then, whatever her status.
+fn State.sets_places(self, was: Call, now: Call) -> Bool {
+  now.line.all((member, entry) => {
+    if was.stage is not :check_in and was.line.has(member) { return true }
+    @card_of(member) is some(card) and has_place_of(entry, card)
+  })
+}
+
+fn State.certifies_picks(self, was: Call, now: Call) -> Bool {
+  now.line.all((member, entry) => {
+    :took(job_id) = entry.status else return true
+    if was.line.get(member)?.status == entry.status { return true }
+    card = @card_of(member) else return false
+    is_certified_for(card, now.jobs[job_id].needs, now.date)
+  })
+}
+
+// This reads the card's own tickets, and not the line's copy of them.
+fn is_certified_for(card: Card, needs: Certificate?, day: Date) -> Bool {
+  claim result == can_do(card.certificates_on(day), needs)
+
+  needed = needs else return true
+  card.tickets.any(ticket => {
+    ticket.certificate == needed and not (ticket.expires is some(last_day) and last_day < day)
+  })
+}
+
+fn has_place_of(entry: Entry, card: Card) -> Bool {
+  entry.hours == card.hours and entry.seniority == card.seniority
+}
+
+fn State.card_of(self, member: Str) -> Card? {
+  stored = try @cards.get(member)
+  copy try stored.read(private_rows.read_as(member))
+}
