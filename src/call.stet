@@ -1,13 +1,15 @@
 // One morning's call: its jobs, and the line of members who choose among them. turns.stet has the
 // choosing. Neither file knows about roles, so access.stet says who may do each thing.
 part turns
+part staffing
+part staffing_proof
 
 import calls
 import time { Date }
 import server/store
 import ./card { Card, Hours, Seniority }
 import ./job { Job }
-import ./matching { can_do, Held }
+import ./matching { can_do, filled, Held, is_plan, Need, Plan }
 
 const max_jobs = 500
 

@@ -8,7 +8,7 @@ pub type Held = List<Certificate>  // A worker's certificates.
 pub type Need = Certificate?       // A job's certificate, or none if anyone can do it.
 
 // A plan has an item for each job: the position of the worker who fills it, or none.
-type Plan = List<Size?>
+pub type Plan = List<Size?>
 
 pub fn can_do(held: [Certificate], need: Need) -> Bool {
   claim result == (need is none or any certificate in held { need == certificate })
@@ -17,7 +17,7 @@ pub fn can_do(held: [Certificate], need: Need) -> Bool {
 }
 
 // Each job is filled by someone who can do it, and nobody has two.
-spec fn is_plan(workers: [Held], jobs: [Need], plan: [Size?]) -> Bool {
+pub spec fn is_plan(workers: [Held], jobs: [Need], plan: [Size?]) -> Bool {
   plan.size == jobs.size
     and (every job in 0..plan.size {
       if plan[job] is some(worker) { worker < workers.size and can_do(workers[worker], jobs[job]) }
@@ -27,7 +27,7 @@ spec fn is_plan(workers: [Held], jobs: [Need], plan: [Size?]) -> Bool {
     })
 }
 
-fn filled(plan: [Size?]) -> Int { plan.count(worker => worker is not none) }
+pub fn filled(plan: [Size?]) -> Int { plan.count(worker => worker is not none) }
 
 pub fn most_fillable(workers: [Held], jobs: [Need]) -> Int {
   claim any plan: Plan { is_plan(workers, jobs, plan) and filled(plan) == result }

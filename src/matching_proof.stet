@@ -24,7 +24,7 @@ spec fn are_dead_ends(workers: [Held], jobs: [Need], plan: [Size?], tried: [Bool
   }
 }
 
-spec fn filled_jobs(plan: [Size?]) -> List<Int> {
+pub spec fn filled_jobs(plan: [Size?]) -> List<Int> {
   claim result.size == filled(plan)
   claim every job: Int {
     result.has(job) == (0 <= job < plan.size and plan[job] is not none)

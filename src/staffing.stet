@@ -1,0 +1,39 @@
+// What "can be filled" means, in terms of members and jobs. The claims about counts, picks and
+// offers are written with these, which share no code with the counting. None of this runs.
+part of call
+
+pub data Hire { member: Text, job_id: Int }
+
+// One way that the rest of the call could go.
+pub spec data Staffing { hires: [Hire] }
+
+pub spec fn Staffing.size(self) -> Int { @hires.size }
+
+spec fn Staffing.is_within(self, job_ids: [Int]) -> Bool {
+  every hire in @hires { job_ids.has(hire.job_id) }
+}
+
+pub spec fn Call.is_open(self, job_id: Int) -> Bool {
+  @jobs.has(job_id) and every _, entry in @line { entry.status != :took(job_id) }
+}
+
+// She is still waiting, the job is open, and she holds any certificate that it needs.
+pub spec fn Call.could_make(self, hire: Hire) -> Bool {
+  @line.get(hire.member) is some(entry)
+    and entry.status is :waiting
+    and @is_open(hire.job_id)
+    and can_do(entry.certificates, @jobs[hire.job_id].needs)
+}
+
+// Each hire could be made, nobody has two jobs, and no job has two people.
+pub spec fn Call.allows(self, staffing: Staffing) -> Bool {
+  (every hire in staffing.hires { @could_make(hire) })
+    and staffing.hires.all_distinct(hire => hire.member)
+    and staffing.hires.all_distinct(hire => hire.job_id)
+}
+
+spec fn Call.is_specialist(self, job_id: Int) -> Bool { @jobs.get(job_id)?.needs is not none }
+
+pub spec fn Call.specialists(self, staffing: Staffing) -> Int {
+  staffing.hires.count(hire => @is_specialist(hire.job_id))
+}
