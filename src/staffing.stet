@@ -9,10 +9,6 @@ pub spec data Staffing { hires: [Hire] }
 
 pub spec fn Staffing.size(self) -> Int { @hires.size }
 
-spec fn Staffing.is_within(self, job_ids: [Int]) -> Bool {
-  every hire in @hires { job_ids.has(hire.job_id) }
-}
-
 pub spec fn Call.is_open(self, job_id: Int) -> Bool {
   @jobs.has(job_id) and every _, entry in @line { entry.status != :took(job_id) }
 }
@@ -36,4 +32,18 @@ spec fn Call.is_specialist(self, job_id: Int) -> Bool { @jobs.get(job_id)?.needs
 
 pub spec fn Call.specialists(self, staffing: Staffing) -> Int {
   staffing.hires.count(hire => @is_specialist(hire.job_id))
+}
+
+// One staffing reaches both figures, and none goes past either.
+pub spec fn Call.can_fill_exactly(self, most: Fillable) -> Bool {
+  (any staffing: Staffing {
+    @allows(staffing)
+      and staffing.size() == most.total
+      and @specialists(staffing) == most.specialist
+  })
+    and every staffing: Staffing {
+      if @allows(staffing) {
+        staffing.size() <= most.total and @specialists(staffing) <= most.specialist
+      }
+    }
 }

@@ -13,69 +13,26 @@ pub type Verdict =
   | lowers_specialist
 
 pub fn Call.fillable(self) -> Fillable {
-  claim every staffing: Staffing {
-    if @allows(staffing) {
-      staffing.size() <= result.total and @specialists(staffing) <= result.specialist
-    }
-  }
-
-  claim any staffing: Staffing { @allows(staffing) and staffing.size() == result.total }
-  claim any staffing: Staffing {
-    @allows(staffing)
-      and staffing.size() == result.specialist
-      and @specialists(staffing) == result.specialist
-  }
+  claim @can_fill_exactly(result)
 
   open = @open_jobs().keys()
   specialist = open.filter(id => @jobs[id].needs is not none)
   most = Fillable { total: @most_fillable_of(open), specialist: @most_fillable_of(specialist) }
   prove every id: Int { open.has(id) == @is_open(id) }
   prove every id: Int { specialist.has(id) == (@is_open(id) and @is_specialist(id)) }
-  prove every staffing: Staffing {
-    if @allows(staffing) { @specialists(staffing) <= most.specialist }
-  } by {
-    specialist_part_is_allowed(self, staffing)
-    prove @specialist_part(staffing).is_within(specialist)
-  }
-
-  prove every staffing: Staffing {
-    if staffing.is_within(specialist) { @specialists(staffing) == staffing.size() }
-  }
-
+  proof both_are_reached(self, open, specialist, most)
   most
 }
 
 fn Call.most_fillable_of(self, job_ids: [Int]) -> Int {
   proved require job_ids.all_distinct(id => id) and every id in job_ids { @is_open(id) }
-  claim every staffing: Staffing {
-    if @allows(staffing) and staffing.is_within(job_ids) { staffing.size() <= result }
-  }
-
-  claim any staffing: Staffing {
-    @allows(staffing) and staffing.is_within(job_ids) and staffing.size() == result
-  }
+  claim @is_most_within(job_ids, result)
 
   members = @line.keys().filter(member => @is_waiting(member))
   crew = members.map(member => @line[member].certificates)
   needs = job_ids.map(id => @jobs[id].needs)
   most = matching.most_fillable(crew, needs)
-  prove @is_listed(members, crew, job_ids, needs)
-  prove every staffing: Staffing {
-    if @allows(staffing) and staffing.is_within(job_ids) { staffing.size() <= most }
-  } by {
-    staffing_has_a_plan(self, members, crew, job_ids, needs, staffing)
-  }
-
-  prove every plan: Plan {
-    if is_plan(crew, needs, plan) {
-      any staffing: Staffing {
-        @allows(staffing) and staffing.is_within(job_ids) and staffing.size() == filled(plan)
-      }
-    }
-  } by {
-    plan_has_a_staffing(self, members, crew, job_ids, needs, plan)
-  }
-
+  proof counts_the_same(self, members, crew, job_ids, needs, most)
   most
 }
 
