@@ -3,6 +3,7 @@
 part turns
 part staffing
 part staffing_proof
+part verdict_proof
 
 import calls
 import time { Date }

@@ -47,3 +47,32 @@ pub spec fn Call.can_fill_exactly(self, most: Fillable) -> Bool {
       }
     }
 }
+
+// Some staffing that makes this hire fills as many jobs as any other does.
+pub spec fn Call.loses_no_job(self, hire: Hire) -> Bool {
+  any staffing: Staffing {
+    @allows(staffing) and staffing.hires.has(hire) and every other: Staffing {
+      if @allows(other) { other.size() <= staffing.size() }
+    }
+  }
+}
+
+// Some staffing that makes this hire fills as many jobs, and as many specialist jobs, as any other.
+pub spec fn Call.loses_nothing(self, hire: Hire) -> Bool {
+  any staffing: Staffing {
+    @allows(staffing) and staffing.hires.has(hire) and every other: Staffing {
+      if @allows(other) {
+        other.size() <= staffing.size() and @specialists(other) <= @specialists(staffing)
+      }
+    }
+  }
+}
+
+pub spec fn Call.right_verdict(self, member: Text, job_id: Int) -> Verdict {
+  hire = Hire { member, job_id }
+  if not @is_open(job_id) { return :unavailable }
+  if not @could_make(hire) { return :uncertified }
+  if not @loses_no_job(hire) { return :lowers_total }
+  if not @loses_nothing(hire) { return :lowers_specialist }
+  :offered
+}

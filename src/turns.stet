@@ -39,19 +39,29 @@ fn Call.most_fillable_of(self, job_ids: [Int]) -> Int {
 // Judges a pick by making it on a copy of the call, and counting what can still be filled.
 pub fn Call.verdict(self, member: Str, job_id: Int) -> Verdict {
   require @stage is :calling and @is_waiting(member)
+  claim result == @right_verdict(member, job_id)
+
+  // The board is never protected by leaving her with nothing.
+  claim if result is :lowers_total | :lowers_specialist {
+    any other: Int { @right_verdict(member, other) is :offered }
+  }
 
   job = @jobs.get(job_id) else return :unavailable
   if @is_taken(job_id) { return :unavailable }
   if not can_do(@line[member].certificates, job.needs) { return :uncertified }
 
-  (before, after) = (@fillable(), @with_status(member, :took(job_id)).fillable())
+  picked = @with_status(member, :took(job_id))
+  (before, after) = (@fillable(), picked.fillable())
+  proof counts_decide(self, picked, Hire { member, job_id }, before, after)
+  proof has_an_offer(self, Hire { member, job_id }, before)
   if 1 + after.total < before.total { return :lowers_total }
   if Int(job.needs is not none) + after.specialist < before.specialist { return :lowers_specialist }
   :offered
 }
 
 pub fn Call.pick(edit self, member: Str, job_id: Int) {
-  claim succeeds == ((old self).turn() == member and (old self).verdict(member, job_id) is :offered)
+  claim succeeds
+    == ((old self).turn() == member and (old self).right_verdict(member, job_id) is :offered)
   claim if fails { identical(self, old self) } else { @line.get(member)?.status == :took(job_id) }
 
   // The job that she took, and those that the rest can fill, come to as many as before.
@@ -59,6 +69,18 @@ pub fn Call.pick(edit self, member: Str, job_id: Int) {
   claim if succeeds {
     Int(@jobs[job_id].needs is not none) + @fillable().specialist
       >= (old self).fillable().specialist
+  }
+
+  // Without any counting: however the board could have been filled, it can be filled as well now.
+  claim if succeeds {
+    any rest: Staffing {
+      @allows(rest) and every earlier: Staffing {
+        if (old self).allows(earlier) {
+          earlier.size() <= 1 + rest.size()
+            and (old self).specialists(earlier) <= Int(@is_specialist(job_id)) + @specialists(rest)
+        }
+      }
+    }
   }
 
   @check_turn(member)
