@@ -29,6 +29,19 @@ pub data Gang {
   missing_certificate: Text? = none,  // Why the viewer can't do this work.
 }
 
+// Each id that it lists is of an open job, and that job is the one that it shows.
+pub spec fn Gang.is_on(self, call: Call) -> Bool {
+  every id in @open_ids { call.is_open(id) and call.jobs[id] == @job }
+}
+
+pub spec fn are_gangs_of(call: Call, gangs: [Gang]) -> Bool {
+  (every gang in gangs { gang.is_on(call) }) and every id: Int {
+    if call.is_open(id) {
+      any gang in gangs { gang.open_ids.has(id) }
+    }
+  }
+}
+
 pub data Board {
   progress: Progress,
   has_lapsed: Bool,  // Its day has passed, and nobody has closed it.
@@ -69,6 +82,8 @@ fn first_free_date(db: State, today: Date) -> Date? {
 }
 
 pub fn board_of(db: State, viewer: User, call: Call, today: Date) -> Board {
+  claim if result.choices is some(choices) { choices.are_right(call, viewer.id) }
+
   var board = Board {
     progress: Progress(call),
     has_lapsed: call.stage is not :closed and call.date < today,
@@ -94,9 +109,23 @@ pub fn board_of(db: State, viewer: User, call: Call, today: Date) -> Board {
 
 // Gives them in the order that they were posted.
 fn gangs_of(db: State, call: Call) -> List<Gang> {
+  claim are_gangs_of(call, result)
+
   takers = Map.of_pairs(call.line.filter_map((member, entry) => (try entry.job_id(), copy member)))
+  prove every id: Int {
+    call.is_open(id) == (call.jobs.has(id) and not takers.has(id))
+  }
+
+  ids = call.jobs.keys().sorted()
   var gangs = Map<Job, Gang>()
-  for id in call.jobs.keys().sorted() {
+  for at, id in ids {
+    invariant every job, gang in gangs { gang.job == job and gang.is_on(call) }
+    invariant every done in ids[..at] {
+      if call.is_open(done) {
+        gangs.get(call.jobs[done]) is some(gang) and gang.open_ids.has(done)
+      }
+    }
+
     job = call.jobs[id]
     edit gang = gangs.get_or_insert(job, Gang { first_id: id, job })
     match takers.get(id) {

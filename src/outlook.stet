@@ -15,6 +15,8 @@ pub data Outlook {
 }
 
 pub fn of(call: Call, gangs: [Gang]) -> Outlook {
+  proved require board.are_gangs_of(call, gangs)
+
   Outlook {
     fillable: call.fillable().total,
     shortages: shortages(call),
@@ -34,6 +36,8 @@ fn shortages(call: Call) -> List<Shortage> {
 }
 
 fn offered_titles(call: Call, gangs: [Gang]) -> List<Title> {
+  proved require board.are_gangs_of(call, gangs)
+
   member = call.turn() else return []
   var titles = Set<Title>()
   for at, verdict in offers.verdicts_for(call, member, gangs) {

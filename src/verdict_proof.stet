@@ -114,3 +114,56 @@ proof fn is_offered(call: Call, hire: Hire, most: Fillable, best: Staffing) {
   require call.can_fill_exactly(most) and call.reaches(best, most) and best.hires.has(hire)
   claim call.right_verdict(hire.member, hire.job_id) is :offered
 }
+
+// ## Open jobs that need the same certificate get the same verdict
+
+pub proof fn alike_jobs_agree(call: Call, member: Text, one: Int, another: Int) {
+  require call.is_open(one) and call.is_open(another)
+  require call.jobs[one].needs == call.jobs[another].needs
+  claim call.right_verdict(member, one) == call.right_verdict(member, another)
+
+  is_as_good(call, member, one, another)
+  is_as_good(call, member, another, one)
+}
+
+proof fn is_as_good(call: Call, member: Text, one: Int, another: Int) {
+  require call.is_open(one) and call.is_open(another)
+  require call.jobs[one].needs == call.jobs[another].needs
+
+  spec first = Hire { member, job_id: one }
+  spec second = Hire { member, job_id: another }
+  claim if call.loses_no_job(first) { call.loses_no_job(second) }
+  claim if call.loses_nothing(first) { call.loses_nothing(second) }
+
+  prove every staffing: Staffing {
+    if call.allows(staffing) and staffing.hires.has(first) {
+      any traded: Staffing {
+        call.allows(traded)
+          and traded.hires.has(second)
+          and traded.size() == staffing.size()
+          and call.specialists(traded) == call.specialists(staffing)
+      }
+    }
+  } by {
+    can_trade(call, staffing, one, another)
+    prove staffing.trading(one, another).hires.has(first.trading(one, another))
+  }
+}
+
+spec fn Hire.trading(self, one: Int, another: Int) -> Hire {
+  job_id = if @job_id == one { another } else if @job_id == another { one } else { @job_id }
+  Hire { member: @member, job_id }
+}
+
+spec fn Staffing.trading(self, one: Int, another: Int) -> Staffing {
+  Staffing { hires: @hires.map(hire => hire.trading(one, another)) }
+}
+
+proof fn can_trade(call: Call, staffing: Staffing, one: Int, another: Int) {
+  require call.allows(staffing) and call.is_open(one) and call.is_open(another)
+  require call.jobs[one].needs == call.jobs[another].needs
+
+  spec traded = staffing.trading(one, another)
+  claim call.allows(traded) and traded.size() == staffing.size()
+  claim call.specialists(traded) == call.specialists(staffing)
+}
