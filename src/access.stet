@@ -16,8 +16,10 @@ pub fn is_admin(user: User) -> Bool { user.role >= Role.admin.rank() }
 
 // ## Cards
 
+pub spec fn has_card(db: State, user: User) -> Bool { db.cards.row(user.id)?.owner == user.id }
+
 pub fn own_card(db: State, user: User) -> Card? {
-  claim if result is not none { db.cards.row(user.id)?.owner == user.id }
+  claim (result is not none) == has_card(db, user)
 
   stored = try db.cards.get(user.id)
   copy try stored.read(private_rows.read_as(user.id))
@@ -71,4 +73,10 @@ pub fn live_call(db: State, date: Date, zone: ServerZone, now: Moment) -> Call {
   call = saved_call(db, date)
   if date < zone.to_local(now).date { fail calls.invalid("This call's day has passed.") }
   call
+}
+
+// Whether this user is up in that call. The claims on what she's offered and on her pick share
+// this.
+pub spec fn is_up(db: State, user: User, call: Call, today: Date) -> Bool {
+  has_card(db, user) and today <= call.date and call.turn() == user.id
 }

@@ -52,6 +52,13 @@ pub data Board {
   outlook: Outlook? = none,  // This is only for a dispatcher.
 }
 
+// It has choices just when the viewer is up, and they're the right ones.
+pub spec fn Board.is_right(self, db: State, viewer: User, call: Call, today: Date) -> Bool {
+  @progress.date == call.date
+    and (@choices is not none) == access.is_up(db, viewer, call, today)
+    and if @choices is some(choices) { choices.are_right(call, viewer.id) }
+}
+
 // What the first screen shows. `next_date` is for a dispatcher who could open a call.
 pub data Morning {
   is_let_in: Bool,
@@ -62,6 +69,23 @@ pub data Morning {
 
 // Has the open call, or else the last one while its day lasts.
 export query morning(user: User, zone: ServerZone, now: Now, db: State) -> Morning {
+  claim if succeeds and result.board is some(board) {
+    any date: Date {
+      db.calls.row(date) is some(call) and board.is_right(db, user, call, zone.to_local(now).date)
+    }
+  }
+
+  // A member is always shown the call that's open.
+  claim every date: Date {
+    if access.has_card(db, user)
+        and db.calls.row(date) is some(call)
+        and call.stage is not :closed {
+      succeeds
+        and result.board is some(board)
+        and board.is_right(db, user, call, zone.to_local(now).date)
+    }
+  }
+
   if not access.is_let_in(db, user) { return Morning { is_let_in: false } }
   (today, open, latest) = (zone.to_local(now).date, db.open_call(), db.latest_call())
   var shown = Morning { is_let_in: true, has_past_call: latest is not none }
@@ -82,7 +106,7 @@ fn first_free_date(db: State, today: Date) -> Date? {
 }
 
 pub fn board_of(db: State, viewer: User, call: Call, today: Date) -> Board {
-  claim if result.choices is some(choices) { choices.are_right(call, viewer.id) }
+  claim result.is_right(db, viewer, call, today)
 
   var board = Board {
     progress: Progress(call),

@@ -35,6 +35,10 @@ fn summary(call: Call, viewer: User, today: Date) -> Summary {
 }
 
 export query one(user: User, zone: ServerZone, now: Now, db: State, date: Date) -> Board {
+  claim if succeeds {
+    db.calls.row(date) is some(call) and result.is_right(db, user, call, zone.to_local(now).date)
+  }
+
   access.check_let_in(db, user)
   board.board_of(db, user, access.saved_call(db, date), zone.to_local(now).date)
 }

@@ -38,6 +38,18 @@ export mutation pick(
   date: Date,
   job_id: Int,
 ) {
+  // It succeeds for just the jobs that `Choices.are_right` has her offered, and she gets that job.
+  claim if (old db).is_valid() and user.id == tx.user_id {
+    succeeds
+      == ((old db).calls.row(date) is some(call)
+        and access.is_up(old db, user, call, zone.to_local(tx.now).date)
+        and call.right_verdict(user.id, job_id) is :offered)
+  }
+
+  claim if succeeds {
+    db.calls.row(date)?.line.get(tx.user_id)?.status == :took(job_id)
+  }
+
   _ = access.member_card(db, user)
   var call = access.live_call(db, date, zone, tx.now)
   call.pick(tx.user_id, job_id)
@@ -45,6 +57,14 @@ export mutation pick(
 }
 
 export mutation pass(user: User, zone: ServerZone, edit db: State, edit tx: Tx, date: Date) {
+  claim if (old db).is_valid() and user.id == tx.user_id {
+    succeeds
+      == ((old db).calls.row(date) is some(call)
+        and access.is_up(old db, user, call, zone.to_local(tx.now).date))
+  }
+
+  claim if succeeds { db.calls.row(date)?.line.get(tx.user_id)?.status == :passed }
+
   _ = access.member_card(db, user)
   var call = access.live_call(db, date, zone, tx.now)
   call.pass(tx.user_id)
