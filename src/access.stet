@@ -52,7 +52,15 @@ pub fn card_to_change(db: State, dispatcher: Staff, tx: Tx, member_id: Str) -> C
 // ## Calls
 
 // Anyone can create an account, so having one isn't enough to see the hall's business.
-pub fn is_let_in(db: State, user: User) -> Bool { is_dispatcher(user) or db.cards.has(user.id) }
+pub fn is_let_in(db: State, user: User) -> Bool {
+  claim result == not is_stranger(db, user)
+
+  is_dispatcher(user) or db.cards.has(user.id)
+}
+
+pub spec fn is_stranger(db: State, user: User) -> Bool {
+  user.role < Role.dispatcher.rank() and db.cards.row(user.id) is none
+}
 
 pub fn check_let_in(db: State, user: User) {
   if not is_let_in(db, user) { fail calls.forbidden(not_on_roster) }

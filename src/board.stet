@@ -9,6 +9,7 @@ import ./job { Job }
 import ./line { Place }
 import ./offers { Choices }
 import ./outlook { Outlook }
+import ./roles { Role }
 import ./state { State }
 
 // The figures that a dispatcher goes by when she closes or discards a call.
@@ -59,6 +60,15 @@ pub spec fn Board.is_right(self, db: State, viewer: User, call: Call, today: Dat
     and if @choices is some(choices) { choices.are_right(call, viewer.id) }
 }
 
+// A member is sent no card or certificates but her own, and not the dispatcher's forecast.
+pub spec fn Board.is_discreet(self, db: State, viewer: User) -> Bool {
+  @own_card == access.own_card(db, viewer)
+    and if viewer.role < Role.dispatcher.rank() {
+      @outlook is none
+        and every place in @line { place.id == viewer.id or place.certificates.is_empty() }
+    }
+}
+
 // What the first screen shows. `next_date` is for a dispatcher who could open a call.
 pub data Morning {
   is_let_in: Bool,
@@ -74,6 +84,9 @@ export query morning(user: User, zone: ServerZone, now: Now, db: State) -> Morni
       db.calls.row(date) is some(call) and board.is_right(db, user, call, zone.to_local(now).date)
     }
   }
+
+  claim if access.is_stranger(db, user) { succeeds and result == Morning { is_let_in: false } }
+  claim if succeeds and result.board is some(board) { board.is_discreet(db, user) }
 
   // A member is always shown the call that's open.
   claim every date: Date {
@@ -106,7 +119,7 @@ fn first_free_date(db: State, today: Date) -> Date? {
 }
 
 pub fn board_of(db: State, viewer: User, call: Call, today: Date) -> Board {
-  claim result.is_right(db, viewer, call, today)
+  claim result.is_right(db, viewer, call, today) and result.is_discreet(db, viewer)
 
   var board = Board {
     progress: Progress(call),

@@ -22,6 +22,8 @@ export query list(
   db: State,
   query: Query,
 ) -> ServerPage<Summary> {
+  claim if access.is_stranger(db, user) { fails }
+
   access.check_let_in(db, user)
   dates = query.page_of(db.calls.all().reversed().keys())
   rows = dates.rows.map(date => summary(access.saved_call(db, date), user, zone.to_local(now).date))
@@ -35,6 +37,8 @@ fn summary(call: Call, viewer: User, today: Date) -> Summary {
 }
 
 export query one(user: User, zone: ServerZone, now: Now, db: State, date: Date) -> Board {
+  claim if access.is_stranger(db, user) { fails }
+  claim if succeeds { result.is_discreet(db, user) }
   claim if succeeds {
     db.calls.row(date) is some(call) and result.is_right(db, user, call, zone.to_local(now).date)
   }

@@ -24,6 +24,28 @@ pub data Place {
 
 // Gives everyone who has checked in, with the fewest hours first.
 pub fn places(db: State, viewer: User, call: Call, today: Date) -> List<Place> {
+  claim result.size == call.line.size
+  claim every member, _ in call.line {
+    any place in result { place.id == member }
+  }
+
+  claim every place in result {
+    call.line.get(place.id) is some(entry)
+      and place.hours == entry.hours
+      and place.seniority == entry.seniority
+      and (place.standing is :up) == (today <= call.date and call.turn() == place.id)
+  }
+
+  claim every at in 1..result.size {
+    (ahead, behind) = (result[at - 1], result[at])
+    ahead.hours < behind.hours
+      or (ahead.hours == behind.hours and ahead.seniority <= behind.seniority)
+  }
+
+  claim every place in result {
+    access.is_dispatcher(viewer) or place.id == viewer.id or place.certificates.is_empty()
+  }
+
   turn = turn_on(call, today)
   call.line.keys().sorted_by(id => call.line[id].rank()).map(id => {
     entry = call.line[id]
