@@ -43,7 +43,8 @@ test "only a dispatcher can tell what a member's email address is" with scenario
   })
 }
 
-// Her picks, and what the member who is up is offered, do depend on them. So this is at check-in.
+// Her picks, and what the member who is up is offered, do depend on them. privacy.tests goes on to
+// a call that has started.
 test "a member can't tell which certificates another in line holds" with scenarios {
   set_time_limit(5m)
   two_worlds.run(play, worlds => {
