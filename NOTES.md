@@ -45,7 +45,10 @@ Who may do what:
 - A call can be discarded until it starts. After that it's closed, and stays in the history.
 - A call has at most 500 jobs. It can begin with the last call's, less any whose certificate is gone.
 - Jobs can be posted and withdrawn during the call, unless they've been taken.
-- A member's place is fixed when the call starts. A change to her certificates still counts at once.
+- A member's place is fixed from her card when the call starts, or when she joins it late. A change
+  to her certificates still counts at once.
+- If a number is given to someone else during a call, two places can tie on both hours and
+  seniority. Whoever was in line first then goes first.
 - A dispatcher can skip anyone who is waiting, and not only the member whose turn it is.
 - A dispatcher can close a call while members are still waiting. They show as not reached.
 - A dispatcher who has a card takes her turn like anyone else, and can still run the call.

@@ -108,6 +108,26 @@ test "the only crane operator isn't offered a job that someone behind her can do
   expect call.take_out("ann") fails _
 }
 
+test "whoever can't take a turn is told why" {
+  var call = started(
+    [job("Labor")],
+    [("ann", card(1, 0)), ("bo", card(2, 0)), ("cy", card(3, 0)), ("di", card(4, 0))],
+  )
+
+  call.pass("ann")
+  call.take_out("bo")
+  call.pick("cy", 1)
+  for (name, words) in [
+    ("ann", "You've already passed."),
+    ("bo", "You were skipped."),
+    ("cy", "You already have a job."),
+    ("di", "Every job has been taken."),
+    ("ed", "You aren't checked in."),
+  ] {
+    expect call.pass(name) fails e and e.message.starts_with(words)
+  }
+}
+
 test "a job is withheld when no one certificate is short, but a pair of them is" {
   // Bo is the spare for both trades, and he can't do both.
   call = started(

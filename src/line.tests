@@ -139,3 +139,21 @@ test "the line follows a change to a card, and drops whoever is taken off or dis
     expect board_for(dispatcher).line.map(place => place.standing) == [:skipped, :skipped, :up]
   })
 }
+
+// Places are fixed at the start, but the roster can still give a member's number to someone else.
+test "a latecomer who ties on both hours and number goes second, as the line shows" {
+  play(() => {
+    dispatcher = open_hall()
+    ann = on_roster(dispatcher, "ann", card(1, 8))
+    dispatcher.send(Server.dispatch.post(monday, job("Labor"), 2))
+    ann.client.send(Server.member.check_in(monday))
+    dispatcher.send(Server.dispatch.start(monday))
+    _ = dispatcher.send(Server.roster.update(ann.id, Edit.of(card(1, 8), card(2, 8))))
+    bo = on_roster(dispatcher, "bo", card(1, 8))
+    dispatcher.send(Server.dispatch.admit(monday, bo.id))
+
+    line = board_for(bo.client).line
+    expect line.map(place => place.name) == ["ann", "bo"]
+    expect line.map(place => place.standing) == [:up, :waiting]
+  })
+}

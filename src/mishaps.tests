@@ -2,11 +2,11 @@
 import calls { Edit, Seen }
 import tasks
 import test_tabs { css }
-import server/scenarios { kill, start, wait }
+import server/scenarios { kill, start, TestClient, wait }
 import ./account { signed_in }
 import ./call { card, job, monday }
 import ./dispatch
-import ./hall { board_for, on_roster, open_hall }
+import ./hall { board_for, Docker, on_roster, open_hall }
 import ./main { play }
 import ./member { Morning, started_morning }
 import ./roster
@@ -136,23 +136,37 @@ test "a call isn't closed from a screen that doesn't show a latecomer" {
   })
 }
 
+// Each way of changing Monday's call, apart from closing it, is refused with this message.
+fn expect_all_refused(dispatcher: TestClient, ann: Docker, message: Str) {
+  replies = [
+    ann.client.post_call(Server.member.pick(monday, 2)),
+    ann.client.post_call(Server.member.pass(monday)),
+    ann.client.post_call(Server.member.check_in(monday)),
+    ann.client.post_call(Server.member.check_out(monday)),
+    dispatcher.post_call(Server.dispatch.post(monday, job("Labor"), 1)),
+    dispatcher.post_call(Server.dispatch.withdraw(monday, [1])),
+    dispatcher.post_call(Server.dispatch.admit(monday, ann.id)),
+    dispatcher.post_call(Server.dispatch.skip(monday, ann.id)),
+    dispatcher.post_call(Server.dispatch.start(monday)),
+  ]
+
+  for reply in replies { expect reply.contains(message) }
+}
+
 test "nothing changes a closed call" {
   play(() => {
     Morning { dispatcher, ann, .. } = started_morning()
     dispatcher.send(Server.dispatch.close(Seen.of(board_for(dispatcher).progress)))
-    replies = [
-      ann.client.post_call(Server.member.pick(monday, 2)),
-      ann.client.post_call(Server.member.pass(monday)),
-      ann.client.post_call(Server.member.check_in(monday)),
-      ann.client.post_call(Server.member.check_out(monday)),
-      dispatcher.post_call(Server.dispatch.post(monday, job("Labor"), 1)),
-      dispatcher.post_call(Server.dispatch.withdraw(monday, [1])),
-      dispatcher.post_call(Server.dispatch.admit(monday, ann.id)),
-      dispatcher.post_call(Server.dispatch.skip(monday, ann.id)),
-      dispatcher.post_call(Server.dispatch.start(monday)),
-    ]
+    expect_all_refused(dispatcher, ann, "This call has been closed.")
+  })
+}
 
-    for reply in replies { expect reply.contains("This call has been closed.") }
+test "nothing runs a call whose day has passed" {
+  play(() => {
+    morning = started_morning()
+    wait(15h)
+    ann = Docker { client: signed_in("ann"), id: morning.ann.id }
+    expect_all_refused(signed_in("admin"), ann, "This call's day has passed.")
   })
 }
 
