@@ -158,8 +158,13 @@ pub State is saved_state.Stored {
     on_own_date =
       after.calls.all_changes(before.calls, (date, _, now) => now is none or now?.date == date)
     checks.guard_rule("a call is saved under its own date", on_own_date)
-    checks.guard_rule("the line agrees with the cards", after.line_agrees_with_cards())
-    proved require if before.is_valid() and checks.have_passed() { after.is_valid() }
+    in_step = after.line_agrees_with_cards()
+    checks.guard_rule("the line agrees with the cards", in_step)
+
+    // Each guard's result is named here, since the proof doesn't get it from `have_passed`.
+    proved require if before.is_valid() and checks.have_passed() and on_own_date and in_step {
+      after.is_valid()
+    }
   }
 }
 
