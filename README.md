@@ -18,17 +18,25 @@ It's written in Stet. Its tests and `stet run --watch` need Node 22.15 or later.
 Admins give out roles, and can demote or disable each other. The wall board is at /wall. Whoever can reach that screen's browser has its account, so don't leave it signed in as a dispatcher.
 
 ## What's proved, and what's tested
-`stet prove` shows these for every input. They assume that Stet's store works, and say nothing of a request that panics.
+`stet prove` shows these for every input. A *staffing* is any way of giving open jobs to members who are still waiting, one each, with the certificates that they need. src/staffing.stet defines it, and shares none of the code that counts.
 
-| Proved | Only tested |
+| Proved | Where that stops, and what's only tested |
 |-|-|
-| The count of jobs that a crew can fill is exact: some plan fills that many, and none fills more. | That it's given the right crew, which is those still waiting, and the right specialist jobs. Generated calls are compared with a search of every plan. |
-| No saved pick lowers that count for the member and those still waiting, in total or for specialist jobs. | That an offered pick is accepted, that no job is withheld needlessly, that she always has an offer if she's certified for an open job, and that the page shows those offers and the right reasons. |
-| The turn belongs to the waiting member with the fewest hours, and then the lowest seniority number. Only she can pick or pass. | The order in which the page lists the line. |
-| Nobody has two jobs, no job has two people, and whoever has a job has its certificate in her place in line. An expired certificate isn't counted as one of a card's. | That a waiting member's place in line agrees with her card. That's also checked on every save. |
-| A pick, a pass and a closed call are final. A job is never edited, and nobody's hours or seniority in the line change after the start. | That a call can't be run once its day has passed. |
-| Only a dispatcher changes cards, certificates, jobs or the call's stage, or checks in or skips someone else. No dispatcher changes her own card. | That someone who isn't on the roster can't see a call. |
-| A saved card is only opened for its owner, for a dispatcher, or to check a change. | That the line's copy of a member's certificates isn't shown to other members. |
+| The count of fillable jobs is exact. One staffing fills that many, and that many specialist jobs, and none fills more of either. | The dispatcher's forecast and list of shortages, and the warning before a pass. |
+| A pick is allowed just when some staffing that makes it fills as many jobs, and as many specialist jobs, as any other. No saved pick lowers either count. | |
+| The member who is up is offered just the jobs whose pick is allowed, and each other open job is listed as withheld. If she's certified for an open job, she's offered one. | The reason that she's given for each. |
+| Her pick of an offered job is accepted and gives her that job, and any other pick is refused. She can always pass. | That's while the call stays as she was shown it. Otherwise the pick is judged afresh. That a valid check-in, or a dispatcher's valid request, is accepted is only tested. |
+| The turn belongs to the waiting member with the fewest hours, and then the lowest seniority number. Only she can pick or pass, and that changes nothing in the line or the jobs but her own status. The function that lists the line gives everyone, in that order. | That the board shows that list, and who goes first if two places tie on both. |
+| A member's hours and seniority in the line are those on her card at the start, or when she joins late, and never change after that. While she waits, her certificates in the line are those on her card. | That a disabled member leaves the line, and that nobody is checked in who can't sign in. |
+| Nobody has two jobs, and no job has two people. Whoever takes a job has its certificate on her card, unexpired on the call's date. | |
+| A pick, a pass and a closed call are final, and a job is never edited. Nobody is offered a job, picks or passes once the call's day has passed. | That other changes are refused on such a day, and that the day is the hall's. |
+| Only a dispatcher changes cards, certificates, jobs or the call's stage, or checks in or skips someone else. No dispatcher changes her own card. | Accounts, and who may give out roles. |
+| Someone who is neither on the roster nor a dispatcher is sent no call and no history. A member is always sent the open call. | That a refusal doesn't tell a stranger that there's a call. |
+| A member's board, open or past, lists no card or certificates but her own, and has no forecast. A saved card is only opened by the functions that do so for its owner, for a dispatcher, or to check a change. | That another's certificates don't leak through a reason, a count or a refusal. Scenes are played twice with only those changed: at check-in, during a call and in the history. The jobs that she takes, and what others are offered, do tell something. |
+
+The proofs assume that Stet's store works, and that Stet hands each request its real user. They say nothing of a request that panics or never ends, and only tests show that the count ends. Those about cards and accepted picks start from saved rows in which the line agrees with the cards. Every change is proved to keep that so, and a server doesn't start on another release's rows unless they do.
+
+Every rule in src/state.stet is also checked on each save. These are only checked then, and not proved: that only a dispatcher sets someone else's name, that no two cards share a seniority number, and that only one call is open.
 
 Nothing about the page is proved. Scenes drive it for several people at once, through races, lost replies, stale screens and a restart. test/full_hall.py runs a whole call of 300 members and 500 jobs through the built server.
 
@@ -39,7 +47,8 @@ Nothing about the page is proved. Scenes drive it for several people at once, th
 
 ## Reading the code
 - src/call.stet and src/turns.stet are the call itself, and src/matching.stet counts what can be filled.
-- src/state.stet and src/call_rules.stet say what's saved and how it may change. src/access.stet says who may see what.
+- src/staffing.stet says what a right count and a right offer are. The files named `_proof` show that the code meets that, and never run.
+- src/state.stet, call_rules.stet and card_rules.stet say what's saved and how it may change. src/access.stet says who may see what.
 - src/dispatch.stet, member.stet, roster.stet and certificates.stet have the mutations. src/board.stet and history.stet build what the page shows.
 - site/ is the page, which starts in site/src/app.stet.
 
