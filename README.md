@@ -18,7 +18,7 @@ It's written in Stet. Its tests and `stet run --watch` need Node 22.15 or later.
 Admins give out roles, and can demote or disable each other. The wall board is at /wall. Whoever can reach that screen's browser has its account, so don't leave it signed in as a dispatcher.
 
 ## What's proved, and what's tested
-`stet prove` shows these for every input. A *staffing* is any way of giving open jobs to members who are still waiting, one each, with the certificates that they need. src/staffing.stet defines it, and shares none of the code that counts.
+`stet prove` shows these for every input. A *staffing* is any way of giving open jobs to members who are still waiting, one each, with the certificates that they need. src/staffing.stet defines it, and shares with the code that counts only `can_do`, which has a claim of its own.
 
 | Proved | Where that stops, and what's only tested |
 |-|-|

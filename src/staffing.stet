@@ -1,5 +1,5 @@
 // What "can be filled" means, in terms of members and jobs. The claims about counts, picks and
-// offers are written with these, which share no code with the counting. None of this runs.
+// offers are written with these, which share only `can_do` with the counting. None of this runs.
 part of call
 
 pub data Hire { member: Text, job_id: Int }
