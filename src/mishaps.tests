@@ -77,6 +77,28 @@ test "a pick that was offered is refused if the other crane operator has since l
   })
 }
 
+test "a pass is stopped if a job is posted for her while she confirms it" with test_tabs {
+  play(() => {
+    Morning { dispatcher, ann, bo, .. } = started_morning()
+    ann.client.send(Server.member.pick(monday, 2))
+    dispatcher.send(Server.dispatch.withdraw(monday, [1]))
+    tab = bo.client.open_tab("/")
+    expect tab.has_text(css(".turn"), "all that you can do is pass")
+    tab.click("Pass")
+    dispatcher.send(Server.dispatch.post(monday, job("Labor"), 1))
+    wait(each(0s, 3s))
+    tab.click("Yes, pass")
+    expect tab.is_visible("It's your turn") and tab.texts(css(".offered h3")) == ["Labor"]
+    expect tab.has_text(css("body"), "Your options have changed, so you haven't passed.")
+
+    wait(1s)
+    tab.click("Pass")
+    expect tab.has_text(css("dialog"), "a job that you could fill will go unfilled")
+    tab.click("Yes, pass")
+    expect tab.is_visible("You passed")
+  })
+}
+
 test "a certificate that's taken away during her turn no longer gets her the job" {
   play(() => {
     Morning { dispatcher, ann, .. } = started_morning()
