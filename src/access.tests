@@ -1,11 +1,11 @@
-import calls { Edit }
+import calls { Edit, Seen }
 import server/access_test { Customer }
 import server/scenarios { TestClient, anonymous }
 import server/two_worlds
 import ./account { joined, signed_in }
 import ./call { card, job, monday }
 import ./card as cards { Seniority }
-import ./hall { on_roster, open_hall }
+import ./hall { no_choices, on_roster, open_hall }
 import ./main { play }
 import ./people { id_of, invited }
 import ./dispatch
@@ -87,7 +87,7 @@ fn try_the_call(outsiders: [TestClient]) {
     expect outsider.send(Server.dispatch.post(monday, job("Labor"), 1)) fails _
     expect outsider.send(Server.dispatch.start(monday)) fails _
     expect outsider.send(Server.member.pick(monday, 1)) fails _
-    expect outsider.send(Server.member.pass(monday)) fails _
+    expect outsider.send(Server.member.pass(monday, Seen.of(no_choices))) fails _
   }
 }
 

@@ -1,8 +1,10 @@
 // What a member does at a call. None of these takes a member's id, so she can only act for herself.
-import calls
+import calls { Seen }
 import time { Date }
 import server/backend { ServerZone, Tx, User }
 import ./access
+import ./board
+import ./offers { Choices }
 import ./state { State }
 
 export mutation check_in(user: User, zone: ServerZone, edit db: State, edit tx: Tx, date: Date) {
@@ -56,11 +58,26 @@ export mutation pick(
   db.calls.put(date, call)
 }
 
-export mutation pass(user: User, zone: ServerZone, edit db: State, edit tx: Tx, date: Date) {
+// A pass is final, so it only counts for the options and the warning that she was shown.
+export mutation pass(
+  user: User,
+  zone: ServerZone,
+  edit db: State,
+  edit tx: Tx,
+  date: Date,
+  seen: Seen<Choices>,
+) {
   claim if (old db).is_valid() and user.id == tx.user_id {
+    today = zone.to_local(tx.now).date
     succeeds
       == ((old db).calls.row(date) is some(call)
-        and access.is_up(old db, user, call, zone.to_local(tx.now).date))
+        and access.is_up(old db, user, call, today)
+        and board.board_of(old db, user, call, today).choices == seen.value)
+  }
+
+  // She never gives up a job that she wasn't offered.
+  claim if succeeds and (old db).is_valid() and user.id == tx.user_id {
+    (old db).calls.row(date) is some(call) and seen.value.are_right(call, user.id)
   }
 
   claim if succeeds { db.calls.row(date)?.line.get(tx.user_id)?.status == :passed }

@@ -3,7 +3,7 @@ import server/scenarios { TestClient, wait }
 import ./call { card, job, monday }
 import ./card as cards { Card, Ticket }
 import ./dispatch
-import ./hall { board_for, Docker, on_roster, open_hall }
+import ./hall { board_for, Docker, on_roster, open_hall, shown_to }
 import ./main { play }
 
 with scenarios
@@ -85,9 +85,11 @@ test "the server refuses each pick that the page doesn't offer" {
 
     expect bo.client.send(Server.member.pick(monday, 1)) fails e
       and e.message == "It isn't your turn."
-    expect bo.client.send(Server.member.pass(monday)) fails e and e.message == "It isn't your turn."
+    expect bo.client.send(Server.member.pass(monday, shown_to(bo.client))) fails e
+      and e.message == "It isn't your turn."
     expect dispatcher.send(Server.member.pick(monday, 2)) fails e and e.kind is :forbidden
-    expect dispatcher.send(Server.member.pass(monday)) fails e and e.kind is :forbidden
+    expect dispatcher.send(Server.member.pass(monday, shown_to(dispatcher))) fails e
+      and e.kind is :forbidden
 
     ann.client.send(Server.member.pick(monday, 2))
     expect ann.client.send(Server.member.pick(monday, 1)) fails e
@@ -109,7 +111,7 @@ test "when the jobs run out, a member keeps her place for one that's posted late
     dispatcher.send(Server.dispatch.withdraw(monday, [1, 3]))
     tab = bo.client.open_tab("/")
     expect tab.is_visible("The call didn't reach you")
-    expect bo.client.send(Server.member.pass(monday)) fails e
+    expect bo.client.send(Server.member.pass(monday, shown_to(bo.client))) fails e
       and e.message == "Every job has been taken."
 
     dispatcher.send(Server.dispatch.post(monday, job("Lasher", "Lashing"), 1))

@@ -6,7 +6,7 @@ import server/scenarios { kill, start, TestClient, wait }
 import ./account { signed_in }
 import ./call { card, job, monday }
 import ./dispatch
-import ./hall { board_for, Docker, on_roster, open_hall }
+import ./hall { board_for, Docker, on_roster, open_hall, shown_to }
 import ./main { play }
 import ./member { Morning, started_morning }
 import ./roster
@@ -162,7 +162,7 @@ test "a call isn't closed from a screen that doesn't show a latecomer" {
 fn expect_all_refused(dispatcher: TestClient, ann: Docker, message: Str) {
   replies = [
     ann.client.post_call(Server.member.pick(monday, 2)),
-    ann.client.post_call(Server.member.pass(monday)),
+    ann.client.post_call(Server.member.pass(monday, shown_to(ann.client))),
     ann.client.post_call(Server.member.check_in(monday)),
     ann.client.post_call(Server.member.check_out(monday)),
     dispatcher.post_call(Server.dispatch.post(monday, job("Labor"), 1)),

@@ -7,7 +7,7 @@ import server/two_worlds
 import ./call { card, job, monday }
 import ./card as cards { Card, Ticket }
 import ./dispatch
-import ./hall { board_for, Docker, on_roster, open_hall }
+import ./hall { board_for, Docker, on_roster, open_hall, shown_to }
 import ./history
 import ./main { play }
 import ./member
@@ -57,7 +57,7 @@ test "the member who is up can't tell another's expiry dates, or a certificate t
     expect bo.client.send(Server.member.pick(monday, labor)) fails e
       and e.message.contains("a specialist job would go unfilled")
     bo.client.send(Server.member.pick(monday, 3))
-    ann.client.send(Server.member.pass(monday))
+    ann.client.send(Server.member.pass(monday, shown_to(ann.client)))
     pry(bo.client)
   })
 }
@@ -81,7 +81,7 @@ test "the history doesn't tell which certificates anyone held, however her turn 
     )
 
     worker.client.send(Server.member.pick(monday, labor))
-    passer.client.send(Server.member.pass(monday))
+    passer.client.send(Server.member.pass(monday, shown_to(passer.client)))
     desk.send(Server.dispatch.skip(monday, leaver.id))
     pry(outsider.client)
     desk.send(Server.dispatch.close(Seen.of(board_for(desk).progress)))
@@ -119,7 +119,7 @@ fn pry(outsider: TestClient) {
     expect outsider.send(Server.member.pick(monday, job_id)) fails _
   }
 
-  expect outsider.send(Server.member.pass(monday)) fails _
+  expect outsider.send(Server.member.pass(monday, shown_to(outsider))) fails _
   expect outsider.send(Server.member.check_out(monday)) fails _
   expect outsider.send(Server.dispatch.withdraw(monday, [2, 3])) fails _
   expect outsider.send(Server.dispatch.discard(seen)) fails _

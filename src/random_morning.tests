@@ -5,7 +5,7 @@ import ./board { Board }
 import ./call { card, job, monday }
 import ./card as cards { Card, Certificate, Hours, Seniority }
 import ./dispatch
-import ./hall { board_for, Docker, on_roster, open_hall }
+import ./hall { board_for, Docker, on_roster, open_hall, shown_to }
 import ./main { play }
 import ./member
 import ./roster
@@ -67,9 +67,9 @@ fn perform(step: Step, dispatcher: TestClient, dockers: [Docker]) -> Reply {
     :check_in => client.post_call(Server.member.check_in(monday))
     :check_out => client.post_call(Server.member.check_out(monday))
     :pick => client.post_call(Server.member.pick(monday, job_id))
-    :pass => client.post_call(Server.member.pass(monday))
-    :take_offer =>
-      take_offer(dockers, step.number) else client.post_call(Server.member.pass(monday))
+    :pass => client.post_call(Server.member.pass(monday, shown_to(client)))
+    :take_offer => take_offer(dockers, step.number)
+      else client.post_call(Server.member.pass(monday, shown_to(client)))
     :admit => dispatcher.post_call(Server.dispatch.admit(monday, id))
     :skip => dispatcher.post_call(Server.dispatch.skip(monday, id))
     :post =>

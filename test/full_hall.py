@@ -110,10 +110,11 @@ def run_the_call():
     board = dispatcher.board()
     for place in board["line"]:
         member = members[place["id"]]
-        if offered := member.board()["choices"]["offered"]:
+        choices = member.board()["choices"]
+        if offered := choices["offered"]:
             member.call("member/pick", date=date, job_id=chance.choice(offered)["open_ids"][0])
         else:
-            member.call("member/pass", date=date)
+            member.call("member/pass", date=date, seen=choices)
     filled = dispatcher.board()["progress"]["filled"]
     assert filled == board["outlook"]["fillable"] > 0, f"{filled} were filled"
 

@@ -1,4 +1,5 @@
 // What a member sees on her turn, in place of the board.
+import calls
 import icons { Icon }
 import time { Date }
 import widgets/dialog
@@ -8,6 +9,8 @@ import ../../src/offers { Choices }
 import ./job_board { GangHeading, where_and_when }
 
 pub view TurnPanel(date: Date, choices: Choices) {
+  live decision = calls.deciding_on(choices)
+
   fn pass() {
     detail = if choices.is_needed {
       "If you pass, a job that you could fill will go unfilled. You won't get another turn today."
@@ -16,7 +19,7 @@ pub view TurnPanel(date: Date, choices: Choices) {
     }
 
     if await dialog.confirm("Pass your turn?", detail: detail, accept: "Yes, pass") {
-      await Server.member.pass(date)
+      await Server.member.pass(date, @decision.seen)
     }
   }
 
