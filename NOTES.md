@@ -53,6 +53,7 @@ Who may do what:
 - A dispatcher can close a call while members are still waiting. They show as not reached.
 - A dispatcher who has a card takes her turn like anyone else, and can still run the call.
 - Passing and skipping are allowed even if a job then goes unfilled. A member is warned before she passes.
+- If her options or that warning change during her turn, her pass is stopped once, so that she can look again.
 - Someone who is taken off the roster, or whose account is disabled, leaves the line.
 - Someone who can't sign in can't be checked in, since she couldn't take her turn.
 - A certificate is marked on a card from 30 days before it expires.

@@ -25,7 +25,7 @@ Admins give out roles, and can demote or disable each other. The wall board is a
 | The count of fillable jobs is exact. One staffing fills that many, and that many specialist jobs, and none fills more of either. | The dispatcher's forecast and list of shortages, and the warning before a pass. |
 | A pick is allowed just when some staffing that makes it fills as many jobs, and as many specialist jobs, as any other. No saved pick lowers either count. | |
 | The member who is up is offered just the jobs whose pick is allowed, and each other open job is listed as withheld. If she's certified for an open job, she's offered one. | The reason that she's given for each. |
-| Her pick of an offered job is accepted and gives her that job, and any other pick is refused. She can always pass. | That's while the call stays as she was shown it. Otherwise the pick is judged afresh. That a valid check-in, or a dispatcher's valid request, is accepted is only tested. |
+| Her pick of an offered job is accepted and gives her that job, and any other pick is refused. Her pass is accepted just when it comes with the options that her board has now. | That's while the call stays as she was shown it. Otherwise the pick is judged afresh. That a valid check-in, or a dispatcher's valid request, is accepted is only tested. |
 | The turn belongs to the waiting member with the fewest hours, and then the lowest seniority number. Only she can pick or pass, and that changes nothing in the line or the jobs but her own status. The function that lists the line gives everyone, in that order. | That the board shows that list, and who goes first if two places tie on both. |
 | A member's hours and seniority in the line are those on her card at the start, or when she joins late, and never change after that. While she waits, her certificates in the line are those on her card. | That a disabled member leaves the line, and that nobody is checked in who can't sign in. |
 | Nobody has two jobs, and no job has two people. Whoever takes a job has its certificate on her card, unexpired on the call's date. | |

@@ -84,6 +84,10 @@ export mutation pass(
 
   _ = access.member_card(db, user)
   var call = access.live_call(db, date, zone, tx.now)
+  if board.board_of(db, user, call, zone.to_local(tx.now).date).choices is some(choices) {
+    seen.check_unchanged(choices)
+  }
+
   call.pass(tx.user_id)
   db.calls.put(date, call)
 }

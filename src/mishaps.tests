@@ -86,10 +86,13 @@ test "a pass is stopped if a job is posted for her while she confirms it" with t
     expect tab.has_text(css(".turn"), "all that you can do is pass")
     tab.click("Pass")
     dispatcher.send(Server.dispatch.post(monday, job("Labor"), 1))
-    wait(each(0s, 3s))
+
+    // The server stops it, unless the page has had time to hear of the job.
+    (delay, notice) = each((0s, "That didn't go through"), (3s, "That wasn't saved"))
+    wait(delay)
     tab.click("Yes, pass")
     expect tab.is_visible("It's your turn") and tab.texts(css(".offered h3")) == ["Labor"]
-    expect tab.has_text(css("body"), "Your options have changed, so you haven't passed.")
+    expect tab.has_text(css("body"), "{notice}, because this has changed")
 
     wait(1s)
     tab.click("Pass")

@@ -23,9 +23,11 @@ test "nobody can tell which certificates the member who is up holds, or what she
   set_time_limit(5m)
   two_worlds.run(play, worlds => {
     desk = open_hall()
-    ann = on_roster(desk, "ann", card(1, 0))
-    bo = on_roster(desk, "bo", card(2, 0, ["Crane"]))
-    start_with(desk, [copy ann, copy bo])
+    ann = on_roster(desk, "ann", card(1, 8))
+    bo = on_roster(desk, "bo", card(2, 8, ["Crane"]))
+    cy = on_roster(desk, "cy", card(3, 0))
+    start_with(desk, [copy ann, copy bo, copy cy])
+    cy.client.send(Server.member.pass(monday, shown_to(cy.client)))  // so that two_worlds tries one
     _ = worlds.secretly_either(
       owner: desk,
       outsiders: [copy bo.client],
@@ -33,7 +35,7 @@ test "nobody can tell which certificates the member who is up holds, or what she
       () => give(desk, [copy ann], lashing),
     )
 
-    expect board_for(desk).line[0].standing is :up
+    expect board_for(desk).line[1].standing is :up
     pry(bo.client)
   })
 }
