@@ -1,9 +1,10 @@
 import test_tabs { css }
-import server/scenarios { wait }
+import server/scenarios { TestClient, wait }
 import ./account { joined, signed_in }
 import ./call { card, job, monday }
 import ./hall { board_for, on_roster, open_hall }
 import ./main { play }
+import ./people { invited }
 import ./roster
 
 with scenarios
@@ -71,6 +72,44 @@ test "a call isn't discarded from a screen that doesn't show its jobs" {
     dispatcher = open_hall()
     seen = Seen.of(board_for(dispatcher).progress)
     dispatcher.send(Server.dispatch.post(monday, job("Labor"), 1))
+    expect dispatcher.send(Server.dispatch.discard(seen)) fails e and e.code == "changed_elsewhere"
+  })
+}
+
+// A dispatcher throws Monday's call away, and opens it again with other jobs.
+fn start_over(dispatcher: TestClient, crane_jobs: Headcount) {
+  dispatcher.send(Server.dispatch.discard(Seen.of(board_for(dispatcher).progress)))
+  dispatcher.send(Server.dispatch.open(monday, false))
+  dispatcher.send(Server.dispatch.post(monday, job("Crane operator", "Crane"), crane_jobs))
+}
+
+test "a withdrawal that's meant for a discarded call doesn't fall on the next one" with test_tabs {
+  play(() => {
+    (dispatcher, (other, _)) = (open_hall(), invited("dee", :dispatcher))
+    dispatcher.send(Server.dispatch.post(monday, job("Labor"), 2))
+    desk = dispatcher.open_tab("/")
+    desk.set_network(:late_request(2s))
+    desk.click(css("button", text: "Withdraw"))
+    desk.click("Yes, withdraw")
+    start_over(other, 3)
+    wait(8s)
+    expect board_for(other).progress.open == 3
+    expect desk.has_text(css("body"), "That job has already been withdrawn.")
+  })
+}
+
+test "a call isn't discarded from a screen that shows as many jobs, but other ones" {
+  play(() => {
+    dispatcher = open_hall()
+    dispatcher.send(Server.dispatch.post(monday, job("Labor"), 2))
+    seen = Seen.of(board_for(dispatcher).progress)
+    if each(true, false) {
+      start_over(dispatcher, 2)
+    } else {
+      dispatcher.send(Server.dispatch.withdraw(monday, [1, 2]))
+      dispatcher.send(Server.dispatch.post(monday, job("Crane operator", "Crane"), 2))
+    }
+
     expect dispatcher.send(Server.dispatch.discard(seen)) fails e and e.code == "changed_elsewhere"
   })
 }
