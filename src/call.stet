@@ -27,7 +27,7 @@ pub type Call {
   pub readonly stage: Stage = :check_in,
   pub readonly jobs: Map<Int, Job> = Map(),     // by an id that's never used again
   pub readonly line: Map<Text, Entry> = Map(),  // by user id, in no particular order
-  next_job_id: Int = 1,
+  pub readonly next_job_id: Int = 1,
 }
   // Whoever has taken a job holds its certificate.
   claim every _, entry in @line {

@@ -43,6 +43,12 @@ pub fn jobs_stay_as_posted(before: Call, after: Call) -> Bool {
   before.jobs.all((id, job) => not after.jobs.has(id) or after.jobs.get(id) == job)
 }
 
+// So a request that names a job can't fall on one that's posted later.
+pub fn job_ids_are_new(before: Call, after: Call) -> Bool {
+  before.next_job_id <= after.next_job_id
+    and after.jobs.all((id, _) => before.jobs.has(id) or before.next_job_id <= id)
+}
+
 pub fn places_are_fixed(before: Call, after: Call) -> Bool {
   before.stage is :check_in or before.line.all((member, entry) => {
     after.line.get(member) is some(later) and later.rank() == entry.rank()

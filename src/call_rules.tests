@@ -84,6 +84,14 @@ test "a job can't be edited, and a place can't change once the call has started"
   expect places_are_fixed(morning(), after(call => call.take_out("bo")))
 }
 
+test "a job's id can't come back, or be set free for a later job" {
+  withdrawn = after(call => call.withdraw(1))
+  expect job_ids_are_new(morning(), withdrawn)
+  expect job_ids_are_new(morning(), after(call => call.post(job("Labor"))))
+  expect not job_ids_are_new(withdrawn, morning())
+  expect not job_ids_are_new(morning(), Call(monday))
+}
+
 test "a member can't post, close, skip, join late or put herself back" {
   expect is_members_own_business(morning(), after(call => call.pick("ann", 2)), "ann")
   expect not is_members_own_business(morning(), after(call => call.post(job("Labor"))), "ann")

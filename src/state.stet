@@ -129,6 +129,10 @@ pub State is saved_state.Stored {
     kept_same_order = tx.keeps_rule("nobody's place changes once the call has started", same_order)
     proved require kept_same_order
 
+    new_ids = every_call_change(before, after, call_rules.job_ids_are_new)
+    kept_new_ids = tx.keeps_rule("a job's id is never used again for the same date", new_ids)
+    proved require kept_new_ids
+
     own_business = after.calls.all_changes(before.calls, (_, old_call, new_call) => {
       old_call is some(was)
         and new_call is some(now)
