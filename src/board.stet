@@ -12,13 +12,28 @@ import ./outlook { Outlook }
 import ./roles { Role }
 import ./state { State }
 
-// The figures that a dispatcher goes by when she closes or discards a call.
-pub data Progress { date: Date, stage: Stage, filled: Int, open: Int, waiting: Int }
+// The figures that a dispatcher goes by when she closes or discards a call. `next_job_id` tells
+// the board that she saw from a later one that has as many jobs.
+pub data Progress {
+  date: Date,
+  stage: Stage,
+  filled: Int,
+  open: Int,
+  waiting: Int,
+  next_job_id: Int,
+}
 
 pub fn Progress.new(call: Call) -> Progress {
   open = call.open_jobs().size
   waiting = call.line.count((_, entry) => entry.status is :waiting)
-  Progress { date: call.date, stage: call.stage, filled: call.jobs.size - open, open, waiting }
+  Progress {
+    date: call.date,
+    stage: call.stage,
+    filled: call.jobs.size - open,
+    open,
+    waiting,
+    next_job_id: call.next_job_id,
+  }
 }
 
 // Jobs that are just alike, such as six lashers for one ship, are shown as one.

@@ -49,7 +49,9 @@ pub type Call {
 
 pub Call is store.Row
 
-pub fn Call.new(date: Date) -> Call { Call { date } }
+pub fn Call.new(date: Date, first_job_id: Int = 1) -> Call {
+  Call { date, next_job_id: first_job_id }
+}
 
 pub fn Call.start(edit self) {
   @check_not_closed()

@@ -4,7 +4,6 @@ import time { Date }
 import server/backend { Now, ServerZone, Staff, Tx }
 import ./access
 import ./board { Progress }
-import ./call { Call }
 import ./certificates
 import ./job { Job }
 import ./people
@@ -23,7 +22,7 @@ export mutation open(
   repeats_jobs: Bool,
 ) {
   check_can_open(db, date, today: zone.to_local(now).date)
-  var call = Call(date)
+  var call = db.empty_call(date)
   if repeats_jobs and db.latest_call() is some(latest) {
     for id in latest.jobs.keys().sorted() {
       job = latest.jobs[id]
@@ -136,5 +135,6 @@ export mutation discard(_: Staff, edit db: State, seen: Seen<Progress>) {
   }
 
   seen.check_unchanged(Progress(call))
-  db.calls.remove(call.date)
+  db.calls.remove(seen.value.date)
+  db.first_job_id = max(db.first_job_id, call.next_job_id)
 }

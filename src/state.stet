@@ -28,6 +28,9 @@ pub type State {
   pub cards: store.Table<Text, Private<Card>, store.InMemory, CardIndexes> = store.Table(),
 
   pub calls: store.Table<Date, Call, store.InMemory, CallIndexes> = store.Table(),
+
+  // A discarded call can be opened again, so a new call's ids start above any that one has used.
+  pub first_job_id: Int = 1,
 }
 
 pub State is store.Tables
@@ -60,6 +63,8 @@ pub fn State.open_date(self) -> Date? {
 
 pub fn State.open_call(self) -> Call? { @calls.get(try @open_date()) }
 
+pub fn State.empty_call(self, date: Date) -> Call { Call(date, first_job_id: @first_job_id) }
+
 pub fn State.latest_call(self) -> Call? { @calls.all().reversed().limit(1).values().pop() }
 
 pub const database = saved_state.Database<State>.new()
@@ -81,7 +86,7 @@ pub State is saved_state.Stored {
   // This runs after every change, whichever mutation, job or sign-up made it. If a rule is broken,
   // nothing is saved. `stet prove` also shows that no mutation breaks one that uses `keeps_rule`.
   fn rules(before: State, after: State, edit tx: saved_state.Tx) {
-    State { names, certificates, cards, calls: _ } = after
+    State { names, certificates, cards, calls: _, first_job_id } = after
     is_dispatcher = tx.role >= Role.dispatcher.rank()
 
     only_own_name = names.all_changes(before.names, (id, _, _) => id == tx.user_id)
@@ -129,7 +134,8 @@ pub State is saved_state.Stored {
     kept_same_order = tx.keeps_rule("nobody's place changes once the call has started", same_order)
     proved require kept_same_order
 
-    new_ids = every_call_change(before, after, call_rules.job_ids_are_new)
+    new_ids = before.first_job_id <= first_job_id
+      and every_call_change(before, after, call_rules.job_ids_are_new)
     kept_new_ids = tx.keeps_rule("a job's id is never used again for the same date", new_ids)
     proved require kept_new_ids
 
@@ -176,6 +182,6 @@ pub State is saved_state.Stored {
 fn every_call_change(before: State, after: State, holds: fn(Call, Call) -> Bool) -> Bool {
   after.calls.all_changes(
     before.calls,
-    (date, was, now) => holds(was else Call(date), now else Call(date)),
+    (date, was, now) => holds(was else before.empty_call(date), now else after.empty_call(date)),
   )
 }

@@ -66,6 +66,15 @@ test "a saved call only changes by the rules" {
   expect broken_rule("ann", 0, none, Call(monday)) == "only a dispatcher runs the call"
 }
 
+test "discarding a call doesn't set its jobs' ids free" {
+  var posted = Call(monday)
+  posted.post(job("Labor"))
+  expect broken_rule("dee", dispatcher, posted, none)
+    == "a job's id is never used again for the same date"
+  expect is_allowed("dee", dispatcher, db => { db.first_job_id += 1 })
+  expect not is_allowed("dee", dispatcher, db => { db.first_job_id -= 1 })
+}
+
 test "a pick can't bring the certificate that it needs" {
   call = started([job("Lashing", "Lashing")], [("ann", card(1, 0, ["Crane"]))])
   var forged = copy call
