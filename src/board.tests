@@ -1,8 +1,13 @@
+import calls { Seen }
 import test_tabs { css }
-import server/scenarios { wait }
-import ./call { card, monday }
+import time { Date }
+import server/scenarios { TestClient, wait }
+import ./account { signed_in }
+import ./call { card, job, monday }
 import ./card as cards { Seniority }
-import ./hall { on_roster, open_hall }
+import ./dispatch
+import ./hall { Docker, on_roster, open_hall }
+import ./history
 import ./main { play }
 import ./member { started_morning }
 
@@ -36,5 +41,34 @@ test "the wall board names the first eight in line, and counts the rest" with sc
     expect wall.is_visible("10 in line") and wall.is_visible("and 2 more")
     expect wall.texts(css(".calling li span")) == [10, 9, 8, 7, 6, 5, 4, 3].map(it => "docker{it}")
     expect wall.texts(css(".calling li small"))[0] == "7.5 h"
+  })
+}
+
+// Runs a whole call, in which she takes its one job.
+fn hold_call(dispatcher: TestClient, docker: Docker, date: Date) {
+  dispatcher.send(Server.dispatch.open(date, false))
+  dispatcher.send(Server.dispatch.post(date, job("Work for {date}"), 1))
+  docker.client.send(Server.member.check_in(date))
+  dispatcher.send(Server.dispatch.start(date))
+  id = dispatcher.send(Server.history.one(date)).gangs[0].first_id
+  docker.client.send(Server.member.pick(date, id))
+  dispatcher.send(
+    Server.dispatch.close(Seen.of(dispatcher.send(Server.history.one(date)).progress))
+  )
+}
+
+test "a call that was held ahead for Friday doesn't take the place of today's"
+    with scenarios, test_tabs {
+  play(() => {
+    dispatcher = signed_in("admin")
+    ann = on_roster(dispatcher, "ann", card(1, 0))
+    hold_call(dispatcher, ann, monday.plus_days(4) else never)
+    hold_call(dispatcher, ann, monday)
+    expect ann.client.open_tab("/", browser: "phone").is_visible("Your job: Work for 2027-03-01")
+
+    desk = dispatcher.open_tab("/")
+    desk.click("Start with the last call's jobs")
+    desk.click("Open the call")
+    expect desk.texts(css(".gang h3")) == ["Work for 2027-03-01"]
   })
 }
