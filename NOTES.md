@@ -43,7 +43,11 @@ Who may do what:
 - There's one call for each date, and only one is open at a time. It can be opened up to a week ahead.
 - Once a call's date has passed in the hall's time zone, it can only be closed.
 - A call can be discarded until it starts. After that it's closed, and stays in the history.
-- A call has at most 500 jobs. It can begin with the last call's, less any whose certificate is gone.
+- When no call is open, the first screen and the wall show the one that was last closed, for the rest
+  of that day. After that they show today's, or else the next that was held ahead. They never show
+  a closed call whose date has passed.
+- A call has at most 500 jobs. It can begin with those of the call that was closed last, less any
+  whose certificate is gone.
 - Jobs can be posted and withdrawn during the call, unless they've been taken.
 - A member's place is fixed from her card when the call starts, or when she joins it late. A change
   to her certificates still counts at once.

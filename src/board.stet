@@ -92,7 +92,7 @@ pub data Morning {
   has_past_call: Bool = false,
 }
 
-// Has the open call, or else the last one while its day lasts.
+// Has the open call, or else a closed one whose day hasn't passed.
 export query morning(user: User, zone: ServerZone, now: Now, db: State) -> Morning {
   claim if succeeds and result.board is some(board) {
     any date: Date {
@@ -115,16 +115,28 @@ export query morning(user: User, zone: ServerZone, now: Now, db: State) -> Morni
   }
 
   if not access.is_let_in(db, user) { return Morning { is_let_in: false } }
-  (today, open, latest) = (zone.to_local(now).date, db.open_call(), db.latest_call())
-  var shown = Morning { is_let_in: true, has_past_call: latest is not none }
-  if open is some(call) {
+  today = zone.to_local(now).date
+  var shown = Morning { is_let_in: true, has_past_call: db.calls.size() > 0 }
+  if db.open_call() is some(call) {
     shown.board = board_of(db, user, call, today)
   } else {
-    if latest is some(call) and call.date >= today { shown.board = board_of(db, user, call, today) }
+    if closed_date_to_show(db, today) is some(date) {
+      shown.board = board_of(db, user, access.saved_call(db, date), today)
+    }
+
     if access.is_dispatcher(user) { shown.next_date = first_free_date(db, today) }
   }
 
   shown
+}
+
+// A call stays up for the rest of the day that it's closed. After that, the nearest one is shown.
+fn closed_date_to_show(db: State, today: Date) -> Date? {
+  if db.last_closed is some(last) and last.closed_on == today and last.date >= today {
+    return last.date
+  }
+
+  db.calls.all().from(today).limit(1).keys().pop()
 }
 
 fn first_free_date(db: State, today: Date) -> Date? {

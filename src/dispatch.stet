@@ -7,7 +7,7 @@ import ./board { Progress }
 import ./certificates
 import ./job { Job }
 import ./people
-import ./state { State }
+import ./state { Closing, State }
 
 pub type Headcount = Int where 1 <= it <= 500, "Enter a number from 1 to 500."
 
@@ -23,9 +23,9 @@ export mutation open(
 ) {
   check_can_open(db, date, today: zone.to_local(now).date)
   var call = db.empty_call(date)
-  if repeats_jobs and db.latest_call() is some(latest) {
-    for id in latest.jobs.keys().sorted() {
-      job = latest.jobs[id]
+  if repeats_jobs and db.last_call() is some(last) {
+    for id in last.jobs.keys().sorted() {
+      job = last.jobs[id]
       if job.needs is some(name) and not certificates.is_known(db, name) { continue }
       call.post(job)
     }
@@ -120,11 +120,12 @@ export mutation start(_: Staff, zone: ServerZone, now: Now, edit db: State, date
   db.calls.put(date, call)
 }
 
-export mutation close(_: Staff, edit db: State, seen: Seen<Progress>) {
+export mutation close(_: Staff, zone: ServerZone, now: Now, edit db: State, seen: Seen<Progress>) {
   var call = access.saved_call(db, seen.value.date)
   if call.stage is not :closed { seen.check_unchanged(Progress(call)) }
   call.close()
   db.calls.put(seen.value.date, call)
+  db.last_closed = Closing { date: seen.value.date, closed_on: zone.to_local(now).date }
 }
 
 // This is for a call that was opened by mistake, and leaves nothing in the history.

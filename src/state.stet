@@ -31,7 +31,13 @@ pub type State {
 
   // A discarded call can be opened again, so a new call's ids start above any that one has used.
   pub first_job_id: Int = 1,
+
+  // Calls can be held ahead, in any order, so their dates don't say which was last.
+  pub last_closed: Closing? = none,
 }
+
+// `date` is the call's, and `closed_on` is the day that it was closed in the hall.
+pub data Closing { date: Date, closed_on: Date }
 
 pub State is store.Tables
 
@@ -65,7 +71,10 @@ pub fn State.open_call(self) -> Call? { @calls.get(try @open_date()) }
 
 pub fn State.empty_call(self, date: Date) -> Call { Call(date, first_job_id: @first_job_id) }
 
-pub fn State.latest_call(self) -> Call? { @calls.all().reversed().limit(1).values().pop() }
+// Data from an older release has no `last_closed`, and goes by the dates until a call is closed.
+pub fn State.last_call(self) -> Call? {
+  @calls.get(try (@last_closed?.date else @calls.all().reversed().limit(1).keys().pop()))
+}
 
 pub const database = saved_state.Database<State>.new()
 
@@ -86,7 +95,7 @@ pub State is saved_state.Stored {
   // This runs after every change, whichever mutation, job or sign-up made it. If a rule is broken,
   // nothing is saved. `stet prove` also shows that no mutation breaks one that uses `keeps_rule`.
   fn rules(before: State, after: State, edit tx: saved_state.Tx) {
-    State { names, certificates, cards, calls: _, first_job_id } = after
+    State { names, certificates, cards, calls: _, first_job_id, last_closed: _ } = after
     is_dispatcher = tx.role >= Role.dispatcher.rank()
 
     only_own_name = names.all_changes(before.names, (id, _, _) => id == tx.user_id)
