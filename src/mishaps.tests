@@ -7,8 +7,10 @@ import ./account { signed_in }
 import ./call { card, job, monday }
 import ./dispatch
 import ./hall { board_for, Docker, on_roster, open_hall, shown_to }
+import ./history
 import ./main { play }
 import ./member { Morning, started_morning }
+import ./people
 import ./roster
 
 with scenarios
@@ -210,6 +212,36 @@ test "a call that's left open overnight can only be closed" with test_tabs {
     desk.click("Close the call")
     desk.click("Close it")
     expect desk.value("Date") == "2027-03-02" and not desk.is_visible("Closed")
+  })
+}
+
+test "the next morning's changes to the roster don't rewrite a call that was left open" {
+  play(() => {
+    Morning { dispatcher, bo, .. } = started_morning()
+    wait(15h)
+    yesterday = dispatcher.send(Server.history.one(monday)).line
+    match each(0..3) {
+      0 => dispatcher.send(Server.people.set_disabled(bo.id, true))
+      1 => dispatcher.send(Server.roster.remove(bo.id, Seen.of(card(2, 8))))
+      else =>
+        _ = dispatcher.send(Server.roster.update(bo.id, Edit.of(card(2, 8), card(2, 8, ["Crane"]))))
+    }
+
+    expect dispatcher.send(Server.history.one(monday)).line == yesterday
+  })
+}
+
+test "nobody is told that she's next in a call whose day passed before it started" with test_tabs {
+  play(() => {
+    dispatcher = open_hall()
+    (ann, bo) = (on_roster(dispatcher, "ann", card(1, 0)), on_roster(dispatcher, "bo", card(2, 0)))
+    for docker in [ann, copy bo] { docker.client.send(Server.member.check_in(monday)) }
+    wait(15h)
+    phone = bo.client.open_tab("/", browser: "phone")
+    expect phone.texts(css(".own-status h2")) == ["The call didn't reach you"]
+    phone.click("History")
+    expect phone.texts(css("tbody .badge")) == ["Not reached"]
+    expect dispatcher.open_tab("/wall").count(css(".calling li")) == 0
   })
 }
 
