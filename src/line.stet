@@ -36,6 +36,11 @@ pub fn places(db: State, viewer: User, call: Call, today: Date) -> List<Place> {
       and (place.standing is :up) == (today <= call.date and call.turn() == place.id)
   }
 
+  // Nobody is told to wait for a turn that can't come.
+  claim every place in result {
+    place.standing is not :waiting or (today <= call.date and call.stage is not :closed)
+  }
+
   claim every at in 1..result.size {
     (ahead, behind) = (result[at - 1], result[at])
     ahead.hours < behind.hours

@@ -1,13 +1,15 @@
 // Four members and a dispatcher do things in any order, whether or not they make sense.
-import calls { Edit }
-import server/scenarios { Reply, TestClient }
+import calls { Edit, Seen }
+import server/scenarios { Reply, TestClient, wait }
 import ./board { Board }
 import ./call { card, job, monday }
 import ./card as cards { Card, Certificate, Hours, Seniority }
 import ./dispatch
 import ./hall { board_for, Docker, on_roster, open_hall, shown_to }
+import ./history
 import ./main { play }
 import ./member
+import ./people
 import ./roster
 
 type Trade = crane | lashing | general
@@ -43,14 +45,7 @@ test "no order of events gets a 500, refuses an offer or gives a job wrongly" (
 ) with scenarios {
   set_time_limit(5m)
   play(() => {
-    dispatcher = open_hall()
-    dockers =
-      List.filled_by(4, who => on_roster(dispatcher, "docker{who}", card_for(who, 0, trades[who])))
-    for trade in Trade.all {
-      dispatcher.send(Server.dispatch.post(monday, job("Work", certificate(trade)), 1))
-    }
-
-    for docker in dockers[..3] { docker.client.send(Server.member.check_in(monday)) }
+    (dispatcher, dockers) = set_up(trades)
     for at, step in steps {
       if at == 6 { _ = dispatcher.post_call(Server.dispatch.start(monday)) }
       before = board_for(dispatcher)
@@ -58,6 +53,48 @@ test "no order of events gets a 500, refuses an offer or gives a job wrongly" (
       check_any_pick(before, board_for(dispatcher))
     }
   })
+}
+
+type NextDay = at_the_call(Step) | take_off | disable | set_hours
+
+test "once its day has passed, nothing changes a call's line or jobs, and nobody is waiting" (
+  trades: [Trade; 4],
+  steps: [Step; 6],
+  next_day: NextDay,
+  who: u8,
+) with scenarios {
+  set_time_limit(5m)
+  play(() => {
+    (dispatcher, dockers) = set_up(trades)
+    for step in steps { _ = perform(step, dispatcher, dockers) }
+    wait(15h)
+    before = board_for(dispatcher)
+    Docker { client, id } = dockers[who % 4]
+    held = board_for(client).own_card else never
+    match next_day {
+      :at_the_call(step) => expect perform(step, dispatcher, dockers).status() < 500
+      :take_off => dispatcher.send(Server.roster.remove(id, Seen.of(held)))
+      :disable => dispatcher.send(Server.people.set_disabled(id, true))
+      :set_hours => _ = dispatcher.send(Server.roster.set_hours(id, Edit<Hours>.of(held.hours, 40)))
+    }
+
+    after = dispatcher.send(Server.history.one(monday))
+    expect after.line == before.line and after.gangs == before.gangs
+    expect after.line.all(place => place.standing is not :up | :waiting)
+  })
+}
+
+// There's a job for each trade, and three of the four members have checked in.
+fn set_up(trades: [Trade]) -> (TestClient, List<Docker>) {
+  dispatcher = open_hall()
+  dockers =
+    List.filled_by(4, who => on_roster(dispatcher, "docker{who}", card_for(who, 0, trades[who])))
+  for trade in Trade.all {
+    dispatcher.send(Server.dispatch.post(monday, job("Work", certificate(trade)), 1))
+  }
+
+  for docker in dockers[..3] { docker.client.send(Server.member.check_in(monday)) }
+  (dispatcher, dockers)
 }
 
 fn perform(step: Step, dispatcher: TestClient, dockers: [Docker]) -> Reply {
