@@ -41,7 +41,9 @@ Who may do what:
 - A certificate counts through the day that it expires, going by the call's date.
 - A job needs one certificate, or none.
 - There's one call for each date, and only one is open at a time. It can be opened up to a week ahead.
-- Once a call's date has passed in the hall's time zone, it can only be closed.
+- Once a call's date has passed in the hall's time zone, it can only be closed, or discarded if it
+  never started. If someone who is still waiting in it has her card changed or removed, or her
+  account disabled, that closes it as it stands.
 - A call can be discarded until it starts. After that it's closed, and stays in the history.
 - When no call is open, the first screen and the wall show the one that was last closed, for the rest
   of that day. After that they show today's, or else the next that was held ahead. They never show

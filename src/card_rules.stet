@@ -37,10 +37,12 @@ fn State.agrees_with_card(self, call: Call, member: Str, entry: Entry) -> Bool {
 }
 
 // A place is fixed by the start, or by joining the line after it. Either way it has to be the one
-// that her card gives her then, whatever her status.
+// that her card gives her then, whatever her status. A call that's closed unstarted stays as it
+// was.
 fn State.sets_places(self, was: Call, now: Call) -> Bool {
   now.line.all((member, entry) => {
     if was.stage is not :check_in and was.line.has(member) { return true }
+    if now.stage is :closed and was.line.get(member) == entry { return true }
     @card_of(member) is some(card) and has_place_of(entry, card)
   })
 }

@@ -7,7 +7,7 @@ import ./board { Progress }
 import ./certificates
 import ./job { Job }
 import ./people
-import ./state { Closing, State }
+import ./state { State }
 
 pub type Headcount = Int where 1 <= it <= 500, "Enter a number from 1 to 500."
 
@@ -121,11 +121,9 @@ export mutation start(_: Staff, zone: ServerZone, now: Now, edit db: State, date
 }
 
 export mutation close(_: Staff, zone: ServerZone, now: Now, edit db: State, seen: Seen<Progress>) {
-  var call = access.saved_call(db, seen.value.date)
+  call = access.saved_call(db, seen.value.date)
   if call.stage is not :closed { seen.check_unchanged(Progress(call)) }
-  call.close()
-  db.calls.put(seen.value.date, call)
-  db.last_closed = Closing { date: seen.value.date, closed_on: zone.to_local(now).date }
+  db.close_call(seen.value.date, today: zone.to_local(now).date)
 }
 
 // This is for a call that was opened by mistake, and leaves nothing in the history.

@@ -32,7 +32,7 @@ export query list(
 
 fn summary(call: Call, viewer: User, today: Date) -> Summary {
   own = call.line.get(viewer.id)
-    .map(entry => line.standing(call, viewer.id, entry, line.turn_on(call, today)))
+    .map(entry => line.standing(call, viewer.id, entry, line.turn_on(call, today), today))
   Summary { progress: Progress(call), checked_in: call.line.size, own }
 }
 

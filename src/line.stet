@@ -8,7 +8,8 @@ import ./card { Certificate, Hours }
 import ./job { Job }
 import ./state { State }
 
-// `not_reached` is for someone who was still waiting when the jobs ran out or the call was closed.
+// `not_reached` is for someone who was still waiting when the jobs ran out, the call was closed
+// or its day passed.
 pub type Standing = up | waiting | not_reached | took(Job) | passed | skipped
 
 // `certificates` is empty unless the viewer may see them.
@@ -60,7 +61,7 @@ pub fn places(db: State, viewer: User, call: Call, today: Date) -> List<Place> {
       hours: entry.hours,
       seniority: entry.seniority,
       certificates: access.certificates_to_show(viewer, id, entry),
-      standing: standing(call, id, entry, turn),
+      standing: standing(call, id, entry, turn, today),
       is_own: id == viewer.id,
     }
   })
@@ -72,11 +73,12 @@ pub fn turn_on(call: Call, today: Date) -> Text? {
 }
 
 // `turn` is the call's, which is passed in so that a whole line only works it out once.
-pub fn standing(call: Call, member: Str, entry: Entry, turn: Text?) -> Standing {
+pub fn standing(call: Call, member: Str, entry: Entry, turn: Text?, today: Date) -> Standing {
+  has_yet_to_start = call.stage is :check_in and today <= call.date
   match entry.status {
     :waiting if turn == member => :up
-    :waiting if turn is none and call.stage is not :check_in => :not_reached
-    :waiting => :waiting
+    :waiting if turn is not none or has_yet_to_start => :waiting
+    :waiting => :not_reached
     :took(job_id) => :took(call.jobs[job_id])
     :passed => :passed
     :skipped => :skipped

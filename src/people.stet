@@ -4,7 +4,7 @@
 //
 // Nothing here sets a password or an address, since whoever can do that can sign in as anyone, and
 // read what's private to them. People choose their own passwords, by a link that's mailed to them.
-import server/backend { After, Staff, Tx }
+import server/backend { After, ServerZone, Staff, Tx }
 import server/members
 import server/password_reset
 import ./access
@@ -73,9 +73,12 @@ Invitation is backend.Change {
 }
 
 // Removes someone who hasn't accepted, which ends their link and frees their address.
-export mutation withdraw(staff: Staff, edit db: State, edit tx: Tx, id: Text) {
+export mutation withdraw(staff: Staff, zone: ServerZone, edit db: State, edit tx: Tx, id: Text) {
   members.withdraw_invitation(edit tx, id, members.as_staff(staff), database)
-  if access.card_to_change(db, staff, tx, id) is not none { roster.remove_card(edit db, id) }
+  if access.card_to_change(db, staff, tx, id) is not none {
+    roster.remove_card(edit db, id, today: zone.to_local(tx.now).date)
+  }
+
   db.names.remove(id)
 }
 
@@ -87,6 +90,7 @@ export mutation set_role(staff: Staff, edit _db: State, edit tx: Tx, id: Text, r
 // For someone who has left. They're signed out and can't sign in, and their rows stay.
 export mutation set_disabled(
   staff: Staff,
+  zone: ServerZone,
   edit db: State,
   edit tx: Tx,
   id: Text,
@@ -94,7 +98,7 @@ export mutation set_disabled(
 ) {
   if is_disabled {
     members.disable(edit tx, id, members.as_staff(staff), database)
-    roster.take_out_of_line(edit db, id)
+    roster.take_out_of_line(edit db, id, today: zone.to_local(tx.now).date)
   } else {
     members.enable(edit tx, id, members.as_staff(staff), database)
   }

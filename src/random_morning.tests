@@ -55,27 +55,32 @@ test "no order of events gets a 500, refuses an offer or gives a job wrongly" (
   })
 }
 
-type NextDay = at_the_call(Step) | take_off | disable | set_hours
+type NextDay = at_the_call | take_off | disable | set_hours
 
 test "once its day has passed, nothing changes a call's line or jobs, and nobody is waiting" (
   trades: [Trade; 4],
   steps: [Step; 6],
-  next_day: NextDay,
-  who: u8,
+  later_steps: [Step; 6],
 ) with scenarios {
   set_time_limit(5m)
   play(() => {
     (dispatcher, dockers) = set_up(trades)
+    if each(false, true) { dispatcher.send(Server.dispatch.start(monday)) }
     for step in steps { _ = perform(step, dispatcher, dockers) }
     wait(15h)
     before = board_for(dispatcher)
-    Docker { client, id } = dockers[who % 4]
-    held = board_for(client).own_card else never
-    match next_day {
-      :at_the_call(step) => expect perform(step, dispatcher, dockers).status() < 500
-      :take_off => dispatcher.send(Server.roster.remove(id, Seen.of(held)))
-      :disable => dispatcher.send(Server.people.set_disabled(id, true))
-      :set_hours => _ = dispatcher.send(Server.roster.set_hours(id, Edit<Hours>.of(held.hours, 40)))
+    members = dispatcher.send(Server.roster.list()).members
+    match each(NextDay.at_the_call, :take_off, :disable, :set_hours) {
+      :at_the_call => for step in later_steps {
+        expect perform(step, dispatcher, dockers).status() < 500
+      }
+      :take_off => for it in members {
+        dispatcher.send(Server.roster.remove(it.id, Seen.of(it.card)))
+      }
+      :disable => for it in members { dispatcher.send(Server.people.set_disabled(it.id, true)) }
+      :set_hours => for it in members {
+        _ = dispatcher.send(Server.roster.set_hours(it.id, Edit<Hours>.of(it.card.hours, 40)))
+      }
     }
 
     after = dispatcher.send(Server.history.one(monday))
@@ -113,7 +118,7 @@ fn perform(step: Step, dispatcher: TestClient, dockers: [Docker]) -> Reply {
       dispatcher.post_call(Server.dispatch.post(monday, job("Work", certificate(step.trade)), 1))
     :withdraw => dispatcher.post_call(Server.dispatch.withdraw(monday, [job_id]))
     :change_card => {
-      saved = board_for(client).own_card else never
+      saved = roster.card_of(dispatcher, "docker{who}")
       dispatcher.post_call(
         Server.roster.update(id, Edit.of(saved, card_for(who, step.number, step.trade)))
       )
@@ -125,7 +130,7 @@ fn perform(step: Step, dispatcher: TestClient, dockers: [Docker]) -> Reply {
 // Whoever is up takes one of the jobs that her screen offers, which has to work.
 fn take_offer(dockers: [Docker], number: u8) -> Reply? {
   for docker in dockers {
-    offered = (board_for(docker.client).choices else continue).offered
+    offered = (docker.client.send(Server.board.morning()).board?.choices else continue).offered
     if offered.is_empty() { return none }
     reply = docker.client.post_call(
       Server.member.pick(monday, offered[number % offered.size].open_ids[0])

@@ -50,30 +50,39 @@ export query list(dispatcher: Staff, zone: ServerZone, now: Now) -> Roster {
 }
 
 // allow(mass-assignment): a dispatcher sets the whole card.
-export mutation add(dispatcher: Staff, edit db: State, edit tx: Tx, member_id: Text, card: Card) {
+export mutation add(
+  dispatcher: Staff,
+  zone: ServerZone,
+  edit db: State,
+  edit tx: Tx,
+  member_id: Text,
+  card: Card,
+) {
   if access.card_to_change(db, dispatcher, tx, member_id) is not none {
     fail calls.invalid("{account.name_of(db, member_id)} is already on the roster.")
   }
 
-  save(edit db, member_id, card)
+  save(edit db, member_id, card, today: zone.to_local(tx.now).date)
 }
 
 // allow(mass-assignment): a dispatcher sets the whole card.
 export mutation update(
   dispatcher: Staff,
+  zone: ServerZone,
   edit db: State,
   edit tx: Tx,
   member_id: Text,
   change: Edit<Card>,
 ) -> Card {
   card = change.over(saved_card(db, dispatcher, tx, member_id))
-  save(edit db, member_id, card)
+  save(edit db, member_id, card, today: zone.to_local(tx.now).date)
   card
 }
 
 // Hours change far more often than the rest of a card, so they're typed straight into the roster.
 export mutation set_hours(
   dispatcher: Staff,
+  zone: ServerZone,
   edit db: State,
   edit tx: Tx,
   member_id: Text,
@@ -81,25 +90,26 @@ export mutation set_hours(
 ) -> Hours {
   var card = saved_card(db, dispatcher, tx, member_id)
   card.hours = change.over(card.hours)
-  save(edit db, member_id, card)
+  save(edit db, member_id, card, today: zone.to_local(tx.now).date)
   card.hours
 }
 
 // allow(mass-assignment): the card that was seen is only compared.
 export mutation remove(
   dispatcher: Staff,
+  zone: ServerZone,
   edit db: State,
   edit tx: Tx,
   member_id: Text,
   seen: Seen<Card>,
 ) {
   seen.check_unchanged(saved_card(db, dispatcher, tx, member_id))
-  remove_card(edit db, member_id)
+  remove_card(edit db, member_id, today: zone.to_local(tx.now).date)
 }
 
-pub fn remove_card(edit db: State, member_id: Str) {
+pub fn remove_card(edit db: State, member_id: Str, today: Date) {
   db.cards.remove(member_id)
-  take_out_of_line(edit db, member_id)
+  take_out_of_line(edit db, member_id, today)
 }
 
 fn saved_card(db: State, dispatcher: Staff, tx: Tx, member_id: Str) -> Card {
@@ -107,7 +117,7 @@ fn saved_card(db: State, dispatcher: Staff, tx: Tx, member_id: Str) -> Card {
     else fail calls.not_found("{account.name_of(db, member_id)} isn't on the roster.")
 }
 
-fn save(edit db: State, member_id: Str, card: Card) {
+fn save(edit db: State, member_id: Str, card: Card, today: Date) {
   claim if succeeds and (old db).is_valid() { db.is_valid() }
 
   if db.cards.find(it => it.seniority, card.seniority) is some((holder, _))
@@ -124,7 +134,21 @@ fn save(edit db: State, member_id: Str, card: Card) {
   }
 
   db.cards.put(member_id, Private(member_id, card))
-  edit_if_waiting(edit db, member_id, call => call.update_card(member_id, card))
+  edit_if_waiting(edit db, member_id, today, call => call.update_card(member_id, card))
+
+  prove every date: Date {
+    if db.calls.row(date) is some(call) and call.stage is not :closed {
+      (old db).open_date() == date
+    }
+  }
+
+  prove every date: Date {
+    if db.calls.row(date) is some(call)
+        and call.stage is not :closed
+        and call.is_waiting(member_id) {
+      call.line[member_id].certificates == card.certificates_on(call.date)
+    }
+  }
 
   prove if (old db).is_valid() { db.is_in_step(member_id) }
   prove every other: Text {
@@ -133,14 +157,25 @@ fn save(edit db: State, member_id: Str, card: Card) {
 }
 
 // No job should be held for someone who can no longer take her turn.
-pub fn take_out_of_line(edit db: State, member_id: Str) {
-  edit_if_waiting(edit db, member_id, call => call.take_out(member_id))
+pub fn take_out_of_line(edit db: State, member_id: Str, today: Date) {
+  edit_if_waiting(edit db, member_id, today, call => call.take_out(member_id))
 }
 
-fn edit_if_waiting(edit db: State, member_id: Str, change: fn(edit Call) fails calls.CallError) {
+fn edit_if_waiting(
+  edit db: State,
+  member_id: Str,
+  today: Date,
+  change: fn(edit Call) fails calls.CallError,
+) {
   date = db.open_date() else return
   var call = access.saved_call(db, date)
   if not call.is_waiting(member_id) { return }
-  change(edit call)
-  db.calls.put(date, call)
+
+  // An open call has to follow her card, but one whose day has passed mustn't be rewritten.
+  if date < today {
+    db.close_call(date, today)
+  } else {
+    change(edit call)
+    db.calls.put(date, call)
+  }
 }

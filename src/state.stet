@@ -69,6 +69,13 @@ pub fn State.open_date(self) -> Date? {
 
 pub fn State.open_call(self) -> Call? { @calls.get(try @open_date()) }
 
+pub fn State.close_call(edit self, date: Date, today: Date) {
+  var call = @calls.get(date) else panic("there's a call to close")
+  call.close()
+  @calls.put(date, call)
+  @last_closed = Closing { date, closed_on: today }
+}
+
 pub fn State.empty_call(self, date: Date) -> Call { Call(date, first_job_id: @first_job_id) }
 
 // Data from an older release has no `last_closed`, and goes by the dates until a call is closed.

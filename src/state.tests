@@ -126,6 +126,18 @@ test "the change that starts a call can't also move someone" {
     == "a member's place in line comes from her card"
 }
 
+test "a call that's closed unstarted keeps its line, and can't be given another" {
+  var call = Call(monday), moved = Call(monday)
+  call.check_in("cy", card(3, 5))
+  moved.check_in("cy", card(3, 0))
+  var closed = copy call
+  closed.close()
+  moved.close()
+  expect broken_rule("dee", dispatcher, call, closed) is none
+  expect broken_rule("dee", dispatcher, call, moved)
+    == "a member's place in line comes from her card"
+}
+
 test "a place that's fixed stays, though her card has changed since" {
   call = started([job("Labor")], [("cy", card(7, 0))])
   var skipped = copy call
