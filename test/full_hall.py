@@ -1,5 +1,5 @@
 #!/usr/bin/env python3
-"""Runs a whole call through the built server, with the most jobs that a board can have."""
+"""Runs and times calls through the built server, with the most jobs that a board can have."""
 import datetime
 import http.client
 import json
@@ -8,12 +8,14 @@ import random
 import re
 import subprocess
 import time
+import timeit
 import uuid
 
 MEMBERS, JOBS, CERTIFICATES = 300, 500, 20
 PASSWORD = "a-long-test-password"
 PORT = int(os.environ["PORT"])
 slowest = {}
+days_ahead = iter(range(1, 8))
 
 
 class Client:
@@ -88,23 +90,27 @@ def enroll(dispatcher, certificates, chance):
     return clients
 
 
-def run_the_call():
-    chance, dispatcher = random.Random(1), signed_in("admin@example.com")
-    certificates = [f"Certificate {number}" for number in range(CERTIFICATES)]
-    for name in certificates:
-        dispatcher.call("certificates/add", name=name)
-    members = enroll(dispatcher, certificates, chance)
-
-    # Tomorrow's call can't lapse while the script runs.
-    date = str(datetime.date.today() + datetime.timedelta(days=1))
+def start_call(dispatcher, members, gangs):
+    """Each gang is a certificate, or None, and a number of jobs. Returns the call's date."""
+    # A later day's call can't lapse while the script runs.
+    date = str(datetime.date.today() + datetime.timedelta(days=next(days_ahead)))
     dispatcher.call("dispatch/open", date=date, repeats_jobs=False)
-    for number in range(JOBS // 5):
-        needs = chance.choice(certificates) if number % 2 else None
+    for number, (needs, count) in enumerate(gangs):
         job = {"title": f"Gang {number}", "place": "", "starts": "08:00:00", "needs": needs}
-        dispatcher.call("dispatch/post", date=date, job=job, count=5)
+        dispatcher.call("dispatch/post", date=date, job=job, count=count)
     for member in members.values():
         member.call("member/check_in", date=date)
     dispatcher.call("dispatch/start", date=date)
+    return date
+
+
+def close_call(dispatcher):
+    dispatcher.call("dispatch/close", seen=dispatcher.board()["progress"])
+
+
+def run_the_call(dispatcher, members, certificates, chance):
+    gangs = [(chance.choice(certificates) if number % 2 else None, 5) for number in range(JOBS // 5)]
+    date = start_call(dispatcher, members, gangs)
 
     # Whatever they choose from their offers, the board fills as far as it could at the start.
     board = dispatcher.board()
@@ -117,6 +123,39 @@ def run_the_call():
             member.call("member/pass", date=date, seen=choices)
     filled = dispatcher.board()["progress"]["filled"]
     assert filled == board["outlook"]["fillable"] > 0, f"{filled} were filled"
+    close_call(dispatcher)
+
+
+def check_board_is_quick(dispatcher, members, holdings, gangs):
+    """Members check in in the order of `holdings`, which has each one's certificates."""
+    cards = {member["id"]: member["card"] for member in dispatcher.call("roster/list")["members"]}
+    for number, (member_id, held) in enumerate(zip(members, holdings)):
+        dispatcher.call("roster/remove", member_id=member_id, seen=cards[member_id])
+
+        # Whoever holds the most is up, since she has the most picks to judge.
+        tickets = [{"certificate": name} for name in held]
+        card = {"seniority": number + 1, "hours": CERTIFICATES - len(held), "tickets": tickets}
+        dispatcher.call("roster/add", member_id=member_id, card=card)
+    start_call(dispatcher, members, gangs)
+
+    # An open page asks again every two seconds. The best of three tries allows for a busy machine.
+    seconds = min(timeit.repeat(dispatcher.board, number=1, repeat=3))
+    assert seconds < 1, f"the board took {seconds:.1f} s"
+    close_call(dispatcher)
+
+
+def run_the_hall():
+    chance, dispatcher = random.Random(1), signed_in("admin@example.com")
+    certificates = [f"Certificate {number}" for number in range(CERTIFICATES)]
+    for name in certificates:
+        dispatcher.call("certificates/add", name=name)
+    members = enroll(dispatcher, certificates, chance)
+    run_the_call(dispatcher, members, certificates, chance)
+
+    # Each grade needs those below it, and the veterans check in first.
+    graded = [certificates[: CERTIFICATES - number // 15][::-1] for number in range(MEMBERS)]
+    gangs = [(name, 15) for name in certificates] + [(certificates[-1], 200)]
+    check_board_is_quick(dispatcher, members, graded, gangs)
 
 
 settings = {
@@ -128,7 +167,7 @@ with open("server.log", "w") as log:
     server = subprocess.Popen([os.environ["PROGRAM"]], env=os.environ | settings, stdout=log, stderr=log)
     try:
         wait_for(is_serving)
-        run_the_call()
+        run_the_hall()
     finally:
         server.terminate()
         server.wait()
