@@ -144,6 +144,22 @@ def check_board_is_quick(dispatcher, members, holdings, gangs):
     close_call(dispatcher)
 
 
+def draw_hall(certificates, chance):
+    """Each certificate needs an earlier one, and there's a job for each member's highest."""
+    paths = [certificates[:1]]
+    for name in certificates[1:]:
+        paths.append([name] + chance.choice(paths[-2:]))
+
+    drawn = [chance.choice(paths) for _ in range(MEMBERS - 1)]
+    gangs = [(path[0], drawn.count(path)) for path in paths if path in drawn]
+    gangs.append((chance.choice([None, certificates[-1]]), JOBS - MEMBERS))
+    extras = chance.randrange(2)
+    holdings = [sorted(set(path + chance.sample(certificates, extras))) for path in drawn]
+    if chance.randrange(2):
+        holdings.sort(key=len, reverse=True)
+    return [certificates] + holdings, gangs
+
+
 def run_the_hall():
     chance, dispatcher = random.Random(1), signed_in("admin@example.com")
     certificates = [f"Certificate {number}" for number in range(CERTIFICATES)]
@@ -156,6 +172,8 @@ def run_the_hall():
     graded = [certificates[: CERTIFICATES - number // 15][::-1] for number in range(MEMBERS)]
     gangs = [(name, 15) for name in certificates] + [(certificates[-1], 200)]
     check_board_is_quick(dispatcher, members, graded, gangs)
+    for _ in range(5):
+        check_board_is_quick(dispatcher, members, *draw_hall(certificates, chance))
 
 
 settings = {
