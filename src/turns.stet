@@ -15,13 +15,29 @@ pub type Verdict =
 pub fn Call.fillable(self) -> Fillable {
   claim @can_fill_exactly(result)
 
-  open = @open_jobs().keys()
+  open = @open_ids_by_scarcity()
   specialist = open.filter(id => @jobs[id].needs is not none)
   most = Fillable { total: @most_fillable_of(open), specialist: @most_fillable_of(specialist) }
-  prove every id: Int { open.has(id) == @is_open(id) }
   prove every id: Int { specialist.has(id) == (@is_open(id) and @is_specialist(id)) }
   proof both_are_reached(self, open, specialist, most)
   most
+}
+
+// The jobs that the fewest members can do come first. Any order gives the same count, but in this
+// one the search seldom has to move someone whom it has placed, which is its slow part.
+fn Call.open_ids_by_scarcity(self) -> List<Int> {
+  claim result.all_distinct(id => id) and every id: Int { result.has(id) == @is_open(id) }
+
+  var holders = Map<Text, Int>()
+  for _, entry in @line {
+    if entry.status is not :waiting { continue }
+    for name in entry.certificates { holders.get_or_insert(name, 0) += 1 }
+  }
+
+  @open_jobs().keys().sorted_by(id => match @jobs[id].needs {
+    some(name) => holders.get(name) else 0
+    none => @line.size
+  })
 }
 
 fn Call.most_fillable_of(self, job_ids: [Int]) -> Int {
