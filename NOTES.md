@@ -1,6 +1,19 @@
 # Notes
 
 ## Open questions for the owner
+- **May a dispatcher run a call in which she's also in line?** Please settle this before a release.
+  Today she may, and she can take any job that she's certified for: she skips everyone ahead of her,
+  picks, and puts them back, and no screen or history then says that they were skipped. She can also
+  raise their hours before the start, or give a card to a second account of her own. The
+  alternative is to have another dispatcher run any call that she's in, which a hall with only one
+  couldn't do, or else to show members a record of each skip and who made it.
+- **Does a member have to be at the hall to check in, and may a call start before its day?** Today
+  she can check in from anywhere, as soon as the call is open, and jobs are held for her until she's
+  skipped. A call can be started up to a week early, which suits a hall that dispatches the evening
+  before. But one that's started by mistake uses up its date, which can't then have another call.
+- **Can a job be given back?** Today a pick is final, even if the ship is canceled or her
+  certificate turns out to be wrong. The dispatcher can post the job again, but the member gets no
+  second turn, and the history still says that she took it.
 - **Does a specialist have to take the specialist job when the hall is short-handed?** The brief's
   rule only protects the total, so by itself it would let the last crane operator take general
   labor and leave the crane empty. Its first line says that specialist jobs stay fillable. We hold
@@ -45,6 +58,7 @@ Who may do what:
   never started. If someone who is still waiting in it has her card changed or removed, or her
   account disabled, that closes it as it stands.
 - A call can be discarded until it starts. After that it's closed, and stays in the history.
+- A withdrawal or a discard is refused if the jobs that the dispatcher saw have since been replaced.
 - When no call is open, the first screen and the wall show the one that was last closed, for the rest
   of that day. After that they show today's, or else the next that was held ahead. They never show
   a closed call whose date has passed.
@@ -56,7 +70,8 @@ Who may do what:
 - If a number is given to someone else during a call, two places can tie on both hours and
   seniority. Whoever was in line first then goes first.
 - A dispatcher can skip anyone who is waiting, and not only the member whose turn it is.
-- A dispatcher can close a call while members are still waiting. They show as not reached.
+- A dispatcher can close a call while members are still waiting. They show as not reached, as they do
+  once its date has passed.
 - A dispatcher who has a card takes her turn like anyone else, and can still run the call.
 - Passing and skipping are allowed even if a job then goes unfilled. A member is warned before she passes.
 - If her options or that warning change during her turn, her pass is stopped once, so that she can look again.

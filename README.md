@@ -25,20 +25,20 @@ Admins give out roles, and can demote or disable each other. The wall board is a
 | The count of fillable jobs is exact. One staffing fills that many, and that many specialist jobs, and none fills more of either. | The dispatcher's forecast and list of shortages, and the warning before a pass. |
 | A pick is allowed just when some staffing that makes it fills as many jobs, and as many specialist jobs, as any other. No saved pick lowers either count. | |
 | The member who is up is offered just the jobs whose pick is allowed, and each other open job is listed as withheld. If she's certified for an open job, she's offered one. | The reason that she's given for each. |
-| Her pick of an offered job is accepted and gives her that job, and any other pick is refused. Her pass is accepted just when it comes with the options that her board has now. | That's while the call stays as she was shown it. Otherwise the pick is judged afresh. That a valid check-in, or a dispatcher's valid request, is accepted is only tested. |
-| The turn belongs to the waiting member with the fewest hours, and then the lowest seniority number. Only she can pick or pass, and that changes nothing in the line or the jobs but her own status. The function that lists the line gives everyone, in that order. | That the board shows that list, and who goes first if two places tie on both. |
+| Her pick of an offered job is accepted and gives her that job, and any other pick is refused. Her pass is accepted just when it comes with the options that her board has now. | That's while the call stays as she was shown it. Otherwise the pick is judged afresh. That the page sends the options that she saw, and that the warning among them is right, is only tested. So is that a valid check-in, or a dispatcher's valid request, is accepted. |
+| The turn belongs to the waiting member with the fewest hours, and then the lowest seniority number. Only she can pick or pass, and that changes nothing in the line or the jobs but her own status. The function that lists the line gives everyone, in that order. | That the board shows that list, and who goes first if two places tie on both. A dispatcher decides who is waiting, so one who has a card can skip her way to the front (NOTES.md). |
 | A member's hours and seniority in the line are those on her card at the start, or when she joins late, and never change after that. While she waits, her certificates in the line are those on her card. | That a disabled member leaves the line, and that nobody is checked in who can't sign in. |
 | Nobody has two jobs, and no job has two people. Whoever takes a job has its certificate on her card, unexpired on the call's date. | |
-| A pick, a pass and a closed call are final, and a job is never edited. Nobody is offered a job, picks or passes once the call's day has passed. | That other changes are refused on such a day, and that the day is the hall's. |
+| A pick, a pass and a closed call are final. A job is never edited, and its id is never used again for that date, even if the call is discarded. Once the call's day has passed, nobody is offered a job, picks, passes or is listed in its line as waiting. | That nothing else changes its line or its jobs on such a day, that the day is the hall's, and that a stale discard is refused. |
 | Only a dispatcher changes cards, certificates, jobs or the call's stage, or checks in or skips someone else. No dispatcher changes her own card. | Accounts, and who may give out roles. |
-| Someone who is neither on the roster nor a dispatcher is sent no call and no history. A member is always sent the open call. | That a refusal doesn't tell a stranger that there's a call. |
+| Someone who is neither on the roster nor a dispatcher is sent no call and no history. A member is always sent the open call. | That a refusal doesn't tell a stranger that there's a call. Which call is shown when none is open, and whose jobs a new one starts with. |
 | A member's board, open or past, lists no card or certificates but her own, and has no forecast. A saved card is only opened by the functions that do so for its owner, for a dispatcher, or to check a change. | That another's certificates don't leak through a reason, a count or a refusal. Scenes are played twice with only those changed: at check-in, during a call and in the history. The jobs that she takes, and what others are offered, do tell something. |
 
 The proofs assume that Stet's store works, and that Stet hands each request its real user. They say nothing of a request that panics or never ends, and only tests show that the count ends. Those about cards and accepted picks start from saved rows in which the line agrees with the cards. Every change is proved to keep that so, and a server doesn't start on another release's rows unless they do.
 
 Every rule in src/state.stet is also checked on each save. These are only checked then, and not proved: that only a dispatcher sets someone else's name, that no two cards share a seniority number, and that only one call is open.
 
-Nothing about the page is proved. Scenes drive it for several people at once, through races, lost replies, stale screens and a restart. test/full_hall.py runs a whole call of 300 members and 500 jobs through the built server.
+Nothing about the page is proved. Scenes drive it for several people at once, through races, lost replies, stale screens and a restart. test/full_hall.py runs a whole call of 300 members and 500 jobs through the built server, and checks that the board comes within a second in halls whose certificates build on each other. No limit on its time is proved.
 
     stet test           # checks the code and runs its tests, some of them in Chromium
     stet prove          # proves the claims

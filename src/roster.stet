@@ -136,6 +136,7 @@ fn save(edit db: State, member_id: Str, card: Card, today: Date) {
   db.cards.put(member_id, Private(member_id, card))
   edit_if_waiting(edit db, member_id, today, call => call.update_card(member_id, card))
 
+  // No call has been opened, and if she's still waiting in the one that was, it has her new card.
   prove every date: Date {
     if db.calls.row(date) is some(call) and call.stage is not :closed {
       (old db).open_date() == date
