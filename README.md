@@ -29,7 +29,7 @@ Admins give out roles, and can demote or disable each other. The wall board is a
 | The turn belongs to the waiting member with the fewest hours, and then the lowest seniority number. Only she can pick or pass, and that changes nothing in the line or the jobs but her own status. The function that lists the line gives everyone, in that order. | That the board shows that list, and who goes first if two places tie on both. A dispatcher decides who is waiting, so one who has a card can skip her way to the front (NOTES.md). |
 | A member's hours and seniority in the line are those on her card at the start, or when she joins late, and never change after that. While she waits, her certificates in the line are those on her card. | That a disabled member leaves the line, and that nobody is checked in who can't sign in. |
 | Nobody has two jobs, and no job has two people. Whoever takes a job has its certificate on her card, unexpired on the call's date. | |
-| A pick, a pass and a closed call are final. A job is never edited, and its id is never used again for that date, even if the call is discarded. Once the call's day has passed, nobody is offered a job, picks, passes or is listed in its line as waiting. | That nothing else changes its line or its jobs on such a day, that the day is the hall's, and that a stale discard is refused. |
+| A pick, a pass and a closed call are final. A job is never edited, and its id is never used again for that date, even if the call is discarded. Once the call's day has passed, nobody is offered a job, picks or passes, and the line that's sent marks nobody as up or waiting. | That nothing else changes its line or its jobs on such a day, that the day is the hall's, and that a stale discard is refused. |
 | Only a dispatcher changes cards, certificates, jobs or the call's stage, or checks in or skips someone else. No dispatcher changes her own card. | Accounts, and who may give out roles. |
 | Someone who is neither on the roster nor a dispatcher is sent no call and no history. A member is always sent the open call. | That a refusal doesn't tell a stranger that there's a call. Which call is shown when none is open, and whose jobs a new one starts with. |
 | A member's board, open or past, lists no card or certificates but her own, and has no forecast. A saved card is only opened by the functions that do so for its owner, for a dispatcher, or to check a change. | That another's certificates don't leak through a reason, a count or a refusal. Scenes are played twice with only those changed: at check-in, during a call and in the history. The jobs that she takes, and what others are offered, do tell something. |

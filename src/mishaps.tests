@@ -239,6 +239,8 @@ test "nobody is told that she's next in a call whose day passed before it starte
     wait(15h)
     phone = bo.client.open_tab("/", browser: "phone")
     expect phone.texts(css(".own-status h2")) == ["The call didn't reach you"]
+    expect phone.texts(css(".stats dt")) == ["Jobs filled", "Not reached", "Unfilled"]
+    expect phone.texts(css(".line h2")) == ["Not reached"]
     phone.click("History")
     expect phone.texts(css("tbody .badge")) == ["Not reached"]
     expect dispatcher.open_tab("/wall").count(css(".calling li")) == 0

@@ -11,7 +11,8 @@ import ./turn_panel { TurnPanel }
 
 pub view CallView(board: Board, is_dispatcher: Bool) {
   live progress = board.progress
-  live may_run = is_dispatcher and @progress.stage is not :closed and not board.has_lapsed
+  live is_over = @progress.stage is :closed or board.has_lapsed
+  live may_run = is_dispatcher and not @is_over
 
   <header>
     <hgroup>
@@ -28,7 +29,7 @@ pub view CallView(board: Board, is_dispatcher: Bool) {
   if board.own_card is some(card) { <OwnStatus board={board} card={card}/> }
   if board.choices is none {
     if board.outlook is some(outlook) { <UpNow board={board} outlook={outlook}/> }
-    <Figures progress={@progress} outlook={board.outlook}/>
+    <Figures progress={@progress} outlook={board.outlook} is_over={@is_over}/>
   }
   <div class="call-columns">
     if board.choices is some(choices) {
@@ -36,7 +37,7 @@ pub view CallView(board: Board, is_dispatcher: Bool) {
     } else {
       <JobBoard board={board} may_run={@may_run}/>
     }
-    <LineList board={board} may_run={@may_run}/>
+    <LineList board={board} is_over={@is_over} may_run={@may_run}/>
   </div>
 }
 

@@ -33,14 +33,14 @@ pub view UpNow(board: Board, outlook: Outlook) {
   }
 }
 
-pub view Figures(progress: Progress, outlook: Outlook?) {
+pub view Figures(progress: Progress, outlook: Outlook?, is_over: Bool) {
   <dl class="stats">
     <div>
       <dt>"Jobs filled"</dt><dd>"{progress.filled} of {progress.filled + progress.open}"</dd>
     </div>
     <div>
       <dt>
-        if progress.stage is :closed { "Not reached" } else { "Waiting" }
+        if is_over { "Not reached" } else { "Waiting" }
       </dt>
       <dd>"{progress.waiting}"</dd>
     </div>
@@ -52,7 +52,7 @@ pub view Figures(progress: Progress, outlook: Outlook?) {
     } else {
       <div>
         <dt>
-          if progress.stage is :closed { "Unfilled" } else { "Open" }
+          if is_over { "Unfilled" } else { "Open" }
         </dt>
         <dd>"{progress.open}"</dd>
       </div>

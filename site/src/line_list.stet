@@ -12,22 +12,22 @@ import ../../src/roster
 
 pub fn is_waiting(place: Place) -> Bool { place.standing is :up | :waiting | :not_reached }
 
-pub view LineList(board: Board, may_run: Bool) {
+pub view LineList(board: Board, is_over: Bool, may_run: Bool) {
   live (date, stage) = (board.progress.date, board.progress.stage)
   live waiting = board.line.filter(is_waiting)
   live done = board.line.filter(place => not is_waiting(place))
 
   <div class="stack line">
-    if @stage is not :closed or not @waiting.is_empty() {
+    if not is_over or not @waiting.is_empty() {
       <div class="section-title">
         <h2>
-          if @stage is :closed { "Not reached" } else { "In line" }
+          if is_over { "Not reached" } else { "In line" }
         </h2>
         <small class="muted">"By hours, then seniority"</small>
       </div>
     }
     if may_run { <AdmitForm date={@date} line={board.line}/> }
-    if @waiting.is_empty() and @stage is not :closed { <p class="muted">"Nobody is waiting."</p> }
+    if @waiting.is_empty() and not is_over { <p class="muted">"Nobody is waiting."</p> }
     <ol class="places waiting">
       for index, place in @waiting key place.id {
         <li class.up={place.standing is :up} class.own={place.is_own}>
