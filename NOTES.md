@@ -1,28 +1,14 @@
 # Notes
 
 ## Open questions for the owner
-- **May a dispatcher run a call in which she's also in line?** Please settle this before a release.
-  Today she may, and she can take any job that she's certified for: she skips everyone ahead of her,
-  picks, and puts them back, and no screen or history then says that they were skipped. She can also
-  raise their hours before the start, or give a card to a second account of her own. The
-  alternative is to have another dispatcher run any call that she's in, which a hall with only one
-  couldn't do, or else to show members a record of each skip and who made it.
-- **Does a member have to be at the hall to check in, and may a call start before its day?** Today
-  she can check in from anywhere, as soon as the call is open, and jobs are held for her until she's
-  skipped. A call can be started up to a week early, which suits a hall that dispatches the evening
-  before. But one that's started by mistake uses up its date, which can't then have another call.
-- **Can a job be given back?** Today a pick is final, even if the ship is canceled or her
-  certificate turns out to be wrong. The dispatcher can post the job again, but the member gets no
-  second turn, and the history still says that she took it.
-- **Does a specialist have to take the specialist job when the hall is short-handed?** The brief's
-  rule only protects the total, so by itself it would let the last crane operator take general
-  labor and leave the crane empty. Its first line says that specialist jobs stay fillable. We hold
-  both, so she is offered only the crane. She may still pass.
-- **Where does a latecomer go?** Members can't check themselves in once the call has started. A
-  dispatcher can put one in line, or put back someone who was skipped. Her hours place her among
-  those still waiting, so she may be next. Some halls would send her to the end.
-- **Over what period are hours "recent"?** The dispatcher records one figure for each member, and
-  the hall decides what it covers. Taking a job doesn't add to it.
+- **Should a dispatcher who has a card be able to discard a call that others are in?** Today she
+  can, until someone picks or passes. Its line and its record go with it, so she can open the date
+  again, check in and start before the others are back, even if she had lost her turn in the first.
+- **May a dispatcher who is waiting disable, or take off the roster, someone who isn't in line?**
+  Today she may, and it isn't recorded, since nobody is taken out. But it stops that member from
+  checking in, or from being put back.
+- **Can a started call be discarded once its day has passed?** Today it can only be closed, even if
+  nobody picked or passed. Its date is of no more use, so a discard would only erase its record.
 
 ## Rules that must always hold
 The call:
@@ -33,7 +19,8 @@ The call:
 5. Only the member whose turn it is can pick or pass. Nobody can do it for her, not even a dispatcher.
 6. Nobody gets two jobs, and no job goes to two people.
 7. Nobody gets a job without its certificate, and a certificate that has expired doesn't count.
-8. A pick or a pass is final, and a closed call never changes.
+8. A pick or a pass is final, and a closed call never changes. A call that's closed, or in which
+   anyone has picked or passed, is never discarded.
 
 Who may do what:
 
@@ -48,16 +35,31 @@ Who may do what:
 13. No dispatcher records or removes her own card.
 14. An **admin** is a dispatcher who also gives out roles.
 
+Taking someone out of the line, which is to skip her, check her out, remove her card or disable her
+account while she's waiting:
+
+15. Nobody who is waiting takes anyone else out. A call whose day has passed restricts nobody.
+16. Nobody who has taken someone else out of a call's line joins it, rejoins it or picks a job in
+    that call afterwards.
+17. A call's record has an entry for each time that someone is taken out by another person, or
+    leaves, joins or rejoins the line after the start, and no others. No entry is altered or dropped
+    while the call exists.
+18. The record doesn't say that a card was removed or an account disabled.
+
 ## Other rules that a user would notice
 - Seniority is a number that no two members share. The lower number is the more senior.
-- Hours go from 0 to 999.99.
+- Hours go from 0 to 999.99. They're the figure that the dispatcher records, and taking a job doesn't add to it.
+- A member can check in from anywhere, as soon as the call is open.
 - A certificate counts through the day that it expires, going by the call's date.
 - A job needs one certificate, or none.
 - There's one call for each date, and only one is open at a time. It can be opened up to a week ahead.
 - Once a call's date has passed in the hall's time zone, it can only be closed, or discarded if it
   never started. If someone who is still waiting in it has her card changed or removed, or her
   account disabled, that closes it as it stands.
-- A call can be discarded until it starts. After that it's closed, and stays in the history.
+- A call can start before its day. Start then names the day when it asks.
+- An open call can be discarded until someone picks or passes. Its record goes with it, and its date is free again.
+- A Start, a skip, a close or a discard is refused if the call that the dispatcher saw has been
+  discarded, and its date opened again. Check-ins and new jobs don't stop a Start.
 - A withdrawal or a discard is refused if the jobs that the dispatcher saw have since been replaced.
 - When no call is open, the first screen and the wall show the one that was last closed, for the rest
   of that day. After that they show today's, or else the next that was held ahead. They never show
@@ -67,12 +69,19 @@ Who may do what:
 - Jobs can be posted and withdrawn during the call, unless they've been taken.
 - A member's place is fixed from her card when the call starts, or when she joins it late. A change
   to her certificates still counts at once.
+- A latecomer's hours place her among those still waiting, so she may be next.
 - If a number is given to someone else during a call, two places can tie on both hours and
   seniority. Whoever was in line first then goes first.
 - A dispatcher can skip anyone who is waiting, and not only the member whose turn it is.
 - A dispatcher can close a call while members are still waiting. They show as not reached, as they do
   once its date has passed.
-- A dispatcher who has a card takes her turn like anyone else, and can still run the call.
+- A dispatcher who is waiting can take herself out, and do the rest of her work. After her own pick
+  or pass, she can take others out too.
+- Skip and Check out warn a dispatcher who would lose her turn by it: one who has a card, isn't
+  waiting, and could still join the line. If that became so after she pressed, it's stopped once.
+- Whoever can see a call sees its record, oldest first, except on the wall. An entry has the hall's
+  time, and its date too if that isn't the call's.
+- Someone who was checked out before the start, and joins after it, is recorded as added late.
 - Passing and skipping are allowed even if a job then goes unfilled. A member is warned before she passes.
 - If her options or that warning change during her turn, her pass is stopped once, so that she can look again.
 - Someone who is taken off the roster, or whose account is disabled, leaves the line.
