@@ -4,7 +4,7 @@ import calls
 import time { Date }
 import server/backend { ServerZone, Staff, Tx, User }
 import server/private_rows
-import ./call { Call, Entry }
+import ./call { Call, Entry, Stamp }
 import ./card { Card, Certificate }
 import ./roles { Role }
 import ./state { State }
@@ -82,6 +82,8 @@ pub fn live_call(db: State, date: Date, zone: ServerZone, now: Moment) -> Call {
   if date < zone.to_local(now).date { fail calls.invalid("This call's day has passed.") }
   call
 }
+
+pub fn stamp(tx: Tx) -> Stamp { Stamp { user_id: tx.user_id, at: tx.now } }
 
 // Whether this user is up in that call. The claims on what she's offered and on her pick share
 // this.

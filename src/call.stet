@@ -21,6 +21,14 @@ pub type Status = waiting | took(Int) | passed | skipped
 // shows why it went as it did.
 pub data Entry { hours: Hours, seniority: Seniority, certificates: Held, status: Status = :waiting }
 
+pub type Move = taken_out | added_late | put_back
+
+// Who made a change, and when.
+pub data Stamp { user_id: Text, at: Moment }
+
+// It doesn't say how she was taken out, since every member reads the record.
+pub data LineChange { member: Text, move: Move, stamp: Stamp }
+
 // A member has one entry and an entry has one status, so nobody can have two jobs.
 pub type Call {
   pub readonly date: Date,
@@ -28,6 +36,7 @@ pub type Call {
   pub readonly jobs: Map<Int, Job> = Map(),     // by an id that's never used again
   pub readonly line: Map<Text, Entry> = Map(),  // by user id, in no particular order
   pub readonly next_job_id: Int = 1,
+  pub readonly line_record: List<LineChange> = [],  // oldest first
 }
   // Whoever has taken a job holds its certificate.
   claim every _, entry in @line {
@@ -138,28 +147,36 @@ pub fn Call.turn(self) -> Text? {
 
 // Puts a member in line, or back in it if she was skipped. Anyone else who is there stays as she
 // is.
-pub fn Call.check_in(edit self, member: Str, card: Card) {
+pub fn Call.check_in(edit self, member: Str, card: Card, stamp: Stamp) {
   @check_not_closed()
   certificates = card.certificates_on(@date)
   match @line.get(member) {
-    none => @line[member] = Entry { hours: card.hours, seniority: card.seniority, certificates }
-    some(entry) if entry.status is :skipped => @line[member] = Entry {
-      ..entry,
-      certificates,
-      status: :waiting,
+    none => {
+      @line[member] = Entry { hours: card.hours, seniority: card.seniority, certificates }
+      if @stage is :calling {
+        @line_record.push(LineChange { member, move: :added_late, stamp })
+      }
+    }
+    some(entry) if entry.status is :skipped => {
+      @line[member] = Entry { ..entry, certificates, status: :waiting }
+      @line_record.push(LineChange { member, move: :put_back, stamp })
     }
     some(entry) if entry.status is :waiting => {}
     some(_) => fail calls.invalid("That member has already had a turn.")
   }
 }
 
-// Before the call starts, this leaves no trace. After that, the member shows as skipped.
-pub fn Call.take_out(edit self, member: Str) {
+// Before the call starts, the member is dropped from the line. After that, she shows as skipped.
+pub fn Call.take_out(edit self, member: Str, stamp: Stamp) {
   @check_not_closed()
   entry = @line.get(member) else return
   if entry.has_had_turn() { fail calls.invalid("That member has already had a turn.") }
+  if entry.status is :skipped { return }
 
   if @stage is :check_in { @line.swap_remove(member) } else { @line[member].status = :skipped }
+  if @stage is :calling or member != stamp.user_id {
+    @line_record.push(LineChange { member, move: :taken_out, stamp })
+  }
 }
 
 pub fn Call.is_waiting(self, member: Str) -> Bool { @line.get(member)?.status == :waiting }

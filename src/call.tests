@@ -5,6 +5,9 @@ import ./matching { most_by_trying_all, Need, Trade }
 
 pub const monday = Date { year: 2027, month: 3, day: 1 }
 
+// A change by a dispatcher who isn't in line.
+pub const by_dee = Stamp { user_id: "dee", at: Moment.epoch() }
+
 pub fn card(seniority: Seniority, hours: Hours, held: List<Certificate> = []) -> Card {
   Card { seniority, hours, tickets: held.map(certificate => Ticket { certificate }) }
 }
@@ -17,7 +20,7 @@ pub fn job(title: Title, needs: Certificate? = none) -> Job {
 pub fn started(jobs: [Job], members: [(Text, Card)]) -> Call {
   var call = Call(monday)
   for posted in jobs { call.post(posted) }
-  for (name, her_card) in members { call.check_in(name, her_card) }
+  for (name, her_card) in members { call.check_in(name, her_card, by_dee) }
   call.start()
   call
 }
@@ -30,6 +33,11 @@ pub fn forced_pick(call: Call, member: Str, job_id: Int) -> Call {
   call.with_status(member, :took(job_id))
 }
 
+// The same call with another record, for trying the rules that would stop that being saved.
+pub fn with_record(call: Call, record: List<LineChange>) -> Call {
+  Call { ..call, line_record: record }
+}
+
 test "the fewest hours go first, and seniority settles a tie" {
   var call = started(
     [job("Labor")],
@@ -38,7 +46,7 @@ test "the fewest hours go first, and seniority settles a tie" {
 
   for name in ["di", "cy", "bo", "ann"] {
     expect call.turn() == name
-    call.take_out(name)
+    call.take_out(name, by_dee)
   }
 
   expect call.turn() is none
@@ -49,23 +57,23 @@ test "a call needs a job and a member, and has no turns until it starts" {
   expect call.start() fails e and e.message.contains("Post a job")
   call.post(job("Labor"))
   expect call.start() fails e and e.message.contains("Nobody has checked in")
-  call.check_in("ann", card(1, 0))
+  call.check_in("ann", card(1, 0), by_dee)
   expect call.turn() is none
 }
 
 test "a change of hours moves a member until the call starts, and not after" {
   var call = Call(monday)
   call.post(job("Labor"))
-  call.check_in("ann", card(1, 10))
-  call.check_in("bo", card(2, 20))
+  call.check_in("ann", card(1, 10), by_dee)
+  call.check_in("bo", card(2, 20), by_dee)
   call.update_card("bo", card(2, 5))
   call.start()
   call.update_card("ann", card(1, 0, ["Crane"]))
   expect call.turn() == "bo" and call.line["ann"].certificates == ["Crane"]
 
   // Nor does being skipped and put back move her.
-  call.take_out("ann")
-  call.check_in("ann", card(1, 0))
+  call.take_out("ann", by_dee)
+  call.check_in("ann", card(1, 0), by_dee)
   expect call.turn() == "bo" and call.line["ann"].certificates == []
 }
 
@@ -89,6 +97,30 @@ test "a withdrawn job's id isn't used again, and the board has a limit" {
   expect call.post(job("Labor")) fails e and e.message.contains("at most 500")
 }
 
+test "the record has who was taken out by another, and each move after the start" {
+  by_ann = Stamp { user_id: "ann", at: Moment.epoch() + 1m }
+  var call = Call(monday)
+  call.post(job("Labor"))
+  for stamp in [by_ann, by_dee] {
+    call.check_in("ann", card(1, 0), stamp)
+    for _ in 0..2 { call.take_out("ann", stamp) }
+  }
+
+  call.check_in("bo", card(2, 0), by_dee)
+  call.start()
+  for _ in 0..2 { call.check_in("ann", card(1, 0), by_dee) }
+  for _ in 0..2 { call.take_out("ann", by_ann) }
+  for _ in 0..2 { call.check_in("ann", card(1, 0), by_ann) }
+  call.pass("ann")
+  call.pick("bo", 1)
+  expect call.line_record == [
+    LineChange { member: "ann", move: :taken_out, stamp: by_dee },
+    LineChange { member: "ann", move: :added_late, stamp: by_dee },
+    LineChange { member: "ann", move: :taken_out, stamp: by_ann },
+    LineChange { member: "ann", move: :put_back, stamp: by_ann },
+  ]
+}
+
 // ## Turns
 
 test "the only crane operator isn't offered a job that someone behind her can do" {
@@ -105,7 +137,7 @@ test "the only crane operator isn't offered a job that someone behind her can do
   expect call.pick("ann", 1) fails e and e.message == "You already have a job."
   expect call.pick("bo", 2) fails e and e.message.contains("no longer open")
   expect call.withdraw(2) fails _
-  expect call.take_out("ann") fails _
+  expect call.take_out("ann", by_dee) fails _
 }
 
 test "whoever can't take a turn is told why" {
@@ -115,7 +147,7 @@ test "whoever can't take a turn is told why" {
   )
 
   call.pass("ann")
-  call.take_out("bo")
+  call.take_out("bo", by_dee)
   call.pick("cy", 1)
   for (name, words) in [
     ("ann", "You've already passed."),
@@ -150,7 +182,7 @@ test "a member chooses freely while there's another who can cover, and not once 
   )
 
   expect call.verdict("ann", 1) is :offered and not call.is_needed("ann")
-  call.take_out("cy")
+  call.take_out("cy", by_dee)
   expect call.verdict("ann", 1) is :lowers_total and call.is_needed("ann")
   call.pass("ann")
   expect call.turn() == "bo" and call.fillable() == Fillable { total: 1, specialist: 0 }
@@ -179,7 +211,7 @@ test "a whole call offers just the picks that lose no job, and always offers som
   for at, hand in hands {
     held = [hand.trades.0, hand.trades.1].filter_map(trade => trade.map(it => Certificate(it.name)))
     waiting.push((Int(hand.hours % 3), at, held))
-    call.check_in("{at}", card(Seniority(at + 1), Hours.units(Int(hand.hours % 3)), held))
+    call.check_in("{at}", card(Seniority(at + 1), Hours.units(Int(hand.hours % 3)), held), by_dee)
   }
 
   call.start()

@@ -1,6 +1,6 @@
 // How a saved call may change. `State.rules` holds every change to these, whichever mutation made
 // it. Each compares the call before the change with the call after.
-import ./call { Call, Entry }
+import ./call { Call, Entry, LineChange, Move, Stamp }
 
 pub fn only_own_turn_is_taken(before: Call, after: Call, user_id: Str) -> Bool {
   after.line.all((member, entry) => {
@@ -53,6 +53,37 @@ pub fn places_are_fixed(before: Call, after: Call) -> Bool {
   before.stage is :check_in or before.line.all((member, entry) => {
     after.line.get(member) is some(later) and later.rank() == entry.rank()
   })
+}
+
+// The record keeps what it had, and gains one entry for each move that's due one, and no others.
+pub fn record_follows_line(before: Call, after: Call, stamp: Stamp) -> Bool {
+  kept = before.line_record.size
+  if after.line_record.size < kept or after.line_record[..kept] != before.line_record {
+    return false
+  }
+
+  added = after.line_record[kept..]
+  added.all(change => added.count(other => other == change) == 1)
+    and added.all(change => {
+      change.stamp == stamp and move_to_record(before, after, change.member, stamp) == change.move
+    })
+    and before.line.all((member, _) => is_recorded(before, after, member, stamp, added))
+    and after.line.all((member, _) => is_recorded(before, after, member, stamp, added))
+}
+
+fn is_recorded(before: Call, after: Call, member: Str, stamp: Stamp, added: [LineChange]) -> Bool {
+  move = move_to_record(before, after, member, stamp) else return true
+  added.has(LineChange { member, move, stamp })
+}
+
+fn move_to_record(before: Call, after: Call, member: Str, stamp: Stamp) -> Move? {
+  has_started = before.stage is not :check_in
+  match (before.line.get(member)?.status, after.line.get(member)?.status) {
+    (some(:waiting), none | some(:skipped)) if has_started or member != stamp.user_id => :taken_out
+    (none, some(_)) if has_started => :added_late
+    (some(:skipped), some(:waiting)) => :put_back
+    else => none
+  }
 }
 
 // All that a member can do is check herself in or out before the start, and then take her turn.

@@ -1,5 +1,5 @@
 import calls
-import ./call { card, forced_pick, job, monday, started }
+import ./call { by_dee, card, forced_pick, job, monday, started, with_record }
 
 // Ann is up. She has the only crane certificate, and Bo and Cy are behind her.
 fn morning() -> Call {
@@ -22,7 +22,7 @@ test "only the member who is up can take a turn" {
   }
 
   out_of_turn = after(call => {
-    call.take_out("ann")
+    call.take_out("ann", by_dee)
     call.pick("bo", 1)
   })
 
@@ -34,13 +34,13 @@ test "a turn can't change her own entry, anyone else's or the jobs" {
     expect turn_changes_only_her_status(morning(), turn)
   }
 
-  expect turn_changes_only_her_status(morning(), after(call => call.take_out("ann")))
+  expect turn_changes_only_her_status(morning(), after(call => call.take_out("ann", by_dee)))
   var more = morning()
   match each(0..6) {
     0 => more.update_card("ann", card(1, 0, ["Crane", "Lashing"]))
     1 => more.update_card("bo", card(2, 5, ["Crane"]))
-    2 => more.check_in("di", card(4, 20, ["Crane"]))
-    3 => more.take_out("cy")
+    2 => more.check_in("di", card(4, 20, ["Crane"]), by_dee)
+    3 => more.take_out("cy", by_dee)
     4 => more.post(job("Labor"))
     else => more.withdraw(1)
   }
@@ -64,7 +64,7 @@ test "a pick can't lose a job, or a specialist job" {
   )
 
   var without_bo = forced_pick(both, "ann", 1)
-  without_bo.take_out("bo")
+  without_bo.take_out("bo", by_dee)
   expect not picks_lose_no_job(both, without_bo)
 }
 
@@ -73,7 +73,7 @@ test "a pick, a pass, the start and the close can't be undone" {
   expect not decisions_stand(after(call => call.pass("ann")), morning())
   expect not decisions_stand(after(call => call.close()), morning())
   expect not decisions_stand(morning(), Call(monday))
-  expect decisions_stand(after(call => call.take_out("ann")), morning())
+  expect decisions_stand(after(call => call.take_out("ann", by_dee)), morning())
 }
 
 test "a job can't be edited, and a place can't change once the call has started" {
@@ -81,7 +81,7 @@ test "a job can't be edited, and a place can't change once the call has started"
   expect not jobs_stay_as_posted(morning(), other)
   expect jobs_stay_as_posted(morning(), after(call => call.withdraw(1)))
   expect not places_are_fixed(morning(), other)
-  expect places_are_fixed(morning(), after(call => call.take_out("bo")))
+  expect places_are_fixed(morning(), after(call => call.take_out("bo", by_dee)))
 }
 
 test "a job's id can't come back, or be set free for a later job" {
@@ -92,20 +92,54 @@ test "a job's id can't come back, or be set free for a later job" {
   expect not job_ids_are_new(morning(), Call(monday))
 }
 
+test "a move needs just one entry, which says what happened, who did it and when" {
+  skipped = after(call => call.take_out("ann", by_dee))
+  var checking_in = Call(monday), put_back = copy skipped
+  checking_in.check_in("ann", card(1, 0), by_dee)
+  put_back.check_in("ann", card(1, 0), by_dee)
+  var checked_out = copy checking_in
+  checked_out.take_out("ann", by_dee)
+  late = after(call => call.check_in("di", card(4, 0), by_dee))
+  (was, now) =
+    each((morning(), skipped), (skipped, put_back), (morning(), late), (checking_in, checked_out))
+  expect record_follows_line(was, now, by_dee)
+
+  right = copy now.line_record[was.line_record.size]
+  wrongs: List<List<LineChange>> = [
+    [],
+    [right, right],
+    [right, LineChange { ..right, member: "bo" }],
+    [LineChange { ..right, move: if right.move is :put_back { :added_late } else { :put_back } }],
+    [LineChange { ..right, stamp: Stamp { ..by_dee, user_id: "eve" } }],
+    [LineChange { ..right, stamp: Stamp { ..by_dee, at: by_dee.at + 1m } }],
+  ]
+  for added in wrongs {
+    expect not record_follows_line(was, with_record(now, was.line_record + added), by_dee)
+  }
+}
+
+test "an entry can't be altered or dropped" {
+  skipped = after(call => call.take_out("ann", by_dee))
+  altered = LineChange { ..skipped.line_record[0], member: "bo" }
+  expect record_follows_line(skipped, skipped, by_dee)
+  expect not record_follows_line(skipped, with_record(skipped, []), by_dee)
+  expect not record_follows_line(skipped, with_record(skipped, [altered]), by_dee)
+}
+
 test "a member can't post, close, skip, join late or put herself back" {
   expect is_members_own_business(morning(), after(call => call.pick("ann", 2)), "ann")
   expect not is_members_own_business(morning(), after(call => call.post(job("Labor"))), "ann")
   expect not is_members_own_business(morning(), after(call => call.close()), "ann")
-  expect not is_members_own_business(morning(), after(call => call.take_out("ann")), "bo")
+  expect not is_members_own_business(morning(), after(call => call.take_out("ann", by_dee)), "bo")
   expect not is_members_own_business(
     morning(),
-    after(call => call.check_in("di", card(4, 0))),
+    after(call => call.check_in("di", card(4, 0), by_dee)),
     "di",
   )
-  expect not is_members_own_business(after(call => call.take_out("ann")), morning(), "ann")
+  expect not is_members_own_business(after(call => call.take_out("ann", by_dee)), morning(), "ann")
 
   var with_ann = Call(monday)
-  with_ann.check_in("ann", card(1, 0))
+  with_ann.check_in("ann", card(1, 0), by_dee)
   expect is_members_own_business(Call(monday), with_ann, "ann")
   expect not is_members_own_business(Call(monday), with_ann, "bo")
   expect not is_members_own_business(with_ann, Call(monday), "bo")

@@ -96,7 +96,7 @@ export mutation admit(
     fail calls.invalid("That member can't sign in, so couldn't take a turn.")
   }
 
-  call.check_in(member_id, card)
+  call.check_in(member_id, card, access.stamp(tx))
   db.calls.put(date, call)
 }
 
@@ -104,13 +104,13 @@ export mutation admit(
 export mutation skip(
   _: Staff,
   zone: ServerZone,
-  now: Now,
   edit db: State,
+  edit tx: Tx,
   date: Date,
   member_id: Text,
 ) {
-  var call = access.live_call(db, date, zone, now)
-  call.take_out(member_id)
+  var call = access.live_call(db, date, zone, tx.now)
+  call.take_out(member_id, access.stamp(tx))
   db.calls.put(date, call)
 }
 

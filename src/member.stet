@@ -14,7 +14,7 @@ export mutation check_in(user: User, zone: ServerZone, edit db: State, edit tx: 
     fail calls.invalid("The call has started. Ask the dispatcher to put you in line.")
   }
 
-  call.check_in(tx.user_id, card)
+  call.check_in(tx.user_id, card, access.stamp(tx))
   db.calls.put(date, call)
 }
 
@@ -27,7 +27,7 @@ export mutation check_out(user: User, zone: ServerZone, edit db: State, edit tx:
     )
   }
 
-  call.take_out(tx.user_id)
+  call.take_out(tx.user_id, access.stamp(tx))
   db.calls.put(date, call)
 }
 

@@ -76,7 +76,7 @@ Invitation is backend.Change {
 export mutation withdraw(staff: Staff, zone: ServerZone, edit db: State, edit tx: Tx, id: Text) {
   members.withdraw_invitation(edit tx, id, members.as_staff(staff), database)
   if access.card_to_change(db, staff, tx, id) is not none {
-    roster.remove_card(edit db, id, today: zone.to_local(tx.now).date)
+    roster.remove_card(edit db, id, access.stamp(tx), today: zone.to_local(tx.now).date)
   }
 
   db.names.remove(id)
@@ -98,7 +98,7 @@ export mutation set_disabled(
 ) {
   if is_disabled {
     members.disable(edit tx, id, members.as_staff(staff), database)
-    roster.take_out_of_line(edit db, id, today: zone.to_local(tx.now).date)
+    roster.take_out_of_line(edit db, id, access.stamp(tx), today: zone.to_local(tx.now).date)
   } else {
     members.enable(edit tx, id, members.as_staff(staff), database)
   }

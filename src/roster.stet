@@ -6,7 +6,7 @@ import server/backend { Now, ServerZone, Staff, Tx }
 import server/private_rows { Private }
 import ./access
 import ./account
-import ./call { Call }
+import ./call { Call, Stamp }
 import ./card { Card, Hours }
 import ./certificates
 import ./people
@@ -104,12 +104,12 @@ export mutation remove(
   seen: Seen<Card>,
 ) {
   seen.check_unchanged(saved_card(db, dispatcher, tx, member_id))
-  remove_card(edit db, member_id, today: zone.to_local(tx.now).date)
+  remove_card(edit db, member_id, access.stamp(tx), today: zone.to_local(tx.now).date)
 }
 
-pub fn remove_card(edit db: State, member_id: Str, today: Date) {
+pub fn remove_card(edit db: State, member_id: Str, stamp: Stamp, today: Date) {
   db.cards.remove(member_id)
-  take_out_of_line(edit db, member_id, today)
+  take_out_of_line(edit db, member_id, stamp, today)
 }
 
 fn saved_card(db: State, dispatcher: Staff, tx: Tx, member_id: Str) -> Card {
@@ -158,8 +158,8 @@ fn save(edit db: State, member_id: Str, card: Card, today: Date) {
 }
 
 // No job should be held for someone who can no longer take her turn.
-pub fn take_out_of_line(edit db: State, member_id: Str, today: Date) {
-  edit_if_waiting(edit db, member_id, today, call => call.take_out(member_id))
+pub fn take_out_of_line(edit db: State, member_id: Str, stamp: Stamp, today: Date) {
+  edit_if_waiting(edit db, member_id, today, call => call.take_out(member_id, stamp))
 }
 
 fn edit_if_waiting(

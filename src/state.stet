@@ -7,7 +7,7 @@ import server/members
 import server/private_rows { Private }
 import server/saved_state
 import server/store
-import ./call { Call, Entry }
+import ./call { Call, Entry, Stamp }
 import ./call_rules
 import ./card { Card, Certificate }
 import ./matching { can_do }
@@ -171,6 +171,13 @@ pub State is saved_state.Stored {
     is_certified = every_call_change(before, after, (was, now) => after.certifies_picks(was, now))
     tx.guard_rule("a pick needs a certificate on her card that hasn't expired", is_certified)
 
+    stamp = Stamp { user_id: tx.user_id, at: tx.now }
+    on_record =
+      every_kept_call(before, after, (was, now) => call_rules.record_follows_line(was, now, stamp))
+    kept_on_record =
+      tx.keeps_rule("the record has each change to the line, and keeps it", on_record)
+    proved require kept_on_record
+
     // These proofs start from a valid state, which `invariants` guarantees.
     if not tx.skips_proof {
       proved require if before.is_valid() { after.is_valid() }
@@ -200,4 +207,12 @@ fn every_call_change(before: State, after: State, holds: fn(Call, Call) -> Bool)
     before.calls,
     (date, was, now) => holds(was else before.empty_call(date), now else after.empty_call(date)),
   )
+}
+
+// The same, but it leaves out a call that's being discarded.
+fn every_kept_call(before: State, after: State, holds: fn(Call, Call) -> Bool) -> Bool {
+  after.calls.all_changes(before.calls, (date, was, now) => {
+    kept = now else return true
+    holds(was else before.empty_call(date), kept)
+  })
 }

@@ -1,6 +1,6 @@
 // These tests break each rule in `State.rules` on purpose. The mutations never do, so nothing else
 // would notice if a rule were weakened or removed.
-import ./call { card, forced_pick, job, monday, started }
+import ./call { by_dee, card, forced_pick, job, monday, started, with_record }
 import ./card as cards { Ticket }
 
 const dispatcher = Role.dispatcher.rank()
@@ -92,7 +92,7 @@ test "the line agrees with the cards" {
     ("bo", card(2, 0)),
   )
   var call = Call(monday)
-  call.check_in(wrong.0, wrong.1)
+  call.check_in(wrong.0, wrong.1, by_dee)
   expect broken_rule("dee", dispatcher, call, call) == "the line agrees with the cards"
 
   // If it's being added, a wrong place breaks an earlier rule too.
@@ -108,11 +108,13 @@ test "the line agrees with the cards" {
 test "a latecomer's hours and seniority come from her card" {
   call = started([job("Labor")], [("ann", card(1, 0, ["Crane"]))])
   var fair = copy call, forged = copy call
-  fair.check_in("cy", card(3, 9))
+  fair.check_in("cy", card(3, 9), by_dee)
   expect broken_rule("dee", dispatcher, call, fair) is none
 
-  forged.check_in("cy", each(card(3, 0), card(2, 9)))
-  if each(false, true) { forged.take_out("cy") }  // She would keep that place when she's put back.
+  forged.check_in("cy", each(card(3, 0), card(2, 9)), by_dee)
+
+  // She would keep that place when she's put back.
+  if each(false, true) { forged.take_out("cy", by_dee) }
   expect broken_rule("dee", dispatcher, call, forged)
     == "a member's place in line comes from her card"
 }
@@ -120,7 +122,7 @@ test "a latecomer's hours and seniority come from her card" {
 test "the change that starts a call can't also move someone" {
   var call = Call(monday)
   call.post(job("Labor"))
-  call.check_in("cy", card(3, 9))
+  call.check_in("cy", card(3, 9), by_dee)
   expect broken_rule("dee", dispatcher, call, started([job("Labor")], [("cy", card(3, 9))])) is none
   expect broken_rule("dee", dispatcher, call, started([job("Labor")], [("cy", card(3, 0))]))
     == "a member's place in line comes from her card"
@@ -128,8 +130,8 @@ test "the change that starts a call can't also move someone" {
 
 test "a call that's closed unstarted keeps its line, and can't be given another" {
   var call = Call(monday), moved = Call(monday)
-  call.check_in("cy", card(3, 5))
-  moved.check_in("cy", card(3, 0))
+  call.check_in("cy", card(3, 5), by_dee)
+  moved.check_in("cy", card(3, 0), by_dee)
   var closed = copy call
   closed.close()
   moved.close()
@@ -141,9 +143,20 @@ test "a call that's closed unstarted keeps its line, and can't be given another"
 test "a place that's fixed stays, though her card has changed since" {
   call = started([job("Labor")], [("cy", card(7, 0))])
   var skipped = copy call
-  skipped.take_out("cy")
+  skipped.take_out("cy", by_dee)
   expect broken_rule("dee", dispatcher, call, skipped) is none
-  expect broken_rule("dee", dispatcher, skipped, call) is none
+  var put_back = copy skipped
+  put_back.check_in("cy", card(3, 9), by_dee)
+  expect broken_rule("dee", dispatcher, skipped, put_back) is none
+}
+
+test "a skip isn't saved without its entry, or under another's name" {
+  call = started([job("Labor")], [("cy", card(3, 9))])
+  var skipped = copy call
+  skipped.take_out("cy", by_dee)
+  rule = "the record has each change to the line, and keeps it"
+  expect broken_rule("dee", dispatcher, call, with_record(skipped, [])) == rule
+  expect broken_rule("eve", dispatcher, call, skipped) == rule
 }
 
 test "a pick is checked against her card, even if the line's copy of it is wrong" {
