@@ -6,7 +6,7 @@ import ./account
 import ./call { Call, Stage }
 import ./card { Card }
 import ./job { Job }
-import ./line { Place }
+import ./line { Place, RecordEntry }
 import ./offers { Choices }
 import ./outlook { Outlook }
 import ./roles { Role }
@@ -63,6 +63,7 @@ pub data Board {
   has_lapsed: Bool,  // Its day has passed, and nobody has closed it.
   gangs: List<Gang>,
   line: List<Place>,
+  record: List<RecordEntry>,
   own_card: Card?,           // A dispatcher may have none.
   choices: Choices? = none,  // These are only for the member who is up.
   outlook: Outlook? = none,  // This is only for a dispatcher.
@@ -118,10 +119,10 @@ export query morning(user: User, zone: ServerZone, now: Now, db: State) -> Morni
   today = zone.to_local(now).date
   var shown = Morning { is_let_in: true, has_past_call: db.calls.size() > 0 }
   if db.open_call() is some(call) {
-    shown.board = board_of(db, user, call, today)
+    shown.board = board_of(db, user, call, zone, now)
   } else {
     if closed_date_to_show(db, today) is some(date) {
-      shown.board = board_of(db, user, access.saved_call(db, date), today)
+      shown.board = board_of(db, user, access.saved_call(db, date), zone, now)
     }
 
     if access.is_dispatcher(user) { shown.next_date = first_free_date(db, today) }
@@ -145,14 +146,17 @@ fn first_free_date(db: State, today: Date) -> Date? {
   date
 }
 
-pub fn board_of(db: State, viewer: User, call: Call, today: Date) -> Board {
-  claim result.is_right(db, viewer, call, today) and result.is_discreet(db, viewer)
+pub fn board_of(db: State, viewer: User, call: Call, zone: ServerZone, now: Moment) -> Board {
+  claim result.is_right(db, viewer, call, zone.to_local(now).date)
+    and result.is_discreet(db, viewer)
 
+  today = zone.to_local(now).date
   var board = Board {
     progress: Progress(call),
     has_lapsed: call.stage is not :closed and call.date < today,
     gangs: gangs_of(db, call),
     line: line.places(db, viewer, call, today),
+    record: line.record(db, call, zone),
     own_card: access.own_card(db, viewer),
   }
 

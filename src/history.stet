@@ -44,5 +44,5 @@ export query one(user: User, zone: ServerZone, now: Now, db: State, date: Date) 
   }
 
   access.check_let_in(db, user)
-  board.board_of(db, user, access.saved_call(db, date), zone.to_local(now).date)
+  board.board_of(db, user, access.saved_call(db, date), zone, now)
 }

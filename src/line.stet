@@ -1,9 +1,9 @@
-// The line as the page shows it.
-import time { Date }
-import server/backend { User }
+// The line and its record, as the page shows them.
+import time { Date, TimeOfDay }
+import server/backend { ServerZone, User }
 import ./access
 import ./account
-import ./call { Call, Entry }
+import ./call { Call, Entry, Move }
 import ./card { Certificate, Hours }
 import ./job { Job }
 import ./state { State }
@@ -83,4 +83,20 @@ pub fn standing(call: Call, member: Str, entry: Entry, turn: Text?, today: Date)
     :passed => :passed
     :skipped => :skipped
   }
+}
+
+// `date` and `time` are the hall's, and `member` and `moved_by` are names.
+pub data RecordEntry { date: Date, time: TimeOfDay, member: Text, move: Move, moved_by: Text }
+
+pub fn record(db: State, call: Call, zone: ServerZone) -> List<RecordEntry> {
+  call.line_record.map(change => {
+    local = zone.to_local(change.stamp.at)
+    RecordEntry {
+      date: local.date,
+      time: local.time,
+      member: account.name_of(db, change.member),
+      move: change.move,
+      moved_by: account.name_of(db, change.stamp.user_id),
+    }
+  })
 }

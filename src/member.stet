@@ -72,7 +72,7 @@ export mutation pass(
     succeeds
       == ((old db).calls.row(date) is some(call)
         and access.is_up(old db, user, call, today)
-        and board.board_of(old db, user, call, today).choices == seen.value)
+        and board.board_of(old db, user, call, zone, tx.now).choices == seen.value)
   }
 
   // She never gives up a job that she wasn't offered.
@@ -84,7 +84,7 @@ export mutation pass(
 
   _ = access.member_card(db, user)
   var call = access.live_call(db, date, zone, tx.now)
-  if board.board_of(db, user, call, zone.to_local(tx.now).date).choices is some(choices) {
+  if board.board_of(db, user, call, zone, tx.now).choices is some(choices) {
     seen.check_unchanged(choices)
   }
 

@@ -85,6 +85,7 @@ test "the history doesn't tell which certificates anyone held, however her turn 
     worker.client.send(Server.member.pick(monday, labor))
     passer.client.send(Server.member.pass(monday, shown_to(passer.client)))
     desk.send(Server.dispatch.skip(monday, leaver.id))
+    expect board_for(outsider.client).record.size == 1
     pry(outsider.client)
     desk.send(Server.dispatch.close(Seen.of(board_for(desk).progress)))
     expect board_for(desk).line.all(place => place.certificates.size == 1)

@@ -9,6 +9,7 @@ import ../../src/call { Stage }
 import ../../src/dispatch
 import ../../src/line { Place, Standing }
 import ../../src/roster
+import ./line_record { LineRecord }
 
 pub fn is_waiting(place: Place) -> Bool { place.standing is :up | :waiting | :not_reached }
 
@@ -57,6 +58,7 @@ pub view LineList(board: Board, is_over: Bool, may_run: Bool) {
         </li>
       }
     </ul>
+    <LineRecord date={@date} record={board.record}/>
   </div>
 }
 
