@@ -86,6 +86,21 @@ fn move_to_record(before: Call, after: Call, member: Str, stamp: Stamp) -> Move?
   }
 }
 
+pub fn nobody_waiting_takes_another_out(before: Call, after: Call, user_id: Str) -> Bool {
+  not before.is_waiting(user_id) or before.line.all((member, entry) => {
+    member == user_id or entry.status is not :waiting or after.is_waiting(member)
+  })
+}
+
+// Whatever she had before the change, she gains neither a place in line nor a job by it.
+pub fn taking_out_ends_her_call(before: Call, after: Call) -> Bool {
+  after.line_record.all(change => {
+    taker = change.stamp.user_id
+    if change.move is not :taken_out or change.member == taker { return true }
+    not after.is_waiting(taker) and after.line.get(taker) == before.line.get(taker)
+  })
+}
+
 // All that a member can do is check herself in or out before the start, and then take her turn.
 pub fn is_members_own_business(before: Call, after: Call, user_id: Str) -> Bool {
   after.stage == before.stage

@@ -2,10 +2,13 @@
 import calls { Edit, Seen }
 import server/scenarios { Reply, TestClient, wait }
 import ./account { signed_in }
+import ./board { Board }
 import ./call { card, job, monday }
+import ./card as cards { Seniority }
 import ./dispatch
-import ./hall { board_for, dispatcher_in_line, Docker, Hall, on_roster, record_for }
+import ./hall { board_for, dispatcher_in_line, Docker, Hall, on_roster, record_for, shown_to }
 import ./history
+import ./line { Standing }
 import ./main { play }
 import ./member
 import ./people
@@ -24,7 +27,7 @@ fn take_out(dispatcher: TestClient, docker: Docker, way: Way) -> Reply {
   match way {
     :skip => dispatcher.post_call(Server.dispatch.skip(monday, docker.id))
     :remove_card => {
-      members = dispatcher.send(Server.roster.list()).members
+      members = signed_in("admin").send(Server.roster.list()).members
       seen = Seen.of(members.first_where(it => it.id == docker.id)?.card else card(1, 0))
       dispatcher.post_call(Server.roster.remove(docker.id, seen))
     }
@@ -111,4 +114,78 @@ test "a call whose day has passed doesn't restrict her" {
     yesterday = eve.send(Server.history.one(monday))
     expect yesterday.line.size == 4 and yesterday.record.is_empty()
   })
+}
+
+// ## Anything, in any order
+
+type Act = take_out(Way) | step_out | admit | check_in | check_out | give_card | start | pick | pass
+
+data Step { act: Act, actor: u8, target: u8 }
+
+// Cy and Dee can both run the call. This goes by what the line shows before and after each step.
+test "nobody gains a turn by taking another out, and the record misses nothing" (
+  steps: [Step; 30],
+) {
+  set_time_limit(5m)
+  play(() => {
+    Hall { ann, bo, cy, dee, eve } = dispatcher_in_line(:admin)
+    admin = signed_in("admin")
+    admin.send(Server.people.set_role(cy.id, :dispatcher))
+    names = ["ann", "bo", "cy", "dee", "eve"]
+    everyone = [ann, bo, cy, dee, Docker { client: eve, id: people.id_of(admin, "eve") }]
+    var record = List<Text>(), takers = List<Text>()
+    for step in steps {
+      (actor, before) = (Int(2 + step.actor % 3), board_for(admin))
+      reply = perform(step, admin, everyone[actor], everyone[..4])
+      after = board_for(admin)
+      expect reply.status() < 300 or (reply.status() < 500 and after == before)
+
+      has_started = before.progress.stage is :calling
+      for who, docker in everyone {
+        move = match (standing_of(before, docker.id), standing_of(after, docker.id)) {
+          (some(:up | :waiting | :not_reached), none | some(:skipped)) => "taken_out"
+          (none, some(_)) => "added_late"
+          (some(:skipped), some(:up | :waiting | :not_reached)) => "put_back"
+          else => continue
+        }
+
+        takes_another = move == "taken_out" and who != actor
+        if takes_another { takers.push(everyone[actor].id) }
+        if takes_another or has_started { record.push("{names[who]} {move} by {names[actor]}") }
+      }
+
+      expect record_for(admin) == record
+      for id in takers {
+        expect standing_of(after, id) == standing_of(before, id)
+        expect standing_of(after, id) is not some(:up | :waiting | :not_reached)
+      }
+    }
+  })
+}
+
+fn standing_of(board: Board, id: Str) -> Standing? {
+  board.line.first_where(place => place.id == id)?.standing
+}
+
+fn perform(step: Step, admin: TestClient, actor: Docker, dockers: [Docker]) -> Reply {
+  target = dockers[step.target % 4]
+  match step.act {
+    :take_out(way) => take_out(actor.client, target, way)
+    :step_out => take_out(actor.client, actor, :skip)
+    :admit => actor.client.post_call(Server.dispatch.admit(monday, target.id))
+    :check_in => target.client.post_call(Server.member.check_in(monday))
+    :check_out => actor.client.post_call(Server.member.check_out(monday))
+    :give_card =>
+      admin.post_call(Server.roster.add(target.id, card(Seniority(1 + step.target % 4), 0)))
+    :start => actor.client.post_call(Server.dispatch.start(monday))
+    :pick | :pass => {
+      board = board_for(admin)
+      up = (dockers.first_where(it => standing_of(board, it.id) is some(:up))?.client else admin)
+      if step.act is :pick and board.gangs[0].open_ids.first() is some(id) {
+        up.post_call(Server.member.pick(monday, id))
+      } else {
+        up.post_call(Server.member.pass(monday, shown_to(up)))
+      }
+    }
+  }
 }
