@@ -29,6 +29,10 @@ pub data Stamp { user_id: Text, at: Moment }
 // It doesn't say how she was taken out, since every member reads the record.
 pub data LineChange { member: Text, move: Move, stamp: Stamp }
 
+fn LineChange.is_taken_out_by_another(self) -> Bool {
+  @move is :taken_out and @member != @stamp.user_id
+}
+
 // A member has one entry and an entry has one status, so nobody can have two jobs.
 pub type Call {
   pub readonly date: Date,
@@ -54,6 +58,10 @@ pub type Call {
   claim every id, _ in @jobs { id < @next_job_id }
   claim if @stage is :check_in {
     every _, entry in @line { entry.status is :waiting }
+  }
+  // Nobody who has taken another out is waiting, so she can't pick.
+  claim every change in @line_record {
+    if change.is_taken_out_by_another() { @line.get(change.stamp.user_id)?.status != :waiting }
   }
 
 pub Call is store.Row
@@ -149,6 +157,16 @@ pub fn Call.turn(self) -> Text? {
 // is.
 pub fn Call.check_in(edit self, member: Str, card: Card, stamp: Stamp) {
   @check_not_closed()
+  if @has_taken_another_out(member) {
+    fail calls.invalid(
+      if member == stamp.user_id {
+        "You've taken someone else out of this call's line, so you can't join it."
+      } else {
+        "That member has taken someone else out of this call's line, so can't join it."
+      }
+    )
+  }
+
   certificates = card.certificates_on(@date)
   match @line.get(member) {
     none => {
@@ -172,11 +190,20 @@ pub fn Call.take_out(edit self, member: Str, stamp: Stamp) {
   entry = @line.get(member) else return
   if entry.has_had_turn() { fail calls.invalid("That member has already had a turn.") }
   if entry.status is :skipped { return }
+  if member != stamp.user_id and @is_waiting(stamp.user_id) {
+    fail calls.invalid(
+      "You can't take someone else out of the line while you're waiting in it. Ask another dispatcher, or leave the line first."
+    )
+  }
 
   if @stage is :check_in { @line.swap_remove(member) } else { @line[member].status = :skipped }
   if @stage is :calling or member != stamp.user_id {
     @line_record.push(LineChange { member, move: :taken_out, stamp })
   }
+}
+
+pub fn Call.has_taken_another_out(self, user_id: Str) -> Bool {
+  @line_record.any(change => change.stamp.user_id == user_id and change.is_taken_out_by_another())
 }
 
 pub fn Call.is_waiting(self, member: Str) -> Bool { @line.get(member)?.status == :waiting }

@@ -35,6 +35,10 @@ pub fn forced_pick(call: Call, member: Str, job_id: Int) -> Call {
 
 // The same call with another record, for trying the rules that would stop that being saved.
 pub fn with_record(call: Call, record: List<LineChange>) -> Call {
+  require every change in record {
+    not change.is_taken_out_by_another() or not call.is_waiting(change.stamp.user_id)
+  }
+
   Call { ..call, line_record: record }
 }
 

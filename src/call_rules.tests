@@ -126,6 +126,14 @@ test "an entry can't be altered or dropped" {
   expect not record_follows_line(skipped, with_record(skipped, [altered]), by_dee)
 }
 
+test "whoever takes another out keeps a job that she had, and can't gain one" {
+  picked = after(call => call.pick("ann", 2))
+  var skipped = copy picked
+  skipped.take_out("bo", Stamp { ..by_dee, user_id: "ann" })
+  expect taking_out_ends_her_call(picked, skipped)
+  expect not taking_out_ends_her_call(morning(), skipped)
+}
+
 test "a member can't post, close, skip, join late or put herself back" {
   expect is_members_own_business(morning(), after(call => call.pick("ann", 2)), "ann")
   expect not is_members_own_business(morning(), after(call => call.post(job("Labor"))), "ann")

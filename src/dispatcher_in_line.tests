@@ -18,7 +18,7 @@ import ./roster
 with scenarios
 
 const while_waiting = "Ask another dispatcher, or leave the line first."
-const barred = "has taken someone else out of this call's line"
+const barred = "taken someone else out of this call's line"
 
 // Before the start, a skip is a check-out.
 type Way = skip | remove_card | disable

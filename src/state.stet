@@ -178,12 +178,17 @@ pub State is saved_state.Stored {
       tx.keeps_rule("the record has each change to the line, and keeps it", on_record)
     proved require kept_on_record
 
-    waits_her_turn = every_kept_call(before, after, (was, now) => call_rules.nobody_waiting_takes_another_out(was, now, tx.user_id))
+    waits_her_turn = every_kept_call(
+      before,
+      after,
+      (was, now) => call_rules.nobody_waiting_takes_another_out(was, now, tx.user_id),
+    )
     kept_waits_her_turn = tx.keeps_rule("nobody who is waiting takes another out", waits_her_turn)
     proved require kept_waits_her_turn
 
     stays_out = every_kept_call(before, after, call_rules.taking_out_ends_her_call)
-    kept_stays_out = tx.keeps_rule("nobody joins the line or picks after she has taken another out", stays_out)
+    kept_stays_out =
+      tx.keeps_rule("nobody joins the line or picks after she has taken another out", stays_out)
     proved require kept_stays_out
 
     // These proofs start from a valid state, which `invariants` guarantees.

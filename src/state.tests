@@ -159,6 +159,25 @@ test "a skip isn't saved without its entry, or under another's name" {
   expect broken_rule("eve", dispatcher, call, skipped) == rule
 }
 
+test "a skip isn't saved if she was waiting, even if she leaves with it" {
+  call = started([job("Labor")], [("ann", card(1, 0, ["Crane"])), ("cy", card(3, 9))])
+  var cleared = copy call
+  for member in ["cy", "ann"] { cleared.take_out(member, Stamp { ..by_dee, user_id: "cy" }) }
+  expect broken_rule("cy", dispatcher, call, cleared) == "nobody who is waiting takes another out"
+}
+
+test "whoever has taken another out can't be given a place" {
+  by_cy = Stamp { ..by_dee, user_id: "cy" }
+  var call = started([job("Labor")], [("ann", card(1, 0, ["Crane"]))])
+  var joined = copy call
+  call.take_out("ann", by_cy)
+  joined.check_in("cy", card(3, 9), by_dee)
+  for member in ["ann", "cy"] { joined.take_out(member, by_dee) }
+  forged = with_record(joined, call.line_record + joined.line_record[..1])
+  expect broken_rule("dee", dispatcher, call, forged)
+    == "nobody joins the line or picks after she has taken another out"
+}
+
 test "a pick is checked against her card, even if the line's copy of it is wrong" {
   call = started([job("Lashing", "Lashing")], [("ann", card(1, 0, ["Lashing"]))])
   expect broken_rule("ann", 0, call, forced_pick(call, "ann", 1))
