@@ -85,6 +85,13 @@ pub fn live_call(db: State, date: Date, zone: ServerZone, now: Moment) -> Call {
 
 pub fn stamp(tx: Tx) -> Stamp { Stamp { user_id: tx.user_id, at: tx.now } }
 
+// Whether she could still join this line, which taking another out of it would end.
+pub fn has_turn_to_lose(db: State, user_id: Str, call: Call) -> Bool {
+  db.cards.has(user_id)
+    and call.line.get(user_id)?.status is none | some(:skipped)
+    and not call.has_taken_another_out(user_id)
+}
+
 // Whether this user is up in that call. The claims on what she's offered and on her pick share
 // this.
 pub spec fn is_up(db: State, user: User, call: Call, today: Date) -> Bool {

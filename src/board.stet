@@ -64,9 +64,10 @@ pub data Board {
   gangs: List<Gang>,
   line: List<Place>,
   record: List<RecordEntry>,
-  own_card: Card?,           // A dispatcher may have none.
-  choices: Choices? = none,  // These are only for the member who is up.
-  outlook: Outlook? = none,  // This is only for a dispatcher.
+  own_card: Card?,                // A dispatcher may have none.
+  choices: Choices? = none,       // These are only for the member who is up.
+  outlook: Outlook? = none,       // This is only for a dispatcher.
+  skip_costs_turn: Bool = false,  // She's a dispatcher who would lose her turn by skipping another.
 }
 
 // It has choices just when the viewer is up, and they're the right ones.
@@ -161,7 +162,11 @@ pub fn board_of(db: State, viewer: User, call: Call, zone: ServerZone, now: Mome
   }
 
   if call.stage is :closed or board.has_lapsed { return board }
-  if access.is_dispatcher(viewer) { board.outlook = outlook.of(call, board.gangs) }
+  if access.is_dispatcher(viewer) {
+    board.outlook = outlook.of(call, board.gangs)
+    board.skip_costs_turn = access.has_turn_to_lose(db, viewer.id, call)
+  }
+
   if board.own_card is some(card) {
     for edit gang in board.gangs {
       gang.missing_certificate = offers.missing_certificate(card, call.date, gang.job)

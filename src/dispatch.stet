@@ -108,8 +108,17 @@ export mutation skip(
   edit tx: Tx,
   date: Date,
   member_id: Text,
+  gives_up_turn: Bool = false,
 ) {
   var call = access.live_call(db, date, zone, tx.now)
+
+  // Her screen won't have warned her if she left the line, or got her card, since it was drawn.
+  if call.is_waiting(member_id)
+      and access.has_turn_to_lose(db, tx.user_id, call)
+      and not gives_up_turn {
+    fail calls.invalid("That would now cost you your own turn. Look again before you do it.")
+  }
+
   call.take_out(member_id, access.stamp(tx))
   db.calls.put(date, call)
 }

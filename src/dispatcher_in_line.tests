@@ -1,10 +1,11 @@
 // What a dispatcher who has a card may do to the line that she stands in.
 import calls { Edit, Seen }
+import test_tabs { css }
 import server/scenarios { Reply, TestClient, wait }
 import ./account { signed_in }
 import ./board { Board }
 import ./call { card, job, monday }
-import ./card as cards { Seniority }
+import ./card as cards { Hours, Seniority }
 import ./dispatch
 import ./hall { board_for, dispatcher_in_line, Docker, Hall, on_roster, record_for, shown_to }
 import ./history
@@ -25,7 +26,7 @@ type Way = skip | remove_card | disable
 
 fn take_out(dispatcher: TestClient, docker: Docker, way: Way) -> Reply {
   match way {
-    :skip => dispatcher.post_call(Server.dispatch.skip(monday, docker.id))
+    :skip => dispatcher.post_call(Server.dispatch.skip(monday, docker.id, gives_up_turn: true))
     :remove_card => {
       members = signed_in("admin").send(Server.roster.list()).members
       seen = Seen.of(members.first_where(it => it.id == docker.id)?.card else card(1, 0))
@@ -72,7 +73,7 @@ test "she can't check in again after she has checked another out, though the oth
   play(() => {
     Hall { ann, dee, .. } = dispatcher_in_line()
     dee.client.send(Server.member.check_out(monday))
-    dee.client.send(Server.dispatch.skip(monday, ann.id))
+    dee.client.send(Server.dispatch.skip(monday, ann.id, gives_up_turn: true))
     if each(false, true) {
       signed_in("admin").send(Server.people.set_role(dee.id, :member))
     }
@@ -113,6 +114,92 @@ test "a call whose day has passed doesn't restrict her" {
     expect take_out(dee.client, ann, each(Way.remove_card, :disable)).status() < 300
     yesterday = eve.send(Server.history.one(monday))
     expect yesterday.line.size == 4 and yesterday.record.is_empty()
+  })
+}
+
+// ## The warning
+
+const warning = "This costs you your own turn."
+
+test "Skip warns her once that it costs her turn, which is only in that call" with test_tabs {
+  play(() => {
+    Hall { bo, dee, eve, .. } = dispatcher_in_line()
+    eve.send(Server.dispatch.start(monday))
+    desk = dee.client.open_tab("/")
+    for name in ["dee", "ann"] {
+      desk.click(css(".waiting button[aria-label='Skip {name}']"))
+      expect desk.has_text(css("dialog"), warning) == (name == "ann")
+      desk.click(css("dialog button", text: "Skip"))
+    }
+
+    desk.click("Put back dee")
+    expect desk.has_text(css("body"), barred)
+    expect bo.client.open_tab("/", browser: "phone").texts(css(".record span"))
+      == ["dee taken out by dee", "ann taken out by dee"]
+    desk.click("Skip cy")
+    expect desk.is_visible("Skip cy?") and not desk.has_text(css("dialog"), warning)
+
+    tuesday = monday.plus_days(1) else never
+    eve.send(Server.dispatch.close(Seen.of(board_for(eve).progress)))
+    eve.send(Server.dispatch.open(tuesday, false))
+    dee.client.send(Server.member.check_in(tuesday))
+  })
+}
+
+test "Check out is refused while she waits, and warns her once she has left" with test_tabs {
+  play(() => {
+    desk = dispatcher_in_line().dee.client.open_tab("/")
+    desk.click("Check out ann")
+    expect desk.has_text(css("body"), while_waiting)
+    desk.click("Check out dee")
+    for answer in ["Cancel", "Check out"] {
+      expect desk.texts(css(".waiting strong")) == ["ann", "bo", "cy"]
+      desk.click("Check out ann")
+      expect desk.has_text(css("dialog"), warning)
+      desk.click(css("dialog button", text: answer))
+    }
+
+    expect desk.texts(css(".record span")) == ["ann taken out by dee"]
+  })
+}
+
+test "a skip doesn't cost her turn unwarned, if she's skipped while she confirms it"
+    with test_tabs {
+  play(() => {
+    Hall { dee, eve, .. } = dispatcher_in_line()
+    eve.send(Server.dispatch.start(monday))
+    desk = dee.client.open_tab("/")
+    desk.click("Skip bo")
+    eve.send(Server.dispatch.skip(monday, dee.id))
+    wait(each(0s, 3s))
+    desk.click(css("dialog button", text: "Skip"))
+    expect desk.has_text(css("body"), "That would now cost you your own turn.")
+    expect record_for(eve) == ["dee taken_out by eve"]
+    wait(3s)
+    desk.click("Skip bo")
+    expect desk.has_text(css("dialog"), warning)
+  })
+}
+
+test "after her own turn she skips with no warning, and keeps her job" with test_tabs {
+  play(() => {
+    Hall { ann, dee, eve, .. } = dispatcher_in_line()
+    _ = eve.send(Server.roster.set_hours(dee.id, Edit<Hours>.of(500, 4)))
+    eve.send(Server.dispatch.start(monday))
+    ann.client.send(Server.member.pass(monday, shown_to(ann.client)))
+    picks = each(true, false)
+    if picks {
+      dee.client.send(Server.member.pick(monday, 1))
+    } else {
+      dee.client.send(Server.member.pass(monday, shown_to(dee.client)))
+    }
+
+    desk = dee.client.open_tab("/")
+    desk.click(css(".up-now button"))
+    expect desk.is_visible("Skip bo?") and not desk.has_text(css("dialog"), warning)
+    desk.click(css("dialog button", text: "Skip"))
+    expect desk.is_visible(if picks { "Your job: Labor" } else { "You passed" })
+    expect desk.is_visible("cy is up")
   })
 }
 

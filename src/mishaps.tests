@@ -6,7 +6,7 @@ import server/scenarios { kill, start, TestClient, wait }
 import ./account { signed_in }
 import ./call { card, job, monday }
 import ./dispatch
-import ./hall { board_for, Docker, on_roster, open_hall, shown_to }
+import ./hall { board_for, dispatcher_in_line, Docker, Hall, on_roster, open_hall, shown_to }
 import ./history
 import ./main { play }
 import ./member { Morning, started_morning }
@@ -52,6 +52,29 @@ test "of a pick and a skip at the same moment, just one counts" {
       line = board_for(dispatcher).line
       expect was_picked != was_skipped and was_skipped == (line[0].standing is :skipped)
       expect line[1].standing is :up
+    })
+  })
+}
+
+test "of her being put back and her skipping another at the same moment, just one counts" {
+  set_time_limit(5m)
+  play(() => {
+    simulate(only: [], () => {
+      Hall { ann, dee, eve, .. } = dispatcher_in_line()
+      eve.send(Server.dispatch.start(monday))
+      eve.send(Server.dispatch.skip(monday, dee.id))
+      replies = tasks.map_index(2, i => {
+        if i == 0 {
+          eve.post_call(Server.dispatch.admit(monday, dee.id))
+        } else {
+          dee.client.post_call(Server.dispatch.skip(monday, ann.id, gives_up_turn: true))
+        }
+      })
+
+      (is_back, has_skipped) = (replies[0].status() < 300, replies[1].status() < 300)
+      expect is_back != has_skipped and replies.all(reply => reply.status() < 500)
+      expect board_for(eve).line.map(place => place.standing is :skipped)
+        == [has_skipped, false, false, has_skipped]
     })
   })
 }

@@ -19,7 +19,7 @@ pub view UpNow(board: Board, outlook: Outlook) {
           }
         </p>
       </hgroup>
-      <SkipButton date={@progress.date} stage={@progress.stage} place={place}/>
+      <SkipButton board={board} place={place}/>
     </div>
   } else if @progress.stage is :calling {
     <div class="banner placed up-now">

@@ -5,7 +5,6 @@ import time { Date }
 import widgets/combobox { Option }
 import widgets/dialog
 import ../../src/board { Board }
-import ../../src/call { Stage }
 import ../../src/dispatch
 import ../../src/line { Place, Standing }
 import ../../src/roster
@@ -14,7 +13,7 @@ import ./line_record { LineRecord }
 pub fn is_waiting(place: Place) -> Bool { place.standing is :up | :waiting | :not_reached }
 
 pub view LineList(board: Board, is_over: Bool, may_run: Bool) {
-  live (date, stage) = (board.progress.date, board.progress.stage)
+  live date = board.progress.date
   live waiting = board.line.filter(is_waiting)
   live done = board.line.filter(place => not is_waiting(place))
 
@@ -35,7 +34,7 @@ pub view LineList(board: Board, is_over: Bool, may_run: Bool) {
           <span class="position">"{index + 1}"</span>
           <Who place={place}/>
           if may_run {
-            <SkipButton date={@date} stage={@stage} place={place}/>
+            <SkipButton board={board} place={place}/>
           }
         </li>
       }
@@ -84,17 +83,28 @@ pub view Outcome(standing: Standing) {
   }
 }
 
-pub view SkipButton(date: Date, stage: Stage, place: Place) {
-  live verb = if stage is :check_in { "Check out" } else { "Skip" }
+pub view SkipButton(board: Board, place: Place) {
+  live verb = if board.progress.stage is :check_in { "Check out" } else { "Skip" }
 
   fn skip_member() {
-    detail = "The call goes on without them. You can put them back, but a job that's taken meanwhile stays taken."
-    if stage is :calling
-        and not await dialog.confirm("Skip {place.name}?", detail: detail, accept: "Skip") {
+    costs_turn = board.skip_costs_turn
+    detail = if costs_turn {
+      "This costs you your own turn. Once you take someone else out, you can't join this call's line."
+    } else {
+      "The call goes on without them. You can put them back, but a job that's taken meanwhile stays taken."
+    }
+
+    if (costs_turn or board.progress.stage is :calling)
+        and not await dialog.confirm(
+          "{@verb} {place.name}?",
+          detail: detail,
+          accept: @verb,
+          is_destructive: costs_turn,
+        ) {
       return
     }
 
-    await Server.dispatch.skip(date, place.id)
+    await Server.dispatch.skip(board.progress.date, place.id, gives_up_turn: costs_turn)
   }
 
   <button class="ghost small" aria-label="{@verb} {place.name}" on.click={await skip_member()}>
