@@ -2,8 +2,9 @@ import test_tabs { css }
 import server/scenarios { TestClient, wait }
 import ./account { joined, signed_in }
 import ./call { card, job, monday }
-import ./hall { board_for, on_roster, open_hall }
+import ./hall { board_for, dispatcher_in_line, Hall, on_roster, open_hall, record_for }
 import ./main { play }
+import ./member
 import ./people { invited }
 import ./roster
 
@@ -111,6 +112,63 @@ test "a call isn't discarded from a screen that shows as many jobs, but other on
     }
 
     expect dispatcher.send(Server.dispatch.discard(seen)) fails e and e.code == "changed_elsewhere"
+  })
+}
+
+// Eve discards the call, and opens one with the same jobs, which Ann checks in to.
+fn replace_call(hall: Hall, pause: Duration) {
+  hall.eve.send(Server.dispatch.discard(Seen.of(board_for(hall.eve).progress)))
+  wait(pause)
+  hall.eve.send(Server.dispatch.open(monday, false))
+  hall.eve.send(Server.dispatch.post(monday, job("Labor"), 3))
+  hall.ann.client.send(Server.member.check_in(monday))
+}
+
+test "a Start doesn't fall on a call that she never saw, and check-ins and jobs don't stop one"
+    with test_tabs {
+  play(() => {
+    hall = dispatcher_in_line()
+    desk = hall.dee.client.open_tab("/")
+    desk.click("Start the call")
+
+    // While she's being asked, her page may hear of the discard, the new call, both or neither.
+    replace_call(hall, pause: each(0s, 3s))
+    wait(each(0s, 3s))
+    desk.click("Start it")
+    hall.bo.client.send(Server.member.check_in(monday))
+    expect desk.count(css("[role=alert]")) > 0
+
+    wait(3s)
+    desk.click("Start the call")
+    hall.cy.client.send(Server.member.check_in(monday))
+    hall.eve.send(Server.dispatch.post(monday, job("Labor"), 1))
+    wait(each(0s, 3s))
+    desk.click("Start it")
+    expect desk.is_visible("ann is up")
+      and desk.texts(css(".stats dd")) == ["0 of 4", "3", "3 of 4"]
+  })
+}
+
+test "a check-out that's meant for a discarded call doesn't fall on the next one" with test_tabs {
+  play(() => {
+    hall = dispatcher_in_line()
+    desk = signed_in("admin").open_tab("/")
+    desk.set_network(:late_request(2s))
+    desk.click("Check out ann")
+    replace_call(hall, pause: 0s)
+    wait(8s)
+    expect board_for(hall.eve).line.size == 1 and record_for(hall.eve).is_empty()
+  })
+}
+
+test "a call with no jobs isn't taken for the one that it replaced" {
+  play(() => {
+    dispatcher = open_hall()
+    seen = Seen.of(board_for(dispatcher).progress)
+    dispatcher.send(Server.dispatch.discard(seen))
+    dispatcher.send(Server.dispatch.open(monday, false))
+    expect dispatcher.send(Server.dispatch.discard(seen)) fails e and e.code == "changed_elsewhere"
+    expect dispatcher.send(Server.dispatch.close(seen)) fails e and e.code == "changed_elsewhere"
   })
 }
 
