@@ -5,7 +5,7 @@ import server/two_worlds
 import ./account { joined, signed_in }
 import ./call { card, job, monday }
 import ./card as cards { Seniority }
-import ./hall { no_choices, on_roster, open_hall }
+import ./hall { first_serial, no_choices, on_roster, open_hall }
 import ./main { play }
 import ./people { id_of, invited }
 import ./dispatch
@@ -85,7 +85,7 @@ test "someone who isn't on the roster can't tell that there's a call" with scena
 fn try_the_call(outsiders: [TestClient]) {
   for outsider in outsiders {
     expect outsider.send(Server.dispatch.post(monday, job("Labor"), 1)) fails _
-    expect outsider.send(Server.dispatch.start(monday)) fails _
+    expect outsider.send(Server.dispatch.start(monday, first_serial)) fails _
     expect outsider.send(Server.member.pick(monday, 1)) fails _
     expect outsider.send(Server.member.pass(monday, Seen.of(no_choices))) fails _
   }

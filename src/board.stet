@@ -16,6 +16,7 @@ import ./state { State }
 // the board that she saw from a later one that has as many jobs.
 pub data Progress {
   date: Date,
+  serial: Int,
   stage: Stage,
   filled: Int,
   open: Int,
@@ -28,6 +29,7 @@ pub fn Progress.new(call: Call) -> Progress {
   waiting = call.line.count((_, entry) => entry.status is :waiting)
   Progress {
     date: call.date,
+    serial: call.serial,
     stage: call.stage,
     filled: call.jobs.size - open,
     open,

@@ -6,7 +6,7 @@ import ./account { signed_in }
 import ./call { card, job, monday }
 import ./card as cards { Seniority }
 import ./dispatch
-import ./hall { board_for, Docker, on_roster, open_hall }
+import ./hall { board_for, Docker, first_serial, on_roster, open_hall }
 import ./history
 import ./main { play }
 import ./member { started_morning }
@@ -49,7 +49,7 @@ fn hold_call(dispatcher: TestClient, docker: Docker, date: Date) {
   dispatcher.send(Server.dispatch.open(date, false))
   dispatcher.send(Server.dispatch.post(date, job("Work for {date}"), 1))
   docker.client.send(Server.member.check_in(date))
-  dispatcher.send(Server.dispatch.start(date))
+  dispatcher.send(Server.dispatch.start(date, first_serial))
   id = dispatcher.send(Server.history.one(date)).gangs[0].first_id
   docker.client.send(Server.member.pick(date, id))
   dispatcher.send(

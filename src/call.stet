@@ -41,6 +41,7 @@ pub type Call {
   pub readonly line: Map<Text, Entry> = Map(),  // by user id, in no particular order
   pub readonly next_job_id: Int = 1,
   pub readonly line_record: List<LineChange> = [],  // oldest first
+  pub readonly serial: Int = 0,  // tells it from a discarded call for the same date
 }
   // Whoever has taken a job holds its certificate.
   claim every _, entry in @line {
@@ -66,8 +67,8 @@ pub type Call {
 
 pub Call is store.Row
 
-pub fn Call.new(date: Date, first_job_id: Int = 1) -> Call {
-  Call { date, next_job_id: first_job_id }
+pub fn Call.new(date: Date, first_job_id: Int = 1, serial: Int = 0) -> Call {
+  Call { date, next_job_id: first_job_id, serial }
 }
 
 pub fn Call.start(edit self) {

@@ -107,9 +107,12 @@ export mutation skip(
   edit db: State,
   edit tx: Tx,
   date: Date,
+  serial: Seen<Int>,
   member_id: Text,
   gives_up_turn: Bool = false,
 ) {
+  claim if succeeds { (old db).calls.row(date)?.serial == serial.value }
+
   var call = access.live_call(db, date, zone, tx.now)
 
   // Her screen won't have warned her if she left the line, or got her card, since it was drawn.
@@ -123,7 +126,23 @@ export mutation skip(
   db.calls.put(date, call)
 }
 
-export mutation start(_: Staff, zone: ServerZone, now: Now, edit db: State, date: Date) {
+export mutation start(
+  _: Staff,
+  zone: ServerZone,
+  now: Now,
+  edit db: State,
+  date: Date,
+  serial: Seen<Int>,
+) {
+  // It only starts the call that she saw, whoever has checked in and whatever was posted since.
+  claim succeeds
+    == ((old db).calls.row(date) is some(call)
+      and call.serial == serial.value
+      and zone.to_local(now).date <= date
+      and call.stage is :check_in
+      and call.jobs.size > 0
+      and call.line.size > 0)
+
   var call = access.live_call(db, date, zone, now)
   call.start()
   db.calls.put(date, call)

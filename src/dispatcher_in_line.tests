@@ -7,7 +7,9 @@ import ./board { Board }
 import ./call { card, job, monday }
 import ./card as cards { Hours, Seniority }
 import ./dispatch
-import ./hall { board_for, dispatcher_in_line, Docker, Hall, on_roster, record_for, shown_to }
+import ./hall {
+  board_for, dispatcher_in_line, Docker, first_serial, Hall, on_roster, record_for, shown_to,
+}
 import ./history
 import ./line { Standing }
 import ./main { play }
@@ -26,7 +28,9 @@ type Way = skip | remove_card | disable
 
 fn take_out(dispatcher: TestClient, docker: Docker, way: Way) -> Reply {
   match way {
-    :skip => dispatcher.post_call(Server.dispatch.skip(monday, docker.id, gives_up_turn: true))
+    :skip => dispatcher.post_call(
+      Server.dispatch.skip(monday, first_serial, docker.id, gives_up_turn: true)
+    )
     :remove_card => {
       members = signed_in("admin").send(Server.roster.list()).members
       seen = Seen.of(members.first_where(it => it.id == docker.id)?.card else card(1, 0))
@@ -40,7 +44,7 @@ test "while she's waiting, she can't take anyone else out in any way" {
   play(() => {
     Hall { ann, bo, cy, dee, eve } = dispatcher_in_line(each(Role.dispatcher, :admin))
     for has_started in [false, true] {
-      if has_started { eve.send(Server.dispatch.start(monday)) }
+      if has_started { eve.send(Server.dispatch.start(monday, first_serial)) }
       before = (board_for(eve), eve.send(Server.roster.list()))
       for docker in [copy ann, copy bo, copy cy] {
         for way in Way.all {
@@ -59,7 +63,7 @@ test "once she has taken someone out, nobody can put her in that line" {
   set_time_limit(2m)
   play(() => {
     Hall { ann, dee, eve, .. } = dispatcher_in_line()
-    if each(false, true) { eve.send(Server.dispatch.start(monday)) }
+    if each(false, true) { eve.send(Server.dispatch.start(monday, first_serial)) }
     expect take_out(dee.client, dee, :skip).status() < 300
     expect take_out(dee.client, ann, each(Way.skip, :remove_card, :disable)).status() < 300
     for asker in [copy dee.client, eve] {
@@ -73,7 +77,7 @@ test "she can't check in again after she has checked another out, though the oth
   play(() => {
     Hall { ann, dee, .. } = dispatcher_in_line()
     dee.client.send(Server.member.check_out(monday))
-    dee.client.send(Server.dispatch.skip(monday, ann.id, gives_up_turn: true))
+    dee.client.send(Server.dispatch.skip(monday, first_serial, ann.id, gives_up_turn: true))
     if each(false, true) {
       signed_in("admin").send(Server.people.set_role(dee.id, :member))
     }
@@ -89,14 +93,14 @@ test "while she's waiting she does her other work, and can step out and back" {
   play(() => {
     Hall { ann, dee, eve, .. } = dispatcher_in_line()
     dee.client.send(Server.dispatch.post(monday, job("Labor"), 1))
-    dee.client.send(Server.dispatch.start(monday))
+    dee.client.send(Server.dispatch.start(monday, first_serial))
     dee.client.send(Server.dispatch.admit(monday, on_roster(dee.client, "fay", card(5, 1)).id))
-    eve.send(Server.dispatch.skip(monday, ann.id))
+    eve.send(Server.dispatch.skip(monday, first_serial, ann.id))
 
     // Ann is out already, so none of these takes anyone out.
     for way in Way.all { expect take_out(dee.client, ann, way).status() < 300 }
-    dee.client.send(Server.dispatch.skip(monday, dee.id))
-    dee.client.send(Server.dispatch.skip(monday, ann.id))
+    dee.client.send(Server.dispatch.skip(monday, first_serial, dee.id))
+    dee.client.send(Server.dispatch.skip(monday, first_serial, ann.id))
     dee.client.send(Server.dispatch.admit(monday, dee.id))
     expect record_for(eve) == [
       "fay added_late by dee",
@@ -124,7 +128,7 @@ const warning = "This costs you your own turn."
 test "Skip warns her once that it costs her turn, which is only in that call" with test_tabs {
   play(() => {
     Hall { bo, dee, eve, .. } = dispatcher_in_line()
-    eve.send(Server.dispatch.start(monday))
+    eve.send(Server.dispatch.start(monday, first_serial))
     desk = dee.client.open_tab("/")
     for name in ["dee", "ann"] {
       desk.click(css(".waiting button[aria-label='Skip {name}']"))
@@ -167,10 +171,10 @@ test "a skip doesn't cost her turn unwarned, if she's skipped while she confirms
     with test_tabs {
   play(() => {
     Hall { dee, eve, .. } = dispatcher_in_line()
-    eve.send(Server.dispatch.start(monday))
+    eve.send(Server.dispatch.start(monday, first_serial))
     desk = dee.client.open_tab("/")
     desk.click("Skip bo")
-    eve.send(Server.dispatch.skip(monday, dee.id))
+    eve.send(Server.dispatch.skip(monday, first_serial, dee.id))
     wait(each(0s, 3s))
     desk.click(css("dialog button", text: "Skip"))
     expect desk.has_text(css("body"), "That would now cost you your own turn.")
@@ -185,7 +189,7 @@ test "after her own turn she skips with no warning, and keeps her job" with test
   play(() => {
     Hall { ann, dee, eve, .. } = dispatcher_in_line()
     _ = eve.send(Server.roster.set_hours(dee.id, Edit<Hours>.of(500, 4)))
-    eve.send(Server.dispatch.start(monday))
+    eve.send(Server.dispatch.start(monday, first_serial))
     ann.client.send(Server.member.pass(monday, shown_to(ann.client)))
     picks = each(true, false)
     if picks {
@@ -264,7 +268,7 @@ fn perform(step: Step, admin: TestClient, actor: Docker, dockers: [Docker]) -> R
     :check_out => actor.client.post_call(Server.member.check_out(monday))
     :give_card =>
       admin.post_call(Server.roster.add(target.id, card(Seniority(1 + step.target % 4), 0)))
-    :start => actor.client.post_call(Server.dispatch.start(monday))
+    :start => actor.client.post_call(Server.dispatch.start(monday, first_serial))
     :pick | :pass => {
       board = board_for(admin)
       up = (dockers.first_where(it => standing_of(board, it.id) is some(:up))?.client else admin)

@@ -13,6 +13,9 @@ import ./member
 import ./roles { Role }
 import ./roster
 
+// Every call has this serial until one is discarded.
+pub const first_serial: Seen<Int> = Seen.of(0)
+
 // The admin, who is also a dispatcher, once she has listed two certificates and opened Monday's
 // call.
 pub fn open_hall() -> TestClient {

@@ -4,7 +4,7 @@ import server/scenarios { wait }
 import ./account { joined }
 import ./call { card, job, monday }
 import ./dispatch
-import ./hall { board_for, on_roster, open_hall }
+import ./hall { board_for, first_serial, on_roster, open_hall }
 import ./main { play }
 import ./member
 import ./people
@@ -83,13 +83,14 @@ test "once the call has started, only a dispatcher changes who is in line" {
       (on_roster(dispatcher, "ann", card(1, 9)), on_roster(dispatcher, "bo", card(2, 5)))
     dispatcher.send(Server.dispatch.post(monday, job("Labor"), 1))
     ann.client.send(Server.member.check_in(monday))
-    dispatcher.send(Server.dispatch.start(monday))
+    dispatcher.send(Server.dispatch.start(monday, first_serial))
     expect late.client.send(Server.member.check_in(monday)) fails e
       and e.message.contains("has started")
     expect ann.client.send(Server.member.check_out(monday)) fails e
       and e.message.contains("has started")
     expect late.client.send(Server.dispatch.admit(monday, late.id)) fails e and e.kind is :forbidden
-    expect late.client.send(Server.dispatch.skip(monday, ann.id)) fails e and e.kind is :forbidden
+    expect late.client.send(Server.dispatch.skip(monday, first_serial, ann.id)) fails e
+      and e.kind is :forbidden
     expect dispatcher.send(Server.dispatch.discard(Seen.of(board_for(dispatcher).progress))) fails e
       and e.message.contains("can't be discarded")
 
@@ -129,7 +130,7 @@ test "the line follows a change to a card, and drops whoever is taken off or dis
     expect board_for(dispatcher).line.map(place => place.name) == ["bo", "ann", "cy"]
 
     // From here on, her hours don't move her, but she loses the certificate at once.
-    dispatcher.send(Server.dispatch.start(monday))
+    dispatcher.send(Server.dispatch.start(monday, first_serial))
     _ = dispatcher.send(Server.roster.update(ann.id, Edit.of(card(1, 6, ["Crane"]), card(1, 0))))
     second = copy board_for(dispatcher).line[1]
     expect second.name == "ann" and second.hours == 6 and second.certificates.is_empty()
@@ -147,7 +148,7 @@ test "a latecomer who ties on both hours and number goes second, as the line sho
     ann = on_roster(dispatcher, "ann", card(1, 8))
     dispatcher.send(Server.dispatch.post(monday, job("Labor"), 2))
     ann.client.send(Server.member.check_in(monday))
-    dispatcher.send(Server.dispatch.start(monday))
+    dispatcher.send(Server.dispatch.start(monday, first_serial))
     _ = dispatcher.send(Server.roster.update(ann.id, Edit.of(card(1, 8), card(2, 8))))
     bo = on_roster(dispatcher, "bo", card(1, 8))
     dispatcher.send(Server.dispatch.admit(monday, bo.id))

@@ -4,7 +4,7 @@ import test_tabs { css }
 import server/scenarios { kill, start, wait }
 import ./call { card, monday }
 import ./dispatch
-import ./hall { board_for, dispatcher_in_line, Hall, record_for }
+import ./hall { board_for, dispatcher_in_line, first_serial, Hall, record_for }
 import ./main { play }
 import ./member
 import ./people
@@ -15,10 +15,10 @@ with scenarios
 test "the history has each change with its time, after a restart" with test_tabs {
   play(() => {
     Hall { ann, bo, cy, eve, .. } = dispatcher_in_line()
-    eve.send(Server.dispatch.start(monday))
+    eve.send(Server.dispatch.start(monday, first_serial))
     for _ in 0..2 {
       wait(5m)
-      eve.send(Server.dispatch.skip(monday, ann.id))
+      eve.send(Server.dispatch.skip(monday, first_serial, ann.id))
     }
 
     bo.client.send(Server.member.pick(monday, 1))
@@ -43,9 +43,9 @@ test "an entry has the hall's time, and its date if that isn't the call's" with 
     Hall { ann, bo, eve, .. } = dispatcher_in_line()
     kill()
     start(["TZ=HST10"])
-    eve.send(Server.dispatch.skip(monday, ann.id))
+    eve.send(Server.dispatch.skip(monday, first_serial, ann.id))
     wait(8h)
-    eve.send(Server.dispatch.start(monday))
+    eve.send(Server.dispatch.start(monday, first_serial))
     eve.send(Server.dispatch.admit(monday, ann.id))
     phone = bo.client.open_tab("/")
     expect phone.texts(css(".record span")) == ["ann taken out by eve", "ann added late by eve"]
@@ -56,11 +56,11 @@ test "an entry has the hall's time, and its date if that isn't the call's" with 
 test "every way of taking her out reads alike, and only the first counts" {
   play(() => {
     Hall { ann, bo, eve, .. } = dispatcher_in_line()
-    if each(false, true) { eve.send(Server.dispatch.start(monday)) }
+    if each(false, true) { eve.send(Server.dispatch.start(monday, first_serial)) }
     first = each(0..3)
     for way in first..first + 3 {
       match way % 3 {
-        0 => eve.send(Server.dispatch.skip(monday, ann.id))
+        0 => eve.send(Server.dispatch.skip(monday, first_serial, ann.id))
         1 => eve.send(Server.roster.remove(ann.id, Seen.of(card(1, 0))))
         else => eve.send(Server.people.set_disabled(ann.id, true))
       }

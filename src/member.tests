@@ -3,7 +3,7 @@ import server/scenarios { TestClient, wait }
 import ./call { card, job, monday }
 import ./card as cards { Card, Ticket }
 import ./dispatch
-import ./hall { board_for, Docker, on_roster, open_hall, shown_to }
+import ./hall { board_for, Docker, first_serial, on_roster, open_hall, shown_to }
 import ./main { play }
 
 with scenarios
@@ -26,7 +26,7 @@ pub fn started_morning() -> Morning {
   }
 
   for docker in [copy cy, copy ann, copy bo] { docker.client.send(Server.member.check_in(monday)) }
-  dispatcher.send(Server.dispatch.start(monday))
+  dispatcher.send(Server.dispatch.start(monday, first_serial))
   Morning { dispatcher, ann, bo, cy }
 }
 

@@ -6,7 +6,9 @@ import server/scenarios { kill, start, TestClient, wait }
 import ./account { signed_in }
 import ./call { card, job, monday }
 import ./dispatch
-import ./hall { board_for, dispatcher_in_line, Docker, Hall, on_roster, open_hall, shown_to }
+import ./hall {
+  board_for, dispatcher_in_line, Docker, first_serial, Hall, on_roster, open_hall, shown_to,
+}
 import ./history
 import ./main { play }
 import ./member { Morning, started_morning }
@@ -44,7 +46,7 @@ test "of a pick and a skip at the same moment, just one counts" {
         if i == 0 {
           ann.client.post_call(Server.member.pick(monday, 2))
         } else {
-          dispatcher.post_call(Server.dispatch.skip(monday, ann.id))
+          dispatcher.post_call(Server.dispatch.skip(monday, first_serial, ann.id))
         }
       })
 
@@ -61,13 +63,15 @@ test "of her being put back and her skipping another at the same moment, just on
   play(() => {
     simulate(only: [], () => {
       Hall { ann, dee, eve, .. } = dispatcher_in_line()
-      eve.send(Server.dispatch.start(monday))
-      eve.send(Server.dispatch.skip(monday, dee.id))
+      eve.send(Server.dispatch.start(monday, first_serial))
+      eve.send(Server.dispatch.skip(monday, first_serial, dee.id))
       replies = tasks.map_index(2, i => {
         if i == 0 {
           eve.post_call(Server.dispatch.admit(monday, dee.id))
         } else {
-          dee.client.post_call(Server.dispatch.skip(monday, ann.id, gives_up_turn: true))
+          dee.client.post_call(
+            Server.dispatch.skip(monday, first_serial, ann.id, gives_up_turn: true)
+          )
         }
       })
 
@@ -92,7 +96,7 @@ test "a pick that was offered is refused if the other crane operator has since l
     tab.click(css(".offered li:first-child button"))
     tab.set_network(:late_request(2s))
     tab.click("Take it")
-    dispatcher.send(Server.dispatch.skip(monday, di.id))
+    dispatcher.send(Server.dispatch.skip(monday, first_serial, di.id))
     wait(8s)
     expect tab.has_text(
       css("body"),
@@ -196,8 +200,8 @@ fn expect_all_refused(dispatcher: TestClient, ann: Docker, message: Str) {
     dispatcher.post_call(Server.dispatch.post(monday, job("Labor"), 1)),
     dispatcher.post_call(Server.dispatch.withdraw(monday, [1])),
     dispatcher.post_call(Server.dispatch.admit(monday, ann.id)),
-    dispatcher.post_call(Server.dispatch.skip(monday, ann.id)),
-    dispatcher.post_call(Server.dispatch.start(monday)),
+    dispatcher.post_call(Server.dispatch.skip(monday, first_serial, ann.id)),
+    dispatcher.post_call(Server.dispatch.start(monday, first_serial)),
   ]
 
   for reply in replies { expect reply.contains(message) }

@@ -2,7 +2,7 @@ import test_tabs { css }
 import server/scenarios { wait }
 import ./call { job, monday }
 import ./dispatch
-import ./hall { board_for }
+import ./hall { board_for, first_serial }
 import ./main { play }
 import ./member { started_morning }
 
@@ -24,7 +24,7 @@ test "the dispatcher watches the board fill, and sees what it's short of"
     expect desk.texts(css(".stats dd")) == ["1 of 5", "2", "2 of 4"]
     expect desk.is_visible("Short of certificates: Lashing (3 jobs, 1 in line).")
 
-    morning.dispatcher.send(Server.dispatch.skip(monday, morning.cy.id))
+    morning.dispatcher.send(Server.dispatch.skip(monday, first_serial, morning.cy.id))
     morning.bo.client.send(Server.member.pick(monday, 1))
     wait(3s)
     expect desk.is_visible("Everyone has had a turn")

@@ -7,7 +7,7 @@ import server/two_worlds
 import ./call { card, job, monday }
 import ./card as cards { Card, Ticket }
 import ./dispatch
-import ./hall { board_for, Docker, on_roster, open_hall, shown_to }
+import ./hall { board_for, Docker, first_serial, on_roster, open_hall, shown_to }
 import ./history
 import ./main { play }
 import ./member
@@ -84,7 +84,7 @@ test "the history doesn't tell which certificates anyone held, however her turn 
 
     worker.client.send(Server.member.pick(monday, labor))
     passer.client.send(Server.member.pass(monday, shown_to(passer.client)))
-    desk.send(Server.dispatch.skip(monday, leaver.id))
+    desk.send(Server.dispatch.skip(monday, first_serial, leaver.id))
     expect board_for(outsider.client).record.size == 1
     pry(outsider.client)
     desk.send(Server.dispatch.close(Seen.of(board_for(desk).progress)))
@@ -101,7 +101,7 @@ fn start_with(desk: TestClient, line: [Docker]) {
   // two_worlds only tries the writes that it has seen succeed.
   line[0].client.send(Server.member.check_out(monday))
   desk.send(Server.dispatch.admit(monday, line[0].id))
-  desk.send(Server.dispatch.start(monday))
+  desk.send(Server.dispatch.start(monday, first_serial))
 }
 
 // Makes this the only certificate on each one's card, and returns the last reply.

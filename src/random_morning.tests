@@ -5,7 +5,7 @@ import ./board { Board }
 import ./call { card, job, monday }
 import ./card as cards { Card, Certificate, Hours, Seniority }
 import ./dispatch
-import ./hall { board_for, Docker, on_roster, open_hall, shown_to }
+import ./hall { board_for, Docker, first_serial, on_roster, open_hall, shown_to }
 import ./history
 import ./main { play }
 import ./member
@@ -47,7 +47,10 @@ test "no order of events gets a 500, refuses an offer or gives a job wrongly" (
   play(() => {
     (dispatcher, dockers) = set_up(trades)
     for at, step in steps {
-      if at == 6 { _ = dispatcher.post_call(Server.dispatch.start(monday)) }
+      if at == 6 {
+        _ = dispatcher.post_call(Server.dispatch.start(monday, first_serial))
+      }
+
       before = board_for(dispatcher)
       expect perform(step, dispatcher, dockers).status() < 500
       check_any_pick(before, board_for(dispatcher))
@@ -65,7 +68,7 @@ test "once its day has passed, nothing changes a call's line or jobs, and nobody
   set_time_limit(5m)
   play(() => {
     (dispatcher, dockers) = set_up(trades)
-    if each(false, true) { dispatcher.send(Server.dispatch.start(monday)) }
+    if each(false, true) { dispatcher.send(Server.dispatch.start(monday, first_serial)) }
     for step in steps { _ = perform(step, dispatcher, dockers) }
     wait(15h)
     before = board_for(dispatcher)
@@ -113,7 +116,7 @@ fn perform(step: Step, dispatcher: TestClient, dockers: [Docker]) -> Reply {
     :take_offer => take_offer(dockers, step.number)
       else client.post_call(Server.member.pass(monday, shown_to(client)))
     :admit => dispatcher.post_call(Server.dispatch.admit(monday, id))
-    :skip => dispatcher.post_call(Server.dispatch.skip(monday, id))
+    :skip => dispatcher.post_call(Server.dispatch.skip(monday, first_serial, id))
     :post =>
       dispatcher.post_call(Server.dispatch.post(monday, job("Work", certificate(step.trade)), 1))
     :withdraw => dispatcher.post_call(Server.dispatch.withdraw(monday, [job_id]))
@@ -123,7 +126,7 @@ fn perform(step: Step, dispatcher: TestClient, dockers: [Docker]) -> Reply {
         Server.roster.update(id, Edit.of(saved, card_for(who, step.number, step.trade)))
       )
     }
-    :start => dispatcher.post_call(Server.dispatch.start(monday))
+    :start => dispatcher.post_call(Server.dispatch.start(monday, first_serial))
   }
 }
 

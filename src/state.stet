@@ -32,6 +32,9 @@ pub type State {
   // A discarded call can be opened again, so a new call's ids start above any that one has used.
   pub first_job_id: Int = 1,
 
+  // A new call's serial is likewise above that of any that was discarded.
+  pub call_serial: Int = 0,
+
   // Calls can be held ahead, in any order, so their dates don't say which was last.
   pub last_closed: Closing? = none,
 }
@@ -76,7 +79,9 @@ pub fn State.close_call(edit self, date: Date, today: Date) {
   @last_closed = Closing { date, closed_on: today }
 }
 
-pub fn State.empty_call(self, date: Date) -> Call { Call(date, first_job_id: @first_job_id) }
+pub fn State.empty_call(self, date: Date) -> Call {
+  Call(date, first_job_id: @first_job_id, serial: @call_serial)
+}
 
 // Data from an older release has no `last_closed`, and goes by the dates until a call is closed.
 pub fn State.last_call(self) -> Call? {
@@ -102,7 +107,8 @@ pub State is saved_state.Stored {
   // This runs after every change, whichever mutation, job or sign-up made it. If a rule is broken,
   // nothing is saved. `stet prove` also shows that no mutation breaks one that uses `keeps_rule`.
   fn rules(before: State, after: State, edit tx: saved_state.Tx) {
-    State { names, certificates, cards, calls: _, first_job_id, last_closed: _ } = after
+    State { names, certificates, cards, calls: _, first_job_id, call_serial, last_closed: _ } =
+      after
     is_dispatcher = tx.role >= Role.dispatcher.rank()
 
     only_own_name = names.all_changes(before.names, (id, _, _) => id == tx.user_id)
@@ -154,6 +160,17 @@ pub State is saved_state.Stored {
       and every_call_change(before, after, call_rules.job_ids_are_new)
     kept_new_ids = tx.keeps_rule("a job's id is never used again for the same date", new_ids)
     proved require kept_new_ids
+
+    new_serials = before.call_serial <= call_serial
+      and after.calls.all_changes(before.calls, (_, was, now) => match (was?.serial, now?.serial) {
+        (some(discarded), none) => discarded < call_serial
+        (none, some(opened)) => before.call_serial <= opened
+        (earlier, later) => earlier == later
+      })
+
+    kept_new_serials =
+      tx.keeps_rule("a call's serial is never used again for the same date", new_serials)
+    proved require kept_new_serials
 
     own_business = after.calls.all_changes(before.calls, (_, old_call, new_call) => {
       old_call is some(was)

@@ -75,6 +75,14 @@ test "discarding a call doesn't set its jobs' ids free" {
   expect not is_allowed("dee", dispatcher, db => { db.first_job_id -= 1 })
 }
 
+test "a call's serial can't change, or be set free by a discard" {
+  rule = "a call's serial is never used again for the same date"
+  expect broken_rule("dee", dispatcher, Call(monday), none) == rule
+  expect broken_rule("dee", dispatcher, Call(monday), Call(monday, serial: 1)) == rule
+  expect broken_rule("dee", dispatcher, none, Call(monday, serial: -1)) == rule
+  expect not is_allowed("dee", dispatcher, db => { db.call_serial -= 1 })
+}
+
 test "a pick can't bring the certificate that it needs" {
   call = started([job("Lashing", "Lashing")], [("ann", card(1, 0, ["Crane"]))])
   var forged = copy call

@@ -100,7 +100,7 @@ def start_call(dispatcher, members, gangs):
         dispatcher.call("dispatch/post", date=date, job=job, count=count)
     for member in members.values():
         member.call("member/check_in", date=date)
-    dispatcher.call("dispatch/start", date=date)
+    dispatcher.call("dispatch/start", date=date, serial=dispatcher.board()["progress"]["serial"])
     return date
 
 

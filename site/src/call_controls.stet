@@ -8,6 +8,7 @@ import ../../src/dispatch
 pub view CallControls(board: Board) {
   live progress = board.progress
   live decision = calls.deciding_on(@progress)
+  live serial = calls.deciding_on(@progress.serial)
 
   fn discard() {
     detail = "Its jobs and check-ins are deleted."
@@ -25,7 +26,7 @@ pub view CallControls(board: Board) {
     detail =
       "Check-in ends, and everyone's place in line is fixed. You can still add latecomers and jobs."
     if await dialog.confirm("Start the call?", detail: detail, accept: "Start it") {
-      await Server.dispatch.start(@progress.date)
+      await Server.dispatch.start(board.progress.date, @serial.seen)
     }
   }
 

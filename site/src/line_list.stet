@@ -1,4 +1,5 @@
 // The line: who is still waiting, in order, and what became of the rest.
+import calls
 import locale
 import text_search
 import time { Date }
@@ -85,6 +86,7 @@ pub view Outcome(standing: Standing) {
 
 pub view SkipButton(board: Board, place: Place) {
   live verb = if board.progress.stage is :check_in { "Check out" } else { "Skip" }
+  live serial = calls.deciding_on(board.progress.serial)
 
   fn skip_member() {
     costs_turn = board.skip_costs_turn
@@ -104,7 +106,12 @@ pub view SkipButton(board: Board, place: Place) {
       return
     }
 
-    await Server.dispatch.skip(board.progress.date, place.id, gives_up_turn: costs_turn)
+    await Server.dispatch.skip(
+      board.progress.date,
+      @serial.seen,
+      place.id,
+      gives_up_turn: costs_turn,
+    )
   }
 
   <button class="ghost small" aria-label="{@verb} {place.name}" on.click={await skip_member()}>
