@@ -1,6 +1,6 @@
 // Who may see and do what. Queries and mutations get their rows from these functions, and don't
 // test the user themselves. An export that takes `Staff` is already only for dispatchers.
-import calls
+import calls { Seen }
 import time { Date }
 import server/backend { ServerZone, Staff, Tx, User }
 import server/private_rows
@@ -80,6 +80,16 @@ pub fn saved_call(db: State, date: Date) -> Call {
 pub fn live_call(db: State, date: Date, zone: ServerZone, now: Moment) -> Call {
   call = saved_call(db, date)
   if date < zone.to_local(now).date { fail calls.invalid("This call's day has passed.") }
+  call
+}
+
+// The same, for a step that can't be undone, and so mustn't fall on a call that she never saw.
+pub fn seen_call(db: State, date: Date, serial: Seen<Int>, zone: ServerZone, now: Moment) -> Call {
+  call = live_call(db, date, zone, now)
+  serial.check_unchanged(
+    call.serial,
+    message: "That call was discarded, and its date has a new one. Look at it, and try again.",
+  )
   call
 }
 

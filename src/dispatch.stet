@@ -113,7 +113,7 @@ export mutation skip(
 ) {
   claim if succeeds { (old db).calls.row(date)?.serial == serial.value }
 
-  var call = access.live_call(db, date, zone, tx.now)
+  var call = access.seen_call(db, date, serial, zone, tx.now)
 
   // Her screen won't have warned her if she left the line, or got her card, since it was drawn.
   if call.is_waiting(member_id)
@@ -143,7 +143,7 @@ export mutation start(
       and call.jobs.size > 0
       and call.line.size > 0)
 
-  var call = access.live_call(db, date, zone, now)
+  var call = access.seen_call(db, date, serial, zone, now)
   call.start()
   db.calls.put(date, call)
 }
@@ -164,4 +164,5 @@ export mutation discard(_: Staff, edit db: State, seen: Seen<Progress>) {
   seen.check_unchanged(Progress(call))
   db.calls.remove(seen.value.date)
   db.first_job_id = max(db.first_job_id, call.next_job_id)
+  db.call_serial = max(db.call_serial, call.serial + 1)
 }

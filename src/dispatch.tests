@@ -132,12 +132,18 @@ test "a Start doesn't fall on a call that she never saw, and check-ins and jobs 
     desk.click("Start the call")
 
     // While she's being asked, her page may hear of the discard, the new call, both or neither.
-    replace_call(hall, pause: each(0s, 3s))
-    wait(each(0s, 3s))
-    desk.click("Start it")
-    hall.bo.client.send(Server.member.check_in(monday))
-    expect desk.count(css("[role=alert]")) > 0
+    (pause, delay) = (each(0s, 3s), each(0s, 3s))
+    replace_call(hall, pause)
+    wait(delay)
+    if pause > 0s {
+      expect not desk.is_visible("Start it")
+    } else {
+      desk.click("Start it")
+      notice = if delay > 0s { "because this has changed" } else { "That call was discarded" }
+      expect desk.has_text(css("body"), notice)
+    }
 
+    hall.bo.client.send(Server.member.check_in(monday))
     wait(3s)
     desk.click("Start the call")
     hall.cy.client.send(Server.member.check_in(monday))
