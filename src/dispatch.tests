@@ -2,7 +2,9 @@ import test_tabs { css }
 import server/scenarios { TestClient, wait }
 import ./account { joined, signed_in }
 import ./call { card, job, monday }
-import ./hall { board_for, dispatcher_in_line, Hall, on_roster, open_hall, record_for }
+import ./hall {
+  board_for, dispatcher_in_line, first_serial, Hall, on_roster, open_hall, record_for, shown_to,
+}
 import ./main { play }
 import ./member
 import ./people { invited }
@@ -175,6 +177,53 @@ test "a call with no jobs isn't taken for the one that it replaced" {
     dispatcher.send(Server.dispatch.open(monday, false))
     expect dispatcher.send(Server.dispatch.discard(seen)) fails e and e.code == "changed_elsewhere"
     expect dispatcher.send(Server.dispatch.close(seen)) fails e and e.code == "changed_elsewhere"
+  })
+}
+
+test "a call that's started by mistake is discarded, and its date is free again" with test_tabs {
+  play(() => {
+    Hall { ann, bo, eve, .. } = dispatcher_in_line()
+    friday = monday.plus_days(4) else never
+    eve.send(Server.dispatch.discard(Seen.of(board_for(eve).progress)))
+    eve.send(Server.dispatch.open(friday, false))
+    eve.send(Server.dispatch.post(friday, job("Labor"), 1))
+    for docker in [ann, bo] { docker.client.send(Server.member.check_in(friday)) }
+    desk = eve.open_tab("/")
+    desk.click("Start the call")
+    desk.click("Start it")
+    desk.click(css(".up-now button"))
+    expect not desk.has_text(css("dialog"), "your own turn")
+    desk.click(css("dialog button", text: "Skip"))
+    expect record_for(eve) == ["ann taken_out by eve"]
+
+    desk.click("Discard")
+    desk.click("Discard it")
+    desk.click("History")
+    expect desk.is_visible("There hasn't been a call yet.")
+    eve.send(Server.dispatch.open(friday, false))
+    expect board_for(eve).line.is_empty() and record_for(eve).is_empty()
+  })
+}
+
+test "a call isn't discarded after a pick, a pass, its close or its day, whatever she saw"
+    with test_tabs {
+  play(() => {
+    Hall { ann, eve, .. } = dispatcher_in_line()
+    eve.send(Server.dispatch.start(monday, first_serial))
+    earlier = Seen.of(board_for(eve).progress)
+    match each(0..4) {
+      0 => ann.client.send(Server.member.pass(monday, shown_to(ann.client)))
+      1 => ann.client.send(Server.member.pick(monday, 1))
+      2 => eve.send(Server.dispatch.close(earlier))
+      else => wait(15h)
+    }
+
+    for seen in [earlier, Seen.of(board_for(eve).progress)] {
+      expect eve.send(Server.dispatch.discard(seen)) fails e
+        and e.message.contains("can't be discarded")
+    }
+
+    expect not eve.open_tab("/").is_visible("Discard")
   })
 }
 
