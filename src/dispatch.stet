@@ -155,7 +155,21 @@ export mutation close(_: Staff, zone: ServerZone, now: Now, edit db: State, seen
 }
 
 // This is for a call that was opened by mistake, and leaves nothing in the history.
-export mutation discard(_: Staff, edit db: State, seen: Seen<Progress>) {
+export mutation discard(
+  _: Staff,
+  zone: ServerZone,
+  now: Now,
+  edit db: State,
+  seen: Seen<Progress>,
+) {
+  claim succeeds
+    == ((old db).calls.row(seen.value.date) is some(call)
+      and Progress(call) == seen.value
+      and (call.stage is :check_in
+        or (call.stage is :calling and zone.to_local(now).date <= call.date))
+      and every _, entry in call.line { entry.status is :waiting | :skipped })
+  claim if succeeds { db.calls.row(seen.value.date) is none }
+
   call = access.saved_call(db, seen.value.date)
   if call.stage is not :check_in {
     fail calls.invalid("This call has started, so it can't be discarded.")
