@@ -66,10 +66,11 @@ pub data Board {
   gangs: List<Gang>,
   line: List<Place>,
   record: List<RecordEntry>,
-  own_card: Card?,                // A dispatcher may have none.
-  choices: Choices? = none,       // These are only for the member who is up.
-  outlook: Outlook? = none,       // This is only for a dispatcher.
-  skip_costs_turn: Bool = false,  // She's a dispatcher who would lose her turn by skipping another.
+  own_card: Card?,           // A dispatcher may have none.
+  choices: Choices? = none,  // These are only for the member who is up.
+  outlook: Outlook? = none,  // This and the rest are only for a dispatcher.
+  may_discard: Bool = false,
+  skip_costs_turn: Bool = false,  // She would lose her own turn by skipping another.
 }
 
 // It has choices just when the viewer is up, and they're the right ones.
@@ -161,6 +162,7 @@ pub fn board_of(db: State, viewer: User, call: Call, zone: ServerZone, now: Mome
     line: line.places(db, viewer, call, today),
     record: line.record(db, call, zone),
     own_card: access.own_card(db, viewer),
+    may_discard: access.is_dispatcher(viewer) and call.reason_to_keep(today) is none,
   }
 
   if call.stage is :closed or board.has_lapsed { return board }

@@ -84,6 +84,17 @@ pub fn Call.close(edit self) {
   @stage = :closed
 }
 
+// Returns none if the call may be discarded.
+pub fn Call.reason_to_keep(self, today: Date) -> Literal? {
+  if @stage is :closed { return "This call has been closed" }
+  if @line.any((_, entry) => entry.has_had_turn()) {
+    return "Someone has picked or passed in this call"
+  }
+
+  if @stage is :calling and @date < today { return "This call was started and its day has passed" }
+  none
+}
+
 fn Call.check_not_closed(self) {
   if @stage is :closed { fail calls.invalid("This call has been closed.") }
 }

@@ -38,6 +38,11 @@ pub fn decisions_stand(before: Call, after: Call) -> Bool {
   before.line.all((member, entry) => not entry.has_had_turn() or after.line.get(member) == entry)
 }
 
+// Only such a call may be discarded.
+pub fn has_no_decision(call: Call) -> Bool {
+  call.stage is not :closed and call.line.all((_, entry) => entry.status is :waiting | :skipped)
+}
+
 // A job can be withdrawn but not edited, so a member gets the job that she was shown.
 pub fn jobs_stay_as_posted(before: Call, after: Call) -> Bool {
   before.jobs.all((id, job) => not after.jobs.has(id) or after.jobs.get(id) == job)

@@ -154,7 +154,7 @@ export mutation close(_: Staff, zone: ServerZone, now: Now, edit db: State, seen
   db.close_call(seen.value.date, today: zone.to_local(now).date)
 }
 
-// This is for a call that was opened by mistake, and leaves nothing in the history.
+// This is for a call that was opened or started by mistake, and leaves nothing in the history.
 export mutation discard(
   _: Staff,
   zone: ServerZone,
@@ -171,8 +171,8 @@ export mutation discard(
   claim if succeeds { db.calls.row(seen.value.date) is none }
 
   call = access.saved_call(db, seen.value.date)
-  if call.stage is not :check_in {
-    fail calls.invalid("This call has started, so it can't be discarded.")
+  if call.reason_to_keep(today: zone.to_local(now).date) is some(reason) {
+    fail calls.invalid("{reason}, so it can't be discarded.")
   }
 
   seen.check_unchanged(Progress(call))

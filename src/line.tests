@@ -91,8 +91,6 @@ test "once the call has started, only a dispatcher changes who is in line" {
     expect late.client.send(Server.dispatch.admit(monday, late.id)) fails e and e.kind is :forbidden
     expect late.client.send(Server.dispatch.skip(monday, first_serial, ann.id)) fails e
       and e.kind is :forbidden
-    expect dispatcher.send(Server.dispatch.discard(Seen.of(board_for(dispatcher).progress))) fails e
-      and e.message.contains("can't be discarded")
 
     dispatcher.send(Server.dispatch.admit(monday, late.id))
     expect board_for(dispatcher).line.map(place => place.standing) == [:up, :waiting]

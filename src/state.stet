@@ -144,7 +144,12 @@ pub State is saved_state.Stored {
       tx.keeps_rule("no pick lowers the number of jobs that can be filled", loses_nothing)
     proved require kept_loses_nothing
 
-    is_final = every_call_change(before, after, call_rules.decisions_stand)
+    is_final = every_kept_call(before, after, call_rules.decisions_stand)
+      and after.calls.all_changes(before.calls, (_, was, now) => {
+        call = was else return true
+        now is not none or call_rules.has_no_decision(call)
+      })
+
     kept_is_final = tx.keeps_rule("a pick, a pass and a closed call are final", is_final)
     proved require kept_is_final
 
@@ -152,7 +157,7 @@ pub State is saved_state.Stored {
     kept_as_posted = tx.keeps_rule("a job is never edited", as_posted)
     proved require kept_as_posted
 
-    same_order = every_call_change(before, after, call_rules.places_are_fixed)
+    same_order = every_kept_call(before, after, call_rules.places_are_fixed)
     kept_same_order = tx.keeps_rule("nobody's place changes once the call has started", same_order)
     proved require kept_same_order
 

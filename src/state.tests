@@ -75,6 +75,17 @@ test "discarding a call doesn't set its jobs' ids free" {
   expect not is_allowed("dee", dispatcher, db => { db.first_job_id -= 1 })
 }
 
+test "a call can't be discarded once it has a pick or a pass, or is closed" {
+  var call = started([job("Labor")], [("cy", card(3, 9))])
+  match each(0..3) {
+    0 => call.pick("cy", 1)
+    1 => call.pass("cy")
+    else => call.close()
+  }
+
+  expect broken_rule("dee", dispatcher, call, none) == "a pick, a pass and a closed call are final"
+}
+
 test "a call's serial can't change, or be set free by a discard" {
   rule = "a call's serial is never used again for the same date"
   expect broken_rule("dee", dispatcher, Call(monday), none) == rule

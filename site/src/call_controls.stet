@@ -11,7 +11,7 @@ pub view CallControls(board: Board) {
   live serial = calls.deciding_on(@progress.serial)
 
   fn discard() {
-    detail = "Its jobs and check-ins are deleted."
+    detail = "Its jobs, its line and its record of changes are deleted, and its date is free again."
     if await dialog.confirm(
       "Discard this call?",
       detail: detail,
@@ -44,7 +44,7 @@ pub view CallControls(board: Board) {
     if @progress.stage is not :closed {
       <a class="button ghost wide-only" href="/wall"><Icon name={icons.monitor}/>"Wall board"</a>
     }
-    if @progress.stage is :check_in {
+    if board.may_discard {
       <button class="ghost" on.click={await discard()}>"Discard"</button>
     }
     if @progress.stage is :check_in and not board.has_lapsed {
