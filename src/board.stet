@@ -63,6 +63,7 @@ pub spec fn are_gangs_of(call: Call, gangs: [Gang]) -> Bool {
 pub data Board {
   progress: Progress,
   has_lapsed: Bool,  // Its day has passed, and nobody has closed it.
+  is_ahead: Bool,  // Its day has yet to come.
   gangs: List<Gang>,
   line: List<Place>,
   record: List<RecordEntry>,
@@ -158,6 +159,7 @@ pub fn board_of(db: State, viewer: User, call: Call, zone: ServerZone, now: Mome
   var board = Board {
     progress: Progress(call),
     has_lapsed: call.stage is not :closed and call.date < today,
+    is_ahead: today < call.date,
     gangs: gangs_of(db, call),
     line: line.places(db, viewer, call, today),
     record: line.record(db, call, zone),

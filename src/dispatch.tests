@@ -1,5 +1,5 @@
 import test_tabs { css }
-import server/scenarios { TestClient, wait }
+import server/scenarios { kill, TestClient, wait }
 import ./account { joined, signed_in }
 import ./call { card, job, monday }
 import ./hall {
@@ -190,6 +190,7 @@ test "a call that's started by mistake is discarded, and its date is free again"
     for docker in [ann, bo] { docker.client.send(Server.member.check_in(friday)) }
     desk = eve.open_tab("/")
     desk.click("Start the call")
+    expect desk.is_visible("Start the call for Friday, March 5, 2027, before its day?")
     desk.click("Start it")
     desk.click(css(".up-now button"))
     expect not desk.has_text(css("dialog"), "your own turn")
@@ -202,6 +203,24 @@ test "a call that's started by mistake is discarded, and its date is free again"
     expect desk.is_visible("There hasn't been a call yet.")
     eve.send(Server.dispatch.open(friday, false))
     expect board_for(eve).line.is_empty() and record_for(eve).is_empty()
+  })
+}
+
+test "Start names the call's day until that has come in the hall" with test_tabs {
+  play(() => {
+    dispatcher = open_hall()
+    kill()
+    scenarios.start(["TZ=HST10"])  // It's 23:00 on Sunday there.
+    for question in [
+      "Start the call for Monday, March 1, 2027, before its day?",
+      "Start the call?",
+    ] {
+      desk = dispatcher.open_tab("/")
+      desk.click("Start the call")
+      expect desk.is_visible(question)
+      desk.close()
+      wait(1h)
+    }
   })
 }
 

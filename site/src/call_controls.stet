@@ -1,6 +1,7 @@
 // The dispatcher's buttons that move a call from one stage to the next.
 import calls
 import icons { Icon }
+import locale
 import widgets/dialog
 import ../../src/board { Board, Progress }
 import ../../src/dispatch
@@ -23,9 +24,15 @@ pub view CallControls(board: Board) {
   }
 
   fn start() {
+    question = if board.is_ahead {
+      "Start the call for {locale.date(board.progress.date, :full)}, before its day?"
+    } else {
+      "Start the call?"
+    }
+
     detail =
       "Check-in ends, and everyone's place in line is fixed. You can still add latecomers and jobs."
-    if await dialog.confirm("Start the call?", detail: detail, accept: "Start it") {
+    if await dialog.confirm(question, detail: detail, accept: "Start it") {
       await Server.dispatch.start(board.progress.date, @serial.seen)
     }
   }
