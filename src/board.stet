@@ -63,7 +63,7 @@ pub spec fn are_gangs_of(call: Call, gangs: [Gang]) -> Bool {
 pub data Board {
   progress: Progress,
   has_lapsed: Bool,  // Its day has passed, and nobody has closed it.
-  is_ahead: Bool,  // Its day has yet to come.
+  is_ahead: Bool,    // Its day has yet to come.
   gangs: List<Gang>,
   line: List<Place>,
   record: List<RecordEntry>,

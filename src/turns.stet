@@ -80,6 +80,13 @@ pub fn Call.pick(edit self, member: Str, job_id: Int) {
     == ((old self).turn() == member and (old self).right_verdict(member, job_id) is :offered)
   claim if fails { identical(self, old self) } else { @line.get(member)?.status == :took(job_id) }
 
+  // Nobody picks after she has taken another out of the line.
+  claim if succeeds { not (old self).has_taken_another_out(member) }
+  claim @line_record == old @line_record
+  claim every other: Text {
+    other == member or @line.get(other) == (old @line).get(other)
+  }
+
   // The job that she took, and those that the rest can fill, come to as many as before.
   claim if succeeds { 1 + @fillable().total >= (old self).fillable().total }
   claim if succeeds {
