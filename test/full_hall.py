@@ -90,10 +90,10 @@ def enroll(dispatcher, certificates, chance):
     return clients
 
 
-def start_call(dispatcher, members, gangs):
+def start_call(dispatcher, members, gangs, date=None):
     """Each gang is a certificate, or None, and a number of jobs. Returns the call's date."""
     # A later day's call can't lapse while the script runs.
-    date = str(datetime.date.today() + datetime.timedelta(days=next(days_ahead)))
+    date = date or str(datetime.date.today() + datetime.timedelta(days=next(days_ahead)))
     dispatcher.call("dispatch/open", date=date, repeats_jobs=False)
     for number, (needs, count) in enumerate(gangs):
         job = {"title": f"Gang {number}", "place": "", "starts": "08:00:00", "needs": needs}
@@ -108,9 +108,21 @@ def close_call(dispatcher):
     dispatcher.call("dispatch/close", seen=dispatcher.board()["progress"])
 
 
+def skip_everyone_and_put_back(dispatcher, members, date):
+    serial = dispatcher.board()["progress"]["serial"]
+    for member_id in members:
+        dispatcher.call("dispatch/skip", date=date, serial=serial, member_id=member_id)
+        dispatcher.call("dispatch/admit", date=date, member_id=member_id)
+    assert len(dispatcher.call("history/one", date=date)["record"]) == 2 * MEMBERS
+
+
 def run_the_call(dispatcher, members, certificates, chance):
     gangs = [(chance.choice(certificates) if number % 2 else None, 5) for number in range(JOBS // 5)]
     date = start_call(dispatcher, members, gangs)
+    skip_everyone_and_put_back(dispatcher, members, date)
+    dispatcher.call("dispatch/discard", seen=dispatcher.board()["progress"])
+    start_call(dispatcher, members, gangs, date)
+    skip_everyone_and_put_back(dispatcher, members, date)
 
     # Whatever they choose from their offers, the board fills as far as it could at the start.
     board = dispatcher.board()
