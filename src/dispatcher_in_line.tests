@@ -59,6 +59,18 @@ test "while she's waiting, she can't take anyone else out in any way" {
   })
 }
 
+test "the roster and the list of people show her the refusal" with test_tabs {
+  play(() => {
+    dee = dispatcher_in_line().dee.client
+    cards_tab = dee.open_tab("/roster")
+    for label in ["Edit bo", "Take off the roster", "Take off"] { cards_tab.click(label) }
+    expect cards_tab.has_text(css("body"), while_waiting)
+    people_tab = dee.open_tab("/people")
+    people_tab.click("Disable cy@example.com")
+    expect people_tab.has_text(css("body"), while_waiting)
+  })
+}
+
 test "once she has taken someone out, nobody can put her in that line" {
   set_time_limit(2m)
   play(() => {
