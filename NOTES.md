@@ -79,6 +79,7 @@ account while she's waiting:
   or pass, she can take others out too.
 - Skip and Check out warn a dispatcher who would lose her turn by it: one who has a card, isn't
   waiting, and could still join the line. If that became so after she pressed, it's stopped once.
+  Removing a waiting member's card, or disabling her, costs that turn too, with no warning.
 - Whoever can see a call sees its record, oldest first, except on the wall. An entry has the hall's
   time, and its date too if that isn't the call's.
 - Someone who was checked out before the start, and joins after it, is recorded as added late.
