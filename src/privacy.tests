@@ -26,8 +26,12 @@ test "nobody can tell which certificates the member who is up holds, or what she
     ann = on_roster(desk, "ann", card(1, 8))
     bo = on_roster(desk, "bo", card(2, 8, ["Crane"]))
     cy = on_roster(desk, "cy", card(3, 0))
-    start_with(desk, [copy ann, copy bo, copy cy])
-    cy.client.send(Server.member.pass(monday, shown_to(cy.client)))  // so that two_worlds tries one
+    di = on_roster(desk, "di", card(4, 0))
+    start_with(desk, [copy ann, copy bo, copy cy, copy di])
+
+    // These are so that two_worlds tries a pass and a pick.
+    cy.client.send(Server.member.pass(monday, shown_to(cy.client)))
+    di.client.send(Server.member.pick(monday, labor))
     _ = worlds.secretly_either(
       owner: desk,
       outsiders: [copy bo.client],
@@ -35,7 +39,7 @@ test "nobody can tell which certificates the member who is up holds, or what she
       () => give(desk, [copy ann], lashing),
     )
 
-    expect board_for(desk).line[1].standing is :up
+    expect board_for(desk).line[2].standing is :up
     pry(bo.client)
   })
 }
