@@ -1,14 +1,11 @@
 # Notes
 
 ## Open questions for the owner
-- **Should a dispatcher who has a card be able to discard a call that others are in?** Today she
-  can, until someone picks or passes. Its line and its record go with it, so she can open the date
-  again, check in and start before the others are back, even if she had lost her turn in the first.
-- **May a dispatcher who is waiting disable, or take off the roster, someone who isn't in line?**
-  Today she may, and it isn't recorded, since nobody is taken out. But it stops that member from
-  checking in, or from being put back.
-- **Can a started call be discarded once its day has passed?** Today it can only be closed, even if
-  nobody picked or passed. Its date is of no more use, so a discard would only erase its record.
+- **May a dispatcher who is waiting correct the credit of others in her line?** Today she may, so
+  before the start she can raise the hours of those ahead of her. Every member can see that she did,
+  on the call in which the job was taken, but not on today's.
+- **May an admin who has a card set the period?** Today she may, though a shorter one can drop her
+  own hours. Nothing records who changed it.
 
 ## Rules that must always hold
 The call:
@@ -20,7 +17,7 @@ The call:
 6. Nobody gets two jobs, and no job goes to two people.
 7. Nobody gets a job without its certificate, and a certificate that has expired doesn't count.
 8. A pick or a pass is final, and a closed call never changes. A call that's closed, or in which
-   anyone has picked or passed, is never discarded.
+   anyone has picked or passed, is never discarded. Only the credit for its jobs can be corrected.
 
 Who may do what:
 
@@ -31,33 +28,60 @@ Who may do what:
 11. A member's certificates and their dates are shown only to her and the dispatchers. Others can
     still tell something from the jobs that she takes, and from what they're offered.
 12. Only a **dispatcher** records cards and certificates, posts jobs, starts and closes the call,
-    checks in someone else, or skips anyone.
+    checks in someone else, skips anyone, or corrects a credit.
 13. No dispatcher records or removes her own card.
-14. An **admin** is a dispatcher who also gives out roles.
+14. An **admin** is a dispatcher who also gives out roles, and sets the period while no call is open.
 
-Taking someone out of the line, which is to skip her, check her out, remove her card or disable her
-account while she's waiting:
+Taking someone out of the line, which is to skip her, check her out, remove her card, disable her
+account or discard the call while she's waiting:
 
 15. Nobody who is waiting takes anyone else out. A call whose day has passed restricts nobody.
 16. Nobody who has taken someone else out of a call's line joins it, rejoins it or picks a job in
-    that call afterwards.
+    that call afterwards. If it's discarded, she joins no other call for that date.
 17. A call's record has an entry for each time that someone is taken out by another person, or
     leaves, joins or rejoins the line after the start, and no others. No entry is altered or dropped
     while the call exists.
 18. The record doesn't say that a card was removed or an account disabled.
 
+Hours:
+
+19. A member's place is set by exactly her carried hours plus the latest credit for each job that she
+    took in the period, each counted once. The period is the days just before the call's date.
+20. Her place follows every change until the start, or until she joins late, and is then fixed. A call
+    that's closed, or whose day has passed, keeps the hours that it had.
+21. Nobody corrects her own credit, and no correction is ever altered or dropped.
+22. A correction never changes who took a job, its posted length, or a place that's been fixed.
+23. Only a member and the dispatchers see her statement, or the reason for a correction of her credit.
+
 ## Other rules that a user would notice
 - Seniority is a number that no two members share. The lower number is the more senior.
-- Hours go from 0 to 999.99. They're the figure that the dispatcher records, and taking a job doesn't add to it.
+- Carried hours go from 0 to 999.99, and a total may pass that. All hours have two decimals at most.
+- A job's length is from 0.25 to 24 hours, and 8 by default. Jobs of different lengths are listed apart.
+- A job that was saved before jobs had lengths has none, and credits 0 until it's corrected. A copy of
+  one gets 8, whether it's made for a new call or with More.
+- A pick credits her with the job's length, on the call's date. A pass or a skip credits nothing.
+  Her credits stay hers if her card is removed and she gets another.
+- The period is from 1 to 90 days, and 28 at first. A call whose day has passed still counts as open.
+- A credit can be corrected to between 0 and 24 hours, in any call, with a reason of up to 100
+  characters that isn't blank. One that changes nothing isn't kept.
+- A correction is refused if the credit isn't the figure that she saw. One that was changed and changed back still is.
+- Whoever can see a call sees its corrections, except on the wall. Each has the hall's date and time,
+  who made it, and both figures.
+- A statement's total, like the roster's, is for the open call's date, or else the first date from
+  today that has no call. It's her total as things stand, so it can differ from a place that's been fixed.
+- Only someone who has a card has a statement.
 - A member can check in from anywhere, as soon as the call is open.
 - A certificate counts through the day that it expires, going by the call's date.
 - A job needs one certificate, or none.
 - There's one call for each date, and only one is open at a time. It can be opened up to a week ahead.
 - Once a call's date has passed in the hall's time zone, it can only be closed, or discarded if it
   never started. If someone who is still waiting in it has her card changed or removed, or her
-  account disabled, that closes it as it stands.
+  account disabled, that closes it as it stands. So does a correction that would move her in it.
 - A call can start before its day. Start then names the day when it asks.
 - An open call can be discarded until someone picks or passes. Its record goes with it, and its date is free again.
+- A discard only takes someone out if another is waiting. It then bars even a dispatcher who has no
+  card, should she get one for that date.
+- A started call whose day has passed can't be discarded, even if nobody picked or passed.
 - A Start, a skip, a close or a discard is refused if the call that the dispatcher saw has been
   discarded, and its date opened again. Check-ins and new jobs don't stop a Start.
 - A withdrawal or a discard is refused if the jobs that the dispatcher saw have since been replaced.
@@ -67,8 +91,7 @@ account while she's waiting:
 - A call has at most 500 jobs. It can begin with those of the call that was closed last, less any
   whose certificate is gone.
 - Jobs can be posted and withdrawn during the call, unless they've been taken.
-- A member's place is fixed from her card when the call starts, or when she joins it late. A change
-  to her certificates still counts at once.
+- A change to a member's certificates counts at once, even when her place is fixed.
 - A latecomer's hours place her among those still waiting, so she may be next.
 - If a number is given to someone else during a call, two places can tie on both hours and
   seniority. Whoever was in line first then goes first.
@@ -77,7 +100,8 @@ account while she's waiting:
   once its date has passed.
 - A dispatcher who is waiting can take herself out, and do the rest of her work. After her own pick
   or pass, she can take others out too.
-- Skip and Check out warn a dispatcher who would lose her turn by it: one who has a card, isn't
+- A dispatcher who is waiting can disable, or take off the roster, someone who isn't in line. That isn't recorded.
+- Skip, Check out and Discard warn a dispatcher who would lose her turn by it: one who has a card, isn't
   waiting, and could still join the line. If that became so after she pressed, it's stopped once.
   Removing a waiting member's card, or disabling her, costs that turn too, with no warning.
 - Whoever can see a call sees its record, oldest first, except on the wall. An entry has the hall's
