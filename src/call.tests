@@ -1,6 +1,6 @@
 import time { TimeOfDay }
-import ./card { Certificate, Ticket }
-import ./job { Title }
+import ./card { Carried, Certificate, Ticket }
+import ./job { Length, Title }
 import ./matching { most_by_trying_all, Need, Trade }
 
 pub const monday = Date { year: 2027, month: 3, day: 1 }
@@ -8,12 +8,13 @@ pub const monday = Date { year: 2027, month: 3, day: 1 }
 // A change by a dispatcher who isn't in line.
 pub const by_dee = Stamp { user_id: "dee", at: Moment.epoch() }
 
-pub fn card(seniority: Seniority, hours: Hours, held: List<Certificate> = []) -> Card {
+pub fn card(seniority: Seniority, hours: Carried, held: List<Certificate> = []) -> Card {
   Card { seniority, hours, tickets: held.map(certificate => Ticket { certificate }) }
 }
 
-pub fn job(title: Title, needs: Certificate? = none) -> Job {
-  Job { title, place: "Berth 4", starts: TimeOfDay { hour: 8, minute: 0, second: 0, ms: 0 }, needs }
+pub fn job(title: Title, needs: Certificate? = none, length: Length? = 8) -> Job {
+  starts = TimeOfDay { hour: 8, minute: 0, second: 0, ms: 0 }
+  Job { title, place: "Berth 4", starts, needs, length }
 }
 
 // The jobs' ids count from 1.
@@ -215,7 +216,7 @@ test "a whole call offers just the picks that lose no job, and always offers som
   for at, hand in hands {
     held = [hand.trades.0, hand.trades.1].filter_map(trade => trade.map(it => Certificate(it.name)))
     waiting.push((Int(hand.hours % 3), at, held))
-    call.check_in("{at}", card(Seniority(at + 1), Hours.units(Int(hand.hours % 3)), held), by_dee)
+    call.check_in("{at}", card(Seniority(at + 1), Carried.units(Int(hand.hours % 3)), held), by_dee)
   }
 
   call.start()

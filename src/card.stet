@@ -4,7 +4,8 @@ import time { Date }
 
 // A form shows the message that follows each `where`.
 pub type Seniority = Int where 1 <= it <= 999_999, "Enter a number from 1 to 999,999."
-pub type Hours = Decimal(2) where 0 <= it < 1_000, "Enter hours from 0 to 999.99."
+pub type Hours = Decimal(2)
+pub type Carried = Hours where 0 <= it < 1_000, "Enter hours from 0 to 999.99."
 
 pub type Certificate = Text
   where not it.is_blank() and it.char_count() <= 40, "Enter a name of up to 40 characters."
@@ -12,7 +13,7 @@ pub type Certificate = Text
 // A certificate that a member holds. Some never expire.
 pub data Ticket { key certificate: Certificate, expires: Date? = none }
 
-pub data Card { seniority: Seniority, hours: Hours, tickets: List<Ticket> = [] }
+pub data Card { seniority: Seniority, hours: Carried, tickets: List<Ticket> = [] }
 
 // A dispatcher reads and writes the whole card.
 pub Card is Json

@@ -27,7 +27,7 @@ export mutation open(
     for id in last.jobs.keys().sorted() {
       job = last.jobs[id]
       if job.needs is some(name) and not certificates.is_known(db, name) { continue }
-      call.post(job)
+      call.post(job.with_usual_length())
     }
   }
 
@@ -61,7 +61,7 @@ export mutation post(
 ) {
   var call = access.live_call(db, date, zone, now)
   if job.needs is some(name) { certificates.check_known(db, name) }
-  for _ in 0..count { call.post(job) }
+  for _ in 0..count { call.post(job.with_usual_length()) }
   db.calls.put(date, call)
 }
 

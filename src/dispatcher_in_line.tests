@@ -5,7 +5,7 @@ import server/scenarios { Reply, TestClient, wait }
 import ./account { signed_in }
 import ./board { Board }
 import ./call { card, job, monday }
-import ./card as cards { Hours, Seniority }
+import ./card as cards { Carried, Seniority }
 import ./dispatch
 import ./hall {
   board_for, dispatcher_in_line, Docker, first_serial, Hall, on_roster, record_for, shown_to,
@@ -200,7 +200,7 @@ test "a skip doesn't cost her turn unwarned, if she's skipped while she confirms
 test "after her own turn she skips with no warning, and keeps her job" with test_tabs {
   play(() => {
     Hall { ann, dee, eve, .. } = dispatcher_in_line()
-    _ = eve.send(Server.roster.set_hours(dee.id, Edit<Hours>.of(500, 4)))
+    _ = eve.send(Server.roster.set_hours(dee.id, Edit<Carried>.of(500, 4)))
     eve.send(Server.dispatch.start(monday, first_serial))
     ann.client.send(Server.member.pass(monday, shown_to(ann.client)))
     picks = each(true, false)

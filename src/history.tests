@@ -22,7 +22,7 @@ test "a member finds her job in the history once the next call is open" with tes
     tab.click("History")
     expect tab.texts(css("tbody td")) == [
       "Tuesday, March 2, 2027", "Checking in", "0 of 3", "0", "",
-      "Monday, March 1, 2027", "Closed", "1 of 3", "3", "Crane operator",
+      "Monday, March 1, 2027", "Closed", "1 of 3", "3", "Crane operator (8 h)",
     ]
 
     tab.click("Monday, March 1, 2027")

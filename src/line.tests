@@ -3,6 +3,7 @@ import test_tabs { css }
 import server/scenarios { wait }
 import ./account { joined }
 import ./call { card, job, monday }
+import ./card as cards { Carried }
 import ./dispatch
 import ./hall { board_for, first_serial, on_roster, open_hall }
 import ./main { play }
@@ -124,7 +125,7 @@ test "the line follows a change to a card, and drops whoever is taken off or dis
       dispatcher.send(Server.dispatch.admit(monday, id))
     }
 
-    _ = dispatcher.send(Server.roster.set_hours(ann.id, Edit<Hours>.of(9, 6)))
+    _ = dispatcher.send(Server.roster.set_hours(ann.id, Edit<Carried>.of(9, 6)))
     expect board_for(dispatcher).line.map(place => place.name) == ["bo", "ann", "cy"]
 
     // From here on, her hours don't move her, but she loses the certificate at once.

@@ -66,7 +66,7 @@ test "each member in turn sees her options and the reasons, and the board fills"
     cy.click(css(".offered button"))
     cy.click("Take it")
     expect cy.texts(css(".slots b")) == ["0 of 1 filled", "1 of 1 filled", "1 of 1 filled"]
-    expect cy.texts(css(".done .badge")) == ["Crane operator", "Passed", "Lasher"]
+    expect cy.texts(css(".done .badge")) == ["Crane operator (8 h)", "Passed", "Lasher (8 h)"]
   })
 }
 

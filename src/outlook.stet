@@ -2,7 +2,7 @@
 import ./board { Gang }
 import ./call { Call }
 import ./card { Certificate }
-import ./job { Title }
+import ./job { Job }
 import ./offers
 
 // A certificate that more open jobs need than waiting members hold.
@@ -11,7 +11,7 @@ pub data Shortage { key certificate: Certificate, jobs: Int, holders: Int }
 pub data Outlook {
   fillable: Int,  // The most open jobs that those waiting could fill.
   shortages: List<Shortage>,
-  offered: List<Title>,  // What the member who is up may take.
+  offered: List<Job>,  // What the member who is up may take.
 }
 
 pub fn of(call: Call, gangs: [Gang]) -> Outlook {
@@ -20,7 +20,7 @@ pub fn of(call: Call, gangs: [Gang]) -> Outlook {
   Outlook {
     fillable: call.fillable().total,
     shortages: shortages(call),
-    offered: offered_titles(call, gangs),
+    offered: offered_jobs(call, gangs),
   }
 }
 
@@ -35,14 +35,14 @@ fn shortages(call: Call) -> List<Shortage> {
   })
 }
 
-fn offered_titles(call: Call, gangs: [Gang]) -> List<Title> {
+fn offered_jobs(call: Call, gangs: [Gang]) -> List<Job> {
   proved require board.are_gangs_of(call, gangs)
 
   member = call.turn() else return []
-  var titles = Set<Title>()
+  var jobs = List<Job>()
   for at, verdict in offers.verdicts_for(call, member, gangs) {
-    if verdict is :offered { titles.add(gangs[at].job.title) }
+    if verdict is :offered { jobs.push(gangs[at].job) }
   }
 
-  titles.into_list()
+  jobs
 }

@@ -11,7 +11,7 @@ test "the dispatcher watches the board fill, and sees what it's short of"
   play(() => {
     morning = started_morning()
     desk = morning.dispatcher.open_tab("/")
-    expect desk.is_visible("ann is up") and desk.is_visible("Offered: Crane operator")
+    expect desk.is_visible("ann is up") and desk.is_visible("Offered: Crane operator (8 h)")
     expect desk.texts(css(".stats dd")) == ["0 of 3", "3", "3 of 3"]
     expect desk.count(css(".shortages")) == 0
     expect board_for(morning.bo.client).outlook is none
@@ -20,7 +20,7 @@ test "the dispatcher watches the board fill, and sees what it's short of"
     morning.dispatcher.send(Server.dispatch.post(monday, job("Lasher", "Lashing"), 2))
     morning.ann.client.send(Server.member.pick(monday, 2))
     wait(3s)
-    expect desk.is_visible("bo is up") and desk.is_visible("Offered: Labor")
+    expect desk.is_visible("bo is up") and desk.is_visible("Offered: Labor (8 h)")
     expect desk.texts(css(".stats dd")) == ["1 of 5", "2", "2 of 4"]
     expect desk.is_visible("Short of certificates: Lashing (3 jobs, 1 in line).")
 

@@ -3,7 +3,7 @@ import calls { Edit, Seen }
 import server/scenarios { Reply, TestClient, wait }
 import ./board { Board }
 import ./call { card, job, monday }
-import ./card as cards { Card, Certificate, Hours, Seniority }
+import ./card as cards { Card, Carried, Certificate, Seniority }
 import ./dispatch
 import ./hall { board_for, Docker, first_serial, on_roster, open_hall, shown_to }
 import ./history
@@ -36,7 +36,7 @@ table certificate(trade: Trade) -> Certificate? {
 }
 
 fn card_for(who: Int, hours: u8, trade: Trade) -> Card {
-  card(Seniority(who + 1), Hours.units(hours % 3), [certificate(trade)].filter_map(it => copy it))
+  card(Seniority(who + 1), Carried.units(hours % 3), [certificate(trade)].filter_map(it => copy it))
 }
 
 test "no order of events gets a 500, refuses an offer or gives a job wrongly" (
@@ -82,7 +82,7 @@ test "once its day has passed, nothing changes a call's line or jobs, and nobody
       }
       :disable => for it in members { dispatcher.send(Server.people.set_disabled(it.id, true)) }
       :set_hours => for it in members {
-        _ = dispatcher.send(Server.roster.set_hours(it.id, Edit<Hours>.of(it.card.hours, 40)))
+        _ = dispatcher.send(Server.roster.set_hours(it.id, Edit<Carried>.of(it.card.hours, 40)))
       }
     }
 

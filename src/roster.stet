@@ -7,7 +7,7 @@ import server/private_rows { Private }
 import ./access
 import ./account
 import ./call { Call, Stamp }
-import ./card { Card, Hours }
+import ./card { Card, Carried }
 import ./certificates
 import ./people
 import ./roles
@@ -86,8 +86,8 @@ export mutation set_hours(
   edit db: State,
   edit tx: Tx,
   member_id: Text,
-  change: Edit<Hours>,
-) -> Hours {
+  change: Edit<Carried>,
+) -> Carried {
   var card = saved_card(db, dispatcher, tx, member_id)
   card.hours = change.over(card.hours)
   save(edit db, member_id, card, today: zone.to_local(tx.now).date)

@@ -70,8 +70,8 @@ test "a screen that's out of date doesn't overwrite another dispatcher's hours" 
       (invited("dee", :dispatcher), invited("ann"), signed_in("admin"))
     seen = Card { seniority: 1, hours: 10 }
     admin.send(Server.roster.add(ann_id, seen))
-    _ = admin.send(Server.roster.set_hours(ann_id, Edit<Hours>.of(10, 18)))
-    expect dee.send(Server.roster.set_hours(ann_id, Edit<Hours>.of(10, 12))) fails _
+    _ = admin.send(Server.roster.set_hours(ann_id, Edit<Carried>.of(10, 18)))
+    expect dee.send(Server.roster.set_hours(ann_id, Edit<Carried>.of(10, 12))) fails _
     expect dee.send(Server.roster.add(ann_id, seen)) fails e and e.message.contains("already on")
     expect dee.send(Server.roster.remove(ann_id, Seen.of(seen))) fails _
     expect card_of(dee, "ann").hours == 18

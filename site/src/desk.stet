@@ -2,6 +2,7 @@
 import locale
 import ../../src/board { Board, Progress }
 import ../../src/outlook { Outlook }
+import ./job_board { title_and_length }
 import ./line_list { SkipButton }
 
 pub view UpNow(board: Board, outlook: Outlook) {
@@ -15,7 +16,7 @@ pub view UpNow(board: Board, outlook: Outlook) {
           if outlook.offered.is_empty() {
             "No job that's left matches their certificates, so they can only pass."
           } else {
-            "Offered: {outlook.offered.join(", ")}"
+            "Offered: {Set.of(outlook.offered.map(title_and_length)).keys().join(", ")}"
           }
         </p>
       </hgroup>

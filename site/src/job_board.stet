@@ -50,8 +50,14 @@ pub view GangHeading(gang: Gang) {
 }
 
 pub fn where_and_when(job: Job) -> Text {
-  starts = locale.time(job.starts)
-  if job.place.is_blank() { starts } else { "{job.place} · {starts}" }
+  var when = locale.time(job.starts)
+  if job.length is some(length) { when += " · {locale.number(length)} h" }
+  if job.place.is_blank() { when } else { "{job.place} · {when}" }
+}
+
+pub fn title_and_length(job: Job) -> Text {
+  length = job.length else return job.title
+  "{job.title} ({locale.number(length)} h)"
 }
 
 // A box for each job, like a stack of containers, and then who has taken them.

@@ -26,8 +26,9 @@ pub view JobForm(date: Date, on.close) {
       </label>
       <div class="field-pair">
         <Field label="Starts" name="starts" type="time" value="08:00" required/>
-        <Field label="How many" name="count" type="number" value="1" required/>
+        <Field label="Length in hours" name="length" inputmode="decimal" value="8" required/>
       </div>
+      <Field label="How many" name="count" type="number" value="1" required/>
       <footer>
         <button type="button" on.click={on.close()}>"Cancel"</button>
         <button class="primary">"Post"</button>

@@ -9,6 +9,7 @@ import ../../src/board { Board }
 import ../../src/dispatch
 import ../../src/line { Place, Standing }
 import ../../src/roster
+import ./job_board { title_and_length }
 import ./line_record { LineRecord }
 
 pub fn is_waiting(place: Place) -> Bool { place.standing is :up | :waiting | :not_reached }
@@ -76,7 +77,7 @@ view Who(place: Place) {
 
 pub view Outcome(standing: Standing) {
   match standing {
-    :took(job) => <span class="badge success">{job.title}</span>
+    :took(job) => <span class="badge success">{title_and_length(job)}</span>
     :passed => <span class="badge">"Passed"</span>
     :skipped => <span class="badge warning">"Skipped"</span>
     :not_reached => <span class="badge">"Not reached"</span>
