@@ -17,8 +17,8 @@ const max_jobs = 500
 pub type Stage = check_in | calling | closed
 pub type Status = waiting | took(Int) | passed | skipped
 
-// A member's place in line. It has a copy of what counts from her card, so that a past call still
-// shows why it went as it did.
+// A member's place in line. It has her total hours, and a copy of what else counts from her card,
+// so that a past call still shows why it went as it did.
 pub data Entry { hours: Hours, seniority: Seniority, certificates: Held, status: Status = :waiting }
 
 pub type Move = taken_out | added_late | put_back
@@ -118,6 +118,10 @@ pub fn Entry.job_id(self) -> Int? {
   if @status is :took(id) { id } else { none }
 }
 
+pub fn Call.job_of(self, member: Str) -> Job? {
+  copy @jobs[try @line.get(member)?.job_id()]
+}
+
 pub fn Call.post(edit self, job: Job) {
   @check_not_closed()
   if @jobs.size >= max_jobs {
@@ -166,8 +170,8 @@ pub fn Call.turn(self) -> Text? {
 }
 
 // Puts a member in line, or back in it if she was skipped. Anyone else who is there stays as she
-// is.
-pub fn Call.check_in(edit self, member: Str, card: Card, stamp: Stamp) {
+// is. `credited` is what her work adds to the hours on her card.
+pub fn Call.check_in(edit self, member: Str, card: Card, stamp: Stamp, credited: Hours = 0) {
   @check_not_closed()
   if @has_taken_another_out(member) {
     fail calls.invalid(
@@ -182,7 +186,7 @@ pub fn Call.check_in(edit self, member: Str, card: Card, stamp: Stamp) {
   certificates = card.certificates_on(@date)
   match @line.get(member) {
     none => {
-      @line[member] = Entry { hours: card.hours, seniority: card.seniority, certificates }
+      @line[member] = Entry { hours: card.hours + credited, seniority: card.seniority, certificates }
       if @stage is :calling {
         @line_record.push(LineChange { member, move: :added_late, stamp })
       }
@@ -220,11 +224,12 @@ pub fn Call.has_taken_another_out(self, user_id: Str) -> Bool {
 
 pub fn Call.is_waiting(self, member: Str) -> Bool { @line.get(member)?.status == :waiting }
 
-// Follows a change to a waiting member's card. Her place is fixed once the call has started.
-pub fn Call.update_card(edit self, member: Str, card: Card) {
+// Follows a change to a waiting member's card or credits. Her place is fixed once the call has
+// started.
+pub fn Call.update_card(edit self, member: Str, card: Card, credited: Hours = 0) {
   claim if succeeds and @line.get(member) is some(entry) and entry.status is :waiting {
     entry.certificates == card.certificates_on(@date)
-      and (@stage is :calling or entry.rank() == (card.hours.units, card.seniority))
+      and (@stage is :calling or (entry.hours == card.hours + credited and entry.seniority == card.seniority))
   }
 
   @check_not_closed()
@@ -232,7 +237,7 @@ pub fn Call.update_card(edit self, member: Str, card: Card) {
   var entry = copy @line[member]
   entry.certificates = card.certificates_on(@date)
   if @stage is :check_in {
-    (entry.hours, entry.seniority) = (card.hours, card.seniority)
+    (entry.hours, entry.seniority) = (card.hours + credited, card.seniority)
   }
 
   @line[member] = entry

@@ -1,5 +1,5 @@
 // How a saved call has to agree with the members' cards. Turns and offers go by the line's copy of
-// each card, so these are what tie them to what the dispatcher recorded.
+// each card, so these are what tie them to what the dispatcher recorded, and to each one's credits.
 part of state
 
 // Each call is under its own date, and in one that's open, whoever is waiting agrees with her card.
@@ -33,17 +33,17 @@ fn State.agrees_with_card(self, call: Call, member: Str, entry: Entry) -> Bool {
   if entry.status is not :waiting { return true }
   card = @card_of(member) else return false
   entry.certificates == card.certificates_on(call.date)
-    and (call.stage is :calling or has_place_of(entry, card))
+    and (call.stage is :calling or @gives_place(member, card, call.date, entry))
 }
 
 // A place is fixed by the start, or by joining the line after it. Either way it has to be the one
-// that her card gives her then, whatever her status. A call that's closed unstarted stays as it
-// was.
+// that her card and credits give her then, whatever her status. A call that's closed unstarted
+// stays as it was.
 fn State.sets_places(self, was: Call, now: Call) -> Bool {
   now.line.all((member, entry) => {
     if was.stage is not :check_in and was.line.has(member) { return true }
     if now.stage is :closed and was.line.get(member) == entry { return true }
-    @card_of(member) is some(card) and has_place_of(entry, card)
+    @card_of(member) is some(card) and @gives_place(member, card, now.date, entry)
   })
 }
 
@@ -66,8 +66,8 @@ fn is_certified_for(card: Card, needs: Certificate?, day: Date) -> Bool {
   })
 }
 
-fn has_place_of(entry: Entry, card: Card) -> Bool {
-  entry.hours == card.hours and entry.seniority == card.seniority
+fn State.gives_place(self, member: Str, card: Card, date: Date, entry: Entry) -> Bool {
+  entry.hours == card.hours + @credited(member, date) and entry.seniority == card.seniority
 }
 
 fn State.card_of(self, member: Str) -> Card? {

@@ -96,7 +96,7 @@ export mutation admit(
     fail calls.invalid("That member can't sign in, so couldn't take a turn.")
   }
 
-  call.check_in(member_id, card, access.stamp(tx))
+  call.check_in(member_id, card, access.stamp(tx), credited: db.credited(member_id, date))
   db.calls.put(date, call)
 }
 

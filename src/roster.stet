@@ -79,7 +79,7 @@ export mutation update(
   card
 }
 
-// Hours change far more often than the rest of a card, so they're typed straight into the roster.
+// Outside work changes her carried hours often, so they're typed straight into the roster.
 export mutation set_hours(
   dispatcher: Staff,
   zone: ServerZone,
@@ -134,7 +134,7 @@ fn save(edit db: State, member_id: Str, card: Card, today: Date) {
   }
 
   db.cards.put(member_id, Private(member_id, card))
-  edit_if_waiting(edit db, member_id, today, call => call.update_card(member_id, card))
+  update_place(edit db, member_id, card, today)
 
   // No call has been opened, and if she's still waiting in the one that was, it has her new card.
   prove every date: Date {
@@ -155,6 +155,12 @@ fn save(edit db: State, member_id: Str, card: Card, today: Date) {
   prove every other: Text {
     if (old db).is_valid() and other != member_id { db.is_in_step(other) }
   }
+}
+
+// Has the open call follow a change to her card or her credits.
+pub fn update_place(edit db: State, member_id: Str, card: Card, today: Date) {
+  credited = db.credited(member_id, db.open_date() else return)
+  edit_if_waiting(edit db, member_id, today, call => call.update_card(member_id, card, credited))
 }
 
 // No job should be held for someone who can no longer take her turn.

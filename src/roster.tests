@@ -18,10 +18,10 @@ test "a dispatcher adds someone who has joined, corrects her hours and takes her
     tab = admin.open_tab("/roster")
     tab.click("Add Ann to the roster")
     expect tab.value("Seniority number") == "1"
-    tab.type("Recent hours", "1000")
+    tab.type("Carried hours", "1000")
     tab.click("Save card")
     expect tab.is_visible("Enter hours from 0 to 999.99.")
-    tab.type("Recent hours", "37.5")
+    tab.type("Carried hours", "37.5")
     tab.click("Save card")
     expect card_of(admin, "Ann").hours == 37.5 and not tab.is_visible("Waiting for a card")
 
@@ -46,7 +46,7 @@ test "two members can't share a seniority number" with test_tabs {
     tab.click("Add bo to the roster")
     expect tab.value("Seniority number") == "8"
     tab.type("Seniority number", "7")
-    tab.type("Recent hours", "0")
+    tab.type("Carried hours", "0")
     tab.click("Save card")
     expect tab.is_visible("ann already has number 7.")
   })

@@ -1,6 +1,7 @@
 // What the server saves, and the rules that every change has to follow. Rows are held in memory,
 // and each change is synced to a log on disk before the reply is sent.
 part card_rules
+part credits
 
 import time { Date }
 import server/members
@@ -9,7 +10,8 @@ import server/saved_state
 import server/store
 import ./call { Call, Entry, Stamp }
 import ./call_rules
-import ./card { Card, Certificate }
+import ./card { Card, Certificate, Hours }
+import ./job { Job }
 import ./matching { can_do }
 import ./roles { Role }
 
@@ -37,6 +39,8 @@ pub type State {
 
   // Calls can be held ahead, in any order, so their dates don't say which was last.
   pub last_closed: Closing? = none,
+
+  pub period: Period = 28,
 }
 
 // `date` is the call's, and `closed_on` is the day that it was closed in the hall.
@@ -107,8 +111,17 @@ pub State is saved_state.Stored {
   // This runs after every change, whichever mutation, job or sign-up made it. If a rule is broken,
   // nothing is saved. `stet prove` also shows that no mutation breaks one that uses `keeps_rule`.
   fn rules(before: State, after: State, edit tx: saved_state.Tx) {
-    State { names, certificates, cards, calls: _, first_job_id, call_serial, last_closed: _ } =
-      after
+    State {
+      names,
+      certificates,
+      cards,
+      calls: _,
+      first_job_id,
+      call_serial,
+      last_closed: _,
+      period: _,
+    } = after
+
     is_dispatcher = tx.role >= Role.dispatcher.rank()
 
     only_own_name = names.all_changes(before.names, (id, _, _) => id == tx.user_id)
@@ -188,7 +201,7 @@ pub State is saved_state.Stored {
     proved require kept_own_business
 
     placed_by_card = every_call_change(before, after, (was, now) => after.sets_places(was, now))
-    tx.guard_rule("a member's place in line comes from her card", placed_by_card)
+    tx.guard_rule("a member's place in line comes from her card and her credits", placed_by_card)
 
     is_certified = every_call_change(before, after, (was, now) => after.certifies_picks(was, now))
     tx.guard_rule("a pick needs a certificate on her card that hasn't expired", is_certified)

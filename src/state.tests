@@ -118,7 +118,7 @@ test "the line agrees with the cards" {
   is_misplaced = wrong.0 == "bo" or wrong.1.hours != 0
   expect broken_rule("dee", dispatcher, none, call)
     == if is_misplaced {
-      "a member's place in line comes from her card"
+      "a member's place in line comes from her card and her credits"
     } else {
       "the line agrees with the cards"
     }
@@ -135,7 +135,7 @@ test "a latecomer's hours and seniority come from her card" {
   // She would keep that place when she's put back.
   if each(false, true) { forged.take_out("cy", by_dee) }
   expect broken_rule("dee", dispatcher, call, forged)
-    == "a member's place in line comes from her card"
+    == "a member's place in line comes from her card and her credits"
 }
 
 test "the change that starts a call can't also move someone" {
@@ -144,7 +144,7 @@ test "the change that starts a call can't also move someone" {
   call.check_in("cy", card(3, 9), by_dee)
   expect broken_rule("dee", dispatcher, call, started([job("Labor")], [("cy", card(3, 9))])) is none
   expect broken_rule("dee", dispatcher, call, started([job("Labor")], [("cy", card(3, 0))]))
-    == "a member's place in line comes from her card"
+    == "a member's place in line comes from her card and her credits"
 }
 
 test "a call that's closed unstarted keeps its line, and can't be given another" {
@@ -156,7 +156,7 @@ test "a call that's closed unstarted keeps its line, and can't be given another"
   moved.close()
   expect broken_rule("dee", dispatcher, call, closed) is none
   expect broken_rule("dee", dispatcher, call, moved)
-    == "a member's place in line comes from her card"
+    == "a member's place in line comes from her card and her credits"
 }
 
 test "a place that's fixed stays, though her card has changed since" {
@@ -230,4 +230,34 @@ test "a waiting member's card can't change or go without the line following it" 
 
   saved_state.run_rules(before, after, edit tx)
   expect tx.broken_rule.map(error => "{error.text()}") == "the line agrees with the cards"
+}
+
+// Ann took an 8-hour job on Monday.
+fn worked_monday() -> State {
+  var db = State {}, call = started([job("Labor")], [("ann", card(1, 10))])
+  call.pick("ann", 1)
+  call.close()
+  db.cards.insert("ann", Private("ann", card(1, 10)))
+  db.calls.put(monday, call)
+  db
+}
+
+fn broken_by(user_id: Str, role: Int, before: State, make_edit: fn(edit State)) -> Text? {
+  var after = copy before, tx = saved_state.fake_tx(user_id, Moment.epoch(), role)
+  make_edit(edit after)
+  saved_state.run_rules(before, after, edit tx)
+  tx.broken_rule.map(error => "{error.text()}")
+}
+
+test "her place has each credit in the period, once" {
+  (days_later, credited) = (each(-1, 1, 28, 29), each(0, 8, 16))
+  date = monday.plus_days(days_later) else never
+  var call = Call(date)
+  call.check_in("ann", card(1, 10), by_dee, credited: Hours(credited))
+  broken = broken_by("dee", dispatcher, worked_monday(), db => db.calls.put(date, call))
+  if credited == if days_later is 1 | 28 { 8 } else { 0 } {
+    expect broken is none
+  } else {
+    expect broken == "a member's place in line comes from her card and her credits"
+  }
 }

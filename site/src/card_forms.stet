@@ -35,7 +35,7 @@ pub view CardEditor(member: Member, on.close) {
   var draft = Draft.of(member.card)
 
   fn remove() {
-    detail = "The card is deleted. The account stays, and so do past calls."
+    detail = "The card is deleted. The account stays, and so do past calls and their credits."
     question = "Take {member.name} off the roster?"
     if await dialog.confirm(question, detail: detail, accept: "Take off", is_destructive: true) {
       await Server.roster.remove(member.id, @decision.seen)
@@ -77,8 +77,8 @@ view CardFields(edit card: Draft<Card>) {
       required
     />
     <Field
-      label="Recent hours"
-      hint="The fewest go first."
+      label="Carried hours"
+      hint="For outside work, or a starting figure."
       inputmode="decimal"
       value={edit @card.hours}
       required

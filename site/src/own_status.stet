@@ -104,7 +104,7 @@ fn people_ahead(count: Int) -> Text {
 view CardSummary(card: Card, date: Date) {
   <p class="card-summary">
     <span>
-      "Your card: {locale.number(card.hours)} recent hours, seniority No. {card.seniority}"
+      "Your card: {locale.number(card.hours)} carried hours, seniority No. {card.seniority}"
     </span>
     if not card.tickets.is_empty() { <Tickets tickets={card.tickets} today={date}/> }
   </p>

@@ -66,7 +66,7 @@ view MemberTable(members: List<Member>, today: Date, on.choose: Text) {
   live columns = [
     data_table.column("name", "Member"),
     data_table.column("card.seniority", "Seniority"),
-    data_table.column("card.hours", "Recent hours"),
+    data_table.column("card.hours", "Carried hours"),
     data_table.column(
       "tickets",
       "Certificates",

@@ -1,0 +1,29 @@
+// The hours that members are credited for their work. They're worked out from the calls each time,
+// so there's no running total to fall out of step.
+part of state
+
+// How many days before a call count toward a member's hours for it.
+pub type Period = Int where 1 <= it <= 90, "Enter a number of days from 1 to 90."
+
+// A member has one job at most in a call, so its date is enough to name a job that she took.
+pub fn State.job_taken(self, member: Str, date: Date) -> Job? {
+  try @calls.read(date, call => call.job_of(member))
+}
+
+// Returns none if she took no job on that date.
+pub fn State.credit(self, member: Str, date: Date) -> Hours? {
+  job = try @job_taken(member, date)
+  job.length else 0
+}
+
+// What her work adds to her carried hours, in a call for `date`.
+pub fn State.credited(self, member: Str, date: Date) -> Hours {
+  var total: Hours = 0
+  for days_back in 1..=@period {
+    if date.plus_days(-days_back) is some(day) and @credit(member, day) is some(credit) {
+      total += credit
+    }
+  }
+
+  total
+}

@@ -1,0 +1,90 @@
+// How the jobs that a member has taken set her place in later calls.
+import calls { Edit, Seen }
+import test_tabs { css }
+import server/scenarios { wait }
+import ./call { card, monday }
+import ./card as cards { Carried }
+import ./dispatch
+import ./hall {
+  after_monday, check_in_all, close_call, first_serial, Hall, line_on, march, open_with, shown_to,
+  start_call, take_first_offer,
+}
+import ./main { play }
+import ./member
+import ./roster
+
+with scenarios
+
+test "Monday's work sets Tuesday's line, and Monday's history keeps its hours" with test_tabs {
+  play(() => {
+    Hall { ann, bo, cy, eve, .. } = after_monday()
+    eve.send(Server.dispatch.open(march(2), true))
+    check_in_all(march(2), [ann, copy bo, cy])
+    phone = bo.client.open_tab("/")
+    expect phone.texts(css(".gang .muted"))
+      == ["Berth 4 · 8:00 AM · 12 h", "Berth 4 · 8:00 AM · 6 h"]
+    expect phone.texts(css(".waiting strong")) == ["bo (you)", "cy", "ann"]
+    expect phone.texts(css(".waiting small")) == ["10 h · No. 2", "10 h · No. 3", "12 h · No. 1"]
+    expect line_on(bo.client, monday) == ["ann 0.00", "bo 4.00", "cy 10.00"]
+  })
+}
+
+test "a credit counts for 28 days, and carried hours never age out" {
+  set_time_limit(2m)
+  play(() => {
+    Hall { ann, bo, eve, .. } = after_monday()
+    wait(24h * 22)
+    open_with(eve, march(29), [copy ann, copy bo])
+    expect line_on(eve, march(29)) == ["bo 10.00", "ann 12.00"]
+
+    // Neither a pass nor a skip credits anything.
+    start_call(eve)
+    bo.client.send(Server.member.pass(march(29), shown_to(bo.client)))
+    eve.send(Server.dispatch.skip(march(29), first_serial, ann.id))
+    close_call(eve)
+    open_with(eve, march(30), [ann, bo])
+    expect line_on(eve, march(30)) == ["ann 0.00", "bo 4.00"]
+  })
+}
+
+test "a later date doesn't count, even if its call was held first" {
+  play(() => {
+    Hall { bo, eve, .. } = after_monday()
+    open_with(eve, march(5), [copy bo])
+    start_call(eve)
+    take_first_offer(bo.client)
+    close_call(eve)
+
+    open_with(eve, march(2), [copy bo])
+    expect line_on(eve, march(2)) == ["bo 10.00"]
+    start_call(eve)
+    bo.client.send(Server.member.pass(march(2), shown_to(bo.client)))
+    close_call(eve)
+    open_with(eve, march(6), [bo])
+    expect line_on(eve, march(6)) == ["bo 18.00"]
+  })
+}
+
+test "her credits stay hers with a new card, and her total may pass 999.99" with test_tabs {
+  play(() => {
+    Hall { ann, eve, .. } = after_monday()
+    eve.send(Server.roster.remove(ann.id, Seen.of(card(1, 0))))
+    eve.send(Server.roster.add(ann.id, card(1, 999.99)))
+    open_with(eve, march(3), [copy ann])
+    expect ann.client.open_tab("/").texts(css(".waiting small")) == ["1,011.99 h · No. 1"]
+  })
+}
+
+test "her total follows her carried hours until the start, or until she joins late" {
+  play(() => {
+    Hall { ann, bo, eve, .. } = after_monday()
+    open_with(eve, march(2), [copy ann])
+    _ = eve.send(Server.roster.set_hours(ann.id, Edit<Carried>.of(0, 1.5)))
+    start_call(eve)
+    _ = eve.send(Server.roster.set_hours(ann.id, Edit<Carried>.of(1.5, 50)))
+    _ = eve.send(Server.roster.set_hours(bo.id, Edit<Carried>.of(4, 7)))
+    eve.send(Server.dispatch.admit(march(2), bo.id))
+    _ = eve.send(Server.roster.set_hours(bo.id, Edit<Carried>.of(7, 50)))
+    expect line_on(eve, march(2)) == ["bo 13.00", "ann 13.50"]
+  })
+}
