@@ -11,6 +11,7 @@ import ./people { id_of, invited }
 import ./dispatch
 import ./roster
 import ./member
+import ./state { Period }
 
 // This fails if a user can see or change what's another's, or use what's only for staff. It finds
 // each export by itself. Whatever the hall is meant to share is listed here.
@@ -86,6 +87,7 @@ fn try_the_call(outsiders: [TestClient]) {
   for outsider in outsiders {
     expect outsider.send(Server.dispatch.post(monday, job("Labor"), 1)) fails _
     expect outsider.send(Server.dispatch.start(monday, first_serial)) fails _
+    expect outsider.send(Server.roster.set_period(Edit<Period>.of(28, 7))) fails _
     expect outsider.send(Server.member.pick(monday, 1)) fails _
     expect outsider.send(Server.member.pass(monday, Seen.of(no_choices))) fails _
   }
@@ -111,7 +113,11 @@ fn set_up_users(name: Str) -> Customer {
     staff_only: [
       "/_calls/people/*", "/_calls/roster/*", "/_calls/certificates/*", "/_calls/dispatch/*",
     ],
-    refused: [(signed_out, "/_calls/account/me"), (clerk, only_for_admins)],
+    refused: [
+      (signed_out, "/_calls/account/me"),
+      (clerk, only_for_admins),
+      (clerk, "/_calls/roster/set_period"),
+    ],
     leavers: [(leaver, admin.new_call(Server.people.set_disabled(leaver_id, true)))],
   }
 }

@@ -1,5 +1,6 @@
 // How the jobs that a member has taken set her place in later calls.
 import calls { Edit, Seen }
+import json
 import test_tabs { css }
 import server/scenarios { wait }
 import ./call { card, monday }
@@ -86,5 +87,45 @@ test "her total follows her carried hours until the start, or until she joins la
     eve.send(Server.dispatch.admit(march(2), bo.id))
     _ = eve.send(Server.roster.set_hours(bo.id, Edit<Carried>.of(7, 50)))
     expect line_on(eve, march(2)) == ["bo 13.00", "ann 13.50"]
+  })
+}
+
+test "an admin sets the period, and only that many days count" with test_tabs {
+  play(() => {
+    Hall { ann, dee, eve, .. } = after_monday()
+    expect not dee.client.open_tab("/roster", browser: "dee").is_visible("Save the period")
+    desk = eve.open_tab("/roster")
+    expect desk.value("Days") == "28"
+    for days in ["0", "91", "1"] {
+      desk.type("Days", days)
+      desk.click("Save the period")
+      expect desk.is_visible("Enter a number of days from 1 to 90.") == (days != "1")
+    }
+
+    for (day, place) in [(2, "ann 12.00"), (3, "ann 0.00")] {
+      open_with(eve, march(day), [copy ann])
+      expect line_on(eve, march(day)) == [place]
+      close_call(eve)
+    }
+
+    _ = eve.send(Server.roster.set_period(Edit<Period>.of(1, 90)))
+    expect line_on(eve, march(3)) == ["ann 0.00"]
+  })
+}
+
+test "the period isn't set out of range, by a dispatcher, or while a call is open" {
+  play(() => {
+    Hall { dee, eve, .. } = after_monday()
+    for days in [0, 91] {
+      body = json.fill(`{"change":{"was":28,"now":?}}`, days)
+      expect eve.post("/_calls/roster/set_period", body).contains("from 1 to 90")
+    }
+
+    to_a_week = Server.roster.set_period(Edit<Period>.of(28, 7))
+    expect dee.client.send(to_a_week) fails e and e.kind is :forbidden
+    eve.send(Server.dispatch.open(march(2), false))
+    wait(each(0h, 48h))
+    expect eve.send(to_a_week) fails e and e.message.contains("while a call is open")
+    expect eve.send(Server.roster.list()).period == 28
   })
 }

@@ -11,7 +11,7 @@ import ./card { Card, Carried }
 import ./certificates
 import ./people
 import ./roles
-import ./state { database, State }
+import ./state { database, Period, State }
 
 // `certificates` repeats the names on the card, for the table to search.
 pub data Member {
@@ -28,11 +28,11 @@ pub Member is fields.Fields
 // Someone who has an account and no card.
 pub data Newcomer { key id: Text, name: Text, email: Text, is_dispatcher: Bool }
 
-pub data Roster { today: Date, members: List<Member> = [], newcomers: List<Newcomer> = [] }
+pub data Roster { today: Date, period: Period, members: List<Member> = [], newcomers: List<Newcomer> = [] }
 
 export query list(dispatcher: Staff, zone: ServerZone, now: Now) -> Roster {
   db = database.state()
-  var roster = Roster { today: zone.to_local(now).date }
+  var roster = Roster { today: zone.to_local(now).date, period: db.period }
   for person in database.members().list().items {
     (id, name) = (person.id, account.name_of(db, person.id))
     may_change = access.may_change_card(dispatcher.id, id)
@@ -92,6 +92,16 @@ export mutation set_hours(
   card.hours = change.over(card.hours)
   save(edit db, member_id, card, today: zone.to_local(tx.now).date)
   card.hours
+}
+
+export mutation set_period(_: Staff, edit db: State, edit tx: Tx, change: Edit<Period>) -> Period {
+  roles.check_at_least(tx.role, :admin)
+  if db.open_date() is not none {
+    fail calls.invalid("The period can't be changed while a call is open.")
+  }
+
+  db.period = change.over(db.period)
+  db.period
 }
 
 // allow(mass-assignment): the card that was seen is only compared.

@@ -119,7 +119,7 @@ pub State is saved_state.Stored {
       first_job_id,
       call_serial,
       last_closed: _,
-      period: _,
+      period,
     } = after
 
     is_dispatcher = tx.role >= Role.dispatcher.rank()
@@ -139,6 +139,11 @@ pub State is saved_state.Stored {
     kept_cards =
       tx.keeps_rule("only a dispatcher changes a card, and never her own", by_another_dispatcher)
     proved require kept_cards
+
+    between_calls =
+      period == before.period or (tx.role >= Role.admin.rank() and before.open_date() is none)
+    kept_period = tx.keeps_rule("only an admin sets the period, between calls", between_calls)
+    proved require kept_period
 
     in_turn = every_call_change(
       before,

@@ -261,3 +261,12 @@ test "her place has each credit in the period, once" {
     expect broken == "a member's place in line comes from her card and her credits"
   }
 }
+
+test "only an admin sets the period, and not while a call is open" {
+  (admin, rule) = (Role.admin.rank(), "only an admin sets the period, between calls")
+  var db = worked_monday()
+  expect broken_by("eve", admin, db, it => { it.period = 7 }) is none
+  expect broken_by("dee", dispatcher, db, it => { it.period = 7 }) == rule
+  db.calls.put(monday, Call(monday))
+  expect broken_by("eve", admin, db, it => { it.period = 7 }) == rule
+}

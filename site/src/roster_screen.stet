@@ -3,12 +3,15 @@ import editing { Draft }
 import time { Date }
 import extra/data_table { DataTable }
 import widgets/toasts
+import ../../src/account
 import ../../src/roster { Member, Newcomer }
+import ../../src/state { Period }
 import ./card_forms { CardEditor, NewCard }
-import ./layout { Shell }
+import ./layout { Field, Shell }
 import ./tickets { Tickets }
 
 view RosterScreen() at "/roster" in Shell {
+  live me = await Server.account.me()
   live roster = await Server.roster.list()
   live waiting = @roster.newcomers.filter(person => not person.is_dispatcher)
   live dispatchers = @roster.newcomers.filter(person => person.is_dispatcher)
@@ -40,6 +43,7 @@ view RosterScreen() at "/roster" in Shell {
       <Newcomers people={@dispatchers} on.choose={@open_id = value}/>
     </details>
   }
+  if @me.is_admin { <PeriodForm period={@roster.period}/> }
 
   for person in @roster.newcomers if person.id == @open_id {
     <NewCard person={person} seniority={@next_seniority} on.close={@open_id = none}/>
@@ -119,5 +123,26 @@ view HoursForm(member: Member) {
       <button class="primary small" aria-label="Save hours for {member.name}">"Save"</button>
     }
     <input aria-label="Hours for {member.name}" inputmode="decimal" value={edit @draft}/>
+  </form>
+}
+
+view PeriodForm(period: Period) {
+  var draft = Draft.of(period)
+
+  <form
+    class="card form-bar"
+    edits={edit @draft}
+    key="period"
+    on.submit={
+      await Server.roster.set_period(form)
+      toasts.show("Saved the period.", kind: :success)
+    }
+  >
+    <hgroup>
+      <h2>"The period"</h2>
+      <p>"Work counts for this many days before a call. It can be changed while no call is open."</p>
+    </hgroup>
+    <Field label="Days" inputmode="numeric" value={edit @draft} required/>
+    <button>"Save the period"</button>
   </form>
 }
