@@ -7,7 +7,7 @@ import server/private_rows
 import ./call { Call, Entry, Stamp }
 import ./card { Card, Certificate }
 import ./roles { Role }
-import ./state { State }
+import ./state { Correction, Credit, State }
 
 const not_on_roster = "You aren't on the roster. Ask the dispatcher to add you."
 
@@ -47,6 +47,31 @@ pub fn card_to_change(db: State, dispatcher: Staff, tx: Tx, member_id: Str) -> C
 
   if not db.names.has(member_id) { fail calls.not_found("That person has no account here.") }
   any_card(db, dispatcher, member_id)
+}
+
+// ## Credits
+
+pub fn may_correct(viewer: User, member_id: Str) -> Bool {
+  is_dispatcher(viewer) and viewer.id != member_id
+}
+
+pub fn credit_to_correct(
+  db: State,
+  _dispatcher: Staff,
+  tx: Tx,
+  member_id: Str,
+  date: Date,
+) -> Credit {
+  if tx.user_id == member_id {
+    fail calls.forbidden("You can't correct your own credit. Ask another dispatcher.")
+  }
+
+  db.credit(member_id, date) else fail calls.not_found("That member took no job in that call.")
+}
+
+// Every member can check a correction's figures, but why it was made may be personal.
+pub fn reason_to_show(viewer: User, member_id: Str, correction: Correction) -> Text? {
+  if is_dispatcher(viewer) or viewer.id == member_id { correction.reason } else { none }
 }
 
 // ## Calls

@@ -5,13 +5,17 @@ import server/two_worlds
 import ./account { joined, signed_in }
 import ./call { card, job, monday }
 import ./card as cards { Seniority }
-import ./hall { first_serial, no_choices, on_roster, open_hall }
+import ./hall {
+  board_for, close_call, first_serial, march, no_choices, on_roster, open_hall, open_with,
+  start_call, take_first_offer,
+}
 import ./main { play }
 import ./people { id_of, invited }
 import ./dispatch
 import ./roster
 import ./member
-import ./state { Period }
+import ./corrections
+import ./state { Credit, Period }
 
 // This fails if a user can see or change what's another's, or use what's only for staff. It finds
 // each export by itself. Whatever the hall is meant to share is listed here.
@@ -88,6 +92,7 @@ fn try_the_call(outsiders: [TestClient]) {
     expect outsider.send(Server.dispatch.post(monday, job("Labor"), 1)) fails _
     expect outsider.send(Server.dispatch.start(monday, first_serial)) fails _
     expect outsider.send(Server.roster.set_period(Edit<Period>.of(28, 7))) fails _
+    expect outsider.send(Server.corrections.add("", monday, Seen<Credit>.of(8), 0, "Why")) fails _
     expect outsider.send(Server.member.pick(monday, 1)) fails _
     expect outsider.send(Server.member.pass(monday, Seen.of(no_choices))) fails _
   }
@@ -112,6 +117,7 @@ fn set_up_users(name: Str) -> Customer {
     staff: [copy admin, copy clerk],  // They may see every user's data.
     staff_only: [
       "/_calls/people/*", "/_calls/roster/*", "/_calls/certificates/*", "/_calls/dispatch/*",
+      "/_calls/corrections/*",
     ],
     refused: [
       (signed_out, "/_calls/account/me"),
@@ -124,12 +130,23 @@ fn set_up_users(name: Str) -> Customer {
 
 fn play_with_open_call(scene: fn()) {
   play(() => {
-    _ = open_hall()
+    // Someone has worked already, so that there's a credit to correct.
+    admin = open_hall()
+    admin.send(Server.dispatch.discard(Seen.of(board_for(admin).progress)))
+    worker = on_roster(admin, "worker", card(1, 0))
+    open_with(admin, march(2), [copy worker])
+    start_call(admin)
+    take_first_offer(worker.client)
+    close_call(admin)
+    admin.send(Server.dispatch.open(monday, false))
     scene()
   })
 }
 
 fn join_the_call(admin: TestClient, user: TestClient, name: Str) {
+  _ = admin.send(
+    Server.corrections.add(id_of(admin, "worker"), march(2), Seen<Credit>.of(8), 8, "Checked")
+  )
   seniority = Seniority(admin.send(Server.roster.list()).members.size + 1)
   admin.send(Server.roster.add(id_of(admin, name), card(seniority, 8, ["Crane"])))
   admin.send(Server.dispatch.post(monday, job("Crane operator", "Crane"), 1))

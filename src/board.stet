@@ -161,7 +161,7 @@ pub fn board_of(db: State, viewer: User, call: Call, zone: ServerZone, now: Mome
     has_lapsed: call.stage is not :closed and call.date < today,
     is_ahead: today < call.date,
     gangs: gangs_of(db, call),
-    line: line.places(db, viewer, call, today),
+    line: line.places(db, viewer, call, zone, today),
     record: line.record(db, call, zone),
     own_card: access.own_card(db, viewer),
     may_discard: access.is_dispatcher(viewer) and call.reason_to_keep(today) is none,

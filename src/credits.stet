@@ -5,15 +5,26 @@ part of state
 // How many days before a call count toward a member's hours for it.
 pub type Period = Int where 1 <= it <= 90, "Enter a number of days from 1 to 90."
 
+pub type Credit = Hours where 0 <= it <= 24, "Enter hours from 0 to 24."
+
+pub type Reason = Text
+  where not it.is_blank() and it.char_count() <= 100, "Give a reason of up to 100 characters."
+
+pub data Correction { was: Credit, now: Credit, reason: Reason, stamp: Stamp }
+
 // A member has one job at most in a call, so its date is enough to name a job that she took.
 pub fn State.job_taken(self, member: Str, date: Date) -> Job? {
   try @calls.read(date, call => call.job_of(member))
 }
 
 // Returns none if she took no job on that date.
-pub fn State.credit(self, member: Str, date: Date) -> Hours? {
+pub fn State.credit(self, member: Str, date: Date) -> Credit? {
   job = try @job_taken(member, date)
-  job.length else 0
+  @corrections_of(member, date).last()?.now else job.length else 0
+}
+
+pub fn State.corrections_of(self, member: Str, date: Date) -> List<Correction> {
+  @corrections.get((member, date)) else []
 }
 
 // What her work adds to her carried hours, in a call for `date`.

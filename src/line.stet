@@ -5,6 +5,7 @@ import ./access
 import ./account
 import ./call { Call, Entry, Move }
 import ./card { Certificate, Hours }
+import ./corrections { ShownCredit }
 import ./job { Job }
 import ./state { State }
 
@@ -20,11 +21,12 @@ pub data Place {
   seniority: Int,
   certificates: List<Certificate>,
   standing: Standing,
+  credit: ShownCredit?,  // For the job that she took in this call.
   is_own: Bool,
 }
 
 // Gives everyone who has checked in, with the fewest hours first.
-pub fn places(db: State, viewer: User, call: Call, today: Date) -> List<Place> {
+pub fn places(db: State, viewer: User, call: Call, zone: ServerZone, today: Date) -> List<Place> {
   claim result.size == call.line.size
   claim every member, _ in call.line {
     any place in result { place.id == member }
@@ -62,6 +64,7 @@ pub fn places(db: State, viewer: User, call: Call, today: Date) -> List<Place> {
       seniority: entry.seniority,
       certificates: access.certificates_to_show(viewer, id, entry),
       standing: standing(call, id, entry, turn, today),
+      credit: corrections.shown_credit(db, viewer, id, call.date, zone),
       is_own: id == viewer.id,
     }
   })

@@ -6,6 +6,7 @@ import ./account_mail
 import ./roster
 import ./board
 import ./certificates
+import ./corrections
 import ./dispatch
 import ./history
 import ./member
@@ -26,6 +27,7 @@ pub fn add(edit router: backend.Router) {
   roster.add_routes(edit router)
   board.add_routes(edit router)
   certificates.add_routes(edit router)
+  corrections.add_routes(edit router)
   dispatch.add_routes(edit router)
   history.add_routes(edit router)
   member.add_routes(edit router)

@@ -41,6 +41,10 @@ pub type State {
   pub last_closed: Closing? = none,
 
   pub period: Period = 28,
+
+  // By member and call, oldest first. They're kept apart from the call, which mustn't change once
+  // it's closed.
+  pub corrections: store.Table<(Text, Date), List<Correction>> = store.Table(),
 }
 
 // `date` is the call's, and `closed_on` is the day that it was closed in the hall.
@@ -120,6 +124,7 @@ pub State is saved_state.Stored {
       call_serial,
       last_closed: _,
       period,
+      corrections,
     } = after
 
     is_dispatcher = tx.role >= Role.dispatcher.rank()
@@ -230,6 +235,34 @@ pub State is saved_state.Stored {
     kept_stays_out =
       tx.keeps_rule("nobody joins the line or picks after she has taken another out", stays_out)
     proved require kept_stays_out
+
+    only_added = corrections.all_changes(before.corrections, (_, was, now) => {
+      kept = was else return true
+      now is some(later) and kept.size <= later.size and later[..kept.size] == kept
+    })
+
+    kept_only_added = tx.keeps_rule("a correction is never altered or dropped", only_added)
+    proved require kept_only_added
+
+    not_her_own = corrections.all_changes(
+      before.corrections,
+      (key, _, _) => is_dispatcher and key.0 != tx.user_id,
+    )
+    kept_not_her_own =
+      tx.keeps_rule("only a dispatcher corrects a credit, and never her own", not_her_own)
+    proved require kept_not_her_own
+
+    is_truthful = corrections.all_changes(before.corrections, (key, was, now) => {
+      added = now?.last() else return false
+      now?.size == 1 + (was?.size else 0)
+        and added.stamp == stamp
+        and before.credit(key.0, key.1) == added.was
+        and added.now != added.was
+    })
+
+    kept_is_truthful =
+      tx.keeps_rule("a correction says what it changed, who made it and when", is_truthful)
+    proved require kept_is_truthful
 
     // These proofs start from a valid state, which `invariants` guarantees.
     if not tx.skips_proof {

@@ -270,3 +270,46 @@ test "only an admin sets the period, and not while a call is open" {
   db.calls.put(monday, Call(monday))
   expect broken_by("eve", admin, db, it => { it.period = 7 }) == rule
 }
+
+test "a correction is only added, by another dispatcher, with the credit that it replaces" {
+  first = Correction { was: 8, now: 0, reason: "Ship cancelled", stamp: by_dee }
+  next = Correction { ..first, was: 0, now: 14 }
+  var db = worked_monday()
+  db.corrections.put(("ann", monday), [first])
+  expect corrected_by("dee", dispatcher, db, [first, next]) is none
+
+  kept = "a correction is never altered or dropped"
+  expect broken_by("dee", dispatcher, db, it => it.corrections.remove(("ann", monday))) == kept
+  expect corrected_by("dee", dispatcher, db, []) == kept
+  expect corrected_by("dee", dispatcher, db, [Correction { ..first, reason: "Sick" }, next]) == kept
+
+  for (user_id, role) in [("ann", dispatcher), ("bo", 0)] {
+    hers = Correction { ..next, stamp: Stamp { ..by_dee, user_id } }
+    expect corrected_by(user_id, role, db, [first, hers])
+      == "only a dispatcher corrects a credit, and never her own"
+  }
+
+  untrue: List<List<Correction>> = [
+    [Correction { ..next, was: 8 }],
+    [Correction { ..next, now: 0 }],
+    [Correction { ..next, stamp: Stamp { ..by_dee, user_id: "eve" } }],
+    [Correction { ..next, stamp: Stamp { ..by_dee, at: by_dee.at + 1m } }],
+    [first, next],
+  ]
+  for added in untrue {
+    expect corrected_by("dee", dispatcher, db, [first] + added)
+      == "a correction says what it changed, who made it and when"
+  }
+}
+
+fn corrected_by(user_id: Str, role: Int, before: State, anns: List<Correction>) -> Text? {
+  broken_by(user_id, role, before, db => db.corrections.put(("ann", monday), anns))
+}
+
+test "a credit can't be corrected without her place following it" {
+  var db = worked_monday(), call = Call(monday.plus_days(1) else never)
+  call.check_in("ann", card(1, 10), by_dee, credited: 8)
+  db.calls.put(call.date, call)
+  correction = Correction { was: 8, now: 0, reason: "Ship cancelled", stamp: by_dee }
+  expect corrected_by("dee", dispatcher, db, [correction]) == "the line agrees with the cards"
+}
