@@ -172,6 +172,19 @@
 .who small { color: var(--muted-foreground) }
 .line form input { width: 100% }
 
+/* Credits */
+.places li:has(.correction) { flex-wrap: wrap; row-gap: 0.375rem }
+.correction {
+  display: grid;
+  flex: 1 1 100%;
+  margin: 0;
+  padding-inline-start: 0.625rem;
+  border-inline-start: 3px solid var(--border);
+  font-size: 0.875rem;
+  overflow-wrap: anywhere;
+}
+.correction small { color: var(--muted-foreground) }
+
 /* Signing in */
 .sign-in { width: 100%; max-width: 24rem; margin-inline: auto; border-top: 6px solid var(--vest) }
 .sign-in h1 { display: flex; align-items: center; gap: 0.5rem }

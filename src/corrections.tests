@@ -1,6 +1,7 @@
 import json
 import tasks
-import server/scenarios { Reply, TestClient, wait }
+import test_tabs { css }
+import server/scenarios { kill, Reply, start, TestClient, wait }
 import ./call { card, monday }
 import ./dispatch
 import ./hall {
@@ -153,5 +154,74 @@ test "a call whose day has passed keeps its hours, and is only closed if she wou
     correct(eve, ann, 12, 0)
     expect line_on(eve, march(2)) == ["ann 12.00"]
     expect eve.send(Server.history.one(march(2))).has_lapsed == has_started
+  })
+}
+
+// ## On the page
+
+const of_anns = "Correct ann's credit for Mar 1, 2027"
+
+test "everyone sees a call's corrections, and only she and the dispatchers see why" with test_tabs {
+  play(() => {
+    Hall { ann, bo, dee, eve, .. } = after_monday()
+    desk = eve.open_tab("/calls/2027-03-01")
+    for (hours, reason) in [("0", "Ship cancelled"), ("14", "Wrong ship"), ("14", "Checked")] {
+      wait(5m)
+      desk.click(of_anns)
+      desk.type("Hours to credit", hours)
+      desk.type("Reason", reason)
+      desk.click("Save correction")
+    }
+
+    expect desk.has_text(css("body"), "That was already the credit, so nothing was kept.")
+    kill()
+    start(["TZ=HST10"])
+    for (name, docker) in [("ann", ann), ("bo", copy bo), ("dee", dee)] {
+      tab = docker.client.open_tab("/calls/2027-03-01", browser: name)
+      expect tab.texts(css(".done .badge")) == ["Labor (12 h)", "Labor (6 h)"]
+      expect tab.texts(css(".done li:first-child .correction span"))
+        == ["Credit corrected from 12 to 0 h by eve", "Credit corrected from 0 to 14 h by eve"]
+      expect tab.texts(css(".correction small"))
+        == ["Feb 28, 2027, 11:05 PM", "Feb 28, 2027, 11:10 PM"]
+      expect tab.texts(css(".correction q")).join(", ")
+        == if name == "bo" { "" } else { "Ship cancelled, Wrong ship" }
+      expect tab.is_visible(of_anns) == (name == "dee")
+    }
+
+    expect not bo.client.post_call(Server.history.one(monday)).contains("hip")
+    wall = eve.open_tab("/wall")
+    expect wall.texts(css(".takers")) == ["ann", "bo"]
+    expect not wall.screen().contains("orrect") and not wall.screen().contains("Wrong ship")
+  })
+}
+
+test "a correction is stopped if another lands while she types it" with test_tabs {
+  play(() => {
+    Hall { ann, dee, eve, .. } = after_monday()
+    desk = dee.client.open_tab("/")
+    desk.click(of_anns)
+    desk.type("Hours to credit", "11")
+    desk.type("Reason", "Left early")
+    correct(eve, ann, 12, 10)
+
+    // The server stops it, unless the page has had time to hear of the other.
+    (delay, notice) = each((0s, "corrected since you saw it"), (3s, "because this has changed"))
+    wait(delay)
+    desk.click("Save correction")
+    expect desk.has_text(css("body"), notice)
+    expect corrections_for(eve) == ["ann 12.00 to 10.00 by eve"]
+    wait(3s)
+    expect desk.is_visible("It's now 10 h, for Monday, March 1, 2027.")
+  })
+}
+
+test "a dispatcher has no button for her own credit" with test_tabs {
+  play(() => {
+    Hall { dee, eve, .. } = after_monday()
+    open_with(eve, march(2), [copy dee])
+    start_call(eve)
+    take_first_offer(dee.client)
+    expect dee.client.open_tab("/", browser: "dee").count(css(".done button")) == 0
+    expect eve.open_tab("/").texts(css(".done button")) == ["Correct"]
   })
 }

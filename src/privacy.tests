@@ -1,17 +1,19 @@
-// Whether a member can learn another's certificates once a call has started. Each scene is played
-// twice, with only the certificates changed, and fails if she is sent anything different.
+// Whether a member can learn another's secrets once a call has started. Each scene is played twice,
+// with only the secret changed, and fails if she is sent anything different.
 import calls { Edit, Seen }
 import extra/data_table { Query }
 import server/scenarios { Reply, TestClient }
 import server/two_worlds
 import ./call { card, job, monday }
 import ./card as cards { Card, Ticket }
+import ./corrections
 import ./dispatch
 import ./hall { board_for, Docker, first_serial, on_roster, open_hall, shown_to }
 import ./history
 import ./main { play }
 import ./member
 import ./roster
+import ./state { Credit, Period }
 
 with scenarios
 
@@ -97,6 +99,28 @@ test "the history doesn't tell which certificates anyone held, however her turn 
   })
 }
 
+test "nobody else can tell why a member's credit was corrected" {
+  set_time_limit(5m)
+  two_worlds.run(play, worlds => {
+    desk = open_hall()
+    (ann, bo) = (on_roster(desk, "ann", card(1, 0)), on_roster(desk, "bo", card(2, 0)))
+    cy = on_roster(desk, "cy", card(3, 0))
+    start_with(desk, [copy ann, copy bo, copy cy])
+    ann.client.send(Server.member.pick(monday, labor))
+    bo.client.send(Server.member.pass(monday, shown_to(bo.client)))
+    seen = Seen<Credit>.of(8)
+    _ = worlds.secretly_either(
+      owner: desk,
+      outsiders: [copy bo.client],
+      () => desk.post_call(Server.corrections.add(ann.id, monday, seen, 2, "Taken ill")),
+      () => desk.post_call(Server.corrections.add(ann.id, monday, seen, 2, "Sent home")),
+    )
+
+    expect board_for(bo.client).line[0].credit?.corrections.size == 1
+    pry(bo.client)
+  })
+}
+
 fn start_with(desk: TestClient, line: [Docker]) {
   desk.send(Server.dispatch.post(monday, job("Labor"), 2))
   desk.send(Server.dispatch.post(monday, job("Crane operator", "Crane"), 1))
@@ -130,4 +154,10 @@ fn pry(outsider: TestClient) {
   expect outsider.send(Server.member.check_out(monday)) fails _
   expect outsider.send(Server.dispatch.withdraw(monday, [2, 3])) fails _
   expect outsider.send(Server.dispatch.discard(seen)) fails _
+  expect outsider.send(Server.roster.set_period(Edit<Period>.of(28, 7))) fails _
+  for place in board_for(outsider).line {
+    expect outsider.send(
+      Server.corrections.add(place.id, monday, Seen<Credit>.of(8), 0, "Why")
+    ) fails _
+  }
 }

@@ -63,12 +63,14 @@ pub view CallControls(board: Board) {
   </div>
 }
 
+const once_closed = "A closed call can't be changed, though its credits can be corrected."
+
 fn closing_detail(progress: Progress) -> Text {
   if progress.open == 0 {
-    return "Every job is filled. A closed call can't be changed."
+    return "Every job is filled. {once_closed}"
   }
 
   (jobs, members) =
     (progress.open.with_noun("job", "jobs"), progress.waiting.with_noun("member", "members"))
-  "That leaves {jobs} unfilled, with {members} still waiting. A closed call can't be changed."
+  "That leaves {jobs} unfilled, with {members} still waiting. {once_closed}"
 }

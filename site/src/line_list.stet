@@ -9,6 +9,7 @@ import ../../src/board { Board }
 import ../../src/dispatch
 import ../../src/line { Place, Standing }
 import ../../src/roster
+import ./credit_view { CorrectButton, Corrections }
 import ./job_board { title_and_length }
 import ./line_record { LineRecord }
 
@@ -55,6 +56,12 @@ pub view LineList(board: Board, is_over: Bool, may_run: Bool) {
             >
               "Put back"
             </button>
+          }
+          if place.credit is some(credit) {
+            if credit.may_correct {
+              <CorrectButton member_id={place.id} name={place.name} date={@date} credit={credit.hours}/>
+            }
+            <Corrections corrections={credit.corrections}/>
           }
         </li>
       }

@@ -1,0 +1,60 @@
+// The credit for a job: its corrections, and the dialog in which a dispatcher makes one.
+import calls
+import locale
+import time { Date }
+import widgets/dialog
+import widgets/toasts
+import ../../src/corrections { ShownCorrection }
+import ../../src/state { Credit }
+import ./layout { Field }
+
+pub view Corrections(corrections: List<ShownCorrection>) {
+  for index, correction in corrections key index {
+    <p class="correction">
+      <span>
+        "Credit corrected from {locale.number(correction.was)} to {locale.number(correction.now)} h by {correction.made_by}"
+      </span>
+      if correction.reason is some(reason) { <q>{reason}</q> }
+      <small>"{locale.date(correction.date)}, {locale.time(correction.time)}"</small>
+    </p>
+  }
+}
+
+pub view CorrectButton(member_id: Text, name: Text, date: Date, credit: Credit) {
+  live decision = calls.deciding_on(credit)
+  var is_open = false
+
+  <button
+    class="ghost small"
+    aria-label="Correct {name}'s credit for {locale.date(date)}"
+    on.click={@is_open = true}
+  >
+    "Correct"
+  </button>
+  if @is_open {
+    <dialog.Dialog aria-label="Correct a credit" on.close={@is_open = false}>
+      <form
+        on.submit={
+          is_kept = await Server.corrections.add(member_id, date, @decision.seen, form)
+          if not is_kept { toasts.show("That was already the credit, so nothing was kept.") }
+          @is_open = false
+        }
+      >
+        <h2>"Correct {name}'s credit"</h2>
+        <p>"It's now {locale.number(credit)} h, for {locale.date(date, :full)}."</p>
+        <Field label="Hours to credit" name="credit" inputmode="decimal" required autofocus/>
+        <Field
+          label="Reason"
+          hint="It's kept for good. Only this member and the dispatchers see it."
+          name="reason"
+          autocomplete="off"
+          required
+        />
+        <footer>
+          <button type="button" on.click={@is_open = false}>"Cancel"</button>
+          <button class="primary">"Save correction"</button>
+        </footer>
+      </form>
+    </dialog.Dialog>
+  }
+}
