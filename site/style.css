@@ -184,6 +184,9 @@
   overflow-wrap: anywhere;
 }
 .correction small { color: var(--muted-foreground) }
+.statement { max-width: 40rem }
+.statement :is(h2, p, dl) { margin-block: 0 }
+.credit { display: grid; flex: none; justify-items: end }
 
 /* Signing in */
 .sign-in { width: 100%; max-width: 24rem; margin-inline: auto; border-top: 6px solid var(--vest) }

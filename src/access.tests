@@ -117,7 +117,7 @@ fn set_up_users(name: Str) -> Customer {
     staff: [copy admin, copy clerk],  // They may see every user's data.
     staff_only: [
       "/_calls/people/*", "/_calls/roster/*", "/_calls/certificates/*", "/_calls/dispatch/*",
-      "/_calls/corrections/*",
+      "/_calls/corrections/*", "/_calls/statement/of",
     ],
     refused: [
       (signed_out, "/_calls/account/me"),

@@ -11,13 +11,14 @@ pub type UserName = state.UserName
 pub fn name_of(db: State, user_id: Str) -> Text { db.names.get(user_id) else "" }
 
 // What the page needs for its header, and to choose which screens to link to.
-pub data Profile { name: Text, is_dispatcher: Bool, is_admin: Bool }
+pub data Profile { name: Text, is_dispatcher: Bool, is_admin: Bool, has_card: Bool }
 
 export query me(user: User, db: State) -> Profile {
   Profile {
     name: name_of(db, user.id),
     is_dispatcher: access.is_dispatcher(user),
     is_admin: access.is_admin(user),
+    has_card: access.own_card(db, user) is not none,
   }
 }
 

@@ -130,7 +130,7 @@ export query morning(user: User, zone: ServerZone, now: Now, db: State) -> Morni
       shown.board = board_of(db, user, access.saved_call(db, date), zone, now)
     }
 
-    if access.is_dispatcher(user) { shown.next_date = first_free_date(db, today) }
+    if access.is_dispatcher(user) { shown.next_date = db.first_free_date(today) }
   }
 
   shown
@@ -143,12 +143,6 @@ fn closed_date_to_show(db: State, today: Date) -> Date? {
   }
 
   db.calls.all().from(today).limit(1).keys().pop()
-}
-
-fn first_free_date(db: State, today: Date) -> Date? {
-  var date = today
-  while db.calls.has(date) { date = try date.plus_days(1) }
-  date
 }
 
 pub fn board_of(db: State, viewer: User, call: Call, zone: ServerZone, now: Moment) -> Board {

@@ -118,9 +118,7 @@ pub fn Entry.job_id(self) -> Int? {
   if @status is :took(id) { id } else { none }
 }
 
-pub fn Call.job_of(self, member: Str) -> Job? {
-  copy @jobs[try @line.get(member)?.job_id()]
-}
+pub fn Call.job_of(self, member: Str) -> Job? { copy @jobs[try @line.get(member)?.job_id()] }
 
 pub fn Call.post(edit self, job: Job) {
   @check_not_closed()
@@ -186,7 +184,12 @@ pub fn Call.check_in(edit self, member: Str, card: Card, stamp: Stamp, credited:
   certificates = card.certificates_on(@date)
   match @line.get(member) {
     none => {
-      @line[member] = Entry { hours: card.hours + credited, seniority: card.seniority, certificates }
+      @line[member] = Entry {
+        hours: card.hours + credited,
+        seniority: card.seniority,
+        certificates,
+      }
+
       if @stage is :calling {
         @line_record.push(LineChange { member, move: :added_late, stamp })
       }
@@ -229,7 +232,8 @@ pub fn Call.is_waiting(self, member: Str) -> Bool { @line.get(member)?.status ==
 pub fn Call.update_card(edit self, member: Str, card: Card, credited: Hours = 0) {
   claim if succeeds and @line.get(member) is some(entry) and entry.status is :waiting {
     entry.certificates == card.certificates_on(@date)
-      and (@stage is :calling or (entry.hours == card.hours + credited and entry.seniority == card.seniority))
+      and (@stage is :calling
+        or (entry.hours == card.hours + credited and entry.seniority == card.seniority))
   }
 
   @check_not_closed()

@@ -38,3 +38,8 @@ pub fn State.credited(self, member: Str, date: Date) -> Hours {
 
   total
 }
+
+// The date that a statement and the roster give totals for.
+pub fn State.date_of_totals(self, today: Date) -> Date {
+  @open_date() else @first_free_date(today) else panic("the calendar has a free day")
+}

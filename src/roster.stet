@@ -7,7 +7,7 @@ import server/private_rows { Private }
 import ./access
 import ./account
 import ./call { Call, Stamp }
-import ./card { Card, Carried }
+import ./card { Card, Carried, Hours }
 import ./certificates
 import ./people
 import ./roles
@@ -18,6 +18,7 @@ pub data Member {
   key id: Text,
   name: Text,
   card: Card,
+  total: Hours,
   certificates: Text,
   can_sign_in: Bool,
   may_change: Bool,
@@ -28,18 +29,33 @@ pub Member is fields.Fields
 // Someone who has an account and no card.
 pub data Newcomer { key id: Text, name: Text, email: Text, is_dispatcher: Bool }
 
-pub data Roster { today: Date, period: Period, members: List<Member> = [], newcomers: List<Newcomer> = [] }
+pub data Roster {
+  today: Date,
+  date_of_totals: Date,
+  period: Period,
+  members: List<Member> = [],
+  newcomers: List<Newcomer> = [],
+}
 
 export query list(dispatcher: Staff, zone: ServerZone, now: Now) -> Roster {
-  db = database.state()
-  var roster = Roster { today: zone.to_local(now).date, period: db.period }
+  (db, today) = (database.state(), zone.to_local(now).date)
+  var roster = Roster { today, date_of_totals: db.date_of_totals(today), period: db.period }
   for person in database.members().list().items {
     (id, name) = (person.id, account.name_of(db, person.id))
     may_change = access.may_change_card(dispatcher.id, id)
     if access.any_card(db, dispatcher, id) is some(card) {
       can_sign_in = people.can_sign_in(person)
       names = card.tickets.map(ticket => ticket.certificate).join(", ")
-      roster.members.push(Member { id, name, card, certificates: names, can_sign_in, may_change })
+      total = card.hours + db.credited(id, roster.date_of_totals)
+      roster.members.push(Member {
+        id,
+        name,
+        card,
+        total,
+        certificates: names,
+        can_sign_in,
+        may_change,
+      })
     } else if may_change and not person.disabled {
       is_dispatcher = roles.with_rank(person.role) is not :member
       roster.newcomers.push(Newcomer { id, name, email: person.name, is_dispatcher })

@@ -12,6 +12,7 @@ import ./history
 import ./member
 import ./people
 import ./reset
+import ./statement
 import ./state { database }
 
 // To keep one user from filling the server, add `calls_per_tenant` (`stet doc OVERLOAD`).
@@ -33,6 +34,7 @@ pub fn add(edit router: backend.Router) {
   member.add_routes(edit router)
   people.add_routes(edit router)
   reset.add_routes(edit router)
+  statement.add_routes(edit router)
   backend.add_sign_out(edit router, database)
   router.background(() => account_mail.send_codes(database))
   router.background(() => account_mail.send_links(database))

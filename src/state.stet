@@ -80,6 +80,12 @@ pub fn State.open_date(self) -> Date? {
 
 pub fn State.open_call(self) -> Call? { @calls.get(try @open_date()) }
 
+pub fn State.first_free_date(self, today: Date) -> Date? {
+  var date = today
+  while @calls.has(date) { date = try date.plus_days(1) }
+  date
+}
+
 pub fn State.close_call(edit self, date: Date, today: Date) {
   var call = @calls.get(date) else panic("there's a call to close")
   call.close()

@@ -10,6 +10,7 @@ import ./people_screen
 import ./reset_screens
 import ./roster_screen
 import ./sign_in { SignInForm }
+import ./statement_screens
 import ./wall_screen
 
 const config = site.Config {}

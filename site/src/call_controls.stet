@@ -66,9 +66,7 @@ pub view CallControls(board: Board) {
 const once_closed = "A closed call can't be changed, though its credits can be corrected."
 
 fn closing_detail(progress: Progress) -> Text {
-  if progress.open == 0 {
-    return "Every job is filled. {once_closed}"
-  }
+  if progress.open == 0 { return "Every job is filled. {once_closed}" }
 
   (jobs, members) =
     (progress.open.with_noun("job", "jobs"), progress.waiting.with_noun("member", "members"))

@@ -36,7 +36,9 @@ pub view CorrectButton(member_id: Text, name: Text, date: Date, credit: Credit) 
       <form
         on.submit={
           is_kept = await Server.corrections.add(member_id, date, @decision.seen, form)
-          if not is_kept { toasts.show("That was already the credit, so nothing was kept.") }
+          if not is_kept {
+            toasts.show("That was already the credit, so nothing was kept.")
+          }
           @is_open = false
         }
       >

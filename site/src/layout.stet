@@ -35,6 +35,9 @@ pub view Shell(children: view()) in Layout {
         <a href="/calls" aria-current={current("calls")}>
           <Icon name={icons.calendar_days}/>"History"
         </a>
+        if @me.has_card {
+          <a href="/hours" aria-current={current("hours")}><Icon name={icons.clock}/>"Hours"</a>
+        }
         if @me.is_dispatcher {
           <a href="/roster" aria-current={current("roster")}>
             <Icon name={icons.id_card}/>"Roster"

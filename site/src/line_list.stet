@@ -59,7 +59,12 @@ pub view LineList(board: Board, is_over: Bool, may_run: Bool) {
           }
           if place.credit is some(credit) {
             if credit.may_correct {
-              <CorrectButton member_id={place.id} name={place.name} date={@date} credit={credit.hours}/>
+              <CorrectButton
+                member_id={place.id}
+                name={place.name}
+                date={@date}
+                credit={credit.hours}
+              />
             }
             <Corrections corrections={credit.corrections}/>
           }

@@ -1,5 +1,6 @@
 // The dispatcher's roster: everyone's card, and the people who are waiting for one.
 import editing { Draft }
+import locale
 import time { Date }
 import extra/data_table { DataTable }
 import widgets/toasts
@@ -26,6 +27,9 @@ view RosterScreen() at "/roster" in Shell {
       <h1>"Roster"</h1>
       <p>
         "{@roster.members.size.with_noun("member", "members")}. The fewest hours go first, and the lower seniority number settles a tie."
+      </p>
+      <p>
+        "Totals are for {locale.date(@roster.date_of_totals, :full)}, and add the work of the {@roster.period.with_noun("day", "days")} before. Open one for its statement."
       </p>
     </hgroup>
     <a class="button" href="/people">"Invite someone"</a>
@@ -71,6 +75,7 @@ view MemberTable(members: List<Member>, today: Date, on.choose: Text) {
     data_table.column("name", "Member"),
     data_table.column("card.seniority", "Seniority"),
     data_table.column("card.hours", "Carried hours"),
+    data_table.column("total", "Total hours"),
     data_table.column(
       "tickets",
       "Certificates",
@@ -95,6 +100,12 @@ view MemberTable(members: List<Member>, today: Date, on.choose: Text) {
           if not member.can_sign_in { " " <span class="badge warning">"Can't sign in"</span> }
         </span>
         "card.hours" if member.may_change => <HoursForm member={member}/>
+        "total" => <a
+          href="/roster/{member.id}"
+          aria-label="{member.name}'s statement: {locale.number(member.total)} hours"
+        >
+          {locale.number(member.total)}
+        </a>
         "tickets" => <Tickets tickets={member.card.tickets} today={today}/>
         "actions" => if member.may_change {
           <button class="small" aria-label="Edit {member.name}" on.click={on.choose(member.id)}>
@@ -140,7 +151,9 @@ view PeriodForm(period: Period) {
   >
     <hgroup>
       <h2>"The period"</h2>
-      <p>"Work counts for this many days before a call. It can be changed while no call is open."</p>
+      <p>
+        "Work counts for this many days before a call. It can be changed while no call is open."
+      </p>
     </hgroup>
     <Field label="Days" inputmode="numeric" value={edit @draft} required/>
     <button>"Save the period"</button>
