@@ -22,7 +22,7 @@ test "a dispatcher lists certificates, and ticks them on a card" with test_tabs 
     // A scene starts on March 1.
     tab.click("Roster")
     tab.click("Add ann to the roster")
-    tab.type("Recent hours", "0")
+    tab.type("Carried hours", "0")
     for name in ["Crane", "Forklift", "Lashing", "Reefer", "Forklift"] { tab.click(name) }
     tab.type("Crane expires", "2027-02-28")
     tab.type("Lashing expires", "2027-03-01")
