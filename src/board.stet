@@ -72,6 +72,7 @@ pub data Board {
   outlook: Outlook? = none,  // This and the rest are only for a dispatcher.
   may_discard: Bool = false,
   skip_costs_turn: Bool = false,  // She would lose her own turn by skipping another.
+  discard_costs_turn: Bool = false,
 }
 
 // It has choices just when the viewer is up, and they're the right ones.
@@ -165,6 +166,7 @@ pub fn board_of(db: State, viewer: User, call: Call, zone: ServerZone, now: Mome
   if access.is_dispatcher(viewer) {
     board.outlook = outlook.of(call, board.gangs)
     board.skip_costs_turn = access.has_turn_to_lose(db, viewer.id, call)
+    board.discard_costs_turn = board.skip_costs_turn and call.has_another_waiting(viewer.id)
   }
 
   if board.own_card is some(card) {

@@ -225,6 +225,17 @@ pub fn Call.has_taken_another_out(self, user_id: Str) -> Bool {
   @line_record.any(change => change.stamp.user_id == user_id and change.is_taken_out_by_another())
 }
 
+// Everyone who has taken another out of this line, once for each time that she did.
+pub fn Call.takers_out(self) -> List<Text> {
+  @line_record
+    .filter(change => change.is_taken_out_by_another())
+    .map(change => change.stamp.user_id)
+}
+
+pub fn Call.has_another_waiting(self, user_id: Str) -> Bool {
+  @line.any((member, entry) => member != user_id and entry.status is :waiting)
+}
+
 pub fn Call.is_waiting(self, member: Str) -> Bool { @line.get(member)?.status == :waiting }
 
 // Follows a change to a waiting member's card or credits. Her place is fixed once the call has

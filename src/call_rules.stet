@@ -106,6 +106,17 @@ pub fn taking_out_ends_her_call(before: Call, after: Call) -> Bool {
   })
 }
 
+// Its record goes with a discarded call, and anyone who is waiting in it is taken out.
+pub fn discard_bars_takers(discarded: Call, user_id: Str, is_barred: fn(Str) -> Bool) -> Bool {
+  discarded.line_record.all(change => {
+    taker = change.stamp.user_id
+    change.move is not :taken_out or change.member == taker or is_barred(taker)
+  })
+    and discarded.line.all((member, entry) => {
+      member == user_id or entry.status is not :waiting or is_barred(user_id)
+    })
+}
+
 // All that a member can do is check herself in or out before the start, and then take her turn.
 pub fn is_members_own_business(before: Call, after: Call, user_id: Str) -> Bool {
   after.stage == before.stage

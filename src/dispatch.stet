@@ -4,6 +4,7 @@ import time { Date }
 import server/backend { Now, ServerZone, Staff, Tx }
 import ./access
 import ./board { Progress }
+import ./call { Call }
 import ./certificates
 import ./job { Job }
 import ./people
@@ -12,6 +13,7 @@ import ./state { State }
 pub type Headcount = Int where 1 <= it <= 500, "Enter a number from 1 to 500."
 
 const days_ahead = 7
+const unwarned = "That would now cost you your own turn. Look again before you do it."
 
 export mutation open(
   _: Staff,
@@ -96,6 +98,7 @@ export mutation admit(
     fail calls.invalid("That member can't sign in, so couldn't take a turn.")
   }
 
+  access.check_not_barred(db, tx, member_id, date)
   call.check_in(member_id, card, access.stamp(tx), credited: db.credited(member_id, date))
   db.calls.put(date, call)
 }
@@ -119,7 +122,7 @@ export mutation skip(
   if call.is_waiting(member_id)
       and access.has_turn_to_lose(db, tx.user_id, call)
       and not gives_up_turn {
-    fail calls.invalid("That would now cost you your own turn. Look again before you do it.")
+    fail calls.invalid(unwarned)
   }
 
   call.take_out(member_id, access.stamp(tx))
@@ -154,29 +157,59 @@ export mutation close(_: Staff, zone: ServerZone, now: Now, edit db: State, seen
   db.close_call(seen.value.date, today: zone.to_local(now).date)
 }
 
-// This is for a call that was opened or started by mistake, and leaves nothing in the history.
+// This is for a call that was opened or started by mistake, and leaves nothing in the history. It
+// counts as taking out anyone else who is waiting.
 export mutation discard(
   _: Staff,
   zone: ServerZone,
-  now: Now,
   edit db: State,
+  edit tx: Tx,
   seen: Seen<Progress>,
+  gives_up_turn: Bool = false,
 ) {
   claim succeeds
     == ((old db).calls.row(seen.value.date) is some(call)
       and Progress(call) == seen.value
       and (call.stage is :check_in
-        or (call.stage is :calling and zone.to_local(now).date <= call.date))
-      and every _, entry in call.line { entry.status is :waiting | :skipped })
+        or (call.stage is :calling and zone.to_local(tx.now).date <= call.date))
+      and (every _, entry in call.line { entry.status is :waiting | :skipped })
+      and if zone.to_local(tx.now).date <= call.date
+          and (any member, entry in call.line {
+            member != tx.user_id and entry.status is :waiting
+          }) {
+            call.line.get(tx.user_id)?.status != :waiting
+              and (gives_up_turn or not access.has_turn_to_lose(old db, tx.user_id, call))
+          })
+
   claim if succeeds { db.calls.row(seen.value.date) is none }
 
-  call = access.saved_call(db, seen.value.date)
-  if call.reason_to_keep(today: zone.to_local(now).date) is some(reason) {
+  (date, today) = (seen.value.date, zone.to_local(tx.now).date)
+  call = access.saved_call(db, date)
+  if call.reason_to_keep(today) is some(reason) {
     fail calls.invalid("{reason}, so it can't be discarded.")
   }
 
   seen.check_unchanged(Progress(call))
-  db.calls.remove(seen.value.date)
+  var newly_barred = call.takers_out()
+  if call.has_another_waiting(tx.user_id) {
+    if today <= date { check_may_take_all_out(db, call, tx.user_id, gives_up_turn) }
+    newly_barred.push(tx.user_id)
+  }
+
+  db.bar(newly_barred, date)
+  db.calls.remove(date)
   db.first_job_id = max(db.first_job_id, call.next_job_id)
   db.call_serial = max(db.call_serial, call.serial + 1)
+}
+
+fn check_may_take_all_out(db: State, call: Call, user_id: Str, gives_up_turn: Bool) {
+  if call.is_waiting(user_id) {
+    fail calls.invalid(
+      "You can't discard a call while you and others are waiting in it. Ask another dispatcher, or leave the line first."
+    )
+  }
+
+  if access.has_turn_to_lose(db, user_id, call) and not gives_up_turn {
+    fail calls.invalid(unwarned)
+  }
 }

@@ -14,6 +14,7 @@ export mutation check_in(user: User, zone: ServerZone, edit db: State, edit tx: 
     fail calls.invalid("The call has started. Ask the dispatcher to put you in line.")
   }
 
+  access.check_not_barred(db, tx, tx.user_id, date)
   call.check_in(tx.user_id, card, access.stamp(tx), credited: db.credited(tx.user_id, date))
   db.calls.put(date, call)
 }

@@ -37,6 +37,10 @@ pub type State {
   // A new call's serial is likewise above that of any that was discarded.
   pub call_serial: Int = 0,
 
+  // Those who took another out of a call that has been discarded, or by discarding it. They can't
+  // join any call for that date.
+  pub barred: store.Table<Date, List<Text>> = store.Table(),
+
   // Calls can be held ahead, in any order, so their dates don't say which was last.
   pub last_closed: Closing? = none,
 
@@ -93,6 +97,14 @@ pub fn State.close_call(edit self, date: Date, today: Date) {
   @last_closed = Closing { date, closed_on: today }
 }
 
+pub fn State.is_barred(self, user_id: Str, date: Date) -> Bool {
+  @barred.get(date)?.has(user_id) == true
+}
+
+pub fn State.bar(edit self, user_ids: List<Text>, date: Date) {
+  @barred.put(date, (@barred.get(date) else []) + user_ids)
+}
+
 pub fn State.empty_call(self, date: Date) -> Call {
   Call(date, first_job_id: @first_job_id, serial: @call_serial)
 }
@@ -128,6 +140,7 @@ pub State is saved_state.Stored {
       calls: _,
       first_job_id,
       call_serial,
+      barred,
       last_closed: _,
       period,
       corrections,
@@ -241,6 +254,29 @@ pub State is saved_state.Stored {
     kept_stays_out =
       tx.keeps_rule("nobody joins the line or picks after she has taken another out", stays_out)
     proved require kept_stays_out
+
+    bars_last = barred.all_changes(before.barred, (date, was, _) => {
+      (was else []).all(user_id => after.is_barred(user_id, date))
+    })
+
+    discard_bars = after.calls.all_changes(before.calls, (date, was, now) => {
+      (some(discarded), none) = (was, now) else return true
+      call_rules.discard_bars_takers(discarded, tx.user_id, id => after.is_barred(id, date))
+    })
+
+    kept_discard_bars = tx.keeps_rule(
+      "a discard bars for good whoever has taken another out, or does so by it",
+      discard_bars and bars_last,
+    )
+    proved require kept_discard_bars
+
+    bars_hold = every_kept_call(before, after, (was, now) => {
+      now.line.all((member, _) => was.line.has(member) or not after.is_barred(member, now.date))
+    })
+
+    kept_bars_hold =
+      tx.keeps_rule("nobody joins a call on a date that she's barred from", bars_hold)
+    proved require kept_bars_hold
 
     only_added = corrections.all_changes(before.corrections, (_, was, now) => {
       kept = was else return true

@@ -313,3 +313,34 @@ test "a credit can't be corrected without her place following it" {
   correction = Correction { was: 8, now: 0, reason: "Ship cancelled", stamp: by_dee }
   expect corrected_by("dee", dispatcher, db, [correction]) == "the line agrees with the cards"
 }
+
+test "a discard isn't saved unless it bars whoever took another out" {
+  var db = State {}, call = Call(monday)
+  for name in ["ann", "bo"] { call.check_in(name, card(1, 0), by_dee) }
+  call.take_out("ann", by_dee)
+  db.calls.put(monday, call)
+  rule = "a discard bars for good whoever has taken another out, or does so by it"
+  lists: List<List<Text>> = [[], ["dee"], ["eve"], ["dee", "eve"]]
+  for user_ids in lists {
+    broken = broken_by("eve", dispatcher, db, it => {
+      it.calls.remove(monday)
+      it.call_serial += 1
+      it.bar(user_ids, monday)
+    })
+
+    expect if user_ids.size == 2 { broken is none } else { broken == rule }
+  }
+
+  var later = State {}
+  later.bar(["dee"], monday)
+  expect broken_by("dee", dispatcher, later, it => it.barred.remove(monday)) == rule
+}
+
+test "whoever is barred from a date can't be given a place on it" {
+  var db = State {}, call = Call(monday)
+  db.cards.insert("ann", Private("ann", card(1, 0)))
+  db.bar(["ann"], monday)
+  call.check_in("ann", card(1, 0), by_dee)
+  expect broken_by("dee", dispatcher, db, it => it.calls.put(monday, call))
+    == "nobody joins a call on a date that she's barred from"
+}

@@ -12,14 +12,20 @@ pub view CallControls(board: Board) {
   live serial = calls.deciding_on(@progress.serial)
 
   fn discard() {
-    detail = "Its jobs, its line and its record of changes are deleted, and its date is free again."
+    costs_turn = board.discard_costs_turn
+    var detail =
+      "Its jobs, its line and its record of changes are deleted, and its date is free again."
+    if costs_turn {
+      detail += " This costs you your own turn. It takes the others out of the line, so you can't join any call for that date."
+    }
+
     if await dialog.confirm(
       "Discard this call?",
       detail: detail,
       accept: "Discard it",
       is_destructive: true,
     ) {
-      await Server.dispatch.discard(@decision.seen)
+      await Server.dispatch.discard(@decision.seen, gives_up_turn: costs_turn)
     }
   }
 
