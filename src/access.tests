@@ -18,20 +18,34 @@ import ./corrections
 import ./state { Credit, Period }
 
 // This fails if a user can see or change what's another's, or use what's only for staff. It finds
-// each export by itself. Whatever the hall is meant to share is listed here.
+// each export by itself. Whatever the hall is meant to share is listed below.
 test "each route keeps users apart" with scenarios {
   set_time_limit(5m)
-  access_test.run(play_with_open_call, set_up_users, [
+  access_test.run(
+    play_with_open_call,
+    set_up_users,
+    shared_routes() + [:untested("/_calls/corrections/add"), :untested("/_calls/dispatch/start")],
+  )
+}
+
+// This reaches the two routes that the last test doesn't, but only that one can try a leaver's ids.
+test "each route keeps users apart once there's a credit to correct" with scenarios {
+  set_time_limit(5m)
+  access_test.run(play_with_credit, set_up_with_correction, shared_routes())
+}
+
+fn shared_routes() -> List<access_test.Exception> {
+  [
     :shared("/_calls/account/join"),
     :shared_input("/_calls/account/change_password", "new_password"),  // It can be any text.
     :shared("/_calls/reset/*"),
     :shared("/_calls/board/*"),
     :shared("/_calls/history/*"),
     :shared("/_calls/member/*"),
-  ])
+  ]
 }
 
-// The first test lets a `:shared` route send anything. Each of the next plays a scene twice,
+// Those tests let a `:shared` route send anything. Each of the next plays a scene twice,
 // changing only a secret, and fails if any route then sends an outsider something different.
 test "only a dispatcher can tell what a member's email address is" with scenarios {
   set_time_limit(5m)
@@ -128,9 +142,25 @@ fn set_up_users(name: Str) -> Customer {
   }
 }
 
+// Neither request changes anything, so the test can repeat them.
+fn set_up_with_correction(name: Str) -> Customer {
+  admin = signed_in("admin")
+  _ = admin.send(
+    Server.corrections.add(id_of(admin, "worker"), march(2), Seen<Credit>.of(8), 8, "Checked")
+  )
+  admin.send(Server.dispatch.withdraw(monday, []))
+  set_up_users(name)
+}
+
 fn play_with_open_call(scene: fn()) {
   play(() => {
-    // Someone has worked already, so that there's a credit to correct.
+    _ = open_hall()
+    scene()
+  })
+}
+
+fn play_with_credit(scene: fn()) {
+  play(() => {
     admin = open_hall()
     admin.send(Server.dispatch.discard(Seen.of(board_for(admin).progress)))
     worker = on_roster(admin, "worker", card(1, 0))
@@ -144,9 +174,6 @@ fn play_with_open_call(scene: fn()) {
 }
 
 fn join_the_call(admin: TestClient, user: TestClient, name: Str) {
-  _ = admin.send(
-    Server.corrections.add(id_of(admin, "worker"), march(2), Seen<Credit>.of(8), 8, "Checked")
-  )
   seniority = Seniority(admin.send(Server.roster.list()).members.size + 1)
   admin.send(Server.roster.add(id_of(admin, name), card(seniority, 8, ["Crane"])))
   admin.send(Server.dispatch.post(monday, job("Crane operator", "Crane"), 1))
