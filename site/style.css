@@ -16,6 +16,7 @@
 /* A tablet has the nav in its top bar, with no room to spare. */
 @media (48rem <= width < 70rem) {
   .own-name .wide-only, .shell > header nav svg { display: none }
+  .shell > header nav a { padding-inline: 0.375rem }
 }
 
 /* Forms */

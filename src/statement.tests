@@ -84,10 +84,10 @@ test "the roster has each total beside the carried hours" with test_tabs {
     Hall { eve, .. } = after_monday()
     desk = eve.open_tab("/roster")
     expect desk.has_text(css("main hgroup"), "Totals are for Tuesday, March 2, 2027")
-    expect desk.texts(css("tbody a")) == ["12", "10", "10", "20"]
+    expect desk.texts(css("tbody a")) == ["12.00", "10.00", "10.00", "20.00"]
     desk.type("Hours for bo", "4.5")
     desk.click("Save hours for bo")
-    expect desk.texts(css("tbody a")) == ["12", "10.5", "10", "20"]
+    expect desk.texts(css("tbody a")) == ["12.00", "10.50", "10.00", "20.00"]
   })
 }
 

@@ -25,7 +25,7 @@ pub view CorrectButton(member_id: Text, name: Text, date: Date, credit: Credit) 
   var is_open = false
 
   <button
-    class="ghost small"
+    class="small"
     aria-label="Correct {name}'s credit for {locale.date(date)}"
     on.click={@is_open = true}
   >

@@ -104,7 +104,7 @@ view MemberTable(members: List<Member>, today: Date, on.choose: Text) {
           href="/roster/{member.id}"
           aria-label="{member.name}'s statement: {locale.number(member.total)} hours"
         >
-          {locale.number(member.total)}
+          {locale.number(member.total, decimals: 2)}
         </a>
         "tickets" => <Tickets tickets={member.card.tickets} today={today}/>
         "actions" => if member.may_change {
