@@ -1,5 +1,6 @@
 #!/usr/bin/env python3
 """Runs and times calls through the built server, with the most jobs that a board can have."""
+import contextlib
 import datetime
 import http.client
 import json
@@ -188,19 +189,29 @@ def run_the_hall():
         check_board_is_quick(dispatcher, members, *draw_hall(certificates, chance))
 
 
-settings = {
-    "ADMIN_EMAIL": "admin@example.com",
-    "ADMIN_PASSWORD": PASSWORD,
-    "SMTP": "log",
-}
-with open("server.log", "w") as log:
-    server = subprocess.Popen([os.environ["PROGRAM"]], env=os.environ | settings, stdout=log, stderr=log)
-    try:
-        wait_for(is_serving)
-        run_the_hall()
-    finally:
-        server.terminate()
-        server.wait()
+@contextlib.contextmanager
+def running_server():
+    settings = {
+        "ADMIN_EMAIL": "admin@example.com",
+        "ADMIN_PASSWORD": PASSWORD,
+        "SMTP": "log",
+    }
+    with open("server.log", "w") as log:
+        server = subprocess.Popen([os.environ["PROGRAM"]], env=os.environ | settings, stdout=log, stderr=log)
+        try:
+            wait_for(is_serving)
+            yield
+        finally:
+            server.terminate()
+            server.wait()
 
-for name, seconds in sorted(slowest.items()):
-    print(f"{name}: at most {seconds * 1000:.0f} ms")
+
+def print_times():
+    for name, seconds in sorted(slowest.items()):
+        print(f"{name}: at most {seconds * 1000:.0f} ms")
+
+
+if __name__ == "__main__":
+    with running_server():
+        run_the_hall()
+    print_times()
