@@ -82,12 +82,13 @@ pub spec fn Board.is_right(self, db: State, viewer: User, call: Call, today: Dat
     and if @choices is some(choices) { choices.are_right(call, viewer.id) }
 }
 
-// A member is sent no card or certificates but her own, and not the dispatcher's forecast.
+// A member is sent no card, certificates or corrections' reasons but her own, and not the
+// dispatcher's forecast.
 pub spec fn Board.is_discreet(self, db: State, viewer: User) -> Bool {
   @own_card == access.own_card(db, viewer)
     and if viewer.role < Role.dispatcher.rank() {
       @outlook is none
-        and every place in @line { place.id == viewer.id or place.certificates.is_empty() }
+        and every place in @line { place.id == viewer.id or place.has_nothing_private() }
     }
 }
 

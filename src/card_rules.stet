@@ -2,9 +2,10 @@
 // each card, so these are what tie them to what the dispatcher recorded, and to each one's credits.
 part of state
 
-// Each call is under its own date, and in one that's open, whoever is waiting agrees with her card.
+// Each call is under its own date, and in the one that's open, whoever is waiting agrees with her
+// card and her credits.
 pub spec fn State.is_valid(self) -> Bool {
-  every date: Date {
+  @has_one_open_call_at_most() and every date: Date {
     if @calls.row(date) is some(call) {
       call.date == date
         and (call.stage is :closed
@@ -13,7 +14,17 @@ pub spec fn State.is_valid(self) -> Bool {
   }
 }
 
-// The same for one member, so that a proof can treat the one whose card changes by herself.
+// Otherwise a pick in one could change the hours of those waiting in another.
+spec fn State.has_one_open_call_at_most(self) -> Bool {
+  every first: Date, second: Date {
+    if @calls.row(first) is some(one) and @calls.row(second) is some(other) {
+      first == second or one.stage is :closed or other.stage is :closed
+    }
+  }
+}
+
+// The same as `is_valid` for one member, so that a proof can treat the one whose card changes by
+// herself.
 pub spec fn State.is_in_step(self, member: Str) -> Bool {
   every date: Date {
     if @calls.row(date) is some(call) and call.line.get(member) is some(entry) {
@@ -40,6 +51,12 @@ fn State.agrees_with_card(self, call: Call, member: Str, entry: Entry) -> Bool {
 // that her card and credits give her then, whatever her status. A call that's closed unstarted
 // stays as it was.
 fn State.sets_places(self, was: Call, now: Call) -> Bool {
+  claim if @is_valid() and now.stage is :check_in and identical(@calls.row(now.date), some(now)) {
+    result
+  }
+
+  claim if now.stage is :closed and identical(now.line, was.line) { result }
+
   now.line.all((member, entry) => {
     if was.stage is not :check_in and was.line.has(member) { return true }
     if now.stage is :closed and was.line.get(member) == entry { return true }

@@ -20,6 +20,26 @@ export mutation add(
   credit: Credit,
   reason: Reason,
 ) -> Bool {
+  claim succeeds
+    == (member_id != tx.user_id
+      and (old db).right_credit(member_id, date) == seen.value.units
+      and Reason.of(unicode.trim(reason)) is not none)
+  claim if succeeds { db.right_credit(member_id, date) == credit.units }
+  claim every member: Text, day: Date {
+    (member == member_id and day == date)
+      or db.right_credit(member, day) == (old db).right_credit(member, day)
+  }
+
+  // It never changes a job, who took it, or a place that's fixed or whose day has passed.
+  claim every day: Date {
+    if (old db).calls.row(day) is some(was) {
+      db.calls.row(day) is some(call)
+        and call.jobs == was.jobs
+        and (call.line == was.line
+          or (was.stage is :check_in and zone.to_local(tx.now).date <= day))
+    }
+  }
+
   was = access.credit_to_correct(db, dispatcher, tx, member_id, date)
   trimmed =
     Reason.of(unicode.trim(reason)) else fail calls.invalid("Give a reason.", field: "reason")
@@ -38,6 +58,20 @@ export mutation add(
     roster.update_place(edit db, member_id, card, today: zone.to_local(tx.now).date)
   }
 
+  // Nobody else's hours have changed.
+  prove every other: Text, day: Date {
+    if other != member_id and (old db).open_date() == day {
+      db.right_sum(other, day) == (old db).right_sum(other, day)
+    }
+  }
+
+  prove if (old db).is_valid() { db.is_in_step(member_id) }
+  prove every other: Text {
+    if (old db).is_valid() and other != member_id { db.is_in_step(other) }
+  }
+
+  prove if (old db).is_valid() { db.is_valid() }
+
   true
 }
 
@@ -54,6 +88,10 @@ pub data ShownCorrection {
 
 pub data ShownCredit { hours: Credit, corrections: List<ShownCorrection>, may_correct: Bool }
 
+pub spec fn ShownCredit.has_no_reason(self) -> Bool {
+  every correction in @corrections { correction.reason is none }
+}
+
 // Returns none if she took no job on that date.
 pub fn shown_credit(
   db: State,
@@ -62,6 +100,11 @@ pub fn shown_credit(
   date: Date,
   zone: ServerZone,
 ) -> ShownCredit? {
+  claim result?.hours.units == db.right_credit(member_id, date)
+  claim if result is some(shown) {
+    access.is_dispatcher(viewer) or viewer.id == member_id or shown.has_no_reason()
+  }
+
   hours = try db.credit(member_id, date)
   corrections = db.corrections_of(member_id, date).map(correction => {
     local = zone.to_local(correction.stamp.at)

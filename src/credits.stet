@@ -19,6 +19,8 @@ pub fn State.job_taken(self, member: Str, date: Date) -> Job? {
 
 // Returns none if she took no job on that date.
 pub fn State.credit(self, member: Str, date: Date) -> Credit? {
+  claim result?.units == @right_credit(member, date)
+
   job = try @job_taken(member, date)
   @corrections_of(member, date).last()?.now else job.length else 0
 }
@@ -29,8 +31,13 @@ pub fn State.corrections_of(self, member: Str, date: Date) -> List<Correction> {
 
 // What her work adds to her carried hours, in a call for `date`.
 pub fn State.credited(self, member: Str, date: Date) -> Hours {
+  claim result.units == @right_sum(member, date)
+
+  proof { unfold @right_sum(member, date) }
   var total: Hours = 0
   for days_back in 1..=@period {
+    invariant total.units == range_list(1, days_back).sum(it => @credit_before(member, date, it))
+
     if date.plus_days(-days_back) is some(day) and @credit(member, day) is some(credit) {
       total += credit
     }

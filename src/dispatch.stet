@@ -63,7 +63,12 @@ export mutation post(
 ) {
   var call = access.live_call(db, date, zone, now)
   if job.needs is some(name) { certificates.check_known(db, name) }
-  for _ in 0..count { call.post(job.with_usual_length()) }
+  for done in 0..count {
+    invariant done == 0 or call.stage is not :closed
+
+    call.post(job.with_usual_length())
+  }
+
   db.calls.put(date, call)
 }
 
@@ -76,7 +81,12 @@ export mutation withdraw(
   job_ids: List<Int>,
 ) {
   var call = access.live_call(db, date, zone, now)
-  for id in job_ids { call.withdraw(id) }
+  for id in job_ids {
+    invariant call.stage is not :closed or identical(db.calls.row(date), some(call))
+
+    call.withdraw(id)
+  }
+
   db.calls.put(date, call)
 }
 
@@ -182,6 +192,15 @@ export mutation discard(
           })
 
   claim if succeeds { db.calls.row(seen.value.date) is none }
+
+  // It bars nobody who hasn't taken another out.
+  claim every id: Text, date: Date {
+    if succeeds and db.is_barred(id, date) and not (old db).is_barred(id, date) {
+      date == seen.value.date
+        and (old db).calls.row(date) is some(call)
+        and (call.has_taken_another_out(id) or (id == tx.user_id and call.has_another_waiting(id)))
+    }
+  }
 
   (date, today) = (seen.value.date, zone.to_local(tx.now).date)
   call = access.saved_call(db, date)

@@ -25,6 +25,10 @@ pub data Place {
   is_own: Bool,
 }
 
+pub spec fn Place.has_nothing_private(self) -> Bool {
+  @certificates.is_empty() and if @credit is some(credit) { credit.has_no_reason() }
+}
+
 // Gives everyone who has checked in, with the fewest hours first.
 pub fn places(db: State, viewer: User, call: Call, zone: ServerZone, today: Date) -> List<Place> {
   claim result.size == call.line.size
@@ -51,7 +55,7 @@ pub fn places(db: State, viewer: User, call: Call, zone: ServerZone, today: Date
   }
 
   claim every place in result {
-    access.is_dispatcher(viewer) or place.id == viewer.id or place.certificates.is_empty()
+    access.is_dispatcher(viewer) or place.id == viewer.id or place.has_nothing_private()
   }
 
   turn = turn_on(call, today)

@@ -55,8 +55,19 @@ export mutation pick(
 
   _ = access.member_card(db, user)
   var call = access.live_call(db, date, zone, tx.now)
+  spec was = call
   call.pick(tx.user_id, job_id)
+  prove call.stage is :calling and was.stage is :calling and call.date == was.date
+  prove every member, entry in call.line {
+    member == tx.user_id or was.line.get(member) is some(earlier) and identical(earlier, entry)
+  }
+
   db.calls.put(date, call)
+  prove every member: Text {
+    if (old db).is_valid() { db.is_in_step(member) }
+  }
+
+  prove if (old db).is_valid() { db.is_valid() }
 }
 
 // A pass is final, so it only counts for the options and the warning that she was shown.

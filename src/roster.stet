@@ -7,6 +7,7 @@ import server/private_rows { Private }
 import ./access
 import ./account
 import ./call { Call, Stamp }
+import ./call_rules
 import ./card { Card, Carried, Hours }
 import ./certificates
 import ./people
@@ -185,6 +186,19 @@ fn save(edit db: State, member_id: Str, card: Card, today: Date) {
 
 // Has the open call follow a change to her card or her credits.
 pub fn update_place(edit db: State, member_id: Str, card: Card, today: Date) {
+  claim succeeds
+
+  // Any call that it changes has yet to start, or keeps its places.
+  claim every day: Date {
+    if db.calls.row(day) is some(call) {
+      (old db).calls.row(day) is some(was)
+        and (call.stage is :check_in
+          or (call.stage is :closed and identical(call.line, was.line))
+          or (was.stage is :calling and every member, _ in call.line { was.line.has(member) }))
+        and call_rules.taking_out_ends_her_call(was, call)
+    }
+  }
+
   credited = db.credited(member_id, db.open_date() else return)
   edit_if_waiting(edit db, member_id, today, call => call.update_card(member_id, card, credited))
 }

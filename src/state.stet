@@ -1,6 +1,7 @@
 // What the server saves, and the rules that every change has to follow. Rows are held in memory,
 // and each change is synced to a log on disk before the reply is sent.
 part card_rules
+part credit_rules
 part credits
 
 import time { Date }
@@ -270,8 +271,11 @@ pub State is saved_state.Stored {
     )
     proved require kept_discard_bars
 
-    bars_hold = every_kept_call(before, after, (was, now) => {
-      now.line.all((member, _) => was.line.has(member) or not after.is_barred(member, now.date))
+    bars_hold = after.calls.all_changes(before.calls, (date, was, now) => {
+      call = now else return true
+      call.line.all(
+        (member, _) => was?.line.has(member) == true or not after.is_barred(member, date)
+      )
     })
 
     kept_bars_hold =

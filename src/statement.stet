@@ -21,8 +21,24 @@ pub data Statement {
   jobs: List<Worked>,  // newest first
 }
 
+// It has her total, and just the jobs that she has taken, each with its latest credit.
+spec fn Statement.is_right(self, db: State, member_id: Text, card: Card) -> Bool {
+  @total.units == card.hours.units + db.right_sum(member_id, @date)
+    and (every worked in @jobs {
+      db.right_credit(member_id, worked.date) == worked.credit.hours.units
+    })
+    and every day: Date {
+      db.right_credit(member_id, day) is none or any worked in @jobs { worked.date == day }
+    }
+}
+
 // This takes no member's id, so she can only open her own.
 export query own(user: User, zone: ServerZone, now: Now, db: State) -> Statement {
+  claim succeeds == access.has_card(db, user)
+  claim if succeeds {
+    access.own_card(db, user) is some(card) and result.is_right(db, user.id, card)
+  }
+
   statement_of(db, user, user.id, access.member_card(db, user), zone, now)
 }
 
@@ -46,6 +62,8 @@ fn statement_of(
   zone: ServerZone,
   now: Moment,
 ) -> Statement {
+  claim result.is_right(db, member_id, card)
+
   date = db.date_of_totals(today: zone.to_local(now).date)
   jobs = db.calls.all().reversed().keys().filter_map(day => Worked {
     date: day,
