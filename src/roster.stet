@@ -178,6 +178,12 @@ fn save(edit db: State, member_id: Str, card: Card, today: Date) {
     }
   }
 
+  prove every date: Date {
+    if db.calls.row(date) is some(call) and call.stage is :check_in and call.is_waiting(member_id) {
+      call.line[member_id].hours.units == card.hours.units + db.right_sum(member_id, date)
+    }
+  }
+
   prove if (old db).is_valid() { db.is_in_step(member_id) }
   prove every other: Text {
     if (old db).is_valid() and other != member_id { db.is_in_step(other) }
@@ -196,6 +202,15 @@ pub fn update_place(edit db: State, member_id: Str, card: Card, today: Date) {
           or (call.stage is :closed and identical(call.line, was.line))
           or (was.stage is :calling and every member, _ in call.line { was.line.has(member) }))
         and call_rules.taking_out_ends_her_call(was, call)
+    }
+  }
+
+  // It changes no job, and no line but that of the open call, while its day hasn't passed.
+  claim every day: Date {
+    if (old db).calls.row(day) is some(was) {
+      db.calls.row(day) is some(call)
+        and identical(call.jobs, was.jobs)
+        and (identical(call.line, was.line) or ((old db).open_date() == day and today <= day))
     }
   }
 
