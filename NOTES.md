@@ -76,7 +76,7 @@ Hours:
 - There's one call for each date, and only one is open at a time. It can be opened up to a week ahead.
 - Once a call's date has passed in the hall's time zone, it can only be closed, or discarded if it
   never started. If someone who is still waiting in it has her card changed or removed, or her
-  account disabled, that closes it as it stands. So does a correction that would move her in it.
+  account disabled, that closes it as it stands. So does a correction that would change her hours in it.
 - A call can start before its day. Start then names the day when it asks.
 - An open call can be discarded until someone picks or passes. Its record goes with it, and its date is free again.
 - A discard only takes someone out if another is waiting. It then bars even a dispatcher who has no
