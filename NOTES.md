@@ -1,11 +1,9 @@
 # Notes
 
 ## Open questions for the owner
-- **May a dispatcher who is waiting correct the credit of others in her line?** Today she may, so
-  before the start she can raise the hours of those ahead of her. Every member can see that she did,
-  on the call in which the job was taken, but not on today's.
-- **May an admin who has a card set the period?** Today she may, though a shorter one can drop her
-  own hours. Nothing records who changed it.
+- **Should Clear carried hours cover the card of the dispatcher who presses it?** The ticket says the
+  whole roster, but rule 13 says that she never records her own card, and a 0 would move her up the
+  line. So today her card is left out, she's told so, and another dispatcher has to clear it.
 
 ## Rules that must always hold
 The call:
@@ -52,18 +50,27 @@ Hours:
 21. Nobody corrects her own credit, and no correction is ever altered or dropped.
 22. A correction never changes who took a job, its posted length, or a place that's been fixed.
 23. Only a member and the dispatchers see her statement, or the reason for a correction of her credit.
+24. A clearing of carried hours changes all the cards that the dispatcher was asked about, or none.
+25. It changes nothing on a card but its carried hours, and no credit, correction or place that's been fixed.
 
 ## Other rules that a user would notice
 - Seniority is a number that no two members share. The lower number is the more senior.
 - Carried hours go from 0 to 999.99, and a total may pass that. All hours have two decimals at most.
+- A clearing covers every card that carries hours, but for the dispatcher's own, whatever the roster is
+  showing. The open call follows as if each 0 had been typed in.
+- It's refused just when those cards, or their hours, aren't the ones that she was asked about. Hours
+  that were changed and changed back still are. Nothing records a clearing, or the figures that it removed.
 - A job's length is from 0.25 to 24 hours, and 8 by default. Jobs of different lengths are listed apart.
 - A job that was saved before jobs had lengths has none, and credits 0 until it's corrected. A copy of
   one gets 8, whether it's made for a new call or with More.
 - A pick credits her with the job's length, on the call's date. A pass or a skip credits nothing.
   Her credits stay hers if her card is removed and she gets another.
 - The period is from 1 to 90 days, and 28 at first. A call whose day has passed still counts as open.
+- An admin who has a card may set the period, even if that drops her own hours. Nothing records who changed it.
 - A credit can be corrected to between 0 and 24 hours, in any call, with a reason of up to 100
   characters that isn't blank. One that changes nothing isn't kept.
+- A dispatcher who is waiting may correct the credit of others in her line, even if that moves her up.
+  It shows on the call in which the job was taken, and not on today's.
 - A correction is refused if the credit isn't the figure that she saw. One that was changed and changed back still is.
 - Whoever can see a call sees its corrections, except on the wall. Each has the hall's date and time,
   who made it, and both figures.
