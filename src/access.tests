@@ -6,8 +6,8 @@ import ./account { joined, signed_in }
 import ./call { card, job, monday }
 import ./card as cards { Seniority }
 import ./hall {
-  board_for, close_call, first_serial, march, no_choices, on_roster, open_hall, open_with,
-  start_call, take_first_offer,
+  board_for, close_call, dispatcher_in_line, first_serial, Hall, march, no_choices, on_roster,
+  open_hall, start_call, take_first_offer,
 }
 import ./main { play }
 import ./people { id_of, invited }
@@ -28,7 +28,7 @@ test "each route keeps users apart" with scenarios {
   )
 }
 
-// This reaches the two routes that the last test doesn't, but only that one can try a leaver's ids.
+// This reaches the two routes that the last test doesn't.
 test "each route keeps users apart once there's a credit to correct" with scenarios {
   set_time_limit(5m)
   access_test.run(play_with_credit, set_up_with_correction, shared_routes())
@@ -45,7 +45,19 @@ fn shared_routes() -> List<access_test.Exception> {
   ]
 }
 
-// Those tests let a `:shared` route send anything. Each of the next plays a scene twice,
+// Those tests only print a note if their search stops finding this request, so it's sent here too.
+test "only a dispatcher withdraws two jobs at once" with scenarios {
+  play(() => {
+    Hall { ann, eve, .. } = dispatcher_in_line()
+    of_two = Server.dispatch.withdraw(monday, [1, 2])
+    expect each(ann.client, joined("mal")).send(of_two) fails e and e.kind is :forbidden
+    expect anonymous().send(of_two) fails e and e.kind is :signed_out
+    eve.send(of_two)
+    expect board_for(eve).gangs.map(gang => copy gang.open_ids) == [[3]]
+  })
+}
+
+// The first two tests let a `:shared` route send anything. Each of the next plays a scene twice,
 // changing only a secret, and fails if any route then sends an outsider something different.
 test "only a dispatcher can tell what a member's email address is" with scenarios {
   set_time_limit(5m)
@@ -142,13 +154,12 @@ fn set_up_users(name: Str) -> Customer {
   }
 }
 
-// Neither request changes anything, so the test can repeat them.
+// This correction changes nothing, so the test can repeat it.
 fn set_up_with_correction(name: Str) -> Customer {
   admin = signed_in("admin")
   _ = admin.send(
-    Server.corrections.add(id_of(admin, "worker"), march(2), Seen<Credit>.of(8), 8, "Checked")
+    Server.corrections.add(id_of(admin, "worker"), monday, Seen<Credit>.of(8), 8, "Checked")
   )
-  admin.send(Server.dispatch.withdraw(monday, []))
   set_up_users(name)
 }
 
@@ -159,23 +170,31 @@ fn play_with_open_call(scene: fn()) {
   })
 }
 
+// The open call is the later one, or else the test finds no jobs that it can withdraw.
 fn play_with_credit(scene: fn()) {
   play(() => {
     admin = open_hall()
-    admin.send(Server.dispatch.discard(Seen.of(board_for(admin).progress)))
     worker = on_roster(admin, "worker", card(1, 0))
-    open_with(admin, march(2), [copy worker])
+    admin.send(Server.dispatch.post(monday, job("Labor"), 1))
+    worker.client.send(Server.member.check_in(monday))
     start_call(admin)
     take_first_offer(worker.client)
     close_call(admin)
-    admin.send(Server.dispatch.open(monday, false))
+    admin.send(Server.dispatch.open(march(2), false))
     scene()
   })
 }
 
 fn join_the_call(admin: TestClient, user: TestClient, name: Str) {
+  (id, date) = (id_of(admin, name), board_for(admin).progress.date)
   seniority = Seniority(admin.send(Server.roster.list()).members.size + 1)
-  admin.send(Server.roster.add(id_of(admin, name), card(seniority, 8, ["Crane"])))
-  admin.send(Server.dispatch.post(monday, job("Crane operator", "Crane"), 1))
-  user.send(Server.member.check_in(monday))
+  her_card = card(seniority, 8, ["Crane", "Lashing"])
+  admin.send(Server.roster.add(id, her_card))
+
+  // The test doesn't always find an update that works, so this gives it one to copy.
+  _ = admin.send(Server.roster.update(id, Edit.of(her_card, her_card)))
+
+  // With only one job for each user, it doesn't try withdrawing two at once.
+  admin.send(Server.dispatch.post(date, job("Crane operator", "Crane"), 6))
+  user.send(Server.member.check_in(date))
 }
