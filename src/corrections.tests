@@ -85,6 +85,16 @@ test "a credit is only corrected by another dispatcher, and only for a job that 
   })
 }
 
+test "a dispatcher who is waiting may correct those ahead of her, and so move up" {
+  play(() => {
+    Hall { ann, dee, .. } = after_monday()
+    open_with(dee.client, march(2), [copy ann, copy dee])
+    correct(dee.client, ann, 12, 24)
+    expect line_on(ann.client, march(2)) == ["dee 20.00", "ann 24.00"]
+    expect corrections_for(ann.client) == ["ann 12.00 to 24.00 by dee"]
+  })
+}
+
 fn send_as_typed(dispatcher: TestClient, docker: Docker, credit: Str, reason: Str) -> Reply {
   rest = json.fill(`{"member_id":?,"date":"2027-03-01","seen":12,"reason":?}`, docker.id, reason)
   dispatcher.post("/_calls/corrections/add", json.merged(rest, `{"credit":` + credit + "}"))

@@ -12,6 +12,7 @@ import ./hall {
 }
 import ./main { play }
 import ./member
+import ./people
 import ./roster
 
 with scenarios
@@ -109,6 +110,16 @@ test "an admin sets the period, and only that many days count" with test_tabs {
     }
 
     _ = eve.send(Server.roster.set_period(Edit<Period>.of(1, 90)))
+    expect line_on(eve, march(3)) == ["ann 0.00"]
+  })
+}
+
+test "an admin who has a card may set a period that drops her own hours" {
+  play(() => {
+    Hall { ann, eve, .. } = after_monday()
+    eve.send(Server.people.set_role(ann.id, :admin))
+    _ = ann.client.send(Server.roster.set_period(Edit<Period>.of(28, 1)))
+    open_with(eve, march(3), [ann])
     expect line_on(eve, march(3)) == ["ann 0.00"]
   })
 }
