@@ -174,7 +174,9 @@ fn play_with_open_call(scene: fn()) {
 fn play_with_credit(scene: fn()) {
   play(() => {
     admin = open_hall()
-    worker = on_roster(admin, "worker", card(1, 0))
+
+    // If her card has no certificate, the test finds no removal of a card that works.
+    worker = on_roster(admin, "worker", card(1, 0, ["Crane"]))
     admin.send(Server.dispatch.post(monday, job("Labor"), 1))
     worker.client.send(Server.member.check_in(monday))
     start_call(admin)

@@ -4,6 +4,7 @@ import server/scenarios { Reply, TestClient, wait }
 import ./board { Board }
 import ./call { card, job, monday }
 import ./card as cards { Card, Carried, Certificate, Seniority }
+import ./clearing { asked_of, clear }
 import ./dispatch
 import ./hall { board_for, Docker, first_serial, on_roster, open_hall, shown_to }
 import ./history
@@ -25,6 +26,7 @@ type Act =
   | post
   | withdraw
   | change_card
+  | clear_hours
   | start
 
 data Step { act: Act, who: u8, number: u8, trade: Trade }
@@ -58,7 +60,7 @@ test "no order of events gets a 500, refuses an offer or gives a job wrongly" (
   })
 }
 
-type NextDay = at_the_call | take_off | disable | set_hours
+type NextDay = at_the_call | take_off | disable | set_hours | clear_hours
 
 test "once its day has passed, nothing changes a call's line or jobs, and nobody is waiting" (
   trades: [Trade; 4],
@@ -73,7 +75,7 @@ test "once its day has passed, nothing changes a call's line or jobs, and nobody
     wait(15h)
     before = board_for(dispatcher)
     members = dispatcher.send(Server.roster.list()).members
-    match each(NextDay.at_the_call, :take_off, :disable, :set_hours) {
+    match each(NextDay.at_the_call, :take_off, :disable, :set_hours, :clear_hours) {
       :at_the_call => for step in later_steps {
         expect perform(step, dispatcher, dockers).status() < 500
       }
@@ -84,6 +86,7 @@ test "once its day has passed, nothing changes a call's line or jobs, and nobody
       :set_hours => for it in members {
         _ = dispatcher.send(Server.roster.set_hours(it.id, Edit<Carried>.of(it.card.hours, 40)))
       }
+      :clear_hours => expect clear(dispatcher) == members.count(it => it.card.hours != 0)
     }
 
     after = dispatcher.send(Server.history.one(monday))
@@ -126,6 +129,7 @@ fn perform(step: Step, dispatcher: TestClient, dockers: [Docker]) -> Reply {
         Server.roster.update(id, Edit.of(saved, card_for(who, step.number, step.trade)))
       )
     }
+    :clear_hours => dispatcher.post_call(Server.roster.clear_hours(asked_of(dispatcher)))
     :start => dispatcher.post_call(Server.dispatch.start(monday, first_serial))
   }
 }

@@ -4,6 +4,7 @@ import time { Date }
 import server/scenarios { wait }
 import ./call { job, monday }
 import ./card { Carried, Hours }
+import ./clearing { clear }
 import ./corrections
 import ./dispatch
 import ./hall {
@@ -16,7 +17,7 @@ import ./roster
 import ./state { Credit, Period }
 import ./statement
 
-type Act = go_on | correct | carry | admit | close | set_period | night
+type Act = go_on | correct | carry | clear | admit | close | set_period | night
 
 data Step { act: Act, who: u8, number: u8 }
 
@@ -105,6 +106,10 @@ fn perform(edit ledger: Ledger, hall: Hall, step: Step) {
       hours = Carried.units(Int(step.number) * 7)
       _ = eve.send(Server.roster.set_hours(ids[who], Edit.of(ledger.carried[who], hours)))
       ledger.carried[who] = hours
+    }
+    :clear => {
+      _ = clear(eve)
+      ledger.carried.fill(0)
     }
     :admit => if ledger.open is some(date)
         and ledger.today <= date

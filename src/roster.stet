@@ -111,6 +111,49 @@ export mutation set_hours(
   card.hours
 }
 
+// The cards that a clearing would change, with each one's carried hours, by member id.
+pub data Clearing { hours: Map<Text, Carried> }
+
+export query to_clear(dispatcher: Staff, db: State) -> Clearing {
+  clearing_by(db, dispatcher, dispatcher.id)
+}
+
+// Returns how many cards it cleared.
+export mutation clear_hours(
+  dispatcher: Staff,
+  zone: ServerZone,
+  edit db: State,
+  edit tx: Tx,
+  seen: Seen<Clearing>,
+) -> Int {
+  clearing = clearing_by(db, dispatcher, tx.user_id)
+  seen.check_unchanged(
+    clearing,
+    message: "The carried hours have changed since you were asked, so none were cleared. Look again.",
+  )
+
+  today = zone.to_local(tx.now).date
+  for member_id, _ in clearing.hours {
+    card = access.any_card(db, dispatcher, member_id) else panic("she has a card to clear")
+    put_card(edit db, member_id, Card { ..card, hours: 0 }, today)
+  }
+
+  clearing.hours.size
+}
+
+fn clearing_by(db: State, dispatcher: Staff, dispatcher_id: Str) -> Clearing {
+  var hours = Map<Text, Carried>()
+  for id in db.cards.all().keys() {
+    if access.may_change_card(dispatcher_id, id)
+        and access.any_card(db, dispatcher, id) is some(card)
+        and card.hours != 0 {
+      hours[id] = card.hours
+    }
+  }
+
+  Clearing { hours }
+}
+
 export mutation set_period(_: Staff, edit db: State, edit tx: Tx, change: Edit<Period>) -> Period {
   roles.check_at_least(tx.role, :admin)
   if db.open_date() is not none {
@@ -145,8 +188,6 @@ fn saved_card(db: State, dispatcher: Staff, tx: Tx, member_id: Str) -> Card {
 }
 
 fn save(edit db: State, member_id: Str, card: Card, today: Date) {
-  claim if succeeds and (old db).is_valid() { db.is_valid() }
-
   if db.cards.find(it => it.seniority, card.seniority) is some((holder, _))
       and holder != member_id {
     message = "{account.name_of(db, holder)} already has number {card.seniority}."
@@ -159,6 +200,12 @@ fn save(edit db: State, member_id: Str, card: Card, today: Date) {
       fail calls.invalid("{ticket.certificate} is on the card twice.")
     }
   }
+
+  put_card(edit db, member_id, card, today)
+}
+
+fn put_card(edit db: State, member_id: Str, card: Card, today: Date) {
+  claim if (old db).is_valid() { db.is_valid() }
 
   db.cards.put(member_id, Private(member_id, card))
   update_place(edit db, member_id, card, today)
