@@ -1,9 +1,11 @@
 // Clearing everyone's carried hours in one go.
 import calls { Edit, Seen }
 import tasks
-import server/scenarios { kill, start, TestClient, wait }
+import test_tabs { css }
+import server/scenarios { becomes_true, kill, start, TestClient, wait }
+import ./account { signed_in }
 import ./call { card, monday }
-import ./card as cards { Carried }
+import ./card as cards { Carried, Seniority }
 import ./corrections { correct }
 import ./dispatch
 import ./hall {
@@ -180,5 +182,107 @@ test "of two clearings and an edit at the same moment just one counts, and a che
         expect line_on(eve, march(2)) == ["cy 0.00", "bo 6.00"]
       }
     })
+  })
+}
+
+// ## On the page
+
+const button = "Clear carried hours"
+
+test "she is asked first, and then told how many were cleared" with test_tabs {
+  play(() => {
+    Hall { ann, eve, .. } = after_monday()
+    expect not ann.client.open_tab("/roster", browser: "ann").is_visible(button)
+    desk = eve.open_tab("/roster")
+    desk.click(button)
+    expect desk.is_visible("Clear the carried hours on 3 cards?")
+    expect desk.is_visible(
+      "That's 34 hours in all, across the whole roster, and it can't be undone."
+    )
+    desk.click("Cancel")
+    expect carried(eve) == [0, 4, 10, 20]
+
+    desk.click(button)
+    desk.set_network(each(:ok, :lost_reply(1)))
+    desk.click("Clear them")
+    expect becomes_true(10s, () => desk.is_visible("Cleared 3 cards."))
+    expect desk.texts(css("tbody a")) == ["12.00", "6.00", "0.00", "0.00"]
+    expect desk.value("Hours for bo") == desk.value("Hours for ann")
+    expect not desk.is_visible("Save hours for bo")
+
+    desk.click(button)
+    expect desk.is_visible("There's nothing to clear.") and not desk.is_visible("Clear them")
+  })
+}
+
+test "a change while she's being asked stops her, and one from before doesn't" with test_tabs {
+  play(() => {
+    Hall { bo, cy, dee, eve, .. } = after_monday()
+    desk = eve.open_tab("/roster")
+    desk.click(button)
+    set_hours(dee.client, bo, 4, 5)
+    set_hours(dee.client, cy, 10, 9)
+
+    // It makes no difference whether her roster has had time to show the change.
+    delay = each(0s, 3s)
+    wait(delay)
+    desk.click("Clear them")
+    expect desk.has_text(css("body"), "so none were cleared. Look again.")
+    expect carried(eve) == [0, 5, 9, 20]
+
+    set_hours(dee.client, cy, 9, 9.25)
+    wait(delay)
+    desk.click(button)
+    expect desk.has_text(css("dialog"), "That's 34.25 hours in all")
+    _ = dee.client.send(
+      Server.roster.update(cy.id, Edit.of(card(3, 9.25), card(3, 9.25, ["Crane"])))
+    )
+    wait(delay)
+    desk.click("Clear them")
+    expect desk.is_visible("Cleared 3 cards.") and card_of(eve, "cy") == card(3, 0, ["Crane"])
+  })
+}
+
+test "a dispatcher who carries hours is told that her own are left" with test_tabs {
+  play(() => {
+    Hall { bo, cy, dee, eve, .. } = after_monday()
+    set_hours(eve, bo, 4, 0)
+    set_hours(eve, cy, 10, 1)
+    desk = dee.client.open_tab("/roster")
+    desk.click(button)
+    expect desk.is_visible("Clear the carried hours on 1 card?")
+    expect desk.has_text(css("dialog"), "That's 1 hour in all")
+    expect desk.has_text(css("dialog"), "Only another dispatcher can clear your own.")
+    desk.click("Clear them")
+    expect desk.is_visible("Cleared 1 card.") and carried(eve) == [0, 0, 0, 20]
+    desk.click(button)
+    expect desk.is_visible("There's nothing to clear. Only another dispatcher can clear your own.")
+  })
+}
+
+test "it covers 300 members, whatever the search shows, and those who can't sign in"
+    with test_tabs {
+  set_time_limit(5m)
+  play(() => {
+    admin = signed_in("admin")
+    disabled = on_roster(admin, "ann", card(300, 999.99))
+    admin.send(Server.people.set_disabled(disabled.id, true))
+    for number in 1..300 {
+      admin.send(Server.people.invite("docker{number}", "docker{number}@example.com", :member))
+    }
+
+    for at, person in admin.send(Server.roster.list()).newcomers {
+      admin.send(Server.roster.add(person.id, card(Seniority(at + 1), 999.99)))
+    }
+
+    desk = admin.open_tab("/roster")
+    desk.type(css("input[type=search]"), "docker299")
+    expect becomes_true(5s, () => desk.texts(css("tbody strong")) == ["docker299"])
+    desk.click(button)
+    expect desk.is_visible("Clear the carried hours on 300 cards?")
+    expect desk.has_text(css("dialog"), "That's 299,997 hours in all")
+    desk.click("Clear them")
+    expect desk.is_visible("Cleared 300 cards.")
+    expect carried(admin) == List<Carried>.filled(300, 0)
   })
 }

@@ -1,10 +1,13 @@
 // The dispatcher's roster: everyone's card, and the people who are waiting for one.
+import calls { Seen }
 import editing { Draft }
 import locale
 import time { Date }
 import extra/data_table { DataTable }
+import widgets/dialog
 import widgets/toasts
 import ../../src/account
+import ../../src/card { Hours }
 import ../../src/roster { Member, Newcomer }
 import ../../src/state { Period }
 import ./card_forms { CardEditor, NewCard }
@@ -32,7 +35,10 @@ view RosterScreen() at "/roster" in Shell {
         "Totals are for {locale.date(@roster.date_of_totals, :full)}, and add the work of the {@roster.period.with_noun("day", "days")} before. Open one for its statement."
       </p>
     </hgroup>
-    <a class="button" href="/people">"Invite someone"</a>
+    <div class="row">
+      <ClearButton members={@roster.members}/>
+      <a class="button" href="/people">"Invite someone"</a>
+    </div>
   </header>
   if not @waiting.is_empty() {
     <div class="card stack">
@@ -55,6 +61,31 @@ view RosterScreen() at "/roster" in Shell {
   for member in @roster.members if member.id == @open_id {
     <CardEditor member={member} on.close={@open_id = none}/>
   }
+}
+
+view ClearButton(members: List<Member>) {
+  live keeps_own = members.any(member => not member.may_change and member.card.hours != 0)
+  live own_note = if @keeps_own { " Only another dispatcher can clear your own." } else { "" }
+
+  // `calls.deciding_on` would also stop her for a change that came before she was asked.
+  fn clear() {
+    asked = await Server.roster.to_clear()
+    if asked.hours.is_empty() { return toasts.show("There's nothing to clear.{@own_note}") }
+
+    sum = Hours.units(asked.hours.values().sum(hours => hours.units))
+    in_all = if sum == 1 { "1 hour" } else { "{locale.number(sum)} hours" }
+    if await dialog.confirm(
+      "Clear the carried hours on {asked.hours.size.with_noun("card", "cards")}?",
+      detail: "That's {in_all} in all, across the whole roster, and it can't be undone.{@own_note}",
+      accept: "Clear them",
+      is_destructive: true,
+    ) {
+      cleared = await Server.roster.clear_hours(Seen.of(asked))
+      toasts.show("Cleared {cleared.with_noun("card", "cards")}.", kind: :success)
+    }
+  }
+
+  <button on.click={await clear()}>"Clear carried hours"</button>
 }
 
 view Newcomers(people: List<Newcomer>, on.choose: Text) {
