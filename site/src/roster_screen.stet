@@ -67,7 +67,6 @@ view ClearButton(members: List<Member>) {
   live keeps_own = members.any(member => not member.may_change and member.card.hours != 0)
   live own_note = if @keeps_own { " Only another dispatcher can clear your own." } else { "" }
 
-  // `calls.deciding_on` would also stop her for a change that came before she was asked.
   fn clear() {
     asked = await Server.roster.to_clear()
     if asked.hours.is_empty() { return toasts.show("There's nothing to clear.{@own_note}") }
@@ -80,6 +79,8 @@ view ClearButton(members: List<Member>) {
       accept: "Clear them",
       is_destructive: true,
     ) {
+      // allow(unchecked-edit): no refresh changes `asked`, and `calls.deciding_on` would also stop
+      // her for a change that came before she was asked.
       cleared = await Server.roster.clear_hours(Seen.of(asked))
       toasts.show("Cleared {cleared.with_noun("card", "cards")}.", kind: :success)
     }
