@@ -15,7 +15,7 @@ import tempfile
 
 sys.path.append(os.path.abspath("test"))
 os.environ.setdefault("PORT", "8097")
-from full_hall import MEMBERS, close_call, enroll, print_times, running_server, signed_in, slowest
+from full_hall import MEMBERS, clear_every_card, close_call, enroll, print_times, running_server, signed_in, slowest
 
 DAYS, DAILY_JOBS, PERIOD = 365, 70, 90
 days = [str(datetime.date.today() + datetime.timedelta(days=1 + number)) for number in range(DAYS + 1)]
@@ -81,6 +81,7 @@ def run_the_next_call(dispatcher, members):
         longest = max(longest, len(dispatcher.call("statement/of", member_id=place["id"])["jobs"]))
 
     print(f"The longest statement has {longest} jobs.")
+    clear_every_card(dispatcher)
     take_jobs(dispatcher, members, days[-1])
     dispatcher.board()
     dispatcher.call("history/list", query={})

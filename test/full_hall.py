@@ -91,16 +91,21 @@ def enroll(dispatcher, certificates, chance):
     return clients
 
 
-def start_call(dispatcher, members, gangs, date=None):
-    """Each gang is a certificate, or None, and a number of jobs. Returns the call's date."""
-    # A later day's call can't lapse while the script runs.
-    date = date or str(datetime.date.today() + datetime.timedelta(days=next(days_ahead)))
+def open_call(dispatcher, members, gangs, date):
+    """Each gang is a certificate, or None, and a number of jobs. Every member checks in."""
     dispatcher.call("dispatch/open", date=date, repeats_jobs=False)
     for number, (needs, count) in enumerate(gangs):
         job = {"title": f"Gang {number}", "place": "", "starts": "08:00:00", "needs": needs}
         dispatcher.call("dispatch/post", date=date, job=job, count=count)
     for member in members.values():
         member.call("member/check_in", date=date)
+
+
+def start_call(dispatcher, members, gangs, date=None):
+    """Returns the call's date."""
+    # A later day's call can't lapse while the script runs.
+    date = date or str(datetime.date.today() + datetime.timedelta(days=next(days_ahead)))
+    open_call(dispatcher, members, gangs, date)
     dispatcher.call("dispatch/start", date=date, serial=dispatcher.board()["progress"]["serial"])
     return date
 
@@ -157,6 +162,27 @@ def check_board_is_quick(dispatcher, members, holdings, gangs):
     close_call(dispatcher)
 
 
+def clear_every_card(dispatcher):
+    """Gives each card the most hours that it can carry, and clears them."""
+    for member in dispatcher.call("roster/list")["members"]:
+        change = {"was": member["card"]["hours"], "now": 999.99}
+        dispatcher.call("roster/set_hours", member_id=member["id"], change=change)
+    assert dispatcher.call("roster/clear_hours", seen=dispatcher.call("roster/to_clear")) == MEMBERS
+
+
+def check_clearing_is_quick(dispatcher, members):
+    """Every member is waiting in a full call, and each one's place has to follow."""
+    open_call(dispatcher, members, [(None, JOBS)], str(datetime.date.today() + datetime.timedelta(days=7)))
+    clear_every_card(dispatcher)
+    seconds = slowest["roster/to_clear"] + slowest["roster/clear_hours"]
+    assert seconds < 1, f"the clearing took {seconds:.1f} s"
+
+    board, cleared = dispatcher.board(), dispatcher.call("roster/list")["members"]
+    assert [member["card"]["hours"] for member in cleared] == [0] * MEMBERS
+    assert {place["id"]: place["hours"] for place in board["line"]} == {it["id"]: it["total"] for it in cleared}
+    dispatcher.call("dispatch/discard", seen=board["progress"])
+
+
 def draw_hall(certificates, chance):
     """Each certificate needs an earlier one, and there's a job for each member's highest."""
     paths = [certificates[:1]]
@@ -180,6 +206,7 @@ def run_the_hall():
         dispatcher.call("certificates/add", name=name)
     members = enroll(dispatcher, certificates, chance)
     run_the_call(dispatcher, members, certificates, chance)
+    check_clearing_is_quick(dispatcher, members)
 
     # Each grade needs those below it, and the veterans check in first.
     graded = [certificates[: CERTIFICATES - number // 15][::-1] for number in range(MEMBERS)]
