@@ -3,7 +3,7 @@
 import calls { Seen }
 import time { Date }
 import server/backend { ServerZone, Staff, Tx, User }
-import server/private_rows
+import server/private_rows { Private }
 import ./call { Call, Entry, Stamp }
 import ./card { Card, Certificate }
 import ./roles { Role }
@@ -32,6 +32,11 @@ pub fn member_card(db: State, user: User) -> Card {
 
 // Only the server can make a Staff, and it does that only for a dispatcher.
 pub fn any_card(db: State, _dispatcher: Staff, member_id: Str) -> Card? {
+  claim match result {
+    some(card) => identical(db.cards.row(member_id), some(Private(member_id, card)))
+    none => db.cards.row(member_id)?.owner != member_id
+  }
+
   stored = try db.cards.get(member_id)
   copy try stored.read(private_rows.read_as(member_id))
 }

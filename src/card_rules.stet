@@ -33,6 +33,56 @@ pub spec fn State.is_in_step(self, member: Str) -> Bool {
   }
 }
 
+// She's in step once the open call has the card that was just saved for her.
+pub proof fn card_puts_her_in_step(db: State, member: Text, card: Card) {
+  require identical(db.cards.row(member), some(Private(member, card)))
+  require every date: Date {
+    if db.calls.row(date) is some(call) and call.stage is not :closed and call.is_waiting(member) {
+      entry = call.line[member]
+      entry.certificates == card.certificates_on(call.date)
+        and (call.stage is :calling
+          or (entry.hours.units == card.hours.units + db.right_sum(member, call.date)
+            and entry.seniority == card.seniority))
+    }
+  }
+
+  claim db.is_in_step(member)
+}
+
+// All that any number of changes to cards can do to the calls.
+pub spec fn State.only_follows_cards(self, before: State, today: Date) -> Bool {
+  every date: Date {
+    match (before.calls.row(date), @calls.row(date)) {
+      (some(was), some(now)) => has_same_turns(was, now)
+        and if was.stage is :closed {
+          identical(now, was)
+        } else if date < today {
+          identical(now.line, was.line) and (now.stage == was.stage or now.stage is :closed)
+        } else {
+          now.stage == was.stage
+        }
+      (was, now) => was is none and now is none
+    }
+  }
+}
+
+// The two differ at most in their stage, and in what the line copies from waiting members' cards.
+spec fn has_same_turns(was: Call, now: Call) -> Bool {
+  now.date == was.date
+    and now.serial == was.serial
+    and now.next_job_id == was.next_job_id
+    and identical(now.jobs, was.jobs)
+    and identical(now.line_record, was.line_record)
+    and every member: Text {
+      match (was.line.get(member), now.line.get(member)) {
+        (some(earlier), some(later)) => later.status == earlier.status
+          and (earlier.status is :waiting or identical(later, earlier))
+          and (was.stage is :check_in or later.rank() == earlier.rank())
+        (earlier, later) => earlier is none and later is none
+      }
+    }
+}
+
 pub proof fn new_state_is_valid() { claim State {}.is_valid() }
 
 fn State.line_agrees_with_cards(self) -> Bool {

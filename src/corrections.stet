@@ -30,6 +30,8 @@ export mutation add(
       or db.right_credit(member, day) == (old db).right_credit(member, day)
   }
 
+  claim if succeeds and (old db).is_valid() { db.is_valid() }
+
   // It never changes a job, who took it, or a place that's fixed or whose day has passed.
   claim every day: Date {
     if (old db).calls.row(day) is some(was) {
