@@ -2,7 +2,7 @@
 
 A job call for a dockworkers' hiring hall. The dispatcher keeps each member's certificates, and posts the day's jobs, each with its length. Members check in on their phones, and then pick a job or pass in turn, with the fewest hours first and seniority settling a tie. Each is offered only the picks that leave the board fillable, and is told why any job is withheld. There's also a wall board for the hall's big screen, and a history of past calls.
 
-A pick credits a member with the job's length. Her hours for a call are her credits in the period, which is the 28 days before its date unless an admin changes that, plus the **carried hours** on her card. Those are for outside work or a starting figure. A dispatcher enters them, and **they never age out,** so they count until she lowers them. If a ship is cancelled or a shift runs over, a dispatcher presses Correct beside that member in the call. Each member's statement is under **Hours**, and a dispatcher opens it from her total on the roster.
+A pick credits a member with the job's length. Her hours for a call are her credits in the period, which is the 28 days before its date unless an admin changes that, plus the **carried hours** on her card. Those are for outside work or a starting figure. A dispatcher enters them, and **they never age out,** so they count until she lowers them. **Clear carried hours,** on the roster, sets everyone's to 0 at once, except her own, which another dispatcher has to clear. If a ship is cancelled or a shift runs over, a dispatcher presses Correct beside that member in the call. Each member's statement is under **Hours**, and a dispatcher opens it from her total on the roster.
 
 A dispatcher may stand in line too. She can't take anyone else out while she waits, or join a line that day after she has, and each call keeps a record of such changes that every member can read. Discarding a call takes out whoever is waiting in it. **She still records others' carried hours and certificates, corrects their credits and chooses when to start,** so she can affect who goes first. Of those, only corrections are kept, on the call in which the job was taken. Nor can the app tell if a second account is hers.
 
@@ -39,6 +39,7 @@ Admins give out roles, and can demote or disable each other. The wall board is a
 | A member's hours in the line are exactly her carried hours plus the latest credit for each job that she took in the period, each counted once. They and her seniority follow every change until the start, or until she joins late, and never change after that. While she waits, her certificates in the line are those on her card. | That a disabled member leaves the line, and that nobody is checked in who can't sign in. That a job gets the length that was typed or copied, or else 8, and where it's shown. |
 | Only a dispatcher corrects a credit, and never her own. No correction is ever altered or dropped, and each has the credit that it replaced, a different one, who made it and when. It's accepted just when the member took a job that day, the credit is the figure that was seen, and the reason isn't blank. It then sets that credit, and no other. | That the reason is kept as it was typed, and that the page sends the figure that she saw. The corrections as they're shown, with names and the hall's time. |
 | A correction never changes a job, who took it, or the line of a call that has started, is closed or whose day has passed. | |
+| A clearing is accepted just when the figures that come with it are those on every card that carries hours, apart from the dispatcher's own. It then sets all of those to 0, and says how many. One that's refused changes nothing. It changes nothing else on any card, and no credit, correction or place that's been fixed. | The count and the sum that she's asked about, and that the page sends the figures behind them. That it closes a call whose day has passed just when a waiting member's card changes. |
 | Only an admin sets the period, and only while no call is open. | That a valid period is accepted. |
 | A statement has the total that her card and credits give for the date that it names, and just the jobs that she has taken, each with its latest credit. A member who has a card always gets her own. | Which date that is, the jobs' order, whether each is marked as counting, and the roster's totals. That only a dispatcher opens another's. |
 | Nobody has two jobs, and no job has two people. Whoever takes a job has its certificate on her card, unexpired on the call's date. | |
@@ -51,7 +52,7 @@ The proofs assume that Stet's store works, and that Stet hands each request its 
 
 Every rule in src/state.stet is also checked on each save. These are only checked then, and not proved: that only a dispatcher sets someone else's name, and that no two cards share a seniority number.
 
-Nothing about the page is proved. Scenes drive it for several people at once, through races, lost replies, stale screens and a restart. test/full_hall.py runs a whole call of 300 members and 500 jobs through the built server, and checks that the board comes within a second in halls whose certificates build on each other. slow/year_of_calls.py, which is run by hand, checks that each request takes under a second after a year of daily calls with 300 members. No limit on time is proved.
+Nothing about the page is proved. Scenes drive it for several people at once, through races, lost replies, stale screens and a restart. test/full_hall.py runs a whole call of 300 members and 500 jobs through the built server, and checks that the board comes within a second in halls whose certificates build on each other, and that clearing 300 cards takes less than one. slow/year_of_calls.py, which is run by hand, checks that each request takes under a second after a year of daily calls with 300 members. No limit on time is proved.
 
     stet test           # checks the code and runs its tests, some of them in Chromium
     stet prove          # proves the claims
@@ -83,4 +84,4 @@ For a hosting service, run `stet release --verify --target x86_64-linux-gnu` and
 - ADMIN_EMAIL and ADMIN_PASSWORD add an admin. Use an address that's yours, since its mail can reset the password. If no admin can sign in, a new address adds another.
 - SMTP is the mail relay's HOST:PORT, and SMTP_LOGIN is user:password@HOST if it needs a login. MAIL_FROM is the sender's address, and SITE_URL is where a mail's links lead.
 
-When you upgrade from a release that didn't count hours, each card's figure becomes carried hours, and earlier jobs credit 0 until they're corrected. So lower those figures as the work that they stood for leaves the period. Going back needs a backup.
+When you upgrade from a release that didn't count hours, each card's figure becomes carried hours, and earlier jobs credit 0 until they're corrected. So lower those figures as the work that they stood for leaves the period. Once all of it has, press **Clear carried hours** on the roster. Going back needs a backup.
