@@ -22,37 +22,59 @@ It's written in Stet. Its tests and `stet run --watch` need Node 22.15 or later.
 Admins give out roles, and can demote or disable each other. The wall board is at /wall. Whoever can reach that screen's browser has its account, so don't leave it signed in as a dispatcher.
 
 ## What's proved, and what's tested
-`stet prove` shows these for every input. A *staffing* is any way of giving open jobs to members who are still waiting, one each, with the certificates that they need. src/staffing.stet defines it, and shares with the code that counts only `can_do`, which has a claim of its own.
+`stet prove` shows that the server keeps the rules below, for every input. Three things are only tested throughout:
+- **The page.** That covers what it shows, its warnings, and that it sends back what the person saw.
+- **Most of what the server puts on a board.** It's proved to have the call's date and the right offers, and to leave out what's private. Its jobs, who took each, its counts, line, record and corrections are only tested. So are names, the hall's time zone and the words of a refusal.
+- **That a valid request is accepted,** except where a rule below promises it.
 
-| Proved | Where that stops, and what's only tested |
+### Picks
+| Proved | Only tested, or not covered |
 |-|-|
-| The count of fillable jobs is exact. One staffing fills that many, and that many specialist jobs, and none fills more of either. | The dispatcher's forecast and list of shortages, and the warning before a pass. |
-| A pick is allowed just when some staffing that makes it fills as many jobs, and as many specialist jobs, as any other. No saved pick lowers either count. | |
-| The member who is up is offered just the jobs whose pick is allowed, and each other open job is listed as withheld. If she's certified for an open job, she's offered one. | The reason that she's given for each. |
-| Her pick of an offered job is accepted and gives her that job, and any other pick is refused. Her pass is accepted just when it comes with the options that her board has now. | That's while the call stays as she was shown it. Otherwise the pick is judged afresh. That the page sends the options that she saw, and that the warning among them is right, is only tested. So is that a valid check-in, or a dispatcher's valid request, is accepted. |
-| The turn belongs to the waiting member with the fewest hours, and then the lowest seniority number. Only she can pick or pass, and that changes nothing in the line or the jobs but her own status. The function that lists the line gives everyone, in that order. | That the board shows that list, and who goes first if two places tie on both. |
-| Nobody who is waiting takes another out of the line. Whoever has taken another out never joins or rejoins that line, or picks in that call. | The warning, the refusals' words, and that she can still do her other work. A discard has a row of its own. |
-| A call's record gains one entry each time that someone is taken out by another, or leaves, joins or rejoins after the start, and gains no others. It has the member, the move, who made it and when. No entry is altered or dropped while the call exists. | That the board shows the record, with the right names and the hall's time. Neither this row nor the last covers what was done in a call before it had a record. |
-| A call that's closed, or has a pick or a pass, is never discarded. Nor is one that has started and whose day has passed, or whose figures aren't those that she saw. If another is waiting in it and its day hasn't passed, a discard is refused while she's waiting too, or if it would cost her turn and she hasn't agreed to that. Any other is accepted. | That the page warns her before it agrees, and who has a turn to lose. |
-| A discard bars from its date whoever had taken another out of that line, and whoever discards it while another is waiting. It bars nobody else. A bar is never lifted, and nobody joins a call on a date that she's barred from. | Discards from before this rule barred nobody. |
-| No two calls for a date have the same serial, and a Start, a skip or a discard only falls on the call whose serial it names. A Start is accepted whenever that call is checking in, has a job and a member, and its day hasn't passed. | That the page sends the serial that she saw, and that a stale close is refused. Posting, checking in and a member's own check-out go by the date alone. |
-| A member's hours in the line are exactly her carried hours plus the latest credit for each job that she took in the period, each counted once. They and her seniority follow every change until the start, or until she joins late, and never change after that. While she waits, her certificates in the line are those on her card. | That a disabled member leaves the line, and that nobody is checked in who can't sign in. That a job gets the length that was typed or copied, or else 8, and where it's shown. |
-| Only a dispatcher corrects a credit, and never her own. No correction is ever altered or dropped, and each has the credit that it replaced, a different one, who made it and when. It's accepted just when the member took a job that day, the credit is the figure that was seen, and the reason isn't blank. It then sets that credit, and no other. | That the reason is kept as it was typed, and that the page sends the figure that she saw. The corrections as they're shown, with names and the hall's time. |
-| A correction never changes a job, who took it, or the line of a call that has started, is closed or whose day has passed. | |
-| A clearing is accepted just when the figures that come with it are those on every card that carries hours, apart from the dispatcher's own. It then sets all of those to 0, and says how many. One that's refused changes nothing. It changes nothing else on any card, and no credit, correction or place that's been fixed. | The count and the sum that she's asked about, and that the page sends the figures behind them. That it closes a call whose day has passed just when a waiting member's card changes. |
-| Only an admin sets the period, and only while no call is open. | That a valid period is accepted. |
-| A statement has the total that her card and credits give for the date that it names, and just the jobs that she has taken, each with its latest credit. A member who has a card always gets her own. | Which date that is, the jobs' order, whether each is marked as counting, and the roster's totals. That only a dispatcher opens another's. |
-| Nobody has two jobs, and no job has two people. Whoever takes a job has its certificate on her card, unexpired on the call's date. | |
-| A pick, a pass and a closed call are final. A job is never edited, and its id is never used again for that date, even if the call is discarded. Once the call's day has passed, nobody is offered a job, picks or passes, and the line that's sent marks nobody as up or waiting. | That nothing else changes its line or its jobs on such a day, and that the day is the hall's. |
+| The count of jobs that the waiting members can fill is exact. So is the count of specialist jobs, and both can be reached at once. | The dispatcher's forecast and list of shortages, and the warning before a pass. |
+| A member may pick an open job just when she can do it, and it lowers neither count. The job that she takes counts as filled. | |
+| The member who is up is offered just the allowed jobs, and every other open job is listed as withheld. If she can do any open job, she's offered one. | The reason that she's given for each. |
+| Her pick of a job that's on offer is accepted and gives her that job. Any other is refused. Her pass is accepted just when the options that she saw are still her options. | If the call has changed since she looked, her pick is judged afresh. |
+| The turn belongs to the waiting member with the fewest hours, and then the lowest seniority number. Only she can pick or pass, and that changes nobody else's place or job. | Who goes first if two tie on both. |
+| In a call, nobody has two jobs, and no job has two people. Whoever takes a job has its certificate on her card at that moment, and it's good on the call's date. | |
+| A pick, a pass and a closed call are final. A job is never edited, and a request that names one can't fall on a later one. | |
+| Once a call's day has passed, nobody is offered a job, picks or passes. | That nothing else then changes its line or its jobs. |
+
+### Running a call
+| Proved | Only tested, or not covered |
+|-|-|
+| Nobody who is waiting takes another out of the line. Whoever has taken another out can't join that line or pick in that call afterwards. | A waiting dispatcher can still post and withdraw jobs, change others' cards, and close the call. That can cost others their turn or their job, and isn't in the record. |
+| A call's record gains one entry when someone is taken out by another, or leaves, joins or rejoins after the start, and at no other time. It says who was moved, how, by whom and when. No entry is altered or dropped unless the call is discarded. | Neither this rule nor the last covers what was done before calls had a record. |
+| A call is never discarded once it's closed or anyone has picked or passed, nor if it started and its day has passed. | |
+| A discard is refused if the call's figures aren't those that the dispatcher saw. If others are waiting and the day hasn't passed, it's also refused while she's waiting too, or if it would cost her turn and she hasn't agreed. Any other discard is accepted. | That those figures are counted rightly, and who has a turn to lose. |
+| A discard bars the dispatcher who made it from joining any call for that date, if another was waiting. It also bars whoever had taken another out of that line, and nobody else. A bar is never lifted. | Discards from before this rule barred nobody. |
+| A Start, a skip or a discard that was meant for a discarded call never falls on the one that replaced it. A Start is accepted whenever its call is checking in, has a job and a member, and its day hasn't passed. | The same for a close. Posting, checking in and a member's own check-out go by the date alone. |
+
+### Hours
+| Proved | Only tested, or not covered |
+|-|-|
+| A member's hours in the line are exactly her carried hours, plus the latest credit for each job that she took in the period. | That a job gets the length that was typed or copied, or else 8. |
+| Her hours and seniority follow every change until the start, or until she joins late, and are then fixed. Her certificates follow her card for as long as she waits. | That a disabled member leaves the line, and that nobody is checked in who can't sign in. |
+| Only a dispatcher corrects a credit, and never her own. A correction is accepted just when the member took a job that day, the credit is still the one that was seen, and there's a reason. It sets that credit, and no other. | That the reason is kept as it was typed. |
+| A correction is kept for good, with both figures, who made it and when. It never changes a job or who took it, or the line of a call that has started, is closed or whose day has passed. | |
+| A clearing covers every card that carries hours, apart from the dispatcher's own. It's accepted just when those cards and their hours are the ones that she was asked about. It then sets them all to 0 and says how many, and otherwise changes nothing. | The count and the sum in the question. |
+| A clearing changes nothing else on a card, and no credit, correction or place that's been fixed. | When it closes a call whose day has passed. |
+| Only an admin sets the period, and only while no call is open. | |
+| A member who has a card always gets her own statement. Its total is right for the date that it names. It lists every day that she took a job and no other, each with its latest credit. | Which date it names, the rest of what it shows, and the roster's totals. That a dispatcher is given the statement that she asked for, and that nobody else can open another's. |
+
+### Who may do and see what
+| Proved | Only tested, or not covered |
+|-|-|
 | Only a dispatcher changes cards, certificates, jobs or the call's stage, or checks in or skips someone else. No dispatcher changes her own card. | Accounts, and who may give out roles. |
-| Someone who is neither on the roster nor a dispatcher is sent no call and no history. A member is always sent the open call. | That a refusal doesn't tell a stranger that there's a call. Which call is shown when none is open, and whose jobs a new one starts with. |
-| A member's board, open or past, lists no card, certificates or reasons for corrections but her own, and has no forecast. A saved card is only opened by the functions that do so for its owner, for a dispatcher, or to check a change. | That another's certificates, or why her credit was corrected, don't leak some other way, such as through a count or a refusal. Scenes are played twice with only those changed: at check-in, during a call and in the history. The jobs that she takes, and what others are offered, do tell something. |
+| Someone who is neither on the roster nor a dispatcher is sent no call and no history. A member is always sent a board for the open call. | That a refusal doesn't tell a stranger that there's a call. Which call is shown when none is open, and whose jobs a new one starts with. |
+| A member's board, open or past, lists nobody else's card, certificates or reasons for corrections, and has no forecast. | That those don't leak some other way, such as through a count or a refusal. The jobs that someone takes, and what others are offered, do tell something about her certificates. |
 
-The proofs assume that Stet's store works, and that Stet hands each request its real user. They say nothing of a request that panics or never ends, and only tests show that the count ends. Those about cards, places and accepted picks start from saved rows in which one call at most is open, and its line agrees with the cards and credits. Every change is proved to keep that so, and a server doesn't start on another release's rows unless they do.
+The proofs assume that Stet's store works, and that Stet hands each request its real user. They say nothing of a request that panics or never ends, and only tests show that the count ends. Some also assume that one call at most is open, and that its line agrees with the cards and credits. Every change is proved to keep that so, and a server won't start on another release's data unless it's so.
 
-Every rule in src/state.stet is also checked on each save. These are only checked then, and not proved: that only a dispatcher sets someone else's name, and that no two cards share a seniority number.
+Two rules aren't proved, but are checked on every save: only a dispatcher sets someone else's name, and no two cards share a seniority number.
 
-Nothing about the page is proved. Scenes drive it for several people at once, through races, lost replies, stale screens and a restart. test/full_hall.py runs a whole call of 300 members and 500 jobs through the built server, and checks that the board comes within a second in halls whose certificates build on each other, and that clearing 300 cards takes less than one. slow/year_of_calls.py, which is run by hand, checks that each request takes under a second after a year of daily calls with 300 members. No limit on time is proved.
+Tests drive the page for several people at once, through races, lost replies, stale screens and a restart. To look for leaks, they play a call twice with only a member's certificates or a correction's reason changed, and compare what the others are sent.
+
+test/full_hall.py runs a whole call of 300 members and 500 jobs through the built server, and checks that the board comes within a second in halls whose certificates build on each other, and that clearing 300 cards takes less than one. slow/year_of_calls.py, which is run by hand, checks that each request takes under a second after a year of daily calls with 300 members. No limit on time is proved.
 
     stet test           # checks the code and runs its tests, some of them in Chromium
     stet prove          # proves the claims
@@ -61,7 +83,7 @@ Nothing about the page is proved. Scenes drive it for several people at once, th
 
 ## Reading the code
 - src/call.stet and src/turns.stet are the call itself, and src/matching.stet counts what can be filled.
-- src/staffing.stet says what a right count and a right offer are. The files named `_proof` show that the code meets that, and never run.
+- src/staffing.stet says what a right count and a right offer are. It shares only `can_do` with the code that counts, and that has a claim of its own. The files named `_proof` show that the code meets that, and never run.
 - src/credits.stet adds up a member's work, and src/credit_rules.stet says what the right sum is.
 - src/state.stet, call_rules.stet and card_rules.stet say what's saved and how it may change. src/access.stet says who may see what.
 - src/dispatch.stet, member.stet, roster.stet, corrections.stet and certificates.stet have the mutations. src/board.stet, history.stet and statement.stet build what the page shows.
