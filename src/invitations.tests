@@ -1,9 +1,10 @@
 // What becomes of the invitations that are outstanding when an admin is disabled or demoted.
+import tasks
 import test_tabs { css }
 import server/scenarios { anonymous, checkpoint, kill, start, TestClient }
 import ./account { mailed_code, signed_in }
 import ./main { play }
-import ./people { id_of, invited }
+import ./people { id_of, invited, Person }
 import ./reset
 import ./roles { Role }
 
@@ -62,5 +63,94 @@ test "disabling a dispatcher, or demoting an admin who hasn't joined, drops noth
       _ = accept(name, code)
       expect role_of(name) == :dispatcher
     }
+  })
+}
+
+// ## Anything, in any order
+
+type Act = invite | accept | set_role | disable | enable | withdraw
+
+data Step { act: Act, actor: u8, target: u8, role: Role }
+
+const names = ["ida", "max", "eve", "kit", "lu", "jo"]
+
+// Ida and Max are admins, Eve is a dispatcher, and Kit and Lu have been invited. This goes by what
+// People lists before and after each step.
+test "invitations lose their roles when any admin loses hers, and nobody else's changes" (
+  steps: [Step; 16],
+) {
+  set_time_limit(5m)
+  play(() => {
+    admin = signed_in("admin")
+    actors = [copy admin, invited("ida", :admin).0, invited("max", :admin).0]
+    _ = invited("eve", :dispatcher)
+    var codes = Map<Text, Text>()
+    codes["kit"] = invite(admin, "kit", :dispatcher)
+    codes["lu"] = invite(actors[1], "lu", :admin)
+    for step in steps {
+      (before, target) = (admin.send(Server.people.list()), names[step.target % names.size])
+      perform(step, actors[step.actor % 3], target, before, edit codes)
+      after = admin.send(Server.people.list())
+      has_lost_admin = before.any(was => after.any(now => is_admin_put_down(was, now)))
+      for was in before {
+        now = after.first_where(it => it.id == was.id) else continue
+        if has_lost_admin and now.is_invited {
+          expect now.role is :member
+        } else if was.name != target or step.act is not :invite | :set_role {
+          expect now.role == was.role
+        }
+      }
+    }
+  })
+}
+
+fn is_admin_put_down(was: Person, now: Person) -> Bool {
+  was.id == now.id
+    and was.role is :admin
+    and not was.is_invited
+    and (now.role is not :admin or (now.is_disabled and not was.is_disabled))
+}
+
+// Any step may be refused.
+fn perform(
+  step: Step,
+  actor: TestClient,
+  name: Str,
+  everyone: [Person],
+  edit codes: Map<Text, Text>,
+) {
+  (id, since) = (everyone.first_where(it => it.name == name)?.id else "", checkpoint())
+  reply = match step.act {
+    :invite => actor.post_call(Server.people.invite(name, "{name}@example.com", step.role))
+    :accept =>
+      anonymous().post_call(Server.reset.set_password(codes.get(name) else return, "a-password"))
+    :set_role => actor.post_call(Server.people.set_role(id, step.role))
+    :disable | :enable => actor.post_call(Server.people.set_disabled(id, step.act is :disable))
+    :withdraw => actor.post_call(Server.people.withdraw(id))
+  }
+
+  expect reply.status() < 500
+  if step.act is :invite and reply.status() < 300 { codes[name] = mailed_code(name, since) }
+}
+
+test "an invitation that she sends just as she's put down gives no role either" {
+  set_time_limit(5m)
+  play(() => {
+    simulate(only: [], () => {
+      ((ida, id), admin) = (invited("ida", :admin), signed_in("admin"))
+      is_disabled = each(true, false)
+      replies = tasks.map_index(2, i => {
+        if i == 0 {
+          ida.post_call(Server.people.invite("ida2", "ida2@example.com", :admin))
+        } else if is_disabled {
+          admin.post_call(Server.people.set_disabled(id, true))
+        } else {
+          admin.post_call(Server.people.set_role(id, :dispatcher))
+        }
+      })
+
+      expect replies[0].status() < 500 and replies[1].status() < 300
+      expect role_of("ida2") == if replies[0].status() < 300 { some(Role.member) } else { none }
+    })
   })
 }
