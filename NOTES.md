@@ -53,7 +53,14 @@ Hours:
 24. A clearing of carried hours changes all the cards that the dispatcher was asked about, or none.
 25. It changes nothing on a card but its carried hours, and no credit, correction or place that's been fixed.
 
+Accounts and cards:
+
+26. Once an admin who has joined is disabled or demoted, no invitation that was outstanding gives more
+    than a member's role, whoever sent it, unless an admin gives it again.
+
 ## Other rules that a user would notice
+- An invitation whose role has dropped keeps its link. The admin who caused it is told how many dropped, if any did.
+- Demoting an admin who is already disabled drops them too, but disabling her a second time doesn't.
 - Seniority is a number that no two members share. The lower number is the more senior.
 - Carried hours go from 0 to 999.99, and a total may pass that. All hours have two decimals at most.
 - A clearing covers every card that carries hours, but for the dispatcher's own, whatever the roster is

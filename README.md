@@ -19,7 +19,7 @@ It's written in Stet. Its tests and `stet run --watch` need Node 22.15 or later.
 4. Give each a card on the **Roster**, where an admin can also set the period.
 5. Open the **Call**, post the jobs, and start it once members have checked in.
 
-Admins give out roles, and can demote or disable each other. The wall board is at /wall. Whoever can reach that screen's browser has its account, so don't leave it signed in as a dispatcher.
+Admins give out roles, and can demote or disable each other. That drops every invitation that hasn't been accepted to a member's role, and an admin can then give those roles again. An account that has already joined keeps its role, so look through **People** for any that she made. The wall board is at /wall. Whoever can reach that screen's browser has its account, so don't leave it signed in as a dispatcher.
 
 ## What's proved, and what's tested
 `stet prove` shows that the server keeps the rules below, for every input. Three things are only tested throughout:
@@ -64,7 +64,7 @@ Admins give out roles, and can demote or disable each other. The wall board is a
 ### Who may do and see what
 | Proved | Only tested, or not covered |
 |-|-|
-| Only a dispatcher changes cards, certificates, jobs or the call's stage, or checks in or skips someone else. No dispatcher changes her own card. | Accounts, and who may give out roles. |
+| Only a dispatcher changes cards, certificates, jobs or the call's stage, or checks in or skips someone else. No dispatcher changes her own card. | Accounts, who may give out roles, and that invitations lose theirs when an admin is disabled or demoted. |
 | Someone who is neither on the roster nor a dispatcher is sent no call and no history. A member is always sent a board for the open call. | That a refusal doesn't tell a stranger that there's a call. Which call is shown when none is open, and whose jobs a new one starts with. |
 | A member's board, open or past, lists nobody else's card, certificates or reasons for corrections, and has no forecast. | That those don't leak some other way, such as through a count or a refusal. The jobs that someone takes, and what others are offered, do tell something about her certificates. |
 

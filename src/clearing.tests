@@ -148,7 +148,7 @@ test "no other change stops it, or is undone by it" {
     set_hours(dee.client, bo, 5, 4)
     correct(dee.client, bo, 6, 7)
     open_with(dee.client, march(2), [copy bo])
-    dee.client.send(Server.people.set_disabled(cy.id, true))
+    _ = dee.client.send(Server.people.set_disabled(cy.id, true))
     dee.client.send(Server.roster.remove(ann.id, Seen.of(card(1, 0))))
     _ = on_roster(dee.client, "fay", card(5, 0))
 
@@ -266,7 +266,7 @@ test "it covers 300 members, whatever the search shows, and those who can't sign
   play(() => {
     admin = signed_in("admin")
     disabled = on_roster(admin, "ann", card(300, 999.99))
-    admin.send(Server.people.set_disabled(disabled.id, true))
+    _ = admin.send(Server.people.set_disabled(disabled.id, true))
     for number in 1..300 {
       admin.send(Server.people.invite("docker{number}", "docker{number}@example.com", :member))
     }

@@ -117,7 +117,7 @@ test "an admin sets the period, and only that many days count" with test_tabs {
 test "an admin who has a card may set a period that drops her own hours" {
   play(() => {
     Hall { ann, eve, .. } = after_monday()
-    eve.send(Server.people.set_role(ann.id, :admin))
+    _ = eve.send(Server.people.set_role(ann.id, :admin))
     _ = ann.client.send(Server.roster.set_period(Edit<Period>.of(28, 1)))
     open_with(eve, march(3), [ann])
     expect line_on(eve, march(3)) == ["ann 0.00"]

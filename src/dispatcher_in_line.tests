@@ -91,7 +91,7 @@ test "she can't check in again after she has checked another out, though the oth
     dee.client.send(Server.member.check_out(monday))
     dee.client.send(Server.dispatch.skip(monday, first_serial, ann.id, gives_up_turn: true))
     if each(false, true) {
-      signed_in("admin").send(Server.people.set_role(dee.id, :member))
+      _ = signed_in("admin").send(Server.people.set_role(dee.id, :member))
     }
 
     expect dee.client.send(Server.member.check_in(monday)) fails e
@@ -233,7 +233,7 @@ test "nobody gains a turn by taking another out, and the record misses nothing" 
   play(() => {
     Hall { ann, bo, cy, dee, eve } = dispatcher_in_line(:admin)
     admin = signed_in("admin")
-    admin.send(Server.people.set_role(cy.id, :dispatcher))
+    _ = admin.send(Server.people.set_role(cy.id, :dispatcher))
     names = ["ann", "bo", "cy", "dee", "eve"]
     everyone = [ann, bo, cy, dee, Docker { client: eve, id: people.id_of(admin, "eve") }]
     var record = List<Text>(), takers = List<Text>()

@@ -66,6 +66,20 @@ test "disabling a dispatcher, or demoting an admin who hasn't joined, drops noth
   })
 }
 
+test "a disabled invitation drops too, and a role that's given again outlasts a second Disable" {
+  play(() => {
+    ((ida, idas_id), admin) = (invited("ida", :admin), signed_in("admin"))
+    _ = invite(ida, "kit", :admin)
+    kits_id = id_of(admin, "kit")
+    expect ida.send(Server.people.set_disabled(kits_id, true)) == 0
+    expect admin.send(Server.people.set_disabled(idas_id, true)) == 1 and role_of("kit") == :member
+
+    expect admin.send(Server.people.set_role(kits_id, :dispatcher)) == 0
+    expect admin.send(Server.people.set_disabled(idas_id, true)) == 0
+    expect admin.send(Server.people.set_role(idas_id, :member)) == 1
+  })
+}
+
 // ## Anything, in any order
 
 type Act = invite | accept | set_role | disable | enable | withdraw

@@ -109,7 +109,7 @@ test "nobody is checked in without a card, or if she can't sign in" {
       and e.message.contains("on the roster")
 
     dispatcher.send(Server.roster.add(id, card(1, 0)))
-    dispatcher.send(Server.people.set_disabled(id, true))
+    _ = dispatcher.send(Server.people.set_disabled(id, true))
     expect dispatcher.send(Server.dispatch.admit(monday, id)) fails e
       and e.message.contains("can't sign in")
   })
@@ -134,7 +134,7 @@ test "the line follows a change to a card, and drops whoever is taken off or dis
     second = copy board_for(dispatcher).line[1]
     expect second.name == "ann" and second.hours == 6 and second.certificates.is_empty()
 
-    dispatcher.send(Server.people.set_disabled(bo.id, true))
+    _ = dispatcher.send(Server.people.set_disabled(bo.id, true))
     dispatcher.send(Server.roster.remove(ann.id, Seen.of(card(1, 0))))
     expect board_for(dispatcher).line.map(place => place.standing) == [:skipped, :skipped, :up]
   })

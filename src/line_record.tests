@@ -25,7 +25,7 @@ test "the history has each change with its time, after a restart" with test_tabs
     eve.send(Server.dispatch.admit(monday, ann.id))
     expect board_for(ann.client).choices is not none
     wait(5m)
-    eve.send(Server.people.set_disabled(cy.id, true))
+    _ = eve.send(Server.people.set_disabled(cy.id, true))
     eve.send(Server.dispatch.close(Seen.of(board_for(eve).progress)))
     kill()
     start([])
@@ -62,7 +62,7 @@ test "every way of taking her out reads alike, and only the first counts" {
       match way % 3 {
         0 => eve.send(Server.dispatch.skip(monday, first_serial, ann.id))
         1 => eve.send(Server.roster.remove(ann.id, Seen.of(card(1, 0))))
-        else => eve.send(Server.people.set_disabled(ann.id, true))
+        else => _ = eve.send(Server.people.set_disabled(ann.id, true))
       }
 
       expect record_for(bo.client) == ["ann taken_out by eve"]

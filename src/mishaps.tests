@@ -248,7 +248,7 @@ test "the next morning's changes to the roster don't rewrite a call that was lef
     wait(15h)
     yesterday = dispatcher.send(Server.history.one(monday)).line
     match each(0..3) {
-      0 => dispatcher.send(Server.people.set_disabled(bo.id, true))
+      0 => _ = dispatcher.send(Server.people.set_disabled(bo.id, true))
       1 => dispatcher.send(Server.roster.remove(bo.id, Seen.of(card(2, 8))))
       else =>
         _ = dispatcher.send(Server.roster.update(bo.id, Edit.of(card(2, 8), card(2, 8, ["Crane"]))))

@@ -82,12 +82,16 @@ export mutation withdraw(staff: Staff, zone: ServerZone, edit db: State, edit tx
   db.names.remove(id)
 }
 
-export mutation set_role(staff: Staff, edit _db: State, edit tx: Tx, id: Text, role: Role) {
+// Returns how many invitations dropped to a member's role.
+export mutation set_role(staff: Staff, edit _db: State, edit tx: Tx, id: Text, role: Role) -> Int {
   roles.check_at_least(staff.role, :admin)
+  demotes_admin = role is not :admin and tx.members.get(id) is some(was) and is_joined_admin(was)
   members.set_role(edit tx, id, role.rank(), members.as_staff(staff), database)
+  if demotes_admin { drop_invited_roles(staff, edit tx) } else { 0 }
 }
 
-// For someone who has left. They're signed out and can't sign in, and their rows stay.
+// For someone who has left. They're signed out and can't sign in, and their rows stay. Returns how
+// many invitations dropped to a member's role.
 export mutation set_disabled(
   staff: Staff,
   zone: ServerZone,
@@ -95,11 +99,29 @@ export mutation set_disabled(
   edit tx: Tx,
   id: Text,
   is_disabled: Bool,
-) {
-  if is_disabled {
-    members.disable(edit tx, id, members.as_staff(staff), database)
-    roster.take_out_of_line(edit db, id, access.stamp(tx), today: zone.to_local(tx.now).date)
-  } else {
+) -> Int {
+  if not is_disabled {
     members.enable(edit tx, id, members.as_staff(staff), database)
+    return 0
   }
+
+  disables_admin = tx.members.get(id) is some(was) and is_joined_admin(was) and not was.disabled
+  members.disable(edit tx, id, members.as_staff(staff), database)
+  roster.take_out_of_line(edit db, id, access.stamp(tx), today: zone.to_local(tx.now).date)
+  if disables_admin { drop_invited_roles(staff, edit tx) } else { 0 }
+}
+
+fn is_joined_admin(member: members.Member) -> Bool {
+  member.role >= Role.admin.rank() and not member.invited
+}
+
+// An admin could have given a role to any invitation, whoever sent it, and its address may be hers.
+// Returns how many dropped.
+fn drop_invited_roles(staff: Staff, edit tx: Tx) -> Int {
+  raised = tx.members.list().items.filter(it => it.invited and it.role > Role.member.rank())
+  for member in raised {
+    members.set_role(edit tx, member.id, Role.member.rank(), members.as_staff(staff), database)
+  }
+
+  raised.size
 }

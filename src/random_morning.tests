@@ -82,7 +82,7 @@ test "once its day has passed, nothing changes a call's line or jobs, and nobody
       :take_off => for it in members {
         dispatcher.send(Server.roster.remove(it.id, Seen.of(it.card)))
       }
-      :disable => for it in members { dispatcher.send(Server.people.set_disabled(it.id, true)) }
+      :disable => for it in members { _ = dispatcher.send(Server.people.set_disabled(it.id, true)) }
       :set_hours => for it in members {
         _ = dispatcher.send(Server.roster.set_hours(it.id, Edit<Carried>.of(it.card.hours, 40)))
       }

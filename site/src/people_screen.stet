@@ -1,5 +1,6 @@
 // The dispatchers' list of accounts. For anyone else the query is refused, and they get the error
 // page.
+import widgets/toasts
 import ../../src/account
 import ../../src/people { Person }
 import ../../src/roles { Role }
@@ -48,6 +49,13 @@ view InviteForm(is_admin: Bool) {
   </form>
 }
 
+// This stays until it's dismissed, since she may have roles to give again.
+fn report_dropped(count: Int) {
+  if count == 0 { return }
+  dropped = count.with_noun("invitation", "invitations")
+  toasts.show("{dropped} dropped to a member's role. You can give roles again here.", duration: 0s)
+}
+
 view PersonRow(person: Person, is_admin: Bool) {
   <li tabindex="-1">
     <div>
@@ -63,7 +71,7 @@ view PersonRow(person: Person, is_admin: Bool) {
         <button
           class="ghost small"
           aria-label="Make {person.email} {role.name}"
-          on.click={await Server.people.set_role(person.id, role)}
+          on.click={report_dropped(await Server.people.set_role(person.id, role))}
         >
           "Make {role.name}"
         </button>
@@ -72,7 +80,7 @@ view PersonRow(person: Person, is_admin: Bool) {
       <button
         class="ghost small"
         aria-label="{verb} {person.email}"
-        on.click={await Server.people.set_disabled(person.id, not person.is_disabled)}
+        on.click={report_dropped(await Server.people.set_disabled(person.id, not person.is_disabled))}
       >
         {verb}
       </button>
