@@ -4,9 +4,9 @@ import test_tabs { BrowserTab, css }
 import time { Date }
 import server/scenarios { TestClient, wait }
 import ./call { card, job, monday }
-import ./card as cards { Card, Ticket }
+import ./card as cards { Card, Certificate, Ticket }
 import ./dispatch
-import ./hall { board_for, Docker, on_roster, open_hall, start_call }
+import ./hall { board_for, march, on_roster, open_hall, start_call }
 import ./main { play }
 import ./member
 import ./people { invited }
@@ -58,6 +58,76 @@ test "a certificate that's unticked and ticked again has the date that it had" {
       desk.click("Crane")
       expect desk.value("Crane expires") == ""
       desk.click("Cancel")
+    }
+  })
+}
+
+// ## Anything, in any order
+
+type Act = click | type_date(Day) | empty_date | save | cancel
+type Day = Int where 1 <= it <= 28
+
+data Step { act: Act, is_crane: Bool, is_bos: Bool }
+
+// What a form has for one certificate. Unticking it doesn't change the date.
+data Tickbox { is_ticked: Bool, date: Date? }
+
+const certificates: List<Certificate> = ["Crane", "Lashing"]
+
+fn boxes_of(held: Card) -> List<Tickbox> {
+  certificates.map(name => Tickbox {
+    is_ticked: held.lists(name),
+    date: held.tickets.first_where(it => it.certificate == name)?.expires,
+  })
+}
+
+test "a date only changes by being edited, and never comes from another card" (steps: [Step; 16]) {
+  set_time_limit(5m)
+  play(() => {
+    admin = open_hall()
+    _ = on_roster(admin, "bo", with_crane(february_1))
+    lashing = Ticket { certificate: "Lashing", expires: june_30 }
+    _ = on_roster(admin, "cy", Card { ..card(3, 16), tickets: [lashing] })
+    desk = admin.open_tab("/roster")
+    var name = "bo", saved = boxes_of(card_of(admin, name)), boxes = copy saved
+    desk.click("Edit bo")
+    for step in steps {
+      at = if step.is_crane { 0 } else { 1 }
+      match step.act {
+        :click => {
+          desk.click(certificates[at])
+          boxes[at].is_ticked = not boxes[at].is_ticked
+        }
+        :type_date(day) if boxes[at].is_ticked => {
+          desk.type("{certificates[at]} expires", "{march(day)}")
+          boxes[at].date = march(day)
+        }
+        :empty_date if boxes[at].is_ticked => {
+          desk.type("{certificates[at]} expires", "")
+          boxes[at].date = none
+        }
+        :type_date(_) | :empty_date => {}
+        :save | :cancel => {
+          desk.click(if step.act is :save { "Save card" } else { "Cancel" })
+          if step.act is :save {
+            saved =
+              boxes.map(box => if box.is_ticked { box } else { Tickbox { ..box, date: none } })
+          }
+
+          expect boxes_of(card_of(admin, name)) == saved
+          name = if step.is_bos { "bo" } else { "cy" }
+          saved = boxes_of(card_of(admin, name))
+          boxes = copy saved
+          desk.click("Edit {name}")
+        }
+      }
+
+      for place, box in boxes {
+        expect desk.is_checked(certificates[place]) == box.is_ticked
+        if box.is_ticked {
+          expect Date.parse(desk.value("{certificates[place]} expires")) == box.date
+        }
+      }
     }
   })
 }
