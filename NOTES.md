@@ -57,6 +57,7 @@ Accounts and cards:
 
 26. Once an admin who has joined is disabled or demoted, no invitation that was outstanding gives more
     than a member's role, whoever sent it, unless an admin gives it again.
+27. A certificate that stays on a card keeps its expiry date until someone edits that date.
 
 ## Other rules that a user would notice
 - An invitation whose role has dropped keeps its link. The admin who caused it is told how many dropped, if any did.
@@ -125,5 +126,7 @@ Accounts and cards:
 - If her options or that warning change during her turn, her pass is stopped once, so that she can look again.
 - Someone who is taken off the roster, or whose account is disabled, leaves the line.
 - Someone who can't sign in can't be checked in, since she couldn't take her turn.
+- While a card's form is open, ticking a certificate again brings back the date that it last had there.
+  With an empty date it never expires, and saving it unticked removes it, date and all.
 - A certificate is marked on a card from 30 days before it expires.
 - A certificate can't be renamed, or removed while a card or the open call has it.

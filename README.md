@@ -23,7 +23,7 @@ Admins give out roles, and can demote or disable each other. That drops every in
 
 ## What's proved, and what's tested
 `stet prove` shows that the server keeps the rules below, for every input. Three things are only tested throughout:
-- **The page.** That covers what it shows, its warnings, and that it sends back what the person saw.
+- **The page.** That covers what it shows, its warnings, that it sends back what the person saw, and that a card's form keeps each expiry date.
 - **Most of what the server puts on a board.** It's proved to have the call's date and the right offers, and to leave out what's private. Its jobs, who took each, its counts, line, record and corrections are only tested. So are names, the hall's time zone and the words of a refusal.
 - **That a valid request is accepted,** except where a rule below promises it.
 

@@ -3,13 +3,14 @@ import calls { Edit }
 import test_tabs { BrowserTab, css }
 import time { Date }
 import server/scenarios { TestClient, wait }
+import ./account { sign_in_by_form }
 import ./call { card, job, monday }
 import ./card as cards { Card, Certificate, Ticket }
 import ./dispatch
-import ./hall { board_for, march, on_roster, open_hall, start_call }
+import ./hall { board_for, Docker, march, on_roster, open_hall, start_call }
 import ./main { play }
 import ./member
-import ./people { invited }
+import ./people { id_of, invited }
 import ./roster { card_of }
 
 with scenarios, test_tabs
@@ -59,6 +60,67 @@ test "a certificate that's unticked and ticked again has the date that it had" {
       expect desk.value("Crane expires") == ""
       desk.click("Cancel")
     }
+  })
+}
+
+data Editing { admin: TestClient, bo: Docker, desk: BrowserTab }
+
+// Eve has Bo's card open, and his Crane has expired.
+fn editing_bo() -> Editing {
+  (admin, (eve, _)) = (open_hall(), invited("eve", :dispatcher))
+  bo = on_roster(admin, "bo", with_crane(february_1))
+  desk = eve.open_tab("/roster")
+  desk.click("Edit bo")
+  Editing { admin, bo, desk }
+}
+
+test "a tick brings the date back if it was another dispatcher's save that unticked it" {
+  play(() => {
+    Editing { admin, bo, desk } = editing_bo()
+    _ = admin.send(Server.roster.update(bo.id, Edit.of(with_crane(february_1), card(2, 8))))
+    wait(3s)
+    desk.click("Crane")
+    desk.click("Save card")
+    expect card_of(admin, "bo") == with_crane(february_1)
+  })
+}
+
+test "a date that's brought back doesn't replace one that another saved while it was unticked" {
+  play(() => {
+    Editing { admin, bo, desk } = editing_bo()
+    desk.click("Crane")
+    renewal = Edit.of(with_crane(february_1), with_crane(june_30))
+    _ = admin.send(Server.roster.update(bo.id, renewal))
+    wait(each(0s, 3s))
+    desk.click("Crane")
+    desk.click("Save card")
+    expect desk.has_text(css("dialog"), "has changed")
+    expect card_of(admin, "bo") == with_crane(june_30)
+  })
+}
+
+test "a tick brings the date back after she has had to sign in again" {
+  play(() => {
+    Editing { admin, desk, .. } = editing_bo()
+    desk.click("Crane")
+    for is_disabled in [true, false] {
+      _ = admin.send(Server.people.set_disabled(id_of(admin, "eve"), is_disabled))
+    }
+
+    wait(5s)
+    sign_in_by_form(desk, "eve", "a-password")
+    desk.click("Crane")
+    expect desk.value("Crane expires") == "2027-02-01"
+  })
+}
+
+test "a date that's half typed doesn't come back as none" {
+  play(() => {
+    Editing { admin, desk, .. } = editing_bo()
+    desk.press_in("Crane expires", "backspace")
+    untick_and_tick(desk)
+    desk.click("Save card")
+    expect desk.is_visible("Enter a date.") and card_of(admin, "bo") == with_crane(february_1)
   })
 }
 

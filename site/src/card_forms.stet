@@ -98,12 +98,22 @@ view CardFields(edit card: Draft<Card>) {
 }
 
 view TicketField(certificate: Certificate, edit tickets: Draft<List<Ticket>>) {
-  fn set_held(is_held: Bool) {
-    @tickets.retain(ticket => ticket.certificate.value() != certificate)
-    if is_held { @tickets.push(Draft.of(Ticket { certificate })) }
+  live position = @tickets.find_where(ticket => ticket.certificate.value() == certificate)
+
+  // What the form last had for it, which a tick brings back. Another dispatcher's save can untick it
+  // too, so this follows the draft and not the clicks.
+  var last_held = Draft.of(Ticket { certificate })
+
+  task remember {
+    restart on @tickets
+
+    if @position is some(at) { @last_held = @tickets[at] }
   }
 
-  live position = @tickets.find_where(ticket => ticket.certificate.value() == certificate)
+  fn set_held(is_held: Bool) {
+    @tickets.retain(ticket => ticket.certificate.value() != certificate)
+    if is_held { @tickets.push(@last_held) }
+  }
 
   <div>
     <label>
