@@ -42,6 +42,7 @@ pub type Call {
   pub readonly next_job_id: Int = 1,
   pub readonly line_record: List<LineChange> = [],  // oldest first
   pub readonly serial: Int = 0,  // tells it from a discarded call for the same date
+  pub readonly late_posters: Set<Text> = Set(),  // whoever has posted a job after a pass
 }
   // Whoever has taken a job holds its certificate.
   claim every _, entry in @line {
@@ -64,6 +65,8 @@ pub type Call {
   claim every change in @line_record {
     if change.is_taken_out_by_another() { @line.get(change.stamp.user_id)?.status != :waiting }
   }
+  // Nor is anyone who has posted a job after a pass.
+  claim every poster in @late_posters { @line.get(poster)?.status != :waiting }
 
 pub Call is store.Row
 

@@ -43,6 +43,13 @@ pub fn with_record(call: Call, record: List<LineChange>) -> Call {
   Call { ..call, line_record: record }
 }
 
+// The same, with another list of those who have posted a job after a pass.
+pub fn with_late_posters(call: Call, posters: List<Text>) -> Call {
+  require every poster in posters { not call.is_waiting(poster) }
+
+  Call { ..call, late_posters: Set.of(posters) }
+}
+
 test "the fewest hours go first, and seniority settles a tie" {
   var call = started(
     [job("Labor")],

@@ -106,6 +106,24 @@ pub fn taking_out_ends_her_call(before: Call, after: Call) -> Bool {
   })
 }
 
+// Whoever posts a job after a pass is listed for good, and nobody else is.
+pub fn late_posters_are_listed(before: Call, after: Call, user_id: Str) -> Bool {
+  posts_late = before.line.any((_, entry) => entry.status is :passed)
+    and after.jobs.any((id, _) => not before.jobs.has(id))
+  (not posts_late or after.late_posters.has(user_id))
+    and before.late_posters.all(poster => after.late_posters.has(poster))
+    and after.late_posters.all(poster => {
+      before.late_posters.has(poster) or (posts_late and poster == user_id)
+    })
+}
+
+// As for taking another out, she gains neither a place in line nor a job.
+pub fn late_post_ends_her_call(before: Call, after: Call) -> Bool {
+  after.late_posters.all(poster => {
+    not after.is_waiting(poster) and after.line.get(poster) == before.line.get(poster)
+  })
+}
+
 // Its record goes with a discarded call, and anyone who is waiting in it is taken out.
 pub fn discard_bars_takers(discarded: Call, user_id: Str, is_barred: fn(Str) -> Bool) -> Bool {
   discarded.line_record.all(change => {

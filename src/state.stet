@@ -256,6 +256,22 @@ pub State is saved_state.Stored {
       tx.keeps_rule("nobody joins the line or picks after she has taken another out", stays_out)
     proved require kept_stays_out
 
+    lists_posters = every_kept_call(
+      before,
+      after,
+      (was, now) => call_rules.late_posters_are_listed(was, now, tx.user_id),
+    )
+    kept_lists_posters =
+      tx.keeps_rule("a call lists whoever posts a job after a pass", lists_posters)
+    proved require kept_lists_posters
+
+    posters_stay_out = every_kept_call(before, after, call_rules.late_post_ends_her_call)
+    kept_posters_stay_out = tx.keeps_rule(
+      "nobody waits or picks once she has posted a job after a pass",
+      posters_stay_out,
+    )
+    proved require kept_posters_stay_out
+
     bars_last = barred.all_changes(before.barred, (date, was, _) => {
       (was else []).all(user_id => after.is_barred(user_id, date))
     })

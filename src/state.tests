@@ -1,6 +1,6 @@
 // These tests break each rule in `State.rules` on purpose. The mutations never do, so nothing else
 // would notice if a rule were weakened or removed.
-import ./call { by_dee, card, forced_pick, job, monday, started, with_record }
+import ./call { by_dee, card, forced_pick, job, monday, started, with_late_posters, with_record }
 import ./card as cards { Ticket }
 
 const dispatcher = Role.dispatcher.rank()
@@ -195,6 +195,42 @@ test "whoever has taken another out can't be given a place" {
   forged = with_record(joined, call.line_record + joined.line_record[..1])
   expect broken_rule("dee", dispatcher, call, forged)
     == "nobody joins the line or picks after she has taken another out"
+}
+
+// Ann has passed, and Cy is up.
+fn after_a_pass() -> Call {
+  var call = started([job("Labor")], [("ann", card(1, 0, ["Crane"])), ("cy", card(3, 9))])
+  call.pass("ann")
+  call
+}
+
+test "a job that follows a pass isn't saved unless its poster is listed, alone and for good" {
+  rule = "a call lists whoever posts a job after a pass"
+  var posted = after_a_pass()
+  posted.post(job("Labor"))
+  listed = with_late_posters(posted, ["dee"])
+  expect broken_rule("dee", dispatcher, after_a_pass(), listed) is none
+  lists: List<List<Text>> = [[], ["eve"], ["dee", "eve"]]
+  for posters in lists {
+    expect broken_rule("dee", dispatcher, after_a_pass(), with_late_posters(posted, posters))
+      == rule
+  }
+
+  unlisted = with_late_posters(posted, [])
+  expect broken_rule("dee", dispatcher, listed, unlisted) == rule
+  expect broken_rule("dee", dispatcher, unlisted, listed) == rule
+}
+
+test "whoever has posted a job after a pass can't have been waiting, or pick" {
+  rule = "nobody waits or picks once she has posted a job after a pass"
+  var left = after_a_pass()
+  left.take_out("cy", Stamp { ..by_dee, user_id: "cy" })
+  left.post(job("Labor"))
+  expect broken_rule("cy", dispatcher, after_a_pass(), with_late_posters(left, ["cy"])) == rule
+
+  picked = with_late_posters(forced_pick(after_a_pass(), "cy", 1), ["cy"])
+  expect not call_rules.late_post_ends_her_call(after_a_pass(), picked)
+  expect call_rules.late_post_ends_her_call(picked, picked)
 }
 
 test "a pick is checked against her card, even if the line's copy of it is wrong" {
