@@ -53,11 +53,16 @@ Hours:
 24. A clearing of carried hours changes all the cards that the dispatcher was asked about, or none.
 25. It changes nothing on a card but its carried hours, and no credit, correction or place that's been fixed.
 
+Late jobs:
+
+26. Nobody who posts a job after a pass in that call picks in it afterwards. She can't post while she's
+    waiting, and once she has posted she can't join or rejoin its line.
+
 Accounts and cards:
 
-26. Once an admin who has joined is disabled or demoted, no invitation that was outstanding gives more
+27. Once an admin who has joined is disabled or demoted, no invitation that was outstanding gives more
     than a member's role, whoever sent it, unless an admin gives it again.
-27. A certificate that stays on a card keeps its expiry date until someone edits that date.
+28. A certificate that stays on a card keeps its expiry date until someone edits that date.
 
 ## Other rules that a user would notice
 - An invitation whose role has dropped keeps its link. The admin who caused it is told how many dropped, if any did.
@@ -105,7 +110,11 @@ Accounts and cards:
   a closed call whose date has passed.
 - A call has at most 500 jobs. It can begin with those of the call that was closed last, less any
   whose certificate is gone.
-- Jobs can be posted and withdrawn during the call, unless they've been taken.
+- Jobs can be posted during the call, by the form or with More, and withdrawn unless they've been taken.
+- Once anyone has passed, a dispatcher who is waiting is told why she can't post, even if no job is left
+  for her. She can still withdraw jobs, and may post after her own pick or pass.
+- A post after a pass keeps even a dispatcher who has no card out of that line, should she get one. It
+  isn't in the call's record, and doesn't affect another day's call.
 - A change to a member's certificates counts at once, even when her place is fixed.
 - A latecomer's hours place her among those still waiting, so she may be next.
 - If a number is given to someone else during a call, two places can tie on both hours and
@@ -113,11 +122,11 @@ Accounts and cards:
 - A dispatcher can skip anyone who is waiting, and not only the member whose turn it is.
 - A dispatcher can close a call while members are still waiting. They show as not reached, as they do
   once its date has passed.
-- A dispatcher who is waiting can take herself out, and do the rest of her work. After her own pick
-  or pass, she can take others out too.
+- A dispatcher who is waiting can take herself out, and do the rest of her work, but for rule 26. After
+  her own pick or pass, she can take others out too.
 - A dispatcher who is waiting can disable, or take off the roster, someone who isn't in line. That isn't recorded.
-- Skip, Check out and Discard warn a dispatcher who would lose her turn by it: one who has a card, isn't
-  waiting, and could still join the line. If that became so after she pressed, it's stopped once.
+- Skip, Check out, Discard, Post and More warn a dispatcher who would lose her turn by it: one who has a
+  card, isn't waiting, and could still join the line. If that became so after she pressed, it's stopped once.
   Removing a waiting member's card, or disabling her, costs that turn too, with no warning.
 - Whoever can see a call sees its record, oldest first, except on the wall. An entry has the hall's
   time, and its date too if that isn't the call's.

@@ -4,7 +4,7 @@ A job call for a dockworkers' hiring hall. The dispatcher keeps each member's ce
 
 A pick credits a member with the job's length. Her hours for a call are her credits in the period, which is the 28 days before its date unless an admin changes that, plus the **carried hours** on her card. Those are for outside work or a starting figure. A dispatcher enters them, and **they never age out,** so they count until she lowers them. **Clear carried hours,** on the roster, sets everyone's to 0 at once, except her own, which another dispatcher has to clear. If a ship is cancelled or a shift runs over, a dispatcher presses Correct beside that member in the call. Each member's statement is under **Hours**, and a dispatcher opens it from her total on the roster.
 
-A dispatcher may stand in line too. She can't take anyone else out while she waits, or join a line that day after she has, and each call keeps a record of such changes that every member can read. Discarding a call takes out whoever is waiting in it. **She still records others' carried hours and certificates, corrects their credits and chooses when to start,** so she can affect who goes first. Of those, only corrections are kept, on the call in which the job was taken. Nor can the app tell if a second account is hers.
+A dispatcher may stand in line too. She can't take anyone else out while she waits, or join a line that day after she has, and each call keeps a record of such changes that every member can read. Discarding a call takes out whoever is waiting in it. Once anyone has passed, she can't post jobs while she waits, or join that line after she has posted one. **She still records others' carried hours and certificates, corrects their credits and chooses when to start,** so she can affect who goes first. Of those, only corrections are kept, on the call in which the job was taken. Nor can the app tell if a second account is hers.
 
 NOTES.md has the hall's rules, and the questions that are still open.
 
@@ -42,8 +42,9 @@ Admins give out roles, and can demote or disable each other. That drops every in
 ### Running a call
 | Proved | Only tested, or not covered |
 |-|-|
-| Nobody who is waiting takes another out of the line. Whoever has taken another out can't join that line or pick in that call afterwards. | A waiting dispatcher can still post and withdraw jobs, change others' cards, and close the call. That can cost others their turn or their job, and isn't in the record. |
-| A call's record gains one entry when someone is taken out by another, or leaves, joins or rejoins after the start, and at no other time. It says who was moved, how, by whom and when. No entry is altered or dropped unless the call is discarded. | Neither this rule nor the last covers what was done before calls had a record. |
+| Nobody who is waiting takes another out of the line. Whoever has taken another out can't join that line or pick in that call afterwards. | A waiting dispatcher can still withdraw jobs, post them until someone passes, change others' cards, and close the call. That can cost others their turn or their job, and isn't in the record. |
+| Once anyone has passed in a call, nobody who is waiting in it posts a job. Whoever posts one then can't join that line or pick in that call afterwards. | That she's warned first if it costs her turn. Jobs that were posted before this rule keep nobody out. |
+| A call's record gains one entry when someone is taken out by another, or leaves, joins or rejoins after the start, and at no other time. It says who was moved, how, by whom and when. No entry is altered or dropped unless the call is discarded. | Neither this rule nor the one on taking another out covers what was done before calls had a record. |
 | A call is never discarded once it's closed or anyone has picked or passed, nor if it started and its day has passed. | |
 | A discard is refused if the call's figures aren't those that the dispatcher saw. If others are waiting and the day hasn't passed, it's also refused while she's waiting too, or if it would cost her turn and she hasn't agreed. Any other discard is accepted. | That those figures are counted rightly, and who has a turn to lose. |
 | A discard bars the dispatcher who made it from joining any call for that date, if another was waiting. It also bars whoever had taken another out of that line, and nobody else. A bar is never lifted. | Discards from before this rule barred nobody. |

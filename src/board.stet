@@ -73,6 +73,7 @@ pub data Board {
   may_discard: Bool = false,
   skip_costs_turn: Bool = false,  // She would lose her own turn by skipping another.
   discard_costs_turn: Bool = false,
+  post_costs_turn: Bool = false,
 }
 
 // It has choices just when the viewer is up, and they're the right ones.
@@ -168,6 +169,7 @@ pub fn board_of(db: State, viewer: User, call: Call, zone: ServerZone, now: Mome
     board.outlook = outlook.of(call, board.gangs)
     board.skip_costs_turn = access.has_turn_to_lose(db, viewer.id, call)
     board.discard_costs_turn = board.skip_costs_turn and call.has_another_waiting(viewer.id)
+    board.post_costs_turn = access.post_costs_turn(db, viewer.id, call)
   }
 
   if board.own_card is some(card) {

@@ -123,10 +123,22 @@ pub fn Entry.job_id(self) -> Int? {
 
 pub fn Call.job_of(self, member: Str) -> Job? { copy @jobs[try @line.get(member)?.job_id()] }
 
-pub fn Call.post(edit self, job: Job) {
+// A pass is final, so whoever posts after one could hold work back until those ahead of her have
+// gone. She can't be waiting, then or later.
+pub fn Call.post(edit self, job: Job, poster: Str) {
   @check_not_closed()
   if @jobs.size >= max_jobs {
     fail calls.invalid("A call can have at most {max_jobs} jobs.")
+  }
+
+  if @has_pass() {
+    if @is_waiting(poster) {
+      fail calls.invalid(
+        "Someone has passed, so you can't post jobs while you're waiting in line. Ask another dispatcher, or take your turn first."
+      )
+    }
+
+    @late_posters.add(poster)
   }
 
   @jobs[@next_job_id] = job
@@ -180,6 +192,16 @@ pub fn Call.check_in(edit self, member: Str, card: Card, stamp: Stamp, credited:
         "You've taken someone else out of this call's line, so you can't join it."
       } else {
         "That member has taken someone else out of this call's line, so can't join it."
+      }
+    )
+  }
+
+  if @late_posters.has(member) {
+    fail calls.invalid(
+      if member == stamp.user_id {
+        "You posted a job after someone had passed in this call, so you can't join its line."
+      } else {
+        "That member posted a job after someone had passed in this call, so can't join its line."
       }
     )
   }
@@ -238,6 +260,8 @@ pub fn Call.takers_out(self) -> List<Text> {
 pub fn Call.has_another_waiting(self, user_id: Str) -> Bool {
   @line.any((member, entry) => member != user_id and entry.status is :waiting)
 }
+
+pub fn Call.has_pass(self) -> Bool { @line.any((_, entry) => entry.status is :passed) }
 
 pub fn Call.is_waiting(self, member: Str) -> Bool { @line.get(member)?.status == :waiting }
 

@@ -20,7 +20,7 @@ pub fn job(title: Title, needs: Certificate? = none, length: Length? = 8) -> Job
 // The jobs' ids count from 1.
 pub fn started(jobs: [Job], members: [(Text, Card)]) -> Call {
   var call = Call(monday)
-  for posted in jobs { call.post(posted) }
+  for posted in jobs { call.post(posted, poster: "dee") }
   for (name, her_card) in members { call.check_in(name, her_card, by_dee) }
   call.start()
   call
@@ -67,7 +67,7 @@ test "the fewest hours go first, and seniority settles a tie" {
 test "a call needs a job and a member, and has no turns until it starts" {
   var call = Call(monday)
   expect call.start() fails e and e.message.contains("Post a job")
-  call.post(job("Labor"))
+  call.post(job("Labor"), poster: "dee")
   expect call.start() fails e and e.message.contains("Nobody has checked in")
   call.check_in("ann", card(1, 0), by_dee)
   expect call.turn() is none
@@ -75,7 +75,7 @@ test "a call needs a job and a member, and has no turns until it starts" {
 
 test "a change of hours moves a member until the call starts, and not after" {
   var call = Call(monday)
-  call.post(job("Labor"))
+  call.post(job("Labor"), poster: "dee")
   call.check_in("ann", card(1, 10), by_dee)
   call.check_in("bo", card(2, 20), by_dee)
   call.update_card("bo", card(2, 5))
@@ -102,17 +102,17 @@ test "a certificate counts through the day that it expires" {
 
 test "a withdrawn job's id isn't used again, and the board has a limit" {
   var call = Call(monday)
-  call.post(job("Labor"))
+  call.post(job("Labor"), poster: "dee")
   call.withdraw(1)
-  for _ in 0..500 { call.post(job("Labor")) }
+  for _ in 0..500 { call.post(job("Labor"), poster: "dee") }
   expect call.withdraw(1) fails e and e.message.contains("already been withdrawn")
-  expect call.post(job("Labor")) fails e and e.message.contains("at most 500")
+  expect call.post(job("Labor"), poster: "dee") fails e and e.message.contains("at most 500")
 }
 
 test "the record has who was taken out by another, and each move after the start" {
   by_ann = Stamp { user_id: "ann", at: Moment.epoch() + 1m }
   var call = Call(monday)
-  call.post(job("Labor"))
+  call.post(job("Labor"), poster: "dee")
   for stamp in [by_ann, by_dee] {
     call.check_in("ann", card(1, 0), stamp)
     for _ in 0..2 { call.take_out("ann", stamp) }
@@ -217,7 +217,7 @@ test "a whole call offers just the picks that lose no job, and always offers som
   for at, trade in trades[..1 + job_count % 6] {
     needs = trade.map(it => Certificate(it.name))
     open[at + 1] = needs
-    call.post(job("Work", needs))
+    call.post(job("Work", needs), poster: "dee")
   }
 
   for at, hand in hands {

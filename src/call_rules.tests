@@ -41,7 +41,7 @@ test "a turn can't change her own entry, anyone else's or the jobs" {
     1 => more.update_card("bo", card(2, 5, ["Crane"]))
     2 => more.check_in("di", card(4, 20, ["Crane"]), by_dee)
     3 => more.take_out("cy", by_dee)
-    4 => more.post(job("Labor"))
+    4 => more.post(job("Labor"), poster: "dee")
     else => more.withdraw(1)
   }
 
@@ -87,7 +87,7 @@ test "a job can't be edited, and a place can't change once the call has started"
 test "a job's id can't come back, or be set free for a later job" {
   withdrawn = after(call => call.withdraw(1))
   expect job_ids_are_new(morning(), withdrawn)
-  expect job_ids_are_new(morning(), after(call => call.post(job("Labor"))))
+  expect job_ids_are_new(morning(), after(call => call.post(job("Labor"), poster: "dee")))
   expect not job_ids_are_new(withdrawn, morning())
   expect not job_ids_are_new(morning(), Call(monday))
 }
@@ -136,7 +136,11 @@ test "whoever takes another out keeps a job that she had, and can't gain one" {
 
 test "a member can't post, close, skip, join late or put herself back" {
   expect is_members_own_business(morning(), after(call => call.pick("ann", 2)), "ann")
-  expect not is_members_own_business(morning(), after(call => call.post(job("Labor"))), "ann")
+  expect not is_members_own_business(
+    morning(),
+    after(call => call.post(job("Labor"), poster: "dee")),
+    "ann",
+  )
   expect not is_members_own_business(morning(), after(call => call.close()), "ann")
   expect not is_members_own_business(morning(), after(call => call.take_out("ann", by_dee)), "bo")
   expect not is_members_own_business(

@@ -73,6 +73,7 @@ spec fn has_same_turns(was: Call, now: Call) -> Bool {
     and now.next_job_id == was.next_job_id
     and identical(now.jobs, was.jobs)
     and identical(now.line_record, was.line_record)
+    and identical(now.late_posters, was.late_posters)
     and every member: Text {
       match (was.line.get(member), now.line.get(member)) {
         (some(earlier), some(later)) => later.status == earlier.status

@@ -16,7 +16,7 @@ const days_ahead = 7
 const unwarned = "That would now cost you your own turn. Look again before you do it."
 
 export mutation open(
-  _: Staff,
+  dispatcher: Staff,
   zone: ServerZone,
   now: Now,
   edit db: State,
@@ -29,7 +29,7 @@ export mutation open(
     for id in last.jobs.keys().sorted() {
       job = last.jobs[id]
       if job.needs is some(name) and not certificates.is_known(db, name) { continue }
-      call.post(job.with_usual_length())
+      call.post(job.with_usual_length(), dispatcher.id)
     }
   }
 
@@ -55,18 +55,25 @@ fn check_can_open(db: State, date: Date, today: Date) {
 export mutation post(
   _: Staff,
   zone: ServerZone,
-  now: Now,
   edit db: State,
+  edit tx: Tx,
   date: Date,
   job: Job,
   count: Headcount,
+  gives_up_turn: Bool = false,
 ) {
-  var call = access.live_call(db, date, zone, now)
+  var call = access.live_call(db, date, zone, tx.now)
   if job.needs is some(name) { certificates.check_known(db, name) }
+
+  // Her screen won't have warned her if the first pass has come since it was drawn.
+  if access.post_costs_turn(db, tx.user_id, call) and not gives_up_turn {
+    fail calls.invalid(unwarned)
+  }
+
   for done in 0..count {
     invariant done == 0 or call.stage is not :closed
 
-    call.post(job.with_usual_length())
+    call.post(job.with_usual_length(), tx.user_id)
   }
 
   db.calls.put(date, call)

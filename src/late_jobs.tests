@@ -1,14 +1,18 @@
 // Once someone has passed, whoever posts a job in that call can't pick in it.
+import tasks
 import test_tabs { BrowserTab, css }
 import server/scenarios { kill, start, TestClient, wait }
-import ./call { job, monday }
+import ./account { signed_in }
+import ./call { card, job, monday }
 import ./dispatch
 import ./hall {
-  board_for, close_call, dispatcher_in_line, first_serial, Hall, march, open_with, record_for,
-  shown_to, start_call, take_first_offer,
+  board_for, close_call, dispatcher_in_line, Docker, first_serial, Hall, march, open_with,
+  record_for, shown_to, start_call, take_first_offer,
 }
 import ./main { play }
 import ./member
+import ./people { id_of }
+import ./roster
 
 with scenarios
 
@@ -92,5 +96,101 @@ test "a job that she posts before anyone has passed costs her nothing" with test
     expect desk.count(css("dialog")) == 0 and board_for(eve).progress.open == 3
     pass(bo.client)
     dee.client.send(Server.dispatch.admit(monday, dee.id))
+  })
+}
+
+test "a post doesn't cost her turn unwarned, if the first pass comes as she sends it"
+    with test_tabs {
+  play(() => {
+    Hall { ann, dee, eve, .. } = dispatcher_in_line()
+    start_call(eve)
+    dee.client.send(Server.dispatch.skip(monday, first_serial, dee.id))
+    desk = dee.client.open_tab("/")
+    desk.set_network(:late_request(2s))
+    post_by_form(desk)
+    pass(ann.client)
+    wait(8s)
+    expect desk.has_text(css("dialog"), "That would now cost you your own turn.")
+    expect board_for(eve).progress.open == 3
+    desk.click("Post")
+    expect desk.has_text(css("body"), warning)
+  })
+}
+
+test "of her being put back and her posting at the same moment, just one counts" {
+  set_time_limit(5m)
+  play(() => {
+    simulate(only: [], () => {
+      Hall { ann, dee, eve, .. } = dispatcher_in_line()
+      start_call(eve)
+      pass(ann.client)
+      eve.send(Server.dispatch.skip(monday, first_serial, dee.id))
+      replies = tasks.map_index(2, i => {
+        if i == 0 {
+          eve.post_call(Server.dispatch.admit(monday, dee.id))
+        } else {
+          dee.client.post_call(Server.dispatch.post(monday, job("Labor"), 1, gives_up_turn: true))
+        }
+      })
+
+      (is_back, has_posted) = (replies[0].status() < 300, replies[1].status() < 300)
+      expect is_back != has_posted and replies.all(reply => reply.status() < 500)
+      progress = board_for(eve).progress
+      expect (progress.waiting, progress.open) == if is_back { (3, 3) } else { (2, 4) }
+    })
+  })
+}
+
+// ## Anything, in any order
+
+type Act = post(agrees: Bool) | step_out | admit | give_card | pick | pass
+
+data Step { act: Act, is_eves: Bool }
+
+// Dee begins in line, and Eve with no card. This goes by what the line shows before each step.
+test "she's refused, warned or kept out of the line just when a pass calls for it" (
+  steps: [Step; 20],
+) {
+  set_time_limit(5m)
+  play(() => {
+    Hall { ann, bo, cy, dee, eve } = dispatcher_in_line()
+    admin = signed_in("admin")
+    everyone = [ann, bo, cy, dee, Docker { client: eve, id: id_of(admin, "eve") }]
+    admin.send(Server.dispatch.post(monday, job("Labor"), 3))
+    start_call(admin)
+    var posters = Set<Text>()
+    for step in steps {
+      Docker { client, id } = everyone[if step.is_eves { 4 } else { 3 }]
+      board = board_for(client)
+      standing = board.line.first_where(place => place.is_own)?.standing
+      has_pass = board.line.any(place => place.standing is :passed)
+      is_waiting = standing is some(:up | :waiting)
+      may_join =
+        board.own_card is not none and standing is none | some(:skipped) and not posters.has(id)
+      expect not (is_waiting and posters.has(id))
+      expect board.post_costs_turn == (has_pass and may_join) and board.skip_costs_turn == may_join
+      match step.act {
+        :post(agrees) => {
+          reply =
+            client.post_call(Server.dispatch.post(monday, job("Labor"), 2, gives_up_turn: agrees))
+          is_refused = has_pass and (is_waiting or (may_join and not agrees))
+          expect reply.status() < 500 and (reply.status() >= 400) == is_refused
+          expect board_for(admin).progress.open == board.progress.open + 2 * Int(not is_refused)
+          expect record_for(admin).size == board.record.size
+          if has_pass and not is_refused { posters.add(id) }
+        }
+        :step_out => if is_waiting { client.send(Server.dispatch.skip(monday, first_serial, id)) }
+        :admit => {
+          reply = admin.post_call(Server.dispatch.admit(monday, id))
+          expect reply.status() < 500 and (reply.status() < 300) == (may_join or is_waiting)
+        }
+        :give_card => if board.own_card is none { admin.send(Server.roster.add(id, card(5, 4))) }
+        :pick | :pass => {
+          up_id = board.line.first_where(place => place.standing is :up)?.id
+          up = everyone.first_where(it => it.id == up_id) else continue
+          if step.act is :pick { take_first_offer(up.client) } else { pass(up.client) }
+        }
+      }
+    }
   })
 }

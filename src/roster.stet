@@ -310,6 +310,7 @@ pub fn update_place(edit db: State, member_id: Str, card: Card, today: Date) {
           or (call.stage is :closed and identical(call.line, was.line))
           or (was.stage is :calling and every member, _ in call.line { was.line.has(member) }))
         and call_rules.taking_out_ends_her_call(was, call)
+        and call_rules.late_post_ends_her_call(was, call)
     }
   }
 

@@ -68,7 +68,7 @@ test "a saved call only changes by the rules" {
 
 test "discarding a call doesn't set its jobs' ids free" {
   var posted = Call(monday)
-  posted.post(job("Labor"))
+  posted.post(job("Labor"), poster: "dee")
   expect broken_rule("dee", dispatcher, posted, none)
     == "a job's id is never used again for the same date"
   expect is_allowed("dee", dispatcher, db => { db.first_job_id += 1 })
@@ -140,7 +140,7 @@ test "a latecomer's hours and seniority come from her card" {
 
 test "the change that starts a call can't also move someone" {
   var call = Call(monday)
-  call.post(job("Labor"))
+  call.post(job("Labor"), poster: "dee")
   call.check_in("cy", card(3, 9), by_dee)
   expect broken_rule("dee", dispatcher, call, started([job("Labor")], [("cy", card(3, 9))])) is none
   expect broken_rule("dee", dispatcher, call, started([job("Labor")], [("cy", card(3, 0))]))
@@ -207,7 +207,7 @@ fn after_a_pass() -> Call {
 test "a job that follows a pass isn't saved unless its poster is listed, alone and for good" {
   rule = "a call lists whoever posts a job after a pass"
   var posted = after_a_pass()
-  posted.post(job("Labor"))
+  posted.post(job("Labor"), poster: "dee")
   listed = with_late_posters(posted, ["dee"])
   expect broken_rule("dee", dispatcher, after_a_pass(), listed) is none
   lists: List<List<Text>> = [[], ["eve"], ["dee", "eve"]]
@@ -225,7 +225,7 @@ test "whoever has posted a job after a pass can't have been waiting, or pick" {
   rule = "nobody waits or picks once she has posted a job after a pass"
   var left = after_a_pass()
   left.take_out("cy", Stamp { ..by_dee, user_id: "cy" })
-  left.post(job("Labor"))
+  left.post(job("Labor"), poster: "dee")
   expect broken_rule("cy", dispatcher, after_a_pass(), with_late_posters(left, ["cy"])) == rule
 
   picked = with_late_posters(forced_pick(after_a_pass(), "cy", 1), ["cy"])

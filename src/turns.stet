@@ -80,9 +80,10 @@ pub fn Call.pick(edit self, member: Str, job_id: Int) {
     == ((old self).turn() == member and (old self).right_verdict(member, job_id) is :offered)
   claim if fails { identical(self, old self) } else { @line.get(member)?.status == :took(job_id) }
 
-  // Nobody picks after she has taken another out of the line.
+  // Nobody picks after she has taken another out of the line, or posted a job after a pass.
   claim if succeeds { not (old self).has_taken_another_out(member) }
-  claim @line_record == old @line_record
+  claim if succeeds { not (old @late_posters).has(member) }
+  claim @line_record == old @line_record and identical(@late_posters, old @late_posters)
   claim every other: Text {
     other == member or @line.get(other) == (old @line).get(other)
   }

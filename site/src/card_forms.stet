@@ -100,8 +100,8 @@ view CardFields(edit card: Draft<Card>) {
 view TicketField(certificate: Certificate, edit tickets: Draft<List<Ticket>>) {
   live position = @tickets.find_where(ticket => ticket.certificate.value() == certificate)
 
-  // What the form last had for it, which a tick brings back. Another dispatcher's save can untick it
-  // too, so this follows the draft and not the clicks.
+  // What the form last had for it, which a tick brings back. Another dispatcher's save can untick
+  // it too, so this follows the draft and not the clicks.
   var last_held = Draft.of(Ticket { certificate })
 
   task remember {

@@ -6,7 +6,7 @@ import widgets/dialog
 import ../../src/board { Board, Gang }
 import ../../src/dispatch
 import ../../src/job { Job }
-import ./job_form { JobForm }
+import ./job_form { JobForm, post_jobs }
 
 pub view JobBoard(board: Board, may_run: Bool) {
   var is_posting = false
@@ -29,13 +29,23 @@ pub view JobBoard(board: Board, may_run: Bool) {
           if gang.missing_certificate is some(reason) and not gang.open_ids.is_empty() {
             <p class="reason"><Icon name={icons.lock}/>{reason}</p>
           }
-          if may_run { <GangButtons date={board.progress.date} gang={gang}/> }
+          if may_run {
+            <GangButtons
+              date={board.progress.date}
+              gang={gang}
+              post_costs_turn={board.post_costs_turn}
+            />
+          }
         </li>
       }
     </ul>
   </div>
   if @is_posting and may_run {
-    <JobForm date={board.progress.date} on.close={@is_posting = false}/>
+    <JobForm
+      date={board.progress.date}
+      costs_turn={board.post_costs_turn}
+      on.close={@is_posting = false}
+    />
   }
 }
 
@@ -73,7 +83,7 @@ pub view Slots(gang: Gang) {
   if not gang.takers.is_empty() { <p class="takers">{gang.takers.join(", ")}</p> }
 }
 
-view GangButtons(date: Date, gang: Gang) {
+view GangButtons(date: Date, gang: Gang, post_costs_turn: Bool) {
   live name = "{gang.job.title}, {where_and_when(gang.job)}"
 
   fn withdraw_all() {
@@ -92,7 +102,7 @@ view GangButtons(date: Date, gang: Gang) {
     <button
       class="ghost small"
       aria-label="One more: {@name}"
-      on.click={await Server.dispatch.post(date, gang.job, 1)}
+      on.click={_ = await post_jobs(date, post_costs_turn, gang.job, 1)}
     >
       <Icon name={icons.plus}/>"More"
     </button>

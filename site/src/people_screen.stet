@@ -80,7 +80,9 @@ view PersonRow(person: Person, is_admin: Bool) {
       <button
         class="ghost small"
         aria-label="{verb} {person.email}"
-        on.click={report_dropped(await Server.people.set_disabled(person.id, not person.is_disabled))}
+        on.click={report_dropped(
+          await Server.people.set_disabled(person.id, not person.is_disabled)
+        )}
       >
         {verb}
       </button>
