@@ -1,6 +1,7 @@
 // Close, Discard and Save correction go by what her screen showed when she opened the question.
 import test_tabs { BrowserTab, css }
 import server/scenarios { wait }
+import ./account { signed_in }
 import ./call { job, monday }
 import ./corrections { correct }
 import ./dispatch
@@ -10,6 +11,7 @@ import ./hall {
 }
 import ./main { play }
 import ./member
+import ./board
 
 with scenarios, test_tabs
 
@@ -67,5 +69,96 @@ test "a correction is kept the first time, if the dialog had the other's figure 
     desk.type("Reason", "Left early")
     desk.click("Save correction")
     expect board_for(eve).line[0].credit?.hours == 11
+  })
+}
+
+// ## Any changes, before the question or during it
+
+type Question = close | discard | correct
+type Change = skip_or_put_back | post | withdraw
+type Count = Int where 0 <= it <= 3
+
+// Eve makes a change that the question is about. One may undo the last.
+fn make_change(hall: Hall, question: Question, change: Change) {
+  Hall { ann, bo, eve, .. } = hall
+  board = board_for(eve)
+  if question is :correct {
+    was = board.line[0].credit?.hours else never
+    return correct(eve, ann, was, if was == 12 { 10 } else { 12 })
+  }
+
+  match change {
+    :skip_or_put_back if board.progress.waiting == 4 =>
+      eve.send(Server.dispatch.skip(monday, first_serial, bo.id))
+    :skip_or_put_back => eve.send(Server.dispatch.admit(monday, bo.id))
+    :post => eve.send(Server.dispatch.post(monday, job("Labor"), 1))
+    :withdraw => eve.send(Server.dispatch.withdraw(monday, [board.gangs[0].open_ids[0]]))
+  }
+}
+
+fn ask(desk: BrowserTab, question: Question) {
+  match question {
+    :close => desk.click("Close the call")
+    :discard => desk.click("Discard")
+    :correct => {
+      desk.click(of_anns)
+      desk.type("Hours to credit", "11")
+      desk.type("Reason", "Left early")
+    }
+  }
+}
+
+// Returns whether it was done.
+fn agree(desk: BrowserTab, question: Question, hall: Hall) -> Bool {
+  desk.click(match question {
+    :close => "Close it"
+    :discard => "Discard it"
+    :correct => "Save correction"
+  })
+
+  board = hall.eve.send(Server.board.morning()).board
+  match question {
+    :close => board?.progress.stage == :closed
+    :discard => board is none
+    :correct => board?.line[0].credit?.hours == 11
+  }
+}
+
+test "she's stopped, once, just when something changes after she has opened the question" (
+  earlier: [Change; 3],
+  later: [Change; 3],
+  counts: (Count, Count),
+  has_heard_last: Bool,
+) {
+  set_time_limit(5m)
+  play(() => {
+    question = each(Question.close, :discard, :correct)
+    hall = if question is :correct { after_monday() } else { dispatcher_in_line() }
+    if question is not :correct {
+      hall.eve.send(Server.dispatch.post(monday, job("Labor"), 4))
+      start_call(hall.eve)
+    }
+
+    desk = signed_in("admin").open_tab("/")
+    for change in earlier[..counts.0] {
+      make_change(hall, question, change)
+      wait(3s)
+    }
+
+    ask(desk, question)
+    for change in later[..counts.1] {
+      wait(3s)
+      make_change(hall, question, change)
+    }
+
+    if has_heard_last { wait(3s) }
+    expect agree(desk, question, hall) == (counts.1 == 0)
+    if counts.1 == 0 { return }
+
+    expect desk.has_text(css("body"), "since you")
+    wait(3s)
+    if question is :correct { desk.click("Cancel") }
+    ask(desk, question)
+    expect agree(desk, question, hall)
   })
 }
