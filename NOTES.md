@@ -104,6 +104,8 @@ Accounts and cards:
 - A started call whose day has passed can't be discarded, even if nobody picked or passed.
 - A Start, a skip, a close or a discard is refused if the call that the dispatcher saw has been
   discarded, and its date opened again. Check-ins and new jobs don't stop a Start.
+- Close, Discard and Save correction are never stopped by a change that her screen showed before she
+  opened the question or the dialog. A later one to the call's figures, or to that credit, stops them once.
 - A withdrawal or a discard is refused if the jobs that the dispatcher saw have since been replaced.
 - When no call is open, the first screen and the wall show the one that was last closed, for the rest
   of that day. After that they show today's, or else the next that was held ahead. They never show

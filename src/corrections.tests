@@ -222,6 +222,8 @@ test "a correction is stopped if another lands while she types it" with test_tab
     expect corrections_for(eve) == ["ann 12.00 to 10.00 by eve"]
     wait(3s)
     expect desk.is_visible("It's now 10 h, for Monday, March 1, 2027.")
+    desk.click("Save correction")
+    expect corrections_for(eve) == ["ann 12.00 to 10.00 by eve", "ann 10.00 to 11.00 by dee"]
   })
 }
 

@@ -1,8 +1,9 @@
 // Close, Discard and Save correction go by what her screen showed when she opened the question.
+import calls { Edit }
 import test_tabs { BrowserTab, css }
 import server/scenarios { wait }
 import ./account { signed_in }
-import ./call { job, monday }
+import ./call { card, job, monday }
 import ./corrections { correct }
 import ./dispatch
 import ./hall {
@@ -11,6 +12,7 @@ import ./hall {
 }
 import ./main { play }
 import ./member
+import ./roster
 import ./board
 
 with scenarios, test_tabs
@@ -69,6 +71,31 @@ test "a correction is kept the first time, if the dialog had the other's figure 
     desk.type("Reason", "Left early")
     desk.click("Save correction")
     expect board_for(eve).line[0].credit?.hours == 11
+  })
+}
+
+test "a change that isn't to the call's jobs or line doesn't stop a close" {
+  play(() => {
+    Hall { dee, eve, .. } = dispatcher_in_line()
+    start_call(eve)
+    desk = eve.open_tab("/")
+    desk.click("Close the call")
+    _ = eve.send(Server.roster.update(dee.id, Edit.of(card(4, 500), card(4, 500, ["Crane"]))))
+    wait(3s)
+    desk.click("Close it")
+    expect board_for(eve).progress.stage is :closed
+  })
+}
+
+test "a pass is still stopped by a change from before she pressed it" {
+  play(() => {
+    Hall { ann, eve, .. } = dispatcher_in_line()
+    start_call(eve)
+    phone = ann.client.open_tab("/")
+    eve.send(Server.dispatch.post(monday, job("Sweeper"), 1))
+    wait(1m)
+    for label in ["Pass", "Yes, pass"] { phone.click(label) }
+    expect phone.is_visible("It's your turn") and phone.has_text(css("body"), "has changed")
   })
 }
 

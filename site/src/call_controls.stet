@@ -1,5 +1,5 @@
 // The dispatcher's buttons that move a call from one stage to the next.
-import calls
+import calls { Seen }
 import icons { Icon }
 import locale
 import widgets/dialog
@@ -8,8 +8,40 @@ import ../../src/dispatch
 
 pub view CallControls(board: Board) {
   live progress = board.progress
-  live decision = calls.deciding_on(@progress)
   live serial = calls.deciding_on(@progress.serial)
+  var has_changed_since_asked = false
+
+  task note_change {
+    restart on @progress
+
+    @has_changed_since_asked = true
+  }
+
+  // Returns the figures that she was asked about, or none if she backs out.
+  fn ask(question: Str, detail: Str, accept: Str, is_destructive: Bool = false) -> Seen<Progress>? {
+    // allow(unchecked-edit): they're meant to change as she watches, and `calls.deciding_on` would
+    // also stop her for a change that came before she was asked.
+    asked = Seen.of(@progress)
+    @has_changed_since_asked = false
+    if not await dialog.confirm(
+      question,
+      detail: detail,
+      accept: accept,
+      is_destructive: is_destructive,
+    ) {
+      return none
+    }
+
+    // The server can't see a change that has been made up for, as when one leaves and another
+    // comes.
+    if @has_changed_since_asked {
+      fail calls.invalid(
+        "That wasn't saved, because this has changed since you opened it. Please check it and try again."
+      )
+    }
+
+    asked
+  }
 
   fn discard() {
     costs_turn = board.discard_costs_turn
@@ -19,14 +51,8 @@ pub view CallControls(board: Board) {
       detail += " This costs you your own turn. It takes the others out of the line, so you can't join any call for that date."
     }
 
-    if await dialog.confirm(
-      "Discard this call?",
-      detail: detail,
-      accept: "Discard it",
-      is_destructive: true,
-    ) {
-      await Server.dispatch.discard(@decision.seen, gives_up_turn: costs_turn)
-    }
+    seen = await ask("Discard this call?", detail, "Discard it", is_destructive: true) else return
+    await Server.dispatch.discard(seen, gives_up_turn: costs_turn)
   }
 
   fn start() {
@@ -44,13 +70,8 @@ pub view CallControls(board: Board) {
   }
 
   fn close() {
-    if await dialog.confirm(
-      "Close the call?",
-      detail: closing_detail(@progress),
-      accept: "Close it",
-    ) {
-      await Server.dispatch.close(@decision.seen)
-    }
+    seen = await ask("Close the call?", closing_detail(@progress), "Close it") else return
+    await Server.dispatch.close(seen)
   }
 
   <div class="row">

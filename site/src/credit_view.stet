@@ -21,7 +21,6 @@ pub view Corrections(corrections: List<ShownCorrection>) {
 }
 
 pub view CorrectButton(member_id: Text, name: Text, date: Date, credit: Credit) {
-  live decision = calls.deciding_on(credit)
   var is_open = false
 
   <button
@@ -32,31 +31,44 @@ pub view CorrectButton(member_id: Text, name: Text, date: Date, credit: Credit) 
     "Correct"
   </button>
   if @is_open {
-    <dialog.Dialog aria-label="Correct a credit" on.close={@is_open = false}>
-      <form
-        on.submit={
-          is_kept = await Server.corrections.add(member_id, date, @decision.seen, form)
-          if not is_kept {
-            toasts.show("That was already the credit, so nothing was kept.")
-          }
-          @is_open = false
-        }
-      >
-        <h2>"Correct {name}'s credit"</h2>
-        <p>"It's now {locale.number(credit)} h, for {locale.date(date, :full)}."</p>
-        <Field label="Hours to credit" name="credit" inputmode="decimal" required autofocus/>
-        <Field
-          label="Reason"
-          hint="It's kept for good. Only this member and the dispatchers see it."
-          name="reason"
-          autocomplete="off"
-          required
-        />
-        <footer>
-          <button type="button" on.click={@is_open = false}>"Cancel"</button>
-          <button class="primary">"Save correction"</button>
-        </footer>
-      </form>
-    </dialog.Dialog>
+    <CorrectionForm
+      member_id={member_id}
+      name={name}
+      date={date}
+      credit={credit}
+      on.close={@is_open = false}
+    />
   }
+}
+
+view CorrectionForm(member_id: Text, name: Text, date: Date, credit: Credit, on.close) {
+  // This begins when the dialog opens, so an earlier correction doesn't stop hers.
+  live decision = calls.deciding_on(credit)
+
+  <dialog.Dialog aria-label="Correct a credit" on.close={on.close()}>
+    <form
+      on.submit={
+        is_kept = await Server.corrections.add(member_id, date, @decision.seen, form)
+        if not is_kept {
+          toasts.show("That was already the credit, so nothing was kept.")
+        }
+        await on.close()
+      }
+    >
+      <h2>"Correct {name}'s credit"</h2>
+      <p>"It's now {locale.number(credit)} h, for {locale.date(date, :full)}."</p>
+      <Field label="Hours to credit" name="credit" inputmode="decimal" required autofocus/>
+      <Field
+        label="Reason"
+        hint="It's kept for good. Only this member and the dispatchers see it."
+        name="reason"
+        autocomplete="off"
+        required
+      />
+      <footer>
+        <button type="button" on.click={on.close()}>"Cancel"</button>
+        <button class="primary">"Save correction"</button>
+      </footer>
+    </form>
+  </dialog.Dialog>
 }
