@@ -1,0 +1,104 @@
+// The wall board on a 1920 by 1080 screen that nobody touches.
+import test_tabs { BoundingBox, BrowserTab, css }
+import server/scenarios { TestClient, wait }
+import ./call { card, job, monday }
+import ./card as cards { Seniority }
+import ./dispatch { Headcount }
+import ./hall { board_for, Docker, on_roster, open_hall, start_call, take_first_offer }
+import ./job as jobs { Job, Title }
+import ./main { play }
+import ./member
+
+with scenarios, test_tabs
+
+const screen = BoundingBox { x: 0.0, y: 0.0, width: 1920.0, height: 1080.0 }
+
+// `line` has those who have yet to pick, in order.
+data Wall { tab: BrowserTab, dispatcher: TestClient, line: List<Docker> }
+
+// Each member's name is followed by `surname`.
+fn open_wall(kinds: [(Job, Headcount)], members: Int, surname: Str = "") -> Wall {
+  dispatcher = open_hall()
+  for (posted, count) in kinds { dispatcher.send(Server.dispatch.post(monday, posted, count)) }
+  line = List.filled_by(members, at => {
+    on_roster(dispatcher, "docker{at}{surname}", card(Seniority(at + 1), 0))
+  })
+
+  for docker in line { docker.client.send(Server.member.check_in(monday)) }
+  start_call(dispatcher)
+  tab = dispatcher.open_tab("/wall")
+  tab.resize(1920, 1080)
+  Wall { tab, dispatcher, line }
+}
+
+fn plain_kinds(how_many: Int, count: Headcount) -> List<(Job, Headcount)> {
+  List.filled_by(how_many, at => (job(Title("Kind {at + 1}")), count))
+}
+
+fn is_inside(inner: BoundingBox, outer: BoundingBox) -> Bool {
+  outer.x <= inner.x
+    and outer.y <= inner.y
+    and inner.x + inner.width <= outer.x + outer.width
+    and inner.y + inner.height <= outer.y + outer.height
+}
+
+// The names of the kinds whose name and count of filled jobs are both in full view.
+fn kinds_in_view(tab: BrowserTab) -> List<Text> {
+  (frame, names) = (tab.bounding_box(css(".gangs")), tab.texts(css(".gang h3")))
+  (name_boxes, count_boxes) =
+    (tab.bounding_boxes(css(".gang h3")), tab.bounding_boxes(css(".gang .slots b")))
+  var in_view = List<Text>()
+  for at, name in names {
+    if [name_boxes[at], count_boxes[at]].all(it => is_inside(it, frame) and is_inside(it, screen)) {
+      in_view.push(name)
+    }
+  }
+
+  in_view
+}
+
+// Looks each second, and returns the kinds that were in view for five seconds together. Whoever is
+// up, and the count of filled jobs, have to be in view each time. `act` is given the second.
+fn watch(tab: BrowserTab, seconds: Int, act: fn(Int)) -> Set<Text> {
+  var since = Map<Text, Int>(), shown = Set<Text>()
+  for second in 0..=seconds {
+    for part in [".now strong", ".tally"] { expect is_inside(tab.bounding_box(css(part)), screen) }
+    in_view = kinds_in_view(tab)
+    since.retain((name, _) => in_view.has(name))
+    for name in in_view {
+      if second - since.get_or_insert(name, second) >= 5 { shown.add(name) }
+    }
+
+    act(second)
+    wait(1s)
+  }
+
+  shown
+}
+
+fn Wall.pick(self, turn: Int) {
+  if @line.get(turn) is some(docker) { take_first_offer(docker.client) }
+}
+
+test "each of 25 kinds is in view for five seconds within a minute, as the picks come" {
+  set_time_limit(5m)
+  play(() => {
+    wall = open_wall(plain_kinds(25, 2), members: 32)
+    shown = watch(wall.tab, 60, second => if second % 2 == 0 { wall.pick(second / 2) })
+    expect shown.size == 25
+    expect wall.tab.texts(css(".now strong")) == ["docker31"]
+    expect wall.tab.has_text(css(".more"), "of 25 kinds of job")
+    expect is_inside(wall.tab.bounding_box(css(".more")), screen)
+  })
+}
+
+test "nothing moves if every kind fits" {
+  set_time_limit(5m)
+  play(() => {
+    kinds = each(6, 12)
+    tab = open_wall(plain_kinds(kinds, 2), members: 1).tab
+    boxes = tab.bounding_boxes(css(".gang"))
+    shown = watch(tab, 15, _ => { expect tab.bounding_boxes(css(".gang")) == boxes })
+    expect shown.size == kinds and not tab.screen().contains("kinds of job")
+  })
+}
