@@ -102,3 +102,51 @@ test "nothing moves if every kind fits" {
     expect shown.size == kinds and not tab.screen().contains("kinds of job")
   })
 }
+
+// ## Any board
+
+type Kinds = Int where 1 <= it <= 20
+type PicksEachSecond = Int where 0 <= it <= 3
+
+table GangSize | jobs: Headcount {
+  single       | 1
+  small        | 4
+  large        | 24
+}
+
+// A card's height depends on these.
+data Shape { size: GangSize, is_wordy: Bool }
+
+fn kind_of(number: Int, shape: Shape) -> (Job, Headcount) {
+  if not shape.is_wordy { return (job(Title("Kind {number}")), shape.size.jobs) }
+  title = Title("Kind {number} of the night gang on the container berth, aft")
+  (
+    Job { ..job(title), place: "Maren Star of Rotterdam, at the far end of Berth 14" },
+    shape.size.jobs,
+  )
+}
+
+// The members' names are long, so that each pick makes a card taller.
+test "every kind is in view for five seconds, whatever its size and however the picks come" (
+  shapes: [Shape; 20],
+  kinds: Kinds,
+  pace: PicksEachSecond,
+  choices: [u8; 24],
+) {
+  set_time_limit(5m)
+  play(() => {
+    posted = List.filled_by(kinds, at => kind_of(at + 1, shapes[at]))
+    wall = open_wall(posted, members: choices.size, surname: "-of-the-morning-shift")
+
+    // That's time for each row of three to be shown by itself.
+    shown = watch(wall.tab, 7 * kinds.ceil_div(3), second => {
+      for turn in second * pace..min((second + 1) * pace, choices.size) {
+        client = wall.line[turn].client
+        offered = (board_for(client).choices else continue).offered
+        client.send(Server.member.pick(monday, offered[choices[turn] % offered.size].open_ids[0]))
+      }
+    })
+
+    expect shown.size == kinds
+  })
+}
