@@ -110,6 +110,10 @@ Accounts and cards:
 - When no call is open, the first screen and the wall show the one that was last closed, for the rest
   of that day. After that they show today's, or else the next that was held ahead. They never show
   a closed call whose date has passed.
+- If the kinds of job don't all fit on the wall, it shows a screenful for six seconds and then the next,
+  round and round, and says which it's showing. One that a pick pushes off the screen begins the next
+  screenful. Who is up and the count of filled jobs stay in view, and if all fit, nothing moves.
+- A kind that's taller than the whole wall has its name and count shown, but not all its boxes and takers.
 - A call has at most 500 jobs. It can begin with those of the call that was closed last, less any
   whose certificate is gone.
 - Jobs can be posted during the call, by the form or with More, and withdrawn unless they've been taken.

@@ -19,7 +19,7 @@ It's written in Stet. Its tests and `stet run --watch` need Node 22.15 or later.
 4. Give each a card on the **Roster**, where an admin can also set the period.
 5. Open the **Call**, post the jobs, and start it once members have checked in.
 
-Admins give out roles, and can demote or disable each other. That drops every invitation that hasn't been accepted to a member's role, and an admin can then give those roles again. An account that has already joined keeps its role, so look through **People** for any that she made. The wall board is at /wall. Whoever can reach that screen's browser has its account, so don't leave it signed in as a dispatcher.
+Admins give out roles, and can demote or disable each other. That drops every invitation that hasn't been accepted to a member's role, and an admin can then give those roles again. An account that has already joined keeps its role, so look through **People** for any that she made. The wall board is at /wall. If the jobs don't all fit, it shows them a screenful at a time. Whoever can reach that screen's browser has its account, so don't leave it signed in as a dispatcher.
 
 ## What's proved, and what's tested
 `stet prove` shows that the server keeps the rules below, for every input. Three things are only tested throughout:
@@ -73,7 +73,7 @@ The proofs assume that Stet's store works, and that Stet hands each request its 
 
 Two rules aren't proved, but are checked on every save: only a dispatcher sets someone else's name, and no two cards share a seniority number.
 
-Tests drive the page for several people at once, through races, lost replies, stale screens and a restart. To look for leaks, they play a call twice with only a member's certificates or a correction's reason changed, and compare what the others are sent.
+Tests drive the page for several people at once, through races, lost replies, stale screens and a restart. They measure the wall in Chromium, at 1920 by 1080. To look for leaks, they play a call twice with only a member's certificates or a correction's reason changed, and compare what the others are sent.
 
 test/full_hall.py runs a whole call of 300 members and 500 jobs through the built server, and checks that the board comes within a second in halls whose certificates build on each other, and that clearing 300 cards takes less than one. slow/year_of_calls.py, which is run by hand, checks that each request takes under a second after a year of daily calls with 300 members. No limit on time is proved.
 

@@ -1,5 +1,5 @@
 // The wall board on a 1920 by 1080 screen that nobody touches.
-import test_tabs { BoundingBox, BrowserTab, css }
+import test_tabs { becomes_true, BoundingBox, BrowserTab, css }
 import server/scenarios { TestClient, wait }
 import ./call { card, job, monday }
 import ./card as cards { Seniority }
@@ -100,6 +100,39 @@ test "nothing moves if every kind fits" {
     boxes = tab.bounding_boxes(css(".gang"))
     shown = watch(tab, 15, _ => { expect tab.bounding_boxes(css(".gang")) == boxes })
     expect shown.size == kinds and not tab.screen().contains("kinds of job")
+  })
+}
+
+test "a gang that's taller than the screen has its name and count shown, and so do those after it" {
+  set_time_limit(5m)
+  play(() => {
+    kinds = [(job("Lasher"), Headcount(490))] + plain_kinds(4, 2)
+    tab = open_wall(kinds, members: 1).tab
+    expect watch(tab, 13, _ => {}).size == 5
+  })
+}
+
+test "the wall follows jobs that come and go, says which it's showing, and rests once they fit" {
+  set_time_limit(5m)
+  play(() => {
+    Wall { tab, dispatcher, .. } = open_wall(plain_kinds(1, 1), members: 1)
+    for (posted, count) in plain_kinds(14, 1)[1..] {
+      dispatcher.send(Server.dispatch.post(monday, posted, count))
+    }
+
+    for showing in ["1 to 12", "13 to 14", "1 to 12", "13 to 14"] {
+      note = "{showing} of 14 kinds of job. More in a moment."
+      expect becomes_true(7s, () => tab.is_visible(note))
+    }
+
+    // Withdrawing a kind that's off the screen doesn't move those that are on it.
+    dispatcher.send(Server.dispatch.withdraw(monday, [1, 2]))
+    wait(3s)
+    expect kinds_in_view(tab) == ["Kind 13", "Kind 14"]
+    wait(4s)
+    _ = watch(tab, 13, _ => {
+      expect kinds_in_view(tab).size == 12 and tab.count(css(".more")) == 0
+    })
   })
 }
 
