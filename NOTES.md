@@ -1,10 +1,5 @@
 # Notes
 
-## Open questions for the owner
-- **Should Clear carried hours cover the card of the dispatcher who presses it?** The ticket says the
-  whole roster, but rule 13 says that she never records her own card, and a 0 would move her up the
-  line. So today her card is left out, she's told so, and another dispatcher has to clear it.
-
 ## Rules that must always hold
 The call:
 1. No pick that's offered lowers the number of jobs that this member and those still waiting can fill.
@@ -65,8 +60,6 @@ Accounts and cards:
 28. A certificate that stays on a card keeps its expiry date until someone edits that date.
 
 ## Other rules that a user would notice
-- An invitation whose role has dropped keeps its link. The admin who caused it is told how many dropped, if any did.
-- Demoting an admin who is already disabled drops them too, but disabling her a second time doesn't.
 - Seniority is a number that no two members share. The lower number is the more senior.
 - Carried hours go from 0 to 999.99, and a total may pass that. All hours have two decimals at most.
 - A clearing covers every card that carries hours, but for the dispatcher's own, whatever the roster is
@@ -115,7 +108,7 @@ Accounts and cards:
   screenful. Who is up and the count of filled jobs stay in view, and if all fit, nothing moves.
 - A kind that's taller than the whole wall has its name and count shown, but not all its boxes and takers.
 - A call has at most 500 jobs. It can begin with those of the call that was closed last, less any
-  whose certificate is gone.
+  whose certificate is gone, which are left out with no notice.
 - Jobs can be posted during the call, by the form or with More, and withdrawn unless they've been taken.
 - Once anyone has passed, a dispatcher who is waiting is told why she can't post, even if no job is left
   for her. She can still withdraw jobs, and may post after her own pick or pass.
@@ -137,7 +130,8 @@ Accounts and cards:
 - Whoever can see a call sees its record, oldest first, except on the wall. An entry has the hall's
   time, and its date too if that isn't the call's.
 - Someone who was checked out before the start, and joins after it, is recorded as added late.
-- Passing and skipping are allowed even if a job then goes unfilled. A member is warned before she passes.
+- Passing and skipping are allowed even if a job then goes unfilled. A member is warned before she passes,
+  though the job that's left may turn out to be another than the one that she could have filled.
 - If her options or that warning change during her turn, her pass is stopped once, so that she can look again.
 - Someone who is taken off the roster, or whose account is disabled, leaves the line.
 - Someone who can't sign in can't be checked in, since she couldn't take her turn.
@@ -145,3 +139,8 @@ Accounts and cards:
   With an empty date it never expires, and saving it unticked removes it, date and all.
 - A certificate is marked on a card from 30 days before it expires.
 - A certificate can't be renamed, or removed while a card or the open call has it.
+- Taking a certificate off a card doesn't change a job that she has already taken with it, even for a
+  later day, and nobody is told.
+- Two members can have the same name, and nobody can change one once she has joined.
+- An invitation whose role has dropped keeps its link. The admin who caused it is told how many dropped, if any did.
+- Demoting an admin who is already disabled drops them too, but disabling her a second time doesn't.

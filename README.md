@@ -4,9 +4,20 @@ A job call for a dockworkers' hiring hall. The dispatcher keeps each member's ce
 
 A pick credits a member with the job's length. Her hours for a call are her credits in the period, which is the 28 days before its date unless an admin changes that, plus the **carried hours** on her card. Those are for outside work or a starting figure. A dispatcher enters them, and **they never age out,** so they count until she lowers them. **Clear carried hours,** on the roster, sets everyone's to 0 at once, except her own, which another dispatcher has to clear. If a ship is cancelled or a shift runs over, a dispatcher presses Correct beside that member in the call. Each member's statement is under **Hours**, and a dispatcher opens it from her total on the roster.
 
-A dispatcher may stand in line too. She can't take anyone else out while she waits, or join a line that day after she has, and each call keeps a record of such changes that every member can read. Discarding a call takes out whoever is waiting in it. Once anyone has passed, she can't post jobs while she waits, or join that line after she has posted one. **She still records others' carried hours and certificates, corrects their credits and chooses when to start,** so she can affect who goes first. Of those, only corrections are kept, on the call in which the job was taken. Nor can the app tell if a second account is hers.
+A dispatcher may stand in line too. She can't take anyone else out while she waits, or join a line that day after she has, and each call keeps a record of such changes that every member can read. Discarding a call takes out whoever is waiting in it. Once anyone has passed, she can't post jobs while she waits, or join that line after she has posted one.
 
-NOTES.md has the hall's rules, and the questions that are still open.
+**A dispatcher who has a card can still affect who goes first, and who gets what.** Even while she waits, she can:
+- Change others' carried hours and certificates, correct their credits, and choose when to start.
+- Withdraw open jobs, post jobs until someone passes, and close the call while others are waiting.
+- Keep someone out who hasn't checked in yet, by disabling that account or removing its card.
+- Check in someone who isn't there. If he holds her certificate, that can free her from a specialist job.
+- Give a card to a second account, since the app can't tell that it's hers.
+
+As an admin, she can also set the period between calls, which may drop her own hours. Nothing records any of this but a correction, on the call in which the job was taken, and a check-in after the start. If that matters to the hall, have someone who isn't in line run the call.
+
+**Once a call is closed, its date can't have another,** even if nobody picked or it was held ahead. So keep it open for late jobs, and discard one that was opened or started by mistake.
+
+NOTES.md has the hall's rules.
 
 ## Starting it
 It's written in Stet. Its tests and `stet run --watch` need Node 22.15 or later.
@@ -19,7 +30,11 @@ It's written in Stet. Its tests and `stet run --watch` need Node 22.15 or later.
 4. Give each a card on the **Roster**, where an admin can also set the period.
 5. Open the **Call**, post the jobs, and start it once members have checked in.
 
-Admins give out roles, and can demote or disable each other. That drops every invitation that hasn't been accepted to a member's role, and an admin can then give those roles again. An account that has already joined keeps its role, so look through **People** for any that she made. The wall board is at /wall. If the jobs don't all fit, it shows them a screenful at a time. Whoever can reach that screen's browser has its account, so don't leave it signed in as a dispatcher.
+Admins give out roles, and can demote or disable each other. That drops every invitation that hasn't been accepted to a member's role, and an admin can then give those roles again. An account that has already joined keeps its role, so look through **People** for any that she made.
+
+The wall board is at /wall. If the jobs don't all fit, it shows them a screenful at a time. Whoever can reach that screen's browser has its account, so don't leave it signed in as a dispatcher.
+
+**Everyone is signed out 30 days after signing in,** however often they come. That includes the wall, which then shows the sign-in form until someone types its password.
 
 ## What's proved, and what's tested
 `stet prove` shows that the server keeps the rules below, for every input. Three things are only tested throughout:
@@ -108,3 +123,5 @@ For a hosting service, run `stet release --verify --target x86_64-linux-gnu` and
 - SMTP is the mail relay's HOST:PORT, and SMTP_LOGIN is user:password@HOST if it needs a login. MAIL_FROM is the sender's address, and SITE_URL is where a mail's links lead.
 
 When you upgrade from a release that didn't count hours, each card's figure becomes carried hours, and earlier jobs credit 0 until they're corrected. So lower those figures as the work that they stood for leaves the period. Once all of it has, press **Clear carried hours** on the roster. Going back needs a backup.
+
+Earlier releases didn't drop invitations when an admin was disabled or demoted, and an upgrade doesn't either. So look through **People** for any that still has a role that it shouldn't.

@@ -44,6 +44,22 @@ test "the wall board names the first eight in line, and counts the rest" with sc
   })
 }
 
+test "the wall is signed out 30 days after it signed in, though it's in use"
+    with scenarios, test_tabs {
+  play(() => {
+    client = signed_in("admin")
+    for _ in 0..3 {
+      wait(240h - 20m)
+      expect client.send(Server.board.morning()).is_let_in
+    }
+
+    wall = client.open_tab("/wall")
+    expect wall.is_visible("No call is open")
+    wait(2h)
+    expect wall.is_visible("Your session has ended.") and wall.is_visible("Password")
+  })
+}
+
 // Runs a whole call, in which she takes its one job.
 fn hold_call(dispatcher: TestClient, docker: Docker, date: Date) {
   dispatcher.send(Server.dispatch.open(date, false))

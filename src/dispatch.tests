@@ -3,7 +3,8 @@ import server/scenarios { kill, TestClient, wait }
 import ./account { joined, signed_in }
 import ./call { card, job, monday }
 import ./hall {
-  board_for, dispatcher_in_line, first_serial, Hall, on_roster, open_hall, record_for, shown_to,
+  board_for, close_call, dispatcher_in_line, first_serial, Hall, on_roster, open_hall, record_for,
+  shown_to,
 }
 import ./main { play }
 import ./member
@@ -56,6 +57,15 @@ test "a call can't be for a day that has passed or is far off, or open beside an
     dispatcher.send(Server.dispatch.open(monday.plus_days(7) else never, false))
     expect dispatcher.send(Server.dispatch.open(monday, false)) fails e
       and e.message.contains("already open")
+  })
+}
+
+test "a closed call's date can't have another, even if nobody picked" {
+  play(() => {
+    dispatcher = open_hall()
+    close_call(dispatcher)
+    expect dispatcher.send(Server.dispatch.open(monday, false)) fails e
+      and e.message == "That day has had its call."
   })
 }
 
