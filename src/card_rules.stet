@@ -107,6 +107,9 @@ fn State.sets_places(self, was: Call, now: Call) -> Bool {
   }
 
   claim if now.stage is :closed and identical(now.line, was.line) { result }
+  claim if was.stage is :calling and (every member, _ in now.line { was.line.has(member) }) {
+    result
+  }
 
   now.line.all((member, entry) => {
     if was.stage is not :check_in and was.line.has(member) { return true }

@@ -4,6 +4,7 @@ import time { Date }
 import server/backend { ServerZone, Tx, User }
 import ./access
 import ./board
+import ./call_rules
 import ./offers { Choices }
 import ./state { State }
 
@@ -61,6 +62,9 @@ export mutation pick(
   prove every member, entry in call.line {
     member == tx.user_id or was.line.get(member) is some(earlier) and identical(earlier, entry)
   }
+
+  prove every member, _ in call.line { was.line.has(member) }
+  prove call_rules.late_post_ends_her_call(was, call)
 
   db.calls.put(date, call)
   prove every member: Text {
