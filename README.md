@@ -90,7 +90,7 @@ Two rules aren't proved, but are checked on every save: only a dispatcher sets s
 
 Tests drive the page for several people at once, through races, lost replies, stale screens and a restart. They measure the wall in Chromium, at 1920 by 1080. To look for leaks, they play a call twice with only a member's certificates or a correction's reason changed, and compare what the others are sent.
 
-test/full_hall.py runs a whole call of 300 members and 500 jobs through the built server, and checks that the board comes within a second in halls whose certificates build on each other, and that clearing 300 cards takes less than one. slow/year_of_calls.py, which is run by hand, checks that each request takes under a second after a year of daily calls with 300 members. No limit on time is proved.
+test/full_hall.py runs a whole call of 300 members and 500 jobs through the built server, and checks that the board comes within a second in halls whose certificates build on each other, and that clearing 300 cards, dropping 300 invitations and posting 500 jobs after a pass each take less than one. slow/year_of_calls.py, which is run by hand, checks that each request takes under a second after a year of daily calls with 300 members. No limit on time is proved.
 
     stet test           # checks the code and runs its tests, some of them in Chromium
     stet prove          # proves the claims

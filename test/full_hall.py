@@ -159,7 +159,6 @@ def check_board_is_quick(dispatcher, members, holdings, gangs):
     # An open page asks again every two seconds. The best of three tries allows for a busy machine.
     seconds = min(timeit.repeat(dispatcher.board, number=1, repeat=3))
     assert seconds < 1, f"the board took {seconds:.1f} s"
-    close_call(dispatcher)
 
 
 def clear_every_card(dispatcher):
@@ -181,6 +180,27 @@ def check_clearing_is_quick(dispatcher, members):
     assert [member["card"]["hours"] for member in cleared] == [0] * MEMBERS
     assert {place["id"]: place["hours"] for place in board["line"]} == {it["id"]: it["total"] for it in cleared}
     dispatcher.call("dispatch/discard", seen=board["progress"])
+
+
+def check_late_jobs_are_quick(dispatcher, members):
+    """Whoever is up passes, and then the whole board is replaced in one post."""
+    board = dispatcher.board()
+    date, first = board["progress"]["date"], members[board["line"][0]["id"]]
+    first.call("member/pass", date=date, seen=first.board()["choices"])
+    open_ids = [job_id for gang in board["gangs"] for job_id in gang["open_ids"]]
+    dispatcher.call("dispatch/withdraw", date=date, job_ids=open_ids)
+    job = {"title": "Late ship", "place": "", "starts": "08:00:00", "needs": None}
+    dispatcher.call("dispatch/post", date=date, job=job, count=JOBS)
+    assert slowest["dispatch/post"] < 1, f"a post took {slowest['dispatch/post']:.1f} s"
+
+
+def check_invitations_drop_quickly(dispatcher, admin_id):
+    """Makes a member an admin, and demotes her while a hall's worth of invitations have roles."""
+    dispatcher.call("people/set_role", id=admin_id, role="admin")
+    for number in range(MEMBERS):
+        dispatcher.call("people/invite", name=f"D{number}", email=f"d{number}@example.com", role="dispatcher")
+    assert dispatcher.call("people/set_role", id=admin_id, role="member") == MEMBERS
+    assert slowest["people/set_role"] < 1, f"the demotion took {slowest['people/set_role']:.1f} s"
 
 
 def draw_hall(certificates, chance):
@@ -212,8 +232,13 @@ def run_the_hall():
     graded = [certificates[: CERTIFICATES - number // 15][::-1] for number in range(MEMBERS)]
     gangs = [(name, 15) for name in certificates] + [(certificates[-1], 200)]
     check_board_is_quick(dispatcher, members, graded, gangs)
+    check_late_jobs_are_quick(dispatcher, members)
+    close_call(dispatcher)
     for _ in range(5):
         check_board_is_quick(dispatcher, members, *draw_hall(certificates, chance))
+        close_call(dispatcher)
+
+    check_invitations_drop_quickly(dispatcher, next(iter(members)))
 
 
 @contextlib.contextmanager
