@@ -38,13 +38,8 @@ fn serve_old_jobs() {
 
 fn post_old_job(caller: http.SignedIn<Text>, request: http.Request) -> http.Response {
   database.write(request, caller, (db, _) => {
-    _ = db.calls.update(
-      monday,
-      call => call.post(job("Labor", length: none), poster: "dee"),
-    ) catch _ {
-      never
-    }
-
+    old_job = job("Labor", length: none)
+    _ = db.calls.update(monday, call => call.post(old_job, poster: "dee")) catch _ { never }
     http.empty(204)
   })
 }
