@@ -72,7 +72,7 @@ the call, while she's waiting. To **post late** is to post a job once anyone has
 - If she has lost it in several ways, she's told of a discarded call first, then of taking another out, and then of posting late.
 
 ### What stops a stale press
-- Start, Skip, Check out, Withdraw, Close and Discard are refused if the call that she saw has been discarded.
+- A dispatcher's Start, Skip, Check out, Withdraw, Close or Discard is refused if the call that she saw has been discarded.
   Withdraw and Discard are also refused if the jobs that she saw have been replaced.
 - Close, Discard and Save correction go by what her screen showed when she opened the question. Any later change
   to the call's figures, or to that credit, stops her once. The exception is a change that's undone before her

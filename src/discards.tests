@@ -4,9 +4,12 @@ import tasks
 import test_tabs { css }
 import server/scenarios { kill, start, TestClient, wait }
 import ./account { signed_in }
-import ./call { card }
+import ./call { card, job, monday }
 import ./dispatch
-import ./hall { after_monday, board_for, Docker, first_serial, Hall, march, open_with, start_call }
+import ./hall {
+  after_monday, board_for, check_in_all, close_call, dispatcher_in_line, Docker, first_serial, Hall,
+  march, open_with, record_for, shown_to, start_call,
+}
 import ./main { play }
 import ./member
 import ./people
@@ -88,6 +91,33 @@ test "whoever had lost her turn doesn't get it back when another discards the ca
     discard(eve)
     open_with(eve, tuesday, [ann])
     expect_barred(dee, eve)
+  })
+}
+
+test "once a discard has cost her turn she isn't warned again, and it stays the reason"
+    with test_tabs {
+  play(() => {
+    Hall { ann, bo, cy, dee, eve } = dispatcher_in_line()
+    dee.client.send(Server.member.check_out(monday))
+    discard(dee.client, gives_up_turn: true)
+    eve.send(Server.dispatch.open(monday, false))
+    eve.send(Server.dispatch.post(monday, job("Labor"), 3))
+    check_in_all(monday, [copy ann, bo, cy])
+    start_call(eve)
+    ann.client.send(Server.member.pass(monday, shown_to(ann.client)))
+
+    desk = dee.client.open_tab("/")
+    desk.click(css("button", text: "More"))
+    expect desk.count(css("dialog")) == 0 and board_for(eve).progress.open == 4
+    desk.click(css(".up-now button"))
+    expect desk.is_visible("Skip bo?") and not desk.has_text(css("dialog"), warning)
+    desk.click(css("dialog button", text: "Skip"))
+    expect record_for(eve) == ["bo taken_out by dee"]
+
+    if each(false, true) { close_call(eve) }
+    expect eve.send(Server.dispatch.admit(monday, dee.id)) fails e
+      and e.message
+        == "That member took someone else out of a discarded call for this date, so can't join this one."
   })
 }
 

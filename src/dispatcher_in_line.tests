@@ -101,6 +101,17 @@ test "she can't check in again after she has checked another out, though the oth
   })
 }
 
+test "once the call is closed, that's the reason that she can't join it" {
+  play(() => {
+    Hall { ann, dee, eve, .. } = dispatcher_in_line()
+    dee.client.send(Server.member.check_out(monday))
+    dee.client.send(Server.dispatch.skip(monday, first_serial, ann.id, gives_up_turn: true))
+    eve.send(Server.dispatch.close(Seen.of(board_for(eve).progress)))
+    expect dee.client.send(Server.member.check_in(monday)) fails e
+      and e.message == "This call has been closed."
+  })
+}
+
 test "while she's waiting she does her other work, and can step out and back" {
   play(() => {
     Hall { ann, dee, eve, .. } = dispatcher_in_line()

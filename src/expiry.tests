@@ -7,7 +7,9 @@ import ./account { sign_in_by_form }
 import ./call { card, job, monday }
 import ./card as cards { Card, Certificate, Ticket }
 import ./dispatch
-import ./hall { board_for, Docker, march, on_roster, open_hall, start_call }
+import ./hall {
+  board_for, dispatcher_in_line, Docker, Hall, march, on_roster, open_hall, start_call,
+}
 import ./main { play }
 import ./member
 import ./people { id_of, invited }
@@ -59,6 +61,21 @@ test "a certificate that's unticked and ticked again has the date that it had" {
       desk.click("Crane")
       expect desk.value("Crane expires") == ""
       desk.click("Cancel")
+    }
+  })
+}
+
+test "a certificate is marked from 30 days before it expires, on the roster and for its holder" {
+  play(() => {
+    Hall { bo, eve, .. } = dispatcher_in_line()
+    tickets = [
+      Ticket { certificate: "Crane", expires: march(31) },
+      Ticket { certificate: "Lashing", expires: march(31).plus_days(1) },
+    ]
+    held = card_of(eve, "bo")
+    _ = eve.send(Server.roster.update(bo.id, Edit.of(held, Card { ..held, tickets })))
+    for tab in [eve.open_tab("/roster"), bo.client.open_tab("/", browser: "phone")] {
+      expect tab.texts(css(".tickets .badge")) == ["Crane, until Mar 31", "Lashing"]
     }
   })
 }

@@ -117,6 +117,44 @@ test "a post doesn't cost her turn unwarned, if the first pass comes as she send
   })
 }
 
+test "withdrawing the job doesn't give her turn back, and a later skip becomes the reason"
+    with test_tabs {
+  play(() => {
+    Hall { ann, dee, eve, .. } = dispatcher_in_line()
+    start_call(eve)
+    pass(ann.client)
+    dee.client.send(Server.dispatch.skip(monday, first_serial, dee.id))
+    dee.client.send(Server.dispatch.post(monday, job("Sweeper"), 1, gives_up_turn: true))
+    dee.client.send(Server.dispatch.withdraw(monday, [4]))
+    expect eve.send(Server.dispatch.admit(monday, dee.id)) fails e
+      and e.message
+        == "That member posted a job after someone had passed in this call, so can't join its line."
+
+    desk = dee.client.open_tab("/")
+    desk.click(css(".up-now button"))
+    expect desk.is_visible("Skip bo?") and not desk.has_text(css("dialog"), warning)
+    desk.click(css("dialog button", text: "Skip"))
+    expect eve.send(Server.dispatch.admit(monday, dee.id)) fails e
+      and e.message
+        == "That member has taken someone else out of this call's line, so can't join it."
+  })
+}
+
+test "a post that's refused for being too many adds no job, and doesn't cost her turn" {
+  play(() => {
+    Hall { ann, dee, eve, .. } = dispatcher_in_line()
+    eve.send(Server.dispatch.post(monday, job("Labor"), 495))
+    start_call(eve)
+    pass(ann.client)
+    dee.client.send(Server.dispatch.skip(monday, first_serial, dee.id))
+    of_three = Server.dispatch.post(monday, job("Labor"), 3, gives_up_turn: true)
+    expect dee.client.send(of_three) fails e and e.message == "A call can have at most 500 jobs."
+    expect board_for(eve).progress.open == 498
+    eve.send(Server.dispatch.admit(monday, dee.id))
+    expect record_for(eve) == ["dee taken_out by dee", "dee put_back by eve"]
+  })
+}
+
 test "of her being put back and her posting at the same moment, just one counts" {
   set_time_limit(5m)
   play(() => {

@@ -4,12 +4,46 @@ import server/scenarios { TestClient, wait }
 import ./call { card, job, monday }
 import ./card as cards { Seniority }
 import ./dispatch { Headcount }
-import ./hall { board_for, Docker, on_roster, open_hall, start_call, take_first_offer }
+import ./hall {
+  board_for, close_call, dispatcher_in_line, Docker, Hall, march, on_roster, open_hall, open_with,
+  record_for, start_call, take_first_offer,
+}
 import ./job as jobs { Job, Title }
 import ./main { play }
 import ./member
 
 with scenarios, test_tabs
+
+test "a call that's closed while members are waiting lists nobody as coming up" {
+  play(() => {
+    Hall { ann, dee, eve, .. } = dispatcher_in_line()
+    start_call(eve)
+    take_first_offer(ann.client)
+    close_call(dee.client)
+    desk = eve.open_tab("/")
+    expect desk.texts(css(".line h2")) == ["Not reached", "Had their turn"]
+    expect desk.texts(css(".waiting strong")) == ["bo", "cy", "dee"] and record_for(eve).is_empty()
+
+    wall = eve.open_tab("/wall")
+    expect wall.is_visible("That's the call") and wall.texts(css(".tally")) == ["1 of 3 filled"]
+    expect wall.count(css(".calling li")) == 0
+    open_with(eve, march(2), [dee])
+  })
+}
+
+test "the wall stops inviting check-ins at midnight, if nobody has started the call" {
+  play(() => {
+    Hall { ann, eve, .. } = dispatcher_in_line()
+    wait(15h - 1m)
+    wall = eve.open_tab("/wall")
+    expect wall.texts(css(".now > *")) == ["4 in line", "Check in now"]
+    wait(2m)
+    expect wall.texts(css(".now > *")) == ["That's the call"]
+    expect eve.open_tab("/").texts(css("main button")) == ["Discard", "Close the call"]
+    phone = ann.client.open_tab("/", browser: "phone")
+    expect phone.is_visible("The call didn't reach you") and phone.count(css("main button")) == 0
+  })
+}
 
 const screen = BoundingBox { x: 0.0, y: 0.0, width: 1920.0, height: 1080.0 }
 
