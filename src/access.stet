@@ -125,33 +125,6 @@ pub fn seen_call(db: State, date: Date, serial: Seen<Int>, zone: ServerZone, now
 
 pub fn stamp(tx: Tx) -> Stamp { Stamp { user_id: tx.user_id, at: tx.now } }
 
-// Whether she could still join this line. Taking another out of it would end that, and so would
-// posting a job after a pass.
-pub fn has_turn_to_lose(db: State, user_id: Str, call: Call) -> Bool {
-  db.cards.has(user_id)
-    and call.line.get(user_id)?.status is none | some(:skipped)
-    and not call.has_taken_another_out(user_id)
-    and not call.late_posters.has(user_id)
-    and not db.is_barred(user_id, call.date)
-}
-
-pub fn post_costs_turn(db: State, user_id: Str, call: Call) -> Bool {
-  call.stage is :calling and call.has_pass() and has_turn_to_lose(db, user_id, call)
-}
-
-// `Call.check_in` refuses whoever has taken another out of its own line, but knows of no other
-// call.
-pub fn check_not_barred(db: State, tx: Tx, member_id: Str, date: Date) {
-  if not db.is_barred(member_id, date) { return }
-  fail calls.invalid(
-    if member_id == tx.user_id {
-      "You took someone else out of a discarded call for this date, so you can't join this one."
-    } else {
-      "That member took someone else out of a discarded call for this date, so can't join this one."
-    }
-  )
-}
-
 // Whether this user is up in that call. The claims on what she's offered and on her pick share
 // this.
 pub spec fn is_up(db: State, user: User, call: Call, today: Date) -> Bool {

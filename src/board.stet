@@ -7,6 +7,7 @@ import ./call { Call, Stage }
 import ./card { Card }
 import ./job { Job }
 import ./line { Place, RecordEntry }
+import ./lost_turn
 import ./offers { Choices }
 import ./outlook { Outlook }
 import ./roles { Role }
@@ -167,9 +168,9 @@ pub fn board_of(db: State, viewer: User, call: Call, zone: ServerZone, now: Mome
   if call.stage is :closed or board.has_lapsed { return board }
   if access.is_dispatcher(viewer) {
     board.outlook = outlook.of(call, board.gangs)
-    board.skip_costs_turn = access.has_turn_to_lose(db, viewer.id, call)
+    board.skip_costs_turn = lost_turn.has_turn_to_lose(db, viewer.id, call)
     board.discard_costs_turn = board.skip_costs_turn and call.has_another_waiting(viewer.id)
-    board.post_costs_turn = access.post_costs_turn(db, viewer.id, call)
+    board.post_costs_turn = lost_turn.post_costs_turn(db, viewer.id, call)
   }
 
   if board.own_card is some(card) {

@@ -98,7 +98,7 @@ pub fn Call.reason_to_keep(self, today: Date) -> Literal? {
   none
 }
 
-fn Call.check_not_closed(self) {
+pub fn Call.check_not_closed(self) {
   if @stage is :closed { fail calls.invalid("This call has been closed.") }
 }
 
@@ -183,29 +183,12 @@ pub fn Call.turn(self) -> Text? {
 }
 
 // Puts a member in line, or back in it if she was skipped. Anyone else who is there stays as she
-// is. `credited` is what her work adds to the hours on her card.
+// is. `credited` is what her work adds to the hours on her card. Go through `lost_turn.join_line`,
+// which refuses whoever has lost her turn.
 pub fn Call.check_in(edit self, member: Str, card: Card, stamp: Stamp, credited: Hours = 0) {
+  proved require not @has_taken_another_out(member) and not @late_posters.has(member)
+
   @check_not_closed()
-  if @has_taken_another_out(member) {
-    fail calls.invalid(
-      if member == stamp.user_id {
-        "You've taken someone else out of this call's line, so you can't join it."
-      } else {
-        "That member has taken someone else out of this call's line, so can't join it."
-      }
-    )
-  }
-
-  if @late_posters.has(member) {
-    fail calls.invalid(
-      if member == stamp.user_id {
-        "You posted a job after someone had passed in this call, so you can't join its line."
-      } else {
-        "That member posted a job after someone had passed in this call, so can't join its line."
-      }
-    )
-  }
-
   certificates = card.certificates_on(@date)
   match @line.get(member) {
     none => {

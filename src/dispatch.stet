@@ -7,13 +7,13 @@ import ./board { Progress }
 import ./call { Call }
 import ./certificates
 import ./job { Job }
+import ./lost_turn
 import ./people
 import ./state { State }
 
 pub type Headcount = Int where 1 <= it <= 500, "Enter a number from 1 to 500."
 
 const days_ahead = 7
-const unwarned = "That would now cost you your own turn. Look again before you do it."
 
 export mutation open(
   dispatcher: Staff,
@@ -64,12 +64,7 @@ export mutation post(
 ) {
   var call = access.live_call(db, date, zone, tx.now)
   if job.needs is some(name) { certificates.check_known(db, name) }
-
-  // Her screen won't have warned her if the first pass has come since it was drawn.
-  if access.post_costs_turn(db, tx.user_id, call) and not gives_up_turn {
-    fail calls.invalid(unwarned)
-  }
-
+  lost_turn.check_warned(lost_turn.post_costs_turn(db, tx.user_id, call), gives_up_turn)
   for done in 0..count {
     invariant done == 0 or call.stage is not :closed
 
@@ -106,7 +101,7 @@ export mutation admit(
   date: Date,
   member_id: Text,
 ) {
-  var call = access.live_call(db, date, zone, tx.now)
+  call = access.live_call(db, date, zone, tx.now)
   card = access.any_card(db, dispatcher, member_id)
     else fail calls.invalid("That person isn't on the roster.")
 
@@ -115,9 +110,7 @@ export mutation admit(
     fail calls.invalid("That member can't sign in, so couldn't take a turn.")
   }
 
-  access.check_not_barred(db, tx, member_id, date)
-  call.check_in(member_id, card, access.stamp(tx), credited: db.credited(member_id, date))
-  db.calls.put(date, call)
+  lost_turn.join_line(edit db, date, call, member_id, card, access.stamp(tx))
 }
 
 // This names the member, so that a screen that's out of date can't skip whoever is up now.
@@ -134,14 +127,8 @@ export mutation skip(
   claim if succeeds { (old db).calls.row(date)?.serial == serial.value }
 
   var call = access.seen_call(db, date, serial, zone, tx.now)
-
-  // Her screen won't have warned her if she left the line, or got her card, since it was drawn.
-  if call.is_waiting(member_id)
-      and access.has_turn_to_lose(db, tx.user_id, call)
-      and not gives_up_turn {
-    fail calls.invalid(unwarned)
-  }
-
+  costs_turn = call.is_waiting(member_id) and lost_turn.has_turn_to_lose(db, tx.user_id, call)
+  lost_turn.check_warned(costs_turn, gives_up_turn)
   call.take_out(member_id, access.stamp(tx))
   db.calls.put(date, call)
 }
@@ -195,7 +182,7 @@ export mutation discard(
             member != tx.user_id and entry.status is :waiting
           }) {
             call.line.get(tx.user_id)?.status != :waiting
-              and (gives_up_turn or not access.has_turn_to_lose(old db, tx.user_id, call))
+              and (gives_up_turn or not lost_turn.has_turn_to_lose(old db, tx.user_id, call))
           })
 
   claim if succeeds { db.calls.row(seen.value.date) is none }
@@ -216,13 +203,11 @@ export mutation discard(
   }
 
   seen.check_unchanged(Progress(call))
-  var newly_barred = call.takers_out()
-  if call.has_another_waiting(tx.user_id) {
-    if today <= date { check_may_take_all_out(db, call, tx.user_id, gives_up_turn) }
-    newly_barred.push(tx.user_id)
+  if today <= date and call.has_another_waiting(tx.user_id) {
+    check_may_take_all_out(db, call, tx.user_id, gives_up_turn)
   }
 
-  db.bar(newly_barred, date)
+  lost_turn.bar_after_discard(edit db, date, call, tx.user_id)
   db.calls.remove(date)
   db.first_job_id = max(db.first_job_id, call.next_job_id)
   db.call_serial = max(db.call_serial, call.serial + 1)
@@ -235,7 +220,5 @@ fn check_may_take_all_out(db: State, call: Call, user_id: Str, gives_up_turn: Bo
     )
   }
 
-  if access.has_turn_to_lose(db, user_id, call) and not gives_up_turn {
-    fail calls.invalid(unwarned)
-  }
+  lost_turn.check_warned(lost_turn.has_turn_to_lose(db, user_id, call), gives_up_turn)
 }

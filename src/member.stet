@@ -5,19 +5,18 @@ import server/backend { ServerZone, Tx, User }
 import ./access
 import ./board
 import ./call_rules
+import ./lost_turn
 import ./offers { Choices }
 import ./state { State }
 
 export mutation check_in(user: User, zone: ServerZone, edit db: State, edit tx: Tx, date: Date) {
   card = access.member_card(db, user)
-  var call = access.live_call(db, date, zone, tx.now)
+  call = access.live_call(db, date, zone, tx.now)
   if call.stage is :calling {
     fail calls.invalid("The call has started. Ask the dispatcher to put you in line.")
   }
 
-  access.check_not_barred(db, tx, tx.user_id, date)
-  call.check_in(tx.user_id, card, access.stamp(tx), credited: db.credited(tx.user_id, date))
-  db.calls.put(date, call)
+  lost_turn.join_line(edit db, date, call, tx.user_id, card, access.stamp(tx))
 }
 
 export mutation check_out(user: User, zone: ServerZone, edit db: State, edit tx: Tx, date: Date) {
