@@ -1,6 +1,21 @@
-// How a saved call may change. `State.rules` holds every change to these, whichever mutation made
-// it. Each compares the call before the change with the call after.
+// How a saved call may change. state_rules.stet holds every change to these, whichever mutation
+// made it. Most compare the call before the change with the call after.
 import ./call { Call, Entry, LineChange, Move, Stamp }
+
+// ## Who may change what
+
+// All that a member can do is check herself in or out before the start, and then take her turn.
+pub fn is_members_own_business(before: Call, after: Call, user_id: Str) -> Bool {
+  after.stage == before.stage
+    and after.jobs == before.jobs
+    and before.line.all((member, _) => member == user_id or after.line.has(member))
+    and after.line.all((member, entry) => {
+      before.line.get(member) == entry
+        or (member == user_id and (before.stage is :check_in or entry.has_had_turn()))
+    })
+}
+
+// ## Picks and passes
 
 pub fn only_own_turn_is_taken(before: Call, after: Call, user_id: Str) -> Bool {
   after.line.all((member, entry) => {
@@ -43,6 +58,8 @@ pub fn has_no_decision(call: Call) -> Bool {
   call.stage is not :closed and call.line.all((_, entry) => entry.status is :waiting | :skipped)
 }
 
+// ## Jobs
+
 // A job can be withdrawn but not edited, so a member gets the job that she was shown.
 pub fn jobs_stay_as_posted(before: Call, after: Call) -> Bool {
   before.jobs.all((id, job) => not after.jobs.has(id) or after.jobs.get(id) == job)
@@ -53,6 +70,8 @@ pub fn job_ids_are_new(before: Call, after: Call) -> Bool {
   before.next_job_id <= after.next_job_id
     and after.jobs.all((id, _) => before.jobs.has(id) or before.next_job_id <= id)
 }
+
+// ## The line
 
 pub fn places_are_fixed(before: Call, after: Call) -> Bool {
   before.stage is :check_in or before.line.all((member, entry) => {
@@ -91,6 +110,8 @@ fn move_to_record(before: Call, after: Call, member: Str, stamp: Stamp) -> Move?
   }
 }
 
+// ## Losing a turn
+
 pub fn nobody_waiting_takes_another_out(before: Call, after: Call, user_id: Str) -> Bool {
   not before.is_waiting(user_id) or before.line.all((member, entry) => {
     member == user_id or entry.status is not :waiting or after.is_waiting(member)
@@ -124,6 +145,8 @@ pub fn late_post_ends_her_call(before: Call, after: Call) -> Bool {
   })
 }
 
+// ## Discards
+
 // Its record goes with a discarded call, and anyone who is waiting in it is taken out.
 pub fn discard_bars_takers(discarded: Call, user_id: Str, is_barred: fn(Str) -> Bool) -> Bool {
   discarded.line_record.all(change => {
@@ -132,16 +155,5 @@ pub fn discard_bars_takers(discarded: Call, user_id: Str, is_barred: fn(Str) -> 
   })
     and discarded.line.all((member, entry) => {
       member == user_id or entry.status is not :waiting or is_barred(user_id)
-    })
-}
-
-// All that a member can do is check herself in or out before the start, and then take her turn.
-pub fn is_members_own_business(before: Call, after: Call, user_id: Str) -> Bool {
-  after.stage == before.stage
-    and after.jobs == before.jobs
-    and before.line.all((member, _) => member == user_id or after.line.has(member))
-    and after.line.all((member, entry) => {
-      before.line.get(member) == entry
-        or (member == user_id and (before.stage is :check_in or entry.has_had_turn()))
     })
 }
