@@ -1,10 +1,12 @@
-// Who may see and do what. Queries and mutations get their rows from these functions, and don't
-// test the user themselves. An export that takes `Staff` is already only for dispatchers.
-import calls { Seen }
+// Who may see and do what. Queries and mutations ask these functions, and don't test the user's
+// role themselves. An export that takes `Staff` is already only for dispatchers. What goes by her
+// place in a call is in turns.stet and lost_turn.stet.
+import calls
 import time { Date }
-import server/backend { ServerZone, Staff, Tx, User }
+import server/backend { Staff, Tx, User }
+import server/members
 import server/private_rows { Private }
-import ./call { Call, Entry, Stamp }
+import ./call { Call, Entry }
 import ./card { Card, Certificate }
 import ./roles { Role }
 import ./state { Correction, Credit, State }
@@ -13,6 +15,25 @@ const not_on_roster = "You aren't on the roster. Ask the dispatcher to add you."
 
 pub fn is_dispatcher(user: User) -> Bool { user.role >= Role.dispatcher.rank() }
 pub fn is_admin(user: User) -> Bool { user.role >= Role.admin.rank() }
+
+// ## Accounts and the period
+
+// Each may change the accounts of a lower rank, and an admin may also change another admin's.
+pub fn may_change_account(staff: Staff, account: members.Member) -> Bool {
+  account.role < staff.role
+    or (account.role == staff.role and staff.role >= Role.admin.rank() and account.id != staff.id)
+}
+
+pub fn check_may_invite(staff: Staff, role: Role) {
+  if role is not :member { check_may_give_roles(staff) }
+}
+
+pub fn check_may_give_roles(staff: Staff) { check_admin(staff.role) }
+pub fn check_may_set_period(tx: Tx) { check_admin(tx.role) }
+
+fn check_admin(rank: Int) {
+  if rank < Role.admin.rank() { fail calls.forbidden("You aren't allowed to do that.") }
+}
 
 // ## Cards
 
@@ -100,30 +121,6 @@ pub fn check_let_in(db: State, user: User) {
 pub fn certificates_to_show(viewer: User, member_id: Str, entry: Entry) -> List<Certificate> {
   if is_dispatcher(viewer) or viewer.id == member_id { entry.certificates } else { [] }
 }
-
-pub fn saved_call(db: State, date: Date) -> Call {
-  db.calls.get(date) else fail calls.not_found("There's no call for that day.")
-}
-
-// Returns a call that's to be changed. Its certificates were checked for its own day, so it can't
-// be run on a later one.
-pub fn live_call(db: State, date: Date, zone: ServerZone, now: Moment) -> Call {
-  call = saved_call(db, date)
-  if date < zone.to_local(now).date { fail calls.invalid("This call's day has passed.") }
-  call
-}
-
-// The same, for a step that can't be undone, and so mustn't fall on a call that she never saw.
-pub fn seen_call(db: State, date: Date, serial: Seen<Int>, zone: ServerZone, now: Moment) -> Call {
-  call = live_call(db, date, zone, now)
-  serial.check_unchanged(
-    call.serial,
-    message: "That call was discarded, and its date has a new one. Look at it, and try again.",
-  )
-  call
-}
-
-pub fn stamp(tx: Tx) -> Stamp { Stamp { user_id: tx.user_id, at: tx.now } }
 
 // Whether this user is up in that call. The claims on what she's offered and on her pick share
 // this.

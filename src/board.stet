@@ -4,6 +4,7 @@ import server/backend { Now, ServerZone, User }
 import ./access
 import ./account
 import ./call { Call, Stage }
+import ./call_lookup
 import ./card { Card }
 import ./job { Job }
 import ./line { Place, RecordEntry }
@@ -131,7 +132,7 @@ export query morning(user: User, zone: ServerZone, now: Now, db: State) -> Morni
     shown.board = board_of(db, user, call, zone, now)
   } else {
     if closed_date_to_show(db, today) is some(date) {
-      shown.board = board_of(db, user, access.saved_call(db, date), zone, now)
+      shown.board = board_of(db, user, call_lookup.saved_call(db, date), zone, now)
     }
 
     if access.is_dispatcher(user) { shown.next_date = db.first_free_date(today) }

@@ -7,6 +7,7 @@ part verdict_proof
 
 import calls
 import time { Date }
+import server/backend { Tx }
 import server/store
 import ./card { Card, Hours, Seniority }
 import ./job { Job }
@@ -25,6 +26,8 @@ pub type Move = taken_out | added_late | put_back
 
 // Who made a change, and when.
 pub data Stamp { user_id: Text, at: Moment }
+
+pub fn Stamp.of(tx: Tx) -> Stamp { Stamp { user_id: tx.user_id, at: tx.now } }
 
 // It doesn't say how she was taken out, since every member reads the record.
 pub data LineChange { member: Text, move: Move, stamp: Stamp }

@@ -5,6 +5,7 @@ import unicode
 import server/backend { ServerZone, Staff, Tx, User }
 import ./access
 import ./account
+import ./call { Stamp }
 import ./roster
 import ./state { Correction, Credit, Reason, State }
 
@@ -49,7 +50,7 @@ export mutation add(
   if credit == was { return false }
 
   var kept = db.corrections_of(member_id, date)
-  kept.push(Correction { was, now: credit, reason: trimmed, stamp: access.stamp(tx) })
+  kept.push(Correction { was, now: credit, reason: trimmed, stamp: Stamp.of(tx) })
   db.corrections.put((member_id, date), kept)
 
   // This closes a call whose day has passed, so it's only done if her place would move.

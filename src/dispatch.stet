@@ -4,7 +4,8 @@ import time { Date }
 import server/backend { Now, ServerZone, Staff, Tx }
 import ./access
 import ./board { Progress }
-import ./call { Call }
+import ./call { Call, Stamp }
+import ./call_lookup
 import ./certificates
 import ./job { Job }
 import ./lost_turn
@@ -62,7 +63,7 @@ export mutation post(
   count: Headcount,
   gives_up_turn: Bool = false,
 ) {
-  var call = access.live_call(db, date, zone, tx.now)
+  var call = call_lookup.live_call(db, date, zone, tx.now)
   if job.needs is some(name) { certificates.check_known(db, name) }
   lost_turn.check_warned(lost_turn.post_costs_turn(db, tx.user_id, call), gives_up_turn)
   for done in 0..count {
@@ -82,7 +83,7 @@ export mutation withdraw(
   date: Date,
   job_ids: List<Int>,
 ) {
-  var call = access.live_call(db, date, zone, now)
+  var call = call_lookup.live_call(db, date, zone, now)
   for id in job_ids {
     invariant call.stage is not :closed or identical(db.calls.row(date), some(call))
 
@@ -101,7 +102,7 @@ export mutation admit(
   date: Date,
   member_id: Text,
 ) {
-  call = access.live_call(db, date, zone, tx.now)
+  call = call_lookup.live_call(db, date, zone, tx.now)
   card = access.any_card(db, dispatcher, member_id)
     else fail calls.invalid("That person isn't on the roster.")
 
@@ -110,7 +111,7 @@ export mutation admit(
     fail calls.invalid("That member can't sign in, so couldn't take a turn.")
   }
 
-  lost_turn.join_line(edit db, date, call, member_id, card, access.stamp(tx))
+  lost_turn.join_line(edit db, date, call, member_id, card, Stamp.of(tx))
 }
 
 // This names the member, so that a screen that's out of date can't skip whoever is up now.
@@ -126,10 +127,10 @@ export mutation skip(
 ) {
   claim if succeeds { (old db).calls.row(date)?.serial == serial.value }
 
-  var call = access.seen_call(db, date, serial, zone, tx.now)
+  var call = call_lookup.seen_call(db, date, serial, zone, tx.now)
   costs_turn = call.is_waiting(member_id) and lost_turn.has_turn_to_lose(db, tx.user_id, call)
   lost_turn.check_warned(costs_turn, gives_up_turn)
-  call.take_out(member_id, access.stamp(tx))
+  call.take_out(member_id, Stamp.of(tx))
   db.calls.put(date, call)
 }
 
@@ -150,13 +151,13 @@ export mutation start(
       and call.jobs.size > 0
       and call.line.size > 0)
 
-  var call = access.seen_call(db, date, serial, zone, now)
+  var call = call_lookup.seen_call(db, date, serial, zone, now)
   call.start()
   db.calls.put(date, call)
 }
 
 export mutation close(_: Staff, zone: ServerZone, now: Now, edit db: State, seen: Seen<Progress>) {
-  call = access.saved_call(db, seen.value.date)
+  call = call_lookup.saved_call(db, seen.value.date)
   if call.stage is not :closed { seen.check_unchanged(Progress(call)) }
   db.close_call(seen.value.date, today: zone.to_local(now).date)
 }
@@ -197,7 +198,7 @@ export mutation discard(
   }
 
   (date, today) = (seen.value.date, zone.to_local(tx.now).date)
-  call = access.saved_call(db, date)
+  call = call_lookup.saved_call(db, date)
   if call.reason_to_keep(today) is some(reason) {
     fail calls.invalid("{reason}, so it can't be discarded.")
   }

@@ -6,6 +6,7 @@ import server/backend { Now, ServerZone, User }
 import ./access
 import ./board { Board, Progress }
 import ./call { Call }
+import ./call_lookup
 import ./line { Standing }
 import ./state { State }
 
@@ -26,7 +27,7 @@ export query list(
 
   access.check_let_in(db, user)
   dates = query.page_of(db.calls.all().reversed().keys())
-  rows = dates.rows.map(date => summary(access.saved_call(db, date), user, zone.to_local(now).date))
+  rows = dates.rows.map(date => summary(call_lookup.saved_call(db, date), user, zone.to_local(now).date))
   ServerPage { rows, total: dates.total, query }
 }
 
@@ -44,5 +45,5 @@ export query one(user: User, zone: ServerZone, now: Now, db: State, date: Date) 
   }
 
   access.check_let_in(db, user)
-  board.board_of(db, user, access.saved_call(db, date), zone, now)
+  board.board_of(db, user, call_lookup.saved_call(db, date), zone, now)
 }

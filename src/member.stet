@@ -4,6 +4,8 @@ import time { Date }
 import server/backend { ServerZone, Tx, User }
 import ./access
 import ./board
+import ./call { Stamp }
+import ./call_lookup
 import ./call_rules
 import ./lost_turn
 import ./offers { Choices }
@@ -11,24 +13,24 @@ import ./state { State }
 
 export mutation check_in(user: User, zone: ServerZone, edit db: State, edit tx: Tx, date: Date) {
   card = access.member_card(db, user)
-  call = access.live_call(db, date, zone, tx.now)
+  call = call_lookup.live_call(db, date, zone, tx.now)
   if call.stage is :calling {
     fail calls.invalid("The call has started. Ask the dispatcher to put you in line.")
   }
 
-  lost_turn.join_line(edit db, date, call, tx.user_id, card, access.stamp(tx))
+  lost_turn.join_line(edit db, date, call, tx.user_id, card, Stamp.of(tx))
 }
 
 export mutation check_out(user: User, zone: ServerZone, edit db: State, edit tx: Tx, date: Date) {
   _ = access.member_card(db, user)
-  var call = access.live_call(db, date, zone, tx.now)
+  var call = call_lookup.live_call(db, date, zone, tx.now)
   if call.stage is :calling {
     fail calls.invalid(
       "The call has started. Pass on your turn, or tell the dispatcher that you're leaving."
     )
   }
 
-  call.take_out(tx.user_id, access.stamp(tx))
+  call.take_out(tx.user_id, Stamp.of(tx))
   db.calls.put(date, call)
 }
 
@@ -54,7 +56,7 @@ export mutation pick(
   }
 
   _ = access.member_card(db, user)
-  var call = access.live_call(db, date, zone, tx.now)
+  var call = call_lookup.live_call(db, date, zone, tx.now)
   spec was = call
   call.pick(tx.user_id, job_id)
   prove call.stage is :calling and was.stage is :calling and call.date == was.date
@@ -98,7 +100,7 @@ export mutation pass(
   claim if succeeds { db.calls.row(date)?.line.get(tx.user_id)?.status == :passed }
 
   _ = access.member_card(db, user)
-  var call = access.live_call(db, date, zone, tx.now)
+  var call = call_lookup.live_call(db, date, zone, tx.now)
   if board.board_of(db, user, call, zone, tx.now).choices is some(choices) {
     seen.check_unchanged(choices)
   }

@@ -11,6 +11,7 @@ import ./access
 import ./account
 import ./account { UserName }
 import ./account_mail
+import ./call { Stamp }
 import ./roles
 import ./roles { Role }
 import ./roster
@@ -48,8 +49,7 @@ export query list(staff: Staff) -> List<Person> {
     role: roles.with_rank(member.role),
     is_invited: member.invited,
     is_disabled: member.disabled,
-    may_change: member.role < staff.role
-      or (member.role == staff.role and staff.role >= Role.admin.rank() and member.id != staff.id),
+    may_change: access.may_change_account(staff, member),
   })
 }
 
@@ -65,7 +65,7 @@ data Invitation { name: UserName, email: Text, role: Role }
 
 Invitation is backend.Change {
   fn save(self, staff: Staff, edit db: State, edit tx: Tx) {
-    if @role is not :member { roles.check_at_least(staff.role, :admin) }
+    access.check_may_invite(staff, @role)
     member = password_reset.invite(edit tx, @email, members.as_staff(staff), database)
     members.set_role(edit tx, member.id, @role.rank(), members.as_staff(staff), database)
     db.names.put(member.id, @name)
@@ -76,7 +76,7 @@ Invitation is backend.Change {
 export mutation withdraw(staff: Staff, zone: ServerZone, edit db: State, edit tx: Tx, id: Text) {
   members.withdraw_invitation(edit tx, id, members.as_staff(staff), database)
   if access.card_to_change(db, staff, tx, id) is not none {
-    roster.remove_card(edit db, id, access.stamp(tx), today: zone.to_local(tx.now).date)
+    roster.remove_card(edit db, id, Stamp.of(tx), today: zone.to_local(tx.now).date)
   }
 
   db.names.remove(id)
@@ -84,7 +84,7 @@ export mutation withdraw(staff: Staff, zone: ServerZone, edit db: State, edit tx
 
 // Returns how many invitations dropped to a member's role.
 export mutation set_role(staff: Staff, edit _db: State, edit tx: Tx, id: Text, role: Role) -> Int {
-  roles.check_at_least(staff.role, :admin)
+  access.check_may_give_roles(staff)
   demotes_admin = role is not :admin and tx.members.get(id) is some(was) and is_joined_admin(was)
   members.set_role(edit tx, id, role.rank(), members.as_staff(staff), database)
   if demotes_admin { drop_invited_roles(staff, edit tx) } else { 0 }
@@ -107,7 +107,7 @@ export mutation set_disabled(
 
   disables_admin = tx.members.get(id) is some(was) and is_joined_admin(was) and not was.disabled
   members.disable(edit tx, id, members.as_staff(staff), database)
-  roster.take_out_of_line(edit db, id, access.stamp(tx), today: zone.to_local(tx.now).date)
+  roster.take_out_of_line(edit db, id, Stamp.of(tx), today: zone.to_local(tx.now).date)
   if disables_admin { drop_invited_roles(staff, edit tx) } else { 0 }
 }
 

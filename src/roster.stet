@@ -7,6 +7,7 @@ import server/private_rows { Private }
 import ./access
 import ./account
 import ./call { Call, Stamp }
+import ./call_lookup
 import ./call_rules
 import ./card { Card, Carried, Hours }
 import ./certificates
@@ -211,7 +212,7 @@ spec fn hours_to_clear(db: State, dispatcher: Staff, dispatcher_id: Str, id: Str
 }
 
 export mutation set_period(_: Staff, edit db: State, edit tx: Tx, change: Edit<Period>) -> Period {
-  roles.check_at_least(tx.role, :admin)
+  access.check_may_set_period(tx)
   if db.open_date() is not none {
     fail calls.invalid("The period can't be changed while a call is open.")
   }
@@ -230,7 +231,7 @@ export mutation remove(
   seen: Seen<Card>,
 ) {
   seen.check_unchanged(saved_card(db, dispatcher, tx, member_id))
-  remove_card(edit db, member_id, access.stamp(tx), today: zone.to_local(tx.now).date)
+  remove_card(edit db, member_id, Stamp.of(tx), today: zone.to_local(tx.now).date)
 }
 
 pub fn remove_card(edit db: State, member_id: Str, stamp: Stamp, today: Date) {
@@ -339,7 +340,7 @@ fn edit_if_waiting(
   change: fn(edit Call) fails calls.CallError,
 ) {
   date = db.open_date() else return
-  var call = access.saved_call(db, date)
+  var call = call_lookup.saved_call(db, date)
   if not call.is_waiting(member_id) { return }
 
   // An open call has to follow her card, but one whose day has passed mustn't be rewritten.
