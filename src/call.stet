@@ -18,8 +18,8 @@ const max_jobs = 500
 pub type Stage = check_in | calling | closed
 pub type Status = waiting | took(Int) | passed | skipped
 
-// A member's place in line. It has her total hours, and a copy of what else counts from her card,
-// so that a past call still shows why it went as it did.
+// A member's place in line. `hours` is her total, which is the carried hours on her card plus her
+// credits. The rest is copied from her card, so that a past call still shows why it went as it did.
 pub data Entry { hours: Hours, seniority: Seniority, certificates: Held, status: Status = :waiting }
 
 pub type Move = taken_out | added_late | put_back

@@ -13,6 +13,7 @@ pub type Certificate = Text
 // A certificate that a member holds. Some never expire.
 pub data Ticket { key certificate: Certificate, expires: Date? = none }
 
+// `hours` is only her carried hours. Her place in line goes by those plus her credits.
 pub data Card { seniority: Seniority, hours: Carried, tickets: List<Ticket> = [] }
 
 // A dispatcher reads and writes the whole card.

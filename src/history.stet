@@ -27,7 +27,8 @@ export query list(
 
   access.check_let_in(db, user)
   dates = query.page_of(db.calls.all().reversed().keys())
-  rows = dates.rows.map(date => summary(call_lookup.saved_call(db, date), user, zone.to_local(now).date))
+  rows =
+    dates.rows.map(date => summary(call_lookup.saved_call(db, date), user, zone.to_local(now).date))
   ServerPage { rows, total: dates.total, query }
 }
 

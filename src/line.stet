@@ -13,7 +13,8 @@ import ./state { State }
 // or its day passed.
 pub type Standing = up | waiting | not_reached | took(Job) | passed | skipped
 
-// `certificates` is empty unless the viewer may see them.
+// A member's place in line. `hours` is her total, and `certificates` is empty unless the viewer may
+// see them.
 pub data Place {
   key id: Text,
   name: Text,

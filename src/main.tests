@@ -7,7 +7,7 @@ pub fn play(scene: fn()) {
   scenarios.run(main, settings: test_settings().map(it => it[..]), scene)
 }
 
-// Put any settings that the server needs here, as in "LIMIT=5".
+// Every scene's server begins with one admin, and sends its mail to a simulated relay.
 pub fn test_settings() -> List<Text> {
   [
     "ADMIN_EMAIL=admin@example.com",

@@ -3,7 +3,7 @@
 
 pub type Role = member | dispatcher | admin
 
-// The gap is for roles that you add later, since a saved rank can't change its meaning.
+// Ranks are saved, so these numbers can't change.
 pub table Role.rank(self) -> Int {
   :member     => 0
   :dispatcher => 1

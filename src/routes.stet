@@ -3,7 +3,6 @@ import server/backend
 import server/http
 import ./account
 import ./account_mail
-import ./roster
 import ./board
 import ./certificates
 import ./corrections
@@ -12,20 +11,18 @@ import ./history
 import ./member
 import ./people
 import ./reset
+import ./roster
 import ./statement
 import ./state { database }
 
-// To keep one user from filling the server, add `calls_per_tenant` (`stet doc OVERLOAD`).
 pub fn config() -> http.Config {
   http.Config {
-    logged_params: ["id"],  // The log shows each mutation's id, so it mustn't be a secret.
+    logged_params: ["id"],  // That's an account's id, which is no secret.
   }
 }
 
-// A file's add_routes serves its queries and mutations.
 pub fn add(edit router: backend.Router) {
   account.add_routes(edit router)
-  roster.add_routes(edit router)
   board.add_routes(edit router)
   certificates.add_routes(edit router)
   corrections.add_routes(edit router)
@@ -34,6 +31,7 @@ pub fn add(edit router: backend.Router) {
   member.add_routes(edit router)
   people.add_routes(edit router)
   reset.add_routes(edit router)
+  roster.add_routes(edit router)
   statement.add_routes(edit router)
   backend.add_sign_out(edit router, database)
   router.background(() => account_mail.send_codes(database))
