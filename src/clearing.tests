@@ -16,19 +16,9 @@ import ./history
 import ./main { play }
 import ./member
 import ./people
-import ./roster { card_of, Clearing }
 import ./statement
 
 with scenarios
-
-pub fn asked_of(dispatcher: TestClient) -> Seen<Clearing> {
-  Seen.of(dispatcher.send(Server.roster.to_clear()))
-}
-
-// She is asked, and agrees at once. Returns how many cards were cleared.
-pub fn clear(dispatcher: TestClient) -> Int {
-  dispatcher.send(Server.roster.clear_hours(asked_of(dispatcher)))
-}
 
 // Each member's carried hours, by seniority.
 fn carried(dispatcher: TestClient) -> List<Carried> {
@@ -36,7 +26,7 @@ fn carried(dispatcher: TestClient) -> List<Carried> {
   members.sorted_by(it => it.card.seniority).map(it => it.card.hours)
 }
 
-fn set_hours(dispatcher: TestClient, docker: Docker, was: Carried, now: Carried) {
+fn change_hours(dispatcher: TestClient, docker: Docker, was: Carried, now: Carried) {
   _ = dispatcher.send(Server.roster.set_hours(docker.id, Edit.of(was, now)))
 }
 
@@ -109,7 +99,7 @@ test "a dispatcher's own card is left for another to clear, so she can't move he
 
     // Her own hours aren't among those that she's asked about, so a change to them doesn't stop it.
     asked = asked_of(dee.client)
-    set_hours(eve, dee, 20, 21)
+    change_hours(eve, dee, 20, 21)
     expect dee.client.send(Server.roster.clear_hours(asked)) == 2
     expect line_on(eve, march(2)) == ["cy 0.00", "bo 6.00", "ann 12.00", "dee 21.00"]
     expect clear(dee.client) == 0 and clear(eve) == 1 and carried(eve) == [0, 0, 0, 0]
@@ -124,11 +114,11 @@ test "it's refused whole if the cards or their hours aren't those that she was a
     asked = asked_of(eve)
     match each(Change.same_sum, :one_more, :one_fewer, :taken_off, :new_card) {
       :same_sum => {
-        set_hours(dee.client, bo, 4, 5)
-        set_hours(dee.client, cy, 10, 9)
+        change_hours(dee.client, bo, 4, 5)
+        change_hours(dee.client, cy, 10, 9)
       }
-      :one_more => set_hours(dee.client, ann, 0, 0.01)
-      :one_fewer => set_hours(dee.client, cy, 10, 0)
+      :one_more => change_hours(dee.client, ann, 0, 0.01)
+      :one_fewer => change_hours(dee.client, cy, 10, 0)
       :taken_off => dee.client.send(Server.roster.remove(cy.id, Seen.of(card(3, 10))))
       :new_card => _ = on_roster(dee.client, "fay", card(5, 1))
     }
@@ -144,8 +134,8 @@ test "no other change stops it, or is undone by it" {
     Hall { ann, bo, cy, dee, eve } = after_monday()
     asked = asked_of(eve)
     _ = dee.client.send(Server.roster.update(cy.id, Edit.of(card(3, 10), card(9, 10, ["Crane"]))))
-    set_hours(dee.client, bo, 4, 5)
-    set_hours(dee.client, bo, 5, 4)
+    change_hours(dee.client, bo, 4, 5)
+    change_hours(dee.client, bo, 5, 4)
     correct(dee.client, bo, 6, 7)
     open_with(dee.client, march(2), [copy bo])
     _ = dee.client.send(Server.people.set_disabled(cy.id, true))
@@ -220,8 +210,8 @@ test "a change while she's being asked stops her, and one from before doesn't" w
     Hall { bo, cy, dee, eve, .. } = after_monday()
     desk = eve.open_tab("/roster")
     desk.click(button)
-    set_hours(dee.client, bo, 4, 5)
-    set_hours(dee.client, cy, 10, 9)
+    change_hours(dee.client, bo, 4, 5)
+    change_hours(dee.client, cy, 10, 9)
 
     // It makes no difference whether her roster has had time to show the change.
     delay = each(0s, 3s)
@@ -230,7 +220,7 @@ test "a change while she's being asked stops her, and one from before doesn't" w
     expect desk.has_text(css("body"), "so none were cleared. Look again.")
     expect carried(eve) == [0, 5, 9, 20]
 
-    set_hours(dee.client, cy, 9, 9.25)
+    change_hours(dee.client, cy, 9, 9.25)
     wait(delay)
     desk.click(button)
     expect desk.has_text(css("dialog"), "That's 34.25 hours in all")
@@ -246,8 +236,8 @@ test "a change while she's being asked stops her, and one from before doesn't" w
 test "a dispatcher who carries hours is told that her own are left" with test_tabs {
   play(() => {
     Hall { bo, cy, dee, eve, .. } = after_monday()
-    set_hours(eve, bo, 4, 0)
-    set_hours(eve, cy, 10, 1)
+    change_hours(eve, bo, 4, 0)
+    change_hours(eve, cy, 10, 1)
     desk = dee.client.open_tab("/roster")
     desk.click(button)
     expect desk.is_visible("Clear the carried hours on 1 card?")

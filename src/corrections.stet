@@ -6,7 +6,7 @@ import server/backend { ServerZone, Staff, Tx, User }
 import ./access
 import ./account
 import ./call { Stamp }
-import ./roster
+import ./in_step
 import ./state { Correction, Credit, Reason, State }
 
 // Returns false if that was already the credit, and so nothing was kept.
@@ -58,7 +58,7 @@ export mutation add(
       and call.stage is :check_in
       and access.any_card(db, dispatcher, member_id) is some(card)
       and call.line.get(member_id)?.hours != card.hours + db.credited(member_id, call.date) {
-    roster.update_place(edit db, member_id, card, today: zone.to_local(tx.now).date)
+    in_step.update_place_or_close(edit db, member_id, card, today: zone.to_local(tx.now).date)
   }
 
   // Nobody else's hours have changed.

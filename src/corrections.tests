@@ -11,6 +11,7 @@ import ./hall {
 import ./history
 import ./main { play }
 import ./member
+import ./roster
 
 with scenarios
 

@@ -12,9 +12,9 @@ import ./account
 import ./account { UserName }
 import ./account_mail
 import ./call { Stamp }
+import ./in_step
 import ./roles
 import ./roles { Role }
-import ./roster
 import ./state { database, State }
 
 // If the role went to whoever joined first, a stranger could take over a new server. If no admin
@@ -76,7 +76,7 @@ Invitation is backend.Change {
 export mutation withdraw(staff: Staff, zone: ServerZone, edit db: State, edit tx: Tx, id: Text) {
   members.withdraw_invitation(edit tx, id, members.as_staff(staff), database)
   if access.card_to_change(db, staff, tx, id) is not none {
-    roster.remove_card(edit db, id, Stamp.of(tx), today: zone.to_local(tx.now).date)
+    in_step.remove_card(edit db, id, Stamp.of(tx), today: zone.to_local(tx.now).date)
   }
 
   db.names.remove(id)
@@ -107,7 +107,7 @@ export mutation set_disabled(
 
   disables_admin = tx.members.get(id) is some(was) and is_joined_admin(was) and not was.disabled
   members.disable(edit tx, id, members.as_staff(staff), database)
-  roster.take_out_of_line(edit db, id, Stamp.of(tx), today: zone.to_local(tx.now).date)
+  in_step.take_out_or_close(edit db, id, Stamp.of(tx), today: zone.to_local(tx.now).date)
   if disables_admin { drop_invited_roles(staff, edit tx) } else { 0 }
 }
 

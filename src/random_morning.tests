@@ -4,14 +4,13 @@ import server/scenarios { Reply, TestClient, wait }
 import ./board { Board }
 import ./call { card, job, monday }
 import ./card as cards { Card, Carried, Certificate, Seniority }
-import ./clearing { asked_of, clear }
 import ./dispatch
 import ./hall { board_for, Docker, first_serial, on_roster, open_hall, shown_to }
 import ./history
 import ./main { play }
 import ./member
 import ./people
-import ./roster
+import ./roster { asked_of, clear }
 
 type Trade = crane | lashing | general
 

@@ -4,7 +4,6 @@ import time { Date }
 import server/scenarios { wait }
 import ./call { job, monday }
 import ./card { Carried, Hours }
-import ./clearing { clear }
 import ./corrections
 import ./dispatch
 import ./hall {
@@ -13,7 +12,7 @@ import ./hall {
 import ./history
 import ./job as jobs { Length }
 import ./main { play }
-import ./roster
+import ./roster { clear }
 import ./state { Credit, Period }
 import ./statement
 

@@ -11,6 +11,15 @@ pub fn card_of(dispatcher: TestClient, name: Str) -> Card {
   copy (members.first_where(member => member.name == name) else panic("not on the roster")).card
 }
 
+pub fn asked_of(dispatcher: TestClient) -> Seen<Clearing> {
+  Seen.of(dispatcher.send(Server.roster.to_clear()))
+}
+
+// She is asked, and agrees at once. Returns how many cards were cleared.
+pub fn clear(dispatcher: TestClient) -> Int {
+  dispatcher.send(Server.roster.clear_hours(asked_of(dispatcher)))
+}
+
 test "a dispatcher adds someone who has joined, corrects her hours and takes her off"
     with test_tabs {
   play(() => {
