@@ -2,6 +2,7 @@
 import locale
 import ../../src/board { Board }
 import ../../src/call { Stage }
+import ./board_facts { phase_of }
 import ./call_controls { CallControls }
 import ./desk { Figures, UpNow }
 import ./job_board { JobBoard }
@@ -11,7 +12,8 @@ import ./turn_panel { TurnPanel }
 
 pub view CallView(board: Board, is_dispatcher: Bool) {
   live progress = board.progress
-  live is_over = @progress.stage is :closed or board.has_lapsed
+  live phase = phase_of(board)
+  live is_over = @phase is :lapsed | :closed
   live may_run = is_dispatcher and not @is_over
 
   <header>
@@ -21,7 +23,7 @@ pub view CallView(board: Board, is_dispatcher: Bool) {
     </hgroup>
     if is_dispatcher { <CallControls board={board}/> }
   </header>
-  if board.has_lapsed {
+  if @phase is :lapsed {
     <p class="alert warning">
       "This call's day has passed, so all that's left is for the dispatcher to close it."
     </p>

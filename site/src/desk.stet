@@ -2,13 +2,12 @@
 import locale
 import ../../src/board { Board, Progress }
 import ../../src/outlook { Outlook }
+import ./board_facts { filled_of_all, phase_of, who_is_up }
 import ./job_board { title_and_length }
 import ./line_list { SkipButton }
 
 pub view UpNow(board: Board, outlook: Outlook) {
-  live progress = board.progress
-
-  if board.line.first_where(place => place.standing is :up) is some(place) {
+  if who_is_up(board) is some(place) {
     <div class="banner up up-now">
       <hgroup role="status">
         <h2>"{place.name} is up"</h2>
@@ -22,11 +21,11 @@ pub view UpNow(board: Board, outlook: Outlook) {
       </hgroup>
       <SkipButton board={board} place={place}/>
     </div>
-  } else if @progress.stage is :calling {
+  } else if phase_of(board) is :calling {
     <div class="banner placed up-now">
       <hgroup role="status">
         <h2>
-          if @progress.open == 0 { "Every job is filled" } else { "Everyone has had a turn" }
+          if board.progress.open == 0 { "Every job is filled" } else { "Everyone has had a turn" }
         </h2>
         <p>"Close the call, or keep it open for late jobs and latecomers."</p>
       </hgroup>
@@ -37,7 +36,7 @@ pub view UpNow(board: Board, outlook: Outlook) {
 pub view Figures(progress: Progress, outlook: Outlook?, is_over: Bool) {
   <dl class="stats">
     <div>
-      <dt>"Jobs filled"</dt><dd>"{progress.filled} of {progress.filled + progress.open}"</dd>
+      <dt>"Jobs filled"</dt><dd>{filled_of_all(progress)}</dd>
     </div>
     <div>
       <dt>

@@ -4,6 +4,7 @@ import time { Date }
 import extra/data_table { Query }
 import ../../src/account
 import ../../src/history
+import ./board_facts { filled_of_all }
 import ./call_view { CallView, StageMark }
 import ./layout { Shell }
 import ./line_list { Outcome }
@@ -45,7 +46,7 @@ view HistoryScreen(edit page: Int = 1, edit page_size: Int = 25) at "/calls" in 
           {locale.date(progress.date, :full)}
         </a>
         "stage" => <StageMark stage={progress.stage}/>
-        "filled" => "{progress.filled} of {progress.filled + progress.open}"
+        "filled" => "{filled_of_all(progress)}"
         "checked_in" => "{row.checked_in}"
         else => if row.own is some(standing) { <Outcome standing={standing}/> }
       }

@@ -5,6 +5,7 @@ import ../../src/board { Board }
 import ../../src/card { Card }
 import ../../src/line { Standing }
 import ../../src/member
+import ./board_facts { phase_of, who_is_up }
 import ./job_board { where_and_when }
 import ./line_list { is_waiting }
 import ./tickets { Tickets }
@@ -12,7 +13,7 @@ import ./tickets { Tickets }
 pub view OwnStatus(board: Board, card: Card) {
   live date = board.progress.date
   live standing = board.line.first_where(place => place.is_own)?.standing
-  live is_check_in = board.progress.stage is :check_in and not board.has_lapsed
+  live phase = phase_of(board)
 
   // She may be far down the page, looking at the line.
   task show_turn {
@@ -28,39 +29,39 @@ pub view OwnStatus(board: Board, card: Card) {
     class.placed={@standing is some(:took(_))}
   >
     <hgroup role="status">
-      <StandingText board={board} standing={@standing} is_check_in={@is_check_in}/>
+      <StandingText board={board} standing={@standing}/>
     </hgroup>
-    if @is_check_in and @standing is none {
+    if @phase is :check_in and @standing is none {
       <button class="primary large" on.click={await Server.member.check_in(@date)}>
         "Check in"
       </button>
-    } else if @is_check_in {
+    } else if @phase is :check_in {
       <button on.click={await Server.member.check_out(@date)}>"Check out"</button>
     }
-    if board.progress.stage is not :closed { <CardSummary card={card} date={@date}/> }
+    if @phase is not :closed { <CardSummary card={card} date={@date}/> }
   </div>
 }
 
-view StandingText(board: Board, standing: Standing?, is_check_in: Bool) {
+view StandingText(board: Board, standing: Standing?) {
   live ahead = board.line.filter(is_waiting).find_where(place => place.is_own) else 0
-  live up = board.line.first_where(place => place.standing is :up)?.name
-  live is_calling = board.progress.stage is :calling and not board.has_lapsed
+  live up = who_is_up(board)?.name
+  live phase = phase_of(board)
 
   match standing {
-    none if is_check_in => {
+    none if @phase is :check_in => {
       <h2>"Here for work?"</h2>
       <p>"Check in before the call starts to get your place in line."</p>
     }
     none => {
       <h2>"You aren't in this call"</h2>
-      if @is_calling {
+      if @phase is :calling {
         <p>"It has started. Ask the dispatcher to put you in line."</p>
       }
     }
     some(:up) => <h2>"It's your turn"</h2>
     some(:waiting) => {
       <h2>
-        if is_check_in {
+        if @phase is :check_in {
           "You're checked in"
         } else if @ahead == 1 {
           "You're next"
@@ -69,7 +70,7 @@ view StandingText(board: Board, standing: Standing?, is_check_in: Bool) {
         }
       </h2>
       <p>
-        {people_ahead(@ahead)} if is_check_in { " That can change as others check in." }
+        {people_ahead(@ahead)} if @phase is :check_in { " That can change as others check in." }
         if @up is some(name) { " {name} is choosing now." }
       </p>
     }
@@ -79,14 +80,14 @@ view StandingText(board: Board, standing: Standing?, is_check_in: Bool) {
     }
     some(:not_reached) => {
       <h2>"The call didn't reach you"</h2>
-      if @is_calling {
+      if @phase is :calling {
         <p>"Every job is taken. You keep your place in case more are posted."</p>
       }
     }
     some(:passed) => <h2>"You passed"</h2>
     some(:skipped) => {
       <h2>"You were skipped"</h2>
-      if @is_calling {
+      if @phase is :calling {
         <p>"If you're still here, ask the dispatcher to put you back."</p>
       }
     }

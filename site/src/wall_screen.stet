@@ -4,6 +4,7 @@ import icons { Icon }
 import locale
 import page
 import ../../src/board { Board, Gang }
+import ./board_facts { filled_of_all, phase_of, who_is_up }
 import ./job_board { GangHeading, Slots }
 import ./layout { Layout }
 
@@ -24,7 +25,7 @@ view WallScreen() at "/wall" in Layout {
       <a href="/"><Icon name={icons.anchor}/>"Morning Call"</a>
       if @morning.board?.progress is some(progress) {
         <h1>{locale.date(progress.date, :full)}</h1>
-        <p class="tally">"{progress.filled} of {progress.filled + progress.open} filled"</p>
+        <p class="tally">"{filled_of_all(progress)} filled"</p>
       }
     </header>
     if @morning.board is some(shown) {
@@ -43,10 +44,10 @@ view Calling(board: Board) {
 
   <div class="calling">
     <div class="now" role="status">
-      if board.line.first_where(place => place.standing is :up) is some(place) {
+      if who_is_up(board) is some(place) {
         <small>"Now up"</small>
         <strong>{place.name}</strong>
-      } else if board.progress.stage is :check_in and not board.has_lapsed {
+      } else if phase_of(board) is :check_in {
         <small>"{board.line.size} in line"</small>
         <strong>"Check in now"</strong>
       } else {
