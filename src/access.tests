@@ -6,8 +6,8 @@ import ./account { joined, signed_in }
 import ./call { card, job, monday }
 import ./card as cards { Seniority }
 import ./hall {
-  board_for, close_call, dispatcher_in_line, first_serial, Hall, march, no_choices, on_roster,
-  open_hall, start_call, take_first_offer,
+  board_for, close_call, first_serial, four_in_line, Hall, march, no_choices, on_roster, open_hall,
+  start_call, take_first_offer,
 }
 import ./main { play }
 import ./people { id_of, invited }
@@ -48,7 +48,7 @@ fn shared_routes() -> List<access_test.Exception> {
 // Those tests only print a note if their search stops finding this request, so it's sent here too.
 test "only a dispatcher withdraws two jobs at once" with scenarios {
   play(() => {
-    Hall { ann, eve, .. } = dispatcher_in_line()
+    Hall { ann, eve, .. } = four_in_line()
     of_two = Server.dispatch.withdraw(monday, [1, 2])
     expect each(ann.client, joined("mal")).send(of_two) fails e and e.kind is :forbidden
     expect anonymous().send(of_two) fails e and e.kind is :signed_out

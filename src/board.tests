@@ -6,26 +6,26 @@ import ./account { signed_in }
 import ./call { card, job, monday }
 import ./card as cards { Seniority }
 import ./dispatch
-import ./hall { board_for, Docker, first_serial, on_roster, open_hall }
+import ./hall { board_for, Docker, first_serial, on_roster, open_hall, three_trades }
 import ./history
 import ./main { play }
-import ./member { started_morning }
+import ./member
 
 test "the wall board follows the call, and has no buttons or certificates"
     with scenarios, test_tabs {
   play(() => {
-    morning = started_morning()
-    wall = morning.dispatcher.open_tab("/")
+    hall = three_trades()
+    wall = hall.dispatcher.open_tab("/")
     wall.click("Wall board")
-    expect wall.texts(css(".now strong")) == ["ann"]
-      and wall.texts(css(".calling li span")) == ["bo", "cy"]
+    expect wall.texts(css(".now strong")) == ["cora"]
+      and wall.texts(css(".calling li span")) == ["gus", "lars"]
     expect not wall.has_text(css(".calling"), "Lashing") and wall.count(css(".wall button")) == 0
 
-    morning.ann.client.send(Server.member.pick(monday, 2))
+    hall.cora.client.send(Server.member.pick(monday, 2))
     wait(3s)
-    expect wall.texts(css(".now strong")) == ["bo"]
-      and wall.texts(css(".calling li span")) == ["cy"]
-    expect wall.texts(css(".tally")) == ["1 of 3 filled"] and wall.texts(css(".takers")) == ["ann"]
+    expect wall.texts(css(".now strong")) == ["gus"]
+      and wall.texts(css(".calling li span")) == ["lars"]
+    expect wall.texts(css(".tally")) == ["1 of 3 filled"] and wall.texts(css(".takers")) == ["cora"]
   })
 }
 

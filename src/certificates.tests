@@ -5,9 +5,7 @@ import ./account { signed_in }
 import ./call { card, job, monday }
 import ./card as cards { Ticket }
 import ./dispatch
-import ./hall {
-  board_for, close_call, dispatcher_in_line, Hall, march, start_call, take_first_offer,
-}
+import ./hall { board_for, close_call, four_in_line, Hall, march, start_call, take_first_offer }
 import ./main { play }
 import ./people { invited }
 import ./roster
@@ -64,8 +62,8 @@ test "a card can only have the hall's certificates, which then can't be removed"
 }
 
 // The jobs are Labor, Crane and Lasher. Ann is up, and only she holds Crane and Lashing.
-fn two_trades() -> Hall {
-  hall = dispatcher_in_line()
+fn ann_holds_both() -> Hall {
+  hall = four_in_line()
   Hall { ann, eve, .. } = hall
   _ = eve.send(Server.roster.update(ann.id, Edit.of(card(1, 0), card(1, 0, ["Crane", "Lashing"]))))
   eve.send(Server.dispatch.withdraw(monday, [2, 3]))
@@ -79,7 +77,7 @@ fn two_trades() -> Hall {
 
 test "a member who is needed for either of two trades is told both" with test_tabs {
   play(() => {
-    phone = two_trades().ann.client.open_tab("/")
+    phone = ann_holds_both().ann.client.open_tab("/")
     expect phone.texts(css(".offered h3")) == ["Crane", "Lasher"]
     expect phone.texts(css(".withheld h3")) == ["Labor"]
     expect phone.texts(css(".reason")) == [
@@ -90,7 +88,7 @@ test "a member who is needed for either of two trades is told both" with test_ta
 
 test "a job that she took outlasts its certificate, but isn't repeated without it" with test_tabs {
   play(() => {
-    Hall { ann, eve, .. } = two_trades()
+    Hall { ann, eve, .. } = ann_holds_both()
     take_first_offer(ann.client)
     without_crane = Edit.of(card(1, 0, ["Crane", "Lashing"]), card(1, 0, ["Lashing"]))
     _ = eve.send(Server.roster.update(ann.id, without_crane))

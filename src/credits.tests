@@ -3,6 +3,7 @@ import calls { Edit, Seen }
 import json
 import test_tabs { css }
 import server/scenarios { wait }
+import ./account { signed_in }
 import ./call { card, monday }
 import ./card as cards { Carried }
 import ./dispatch
@@ -95,7 +96,8 @@ test "an admin sets the period, and only that many days count" with test_tabs {
   play(() => {
     Hall { ann, dee, eve, .. } = after_monday()
     expect not dee.client.open_tab("/roster", browser: "dee").is_visible("Save the period")
-    desk = eve.open_tab("/roster")
+    admin = signed_in("admin")
+    desk = admin.open_tab("/roster")
     expect desk.value("Days") == "28"
     for days in ["0", "91", "1"] {
       desk.type("Days", days)
@@ -109,7 +111,7 @@ test "an admin sets the period, and only that many days count" with test_tabs {
       close_call(eve)
     }
 
-    _ = eve.send(Server.roster.set_period(Edit<Period>.of(1, 90)))
+    _ = admin.send(Server.roster.set_period(Edit<Period>.of(1, 90)))
     expect line_on(eve, march(3)) == ["ann 0.00"]
   })
 }
@@ -117,7 +119,7 @@ test "an admin sets the period, and only that many days count" with test_tabs {
 test "an admin who has a card may set a period that drops her own hours" {
   play(() => {
     Hall { ann, eve, .. } = after_monday()
-    _ = eve.send(Server.people.set_role(ann.id, :admin))
+    _ = signed_in("admin").send(Server.people.set_role(ann.id, :admin))
     _ = ann.client.send(Server.roster.set_period(Edit<Period>.of(28, 1)))
     open_with(eve, march(3), [ann])
     expect line_on(eve, march(3)) == ["ann 0.00"]
@@ -127,16 +129,17 @@ test "an admin who has a card may set a period that drops her own hours" {
 test "the period isn't set out of range, by a dispatcher, or while a call is open" {
   play(() => {
     Hall { dee, eve, .. } = after_monday()
+    admin = signed_in("admin")
     for days in [0, 91] {
       body = json.fill(`{"change":{"was":28,"now":?}}`, days)
-      expect eve.post("/_calls/roster/set_period", body).contains("from 1 to 90")
+      expect admin.post("/_calls/roster/set_period", body).contains("from 1 to 90")
     }
 
     to_a_week = Server.roster.set_period(Edit<Period>.of(28, 7))
     expect dee.client.send(to_a_week) fails e and e.kind is :forbidden
     eve.send(Server.dispatch.open(march(2), false))
     wait(each(0h, 48h))
-    expect eve.send(to_a_week) fails e and e.message.contains("while a call is open")
+    expect admin.send(to_a_week) fails e and e.message.contains("while a call is open")
     expect eve.send(Server.roster.list()).period == 28
   })
 }

@@ -7,7 +7,7 @@ import ./account { signed_in }
 import ./call { card, job, monday }
 import ./dispatch
 import ./hall {
-  after_monday, board_for, check_in_all, close_call, dispatcher_in_line, Docker, first_serial, Hall,
+  after_monday, board_for, check_in_all, close_call, Docker, first_serial, four_in_line, Hall,
   march, open_with, record_for, shown_to, start_call,
 }
 import ./main { play }
@@ -97,7 +97,7 @@ test "whoever had lost her turn doesn't get it back when another discards the ca
 test "once a discard has cost her turn she isn't warned again, and it stays the reason"
     with test_tabs {
   play(() => {
-    Hall { ann, bo, cy, dee, eve } = dispatcher_in_line()
+    Hall { ann, bo, cy, dee, eve } = four_in_line()
     dee.client.send(Server.member.check_out(monday))
     discard(dee.client, gives_up_turn: true)
     eve.send(Server.dispatch.open(monday, false))

@@ -3,7 +3,7 @@ import server/scenarios { kill, TestClient, wait }
 import ./account { joined, signed_in }
 import ./call { card, job, monday }
 import ./hall {
-  board_for, close_call, dispatcher_in_line, first_serial, Hall, on_roster, open_hall, record_for,
+  board_for, close_call, first_serial, four_in_line, Hall, on_roster, open_hall, record_for,
   shown_to,
 }
 import ./main { play }
@@ -139,7 +139,7 @@ fn replace_call(hall: Hall, pause: Duration) {
 test "a Start doesn't fall on a call that she never saw, and check-ins and jobs don't stop one"
     with test_tabs {
   play(() => {
-    hall = dispatcher_in_line()
+    hall = four_in_line()
     desk = hall.dee.client.open_tab("/")
     desk.click("Start the call")
 
@@ -169,7 +169,7 @@ test "a Start doesn't fall on a call that she never saw, and check-ins and jobs 
 
 test "a check-out that's meant for a discarded call doesn't fall on the next one" with test_tabs {
   play(() => {
-    hall = dispatcher_in_line()
+    hall = four_in_line()
     desk = signed_in("admin").open_tab("/")
     desk.set_network(:late_request(2s))
     desk.click("Check out ann")
@@ -192,7 +192,7 @@ test "a call with no jobs isn't taken for the one that it replaced" {
 
 test "a call that's started by mistake is discarded, and its date is free again" with test_tabs {
   play(() => {
-    Hall { ann, bo, eve, .. } = dispatcher_in_line()
+    Hall { ann, bo, eve, .. } = four_in_line()
     friday = monday.plus_days(4) else never
     eve.send(Server.dispatch.discard(Seen.of(board_for(eve).progress)))
     eve.send(Server.dispatch.open(friday, false))
@@ -237,7 +237,7 @@ test "Start names the call's day until that has come in the hall" with test_tabs
 test "a call isn't discarded after a pick, a pass, its close or its day, whatever she saw"
     with test_tabs {
   play(() => {
-    Hall { ann, eve, .. } = dispatcher_in_line()
+    Hall { ann, eve, .. } = four_in_line()
     eve.send(Server.dispatch.start(monday, first_serial))
     earlier = Seen.of(board_for(eve).progress)
     match each(0..4) {

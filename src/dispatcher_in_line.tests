@@ -8,7 +8,7 @@ import ./call { card, job, monday }
 import ./card as cards { Carried, Seniority }
 import ./dispatch
 import ./hall {
-  board_for, dispatcher_in_line, Docker, first_serial, Hall, on_roster, record_for, shown_to,
+  board_for, Docker, first_serial, four_in_line, Hall, on_roster, record_for, shown_to,
 }
 import ./history
 import ./line { Standing }
@@ -42,7 +42,7 @@ fn take_out(dispatcher: TestClient, docker: Docker, way: Way) -> Reply {
 
 test "while she's waiting, she can't take anyone else out in any way" {
   play(() => {
-    Hall { ann, bo, cy, dee, eve } = dispatcher_in_line(each(Role.dispatcher, :admin))
+    Hall { ann, bo, cy, dee, eve } = four_in_line(each(Role.dispatcher, :admin))
     for has_started in [false, true] {
       if has_started { eve.send(Server.dispatch.start(monday, first_serial)) }
       before = (board_for(eve), eve.send(Server.roster.list()))
@@ -61,7 +61,7 @@ test "while she's waiting, she can't take anyone else out in any way" {
 
 test "the roster and the list of people show her the refusal" with test_tabs {
   play(() => {
-    dee = dispatcher_in_line().dee.client
+    dee = four_in_line().dee.client
     cards_tab = dee.open_tab("/roster")
     for label in ["Edit bo", "Take off the roster", "Take off"] { cards_tab.click(label) }
     expect cards_tab.has_text(css("body"), while_waiting)
@@ -74,7 +74,7 @@ test "the roster and the list of people show her the refusal" with test_tabs {
 test "once she has taken someone out, nobody can put her in that line" {
   set_time_limit(2m)
   play(() => {
-    Hall { ann, dee, eve, .. } = dispatcher_in_line()
+    Hall { ann, dee, eve, .. } = four_in_line()
     if each(false, true) { eve.send(Server.dispatch.start(monday, first_serial)) }
     expect take_out(dee.client, dee, :skip).status() < 300
     expect take_out(dee.client, ann, each(Way.skip, :remove_card, :disable)).status() < 300
@@ -87,7 +87,7 @@ test "once she has taken someone out, nobody can put her in that line" {
 
 test "she can't check in again after she has checked another out, though the other can" {
   play(() => {
-    Hall { ann, dee, .. } = dispatcher_in_line()
+    Hall { ann, dee, .. } = four_in_line()
     dee.client.send(Server.member.check_out(monday))
     dee.client.send(Server.dispatch.skip(monday, first_serial, ann.id, gives_up_turn: true))
     if each(false, true) {
@@ -103,7 +103,7 @@ test "she can't check in again after she has checked another out, though the oth
 
 test "once the call is closed, that's the reason that she can't join it" {
   play(() => {
-    Hall { ann, dee, eve, .. } = dispatcher_in_line()
+    Hall { ann, dee, eve, .. } = four_in_line()
     dee.client.send(Server.member.check_out(monday))
     dee.client.send(Server.dispatch.skip(monday, first_serial, ann.id, gives_up_turn: true))
     eve.send(Server.dispatch.close(Seen.of(board_for(eve).progress)))
@@ -114,7 +114,7 @@ test "once the call is closed, that's the reason that she can't join it" {
 
 test "while she's waiting she does her other work, and can step out and back" {
   play(() => {
-    Hall { ann, dee, eve, .. } = dispatcher_in_line()
+    Hall { ann, dee, eve, .. } = four_in_line()
     dee.client.send(Server.dispatch.post(monday, job("Labor"), 1))
     dee.client.send(Server.dispatch.start(monday, first_serial))
     dee.client.send(Server.dispatch.admit(monday, on_roster(dee.client, "fay", card(5, 1)).id))
@@ -136,7 +136,7 @@ test "while she's waiting she does her other work, and can step out and back" {
 
 test "a call whose day has passed doesn't restrict her" {
   play(() => {
-    Hall { ann, dee, eve, .. } = dispatcher_in_line()
+    Hall { ann, dee, eve, .. } = four_in_line()
     wait(15h)
     expect take_out(dee.client, ann, each(Way.remove_card, :disable)).status() < 300
     yesterday = eve.send(Server.history.one(monday))
@@ -150,7 +150,7 @@ const warning = "This costs you your own turn."
 
 test "Skip warns her once that it costs her turn, which is only in that call" with test_tabs {
   play(() => {
-    Hall { bo, dee, eve, .. } = dispatcher_in_line()
+    Hall { bo, dee, eve, .. } = four_in_line()
     eve.send(Server.dispatch.start(monday, first_serial))
     desk = dee.client.open_tab("/")
     for name in ["dee", "ann"] {
@@ -175,7 +175,7 @@ test "Skip warns her once that it costs her turn, which is only in that call" wi
 
 test "Check out is refused while she waits, and warns her once she has left" with test_tabs {
   play(() => {
-    desk = dispatcher_in_line().dee.client.open_tab("/")
+    desk = four_in_line().dee.client.open_tab("/")
     desk.click("Check out ann")
     expect desk.has_text(css("body"), while_waiting)
     desk.click("Check out dee")
@@ -193,7 +193,7 @@ test "Check out is refused while she waits, and warns her once she has left" wit
 test "a skip doesn't cost her turn unwarned, if she's skipped while she confirms it"
     with test_tabs {
   play(() => {
-    Hall { dee, eve, .. } = dispatcher_in_line()
+    Hall { dee, eve, .. } = four_in_line()
     eve.send(Server.dispatch.start(monday, first_serial))
     desk = dee.client.open_tab("/")
     desk.click("Skip bo")
@@ -210,8 +210,8 @@ test "a skip doesn't cost her turn unwarned, if she's skipped while she confirms
 
 test "after her own turn she skips with no warning, and keeps her job" with test_tabs {
   play(() => {
-    Hall { ann, dee, eve, .. } = dispatcher_in_line()
-    _ = eve.send(Server.roster.set_hours(dee.id, Edit<Carried>.of(500, 4)))
+    Hall { ann, dee, eve, .. } = four_in_line()
+    _ = eve.send(Server.roster.set_hours(dee.id, Edit<Carried>.of(20, 2)))
     eve.send(Server.dispatch.start(monday, first_serial))
     ann.client.send(Server.member.pass(monday, shown_to(ann.client)))
     picks = each(true, false)
@@ -242,7 +242,7 @@ test "nobody gains a turn by taking another out, and the record misses nothing" 
 ) {
   set_time_limit(5m)
   play(() => {
-    Hall { ann, bo, cy, dee, eve } = dispatcher_in_line(:admin)
+    Hall { ann, bo, cy, dee, eve } = four_in_line(:admin)
     admin = signed_in("admin")
     _ = admin.send(Server.people.set_role(cy.id, :dispatcher))
     names = ["ann", "bo", "cy", "dee", "eve"]

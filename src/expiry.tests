@@ -7,9 +7,7 @@ import ./account { sign_in_by_form }
 import ./call { card, job, monday }
 import ./card as cards { Card, Certificate, Ticket }
 import ./dispatch
-import ./hall {
-  board_for, dispatcher_in_line, Docker, Hall, march, on_roster, open_hall, start_call,
-}
+import ./hall { board_for, Docker, four_in_line, Hall, march, on_roster, open_hall, start_call }
 import ./main { play }
 import ./member
 import ./people { id_of, invited }
@@ -67,7 +65,7 @@ test "a certificate that's unticked and ticked again has the date that it had" {
 
 test "a certificate is marked from 30 days before it expires, on the roster and for its holder" {
   play(() => {
-    Hall { bo, eve, .. } = dispatcher_in_line()
+    Hall { bo, eve, .. } = four_in_line()
     tickets = [
       Ticket { certificate: "Crane", expires: march(31) },
       Ticket { certificate: "Lashing", expires: march(31).plus_days(1) },

@@ -1,11 +1,11 @@
-// A small hall for scenes to start from.
+// The halls that scenes start from, and the steps that many of them take.
 import calls { Seen }
 import time { Date }
 import server/scenarios { TestClient }
 import ./account { signed_in }
 import ./board { Board }
 import ./call { card, job, monday }
-import ./card as cards { Card }
+import ./card as cards { Card, Ticket }
 import ./offers { Choices }
 import ./people { invited }
 import ./certificates
@@ -18,6 +18,10 @@ import ./roster
 
 // Every call has this serial until one is discarded.
 pub const first_serial: Seen<Int> = Seen.of(0)
+
+pub fn march(day: Int) -> Date { monday.plus_days(day - 1) else never }
+
+// ## Halls to start from
 
 // The admin, who is also a dispatcher, once she has listed two certificates and opened Monday's
 // call.
@@ -44,25 +48,24 @@ pub fn on_roster(
 
 pub data Hall { ann: Docker, bo: Docker, cy: Docker, dee: Docker, eve: TestClient }
 
-// Monday's call has three Labor jobs, and Ann, Bo, Cy and Dee have checked in, with 0, 8, 16 and
-// 500 hours. Dee has the role that's given, and Eve is a dispatcher with no card.
-pub fn dispatcher_in_line(role: Role = :dispatcher) -> Hall {
+// Every Hall begins with these people. Ann, Bo, Cy and Dee carry 0, 4, 10 and 20 hours, and hold no
+// certificates. Dee and Eve are dispatchers, and Eve has no card. Monday's call is open and empty.
+pub fn four_members(dees_role: Role = :dispatcher) -> Hall {
   (_, (eve, _)) = (open_hall(), invited("eve", :dispatcher))
-  eve.send(Server.dispatch.post(monday, job("Labor"), 3))
-  (ann, bo) = (on_roster(eve, "ann", card(1, 0)), on_roster(eve, "bo", card(2, 8)))
-  (cy, dee) = (on_roster(eve, "cy", card(3, 16)), on_roster(eve, "dee", card(4, 500), role))
-  for docker in [copy ann, copy bo, copy cy, copy dee] {
-    docker.client.send(Server.member.check_in(monday))
-  }
-
+  (ann, bo) = (on_roster(eve, "ann", card(1, 0)), on_roster(eve, "bo", card(2, 4)))
+  (cy, dee) = (on_roster(eve, "cy", card(3, 10)), on_roster(eve, "dee", card(4, 20), dees_role))
   Hall { ann, bo, cy, dee, eve }
 }
 
-pub fn march(day: Int) -> Date { monday.plus_days(day - 1) else never }
+// Monday's call has three Labor jobs, and all four have checked in.
+pub fn four_in_line(dees_role: Role = :dispatcher) -> Hall {
+  hall = four_members(dees_role)
+  hall.eve.send(Server.dispatch.post(monday, job("Labor"), 3))
+  check_in_all(monday, [copy hall.ann, copy hall.bo, copy hall.cy, copy hall.dee])
+  hall
+}
 
-// Ann, Bo, Cy and Dee carry 0, 4, 10 and 20 hours. Dee is a dispatcher, and Eve is an admin with no
-// card. In Monday's call, which is closed, Ann took 12 hours of Labor, Bo took 6, and Cy wasn't
-// reached.
+// In Monday's call, which is closed, Ann took 12 hours of Labor, Bo took 6, and Cy wasn't reached.
 pub fn after_monday() -> Hall {
   hall = four_members()
   for length in [12, 6] {
@@ -73,20 +76,37 @@ pub fn after_monday() -> Hall {
   hall
 }
 
-// The same people, while Monday's call is open and empty.
-pub fn four_members() -> Hall {
-  (_, (eve, _)) = (open_hall(), invited("eve", :admin))
-  (ann, bo) = (on_roster(eve, "ann", card(1, 0)), on_roster(eve, "bo", card(2, 4)))
-  (cy, dee) = (on_roster(eve, "cy", card(3, 10)), on_roster(eve, "dee", card(4, 20), :dispatcher))
-  Hall { ann, bo, cy, dee, eve }
-}
-
 pub fn run_monday(hall: Hall) {
   check_in_all(monday, [copy hall.ann, copy hall.bo, copy hall.cy])
   start_call(hall.eve)
   for docker in [copy hall.ann, copy hall.bo] { take_first_offer(docker.client) }
   close_call(hall.eve)
 }
+
+pub data Trades { dispatcher: TestClient, cora: Docker, gus: Docker, lars: Docker }
+
+// Monday's call has started, and jobs 1 to 3 are Labor, Crane and Lashing. Cora is up, and only she
+// can run the crane, but her lashing certificate has expired. Gus is next, and can only do general
+// work. Lars is last, and only he can lash.
+pub fn three_trades() -> Trades {
+  dispatcher = open_hall()
+  tickets = [
+    Ticket { certificate: "Crane" },
+    Ticket { certificate: "Lashing", expires: monday.plus_days(-1) },
+  ]
+  cora = on_roster(dispatcher, "cora", Card { seniority: 9, hours: 0, tickets })
+  gus = on_roster(dispatcher, "gus", card(2, 8))
+  lars = on_roster(dispatcher, "lars", card(3, 8, ["Lashing"]))
+  for posted in [job("Labor"), job("Crane operator", "Crane"), job("Lasher", "Lashing")] {
+    dispatcher.send(Server.dispatch.post(monday, posted, 1))
+  }
+
+  check_in_all(monday, [copy lars, copy cora, copy gus])
+  start_call(dispatcher)
+  Trades { dispatcher, cora, gus, lars }
+}
+
+// ## Steps
 
 // Opens a call that has one job, of 8 hours, and these members check in.
 pub fn open_with(dispatcher: TestClient, date: Date, dockers: [Docker]) {
@@ -112,6 +132,8 @@ pub fn take_first_offer(client: TestClient) {
 pub fn close_call(dispatcher: TestClient) {
   dispatcher.send(Server.dispatch.close(Seen.of(board_for(dispatcher).progress)))
 }
+
+// ## What someone is sent
 
 // The line in order, with each place as in "ann 12.00".
 pub fn line_on(client: TestClient, date: Date) -> List<Text> {

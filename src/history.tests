@@ -4,21 +4,21 @@ import server/scenarios { wait }
 import ./account { joined }
 import ./call { monday }
 import ./dispatch
-import ./hall { board_for }
+import ./hall { board_for, three_trades }
 import ./main { play }
-import ./member { started_morning }
+import ./member
 
 with scenarios
 
 test "a member finds her job in the history once the next call is open" with test_tabs {
   play(() => {
-    morning = started_morning()
-    (dispatcher, ann) = (morning.dispatcher, morning.ann.client)
-    ann.send(Server.member.pick(monday, 2))
+    hall = three_trades()
+    (dispatcher, cora) = (hall.dispatcher, hall.cora.client)
+    cora.send(Server.member.pick(monday, 2))
     dispatcher.send(Server.dispatch.close(Seen.of(board_for(dispatcher).progress)))
     dispatcher.send(Server.dispatch.open(monday.plus_days(1) else never, true))
 
-    tab = ann.open_tab("/")
+    tab = cora.open_tab("/")
     tab.click("History")
     expect tab.texts(css("tbody td")) == [
       "Tuesday, March 2, 2027", "Checking in", "0 of 3", "0", "",
@@ -28,7 +28,7 @@ test "a member finds her job in the history once the next call is open" with tes
     tab.click("Monday, March 1, 2027")
     expect tab.is_visible("Your job: Crane operator")
     expect tab.texts(css(".stats dd")) == ["1 of 3", "2", "2"]
-    expect tab.texts(css(".waiting strong")) == ["bo", "cy"]
+    expect tab.texts(css(".waiting strong")) == ["gus", "lars"]
 
     tab.visit("/calls?page=2&page_size=1")
     expect tab.texts(css("tbody a")) == ["Monday, March 1, 2027"]
@@ -39,7 +39,7 @@ test "a member finds her job in the history once the next call is open" with tes
 
 test "the history is only for those who are on the roster" {
   play(() => {
-    (_, stranger) = (started_morning(), joined("mal"))
+    (_, stranger) = (three_trades(), joined("mal"))
     expect stranger.send(Server.history.list(Query {})) fails e and e.kind is :forbidden
     expect stranger.send(Server.history.one(monday)) fails e and e.kind is :forbidden
   })

@@ -6,8 +6,8 @@ import ./account { signed_in }
 import ./call { card, job, monday }
 import ./dispatch
 import ./hall {
-  board_for, close_call, dispatcher_in_line, Docker, first_serial, Hall, march, open_with,
-  record_for, shown_to, start_call, take_first_offer,
+  board_for, close_call, Docker, first_serial, four_in_line, Hall, march, open_with, record_for,
+  shown_to, start_call, take_first_offer,
 }
 import ./main { play }
 import ./member
@@ -32,7 +32,7 @@ fn press_more(desk: BrowserTab) { desk.click(css("button", text: "More")) }
 
 test "she can't have the others pass, and then post work for herself" with test_tabs {
   play(() => {
-    Hall { ann, bo, cy, dee, eve } = dispatcher_in_line()
+    Hall { ann, bo, cy, dee, eve } = four_in_line()
     start_call(eve)
     dee.client.send(Server.dispatch.post(monday, job("Crane operator", "Crane"), 1))
     dee.client.send(Server.dispatch.withdraw(monday, [1, 2, 3]))
@@ -56,7 +56,7 @@ test "she can't have the others pass, and then post work for herself" with test_
 
 test "a job that she posts from outside the line costs her turn, and she's warned" with test_tabs {
   play(() => {
-    Hall { ann, dee, eve, .. } = dispatcher_in_line()
+    Hall { ann, dee, eve, .. } = four_in_line()
     start_call(eve)
     pass(ann.client)
     dee.client.send(Server.dispatch.skip(monday, first_serial, dee.id))
@@ -87,7 +87,7 @@ test "a job that she posts from outside the line costs her turn, and she's warne
 
 test "a job that she posts before anyone has passed costs her nothing" with test_tabs {
   play(() => {
-    Hall { ann, bo, dee, eve, .. } = dispatcher_in_line()
+    Hall { ann, bo, dee, eve, .. } = four_in_line()
     start_call(eve)
     take_first_offer(ann.client)
     dee.client.send(Server.dispatch.skip(monday, first_serial, dee.id))
@@ -102,7 +102,7 @@ test "a job that she posts before anyone has passed costs her nothing" with test
 test "a post doesn't cost her turn unwarned, if the first pass comes as she sends it"
     with test_tabs {
   play(() => {
-    Hall { ann, dee, eve, .. } = dispatcher_in_line()
+    Hall { ann, dee, eve, .. } = four_in_line()
     start_call(eve)
     dee.client.send(Server.dispatch.skip(monday, first_serial, dee.id))
     desk = dee.client.open_tab("/")
@@ -120,7 +120,7 @@ test "a post doesn't cost her turn unwarned, if the first pass comes as she send
 test "withdrawing the job doesn't give her turn back, and a later skip becomes the reason"
     with test_tabs {
   play(() => {
-    Hall { ann, dee, eve, .. } = dispatcher_in_line()
+    Hall { ann, dee, eve, .. } = four_in_line()
     start_call(eve)
     pass(ann.client)
     dee.client.send(Server.dispatch.skip(monday, first_serial, dee.id))
@@ -142,7 +142,7 @@ test "withdrawing the job doesn't give her turn back, and a later skip becomes t
 
 test "a post that's refused for being too many adds no job, and doesn't cost her turn" {
   play(() => {
-    Hall { ann, dee, eve, .. } = dispatcher_in_line()
+    Hall { ann, dee, eve, .. } = four_in_line()
     eve.send(Server.dispatch.post(monday, job("Labor"), 495))
     start_call(eve)
     pass(ann.client)
@@ -159,7 +159,7 @@ test "of her being put back and her posting at the same moment, just one counts"
   set_time_limit(5m)
   play(() => {
     simulate(only: [], () => {
-      Hall { ann, dee, eve, .. } = dispatcher_in_line()
+      Hall { ann, dee, eve, .. } = four_in_line()
       start_call(eve)
       pass(ann.client)
       eve.send(Server.dispatch.skip(monday, first_serial, dee.id))
@@ -191,7 +191,7 @@ test "she's refused, warned or kept out of the line just when a pass calls for i
 ) {
   set_time_limit(5m)
   play(() => {
-    Hall { ann, bo, cy, dee, eve } = dispatcher_in_line()
+    Hall { ann, bo, cy, dee, eve } = four_in_line()
     admin = signed_in("admin")
     everyone = [ann, bo, cy, dee, Docker { client: eve, id: id_of(admin, "eve") }]
     admin.send(Server.dispatch.post(monday, job("Labor"), 3))
@@ -222,7 +222,7 @@ test "she's refused, warned or kept out of the line just when a pass calls for i
           reply = admin.post_call(Server.dispatch.admit(monday, id))
           expect reply.status() < 500 and (reply.status() < 300) == (may_join or is_waiting)
         }
-        :give_card => if board.own_card is none { admin.send(Server.roster.add(id, card(5, 4))) }
+        :give_card => if board.own_card is none { admin.send(Server.roster.add(id, card(5, 2))) }
         :pick | :pass => {
           up_id = board.line.first_where(place => place.standing is :up)?.id
           up = everyone.first_where(it => it.id == up_id) else continue

@@ -4,7 +4,7 @@ import test_tabs { css }
 import server/scenarios { kill, start, wait }
 import ./call { card, monday }
 import ./dispatch
-import ./hall { board_for, dispatcher_in_line, first_serial, Hall, record_for }
+import ./hall { board_for, first_serial, four_in_line, Hall, record_for }
 import ./main { play }
 import ./member
 import ./people
@@ -14,7 +14,7 @@ with scenarios
 
 test "the history has each change with its time, after a restart" with test_tabs {
   play(() => {
-    Hall { ann, bo, cy, eve, .. } = dispatcher_in_line()
+    Hall { ann, bo, cy, eve, .. } = four_in_line()
     eve.send(Server.dispatch.start(monday, first_serial))
     for _ in 0..2 {
       wait(5m)
@@ -40,7 +40,7 @@ test "the history has each change with its time, after a restart" with test_tabs
 
 test "an entry has the hall's time, and its date if that isn't the call's" with test_tabs {
   play(() => {
-    Hall { ann, bo, eve, .. } = dispatcher_in_line()
+    Hall { ann, bo, eve, .. } = four_in_line()
     kill()
     start(["TZ=HST10"])
     eve.send(Server.dispatch.skip(monday, first_serial, ann.id))
@@ -55,7 +55,7 @@ test "an entry has the hall's time, and its date if that isn't the call's" with 
 
 test "every way of taking her out reads alike, and only the first counts" {
   play(() => {
-    Hall { ann, bo, eve, .. } = dispatcher_in_line()
+    Hall { ann, bo, eve, .. } = four_in_line()
     if each(false, true) { eve.send(Server.dispatch.start(monday, first_serial)) }
     first = each(0..3)
     for way in first..first + 3 {

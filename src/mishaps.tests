@@ -7,11 +7,12 @@ import ./account { signed_in }
 import ./call { card, job, monday }
 import ./dispatch
 import ./hall {
-  board_for, dispatcher_in_line, Docker, first_serial, Hall, on_roster, open_hall, shown_to,
+  board_for, Docker, first_serial, four_in_line, Hall, on_roster, open_hall, shown_to, three_trades,
+  Trades,
 }
 import ./history
 import ./main { play }
-import ./member { Morning, started_morning }
+import ./member
 import ./people
 import ./roster
 
@@ -21,8 +22,8 @@ test "when everyone grabs at every job at once, each job and each member gets on
   set_time_limit(5m)
   play(() => {
     simulate(only: [], () => {
-      Morning { dispatcher, ann, bo, cy } = started_morning()
-      dockers = [ann.client, bo.client, cy.client]
+      Trades { dispatcher, cora, gus, lars } = three_trades()
+      dockers = [cora.client, gus.client, lars.client]
       var successes = 0
       for _ in 0..3 {
         replies =
@@ -32,7 +33,8 @@ test "when everyone grabs at every job at once, each job and each member gets on
       }
 
       expect successes == 3
-      expect board_for(dispatcher).gangs.map(gang => gang.takers.join(",")) == ["bo", "ann", "cy"]
+      expect board_for(dispatcher).gangs.map(gang => gang.takers.join(","))
+        == ["gus", "cora", "lars"]
     })
   })
 }
@@ -41,12 +43,12 @@ test "of a pick and a skip at the same moment, just one counts" {
   set_time_limit(5m)
   play(() => {
     simulate(only: [], () => {
-      Morning { dispatcher, ann, .. } = started_morning()
+      Trades { dispatcher, cora, .. } = three_trades()
       replies = tasks.map_index(2, i => {
         if i == 0 {
-          ann.client.post_call(Server.member.pick(monday, 2))
+          cora.client.post_call(Server.member.pick(monday, 2))
         } else {
-          dispatcher.post_call(Server.dispatch.skip(monday, first_serial, ann.id))
+          dispatcher.post_call(Server.dispatch.skip(monday, first_serial, cora.id))
         }
       })
 
@@ -62,7 +64,7 @@ test "of her being put back and her skipping another at the same moment, just on
   set_time_limit(5m)
   play(() => {
     simulate(only: [], () => {
-      Hall { ann, dee, eve, .. } = dispatcher_in_line()
+      Hall { ann, dee, eve, .. } = four_in_line()
       eve.send(Server.dispatch.start(monday, first_serial))
       eve.send(Server.dispatch.skip(monday, first_serial, dee.id))
       replies = tasks.map_index(2, i => {
@@ -86,10 +88,10 @@ test "of her being put back and her skipping another at the same moment, just on
 test "a pick that was offered is refused if the other crane operator has since left"
     with test_tabs {
   play(() => {
-    Morning { dispatcher, ann, .. } = started_morning()
+    Trades { dispatcher, cora, .. } = three_trades()
     di = on_roster(dispatcher, "di", card(4, 40, ["Crane"]))
     dispatcher.send(Server.dispatch.admit(monday, di.id))
-    tab = ann.client.open_tab("/")
+    tab = cora.client.open_tab("/")
     expect tab.texts(css(".offered h3")) == ["Labor", "Crane operator"]
 
     // Her page would drop the offer as soon as Di left, so the skip overtakes a slow request.
@@ -108,10 +110,10 @@ test "a pick that was offered is refused if the other crane operator has since l
 
 test "a pass is stopped if a job is posted for her while she confirms it" with test_tabs {
   play(() => {
-    Morning { dispatcher, ann, bo, .. } = started_morning()
-    ann.client.send(Server.member.pick(monday, 2))
+    Trades { dispatcher, cora, gus, .. } = three_trades()
+    cora.client.send(Server.member.pick(monday, 2))
     dispatcher.send(Server.dispatch.withdraw(monday, [1]))
-    tab = bo.client.open_tab("/")
+    tab = gus.client.open_tab("/")
     expect tab.has_text(css(".turn"), "all that you can do is pass")
     tab.click("Pass")
     dispatcher.send(Server.dispatch.post(monday, job("Labor"), 1))
@@ -133,19 +135,19 @@ test "a pass is stopped if a job is posted for her while she confirms it" with t
 
 test "a certificate that's taken away during her turn no longer gets her the job" {
   play(() => {
-    Morning { dispatcher, ann, .. } = started_morning()
-    held = board_for(ann.client).own_card else never
-    _ = dispatcher.send(Server.roster.update(ann.id, Edit.of(held, card(9, 0))))
-    expect ann.client.send(Server.member.pick(monday, 2)) fails e
+    Trades { dispatcher, cora, .. } = three_trades()
+    held = board_for(cora.client).own_card else never
+    _ = dispatcher.send(Server.roster.update(cora.id, Edit.of(held, card(9, 0))))
+    expect cora.client.send(Server.member.pick(monday, 2)) fails e
       and e.message.contains("don't hold")
-    ann.client.send(Server.member.pick(monday, 1))
+    cora.client.send(Server.member.pick(monday, 1))
   })
 }
 
 test "a pick is made once, and she is told of it, whatever the network does" with test_tabs {
   play(() => {
-    Morning { dispatcher, ann, .. } = started_morning()
-    tab = ann.client.open_tab("/")
+    Trades { dispatcher, cora, .. } = three_trades()
+    tab = cora.client.open_tab("/")
     tab.click(css(".offered button"))
     tab.set_network(each(:lost_request(1), :lost_reply(1), :repeat(5s)))
     tab.click("Take it")
@@ -171,19 +173,19 @@ test "jobs are posted once even if the reply is lost" with test_tabs {
 
 test "the call goes on from the same turn after the server is killed" {
   play(() => {
-    Morning { dispatcher, ann, bo, .. } = started_morning()
-    ann.client.send(Server.member.pick(monday, 2))
+    Trades { dispatcher, cora, gus, .. } = three_trades()
+    cora.client.send(Server.member.pick(monday, 2))
     before = board_for(dispatcher)
     kill()
     start([])
     expect board_for(dispatcher) == before
-    bo.client.send(Server.member.pick(monday, 1))
+    gus.client.send(Server.member.pick(monday, 1))
   })
 }
 
 test "a call isn't closed from a screen that doesn't show a latecomer" {
   play(() => {
-    dispatcher = started_morning().dispatcher
+    dispatcher = three_trades().dispatcher
     seen = Seen.of(board_for(dispatcher).progress)
     dispatcher.send(Server.dispatch.admit(monday, on_roster(dispatcher, "di", card(4, 0)).id))
     expect dispatcher.send(Server.dispatch.close(seen)) fails e and e.code == "changed_elsewhere"
@@ -191,16 +193,16 @@ test "a call isn't closed from a screen that doesn't show a latecomer" {
 }
 
 // Each way of changing Monday's call, apart from closing it, is refused with this message.
-fn expect_all_refused(dispatcher: TestClient, ann: Docker, message: Str) {
+fn expect_all_refused(dispatcher: TestClient, docker: Docker, message: Str) {
   replies = [
-    ann.client.post_call(Server.member.pick(monday, 2)),
-    ann.client.post_call(Server.member.pass(monday, shown_to(ann.client))),
-    ann.client.post_call(Server.member.check_in(monday)),
-    ann.client.post_call(Server.member.check_out(monday)),
+    docker.client.post_call(Server.member.pick(monday, 2)),
+    docker.client.post_call(Server.member.pass(monday, shown_to(docker.client))),
+    docker.client.post_call(Server.member.check_in(monday)),
+    docker.client.post_call(Server.member.check_out(monday)),
     dispatcher.post_call(Server.dispatch.post(monday, job("Labor"), 1)),
     dispatcher.post_call(Server.dispatch.withdraw(monday, [1])),
-    dispatcher.post_call(Server.dispatch.admit(monday, ann.id)),
-    dispatcher.post_call(Server.dispatch.skip(monday, first_serial, ann.id)),
+    dispatcher.post_call(Server.dispatch.admit(monday, docker.id)),
+    dispatcher.post_call(Server.dispatch.skip(monday, first_serial, docker.id)),
     dispatcher.post_call(Server.dispatch.start(monday, first_serial)),
   ]
 
@@ -209,29 +211,29 @@ fn expect_all_refused(dispatcher: TestClient, ann: Docker, message: Str) {
 
 test "nothing changes a closed call" {
   play(() => {
-    Morning { dispatcher, ann, .. } = started_morning()
+    Trades { dispatcher, cora, .. } = three_trades()
     dispatcher.send(Server.dispatch.close(Seen.of(board_for(dispatcher).progress)))
-    expect_all_refused(dispatcher, ann, "This call has been closed.")
+    expect_all_refused(dispatcher, cora, "This call has been closed.")
   })
 }
 
 test "nothing runs a call whose day has passed" {
   play(() => {
-    morning = started_morning()
+    hall = three_trades()
     wait(15h)
-    ann = Docker { client: signed_in("ann"), id: morning.ann.id }
-    expect_all_refused(signed_in("admin"), ann, "This call's day has passed.")
+    cora = Docker { client: signed_in("cora"), id: hall.cora.id }
+    expect_all_refused(signed_in("admin"), cora, "This call's day has passed.")
   })
 }
 
 test "a call that's left open overnight can only be closed" with test_tabs {
   play(() => {
-    _ = started_morning()
+    _ = three_trades()
     wait(15h)
-    (ann, dispatcher) = (signed_in("ann"), signed_in("admin"))
-    expect ann.send(Server.member.pick(monday, 2)) fails e
+    (cora, dispatcher) = (signed_in("cora"), signed_in("admin"))
+    expect cora.send(Server.member.pick(monday, 2)) fails e
       and e.message == "This call's day has passed."
-    phone = ann.open_tab("/", browser: "phone")
+    phone = cora.open_tab("/", browser: "phone")
     expect phone.is_visible("The call didn't reach you") and phone.count(css("main button")) == 0
 
     desk = dispatcher.open_tab("/")
@@ -244,14 +246,14 @@ test "a call that's left open overnight can only be closed" with test_tabs {
 
 test "the next morning's changes to the roster don't rewrite a call that was left open" {
   play(() => {
-    Morning { dispatcher, bo, .. } = started_morning()
+    Trades { dispatcher, gus, .. } = three_trades()
     wait(15h)
     yesterday = dispatcher.send(Server.history.one(monday)).line
     match each(0..3) {
-      0 => _ = dispatcher.send(Server.people.set_disabled(bo.id, true))
-      1 => dispatcher.send(Server.roster.remove(bo.id, Seen.of(card(2, 8))))
-      else =>
-        _ = dispatcher.send(Server.roster.update(bo.id, Edit.of(card(2, 8), card(2, 8, ["Crane"]))))
+      0 => _ = dispatcher.send(Server.people.set_disabled(gus.id, true))
+      1 => dispatcher.send(Server.roster.remove(gus.id, Seen.of(card(2, 8))))
+      else => _ =
+        dispatcher.send(Server.roster.update(gus.id, Edit.of(card(2, 8), card(2, 8, ["Crane"]))))
     }
 
     expect dispatcher.send(Server.history.one(monday)).line == yesterday
@@ -276,10 +278,10 @@ test "nobody is told that she's next in a call whose day passed before it starte
 
 test "the day ends at the hall's midnight" {
   play(() => {
-    ann = started_morning().ann.client
+    cora = three_trades().cora.client
     kill()
     start(["TZ=PST8"])
     wait(15h)
-    ann.send(Server.member.pick(monday, 2))
+    cora.send(Server.member.pick(monday, 2))
   })
 }

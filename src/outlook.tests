@@ -2,30 +2,30 @@ import test_tabs { css }
 import server/scenarios { wait }
 import ./call { job, monday }
 import ./dispatch
-import ./hall { board_for, first_serial }
+import ./hall { board_for, first_serial, three_trades }
 import ./main { play }
-import ./member { started_morning }
+import ./member
 
 test "the dispatcher watches the board fill, and sees what it's short of"
     with scenarios, test_tabs {
   play(() => {
-    morning = started_morning()
-    desk = morning.dispatcher.open_tab("/")
-    expect desk.is_visible("ann is up") and desk.is_visible("Offered: Crane operator (8 h)")
+    hall = three_trades()
+    desk = hall.dispatcher.open_tab("/")
+    expect desk.is_visible("cora is up") and desk.is_visible("Offered: Crane operator (8 h)")
     expect desk.texts(css(".stats dd")) == ["0 of 3", "3", "3 of 3"]
     expect desk.count(css(".shortages")) == 0
-    expect board_for(morning.bo.client).outlook is none
+    expect board_for(hall.gus.client).outlook is none
 
-    // Ann's lashing certificate has expired, so Cy is the only lasher for three jobs.
-    morning.dispatcher.send(Server.dispatch.post(monday, job("Lasher", "Lashing"), 2))
-    morning.ann.client.send(Server.member.pick(monday, 2))
+    // Cora's lashing certificate has expired, so Lars is the only lasher for three jobs.
+    hall.dispatcher.send(Server.dispatch.post(monday, job("Lasher", "Lashing"), 2))
+    hall.cora.client.send(Server.member.pick(monday, 2))
     wait(3s)
-    expect desk.is_visible("bo is up") and desk.is_visible("Offered: Labor (8 h)")
+    expect desk.is_visible("gus is up") and desk.is_visible("Offered: Labor (8 h)")
     expect desk.texts(css(".stats dd")) == ["1 of 5", "2", "2 of 4"]
     expect desk.is_visible("Short of certificates: Lashing (3 jobs, 1 in line).")
 
-    morning.dispatcher.send(Server.dispatch.skip(monday, first_serial, morning.cy.id))
-    morning.bo.client.send(Server.member.pick(monday, 1))
+    hall.dispatcher.send(Server.dispatch.skip(monday, first_serial, hall.lars.id))
+    hall.gus.client.send(Server.member.pick(monday, 1))
     wait(3s)
     expect desk.is_visible("Everyone has had a turn")
     expect desk.texts(css(".stats dd")) == ["2 of 5", "0", "0 of 3"]
@@ -38,13 +38,13 @@ test "the dispatcher watches the board fill, and sees what it's short of"
 test "a skip that's confirmed after she has picked doesn't fall on the next member"
     with scenarios, test_tabs {
   play(() => {
-    morning = started_morning()
-    desk = morning.dispatcher.open_tab("/")
+    hall = three_trades()
+    desk = hall.dispatcher.open_tab("/")
     desk.click(css(".up-now button"))
-    morning.ann.client.send(Server.member.pick(monday, 2))
+    hall.cora.client.send(Server.member.pick(monday, 2))
     wait(3s)
     desk.click(css("dialog button", text: "Skip"))
-    expect desk.is_visible("bo is up")
+    expect desk.is_visible("gus is up")
     expect desk.has_text(css("body"), "That member has already had a turn.")
   })
 }

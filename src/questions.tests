@@ -7,8 +7,7 @@ import ./call { card, job, monday }
 import ./corrections { correct }
 import ./dispatch
 import ./hall {
-  after_monday, board_for, dispatcher_in_line, first_serial, Hall, march, start_call,
-  take_first_offer,
+  after_monday, board_for, first_serial, four_in_line, Hall, march, start_call, take_first_offer,
 }
 import ./main { play }
 import ./member
@@ -21,7 +20,7 @@ const of_anns = "Correct ann's credit for Mar 1, 2027"
 
 test "the first Close and the first Discard go through after she has watched the call" {
   play(() => {
-    Hall { ann, bo, cy, eve, .. } = dispatcher_in_line()
+    Hall { ann, bo, cy, eve, .. } = four_in_line()
     desk = eve.open_tab("/")
     for label in ["Start the call", "Start it"] { desk.click(label) }
     for docker in [copy ann, bo, cy] {
@@ -43,7 +42,7 @@ test "the first Close and the first Discard go through after she has watched the
 
 test "a close is stopped once if a job is posted while she's being asked" {
   play(() => {
-    Hall { ann, bo, cy, dee, eve } = dispatcher_in_line()
+    Hall { ann, bo, cy, dee, eve } = four_in_line()
     start_call(eve)
     for docker in [ann, bo, cy] { take_first_offer(docker.client) }
     desk = eve.open_tab("/")
@@ -76,11 +75,11 @@ test "a correction is kept the first time, if the dialog had the other's figure 
 
 test "a change that isn't to the call's jobs or line doesn't stop a close" {
   play(() => {
-    Hall { dee, eve, .. } = dispatcher_in_line()
+    Hall { dee, eve, .. } = four_in_line()
     start_call(eve)
     desk = eve.open_tab("/")
     desk.click("Close the call")
-    _ = eve.send(Server.roster.update(dee.id, Edit.of(card(4, 500), card(4, 500, ["Crane"]))))
+    _ = eve.send(Server.roster.update(dee.id, Edit.of(card(4, 20), card(4, 20, ["Crane"]))))
     wait(3s)
     desk.click("Close it")
     expect board_for(eve).progress.stage is :closed
@@ -89,7 +88,7 @@ test "a change that isn't to the call's jobs or line doesn't stop a close" {
 
 test "a pass is still stopped by a change from before she pressed it" {
   play(() => {
-    Hall { ann, eve, .. } = dispatcher_in_line()
+    Hall { ann, eve, .. } = four_in_line()
     start_call(eve)
     phone = ann.client.open_tab("/")
     eve.send(Server.dispatch.post(monday, job("Sweeper"), 1))
@@ -160,7 +159,7 @@ test "she's stopped, once, just when something changes after she has opened the 
   set_time_limit(5m)
   play(() => {
     question = each(Question.close, :discard, :correct)
-    hall = if question is :correct { after_monday() } else { dispatcher_in_line() }
+    hall = if question is :correct { after_monday() } else { four_in_line() }
     if question is not :correct {
       hall.eve.send(Server.dispatch.post(monday, job("Labor"), 4))
       start_call(hall.eve)

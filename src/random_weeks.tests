@@ -2,6 +2,7 @@
 import calls { Edit, Seen }
 import time { Date }
 import server/scenarios { wait }
+import ./account { signed_in }
 import ./call { job, monday }
 import ./card { Carried, Hours }
 import ./corrections
@@ -118,7 +119,8 @@ fn perform(edit ledger: Ledger, hall: Hall, step: Step) {
     }
     :close => if ledger.open.take() is not none { close_call(eve) }
     :set_period => if ledger.open is none {
-      ledger.period = eve.send(Server.roster.set_period(Edit.of(ledger.period, Period(1 + who))))
+      change = Edit.of(ledger.period, Period(1 + who))
+      ledger.period = signed_in("admin").send(Server.roster.set_period(change))
     }
     :night => {
       wait(24h)

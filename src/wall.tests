@@ -5,7 +5,7 @@ import ./call { card, job, monday }
 import ./card as cards { Seniority }
 import ./dispatch { Headcount }
 import ./hall {
-  board_for, close_call, dispatcher_in_line, Docker, Hall, march, on_roster, open_hall, open_with,
+  board_for, close_call, Docker, four_in_line, Hall, march, on_roster, open_hall, open_with,
   record_for, start_call, take_first_offer,
 }
 import ./job as jobs { Job, Title }
@@ -16,7 +16,7 @@ with scenarios, test_tabs
 
 test "a call that's closed while members are waiting lists nobody as coming up" {
   play(() => {
-    Hall { ann, dee, eve, .. } = dispatcher_in_line()
+    Hall { ann, dee, eve, .. } = four_in_line()
     start_call(eve)
     take_first_offer(ann.client)
     close_call(dee.client)
@@ -33,7 +33,7 @@ test "a call that's closed while members are waiting lists nobody as coming up" 
 
 test "the wall stops inviting check-ins at midnight, if nobody has started the call" {
   play(() => {
-    Hall { ann, eve, .. } = dispatcher_in_line()
+    Hall { ann, eve, .. } = four_in_line()
     wait(15h - 1m)
     wall = eve.open_tab("/wall")
     expect wall.texts(css(".now > *")) == ["4 in line", "Check in now"]
