@@ -6,8 +6,10 @@ import ./account { signed_in }
 import ./call { card, job, monday }
 import ./card as cards { Seniority }
 import ./dispatch
-import ./hall { board_for, Docker, first_serial, on_roster, open_hall, three_trades }
-import ./history
+import ./hall {
+  board_for, close_call, Docker, march, on_roster, open_hall, start_call, take_first_offer,
+  three_trades,
+}
 import ./main { play }
 import ./member
 
@@ -65,12 +67,9 @@ fn hold_call(dispatcher: TestClient, docker: Docker, date: Date) {
   dispatcher.send(Server.dispatch.open(date, false))
   dispatcher.send(Server.dispatch.post(date, job("Work for {date}"), 1))
   docker.client.send(Server.member.check_in(date))
-  dispatcher.send(Server.dispatch.start(date, first_serial))
-  id = dispatcher.send(Server.history.one(date)).gangs[0].first_id
-  docker.client.send(Server.member.pick(date, id))
-  dispatcher.send(
-    Server.dispatch.close(Seen.of(dispatcher.send(Server.history.one(date)).progress))
-  )
+  start_call(dispatcher)
+  take_first_offer(docker.client)
+  close_call(dispatcher)
 }
 
 test "a call that was held ahead for Friday doesn't take the place of today's"
@@ -78,7 +77,7 @@ test "a call that was held ahead for Friday doesn't take the place of today's"
   play(() => {
     dispatcher = signed_in("admin")
     ann = on_roster(dispatcher, "ann", card(1, 0))
-    hold_call(dispatcher, ann, monday.plus_days(4) else never)
+    hold_call(dispatcher, ann, march(5))
     hold_call(dispatcher, ann, monday)
     expect ann.client.open_tab("/", browser: "phone").is_visible("Your job: Work for 2027-03-01")
 

@@ -5,7 +5,7 @@ import server/scenarios { kill, Reply, start, TestClient, wait }
 import ./call { card, monday }
 import ./dispatch
 import ./hall {
-  after_monday, board_for, close_call, Docker, Hall, line_on, march, open_with, shown_to,
+  after_monday, board_for, close_call, Docker, Hall, line_on, march, open_with, pass_turn,
   start_call, take_first_offer,
 }
 import ./history
@@ -45,7 +45,7 @@ test "a correction moves her at once until the start, and after that only in lat
     start_call(eve)
     correct(eve, ann, 0, 14)
     expect line_on(eve, march(2)) == ["ann 0.00", "bo 10.00", "cy 10.00"]
-    ann.client.send(Server.member.pass(march(2), shown_to(ann.client)))
+    pass_turn(ann.client)
     close_call(eve)
     open_with(eve, march(3), [ann])
     expect line_on(eve, march(3)) == ["ann 14.00"]
@@ -170,7 +170,7 @@ test "a call whose day has passed keeps its hours, and is only closed if she wou
 
 // ## On the page
 
-const of_anns = "Correct ann's credit for Mar 1, 2027"
+pub const correct_anns_credit = "Correct ann's credit for Mar 1, 2027"
 
 test "everyone sees a call's corrections, and only she and the dispatchers see why" with test_tabs {
   play(() => {
@@ -178,7 +178,7 @@ test "everyone sees a call's corrections, and only she and the dispatchers see w
     desk = eve.open_tab("/calls/2027-03-01")
     for (hours, reason) in [("0", "Ship cancelled"), ("14", "Wrong ship"), ("14", "Checked")] {
       wait(5m)
-      desk.click(of_anns)
+      desk.click(correct_anns_credit)
       desk.type("Hours to credit", hours)
       desk.type("Reason", reason)
       desk.click("Save correction")
@@ -196,7 +196,7 @@ test "everyone sees a call's corrections, and only she and the dispatchers see w
         == ["Feb 28, 2027, 11:05 PM", "Feb 28, 2027, 11:10 PM"]
       expect tab.texts(css(".correction q")).join(", ")
         == if name == "bo" { "" } else { "Ship cancelled, Wrong ship" }
-      expect tab.is_visible(of_anns) == (name == "dee")
+      expect tab.is_visible(correct_anns_credit) == (name == "dee")
     }
 
     expect not bo.client.post_call(Server.history.one(monday)).contains("hip")
@@ -210,7 +210,7 @@ test "a correction is stopped if another lands while she types it" with test_tab
   play(() => {
     Hall { ann, dee, eve, .. } = after_monday()
     desk = dee.client.open_tab("/")
-    desk.click(of_anns)
+    desk.click(correct_anns_credit)
     desk.type("Hours to credit", "11")
     desk.type("Reason", "Left early")
     correct(eve, ann, 12, 10)

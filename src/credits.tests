@@ -8,11 +8,10 @@ import ./call { card, monday }
 import ./card as cards { Carried }
 import ./dispatch
 import ./hall {
-  after_monday, check_in_all, close_call, first_serial, Hall, line_on, march, open_with, shown_to,
+  after_monday, check_in_all, close_call, first_serial, Hall, line_on, march, open_with, pass_turn,
   start_call, take_first_offer,
 }
 import ./main { play }
-import ./member
 import ./people
 import ./roster
 
@@ -42,7 +41,7 @@ test "a credit counts for 28 days, and carried hours never age out" {
 
     // Neither a pass nor a skip credits anything.
     start_call(eve)
-    bo.client.send(Server.member.pass(march(29), shown_to(bo.client)))
+    pass_turn(bo.client)
     eve.send(Server.dispatch.skip(march(29), first_serial, ann.id))
     close_call(eve)
     open_with(eve, march(30), [ann, bo])
@@ -61,7 +60,7 @@ test "a later date doesn't count, even if its call was held first" {
     open_with(eve, march(2), [copy bo])
     expect line_on(eve, march(2)) == ["bo 10.00"]
     start_call(eve)
-    bo.client.send(Server.member.pass(march(2), shown_to(bo.client)))
+    pass_turn(bo.client)
     close_call(eve)
     open_with(eve, march(6), [bo])
     expect line_on(eve, march(6)) == ["bo 18.00"]

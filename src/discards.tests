@@ -7,8 +7,8 @@ import ./account { signed_in }
 import ./call { card, job, monday }
 import ./dispatch
 import ./hall {
-  after_monday, board_for, check_in_all, close_call, Docker, first_serial, four_in_line, Hall,
-  march, open_with, record_for, shown_to, start_call,
+  after_monday, board_for, check_in_all, close_call, discard_call, Docker, first_serial,
+  four_in_line, Hall, march, open_with, pass_turn, record_for, start_call, turn_warning,
 }
 import ./main { play }
 import ./member
@@ -18,12 +18,6 @@ import ./roster
 with scenarios
 
 const tuesday = march(2)
-const warning = "This costs you your own turn."
-
-fn discard(dispatcher: TestClient, gives_up_turn: Bool = false) {
-  seen = Seen.of(board_for(dispatcher).progress)
-  dispatcher.send(Server.dispatch.discard(seen, gives_up_turn: gives_up_turn))
-}
 
 fn expect_barred(docker: Docker, dispatcher: TestClient) {
   words = "took someone else out of a discarded call for this date"
@@ -40,11 +34,12 @@ test "she can't discard while she waits, and after the warning can join no call 
     desk.click("Discard")
     desk.click("Discard it")
     expect desk.has_text(css("body"), "Ask another dispatcher, or leave the line first.")
-    expect discard(dee.client, gives_up_turn: true) fails e and e.message.contains("are waiting")
+    expect discard_call(dee.client, gives_up_turn: true) fails e
+      and e.message.contains("are waiting")
 
     desk.click("Check out")
     desk.click("Discard")
-    expect desk.has_text(css("dialog"), warning)
+    expect desk.has_text(css("dialog"), turn_warning)
     desk.click("Discard it")
     expect desk.is_visible("Open the call")
 
@@ -52,7 +47,7 @@ test "she can't discard while she waits, and after the warning can join no call 
       open_with(eve, tuesday, [copy ann])
       expect_barred(dee, eve)
       expect not board_for(dee.client).discard_costs_turn
-      discard(eve)
+      discard_call(eve)
       kill()
       start([])
     }
@@ -77,7 +72,7 @@ test "a discard costs her nothing if nobody else is waiting" with test_tabs {
 
     desk = dee.client.open_tab("/")
     desk.click("Discard")
-    expect not desk.has_text(css("dialog"), warning)
+    expect not desk.has_text(css("dialog"), turn_warning)
     desk.click("Discard it")
     open_with(eve, tuesday, [ann, dee])
   })
@@ -88,7 +83,7 @@ test "whoever had lost her turn doesn't get it back when another discards the ca
     Hall { ann, dee, eve, .. } = after_monday()
     open_with(eve, tuesday, [copy ann])
     dee.client.send(Server.dispatch.skip(tuesday, first_serial, ann.id, gives_up_turn: true))
-    discard(eve)
+    discard_call(eve)
     open_with(eve, tuesday, [ann])
     expect_barred(dee, eve)
   })
@@ -99,18 +94,18 @@ test "once a discard has cost her turn she isn't warned again, and it stays the 
   play(() => {
     Hall { ann, bo, cy, dee, eve } = four_in_line()
     dee.client.send(Server.member.check_out(monday))
-    discard(dee.client, gives_up_turn: true)
+    discard_call(dee.client, gives_up_turn: true)
     eve.send(Server.dispatch.open(monday, false))
     eve.send(Server.dispatch.post(monday, job("Labor"), 3))
     check_in_all(monday, [copy ann, bo, cy])
     start_call(eve)
-    ann.client.send(Server.member.pass(monday, shown_to(ann.client)))
+    pass_turn(ann.client)
 
     desk = dee.client.open_tab("/")
     desk.click(css("button", text: "More"))
     expect desk.count(css("dialog")) == 0 and board_for(eve).progress.open == 4
     desk.click(css(".up-now button"))
-    expect desk.is_visible("Skip bo?") and not desk.has_text(css("dialog"), warning)
+    expect desk.is_visible("Skip bo?") and not desk.has_text(css("dialog"), turn_warning)
     desk.click(css("dialog button", text: "Skip"))
     expect record_for(eve) == ["bo taken_out by dee"]
 
@@ -125,7 +120,7 @@ test "a dispatcher who had no card isn't warned, and can't join once she has one
   play(() => {
     Hall { ann, eve, .. } = after_monday()
     open_with(eve, tuesday, [ann])
-    discard(eve)
+    discard_call(eve)
     admin = signed_in("admin")
     id = people.id_of(admin, "eve")
     admin.send(Server.roster.add(id, card(5, 0)))
@@ -151,7 +146,7 @@ test "a call whose day has passed doesn't stop her discard" {
     Hall { ann, dee, eve, .. } = after_monday()
     open_with(eve, tuesday, [ann, copy dee])
     wait(48h)
-    discard(dee.client)
+    discard_call(dee.client)
     open_with(eve, march(3), [dee])
   })
 }

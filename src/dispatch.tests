@@ -3,8 +3,8 @@ import server/scenarios { kill, TestClient, wait }
 import ./account { joined, signed_in }
 import ./call { card, job, monday }
 import ./hall {
-  board_for, close_call, first_serial, four_in_line, Hall, on_roster, open_hall, record_for,
-  shown_to,
+  board_for, check_in_all, close_call, discard_call, four_in_line, Hall, march, on_roster,
+  open_hall, pass_turn, record_for, start_call,
 }
 import ./main { play }
 import ./member
@@ -54,7 +54,7 @@ test "a call can't be for a day that has passed or is far off, or open beside an
       expect dispatcher.send(opening) fails e and e.message.contains(words)
     }
 
-    dispatcher.send(Server.dispatch.open(monday.plus_days(7) else never, false))
+    dispatcher.send(Server.dispatch.open(march(8), false))
     expect dispatcher.send(Server.dispatch.open(monday, false)) fails e
       and e.message.contains("already open")
   })
@@ -91,7 +91,7 @@ test "a call isn't discarded from a screen that doesn't show its jobs" {
 
 // A dispatcher throws Monday's call away, and opens it again with other jobs.
 fn start_over(dispatcher: TestClient, crane_jobs: Headcount) {
-  dispatcher.send(Server.dispatch.discard(Seen.of(board_for(dispatcher).progress)))
+  discard_call(dispatcher)
   dispatcher.send(Server.dispatch.open(monday, false))
   dispatcher.send(Server.dispatch.post(monday, job("Crane operator", "Crane"), crane_jobs))
 }
@@ -129,7 +129,7 @@ test "a call isn't discarded from a screen that shows as many jobs, but other on
 
 // Eve discards the call, and opens one with the same jobs, which Ann checks in to.
 fn replace_call(hall: Hall, pause: Duration) {
-  hall.eve.send(Server.dispatch.discard(Seen.of(board_for(hall.eve).progress)))
+  discard_call(hall.eve)
   wait(pause)
   hall.eve.send(Server.dispatch.open(monday, false))
   hall.eve.send(Server.dispatch.post(monday, job("Labor"), 3))
@@ -193,11 +193,11 @@ test "a call with no jobs isn't taken for the one that it replaced" {
 test "a call that's started by mistake is discarded, and its date is free again" with test_tabs {
   play(() => {
     Hall { ann, bo, eve, .. } = four_in_line()
-    friday = monday.plus_days(4) else never
-    eve.send(Server.dispatch.discard(Seen.of(board_for(eve).progress)))
+    friday = march(5)
+    discard_call(eve)
     eve.send(Server.dispatch.open(friday, false))
     eve.send(Server.dispatch.post(friday, job("Labor"), 1))
-    for docker in [ann, bo] { docker.client.send(Server.member.check_in(friday)) }
+    check_in_all(friday, [ann, bo])
     desk = eve.open_tab("/")
     desk.click("Start the call")
     expect desk.is_visible("Start the call for Friday, March 5, 2027, before its day?")
@@ -238,10 +238,10 @@ test "a call isn't discarded after a pick, a pass, its close or its day, whateve
     with test_tabs {
   play(() => {
     Hall { ann, eve, .. } = four_in_line()
-    eve.send(Server.dispatch.start(monday, first_serial))
+    start_call(eve)
     earlier = Seen.of(board_for(eve).progress)
     match each(0..4) {
-      0 => ann.client.send(Server.member.pass(monday, shown_to(ann.client)))
+      0 => pass_turn(ann.client)
       1 => ann.client.send(Server.member.pick(monday, 1))
       2 => eve.send(Server.dispatch.close(earlier))
       else => wait(15h)

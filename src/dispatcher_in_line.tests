@@ -8,7 +8,8 @@ import ./call { card, job, monday }
 import ./card as cards { Carried, Seniority }
 import ./dispatch
 import ./hall {
-  board_for, Docker, first_serial, four_in_line, Hall, on_roster, record_for, shown_to,
+  board_for, close_call, Docker, first_serial, four_in_line, Hall, march, on_roster, pass_turn,
+  record_for, shown_to, start_call, turn_warning,
 }
 import ./history
 import ./line { Standing }
@@ -44,7 +45,7 @@ test "while she's waiting, she can't take anyone else out in any way" {
   play(() => {
     Hall { ann, bo, cy, dee, eve } = four_in_line(each(Role.dispatcher, :admin))
     for has_started in [false, true] {
-      if has_started { eve.send(Server.dispatch.start(monday, first_serial)) }
+      if has_started { start_call(eve) }
       before = (board_for(eve), eve.send(Server.roster.list()))
       for docker in [copy ann, copy bo, copy cy] {
         for way in Way.all {
@@ -75,7 +76,7 @@ test "once she has taken someone out, nobody can put her in that line" {
   set_time_limit(2m)
   play(() => {
     Hall { ann, dee, eve, .. } = four_in_line()
-    if each(false, true) { eve.send(Server.dispatch.start(monday, first_serial)) }
+    if each(false, true) { start_call(eve) }
     expect take_out(dee.client, dee, :skip).status() < 300
     expect take_out(dee.client, ann, each(Way.skip, :remove_card, :disable)).status() < 300
     for asker in [copy dee.client, eve] {
@@ -106,7 +107,7 @@ test "once the call is closed, that's the reason that she can't join it" {
     Hall { ann, dee, eve, .. } = four_in_line()
     dee.client.send(Server.member.check_out(monday))
     dee.client.send(Server.dispatch.skip(monday, first_serial, ann.id, gives_up_turn: true))
-    eve.send(Server.dispatch.close(Seen.of(board_for(eve).progress)))
+    close_call(eve)
     expect dee.client.send(Server.member.check_in(monday)) fails e
       and e.message == "This call has been closed."
   })
@@ -116,7 +117,7 @@ test "while she's waiting she does her other work, and can step out and back" {
   play(() => {
     Hall { ann, dee, eve, .. } = four_in_line()
     dee.client.send(Server.dispatch.post(monday, job("Labor"), 1))
-    dee.client.send(Server.dispatch.start(monday, first_serial))
+    start_call(dee.client)
     dee.client.send(Server.dispatch.admit(monday, on_roster(dee.client, "fay", card(5, 1)).id))
     eve.send(Server.dispatch.skip(monday, first_serial, ann.id))
 
@@ -146,16 +147,14 @@ test "a call whose day has passed doesn't restrict her" {
 
 // ## The warning
 
-const warning = "This costs you your own turn."
-
 test "Skip warns her once that it costs her turn, which is only in that call" with test_tabs {
   play(() => {
     Hall { bo, dee, eve, .. } = four_in_line()
-    eve.send(Server.dispatch.start(monday, first_serial))
+    start_call(eve)
     desk = dee.client.open_tab("/")
     for name in ["dee", "ann"] {
       desk.click(css(".waiting button[aria-label='Skip {name}']"))
-      expect desk.has_text(css("dialog"), warning) == (name == "ann")
+      expect desk.has_text(css("dialog"), turn_warning) == (name == "ann")
       desk.click(css("dialog button", text: "Skip"))
     }
 
@@ -164,12 +163,11 @@ test "Skip warns her once that it costs her turn, which is only in that call" wi
     expect bo.client.open_tab("/", browser: "phone").texts(css(".record span"))
       == ["dee taken out by dee", "ann taken out by dee"]
     desk.click("Skip cy")
-    expect desk.is_visible("Skip cy?") and not desk.has_text(css("dialog"), warning)
+    expect desk.is_visible("Skip cy?") and not desk.has_text(css("dialog"), turn_warning)
 
-    tuesday = monday.plus_days(1) else never
-    eve.send(Server.dispatch.close(Seen.of(board_for(eve).progress)))
-    eve.send(Server.dispatch.open(tuesday, false))
-    dee.client.send(Server.member.check_in(tuesday))
+    close_call(eve)
+    eve.send(Server.dispatch.open(march(2), false))
+    dee.client.send(Server.member.check_in(march(2)))
   })
 }
 
@@ -182,7 +180,7 @@ test "Check out is refused while she waits, and warns her once she has left" wit
     for answer in ["Cancel", "Check out"] {
       expect desk.texts(css(".waiting strong")) == ["ann", "bo", "cy"]
       desk.click("Check out ann")
-      expect desk.has_text(css("dialog"), warning)
+      expect desk.has_text(css("dialog"), turn_warning)
       desk.click(css("dialog button", text: answer))
     }
 
@@ -194,7 +192,7 @@ test "a skip doesn't cost her turn unwarned, if she's skipped while she confirms
     with test_tabs {
   play(() => {
     Hall { dee, eve, .. } = four_in_line()
-    eve.send(Server.dispatch.start(monday, first_serial))
+    start_call(eve)
     desk = dee.client.open_tab("/")
     desk.click("Skip bo")
     eve.send(Server.dispatch.skip(monday, first_serial, dee.id))
@@ -204,7 +202,7 @@ test "a skip doesn't cost her turn unwarned, if she's skipped while she confirms
     expect record_for(eve) == ["dee taken_out by eve"]
     wait(3s)
     desk.click("Skip bo")
-    expect desk.has_text(css("dialog"), warning)
+    expect desk.has_text(css("dialog"), turn_warning)
   })
 }
 
@@ -212,18 +210,14 @@ test "after her own turn she skips with no warning, and keeps her job" with test
   play(() => {
     Hall { ann, dee, eve, .. } = four_in_line()
     _ = eve.send(Server.roster.set_hours(dee.id, Edit<Carried>.of(20, 2)))
-    eve.send(Server.dispatch.start(monday, first_serial))
-    ann.client.send(Server.member.pass(monday, shown_to(ann.client)))
+    start_call(eve)
+    pass_turn(ann.client)
     picks = each(true, false)
-    if picks {
-      dee.client.send(Server.member.pick(monday, 1))
-    } else {
-      dee.client.send(Server.member.pass(monday, shown_to(dee.client)))
-    }
+    if picks { dee.client.send(Server.member.pick(monday, 1)) } else { pass_turn(dee.client) }
 
     desk = dee.client.open_tab("/")
     desk.click(css(".up-now button"))
-    expect desk.is_visible("Skip bo?") and not desk.has_text(css("dialog"), warning)
+    expect desk.is_visible("Skip bo?") and not desk.has_text(css("dialog"), turn_warning)
     desk.click(css("dialog button", text: "Skip"))
     expect desk.is_visible(if picks { "Your job: Labor" } else { "You passed" })
     expect desk.is_visible("cy is up")

@@ -19,6 +19,8 @@ import ./roster
 // Every call has this serial until one is discarded.
 pub const first_serial: Seen<Int> = Seen.of(0)
 
+pub const turn_warning = "This costs you your own turn."
+
 pub fn march(day: Int) -> Date { monday.plus_days(day - 1) else never }
 
 // ## Halls to start from
@@ -129,8 +131,17 @@ pub fn take_first_offer(client: TestClient) {
   client.send(Server.member.pick(board_for(client).progress.date, job_id))
 }
 
+pub fn pass_turn(client: TestClient) {
+  client.send(Server.member.pass(board_for(client).progress.date, shown_to(client)))
+}
+
 pub fn close_call(dispatcher: TestClient) {
   dispatcher.send(Server.dispatch.close(Seen.of(board_for(dispatcher).progress)))
+}
+
+pub fn discard_call(dispatcher: TestClient, gives_up_turn: Bool = false) {
+  seen = Seen.of(board_for(dispatcher).progress)
+  dispatcher.send(Server.dispatch.discard(seen, gives_up_turn: gives_up_turn))
 }
 
 // ## What someone is sent

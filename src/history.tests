@@ -4,7 +4,7 @@ import server/scenarios { wait }
 import ./account { joined }
 import ./call { monday }
 import ./dispatch
-import ./hall { board_for, three_trades }
+import ./hall { close_call, march, three_trades }
 import ./main { play }
 import ./member
 
@@ -15,8 +15,8 @@ test "a member finds her job in the history once the next call is open" with tes
     hall = three_trades()
     (dispatcher, cora) = (hall.dispatcher, hall.cora.client)
     cora.send(Server.member.pick(monday, 2))
-    dispatcher.send(Server.dispatch.close(Seen.of(board_for(dispatcher).progress)))
-    dispatcher.send(Server.dispatch.open(monday.plus_days(1) else never, true))
+    close_call(dispatcher)
+    dispatcher.send(Server.dispatch.open(march(2), true))
 
     tab = cora.open_tab("/")
     tab.click("History")

@@ -4,23 +4,11 @@ import test_tabs { css }
 import server/scenarios { anonymous, checkpoint, kill, start, TestClient }
 import ./account { mailed_code, signed_in }
 import ./main { play }
-import ./people { id_of, invited, Person }
+import ./people { accept_link, id_of, invite_by, invited, Person }
 import ./reset
 import ./roles { Role }
 
 with scenarios
-
-// Returns the code in the link that's mailed.
-fn invite(sender: TestClient, name: Str, role: Role) -> Text {
-  since = checkpoint()
-  sender.send(Server.people.invite(name, "{name}@example.com", role))
-  mailed_code(name, since)
-}
-
-fn accept(name: Str, code: Str) -> TestClient {
-  anonymous().send(Server.reset.set_password(code, "a-password"))
-  signed_in(name)
-}
 
 fn role_of(name: Str) -> Role? {
   signed_in("admin").send(Server.people.list()).first_where(it => it.name == name)?.role
@@ -29,8 +17,8 @@ fn role_of(name: Str) -> Role? {
 test "an admin who is disabled or demoted can't come back by an invitation" with test_tabs {
   play(() => {
     ((ida, _), admin) = (invited("ida", :admin), signed_in("admin"))
-    (idas_code, _) = (invite(ida, "ida2", :admin), invite(ida, "jo", :member))
-    kits_code = invite(admin, "kit", :dispatcher)
+    (idas_code, _) = (invite_by(ida, "ida2", :admin), invite_by(ida, "jo", :member))
+    kits_code = invite_by(admin, "kit", :dispatcher)
     office = admin.open_tab("/people")
     office.click(each("Disable ida@example.com", "Make ida@example.com dispatcher"))
     expect office.texts(css(".list small"))[2..]
@@ -39,13 +27,13 @@ test "an admin who is disabled or demoted can't come back by an invitation" with
 
     kill()
     start([])
-    returned = accept("ida2", idas_code)
+    returned = accept_link("ida2", idas_code)
     expect returned.send(Server.people.list()) fails e and e.kind is :forbidden
     expect returned.send(Server.people.set_disabled(id_of(admin, "admin"), true)) fails e
       and e.kind is :forbidden
 
     office.click("Make kit@example.com dispatcher")
-    expect accept("kit", kits_code).send(Server.account.me()).is_dispatcher
+    expect accept_link("kit", kits_code).send(Server.account.me()).is_dispatcher
     expect role_of("kit") == :dispatcher
   })
 }
@@ -54,13 +42,13 @@ test "disabling a dispatcher, or demoting an admin who hasn't joined, drops noth
     with test_tabs {
   play(() => {
     (_, admin) = (invited("eve", :dispatcher), signed_in("admin"))
-    codes = [("kit", invite(admin, "kit", :dispatcher)), ("lu", invite(admin, "lu", :admin))]
+    codes = [("kit", invite_by(admin, "kit", :dispatcher)), ("lu", invite_by(admin, "lu", :admin))]
     office = admin.open_tab("/people")
     office.click("Disable eve@example.com")
     office.click("Make lu@example.com dispatcher")
     expect office.count(css(".toast")) == 0
     for (name, code) in codes {
-      _ = accept(name, code)
+      _ = accept_link(name, code)
       expect role_of(name) == :dispatcher
     }
   })
@@ -69,7 +57,7 @@ test "disabling a dispatcher, or demoting an admin who hasn't joined, drops noth
 test "a disabled invitation drops too, and a role that's given again outlasts a second Disable" {
   play(() => {
     ((ida, idas_id), admin) = (invited("ida", :admin), signed_in("admin"))
-    _ = invite(ida, "kit", :admin)
+    _ = invite_by(ida, "kit", :admin)
     kits_id = id_of(admin, "kit")
     expect ida.send(Server.people.set_disabled(kits_id, true)) == 0
     expect admin.send(Server.people.set_disabled(idas_id, true)) == 1 and role_of("kit") == :member
@@ -99,8 +87,8 @@ test "invitations lose their roles when any admin loses hers, and nobody else's 
     actors = [copy admin, invited("ida", :admin).0, invited("max", :admin).0]
     _ = invited("eve", :dispatcher)
     var codes = Map<Text, Text>()
-    codes["kit"] = invite(admin, "kit", :dispatcher)
-    codes["lu"] = invite(actors[1], "lu", :admin)
+    codes["kit"] = invite_by(admin, "kit", :dispatcher)
+    codes["lu"] = invite_by(actors[1], "lu", :admin)
     for step in steps {
       (before, target) = (admin.send(Server.people.list()), names[step.target % names.size])
       perform(step, actors[step.actor % 3], target, before, edit codes)

@@ -3,7 +3,7 @@ import test_tabs { css }
 import server/scenarios { wait }
 import ./call { card, job, monday }
 import ./dispatch
-import ./hall { board_for, first_serial, on_roster, open_hall }
+import ./hall { board_for, close_call, march, on_roster, open_hall, start_call }
 import ./main { play }
 import ./member
 
@@ -28,7 +28,7 @@ test "a job's length is shown wherever the job is, and copied with it" with test
     expect dispatcher.open_tab("/wall").texts(css(".gang .muted")) == apart
 
     ann.send(Server.member.check_in(monday))
-    dispatcher.send(Server.dispatch.start(monday, first_serial))
+    start_call(dispatcher)
     wait(3s)
     expect desk.is_visible("Offered: Labor (12 h), Labor (0.25 h)")
     phone = ann.open_tab("/", browser: "phone")
@@ -39,8 +39,8 @@ test "a job's length is shown wherever the job is, and copied with it" with test
     expect phone.texts(css(".own-status hgroup p")) == apart[..1]
     expect phone.texts(css(".done .badge")) == ["Labor (12 h)"]
 
-    dispatcher.send(Server.dispatch.close(Seen.of(board_for(dispatcher).progress)))
-    dispatcher.send(Server.dispatch.open(monday.plus_days(1) else never, true))
+    close_call(dispatcher)
+    dispatcher.send(Server.dispatch.open(march(2), true))
     wait(3s)
     expect desk.texts(css(".gang .muted")) == apart
     expect desk.texts(css(".slots b")) == ["0 of 2 filled", "0 of 1 filled"]

@@ -6,11 +6,10 @@ import ./account { signed_in }
 import ./call { card, job, monday }
 import ./dispatch
 import ./hall {
-  board_for, close_call, Docker, first_serial, four_in_line, Hall, march, open_with, record_for,
-  shown_to, start_call, take_first_offer,
+  board_for, close_call, Docker, first_serial, four_in_line, Hall, march, open_with, pass_turn,
+  record_for, start_call, take_first_offer, turn_warning,
 }
 import ./main { play }
-import ./member
 import ./people { id_of }
 import ./roster
 
@@ -18,9 +17,6 @@ with scenarios
 
 const while_waiting = "Someone has passed, so you can't post jobs while you're waiting in line."
 const barred = "posted a job after someone had passed in this call"
-const warning = "This costs you your own turn."
-
-fn pass(client: TestClient) { client.send(Server.member.pass(monday, shown_to(client))) }
 
 fn post_by_form(desk: BrowserTab) {
   desk.click("Post jobs")
@@ -36,13 +32,13 @@ test "she can't have the others pass, and then post work for herself" with test_
     start_call(eve)
     dee.client.send(Server.dispatch.post(monday, job("Crane operator", "Crane"), 1))
     dee.client.send(Server.dispatch.withdraw(monday, [1, 2, 3]))
-    for docker in [ann, bo] { pass(docker.client) }
+    for docker in [ann, bo] { pass_turn(docker.client) }
 
     // Once she's up, her screen has her choices in place of the board's buttons.
     desk = dee.client.open_tab("/")
     if each(true, false) { post_by_form(desk) } else { press_more(desk) }
     expect board_for(eve).progress.open == 1 and desk.has_text(css("body"), while_waiting)
-    pass(cy.client)
+    pass_turn(cy.client)
     for posted in [job("Labor"), job("Crane operator", "Crane")] {
       expect dee.client.post_call(Server.dispatch.post(monday, posted, 1)).contains(while_waiting)
     }
@@ -58,11 +54,11 @@ test "a job that she posts from outside the line costs her turn, and she's warne
   play(() => {
     Hall { ann, dee, eve, .. } = four_in_line()
     start_call(eve)
-    pass(ann.client)
+    pass_turn(ann.client)
     dee.client.send(Server.dispatch.skip(monday, first_serial, dee.id))
     (desk, by_form) = (dee.client.open_tab("/"), each(true, false))
     if by_form { post_by_form(desk) } else { press_more(desk) }
-    expect desk.has_text(css("body"), warning)
+    expect desk.has_text(css("body"), turn_warning)
     desk.click(css(".confirm button", text: "Cancel"))
     expect board_for(eve).progress.open == 3
     if each(false, true) { return eve.send(Server.dispatch.admit(monday, dee.id)) }
@@ -94,7 +90,7 @@ test "a job that she posts before anyone has passed costs her nothing" with test
     desk = dee.client.open_tab("/")
     if each(true, false) { post_by_form(desk) } else { press_more(desk) }
     expect desk.count(css("dialog")) == 0 and board_for(eve).progress.open == 3
-    pass(bo.client)
+    pass_turn(bo.client)
     dee.client.send(Server.dispatch.admit(monday, dee.id))
   })
 }
@@ -108,12 +104,12 @@ test "a post doesn't cost her turn unwarned, if the first pass comes as she send
     desk = dee.client.open_tab("/")
     desk.set_network(:late_request(2s))
     post_by_form(desk)
-    pass(ann.client)
+    pass_turn(ann.client)
     wait(8s)
     expect desk.has_text(css("dialog"), "That would now cost you your own turn.")
     expect board_for(eve).progress.open == 3
     desk.click("Post")
-    expect desk.has_text(css("body"), warning)
+    expect desk.has_text(css("body"), turn_warning)
   })
 }
 
@@ -122,7 +118,7 @@ test "withdrawing the job doesn't give her turn back, and a later skip becomes t
   play(() => {
     Hall { ann, dee, eve, .. } = four_in_line()
     start_call(eve)
-    pass(ann.client)
+    pass_turn(ann.client)
     dee.client.send(Server.dispatch.skip(monday, first_serial, dee.id))
     dee.client.send(Server.dispatch.post(monday, job("Sweeper"), 1, gives_up_turn: true))
     dee.client.send(Server.dispatch.withdraw(monday, [4]))
@@ -132,7 +128,7 @@ test "withdrawing the job doesn't give her turn back, and a later skip becomes t
 
     desk = dee.client.open_tab("/")
     desk.click(css(".up-now button"))
-    expect desk.is_visible("Skip bo?") and not desk.has_text(css("dialog"), warning)
+    expect desk.is_visible("Skip bo?") and not desk.has_text(css("dialog"), turn_warning)
     desk.click(css("dialog button", text: "Skip"))
     expect eve.send(Server.dispatch.admit(monday, dee.id)) fails e
       and e.message
@@ -145,7 +141,7 @@ test "a post that's refused for being too many adds no job, and doesn't cost her
     Hall { ann, dee, eve, .. } = four_in_line()
     eve.send(Server.dispatch.post(monday, job("Labor"), 495))
     start_call(eve)
-    pass(ann.client)
+    pass_turn(ann.client)
     dee.client.send(Server.dispatch.skip(monday, first_serial, dee.id))
     of_three = Server.dispatch.post(monday, job("Labor"), 3, gives_up_turn: true)
     expect dee.client.send(of_three) fails e and e.message == "A call can have at most 500 jobs."
@@ -161,7 +157,7 @@ test "of her being put back and her posting at the same moment, just one counts"
     simulate(only: [], () => {
       Hall { ann, dee, eve, .. } = four_in_line()
       start_call(eve)
-      pass(ann.client)
+      pass_turn(ann.client)
       eve.send(Server.dispatch.skip(monday, first_serial, dee.id))
       replies = tasks.map_index(2, i => {
         if i == 0 {
@@ -226,7 +222,7 @@ test "she's refused, warned or kept out of the line just when a pass calls for i
         :pick | :pass => {
           up_id = board.line.first_where(place => place.standing is :up)?.id
           up = everyone.first_where(it => it.id == up_id) else continue
-          if step.act is :pick { take_first_offer(up.client) } else { pass(up.client) }
+          if step.act is :pick { take_first_offer(up.client) } else { pass_turn(up.client) }
         }
       }
     }

@@ -5,7 +5,7 @@ import ./account { joined }
 import ./call { card, job, monday }
 import ./card as cards { Carried }
 import ./dispatch
-import ./hall { board_for, first_serial, on_roster, open_hall }
+import ./hall { board_for, check_in_all, first_serial, on_roster, open_hall, start_call }
 import ./main { play }
 import ./member
 import ./people
@@ -50,7 +50,7 @@ test "a dispatcher starts the call, skips someone, puts her back and closes it" 
     desk.click("Start it")
     expect desk.has_text(css("body"), "Post a job before you start the call.")
     dispatcher.send(Server.dispatch.post(monday, job("Labor"), 3))
-    for docker in [copy ann, bo] { docker.client.send(Server.member.check_in(monday)) }
+    check_in_all(monday, [copy ann, bo])
     desk.click("Start the call")
     desk.click("Start it")
     expect desk.texts(css(".up strong")) == ["ann"]
@@ -84,7 +84,7 @@ test "once the call has started, only a dispatcher changes who is in line" {
       (on_roster(dispatcher, "ann", card(1, 9)), on_roster(dispatcher, "bo", card(2, 5)))
     dispatcher.send(Server.dispatch.post(monday, job("Labor"), 1))
     ann.client.send(Server.member.check_in(monday))
-    dispatcher.send(Server.dispatch.start(monday, first_serial))
+    start_call(dispatcher)
     expect late.client.send(Server.member.check_in(monday)) fails e
       and e.message.contains("has started")
     expect ann.client.send(Server.member.check_out(monday)) fails e
@@ -129,7 +129,7 @@ test "the line follows a change to a card, and drops whoever is taken off or dis
     expect board_for(dispatcher).line.map(place => place.name) == ["bo", "ann", "cy"]
 
     // From here on, her hours don't move her, but she loses the certificate at once.
-    dispatcher.send(Server.dispatch.start(monday, first_serial))
+    start_call(dispatcher)
     _ = dispatcher.send(Server.roster.update(ann.id, Edit.of(card(1, 6, ["Crane"]), card(1, 0))))
     second = copy board_for(dispatcher).line[1]
     expect second.name == "ann" and second.hours == 6 and second.certificates.is_empty()
@@ -147,7 +147,7 @@ test "a latecomer who ties on both hours and number goes second, as the line sho
     ann = on_roster(dispatcher, "ann", card(1, 8))
     dispatcher.send(Server.dispatch.post(monday, job("Labor"), 2))
     ann.client.send(Server.member.check_in(monday))
-    dispatcher.send(Server.dispatch.start(monday, first_serial))
+    start_call(dispatcher)
     _ = dispatcher.send(Server.roster.update(ann.id, Edit.of(card(1, 8), card(2, 8))))
     bo = on_roster(dispatcher, "bo", card(1, 8))
     dispatcher.send(Server.dispatch.admit(monday, bo.id))

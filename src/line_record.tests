@@ -4,7 +4,7 @@ import test_tabs { css }
 import server/scenarios { kill, start, wait }
 import ./call { card, monday }
 import ./dispatch
-import ./hall { board_for, first_serial, four_in_line, Hall, record_for }
+import ./hall { board_for, close_call, first_serial, four_in_line, Hall, record_for, start_call }
 import ./main { play }
 import ./member
 import ./people
@@ -15,7 +15,7 @@ with scenarios
 test "the history has each change with its time, after a restart" with test_tabs {
   play(() => {
     Hall { ann, bo, cy, eve, .. } = four_in_line()
-    eve.send(Server.dispatch.start(monday, first_serial))
+    start_call(eve)
     for _ in 0..2 {
       wait(5m)
       eve.send(Server.dispatch.skip(monday, first_serial, ann.id))
@@ -26,7 +26,7 @@ test "the history has each change with its time, after a restart" with test_tabs
     expect board_for(ann.client).choices is not none
     wait(5m)
     _ = eve.send(Server.people.set_disabled(cy.id, true))
-    eve.send(Server.dispatch.close(Seen.of(board_for(eve).progress)))
+    close_call(eve)
     kill()
     start([])
 
@@ -45,7 +45,7 @@ test "an entry has the hall's time, and its date if that isn't the call's" with 
     start(["TZ=HST10"])
     eve.send(Server.dispatch.skip(monday, first_serial, ann.id))
     wait(8h)
-    eve.send(Server.dispatch.start(monday, first_serial))
+    start_call(eve)
     eve.send(Server.dispatch.admit(monday, ann.id))
     phone = bo.client.open_tab("/")
     expect phone.texts(css(".record span")) == ["ann taken out by eve", "ann added late by eve"]
@@ -56,7 +56,7 @@ test "an entry has the hall's time, and its date if that isn't the call's" with 
 test "every way of taking her out reads alike, and only the first counts" {
   play(() => {
     Hall { ann, bo, eve, .. } = four_in_line()
-    if each(false, true) { eve.send(Server.dispatch.start(monday, first_serial)) }
+    if each(false, true) { start_call(eve) }
     first = each(0..3)
     for way in first..first + 3 {
       match way % 3 {

@@ -7,8 +7,8 @@ import ./account { signed_in }
 import ./call { card, job, monday }
 import ./dispatch
 import ./hall {
-  board_for, Docker, first_serial, four_in_line, Hall, on_roster, open_hall, shown_to, three_trades,
-  Trades,
+  board_for, check_in_all, close_call, Docker, first_serial, four_in_line, Hall, on_roster,
+  open_hall, shown_to, start_call, three_trades, Trades,
 }
 import ./history
 import ./main { play }
@@ -65,7 +65,7 @@ test "of her being put back and her skipping another at the same moment, just on
   play(() => {
     simulate(only: [], () => {
       Hall { ann, dee, eve, .. } = four_in_line()
-      eve.send(Server.dispatch.start(monday, first_serial))
+      start_call(eve)
       eve.send(Server.dispatch.skip(monday, first_serial, dee.id))
       replies = tasks.map_index(2, i => {
         if i == 0 {
@@ -212,7 +212,7 @@ fn expect_all_refused(dispatcher: TestClient, docker: Docker, message: Str) {
 test "nothing changes a closed call" {
   play(() => {
     Trades { dispatcher, cora, .. } = three_trades()
-    dispatcher.send(Server.dispatch.close(Seen.of(board_for(dispatcher).progress)))
+    close_call(dispatcher)
     expect_all_refused(dispatcher, cora, "This call has been closed.")
   })
 }
@@ -264,7 +264,7 @@ test "nobody is told that she's next in a call whose day passed before it starte
   play(() => {
     dispatcher = open_hall()
     (ann, bo) = (on_roster(dispatcher, "ann", card(1, 0)), on_roster(dispatcher, "bo", card(2, 0)))
-    for docker in [ann, copy bo] { docker.client.send(Server.member.check_in(monday)) }
+    check_in_all(monday, [ann, copy bo])
     wait(15h)
     phone = bo.client.open_tab("/", browser: "phone")
     expect phone.texts(css(".own-status h2")) == ["The call didn't reach you"]

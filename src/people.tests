@@ -6,12 +6,22 @@ import ./people
 import ./reset
 import ./roles { Role }
 
-// Returns someone whom the admin has invited, and their account's id.
+// Returns someone whom the admin has invited and who has joined, and their account's id.
 pub fn invited(name: Str, role: Role = :member) -> (TestClient, Text) {
-  (admin, since) = (signed_in("admin"), checkpoint())
-  admin.send(Server.people.invite(name, "{name}@example.com", role))
-  anonymous().send(Server.reset.set_password(mailed_code(name, since), "a-password"))
-  (signed_in(name), id_of(admin, name))
+  admin = signed_in("admin")
+  (accept_link(name, invite_by(admin, name, role)), id_of(admin, name))
+}
+
+// Returns the code in the link that's mailed.
+pub fn invite_by(sender: TestClient, name: Str, role: Role) -> Text {
+  since = checkpoint()
+  sender.send(Server.people.invite(name, "{name}@example.com", role))
+  mailed_code(name, since)
+}
+
+pub fn accept_link(name: Str, code: Str) -> TestClient {
+  anonymous().send(Server.reset.set_password(code, "a-password"))
+  signed_in(name)
 }
 
 pub fn id_of(staff: TestClient, name: Str) -> Text {
@@ -28,9 +38,8 @@ test "an admin invites someone as a dispatcher, demotes them, and disables them"
     office.type("Their email", "ann@example.com")
     office.type("Their role", "dispatcher")
     office.click("Invite")
-    anonymous().send(Server.reset.set_password(mailed_code("ann", since), "a-password"))
 
-    ann = signed_in("ann")
+    ann = accept_link("ann", mailed_code("ann", since))
     expect ann.send(Server.people.list()).size == 2
     office.click("Make ann@example.com member")
     expect ann.send(Server.people.list()) fails e and e.kind is :forbidden

@@ -8,7 +8,10 @@ import ./call { card, job, monday }
 import ./card as cards { Card, Ticket }
 import ./corrections
 import ./dispatch
-import ./hall { board_for, Docker, first_serial, on_roster, open_hall, shown_to }
+import ./hall {
+  board_for, check_in_all, close_call, Docker, first_serial, on_roster, open_hall, pass_turn,
+  shown_to, start_call,
+}
 import ./history
 import ./main { play }
 import ./member
@@ -32,7 +35,7 @@ test "nobody can tell which certificates the member who is up holds, or what she
     start_with(desk, [copy ann, copy bo, copy cy, copy di])
 
     // These are so that two_worlds tries a pass and a pick.
-    cy.client.send(Server.member.pass(monday, shown_to(cy.client)))
+    pass_turn(cy.client)
     di.client.send(Server.member.pick(monday, labor))
     _ = worlds.secretly_either(
       owner: desk,
@@ -65,7 +68,7 @@ test "the member who is up can't tell another's expiry dates, or a certificate t
     expect bo.client.send(Server.member.pick(monday, labor)) fails e
       and e.message.contains("a specialist job would go unfilled")
     bo.client.send(Server.member.pick(monday, 3))
-    ann.client.send(Server.member.pass(monday, shown_to(ann.client)))
+    pass_turn(ann.client)
     pry(bo.client)
   })
 }
@@ -89,11 +92,11 @@ test "the history doesn't tell which certificates anyone held, however her turn 
     )
 
     worker.client.send(Server.member.pick(monday, labor))
-    passer.client.send(Server.member.pass(monday, shown_to(passer.client)))
+    pass_turn(passer.client)
     desk.send(Server.dispatch.skip(monday, first_serial, leaver.id))
     expect board_for(outsider.client).record.size == 1
     pry(outsider.client)
-    desk.send(Server.dispatch.close(Seen.of(board_for(desk).progress)))
+    close_call(desk)
     expect board_for(desk).line.all(place => place.certificates.size == 1)
     pry(outsider.client)
   })
@@ -107,7 +110,7 @@ test "nobody else can tell why a member's credit was corrected" {
     cy = on_roster(desk, "cy", card(3, 0))
     start_with(desk, [copy ann, copy bo, copy cy])
     ann.client.send(Server.member.pick(monday, labor))
-    bo.client.send(Server.member.pass(monday, shown_to(bo.client)))
+    pass_turn(bo.client)
     seen = Seen<Credit>.of(8)
     _ = worlds.secretly_either(
       owner: desk,
@@ -124,12 +127,12 @@ test "nobody else can tell why a member's credit was corrected" {
 fn start_with(desk: TestClient, line: [Docker]) {
   desk.send(Server.dispatch.post(monday, job("Labor"), 2))
   desk.send(Server.dispatch.post(monday, job("Crane operator", "Crane"), 1))
-  for docker in line { docker.client.send(Server.member.check_in(monday)) }
+  check_in_all(monday, line)
 
   // two_worlds only tries the writes that it has seen succeed.
   line[0].client.send(Server.member.check_out(monday))
   desk.send(Server.dispatch.admit(monday, line[0].id))
-  desk.send(Server.dispatch.start(monday, first_serial))
+  start_call(desk)
 }
 
 // Makes this the only certificate on each one's card, and returns the last reply.

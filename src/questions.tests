@@ -4,7 +4,7 @@ import test_tabs { BrowserTab, css }
 import server/scenarios { wait }
 import ./account { signed_in }
 import ./call { card, job, monday }
-import ./corrections { correct }
+import ./corrections { correct, correct_anns_credit }
 import ./dispatch
 import ./hall {
   after_monday, board_for, first_serial, four_in_line, Hall, march, start_call, take_first_offer,
@@ -15,8 +15,6 @@ import ./roster
 import ./board
 
 with scenarios, test_tabs
-
-const of_anns = "Correct ann's credit for Mar 1, 2027"
 
 test "the first Close and the first Discard go through after she has watched the call" {
   play(() => {
@@ -64,7 +62,7 @@ test "a correction is kept the first time, if the dialog had the other's figure 
     desk = dee.client.open_tab("/calls/2027-03-01")
     correct(eve, ann, 12, 10)
     wait(1m)
-    desk.click(of_anns)
+    desk.click(correct_anns_credit)
     expect desk.is_visible("It's now 10 h, for Monday, March 1, 2027.")
     desk.type("Hours to credit", "11")
     desk.type("Reason", "Left early")
@@ -127,7 +125,7 @@ fn ask(desk: BrowserTab, question: Question) {
     :close => desk.click("Close the call")
     :discard => desk.click("Discard")
     :correct => {
-      desk.click(of_anns)
+      desk.click(correct_anns_credit)
       desk.type("Hours to credit", "11")
       desk.type("Reason", "Left early")
     }

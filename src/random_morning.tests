@@ -5,7 +5,9 @@ import ./board { Board }
 import ./call { card, job, monday }
 import ./card as cards { Card, Carried, Certificate, Seniority }
 import ./dispatch
-import ./hall { board_for, Docker, first_serial, on_roster, open_hall, shown_to }
+import ./hall {
+  board_for, check_in_all, Docker, first_serial, on_roster, open_hall, shown_to, start_call,
+}
 import ./history
 import ./main { play }
 import ./member
@@ -69,7 +71,7 @@ test "once its day has passed, nothing changes a call's line or jobs, and nobody
   set_time_limit(5m)
   play(() => {
     (dispatcher, dockers) = set_up(trades)
-    if each(false, true) { dispatcher.send(Server.dispatch.start(monday, first_serial)) }
+    if each(false, true) { start_call(dispatcher) }
     for step in steps { _ = perform(step, dispatcher, dockers) }
     wait(15h)
     before = board_for(dispatcher)
@@ -103,7 +105,7 @@ fn set_up(trades: [Trade]) -> (TestClient, List<Docker>) {
     dispatcher.send(Server.dispatch.post(monday, job("Work", certificate(trade)), 1))
   }
 
-  for docker in dockers[..3] { docker.client.send(Server.member.check_in(monday)) }
+  check_in_all(monday, dockers[..3])
   (dispatcher, dockers)
 }
 

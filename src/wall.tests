@@ -5,8 +5,8 @@ import ./call { card, job, monday }
 import ./card as cards { Seniority }
 import ./dispatch { Headcount }
 import ./hall {
-  board_for, close_call, Docker, four_in_line, Hall, march, on_roster, open_hall, open_with,
-  record_for, start_call, take_first_offer,
+  board_for, check_in_all, close_call, Docker, four_in_line, Hall, march, on_roster, open_hall,
+  open_with, record_for, start_call, take_first_offer,
 }
 import ./job as jobs { Job, Title }
 import ./main { play }
@@ -58,7 +58,7 @@ fn open_wall(kinds: [(Job, Headcount)], members: Int, surname: Str = "") -> Wall
     on_roster(dispatcher, "docker{at}{surname}", card(Seniority(at + 1), 0))
   })
 
-  for docker in line { docker.client.send(Server.member.check_in(monday)) }
+  check_in_all(monday, line)
   start_call(dispatcher)
   tab = dispatcher.open_tab("/wall")
   tab.resize(1920, 1080)
