@@ -4,75 +4,80 @@ import ./call { by_dee, card, forced_pick, job, monday, started, with_late_poste
 import ./card as cards { Ticket }
 
 const dispatcher = Role.dispatcher.rank()
-const anns_card = Card { seniority: 1, hours: 10 }
 
-// Returns whether the rules let `user_id` make this edit, starting from a State in which Ann has
-// a card.
-fn is_allowed(user_id: Str, role: Int = 0, make_edit: fn(edit State)) -> Bool {
-  var before = State {}
-  before.cards.insert("ann", Private("ann", anns_card))
+// Names the first rule that's broken when `user_id` makes this edit.
+fn broken_by(user_id: Str, role: Int, before: State, make_edit: fn(edit State)) -> Text? {
   var after = copy before, tx = saved_state.fake_tx(user_id, Moment.epoch(), role)
   make_edit(edit after)
-  saved_state.run_rules(before, after, edit tx)
-  tx.broken_rule is none
-}
-
-test "only a dispatcher can set someone else's name" {
-  expect is_allowed("ann", db => db.names.put("ann", "Ann"))
-  expect not is_allowed("bo", db => db.names.put("ann", "Ann"))
-  expect is_allowed("bo", dispatcher, db => db.names.put("ann", "Ann"))
-}
-
-test "only a dispatcher changes a card, and never her own" {
-  rested = Private("ann", Card { ..anns_card, hours: 0 })
-  expect is_allowed("dee", dispatcher, db => db.cards.put("ann", rested))
-  expect not is_allowed(each("ann", "bo"), db => db.cards.put("ann", rested))
-  expect not is_allowed("ann", dispatcher, db => db.cards.put("ann", rested))
-  expect not is_allowed("bo", db => db.cards.remove("ann"))
-}
-
-test "only a dispatcher changes the certificates" {
-  expect is_allowed("dee", dispatcher, db => db.certificates.put("crane", "Crane"))
-  expect not is_allowed("ann", db => db.certificates.put("crane", "Crane"))
-}
-
-// call_rules.tests tries each rule more closely. This shows that each is applied to what's saved.
-fn broken_rule(user_id: Str, role: Int, was: Call?, now: Call?) -> Text? {
-  var before = State {}, tx = saved_state.fake_tx(user_id, Moment.epoch(), role)
-  before.cards.insert("ann", Private("ann", card(1, 0, ["Crane"])))
-  before.cards.insert("cy", Private("cy", card(3, 9)))
-  var after = copy before
-  if was is some(call) { before.calls.put(monday, call) }
-  if now is some(call) { after.calls.put(monday, call) }
   saved_state.run_rules(before, after, edit tx)
   tx.broken_rule.map(error => "{error.text()}")
 }
 
+// Ann and Cy have cards, and this is Monday's call.
+fn small_hall(call: Call? = none) -> State {
+  var db = State {}
+  db.cards.insert("ann", Private("ann", card(1, 0, ["Crane"])))
+  db.cards.insert("cy", Private("cy", card(3, 9)))
+  if call is some(mondays) { db.calls.put(monday, mondays) }
+  db
+}
+
+// For an edit that only replaces Monday's call in that hall.
+fn broken_by_call(user_id: Str, role: Int, was: Call?, now: Call?) -> Text? {
+  broken_by(user_id, role, small_hall(was), db => match now {
+    some(call) => db.calls.put(monday, call)
+    none => db.calls.remove(monday)
+  })
+}
+
+test "only a dispatcher can set someone else's name" {
+  expect broken_by("ann", 0, small_hall(), db => db.names.put("ann", "Ann")) is none
+  expect broken_by("bo", 0, small_hall(), db => db.names.put("ann", "Ann"))
+    == "only a dispatcher can set someone else's name"
+  expect broken_by("bo", dispatcher, small_hall(), db => db.names.put("ann", "Ann")) is none
+}
+
+test "only a dispatcher changes a card, and never her own" {
+  rule = "only a dispatcher changes a card, and never her own"
+  rested = Private("cy", card(3, 0))
+  expect broken_by("dee", dispatcher, small_hall(), db => db.cards.put("cy", rested)) is none
+  expect broken_by(each("cy", "bo"), 0, small_hall(), db => db.cards.put("cy", rested)) == rule
+  expect broken_by("cy", dispatcher, small_hall(), db => db.cards.put("cy", rested)) == rule
+  expect broken_by("bo", 0, small_hall(), db => db.cards.remove("cy")) == rule
+}
+
+test "only a dispatcher changes the certificates" {
+  expect broken_by("dee", dispatcher, State {}, db => db.certificates.put("crane", "Crane")) is none
+  expect broken_by("ann", 0, small_hall(), db => db.certificates.put("crane", "Crane"))
+    == "only a dispatcher changes the certificates"
+}
+
+// call_rules.tests tries each rule more closely. This shows that each is applied to what's saved.
 test "a saved call only changes by the rules" {
   (jobs, ann) = ([job("Labor"), job("Crane", "Crane")], card(1, 0, ["Crane"]))
   call = started(jobs, [("ann", ann)])
   (on_labor, on_crane) = (forced_pick(call, "ann", 1), forced_pick(call, "ann", 2))
-  expect broken_rule("ann", 0, call, on_crane) is none
-  expect broken_rule("dee", dispatcher, call, on_crane)
+  expect broken_by_call("ann", 0, call, on_crane) is none
+  expect broken_by_call("dee", dispatcher, call, on_crane)
     == "only the member whose turn it is can pick or pass"
-  expect broken_rule("ann", 0, call, on_labor)
+  expect broken_by_call("ann", 0, call, on_labor)
     == "no pick lowers the number of jobs that can be filled"
-  expect broken_rule("dee", dispatcher, on_crane, each(some(call), none))
+  expect broken_by_call("dee", dispatcher, on_crane, each(some(call), none))
     == "a pick, a pass and a closed call are final"
-  expect broken_rule("dee", dispatcher, call, started([job("Lashing")], [("ann", ann)]))
+  expect broken_by_call("dee", dispatcher, call, started([job("Lashing")], [("ann", ann)]))
     == "a job is never edited"
-  expect broken_rule("dee", dispatcher, call, started(jobs, [("ann", Card { ..ann, hours: 9 })]))
+  expect broken_by_call("dee", dispatcher, call, started(jobs, [("ann", Card { ..ann, hours: 9 })]))
     == "nobody's place changes once the call has started"
-  expect broken_rule("ann", 0, none, Call(monday)) == "only a dispatcher runs the call"
+  expect broken_by_call("ann", 0, none, Call(monday)) == "only a dispatcher runs the call"
 }
 
 test "discarding a call doesn't set its jobs' ids free" {
   var posted = Call(monday)
   posted.post(job("Labor"), poster: "dee")
-  expect broken_rule("dee", dispatcher, posted, none)
-    == "a job's id is never used again for the same date"
-  expect is_allowed("dee", dispatcher, db => { db.first_job_id += 1 })
-  expect not is_allowed("dee", dispatcher, db => { db.first_job_id -= 1 })
+  rule = "a job's id is never used again for the same date"
+  expect broken_by_call("dee", dispatcher, posted, none) == rule
+  expect broken_by("dee", dispatcher, small_hall(), db => { db.first_job_id += 1 }) is none
+  expect broken_by("dee", dispatcher, small_hall(), db => { db.first_job_id -= 1 }) == rule
 }
 
 test "a call can't be discarded once it has a pick or a pass, or is closed" {
@@ -83,15 +88,16 @@ test "a call can't be discarded once it has a pick or a pass, or is closed" {
     else => call.close()
   }
 
-  expect broken_rule("dee", dispatcher, call, none) == "a pick, a pass and a closed call are final"
+  expect broken_by_call("dee", dispatcher, call, none)
+    == "a pick, a pass and a closed call are final"
 }
 
 test "a call's serial can't change, or be set free by a discard" {
   rule = "a call's serial is never used again for the same date"
-  expect broken_rule("dee", dispatcher, Call(monday), none) == rule
-  expect broken_rule("dee", dispatcher, Call(monday), Call(monday, serial: 1)) == rule
-  expect broken_rule("dee", dispatcher, none, Call(monday, serial: -1)) == rule
-  expect not is_allowed("dee", dispatcher, db => { db.call_serial -= 1 })
+  expect broken_by_call("dee", dispatcher, Call(monday), none) == rule
+  expect broken_by_call("dee", dispatcher, Call(monday), Call(monday, serial: 1)) == rule
+  expect broken_by_call("dee", dispatcher, none, Call(monday, serial: -1)) == rule
+  expect broken_by("dee", dispatcher, small_hall(), db => { db.call_serial -= 1 }) == rule
 }
 
 test "a pick can't bring the certificate that it needs" {
@@ -99,7 +105,7 @@ test "a pick can't bring the certificate that it needs" {
   var forged = copy call
   forged.update_card("ann", card(1, 0, ["Lashing"]))
   forged.pick("ann", 1)
-  expect broken_rule("ann", each(0, dispatcher), call, forged)
+  expect broken_by_call("ann", each(0, dispatcher), call, forged)
     == "a turn changes nothing but her status"
 }
 
@@ -112,11 +118,11 @@ test "the line agrees with the cards" {
   )
   var call = Call(monday)
   call.check_in(wrong.0, wrong.1, by_dee)
-  expect broken_rule("dee", dispatcher, call, call) == "the line agrees with the cards"
+  expect broken_by_call("dee", dispatcher, call, call) == "the line agrees with the cards"
 
   // If it's being added, a wrong place breaks an earlier rule too.
   is_misplaced = wrong.0 == "bo" or wrong.1.hours != 0
-  expect broken_rule("dee", dispatcher, none, call)
+  expect broken_by_call("dee", dispatcher, none, call)
     == if is_misplaced {
       "a member's place in line comes from her card and her credits"
     } else {
@@ -128,13 +134,13 @@ test "a latecomer's hours and seniority come from her card" {
   call = started([job("Labor")], [("ann", card(1, 0, ["Crane"]))])
   var fair = copy call, forged = copy call
   fair.check_in("cy", card(3, 9), by_dee)
-  expect broken_rule("dee", dispatcher, call, fair) is none
+  expect broken_by_call("dee", dispatcher, call, fair) is none
 
   forged.check_in("cy", each(card(3, 0), card(2, 9)), by_dee)
 
   // She would keep that place when she's put back.
   if each(false, true) { forged.take_out("cy", by_dee) }
-  expect broken_rule("dee", dispatcher, call, forged)
+  expect broken_by_call("dee", dispatcher, call, forged)
     == "a member's place in line comes from her card and her credits"
 }
 
@@ -142,8 +148,9 @@ test "the change that starts a call can't also move someone" {
   var call = Call(monday)
   call.post(job("Labor"), poster: "dee")
   call.check_in("cy", card(3, 9), by_dee)
-  expect broken_rule("dee", dispatcher, call, started([job("Labor")], [("cy", card(3, 9))])) is none
-  expect broken_rule("dee", dispatcher, call, started([job("Labor")], [("cy", card(3, 0))]))
+  expect broken_by_call("dee", dispatcher, call, started([job("Labor")], [("cy", card(3, 9))]))
+    is none
+  expect broken_by_call("dee", dispatcher, call, started([job("Labor")], [("cy", card(3, 0))]))
     == "a member's place in line comes from her card and her credits"
 }
 
@@ -154,8 +161,8 @@ test "a call that's closed unstarted keeps its line, and can't be given another"
   var closed = copy call
   closed.close()
   moved.close()
-  expect broken_rule("dee", dispatcher, call, closed) is none
-  expect broken_rule("dee", dispatcher, call, moved)
+  expect broken_by_call("dee", dispatcher, call, closed) is none
+  expect broken_by_call("dee", dispatcher, call, moved)
     == "a member's place in line comes from her card and her credits"
 }
 
@@ -163,10 +170,10 @@ test "a place that's fixed stays, though her card has changed since" {
   call = started([job("Labor")], [("cy", card(7, 0))])
   var skipped = copy call
   skipped.take_out("cy", by_dee)
-  expect broken_rule("dee", dispatcher, call, skipped) is none
+  expect broken_by_call("dee", dispatcher, call, skipped) is none
   var put_back = copy skipped
   put_back.check_in("cy", card(3, 9), by_dee)
-  expect broken_rule("dee", dispatcher, skipped, put_back) is none
+  expect broken_by_call("dee", dispatcher, skipped, put_back) is none
 }
 
 test "a skip isn't saved without its entry, or under another's name" {
@@ -174,15 +181,16 @@ test "a skip isn't saved without its entry, or under another's name" {
   var skipped = copy call
   skipped.take_out("cy", by_dee)
   rule = "the record has each change to the line, and keeps it"
-  expect broken_rule("dee", dispatcher, call, with_record(skipped, [])) == rule
-  expect broken_rule("eve", dispatcher, call, skipped) == rule
+  expect broken_by_call("dee", dispatcher, call, with_record(skipped, [])) == rule
+  expect broken_by_call("eve", dispatcher, call, skipped) == rule
 }
 
 test "a skip isn't saved if she was waiting, even if she leaves with it" {
   call = started([job("Labor")], [("ann", card(1, 0, ["Crane"])), ("cy", card(3, 9))])
   var cleared = copy call
   for member in ["cy", "ann"] { cleared.take_out(member, Stamp { ..by_dee, user_id: "cy" }) }
-  expect broken_rule("cy", dispatcher, call, cleared) == "nobody who is waiting takes another out"
+  expect broken_by_call("cy", dispatcher, call, cleared)
+    == "nobody who is waiting takes another out"
 }
 
 test "whoever has taken another out can't be given a place" {
@@ -193,7 +201,7 @@ test "whoever has taken another out can't be given a place" {
   joined.check_in("cy", card(3, 9), by_dee)
   for member in ["ann", "cy"] { joined.take_out(member, by_dee) }
   forged = with_record(joined, call.line_record + joined.line_record[..1])
-  expect broken_rule("dee", dispatcher, call, forged)
+  expect broken_by_call("dee", dispatcher, call, forged)
     == "nobody joins the line or picks after she has taken another out"
 }
 
@@ -209,16 +217,16 @@ test "a job that follows a pass isn't saved unless its poster is listed, alone a
   var posted = after_a_pass()
   posted.post(job("Labor"), poster: "dee")
   listed = with_late_posters(posted, ["dee"])
-  expect broken_rule("dee", dispatcher, after_a_pass(), listed) is none
+  expect broken_by_call("dee", dispatcher, after_a_pass(), listed) is none
   lists: List<List<Text>> = [[], ["eve"], ["dee", "eve"]]
   for posters in lists {
-    expect broken_rule("dee", dispatcher, after_a_pass(), with_late_posters(posted, posters))
+    expect broken_by_call("dee", dispatcher, after_a_pass(), with_late_posters(posted, posters))
       == rule
   }
 
   unlisted = with_late_posters(posted, [])
-  expect broken_rule("dee", dispatcher, listed, unlisted) == rule
-  expect broken_rule("dee", dispatcher, unlisted, listed) == rule
+  expect broken_by_call("dee", dispatcher, listed, unlisted) == rule
+  expect broken_by_call("dee", dispatcher, unlisted, listed) == rule
 }
 
 test "whoever has posted a job after a pass can't have been waiting, or pick" {
@@ -226,7 +234,7 @@ test "whoever has posted a job after a pass can't have been waiting, or pick" {
   var left = after_a_pass()
   left.take_out("cy", Stamp { ..by_dee, user_id: "cy" })
   left.post(job("Labor"), poster: "dee")
-  expect broken_rule("cy", dispatcher, after_a_pass(), with_late_posters(left, ["cy"])) == rule
+  expect broken_by_call("cy", dispatcher, after_a_pass(), with_late_posters(left, ["cy"])) == rule
 
   picked = with_late_posters(forced_pick(after_a_pass(), "cy", 1), ["cy"])
   expect not call_rules.late_post_ends_her_call(after_a_pass(), picked)
@@ -235,7 +243,7 @@ test "whoever has posted a job after a pass can't have been waiting, or pick" {
 
 test "a pick is checked against her card, even if the line's copy of it is wrong" {
   call = started([job("Lashing", "Lashing")], [("ann", card(1, 0, ["Lashing"]))])
-  expect broken_rule("ann", 0, call, forced_pick(call, "ann", 1))
+  expect broken_by_call("ann", 0, call, forced_pick(call, "ann", 1))
     == "a pick needs a certificate on her card that hasn't expired"
 }
 
@@ -249,23 +257,23 @@ test "a pick's certificate counts through the day that it expires" {
 
 test "a call is saved under its own date, which is the one that certificates are checked for" {
   sunday = monday.plus_days(-1) else never
-  expect broken_rule("dee", dispatcher, none, Call(monday)) is none
-  expect broken_rule("dee", dispatcher, none, Call(sunday)) == "a call is saved under its own date"
+  expect broken_by_call("dee", dispatcher, none, Call(monday)) is none
+  expect broken_by_call("dee", dispatcher, none, Call(sunday))
+    == "a call is saved under its own date"
 }
 
 test "a waiting member's card can't change or go without the line following it" {
-  var before = State {}, tx = saved_state.fake_tx("dee", Moment.epoch(), dispatcher)
-  before.cards.insert("ann", Private("ann", card(1, 0, ["Crane"])))
-  before.calls.put(monday, started([job("Labor")], [("ann", card(1, 0, ["Crane"]))]))
-  var after = copy before
-  if each(false, true) {
-    after.cards.remove("ann")
-  } else {
-    after.cards.put("ann", Private("ann", card(1, 0)))
-  }
+  before = small_hall(started([job("Labor")], [("ann", card(1, 0, ["Crane"]))]))
+  is_removed = each(false, true)
+  broken = broken_by("dee", dispatcher, before, db => {
+    if is_removed {
+      db.cards.remove("ann")
+    } else {
+      db.cards.put("ann", Private("ann", card(1, 0)))
+    }
+  })
 
-  saved_state.run_rules(before, after, edit tx)
-  expect tx.broken_rule.map(error => "{error.text()}") == "the line agrees with the cards"
+  expect broken == "the line agrees with the cards"
 }
 
 // Ann took an 8-hour job on Monday.
@@ -276,13 +284,6 @@ fn worked_monday() -> State {
   db.cards.insert("ann", Private("ann", card(1, 10)))
   db.calls.put(monday, call)
   db
-}
-
-fn broken_by(user_id: Str, role: Int, before: State, make_edit: fn(edit State)) -> Text? {
-  var after = copy before, tx = saved_state.fake_tx(user_id, Moment.epoch(), role)
-  make_edit(edit after)
-  saved_state.run_rules(before, after, edit tx)
-  tx.broken_rule.map(error => "{error.text()}")
 }
 
 test "her place has each credit in the period, once" {
@@ -312,16 +313,19 @@ test "a correction is only added, by another dispatcher, with the credit that it
   next = Correction { ..first, was: 0, now: 14 }
   var db = worked_monday()
   db.corrections.put(("ann", monday), [first])
-  expect corrected_by("dee", dispatcher, db, [first, next]) is none
+  expect broken_by_corrections("dee", dispatcher, db, [first, next]) is none
 
   kept = "a correction is never altered or dropped"
   expect broken_by("dee", dispatcher, db, it => it.corrections.remove(("ann", monday))) == kept
-  expect corrected_by("dee", dispatcher, db, []) == kept
-  expect corrected_by("dee", dispatcher, db, [Correction { ..first, reason: "Sick" }, next]) == kept
+  expect broken_by_corrections("dee", dispatcher, db, []) == kept
+  expect broken_by_corrections("dee", dispatcher, db, [
+    Correction { ..first, reason: "Sick" },
+    next,
+  ]) == kept
 
   for (user_id, role) in [("ann", dispatcher), ("bo", 0)] {
     hers = Correction { ..next, stamp: Stamp { ..by_dee, user_id } }
-    expect corrected_by(user_id, role, db, [first, hers])
+    expect broken_by_corrections(user_id, role, db, [first, hers])
       == "only a dispatcher corrects a credit, and never her own"
   }
 
@@ -333,12 +337,12 @@ test "a correction is only added, by another dispatcher, with the credit that it
     [first, next],
   ]
   for added in untrue {
-    expect corrected_by("dee", dispatcher, db, [first] + added)
+    expect broken_by_corrections("dee", dispatcher, db, [first] + added)
       == "a correction says what it changed, who made it and when"
   }
 }
 
-fn corrected_by(user_id: Str, role: Int, before: State, anns: List<Correction>) -> Text? {
+fn broken_by_corrections(user_id: Str, role: Int, before: State, anns: List<Correction>) -> Text? {
   broken_by(user_id, role, before, db => db.corrections.put(("ann", monday), anns))
 }
 
@@ -347,7 +351,8 @@ test "a credit can't be corrected without her place following it" {
   call.check_in("ann", card(1, 10), by_dee, credited: 8)
   db.calls.put(call.date, call)
   correction = Correction { was: 8, now: 0, reason: "Ship cancelled", stamp: by_dee }
-  expect corrected_by("dee", dispatcher, db, [correction]) == "the line agrees with the cards"
+  expect broken_by_corrections("dee", dispatcher, db, [correction])
+    == "the line agrees with the cards"
 }
 
 test "a discard isn't saved unless it bars whoever took another out" {
