@@ -1,66 +1,12 @@
-import calls { Seen }
 import test_tabs { css }
 import time { Date }
 import server/scenarios { TestClient, wait }
 import ./account { signed_in }
 import ./call { card, job, monday }
-import ./card as cards { Seniority }
 import ./dispatch
-import ./hall {
-  board_for, close_call, Docker, march, on_roster, open_hall, start_call, take_first_offer,
-  three_trades,
-}
+import ./hall { board_for, close_call, Docker, march, on_roster, start_call, take_first_offer }
 import ./main { play }
 import ./member
-
-test "the wall board follows the call, and has no buttons or certificates"
-    with scenarios, test_tabs {
-  play(() => {
-    hall = three_trades()
-    wall = hall.dispatcher.open_tab("/")
-    wall.click("Wall board")
-    expect wall.texts(css(".now strong")) == ["cora"]
-      and wall.texts(css(".calling li span")) == ["gus", "lars"]
-    expect not wall.has_text(css(".calling"), "Lashing") and wall.count(css(".wall button")) == 0
-
-    hall.cora.client.send(Server.member.pick(monday, 2))
-    wait(3s)
-    expect wall.texts(css(".now strong")) == ["gus"]
-      and wall.texts(css(".calling li span")) == ["lars"]
-    expect wall.texts(css(".tally")) == ["1 of 3 filled"] and wall.texts(css(".takers")) == ["cora"]
-  })
-}
-
-test "the wall board names the first eight in line, and counts the rest" with scenarios, test_tabs {
-  play(() => {
-    dispatcher = open_hall()
-    for number in 1..=10 {
-      docker = on_roster(dispatcher, "docker{number}", card(Seniority(11 - number), 7.5))
-      docker.client.send(Server.member.check_in(monday))
-    }
-
-    wall = dispatcher.open_tab("/wall")
-    expect wall.is_visible("10 in line") and wall.is_visible("and 2 more")
-    expect wall.texts(css(".calling li span")) == [10, 9, 8, 7, 6, 5, 4, 3].map(it => "docker{it}")
-    expect wall.texts(css(".calling li small"))[0] == "7.5 h"
-  })
-}
-
-test "the wall is signed out 30 days after it signed in, though it's in use"
-    with scenarios, test_tabs {
-  play(() => {
-    client = signed_in("admin")
-    for _ in 0..3 {
-      wait(240h - 20m)
-      expect client.send(Server.board.morning()).is_let_in
-    }
-
-    wall = client.open_tab("/wall")
-    expect wall.is_visible("No call is open")
-    wait(2h)
-    expect wall.is_visible("Your session has ended.") and wall.is_visible("Password")
-  })
-}
 
 // Runs a whole call, in which she takes its one job.
 fn hold_call(dispatcher: TestClient, docker: Docker, date: Date) {

@@ -1,6 +1,5 @@
-import calls { Seen }
 import test_tabs { css }
-import server/scenarios { wait }
+import server/scenarios
 import ./account { joined }
 import ./call { monday }
 import ./dispatch

@@ -1,7 +1,7 @@
 // Once someone has passed, whoever posts a job in that call can't pick in it.
 import tasks
 import test_tabs { BrowserTab, css }
-import server/scenarios { kill, start, TestClient, wait }
+import server/scenarios { kill, start, wait }
 import ./account { signed_in }
 import ./call { card, job, monday }
 import ./dispatch

@@ -1,6 +1,6 @@
 import test_tabs { css }
-import server/scenarios { TestClient, wait }
-import ./call { card, job, monday }
+import server/scenarios { wait }
+import ./call { job, monday }
 import ./dispatch
 import ./hall { board_for, shown_to, three_trades, Trades }
 import ./main { play }

@@ -1,18 +1,67 @@
-// The wall board on a 1920 by 1080 screen that nobody touches.
+// The wall board, which nobody touches.
 import test_tabs { becomes_true, BoundingBox, BrowserTab, css }
 import server/scenarios { TestClient, wait }
+import ./account { signed_in }
+import ./board
 import ./call { card, job, monday }
 import ./card as cards { Seniority }
 import ./dispatch { Headcount }
 import ./hall {
   board_for, check_in_all, close_call, Docker, four_in_line, Hall, march, on_roster, open_hall,
-  open_with, record_for, start_call, take_first_offer,
+  open_with, record_for, start_call, take_first_offer, three_trades,
 }
 import ./job as jobs { Job, Title }
 import ./main { play }
 import ./member
 
 with scenarios, test_tabs
+
+test "the wall board follows the call, and has no buttons or certificates" {
+  play(() => {
+    hall = three_trades()
+    wall = hall.dispatcher.open_tab("/")
+    wall.click("Wall board")
+    expect wall.texts(css(".now strong")) == ["cora"]
+      and wall.texts(css(".calling li span")) == ["gus", "lars"]
+    expect not wall.has_text(css(".calling"), "Lashing") and wall.count(css(".wall button")) == 0
+
+    hall.cora.client.send(Server.member.pick(monday, 2))
+    wait(3s)
+    expect wall.texts(css(".now strong")) == ["gus"]
+      and wall.texts(css(".calling li span")) == ["lars"]
+    expect wall.texts(css(".tally")) == ["1 of 3 filled"] and wall.texts(css(".takers")) == ["cora"]
+  })
+}
+
+test "the wall board names the first eight in line, and counts the rest" {
+  play(() => {
+    dispatcher = open_hall()
+    for number in 1..=10 {
+      docker = on_roster(dispatcher, "docker{number}", card(Seniority(11 - number), 7.5))
+      docker.client.send(Server.member.check_in(monday))
+    }
+
+    wall = dispatcher.open_tab("/wall")
+    expect wall.is_visible("10 in line") and wall.is_visible("and 2 more")
+    expect wall.texts(css(".calling li span")) == [10, 9, 8, 7, 6, 5, 4, 3].map(it => "docker{it}")
+    expect wall.texts(css(".calling li small"))[0] == "7.5 h"
+  })
+}
+
+test "the wall is signed out 30 days after it signed in, though it's in use" {
+  play(() => {
+    client = signed_in("admin")
+    for _ in 0..3 {
+      wait(240h - 20m)
+      expect client.send(Server.board.morning()).is_let_in
+    }
+
+    wall = client.open_tab("/wall")
+    expect wall.is_visible("No call is open")
+    wait(2h)
+    expect wall.is_visible("Your session has ended.") and wall.is_visible("Password")
+  })
+}
 
 test "a call that's closed while members are waiting lists nobody as coming up" {
   play(() => {
@@ -44,6 +93,8 @@ test "the wall stops inviting check-ins at midnight, if nobody has started the c
     expect phone.is_visible("The call didn't reach you") and phone.count(css("main button")) == 0
   })
 }
+
+// ## Many kinds of job, on a 1920 by 1080 screen
 
 const screen = BoundingBox { x: 0.0, y: 0.0, width: 1920.0, height: 1080.0 }
 
