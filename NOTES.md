@@ -16,8 +16,9 @@ To **take someone out** is to skip her, check her out, remove her card, disable 
 the call, while she's waiting. To **post late** is to post a job once anyone has passed in that call.
 
 6. Nobody who is waiting takes another out or posts late. A call whose day has passed restricts nobody.
-7. Whoever does either **loses her turn,** even if she has no card yet: she never joins or rejoins that
-   call's line, or picks in it. If she took another out and the call is discarded, she joins no call for that date.
+7. Whoever does either **loses her turn,** even if she has no card yet. She keeps a job that she had, but
+   never afterwards joins that call's line or picks in it. If she took another out and the call is discarded,
+   she joins no call for that date.
 8. A call's record has an entry for each time that someone is taken out by another, or leaves, joins or
    rejoins the line after the start, and no others. No entry is altered or dropped while the call exists.
 
