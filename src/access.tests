@@ -5,7 +5,10 @@ import server/two_worlds
 import ./account { joined, signed_in }
 import ./call { card, job, monday }
 import ./card as cards { Seniority }
-import ./hall { board_for, close_call, first_serial, four_in_line, Hall, march, no_choices, on_roster, open_hall, start_call, take_first_offer }
+import ./hall {
+  board_for, close_call, first_serial, four_in_line, Hall, march, no_choices, on_roster, open_hall,
+  start_call, take_first_offer,
+}
 import ./main { play }
 import ./people { id_of, invited }
 import ./dispatch

@@ -8,7 +8,10 @@ import ./call { card, monday }
 import ./card as cards { Carried, Seniority }
 import ./corrections { correct }
 import ./dispatch
-import ./hall { after_monday, board_for, Docker, Hall, line_on, march, on_roster, open_with, record_for, start_call }
+import ./hall {
+  after_monday, board_for, Docker, Hall, line_on, march, on_roster, open_with, record_for,
+  start_call,
+}
 import ./history
 import ./main { play }
 import ./member

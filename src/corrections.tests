@@ -4,7 +4,10 @@ import test_tabs { css }
 import server/scenarios { kill, Reply, start, TestClient, wait }
 import ./call { card, monday }
 import ./dispatch
-import ./hall { after_monday, board_for, close_call, Docker, Hall, line_on, march, open_with, pass_turn, start_call, take_first_offer }
+import ./hall {
+  after_monday, board_for, close_call, Docker, Hall, line_on, march, open_with, pass_turn,
+  start_call, take_first_offer,
+}
 import ./history
 import ./main { play }
 import ./member

@@ -7,7 +7,10 @@ import ./account { signed_in }
 import ./call { card, monday }
 import ./card as cards { Carried }
 import ./dispatch
-import ./hall { after_monday, check_in_all, close_call, first_serial, Hall, line_on, march, open_with, pass_turn, start_call, take_first_offer }
+import ./hall {
+  after_monday, check_in_all, close_call, first_serial, Hall, line_on, march, open_with, pass_turn,
+  start_call, take_first_offer,
+}
 import ./main { play }
 import ./people
 import ./roster

@@ -7,7 +7,10 @@ import ./board { Board }
 import ./call { card, job, monday }
 import ./card as cards { Carried, Seniority }
 import ./dispatch
-import ./hall { board_for, close_call, Docker, first_serial, four_in_line, Hall, march, on_roster, pass_turn, record_for, shown_to, start_call, turn_warning }
+import ./hall {
+  board_for, close_call, Docker, first_serial, four_in_line, Hall, march, on_roster, pass_turn,
+  record_for, shown_to, start_call, turn_warning,
+}
 import ./history
 import ./line { Standing }
 import ./main { play }

@@ -6,7 +6,10 @@ import server/scenarios { kill, start, TestClient, wait }
 import ./account { signed_in }
 import ./call { card, job, monday }
 import ./dispatch
-import ./hall { board_for, check_in_all, close_call, Docker, first_serial, four_in_line, Hall, on_roster, open_hall, shown_to, start_call, three_trades, Trades }
+import ./hall {
+  board_for, check_in_all, close_call, Docker, first_serial, four_in_line, Hall, on_roster,
+  open_hall, shown_to, start_call, three_trades, Trades,
+}
 import ./history
 import ./main { play }
 import ./member

@@ -8,7 +8,10 @@ import ./call { card, job, monday }
 import ./card as cards { Card, Ticket }
 import ./corrections
 import ./dispatch
-import ./hall { board_for, check_in_all, close_call, Docker, first_serial, on_roster, open_hall, pass_turn, shown_to, start_call }
+import ./hall {
+  board_for, check_in_all, close_call, Docker, first_serial, on_roster, open_hall, pass_turn,
+  shown_to, start_call,
+}
 import ./history
 import ./main { play }
 import ./member

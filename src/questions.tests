@@ -6,7 +6,9 @@ import ./account { signed_in }
 import ./call { card, job, monday }
 import ./corrections { correct, correct_anns_credit }
 import ./dispatch
-import ./hall { after_monday, board_for, first_serial, four_in_line, Hall, march, start_call, take_first_offer }
+import ./hall {
+  after_monday, board_for, first_serial, four_in_line, Hall, march, start_call, take_first_offer,
+}
 import ./main { play }
 import ./member
 import ./roster

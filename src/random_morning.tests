@@ -5,7 +5,9 @@ import ./board { Board }
 import ./call { card, job, monday }
 import ./card as cards { Card, Carried, Certificate, Seniority }
 import ./dispatch
-import ./hall { board_for, check_in_all, Docker, first_serial, on_roster, open_hall, shown_to, start_call }
+import ./hall {
+  board_for, check_in_all, Docker, first_serial, on_roster, open_hall, shown_to, start_call,
+}
 import ./history
 import ./main { play }
 import ./member

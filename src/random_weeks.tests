@@ -7,7 +7,9 @@ import ./call { job, monday }
 import ./card { Carried, Hours }
 import ./corrections
 import ./dispatch
-import ./hall { board_for, check_in_all, close_call, four_members, Hall, line_on, start_call, take_first_offer }
+import ./hall {
+  board_for, check_in_all, close_call, four_members, Hall, line_on, start_call, take_first_offer,
+}
 import ./history
 import ./job as jobs { Length }
 import ./main { play }
